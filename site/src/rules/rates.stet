@@ -1,0 +1,64 @@
+// The made-up tariff, which says what a year of cover costs. All money is counted in cents.
+import json { Json }
+
+pub const max_value = 2_000_000
+
+// What an item is insured for, in whole dollars.
+pub type Value = Int where 1 <= it <= max_value
+
+// The cents that a year costs for each $1,000 of value.
+pub type Rate = Int where 0 <= it <= 20_000
+
+pub type Percent = Int where 10 <= it <= 300
+pub type Fee = Int where 0 <= it <= 100_000
+
+pub table Kind | label: Str {
+  contents     | "Home contents"
+  bicycle      | "Bicycle"
+  jewelry      | "Jewelry"
+  instrument   | "Instrument"
+  electronics  | "Electronics"
+  art          | "Art"
+}
+
+pub table Zone | label: Str {
+  country      | "Countryside"
+  suburb       | "Suburbs"
+  city         | "City center"
+  coast        | "Coast"
+}
+
+pub table Deductible | dollars: Int {
+  low                | 250
+  standard           | 500
+  high               | 1000
+}
+
+// Each array has an entry for each case of its table, in the table's order.
+pub data Rates { fee: Fee, kinds: [Rate; 6], zones: [Percent; 4], deductibles: [Percent; 3] }
+pub Rates is Json
+
+pub const standard_rates = Rates {
+  fee: 3650,
+  kinds: [800, 6000, 1800, 1500, 3000, 1000],
+  zones: [85, 100, 140, 165],
+  deductibles: [115, 100, 88],
+}
+
+// What a year of cover costs for one item, to the nearest cent.
+pub fn Rates.price(self, kind: Kind, value: Value, zone: Zone, deductible: Deductible) -> Int {
+  claim result >= 0
+
+  // The rate is for $1,000, and each of the two factors is a percentage.
+  scale = 1000 * 100 * 100
+  exact = value * @kinds[Int(kind)] * @zones[Int(zone)] * @deductibles[Int(deductible)]
+  (exact + scale / 2) / scale
+}
+
+// $2,000 at $60 for each $1,000 is $120, and the city and the low deductible make it 161% of that.
+expect standard_rates.price(:bicycle, 2000, :suburb, :standard) == 120_00
+expect standard_rates.price(:bicycle, 2000, :city, :low) == 193_20
+
+// These come to 1.5 cents and to 1.32 cents.
+expect standard_rates.price(:instrument, 1, :suburb, :standard) == 2
+expect standard_rates.price(:instrument, 1, :suburb, :high) == 1
