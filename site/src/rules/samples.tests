@@ -1,6 +1,9 @@
 // Values that the tests of the rules share.
-import ./cover { Address, Cover, Item }
+import time
+import ./cover { Address, Cover, Edit, Item }
+import ./history { Change, History }
 import ./rates { standard_rates }
+import ./term { Day, Term }
 
 pub const bike = Item { kind: :bicycle, value: 2000 }
 pub const cello = Item { kind: :instrument, value: 10_000 }
@@ -19,4 +22,20 @@ pub fn dollar_a_day() -> Cover {
     rates: standard_rates,
     items,
   }
+}
+
+pub const year_2026 = Term { first: 20_454, last: 20_818 }
+
+// A day of 2026.
+pub fn on(month: Int, day: Int) -> Day {
+  (time.Date.of(2026, month, day) else panic("there's no such date")).day_number()
+}
+
+pub fn history_of(changes: [(Day, Edit)]) -> History {
+  var history = History(year_2026, dollar_a_day())
+  for (effective, what) in changes {
+    if not history.push(Change { effective, what, document: 1 }) { panic("a change was refused") }
+  }
+
+  history
 }

@@ -1,0 +1,103 @@
+// One account of a policy's year: the cover that it opened with, and its changes in date order.
+import json { Json }
+import ./cover { Cover, Edit }
+import ./term { Day, Term }
+
+// `document` is the number of the document that first recorded the change.
+pub data Change { effective: Day, what: Edit, document: Int }
+
+// `covers[i]` is the cover that `changes[i]` was made to, and the last is what they all leave.
+pub type History {
+  pub readonly term: Term,
+  pub readonly changes: List<Change>,
+  pub readonly covers: List<Cover>,
+}
+  claim @covers.size == @changes.size + 1
+  claim every i, change in @changes { @covers[i + 1] == @covers[i].after(change.what) }
+  claim every change in @changes { @term.has(change.effective) }
+  claim every j, later in @changes {
+    every i in 0..j { @changes[i].effective <= later.effective }
+  }
+  // Every change makes sense where it stands.
+  claim every i, change in @changes { @covers[i].objection_to(change.what) is none }
+
+pub fn History.new(term: Term, opening: Cover) -> History {
+  History { term, changes: [], covers: [opening] }
+}
+
+pub fn History.opening(self) -> read Cover { @covers[0] }
+
+pub fn History.closing(self) -> read Cover { @covers[@changes.size] }
+
+// Adds a change after all the others, or returns false if it doesn't belong there.
+pub fn History.push(edit self, change: Change) -> Bool {
+  claim result == (old self).accepts(change)
+  claim if result { @changes == old @changes + [change] } else { identical(self, old self) }
+  claim @term == old @term and @opening() == (old self).opening()
+
+  if not @accepts(change) { return false }
+  @covers.push(@closing().after(change.what))
+  @changes.push(change)
+  true
+}
+
+fn History.accepts(self, change: Change) -> Bool {
+  is_in_order = @changes.last() is not some(last) or last.effective <= change.effective
+  is_in_order and @term.has(change.effective) and @closing().objection_to(change.what) is none
+}
+
+// How many of the changes have taken effect by `day`. A change counts from the start of its day.
+pub fn History.count_by(self, day: Int) -> Size {
+  claim result <= @changes.size
+  claim every i, change in @changes { (i < result) == (change.effective <= day) }
+
+  @changes.find_where(change => change.effective > day) else @changes.size
+}
+
+pub fn History.cover_on(self, day: Int) -> read Cover { @covers[@count_by(day)] }
+
+// What each day of the term costs.
+pub fn History.daily_costs(self) -> List<Int> {
+  claim result.size == @term.size()
+  claim every i, cost in result {
+    cost == @term.cost_of_day(@term.first + i, @cover_on(@term.first + i).yearly_rate())
+  }
+
+  rates = @covers.map(cover => cover.yearly_rate())
+  List.filled_by(@term.size(), i => {
+    day = @term.first + i
+    @term.cost_of_day(day, rates[@count_by(day)])
+  })
+}
+
+pub fn History.premium(self) -> Int { @daily_costs().sum() }
+
+// However the odd cents fall, a year with no changes costs exactly its yearly rate.
+pub proof fn an_unchanged_year_costs_its_rate(history: History) {
+  require history.changes.is_empty()
+  claim history.premium() == history.opening().yearly_rate()
+
+  (costs, rate) = (history.daily_costs(), history.opening().yearly_rate())
+  prove every days in 0..costs.size + 1 { costs[..days].sum() == rate * days / costs.size }
+}
+
+pub data SavedHistory { term: Term, opening: Cover, changes: List<Change> }
+pub SavedHistory is Json
+
+// Loading makes the changes again one at a time, so it rejects a history that makes no sense.
+pub History is StandIn {
+  fn stand_in(self) -> SavedHistory {
+    SavedHistory { term: @term, opening: @opening(), changes: @changes }
+  }
+
+  fn from_stand_in(take saved: SavedHistory) -> History? {
+    claim if result is some(history) { history.stand_in() == saved }
+
+    var history = History(saved.term, saved.opening)
+    for change in saved.changes {
+      if not history.push(change) { return none }
+    }
+
+    history
+  }
+}
