@@ -59,6 +59,15 @@ pub fn Cover.objection_to(self, what: Edit) -> Objection? {
 }
 
 pub fn Cover.after(self, what: Edit) -> Cover {
+  // An item comes only by being added, and goes only by being removed.
+  claim every name: Text {
+    result.items.has(name) == match what {
+      :add(added, _) => @items.has(name) or name == added
+      :remove(removed) => @items.has(name) and name != removed
+      else => @items.has(name)
+    }
+  }
+
   var cover = copy self
   match what {
     :move(address) => cover.address = address

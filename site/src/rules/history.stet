@@ -1,6 +1,6 @@
 // One account of a policy's year: the cover that it opened with, and its changes in date order.
 import json { Json }
-import ./cover { Cover, Edit }
+import ./cover { Cover, Edit, Name }
 import ./term { Day, Term }
 
 // `document` is the number of the document that first recorded the change.
@@ -13,13 +13,17 @@ pub type History {
   pub readonly covers: List<Cover>,
 }
   claim @covers.size == @changes.size + 1
-  claim every i, change in @changes { @covers[i + 1] == @covers[i].after(change.what) }
+  claim every i, change in @changes {
+    @covers[i].after(change.what) returns _ and @covers[i + 1] == @covers[i].after(change.what)
+  }
   claim every change in @changes { @term.has(change.effective) }
   claim every j, later in @changes {
     every i in 0..j { @changes[i].effective <= later.effective }
   }
   // Every change makes sense where it stands.
-  claim every i, change in @changes { @covers[i].objection_to(change.what) is none }
+  claim every i, change in @changes {
+    @covers[i].objection_to(change.what) returns _ and @covers[i].objection_to(change.what) is none
+  }
 
 pub fn History.new(term: Term, opening: Cover) -> History {
   History { term, changes: [], covers: [opening] }
@@ -32,13 +36,19 @@ pub fn History.closing(self) -> read Cover { @covers[@changes.size] }
 // Adds a change after all the others, or returns false if it doesn't belong there.
 pub fn History.push(edit self, change: Change) -> Bool {
   claim result == (old self).accepts(change)
-  claim if result { @changes == old @changes + [change] } else { identical(self, old self) }
-  claim @term == old @term and @opening() == (old self).opening()
+  claim if result { extends(self, old self, [change]) } else { identical(self, old self) }
 
   if not @accepts(change) { return false }
   @covers.push(@closing().after(change.what))
   @changes.push(change)
   true
+}
+
+// Whether `later` is `earlier` with these changes added at its end.
+pub spec fn extends(later: History, earlier: History, added: [Change]) -> Bool {
+  later.term == earlier.term
+    and later.changes == earlier.changes + added
+    and every i, cover in earlier.covers { later.covers[i] == cover }
 }
 
 fn History.accepts(self, change: Change) -> Bool {
@@ -79,6 +89,31 @@ pub proof fn an_unchanged_year_costs_its_rate(history: History) {
 
   (costs, rate) = (history.daily_costs(), history.opening().yearly_rate())
   prove every days in 0..costs.size + 1 { costs[..days].sum() == rate * days / costs.size }
+}
+
+// Once an item has been removed, no history revalues it or removes it again, unless it was added
+// back in between.
+pub proof fn nothing_is_done_to_a_gone_item(
+  history: History,
+  name: Name,
+  removal: Size,
+  later: Size,
+) {
+  require removal < later < history.changes.size
+  require history.changes[removal].what == :remove(name)
+  require every i in removal..later {
+    not (history.changes[i].what is :add(added, _) and added == name)
+  }
+
+  claim not history.covers[later].items.has(name)
+  claim history.changes[later].what is not (:revalue(item, _) | :remove(item)) or item != name
+
+  previous = later - 1
+  if previous > removal {
+    nothing_is_done_to_a_gone_item(history, name, removal, previous)
+  }
+
+  prove not history.covers[previous].after(history.changes[previous].what).items.has(name)
 }
 
 pub data SavedHistory { term: Term, opening: Cover, changes: List<Change> }

@@ -39,3 +39,7 @@ pub fn history_of(changes: [(Day, Edit)]) -> History {
 
   history
 }
+
+pub fn change(effective: Day, what: Edit, document: Int = 2) -> Change {
+  Change { effective, what, document }
+}
