@@ -27,6 +27,19 @@ pub fn Step.decision(self) -> Decision? {
   if @verdict is :decided(decision) { decision } else { none }
 }
 
+pub fn Step.objection(self) -> Objection? {
+  match @verdict {
+    :fits => none
+    :raised(objection) => objection
+    :decided(decision) => decision.objection
+  }
+}
+
+pub fn Replay.objection_to(self, change: Change?) -> Objection? {
+  step = try @steps.first_where(it => change == it.change and it.verdict is not :fits)
+  step.objection()
+}
+
 pub fn Replay.is_settled(self) -> Bool { @steps.all(step => step.verdict is not :raised(_)) }
 
 pub fn replay(before: History, request: Request, decisions: [Decision]) -> Replay {
@@ -44,11 +57,21 @@ pub fn replay(before: History, request: Request, decisions: [Decision]) -> Repla
 
   claim every step in result.steps { is_fair(step, decisions) }
 
+  // A change is left out only if it was raised.
+  claim every change in request.line_up(before) {
+    result.history.changes.has(change)
+      or any step in result.steps { step.change == change and step.verdict is not :fits }
+  }
+
   var history = History(before.term, before.opening()), steps = List<Step>()
   changes = request.line_up(before)
   for turn, change in changes {
     invariant steps.map(step => step.change) == changes[..turn]
     invariant history.changes == steps.flat_map(step => step.kept())
+    invariant every step in steps {
+      step.verdict is not :fits or history.changes.has(step.change)
+    }
+
     invariant history.term == before.term and history.opening() == before.opening()
     invariant every i, step in steps {
       history.covers.get(steps[..i].flat_map(it => it.kept()).size) == step.cover

@@ -28,6 +28,9 @@ pub fn Request.line_up(self, history: History) -> List<Change> {
     none => result == others
   }
 
+  claim if @entered is some(entered) { result.has(entered) }
+  claim every change in history.changes { result.has(change) or @withdrawn_from(history) == change }
+
   var changes = copy history.changes
   if @withdrawn is some(position) { changes.remove(position) }
   if @entered is some(entered) {

@@ -1,0 +1,79 @@
+// A policy is its documents. The last one is in force, and supersedes all the others.
+import json { Json }
+import ./cover { Cover }
+import ./document { Document, Refusal, follows }
+import ./history { History }
+import ./replay { Decision }
+import ./request { Request }
+import ./term { Day, Term }
+
+pub type Policy { pub readonly documents: List<Document> } where documents.size >= 1
+  // Charges and refunds total the premium for the corrected history, to the cent.
+  claim @documents.sum(document => document.adjustment)
+    == @documents[@documents.size - 1].history.premium()
+  claim @documents[@documents.size - 1].premium == @documents.sum(document => document.adjustment)
+  claim every j, later in @documents {
+    every i in 0..j { @documents[i].issued_on <= later.issued_on }
+  }
+  // A document that's been issued is never rewritten or removed.
+  claim every method { keeps_documents(old self, self) }
+
+pub spec fn keeps_documents(was: Policy, now: Policy) -> Bool {
+  every i, document in was.documents { now.documents.get(i) == document }
+}
+
+pub fn Policy.new(term: Term, cover: Cover, today: Day) -> Policy {
+  Policy { documents: [Document.first(History(term, cover), today)] }
+}
+
+pub fn Policy.latest(self) -> read Document { @documents[@documents.size - 1] }
+
+pub fn Policy.term(self) -> Term { @latest().history.term }
+
+// Documents are numbered from 1.
+pub fn Policy.document(self, number: Int) -> read Document? {
+  if number < 1 { return none }
+  @documents.get(number - 1)
+}
+
+// The number of the document that was in force at the end of `day`, if there was one yet.
+pub fn Policy.known_on(self, day: Int) -> Int? {
+  claim every i, document in @documents { (i < (result else 0)) == (document.issued_on <= day) }
+
+  1 + try @documents.find_last_where(document => document.issued_on <= day)
+}
+
+// Issues the next document. `seen` is the number of the one that the administrator was looking at,
+// since another tab may have superseded it.
+pub fn Policy.amend(edit self, seen: Int, request: Request, decisions: [Decision], today: Day) {
+  spec latest = (old self).latest()
+  claim succeeds
+    == (seen == old @documents.size and latest.next(request, decisions, today) succeeds)
+  claim if fails { identical(self, old self) }
+  claim if succeeds {
+    @documents == old @documents + [latest.next(request, decisions, today)]
+  }
+
+  if seen != @documents.size { fail Refusal.out_of_date }
+  @documents.push(@latest().next(request, decisions, today))
+}
+
+// Loading prices each document again, so it rejects a policy whose money doesn't add up.
+pub Policy is StandIn {
+  fn stand_in(self) -> List<Document> { @documents }
+
+  fn from_stand_in(take documents: List<Document>) -> Policy? {
+    claim if result is some(policy) { policy.documents == documents }
+
+    first = try documents.first()
+    if first != Document.first(first.history, first.issued_on) { return none }
+
+    var policy = Policy { documents: [first] }
+    for document in documents[1..] {
+      if not follows(document, policy.latest()) { return none }
+      policy.documents.push(document)
+    }
+
+    policy
+  }
+}
