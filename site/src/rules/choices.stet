@@ -1,0 +1,67 @@
+// The ways to settle a change that was raised. These are only suggestions, since the replay checks
+// whichever is chosen.
+import ./cover { Cover, Edit, Item, Objection }
+import ./history { Change, History }
+import ./replay { Decision, Step }
+
+// `before` is the history that the change came from, and `document` is the one being prepared.
+pub fn choices_for(step: Step, before: History, document: Int) -> List<Decision> {
+  // A change that's raised can always be dropped, so nobody gets stuck.
+  claim if step.objection() is some(objection) {
+    result.first() == Decision { change: step.change, objection, instead: [] }
+  }
+
+  objection = step.objection() else return []
+  change = step.change
+  var choices: List<Decision> = [Decision { change, objection, instead: [] }]
+  for edits in alternatives(step, objection, before) {
+    if not all_make_sense(edits, step.cover) { continue }
+    instead = edits.map(what => if what == change.what {
+      change
+    } else {
+      Change { ..change, what, document }
+    })
+
+    choices.push(Decision { change, objection, instead })
+  }
+
+  choices
+}
+
+fn alternatives(step: Step, objection: Objection, before: History) -> List<List<Edit>> {
+  what = step.change.what
+  match objection {
+    :item_gone => alternatives_for_gone_item(step, before)
+    :item_already_covered => if what is :add(name, item) {
+      [[:revalue(name, item.value)]]
+    } else {
+      []
+    }
+    :policy_canceled => if what is :cancel { [] } else { [[:reinstate, what]] }
+    :no_effect => []
+  }
+}
+
+// The item may have come back, or the change may have been meant for another of its kind.
+fn alternatives_for_gone_item(step: Step, before: History) -> List<List<Edit>> {
+  position = before.changes.find(step.change) else return []
+  name = step.change.what.needed_item() else return []
+  gone = before.covers[position].items.get(name) else return []
+  others = step.cover.items.filter((_, item) => item.kind == gone.kind).keys()
+
+  if step.change.what is not :revalue(_, value) { return others.map(other => [:remove(other)]) }
+  var found: List<List<Edit>> = [[:add(name, Item { kind: gone.kind, value })]]
+  for other in others { found.push([:revalue(other, value)]) }
+
+  found
+}
+
+fn all_make_sense(edits: [Edit], start: Cover) -> Bool {
+  var cover = copy start
+  for what in edits {
+    if cover.objection_to(what) is not none { return false }
+    cover = cover.after(what)
+  }
+
+  true
+}

@@ -1,0 +1,35 @@
+import ./replay { replay }
+import ./request { Request }
+import ./samples { bike, change, city, history_of, on }
+
+// What could be done instead of the last of these changes, once `late` has been entered beneath it.
+fn offered(earlier: [Edit], late: Edit) -> List<List<Edit>> {
+  history = history_of(earlier.map(what => (on(5, 1), what)))
+  steps = replay(history, Request { entered: change(on(3, 1), late) }, []).steps
+  choices = choices_for(steps[steps.size - 1], history, 2)
+  choices.map(choice => choice.instead.map(it => it.what))
+}
+
+test "a gone item can be put back, or its change can go to another of its kind" {
+  expect offered([:add("Tandem", bike), :revalue("Bike", 900)], :remove("Bike"))
+    == [[], [:add("Bike", Item { kind: :bicycle, value: 900 })], [:revalue("Tandem", 900)]]
+
+  expect offered([:add("Tandem", bike), :remove("Bike")], :remove("Bike"))
+    == [[], [:remove("Tandem")]]
+}
+
+test "adding an item twice can become a revaluation, if the values differ" {
+  cheaper = Item { ..bike, value: 700 }
+  expect offered([:add("Tandem", cheaper)], :add("Tandem", bike)) == [[], [:revalue("Tandem", 700)]]
+  expect offered([:add("Tandem", bike)], :add("Tandem", bike)) == [[]]
+}
+
+test "a canceled policy can be reinstated for a change" {
+  expect offered([:move(city)], :cancel) == [[], [:reinstate, :move(city)]]
+  expect offered([:cancel], :cancel) == [[]]
+}
+
+test "a change that repeats the late one can only be dropped" {
+  expect offered([:move(city)], :move(city)) == [[]]
+  expect offered([:move(city)], :remove("Bike")).is_empty()
+}
