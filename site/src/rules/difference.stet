@@ -1,0 +1,56 @@
+// How the premium differs between two histories, day by day and period by period.
+import ./history { History }
+import ./term { Day }
+
+// Some days in a row, with their yearly rate and their cost in the old history and in the new one.
+pub data Span { first: Day, last: Day, old_rate: Int, new_rate: Int, old_cost: Int, new_cost: Int }
+
+pub fn Span.difference(self) -> Int { @new_cost - @old_cost }
+
+pub fn Span.size(self) -> Int { @last - @first + 1 }
+
+// A span for each day of the term. A first document has no old history, so that costs nothing.
+pub fn by_day(before: History?, after: History) -> List<Span> {
+  require before is not some(history) or history.term == after.term
+  claim result.sum(span => span.new_cost) == after.premium()
+  claim result.sum(span => span.old_cost) == (before?.premium() else 0)
+
+  // Nobody is charged or refunded for a day whose rate hasn't changed.
+  claim every span in result {
+    span.old_rate != span.new_rate or span.old_cost == span.new_cost
+  }
+
+  new_costs = after.daily_costs()
+  old_costs = before?.daily_costs() else List.filled(new_costs.size, 0)
+  List.filled_by(new_costs.size, i => {
+    day = after.term.first + i
+    Span {
+      first: day,
+      last: day,
+      old_rate: if before is some(history) { history.cover_on(day).yearly_rate() } else { 0 },
+      new_rate: after.cover_on(day).yearly_rate(),
+      old_cost: old_costs[i],
+      new_cost: new_costs[i],
+    }
+  })
+}
+
+// Joins the neighboring spans that have the same two rates.
+pub fn by_period(days: [Span]) -> List<Span> {
+  claim result.sum(span => span.new_cost) == days.sum(span => span.new_cost)
+  claim result.sum(span => span.old_cost) == days.sum(span => span.old_cost)
+
+  var periods = List<Span>()
+  for day in days {
+    if edit periods.last() is some(period)
+        and (period.old_rate, period.new_rate) == (day.old_rate, day.new_rate) {
+      period.last = day.last
+      period.old_cost += day.old_cost
+      period.new_cost += day.new_cost
+    } else {
+      periods.push(day)
+    }
+  }
+
+  periods
+}
