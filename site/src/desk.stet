@@ -1,0 +1,38 @@
+// The page's state: the register, which is saved in the browser, and today's date. Other files can
+// change the register only by calling the functions here.
+import json { Json }
+import locale
+import storage
+import ./examples { example_register }
+import ./rules/register { Register }
+import ./rules/term { Day }
+
+pub data Saved { register: Register }
+pub Saved is Json
+
+live store = storage.slot("hindsight", Saved { register: Register() }, shows_notice: false)
+
+pub var today = read_date()
+
+pub live register = @store.value.register
+pub live has_save_failed = @store.has_failed
+pub live is_unreadable = @store.is_unreadable
+
+fn read_date() -> Day {
+  (locale.local_date(Clock.now()) else panic("the clock is far out")).day_number()
+}
+
+task follow_the_date {
+  loop {
+    await sleep(1m)
+    @today = read_date()
+  }
+}
+
+// The examples are saved at once, since their documents would otherwise be dated anew at each
+// visit.
+task start_with_examples {
+  if @store.found is none and not @store.is_unreadable {
+    @store.set(Saved { register: example_register(@today) })
+  }
+}

@@ -1,0 +1,52 @@
+// All the policies, and the rates that a new one is given.
+import json { Json }
+import ./cover { Cover }
+import ./document { Refusal }
+import ./policy { Policy, keeps_documents }
+import ./rates { Rates, standard_rates }
+import ./replay { Decision }
+import ./request { Request }
+import ./term { Day, Term }
+
+pub const first_policy_number = 1001
+
+// Each policy has its own copy of the rates, so a change to these reprices nothing.
+pub type Register { pub readonly policies: List<Policy>, pub rates: Rates }
+  // No policy is ever removed, and none loses or alters a document.
+  claim every method {
+    @policies.size >= old @policies.size
+      and every i, policy in old @policies { keeps_documents(policy, @policies[i]) }
+  }
+
+pub Register is Json
+
+pub fn Register.new() -> Register { Register { policies: [], rates: standard_rates } }
+
+pub fn Register.policy(self, number: Int) -> read Policy? {
+  if number < first_policy_number { return none }
+  @policies.get(number - first_policy_number)
+}
+
+// Returns the new policy's number.
+pub fn Register.open(edit self, term: Term, cover: Cover, today: Day) -> Int {
+  claim @policy(result) == Policy(term, cover, today)
+
+  @policies.push(Policy(term, cover, today))
+  first_policy_number + @policies.size - 1
+}
+
+pub fn Register.amend(
+  edit self,
+  number: Int,
+  seen: Int,
+  request: Request,
+  decisions: [Decision],
+  today: Day,
+) {
+  claim every i, other in old @policies {
+    first_policy_number + i == number or @policies[i] == other
+  }
+
+  if @policy(number) is none { fail Refusal.out_of_date }
+  @policies[number - first_policy_number].amend(seen, request, decisions, today)
+}

@@ -1,0 +1,73 @@
+// The table of all the policies.
+import fields
+import time
+import extra/data_table
+import ../desk
+import ../parts/standing { Standing, StandingBadge, standing_of }
+import ../rules/policy { Policy }
+import ../rules/register { first_policy_number }
+import ../rules/term { Day }
+import ../words
+
+data Row {
+  number: Int,
+  holder: Text,
+  street: Text,
+  starts: time.Date,
+  standing: Standing,
+  documents: Int,
+  premium: Int,
+}
+
+Row is fields.Fields
+
+fn row_for(number: Int, policy: Policy, today: Day) -> Row {
+  history = policy.latest().history
+  cover = history.cover_on(history.term.nearest(today))
+  Row {
+    number,
+    holder: cover.holder,
+    street: cover.address.street,
+    starts: time.Date.from_day_number(history.term.first),
+    standing: standing_of(history, today),
+    documents: policy.documents.size,
+    premium: policy.latest().premium,
+  }
+}
+
+pub view PolicyList() {
+  live policies = desk.register.policies
+  live rows =
+    List.filled_by(@policies.size, i => row_for(first_policy_number + i, @policies[i], desk.today))
+  live columns = [
+    data_table.column("holder", "Policyholder", also_shows: ["number"]),
+    data_table.column("street", "Address"),
+    data_table.column("starts", "Year from"),
+    data_table.column("standing", "Today", searchable: false),
+    data_table.column("documents", "Documents", searchable: false),
+    data_table.column("premium", "Premium", searchable: false),
+  ]
+
+  live table = data_table.table(@rows, row => "{row.number}", @columns)
+
+  <section class="policies">
+    <header>
+      <h2>"Policies"</h2>
+      <data_table.Search table={@table} label="Search policies"/>
+    </header>
+    <data_table.Table table={@table} label="Policies" empty="There are no policies yet.">
+      view cell(row, field) {
+        match field {
+          "holder" => {
+            <a class="row-link" href="/policies/{row.number}">{row.holder}</a>
+            <small class="muted">" No. {row.number}"</small>
+          }
+          "standing" => <StandingBadge standing={row.standing}/>
+          "premium" => "{words.money(row.premium)}"
+          else => "{@table.cell_text(row, field)}"
+        }
+      }
+    </data_table.Table>
+    if @table.page_count > 1 { <data_table.Footer table={@table}/> }
+  </section>
+}
