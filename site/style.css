@@ -5,4 +5,87 @@
 :root {
   --font-heading: "Iowan Old Style", Charter, Georgia, "Liberation Serif", serif;
   --radius: 8px;
+
+  --desk: light-dark(#f6f3ec, #141716);
+  --sheet: light-dark(#fffefb, #1d2120);
+
+  /* Violet marks whatever was learned late. Amber is a charge, and green is a refund. */
+  --late: light-dark(#6a3fc0, #c0a6ff);
+  --late-wash: light-dark(#eee7fc, #342a50);
+  --charge: light-dark(#a04e00, #ffb86b);
+  --refund: light-dark(#12723f, #72dba0);
+  --trouble: light-dark(#b3261e, #ff9c94);
+}
+
+@media screen {
+  body, .shell { background: var(--desk); }
+}
+
+h1 { font-size: 2rem; }
+h2 { font-size: 1.25rem; }
+.brand { font-family: var(--font-heading); font-size: 1.25rem; }
+
+.panel {
+  display: flex;
+  flex-direction: column;
+  gap: 1rem;
+  min-width: 0;
+  padding: 1.25rem;
+  border: 1px solid var(--border);
+  border-radius: 12px;
+  background: var(--sheet);
+  --row-background: var(--sheet);
+}
+
+.panel > * { margin: 0; }
+
+.panel > header {
+  display: flex;
+  flex-wrap: wrap;
+  gap: 0.5rem 1rem;
+  align-items: center;
+  justify-content: space-between;
+}
+
+.columns { align-items: start; }
+
+.fields {
+  display: grid;
+  grid-template-columns: repeat(auto-fit, minmax(11rem, 1fr));
+  gap: 0.75rem 1rem;
+  align-items: start;
+}
+
+.amount { font-variant-numeric: tabular-nums; white-space: nowrap; }
+.charge { color: var(--charge); }
+.refund { color: var(--refund); }
+.amount.even { color: var(--muted-foreground); }
+
+.edit-icon {
+  display: grid;
+  flex: none;
+  place-items: center;
+  width: 2rem;
+  height: 2rem;
+  border-radius: 50%;
+  background: var(--muted);
+  color: var(--primary-text);
+}
+
+.changes { display: grid; gap: 1rem; padding: 0; list-style: none; }
+.changes > li { display: flex; gap: 0.75rem; margin: 0; }
+.changes > li > div { display: grid; flex: 1; gap: 0.125rem; min-width: 0; overflow-wrap: anywhere; }
+.changes strong { font-weight: 600; }
+.changes small { color: var(--muted-foreground); }
+.changes .late .edit-icon { background: var(--late-wash); color: var(--late); }
+.changes em { color: var(--late); font-style: normal; font-weight: 600; }
+
+.comparison td:first-child { color: var(--muted-foreground); }
+.comparison tr:has(ins) { --row-background: var(--late-wash); }
+.comparison del { color: var(--muted-foreground); }
+.comparison ins { color: var(--late); font-weight: 600; text-decoration: none; }
+
+@media (max-width: 40rem) {
+  h1 { font-size: 1.6rem; }
+  .panel { padding: 1rem 0.75rem; }
 }

@@ -4,6 +4,8 @@ import calls { CallError }
 import icons { Icon }
 import router
 import ./desk
+import ./parts/missing { Missing }
+import ./screens/policy_screen
 import ./screens/policy_list { PolicyList }
 import ./words
 
@@ -44,6 +46,5 @@ view Home() at "/" in Layout {
 }
 
 view Elsewhere(error: CallError) at else in Layout {
-  <title>"Not found · Hindsight"</title>
-  <h1>{error.message}</h1>
+  if error.kind is :not_found { <Missing what="page"/> } else { <h1>{error.message}</h1> }
 }

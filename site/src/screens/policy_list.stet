@@ -50,7 +50,7 @@ pub view PolicyList() {
 
   live table = data_table.table(@rows, row => "{row.number}", @columns)
 
-  <section class="policies">
+  <section class="panel policies">
     <header>
       <h2>"Policies"</h2>
       <data_table.Search table={@table} label="Search policies"/>
@@ -62,6 +62,7 @@ pub view PolicyList() {
             <a class="row-link" href="/policies/{row.number}">{row.holder}</a>
             <small class="muted">" No. {row.number}"</small>
           }
+          "starts" => "{words.date(row.starts.day_number())}"
           "standing" => <StandingBadge standing={row.standing}/>
           "premium" => "{words.money(row.premium)}"
           else => "{@table.cell_text(row, field)}"

@@ -1,0 +1,41 @@
+// A register for the page tests, whose figures are easy to work out by hand. In a test, today is
+// March 1, 2027.
+import json
+import test_tabs { BrowserTab, css, open_blank_tab }
+import time
+import ./desk { Saved }
+import ./rules/cover { Edit }
+import ./rules/register { Register }
+import ./rules/request { Request }
+import ./rules/samples { change, dollar_a_day }
+import ./rules/term { Day, Term }
+
+pub fn day(text: Str) -> Day {
+  (time.Date.parse(text) else panic("that isn't a date")).day_number()
+}
+
+pub fn enter(edit register: Register, effective: Str, what: Edit, reported: Str) {
+  seen = register.policies[0].documents.size
+  request = Request { entered: change(day(effective), what, document: seen + 1) }
+  register.amend(1001, seen, request, [], day(reported))
+}
+
+// Ana's policy costs $1 a day from October 1. Her bike's new value makes that $1.30 from December
+// 1, and a higher deductible makes it $1.156 from January 1.
+pub fn changed_twice() -> Register {
+  var register = Register()
+  term = Term { first: day("2026-10-01"), last: day("2027-09-30") }
+  _ = register.open(term, dollar_a_day(), day("2026-10-01"))
+  enter(edit register, "2026-12-01", :revalue("Bike", 3825), "2026-12-01")
+  enter(edit register, "2027-01-01", :set_deductible(:high), "2027-01-01")
+  register
+}
+
+pub fn open_with(register: Register, address: Str) -> BrowserTab {
+  tab = open_blank_tab()
+  tab.store(:local, "hindsight", json.encode(Saved { register }))
+  tab.visit(address)
+  tab
+}
+
+pub fn rows(tab: BrowserTab, table: Str) -> List<Text> { tab.texts(css("{table} tbody tr")) }

@@ -1,0 +1,40 @@
+// A policy's changes as they're known now, in the order that they took effect.
+import ../parts/edit_icon { EditIcon }
+import ../rules/history { Change }
+import ../rules/policy { Policy }
+import ../rules/term { Day }
+import ../words
+
+fn days_late(change: Change, policy: Policy) -> Int {
+  document = policy.document(change.document) else return 0
+  document.issued_on - change.effective
+}
+
+pub view ChangeList(policy: Policy, on.pick: Day) {
+  live changes = policy.latest().history.changes
+
+  <section class="panel">
+    <h2>"Changes"</h2>
+    if @changes.is_empty() {
+      <p class="empty">"Nothing has changed since the policy was opened."</p>
+    }
+    <ol class="changes">
+      for position, change in @changes key position {
+        late = days_late(change, policy)
+        <li class.late={late > 0}>
+          <EditIcon what={change.what}/>
+          <div>
+            <strong>{words.describe(change.what)}</strong>
+            <small>
+              <button class="link" on.click={on.pick(change.effective)}>
+                {words.date(change.effective)}
+              </button>
+              " · Document {change.document}"
+              if late > 0 { ", " <em>"{words.days(late)} late"</em> }
+            </small>
+          </div>
+        </li>
+      }
+    </ol>
+  </section>
+}

@@ -1,0 +1,60 @@
+// The cover on a chosen day, as it was known then and as it's known now.
+import time
+import ../parts/comparison { Comparison }
+import ../rules/policy { Policy }
+import ../rules/term { Day }
+import ../words
+
+// `against` is the document that's been chosen to stand for "then", if one has. `then` is the one
+// that does stand for it.
+pub view DayPanel(policy: Policy, day: Day, then: Int?, edit against: Int?, on.pick: Day) {
+  live term = policy.term()
+  live earlier = policy.document(then else 0)
+
+  // A date that's half typed is outside the term, and is left alone until it's finished.
+  fn pick(date: time.Date?) {
+    if date is some(typed) and @term.has(typed.day_number()) { on.pick(typed.day_number()) }
+  }
+
+  var typed: time.Date? = time.Date.from_day_number(day)
+
+  task follow_the_day {
+    restart on day
+
+    @typed = time.Date.from_day_number(day)
+  }
+
+  <section class="panel wide day-panel">
+    <h2>"Cover on {words.date(day)}"</h2>
+    <div class="fields">
+      <label>
+        "Day"
+        <input
+          type="date"
+          min="{time.Date.from_day_number(@term.first)}"
+          max="{time.Date.from_day_number(@term.last)}"
+          value={edit @typed}
+          on.input={pick(@typed)}
+          on.blur={@typed = time.Date.from_day_number(day)}
+        />
+      </label>
+      <label>
+        "“Then” means"
+        <select value={edit @against}>
+          <option value="">"What was known on that day"</option>
+          for i, document in policy.documents key i {
+            <option value="{i + 1}">"Document {i + 1}, of {words.date(document.issued_on)}"</option>
+          }
+        </select>
+      </label>
+    </div>
+    <Comparison then={@earlier?.history} now={policy.latest().history} day={day}/>
+    <p class="sources muted">
+      if then is some(number) {
+        "Then is document {number}, and now is document {policy.documents.size}."
+      } else {
+        "No document had been issued by that day."
+      }
+    </p>
+  </section>
+}
