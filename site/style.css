@@ -1,4 +1,5 @@
 @import "stet/look";
+@import "./styles/timeline.css";
 
 @palette { color: #17605a; gray: warm }
 
@@ -22,7 +23,7 @@
 }
 
 h1 { font-size: 2rem; }
-h2 { font-size: 1.25rem; }
+h2 { font-family: var(--font-heading); font-size: 1.35rem; }
 .brand { font-family: var(--font-heading); font-size: 1.25rem; }
 
 .panel {
@@ -48,6 +49,8 @@ h2 { font-size: 1.25rem; }
 }
 
 .columns { align-items: start; }
+.columns > .panel { flex: 2 1 18rem; }
+.columns > .panel.wide { flex: 3 1 28rem; }
 
 .fields {
   display: grid;

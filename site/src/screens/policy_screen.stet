@@ -4,6 +4,7 @@ import ../app { Layout }
 import ../desk
 import ../parts/missing { Missing }
 import ../parts/standing { StandingBadge, standing_of }
+import ../parts/timeline { DayCursor, Legend, Timeline }
 import ../rules/policy { Policy }
 import ../rules/term { Day }
 import ../words
@@ -25,6 +26,8 @@ view Overview(number: Int, policy: Policy, first_shown: Day) {
   live history = policy.latest().history
   live holder = @history.cover_on(desk.today).holder
   live then = @against.map(it => some(it)) else policy.known_on(@day)
+  live earlier = policy.document(@then else 0)?.history else @history
+  live issued = policy.documents.map(document => document.issued_on)
 
   <title>"{@holder} · Hindsight"</title>
   <header>
@@ -36,6 +39,18 @@ view Overview(number: Int, policy: Policy, first_shown: Day) {
       </p>
     </hgroup>
   </header>
+  <section class="panel">
+    <header>
+      <hgroup>
+        <h2>"The year"</h2>
+        <p>"Drag across it to see what was known on any day, against what's known now."</p>
+      </hgroup>
+      <Legend before="As known then" after="As known now"/>
+    </header>
+    <Timeline before={@earlier} after={@history} issued={@issued}>
+      <DayCursor term={@history.term} day={edit @day}/>
+    </Timeline>
+  </section>
   <div class="columns">
     <DayPanel
       policy={policy}

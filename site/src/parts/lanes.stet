@@ -1,0 +1,69 @@
+// The timeline's lanes: one for each thing that a policy says, with a bar for each stretch of days.
+import ../rules/cover { Cover }
+import ../rules/history { History }
+import ../rules/term { Day }
+import ../words
+
+// A bar is `revised` where the old history said something else, and `struck` where only the old
+// history had anything to say.
+pub type Mark = same | revised | struck
+
+pub data Bar { first: Day, last: Day, text: Text, mark: Mark }
+pub data Lane { label: Text, bars: List<Bar> }
+
+type Subject = address | deductible | item(name: Text)
+
+pub fn lanes(before: History, after: History) -> List<Lane> {
+  var names = Set<Text>()
+  for cover in after.covers + before.covers {
+    for name, _ in cover.items { names.add(name) }
+  }
+
+  var found: List<Lane> = [
+    Lane { label: "Address", bars: bars(:address, before, after) },
+    Lane { label: "Deductible", bars: bars(:deductible, before, after) },
+  ]
+
+  for name in names {
+    found.push(Lane { label: name, bars: bars(:item(name), before, after) })
+  }
+
+  found.retain(lane => not lane.bars.is_empty())
+  found
+}
+
+fn bars(subject: Subject, before: History, after: History) -> List<Bar> {
+  starts = turning_days(before, after)
+  var found = List<Bar>()
+  for i, first in starts {
+    last = (starts.get(i + 1) else after.term.last + 1) - 1
+    (was, now) = (text_of(subject, before.cover_on(first)), text_of(subject, after.cover_on(first)))
+    text = now else was else continue
+    mark: Mark = if now is none { :struck } else if now == was { :same } else { :revised }
+    if edit found.last() is some(bar)
+        and (bar.last + 1, bar.text, bar.mark) == (first, text, mark) {
+      bar.last = last
+    } else {
+      found.push(Bar { first, last, text, mark })
+    }
+  }
+
+  found
+}
+
+// The term's first day, and each day on which either history changes.
+fn turning_days(before: History, after: History) -> List<Day> {
+  var days = Set.of([after.term.first])
+  for change in before.changes + after.changes { days.add(change.effective) }
+
+  days.keys().sorted()
+}
+
+fn text_of(subject: Subject, cover: Cover) -> Text? {
+  if cover.is_canceled { return none }
+  match subject {
+    :address => words.address(cover.address)
+    :deductible => words.dollars(cover.deductible.dollars)
+    :item(name) => words.dollars((try cover.items.get(name)).value)
+  }
+}
