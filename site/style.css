@@ -1,4 +1,5 @@
 @import "stet/look";
+@import "./styles/document.css";
 @import "./styles/timeline.css";
 
 @palette { color: #17605a; gray: warm }
@@ -51,6 +52,8 @@ h2 { font-family: var(--font-heading); font-size: 1.35rem; }
 .columns { align-items: start; }
 .columns > .panel { flex: 2 1 18rem; }
 .columns > .panel.wide { flex: 3 1 28rem; }
+
+.back { display: inline-flex; gap: 0.4em; align-items: center; text-decoration: none; }
 
 .fields {
   display: grid;

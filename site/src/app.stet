@@ -5,6 +5,7 @@ import icons { Icon }
 import router
 import ./desk
 import ./parts/missing { Missing }
+import ./screens/document_screen
 import ./screens/policy_screen
 import ./screens/policy_list { PolicyList }
 import ./words

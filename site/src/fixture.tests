@@ -7,7 +7,7 @@ import ./desk { Saved }
 import ./rules/cover { Edit }
 import ./rules/register { Register }
 import ./rules/request { Request }
-import ./rules/samples { change, dollar_a_day }
+import ./rules/samples { change, city, dollar_a_day }
 import ./rules/term { Day, Term }
 
 pub fn day(text: Str) -> Day {
@@ -28,6 +28,13 @@ pub fn changed_twice() -> Register {
   _ = register.open(term, dollar_a_day(), day("2026-10-01"))
   enter(edit register, "2026-12-01", :revalue("Bike", 3825), "2026-12-01")
   enter(edit register, "2027-01-01", :set_deductible(:high), "2027-01-01")
+  register
+}
+
+// The premium is then 31 days at $1, 30 at $1.36, 31 at $1.78 and 273 at $1.5784.
+pub fn moved_late() -> Register {
+  var register = changed_twice()
+  enter(edit register, "2026-11-01", :move(city), "2027-02-10")
   register
 }
 

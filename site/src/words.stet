@@ -2,6 +2,9 @@
 import locale
 import time
 import ./rules/cover { Address, Edit }
+import ./rules/document { Document }
+import ./rules/history { Change }
+import ./rules/replay { Decision }
 import ./rules/term { Day }
 
 pub fn money(cents: Int) -> Text { locale.money_minor(cents, "USD") }
@@ -36,4 +39,25 @@ pub fn describe(what: Edit) -> Text {
     :cancel => "Policy canceled"
     :reinstate => "Policy reinstated"
   }
+}
+
+pub fn describe_change(change: Change) -> Text {
+  "{describe(change.what)}, from {date(change.effective)}"
+}
+
+// Why a document was issued.
+pub fn purpose(document: Document) -> Text {
+  match (document.entered, document.withdrawn) {
+    (none, none) => "Policy opened"
+    (some(entered), none) => describe_change(entered)
+    (none, some(withdrawn)) => "Withdrawn: {describe_change(withdrawn)}"
+    (some(entered), some(_)) => "Corrected: {describe_change(entered)}"
+  }
+}
+
+// What came of a change that was raised.
+pub fn outcome(decision: Decision) -> Text {
+  if decision.instead.is_empty() { return "Dropped" }
+  if decision.instead.has(decision.change) { return "Kept, with the policy reinstated that day" }
+  "Replaced by: {decision.instead.map(change => describe(change.what)).join("; ")}"
 }

@@ -141,8 +141,8 @@
 .legend .old-rate::before { height: 0; border-top: 2px dashed; }
 .legend .new-rate::before { height: 3px; background: var(--primary-text); }
 .legend .revised::before { background: color-mix(in srgb, var(--late) 35%, var(--sheet)); }
-.legend .extra::before { background: color-mix(in srgb, var(--charge) 35%, var(--sheet)); }
-.legend .back::before { background: color-mix(in srgb, var(--refund) 35%, var(--sheet)); }
+.legend .charged::before { background: color-mix(in srgb, var(--charge) 35%, var(--sheet)); }
+.legend .refunded::before { background: color-mix(in srgb, var(--refund) 35%, var(--sheet)); }
 
 @media (max-width: 40rem) {
   .timeline { --label-width: 4.75rem; font-size: 0.7rem; }

@@ -94,7 +94,7 @@ pub view Legend(before: Str, after: Str) {
     <li class="old-rate">{before}</li>
     <li class="new-rate">{after}</li>
     <li class="revised">"Cover that differs"</li>
-    <li class="extra">"Charge"</li>
-    <li class="back">"Refund"</li>
+    <li class="charged">"Charge"</li>
+    <li class="refunded">"Refund"</li>
   </ul>
 }

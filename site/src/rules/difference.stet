@@ -1,9 +1,11 @@
 // How the premium differs between two histories, day by day and period by period.
+import fields
 import ./history { History }
 import ./term { Day }
 
 // Some days in a row, with their yearly rate and their cost in the old history and in the new one.
 pub data Span { first: Day, last: Day, old_rate: Int, new_rate: Int, old_cost: Int, new_cost: Int }
+pub Span is fields.Fields
 
 pub fn Span.difference(self) -> Int { @new_cost - @old_cost }
 

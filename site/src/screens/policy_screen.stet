@@ -10,6 +10,7 @@ import ../rules/term { Day }
 import ../words
 import ./change_list { ChangeList }
 import ./day_panel { DayPanel }
+import ./ledger { Ledger, Totals }
 
 view PolicyScreen(number: Int, day: time.Date?) at "/policies/{number}" in Layout {
   if desk.register.policy(number) is some(policy) {
@@ -38,6 +39,7 @@ view Overview(number: Int, policy: Policy, first_shown: Day) {
         <StandingBadge standing={standing_of(@history, desk.today)}/>
       </p>
     </hgroup>
+    <Totals policy={policy}/>
   </header>
   <section class="panel">
     <header>
@@ -61,4 +63,5 @@ view Overview(number: Int, policy: Policy, first_shown: Day) {
     />
     <ChangeList policy={policy} on.pick={@day = value}/>
   </div>
+  <Ledger number={number} policy={policy}/>
 }

@@ -1,16 +1,9 @@
 import test_tabs { css }
-import ../fixture { changed_twice, day, enter, open_with, rows }
+import ../fixture { changed_twice, day, enter, moved_late, open_with, rows }
 import ../rules/register { Register }
-import ../rules/samples { city, dollar_a_day }
+import ../rules/samples { dollar_a_day }
 
 with test_tabs
-
-// The premium is then 31 days at $1, 30 at $1.36, 31 at $1.78 and 273 at $1.5784.
-fn moved_late() -> Register {
-  var register = changed_twice()
-  enter(edit register, "2026-11-01", :move(city), "2027-02-10")
-  register
-}
 
 test "a policy's row leads to its changes, in the order that they took effect" {
   tab = open_with(moved_late(), "/")

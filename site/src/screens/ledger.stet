@@ -1,0 +1,67 @@
+// A policy's documents, with what each one charged or refunded.
+import fields
+import extra/data_table
+import ../parts/amount { Amount }
+import ../rules/policy { Policy }
+import ../rules/term { Day }
+import ../words
+
+data Row { number: Int, issued_on: Day, purpose: Text, adjustment: Int, premium: Int }
+Row is fields.Fields
+
+fn rows_for(policy: Policy) -> List<Row> {
+  List.filled_by(policy.documents.size, i => {
+    document = policy.documents[i]
+    Row {
+      number: i + 1,
+      issued_on: document.issued_on,
+      purpose: words.purpose(document),
+      adjustment: document.adjustment,
+      premium: document.premium,
+    }
+  })
+}
+
+pub view Ledger(number: Int, policy: Policy) {
+  live columns = [
+    data_table.column("purpose", "Document", sortable: false, cell_class: "wrap"),
+    data_table.column("issued_on", "Issued", sortable: false),
+    data_table.column("standing", "Standing", has_data: false),
+    data_table.column("adjustment", "Charge or refund", sortable: false),
+    data_table.column("premium", "Premium then", sortable: false),
+  ]
+
+  live rows = rows_for(policy)
+  live table = data_table.table(@rows, row => "{row.number}", @columns, is_paged: false)
+
+  <section class="panel ledger">
+    <h2>"Documents"</h2>
+    <data_table.Table table={@table} label="Documents">
+      view cell(row, field) {
+        match field {
+          "purpose" => <a class="row-link" href="/policies/{number}/documents/{row.number}">
+            "{row.number}. {row.purpose}"
+          </a>
+          "issued_on" => "{words.date(row.issued_on)}"
+          "standing" if row.number == @rows.size => <span class="badge success">"Current"</span>
+          "standing" => <span class="badge">"Superseded"</span>
+          "adjustment" => <Amount cents={row.adjustment}/>
+          else => "{words.money(row.premium)}"
+        }
+      }
+    </data_table.Table>
+  </section>
+}
+
+// The premium here is priced afresh from the history, and isn't the sum of the other two figures.
+pub view Totals(policy: Policy) {
+  live charged = policy.documents.sum(document => max(document.adjustment, 0))
+  live refunded = policy.documents.sum(document => max(-document.adjustment, 0))
+  live premium = policy.latest().history.premium()
+
+  <dl class="totals">
+    <div><dt>"Charged"</dt><dd>{words.money(@charged)}</dd></div>
+    <div class="minus"><dt>"Refunded"</dt><dd>{words.money(@refunded)}</dd></div>
+    <div class="equals"><dt>"Premium for the year"</dt><dd>{words.money(@premium)}</dd></div>
+  </dl>
+}

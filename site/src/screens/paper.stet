@@ -1,0 +1,73 @@
+// A document as the customer gets it. It's drawn only from what was issued, so it never changes.
+import ../parts/settlement { Settlement }
+import ../parts/span_table { PeriodTable }
+import ../rules/cover { Cover }
+import ../rules/difference { Span }
+import ../rules/document { Document }
+import ../words
+
+pub view Paper(policy_number: Int, number: Int, document: Document, periods: List<Span>) {
+  history = document.history
+  addressee = history.cover_on(document.issued_on)
+
+  <article class="paper">
+    <header>
+      <hgroup>
+        <p>"Hindsight Mutual"</p>
+        <h1>
+          if number == 1 { "Policy schedule" } else { "Revised policy schedule" }
+        </h1>
+      </hgroup>
+      <p>
+        "Policy {policy_number}, document {number}" <br/> "Issued {words.date(document.issued_on)}"
+      </p>
+    </header>
+    <p>
+      <strong>{addressee.holder}</strong> <br/>
+      {addressee.address.street} <br/>
+      "Policy year: {words.dates(history.term.first, history.term.last)}"
+    </p>
+    if number > 1 { <Reasons number={number} document={document}/> }
+    <h2>"Cover at the start of the year"</h2>
+    <Schedule cover={history.opening()}/>
+    if not history.changes.is_empty() {
+      <h2>"Changes to that cover"</h2>
+      <dl class="lines history">
+        for i, change in history.changes key i {
+          <div><dt>{words.describe(change.what)}</dt><dd>{words.date(change.effective)}</dd></div>
+        }
+      </dl>
+    }
+    <h2>"The premium"</h2>
+    <PeriodTable periods={periods}/>
+    <Settlement premium={document.premium} adjustment={document.adjustment}/>
+  </article>
+}
+
+view Reasons(number: Int, document: Document) {
+  <h2>"Why this supersedes document {number - 1}"</h2>
+  <ul class="reasons">
+    if document.withdrawn is some(change) { <li>"Withdrawn: {words.describe_change(change)}."</li> }
+    if document.entered is some(change) { <li>"Entered: {words.describe_change(change)}."</li> }
+    for i, decision in document.decisions key i {
+      <li>
+        "No longer made sense: {words.describe_change(decision.change)}. {words.outcome(decision)}."
+      </li>
+    }
+  </ul>
+}
+
+view Schedule(cover: Cover) {
+  <p>
+    "At {words.address(cover.address)}, with a deductible of {words.dollars(cover.deductible.dollars)}."
+  </p>
+  <dl class="lines schedule">
+    for name, item in cover.items {
+      <div>
+        <dt>"{name}, insured for {words.dollars(item.value)}"</dt>
+        <dd>"{words.money(cover.price_of(item))} a year"</dd>
+      </div>
+    }
+    <div><dt>"Policy fee"</dt><dd>"{words.money(cover.rates.fee)} a year"</dd></div>
+  </dl>
+}

@@ -1,0 +1,66 @@
+/* A document on its sheet of paper, and the sums that other screens share with it. */
+.filed { display: grid; grid-template-columns: minmax(0, 1fr); gap: 1.25rem; width: 100%; max-width: 52rem; margin-inline: auto; }
+
+.paper {
+  display: grid;
+  grid-template-columns: minmax(0, 1fr);
+  gap: 0.75rem;
+  padding: clamp(1rem, 5vw, 3.5rem);
+  border-top: 6px solid var(--primary);
+  background: var(--sheet);
+  box-shadow: 0 1px 3px rgb(0 0 0 / 15%), 0 8px 24px rgb(0 0 0 / 6%);
+  overflow-wrap: anywhere;
+}
+
+.paper > * { margin: 0; }
+.paper > header { display: flex; flex-wrap: wrap; gap: 0.5rem 2rem; align-items: end; justify-content: space-between; margin-bottom: 1rem; }
+.paper > header p { margin: 0; color: var(--muted-foreground); }
+.paper hgroup > p { color: var(--primary-text); font-weight: 600; letter-spacing: 0.1em; text-transform: uppercase; }
+.paper > h2 { margin-top: 1.25rem; padding-bottom: 0.25rem; border-bottom: 1px solid var(--foreground); font-size: 1.15rem; }
+
+.superseded { display: flex; flex-wrap: wrap; gap: 0.5rem 1rem; align-items: center; margin: 0; }
+
+.superseded strong {
+  padding: 0.2rem 0.75rem;
+  border: 4px double;
+  border-radius: 6px;
+  color: var(--trouble);
+  font-size: 1.1rem;
+  letter-spacing: 0.12em;
+  text-transform: uppercase;
+  rotate: -3deg;
+}
+
+.lines, .settlement { display: grid; grid-template-columns: minmax(0, 1fr); gap: 0.4rem; }
+.lines > div, .settlement > div { display: flex; gap: 1rem; align-items: baseline; justify-content: space-between; }
+.lines :is(dt, dd), .settlement :is(dt, dd) { margin: 0; color: inherit; font: inherit; }
+.lines > div > dd, .settlement > div > dd { font-variant-numeric: tabular-nums; white-space: nowrap; }
+.paper .settlement { justify-self: end; width: min(100%, 20rem); }
+
+.settlement .total {
+  padding-top: 0.4rem;
+  border-top: 1px solid var(--foreground);
+  font-family: var(--font-heading);
+  font-size: 1.6rem;
+  font-weight: 700;
+}
+
+.totals { display: flex; gap: 2.25rem; margin: 0; }
+.totals > div { position: relative; }
+.totals dt { color: var(--muted-foreground); font-size: 0.8rem; font-weight: 400; }
+.totals dd { margin: 0; font-family: var(--font-heading); font-size: 1.5rem; }
+.totals .equals dd { font-weight: 700; }
+.totals dd::before { position: absolute; left: -1.55rem; color: var(--muted-foreground); font-weight: 400; }
+.totals .minus dd::before { content: "−"; }
+.totals .equals dd::before { content: "="; }
+
+@media (max-width: 40rem) {
+  .totals { gap: 1.75rem; }
+  .totals dd { font-size: 1.1rem; }
+  .totals dd::before { left: -1.2rem; }
+}
+
+@media print {
+  .screen-only { display: none !important; }
+  .paper { padding: 1rem 0 0; box-shadow: none; }
+}
