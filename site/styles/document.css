@@ -10,6 +10,7 @@
   background: var(--sheet);
   box-shadow: 0 1px 3px rgb(0 0 0 / 15%), 0 8px 24px rgb(0 0 0 / 6%);
   overflow-wrap: anywhere;
+  --row-background: var(--sheet);
 }
 
 .paper > * { margin: 0; }
@@ -43,6 +44,13 @@
   font-family: var(--font-heading);
   font-size: 1.6rem;
   font-weight: 700;
+}
+
+.days { max-height: 26rem; }
+.days-total { font-weight: 600; text-align: end; }
+
+@media (min-width: 40rem) {
+  .ledger th:first-child { width: 46%; }
 }
 
 .totals { display: flex; gap: 2.25rem; margin: 0; }

@@ -10,7 +10,7 @@ fn figure(field: Str, label: Str) -> data_table.Column {
 
 pub view PeriodTable(periods: List<Span>) {
   live columns = [
-    data_table.column("dates", "Period", cell_class: "wrap", has_data: false),
+    data_table.column("dates", "Period", has_data: false),
     figure("days", "Days"),
     figure("old_rate", "Old yearly rate"),
     figure("new_rate", "New yearly rate"),
@@ -32,7 +32,7 @@ pub view DayTable(days: List<Span>) {
   ]
 
   live rows = days.filter(day => day.difference() != 0)
-  live table = data_table.table(@rows, span => "{span.first}", @columns)
+  live table = data_table.table(@rows, span => "{span.first}", @columns, is_paged: false)
 
   <data_table.Table
     table={@table}
@@ -42,7 +42,12 @@ pub view DayTable(days: List<Span>) {
     empty="No day's cost has changed."
     cell={Cell}
   />
-  if not @rows.is_empty() { <data_table.Footer table={@table}/> }
+  if not @rows.is_empty() {
+    <p class="days-total">
+      "Over {words.days(@rows.size)}: "
+      <Amount cents={@rows.sum(day => day.difference())}/>
+    </p>
+  }
 }
 
 view Cell(span: Span, field: Text) {

@@ -30,6 +30,7 @@ test "a document shows its working, by period and by day" {
 
   expect tab.texts(css(".settlement dd")) == ["$557.88", "$416.89", "$140.99"]
   expect rows(tab, ".days")[0] == "Nov 1, 2026 $1.00 $1.36 +$0.36"
+  expect tab.texts(css(".days-total")) == ["Over 334 days: +$140.99"]
 }
 
 test "a document that's been superseded says so, and reads just as it did" {
