@@ -14,11 +14,7 @@ pub data Lane { label: Text, bars: List<Bar> }
 type Subject = address | deductible | item(name: Text)
 
 pub fn lanes(before: History, after: History) -> List<Lane> {
-  var names = Set<Text>()
-  for cover in after.covers + before.covers {
-    for name, _ in cover.items { names.add(name) }
-  }
-
+  names = Set.of(after.item_names() + before.item_names())
   var found: List<Lane> = [
     Lane { label: "Address", bars: bars(:address, before, after) },
     Lane { label: "Deductible", bars: bars(:deductible, before, after) },

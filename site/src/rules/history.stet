@@ -66,6 +66,11 @@ pub fn History.count_by(self, day: Int) -> Size {
 
 pub fn History.cover_on(self, day: Int) -> read Cover { @covers[@count_by(day)] }
 
+// The items that are on the policy at any time, in the order that they came.
+pub fn History.item_names(self) -> List<Text> {
+  Set.of(@covers.flat_map(cover => cover.items.keys())).keys()
+}
+
 // What each day of the term costs.
 pub fn History.daily_costs(self) -> List<Int> {
   claim result.size == @term.size()
