@@ -1,6 +1,7 @@
 @import "stet/look";
 @import "./styles/document.css";
 @import "./styles/timeline.css";
+@import "./styles/workbench.css";
 
 @palette { color: #17605a; gray: warm }
 

@@ -3,8 +3,10 @@
 import calls { CallError }
 import icons { Icon }
 import router
+import widgets/toasts
 import ./desk
 import ./parts/missing { Missing }
+import ./screens/change_screen
 import ./screens/document_screen
 import ./screens/policy_screen
 import ./screens/policy_list { PolicyList }
@@ -26,6 +28,7 @@ pub view Layout(children: view()) {
       <StorageProblem/>
       children()
     </main>
+    <toasts.ToastList/>
   </div>
 }
 

@@ -5,6 +5,8 @@ import locale
 import storage
 import ./examples { example_register }
 import ./rules/register { Register }
+import ./rules/replay { Decision }
+import ./rules/request { Request }
 import ./rules/term { Day }
 
 pub data Saved { register: Register }
@@ -35,4 +37,12 @@ task start_with_examples {
   if @store.found is none and not @store.is_unreadable {
     @store.set(Saved { register: example_register(@today) })
   }
+}
+
+// Issues a policy's next document, dated today. It fails if document `seen` is no longer the
+// latest.
+pub fn amend(number: Int, seen: Int, request: Request, decisions: [Decision]) {
+  day = read_date()
+  @today = day
+  @store.change(saved => saved.register.amend(number, seen, request, decisions, day))
 }

@@ -1,7 +1,7 @@
 // How the page writes money, dates and changes.
 import locale
 import time
-import ./rules/cover { Address, Edit }
+import ./rules/cover { Address, Edit, Objection }
 import ./rules/document { Document }
 import ./rules/history { Change }
 import ./rules/replay { Decision }
@@ -15,6 +15,11 @@ pub fn dollars(count: Int) -> Text { locale.money(count, "USD", decimals: 0) }
 pub fn signed_money(cents: Int) -> Text {
   sign = if cents > 0 { "+" } else if cents < 0 { "−" } else { "" }
   sign + money(cents.abs())
+}
+
+pub fn bill(cents: Int) -> Text {
+  if cents == 0 { return "nothing to pay" }
+  "a {if cents > 0 { "charge" } else { "refund" }} of {money(cents.abs())}"
 }
 
 pub fn date(day: Day) -> Text { locale.date(time.Date.from_day_number(day)) }
@@ -60,4 +65,26 @@ pub fn outcome(decision: Decision) -> Text {
   if decision.instead.is_empty() { return "Dropped" }
   if decision.instead.has(decision.change) { return "Kept, with the policy reinstated that day" }
   "Replaced by: {decision.instead.map(change => describe(change.what)).join("; ")}"
+}
+
+pub fn explain(objection: Objection, change: Change) -> Text {
+  day = date(change.effective)
+  match objection {
+    :item_gone => "{change.what.needed_item() else "The item"} isn't on the policy on {day}."
+    :item_already_covered => "That item is already on the policy by {day}."
+    :policy_canceled => "The policy has been canceled by {day}."
+    :no_effect => "That's what the policy already says on {day}."
+  }
+}
+
+// A decision, worded as something that could be done.
+pub fn offer(decision: Decision) -> Text {
+  if decision.instead.has(decision.change) { return "Reinstate the policy that day, and keep it" }
+  replacement = decision.instead.first() else return "Drop this change"
+  match replacement.what {
+    :add(name, item) => "Put {name} back on that day, at {dollars(item.value)}"
+    :revalue(name, value) => "Revalue {name} to {dollars(value)} instead"
+    :remove(name) => "Remove {name} instead"
+    else => describe(replacement.what)
+  }
 }

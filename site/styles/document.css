@@ -53,7 +53,7 @@
   .ledger th:first-child { width: 46%; }
 }
 
-.totals { display: flex; gap: 2.25rem; margin: 0; }
+.totals { display: flex; gap: 2.25rem; margin: 0 1.5rem 0 0; }
 .totals > div { position: relative; }
 .totals dt { color: var(--muted-foreground); font-size: 0.8rem; font-weight: 400; }
 .totals dd { margin: 0; font-family: var(--font-heading); font-size: 1.5rem; }

@@ -1,4 +1,5 @@
 // One policy: what it covered on each day, its changes and its documents.
+import icons { Icon }
 import time
 import ../app { Layout }
 import ../desk
@@ -40,6 +41,10 @@ view Overview(number: Int, policy: Policy, first_shown: Day) {
       </p>
     </hgroup>
     <Totals policy={policy}/>
+    <a class="button primary" href="/policies/{number}/enter">
+      <Icon name={icons.pen_line}/>
+      "Enter a change"
+    </a>
   </header>
   <section class="panel">
     <header>

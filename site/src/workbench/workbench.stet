@@ -1,0 +1,129 @@
+// Where a request is tried out on a policy, settled and issued. Nothing is saved until it's issued.
+import icons { Icon }
+import router
+import time
+import widgets/toasts
+import ../desk
+import ../parts/settlement { Settlement }
+import ../parts/timeline { Legend, Timeline }
+import ../rules/document { Document }
+import ../rules/history { Change }
+import ../rules/policy { Policy }
+import ../rules/replay { Decision, Replay, replay }
+import ../rules/request { Request }
+import ../words
+import ./steps { Steps }
+import ./working { Working }
+
+// A request is ready to be tried, or else there's a sentence about what its form still needs.
+pub type Proposal = ready(Request) | unfinished(Text)
+
+// The children say what's being asked for, and are usually a form.
+pub view Workbench(title: Str, number: Int, policy: Policy, proposal: Proposal, children: view()) {
+  var decisions = List<Decision>()
+
+  live seen = policy.documents.size
+  live history = policy.latest().history
+  live request: Request? = if proposal is :ready(ready) { ready } else { none }
+  live replayed = @request.map(it => replay(@history, it, @decisions))
+  live draft = draft_of(policy, @request, @decisions)
+  live raised = raised_changes(@replayed)
+  live issued = policy.documents.map(document => document.issued_on) + [desk.today]
+
+  // Another tab has issued a document, so these decisions were about a history that's now gone.
+  task forget_decisions {
+    restart on @seen
+
+    @decisions = []
+  }
+
+  fn decide(decision: Decision) {
+    @decisions.retain(other => other.change != decision.change)
+    @decisions.push(decision)
+  }
+
+  fn issue(ready: Request, document: Document) {
+    superseded = @seen
+    desk.amend(number, superseded, ready, @decisions) catch _ {
+      toasts.show("The policy has just been changed in another tab. Check it again.", kind: :error)
+      return
+    }
+
+    toasts.show(
+      "Document {superseded + 1} issued, with {words.bill(document.adjustment)}.",
+      kind: :success,
+    )
+    day = (document.entered else document.withdrawn)?.effective else desk.today
+    router.replace("/policies/{number}?day={time.Date.from_day_number(day)}")
+  }
+
+  <title>"{title} · Hindsight"</title>
+  <header>
+    <hgroup>
+      <h1>{title}</h1>
+      <p>"{@history.cover_on(desk.today).holder} · No. {number}"</p>
+    </hgroup>
+    <a class="back" href="/policies/{number}">
+      <Icon name={icons.arrow_left}/>"Back without issuing"
+    </a>
+  </header>
+  <div class="workbench">
+    <section class="panel">
+      <h2>"The change"</h2>
+      children()
+    </section>
+    <section class="panel" id="replay" tabindex="-1">
+      <h2>"The replay"</h2>
+      if proposal is :unfinished(gap) { <p class="empty" role="status">{gap}</p> }
+      if @request is some(ready) and @replayed is some(result) {
+        <Steps policy={policy} request={ready} steps={result.steps} on.decide={decide(value)}/>
+      }
+    </section>
+    <section class="panel bill">
+      <h2>"The difference"</h2>
+      if @request is some(ready) and @draft is some(document) {
+        <Settlement premium={document.premium} adjustment={document.adjustment}/>
+        <button class="primary" on.click={issue(ready, document)}>
+          "Issue document {@seen + 1}"
+        </button>
+        <small class="muted">"It supersedes document {@seen}, which is kept as it is."</small>
+      } else {
+        <p class="muted" role="status">{hold_up(@request, @replayed)}</p>
+        <button class="primary" disabled>"Issue document {@seen + 1}"</button>
+      }
+    </section>
+  </div>
+  <section class="panel">
+    <header>
+      <h2>"The corrected year"</h2>
+      <Legend before="As it stands" after="With this change"/>
+    </header>
+    <Timeline
+      before={@history}
+      after={@replayed?.history else @history}
+      issued={@issued}
+      raised={@raised}
+    />
+  </section>
+  if @draft is some(document) { <Working before={@history} after={document.history}/> }
+}
+
+// The very document that would be issued, if one can be.
+fn draft_of(policy: Policy, request: Request?, decisions: [Decision]) -> Document? {
+  policy.latest().next(try request, decisions, desk.today) catch _ { return none }
+}
+
+fn raised_changes(replayed: Replay?) -> List<Change> {
+  result = replayed else return []
+  result.steps.filter(step => step.verdict is :raised(_)).map(step => step.change)
+}
+
+// Why there's no figure yet.
+fn hold_up(request: Request?, replayed: Replay?) -> Text {
+  result = replayed else return "The charge or refund will show here, once the change is filled in."
+  if result.objection_to(request?.entered) is not none {
+    return "This change doesn't fit the policy on that day."
+  }
+
+  "{raised_changes(result).size.with_noun("later change needs", "later changes need")} a decision first."
+}

@@ -1,0 +1,25 @@
+/* The workbench: the change, its replay and the difference, from left to right. */
+.workbench { display: grid; grid-template-columns: minmax(0, 1fr); gap: 1rem; }
+.workbench .panel { outline: none; }
+.workbench .empty { flex: 1; }
+.steps .badge { flex: none; align-self: start; }
+.badge.entered { background: var(--late-wash); color: var(--late); }
+.steps .raised .edit-icon { background: var(--trouble); color: var(--sheet); }
+.objection { margin: 0.25rem 0 0; color: var(--trouble); }
+
+.question {
+  display: grid;
+  gap: 0.4rem;
+  margin: 0.4rem 0 0;
+  padding: 0.75rem;
+  border-radius: var(--radius);
+  background: var(--desk);
+}
+
+.question legend { float: left; margin: 0; padding: 0; font-weight: 600; }
+.raised .question { background: color-mix(in srgb, var(--trouble) 9%, var(--sheet)); }
+.bill > button { margin-top: auto; }
+
+@media (min-width: 64rem) {
+  .workbench { grid-template-columns: 17.5rem minmax(0, 1fr) 18rem; }
+}
