@@ -7,6 +7,7 @@ import widgets/toasts
 import ./desk
 import ./parts/missing { Missing }
 import ./screens/change_screen
+import ./screens/correction_screens
 import ./screens/document_screen
 import ./screens/policy_screen
 import ./screens/policy_list { PolicyList }

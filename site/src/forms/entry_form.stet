@@ -1,7 +1,6 @@
 // The form for a change. It has no button, since the replay beside it follows each key.
 import time
 import ../rules/history { History }
-import ../words
 import ./entry { Entry, Sort }
 import ./shared_fields { DeductibleField, KindField, ValueField, ZoneField }
 
@@ -44,9 +43,6 @@ pub view EntryForm(history: History, edit entry: Entry) {
       :cancel => <p class="muted">"That's the first day with no cover, and with nothing to pay."</p>
       :reinstate => <p class="muted">"The cover starts again that day, just as it was left."</p>
     }
-    <small class="muted">
-      "The policy's year is {words.dates(history.term.first, history.term.last)}."
-    </small>
   </form>
 }
 

@@ -1,4 +1,6 @@
 // A policy's changes as they're known now, in the order that they took effect.
+import icons { Icon }
+import widgets/menus
 import ../parts/edit_icon { EditIcon }
 import ../rules/history { Change }
 import ../rules/policy { Policy }
@@ -10,7 +12,7 @@ fn days_late(change: Change, policy: Policy) -> Int {
   document.issued_on - change.effective
 }
 
-pub view ChangeList(policy: Policy, on.pick: Day) {
+pub view ChangeList(number: Int, policy: Policy, on.pick: Day) {
   live changes = policy.latest().history.changes
 
   <section class="panel">
@@ -33,6 +35,15 @@ pub view ChangeList(policy: Policy, on.pick: Day) {
               if late > 0 { ", " <em>"{words.days(late)} late"</em> }
             </small>
           </div>
+          <menus.Menu class="ghost icon" aria-label="Alter “{words.describe_change(change)}”">
+            view label() { <Icon name={icons.ellipsis}/> }
+            <menus.MenuLink href="/policies/{number}/correct/{policy.documents.size}/{position}">
+              "Correct…"
+            </menus.MenuLink>
+            <menus.MenuLink href="/policies/{number}/withdraw/{policy.documents.size}/{position}">
+              "Withdraw…"
+            </menus.MenuLink>
+          </menus.Menu>
         </li>
       }
     </ol>

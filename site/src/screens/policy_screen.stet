@@ -66,7 +66,7 @@ view Overview(number: Int, policy: Policy, first_shown: Day) {
       against={edit @against}
       on.pick={@day = value}
     />
-    <ChangeList policy={policy} on.pick={@day = value}/>
+    <ChangeList number={number} policy={policy} on.pick={@day = value}/>
   </div>
   <Ledger number={number} policy={policy}/>
 }

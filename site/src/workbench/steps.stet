@@ -12,6 +12,13 @@ fn count_untouched(steps: [Step], request: Request) -> Size {
   min(entered, request.withdrawn else steps.size)
 }
 
+// A decision that still stands is always shown, even if it would no longer be offered.
+fn choices_to_show(step: Step, policy: Policy) -> List<Decision> {
+  var choices = choices_for(step, policy.latest().history, policy.documents.size + 1)
+  if step.decision() is some(decision) and not choices.has(decision) { choices.push(decision) }
+  choices
+}
+
 pub view Steps(policy: Policy, request: Request, steps: List<Step>, on.decide: Decision) {
   live untouched = count_untouched(steps, request)
 
@@ -21,6 +28,15 @@ pub view Steps(policy: Policy, request: Request, steps: List<Step>, on.decide: D
     </p>
   }
   <ol class="changes steps">
+    if request.withdrawn_from(policy.latest().history) is some(change) {
+      <li>
+        <EditIcon what={change.what}/>
+        <div>
+          <del>{words.describe(change.what)}</del><small>{words.date(change.effective)}</small>
+        </div>
+        <span class="badge">"Withdrawn"</span>
+      </li>
+    }
     for i, step in steps if i >= @untouched key i {
       is_entered = request.entered == step.change
       <li class.late={is_entered} class.raised={step.verdict is :raised(_)}>
@@ -35,7 +51,7 @@ pub view Steps(policy: Policy, request: Request, steps: List<Step>, on.decide: D
               <Question
                 step={step}
                 reason={words.explain(objection, step.change)}
-                choices={choices_for(step, policy.latest().history, policy.documents.size + 1)}
+                choices={choices_to_show(step, policy)}
                 position={i}
                 on.decide={on.decide(value)}
               />

@@ -61,7 +61,9 @@ pub view Workbench(title: Str, number: Int, policy: Policy, proposal: Proposal, 
   <header>
     <hgroup>
       <h1>{title}</h1>
-      <p>"{@history.cover_on(desk.today).holder} · No. {number}"</p>
+      <p>
+        "{@history.cover_on(desk.today).holder} · No. {number} · {words.dates(@history.term.first, @history.term.last)}"
+      </p>
     </hgroup>
     <a class="back" href="/policies/{number}">
       <Icon name={icons.arrow_left}/>"Back without issuing"

@@ -1,0 +1,84 @@
+// The screens on which a change that's already been entered is corrected or withdrawn. Their
+// addresses name the change by its position in document `seen`.
+import ../app { Layout }
+import ../desk
+import ../forms/entry { Entry }
+import ../forms/entry_form { EntryForm }
+import ../rules/history { Change }
+import ../rules/policy { Policy }
+import ../rules/request { Request }
+import ../words
+import ../workbench/workbench { Proposal, Workbench }
+
+// Once that document is superseded, the position may hold some other change.
+fn find_change(policy: Policy, seen: Int, position: Size) -> Change? {
+  if seen != policy.documents.size { return none }
+  policy.latest().history.changes.get(position)
+}
+
+view CorrectScreen(
+  number: Int,
+  seen: Int,
+  position: Size,
+) at "/policies/{number}/correct/{seen}/{position}" in Layout {
+  if desk.register.policy(number) is some(policy)
+      and find_change(policy, seen, position) is some(change) {
+    <Correct number={number} policy={policy} position={position} change={change}/>
+  } else {
+    <Outdated number={number}/>
+  }
+}
+
+view Correct(number: Int, policy: Policy, position: Size, change: Change) {
+  var entry = Entry.blank(policy.latest().history, desk.today, desk.register.rates)
+    .saying(change.effective, change.what)
+
+  live proposal = propose(@entry, policy, position, change)
+
+  <Workbench title="Correct a change" number={number} policy={policy} proposal={@proposal}>
+    <EntryForm history={policy.latest().history} entry={edit @entry}/>
+  </Workbench>
+}
+
+fn propose(entry: Entry, policy: Policy, position: Size, original: Change) -> Proposal {
+  entered = entry.to_change(policy.latest().history, policy.documents.size + 1) catch gap {
+    return :unfinished(gap.message)
+  }
+
+  if (entered.effective, entered.what) == (original.effective, original.what) {
+    return :unfinished("This is the change as it stands. Alter whatever was wrong.")
+  }
+
+  :ready(Request { entered, withdrawn: position })
+}
+
+view WithdrawScreen(
+  number: Int,
+  seen: Int,
+  position: Size,
+) at "/policies/{number}/withdraw/{seen}/{position}" in Layout {
+  if desk.register.policy(number) is some(policy)
+      and find_change(policy, seen, position) is some(change) {
+    <Workbench
+      title="Withdraw a change"
+      number={number}
+      policy={policy}
+      proposal={:ready(Request { withdrawn: position })}
+    >
+      <p><strong>{words.describe_change(change)}</strong></p>
+      <p class="muted">
+        "The year is replayed as if this had never happened. The documents that mention it stay on file."
+      </p>
+    </Workbench>
+  } else {
+    <Outdated number={number}/>
+  }
+}
+
+view Outdated(number: Int) {
+  <title>"Out of date · Hindsight"</title>
+  <div class="empty">
+    <h1>"This link is out of date."</h1>
+    <a href="/policies/{number}">"See the policy as it is now"</a>
+  </div>
+}
