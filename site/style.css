@@ -1,5 +1,6 @@
 @import "stet/look";
 @import "./styles/document.css";
+@import "./styles/home.css";
 @import "./styles/timeline.css";
 @import "./styles/workbench.css";
 

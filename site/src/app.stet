@@ -9,8 +9,8 @@ import ./parts/missing { Missing }
 import ./screens/change_screen
 import ./screens/correction_screens
 import ./screens/document_screen
+import ./screens/home
 import ./screens/policy_screen
-import ./screens/policy_list { PolicyList }
 import ./words
 
 pub view Layout(children: view()) {
@@ -43,11 +43,6 @@ view StorageProblem() {
       "The saved register is damaged or doesn't add up, so it hasn't been loaded."
     </p>
   }
-}
-
-view Home() at "/" in Layout {
-  <title>"Hindsight"</title>
-  <PolicyList/>
 }
 
 view Elsewhere(error: CallError) at else in Layout {

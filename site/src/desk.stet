@@ -3,13 +3,13 @@
 import json { Json }
 import locale
 import storage
-import ./examples { example_register }
+import ./examples { Report, example_register, example_reports }
 import ./rules/register { Register }
 import ./rules/replay { Decision }
 import ./rules/request { Request }
 import ./rules/term { Day }
 
-pub data Saved { register: Register }
+pub data Saved { register: Register, reports: List<Report> = [] }
 pub Saved is Json
 
 live store = storage.slot("hindsight", Saved { register: Register() }, shows_notice: false)
@@ -17,6 +17,7 @@ live store = storage.slot("hindsight", Saved { register: Register() }, shows_not
 pub var today = read_date()
 
 pub live register = @store.value.register
+pub live reports = @store.value.reports
 pub live has_save_failed = @store.has_failed
 pub live is_unreadable = @store.is_unreadable
 
@@ -35,7 +36,7 @@ task follow_the_date {
 // visit.
 task start_with_examples {
   if @store.found is none and not @store.is_unreadable {
-    @store.set(Saved { register: example_register(@today) })
+    @store.set(Saved { register: example_register(@today), reports: example_reports(@today) })
   }
 }
 
@@ -45,4 +46,8 @@ pub fn amend(number: Int, seen: Int, request: Request, decisions: [Decision]) {
   day = read_date()
   @today = day
   @store.change(saved => saved.register.amend(number, seen, request, decisions, day))
+}
+
+pub fn clear_report(number: Int) {
+  @store.change(saved => saved.reports.retain(report => report.policy != number))
 }

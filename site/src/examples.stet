@@ -8,6 +8,32 @@ import ./rules/register { Register }
 import ./rules/request { Request }
 import ./rules/term { Day, Term }
 
+// Something that a customer has said, which hasn't been entered yet. A policy has at most one.
+pub data Report { policy: Int, said: Text, effective: Day, what: Edit }
+
+pub fn example_reports(today: Day) -> List<Report> {
+  [
+    Report {
+      policy: 1001,
+      said: "Oh, did I never say? I moved into town months ago.",
+      effective: date(today, -4, 14),
+      what: :move(Address { street: "41 Canal Street", zone: :city }),
+    },
+    Report {
+      policy: 1002,
+      said: "Why am I still paying for the road bike? I sold it ages ago.",
+      effective: date(today, -6, 3),
+      what: :remove("Road bike"),
+    },
+    Report {
+      policy: 1003,
+      said: "I've been insured elsewhere for a while. Can you backdate that?",
+      effective: date(today, -4, 1),
+      what: :cancel,
+    },
+  ]
+}
+
 pub fn example_register(today: Day) -> Register {
   var register = Register()
   add_maya(edit register, today)

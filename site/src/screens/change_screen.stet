@@ -1,6 +1,7 @@
 // The screen on which a change is entered.
 import ../app { Layout }
 import ../desk
+import ../examples { Report }
 import ../forms/entry { Entry }
 import ../forms/entry_form { EntryForm }
 import ../parts/missing { Missing }
@@ -8,25 +9,32 @@ import ../rules/policy { Policy }
 import ../rules/request { Request }
 import ../workbench/workbench { Proposal, Workbench }
 
-view EnterScreen(number: Int) at "/policies/{number}/enter" in Layout {
+view EnterScreen(number: Int, from_report: Bool = false) at "/policies/{number}/enter" in Layout {
   if desk.register.policy(number) is some(policy) {
-    <Enter number={number} policy={policy}/>
+    report = desk.reports.first_where(it => from_report and it.policy == number)
+    <Enter number={number} policy={policy} report={report}/>
   } else {
     <Missing what="policy"/>
   }
 }
 
-view Enter(number: Int, policy: Policy) {
-  var entry = Entry.blank(policy.latest().history, desk.today, desk.register.rates)
+view Enter(number: Int, policy: Policy, report: Report?) {
+  var entry = first_entry(policy, report)
 
   <Workbench
     title="Enter a change"
     number={number}
     policy={policy}
     proposal={propose(@entry, policy)}
+    on.issue={if report is not none { desk.clear_report(number) }}
   >
     <EntryForm history={policy.latest().history} entry={edit @entry}/>
   </Workbench>
+}
+
+fn first_entry(policy: Policy, report: Report?) -> Entry {
+  blank = Entry.blank(policy.latest().history, desk.today, desk.register.rates)
+  if report is some(told) { blank.saying(told.effective, told.what) } else { blank }
 }
 
 fn propose(entry: Entry, policy: Policy) -> Proposal {

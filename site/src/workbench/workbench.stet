@@ -19,7 +19,14 @@ import ./working { Working }
 pub type Proposal = ready(Request) | unfinished(Text)
 
 // The children say what's being asked for, and are usually a form.
-pub view Workbench(title: Str, number: Int, policy: Policy, proposal: Proposal, children: view()) {
+pub view Workbench(
+  title: Str,
+  number: Int,
+  policy: Policy,
+  proposal: Proposal,
+  on.issue,
+  children: view(),
+) {
   var decisions = List<Decision>()
 
   live seen = policy.documents.size
@@ -49,6 +56,7 @@ pub view Workbench(title: Str, number: Int, policy: Policy, proposal: Proposal, 
       return
     }
 
+    on.issue()
     toasts.show(
       "Document {superseded + 1} issued, with {words.bill(document.adjustment)}.",
       kind: :success,
