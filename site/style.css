@@ -42,6 +42,7 @@ h2 { font-family: var(--font-heading); font-size: 1.35rem; }
 }
 
 .panel > * { margin: 0; }
+.panel:focus { outline: none; }
 
 .panel > header {
   display: flex;
@@ -62,6 +63,13 @@ h2 { font-family: var(--font-heading); font-size: 1.35rem; }
   grid-template-columns: repeat(auto-fit, minmax(11rem, 1fr));
   gap: 0.75rem 1rem;
   align-items: start;
+}
+
+.item-line {
+  display: grid;
+  grid-template-columns: 3fr 2fr 2fr auto;
+  gap: 0.75rem;
+  align-items: end;
 }
 
 .amount { font-variant-numeric: tabular-nums; white-space: nowrap; }
@@ -96,4 +104,6 @@ h2 { font-family: var(--font-heading); font-size: 1.35rem; }
 @media (max-width: 40rem) {
   h1 { font-size: 1.6rem; }
   .panel { padding: 1rem 0.75rem; }
+  .item-line { grid-template-columns: 1fr 1fr auto; }
+  .item-line > :first-child { grid-column: 1 / -1; }
 }

@@ -10,6 +10,7 @@ import ./screens/change_screen
 import ./screens/correction_screens
 import ./screens/document_screen
 import ./screens/home
+import ./screens/new_policy_screen
 import ./screens/policy_screen
 import ./words
 

@@ -4,10 +4,11 @@ import json { Json }
 import locale
 import storage
 import ./examples { Report, example_register, example_reports }
+import ./rules/cover { Cover }
 import ./rules/register { Register }
 import ./rules/replay { Decision }
 import ./rules/request { Request }
-import ./rules/term { Day }
+import ./rules/term { Day, Term }
 
 pub data Saved { register: Register, reports: List<Report> = [] }
 pub Saved is Json
@@ -38,6 +39,13 @@ task start_with_examples {
   if @store.found is none and not @store.is_unreadable {
     @store.set(Saved { register: example_register(@today), reports: example_reports(@today) })
   }
+}
+
+// Issues a new policy's first document, dated today, and returns the policy's number.
+pub fn open_policy(term: Term, cover: Cover) -> Int {
+  day = read_date()
+  @today = day
+  @store.change(saved => saved.register.open(term, cover, day))
 }
 
 // Issues a policy's next document, dated today. It fails if document `seen` is no longer the

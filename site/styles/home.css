@@ -29,3 +29,5 @@
 .sketch { padding: 1rem 0.75rem; font-size: 0.7rem; }
 .sketch .rails { height: 3.5rem; }
 .sketch .change-marker .edit-icon { width: 1.5rem; height: 1.5rem; }
+
+.policies .search { flex: 0 1 16rem; margin-inline-start: auto; }

@@ -1,6 +1,5 @@
 /* The workbench: the change, its replay and the difference, from left to right. */
 .workbench { display: grid; grid-template-columns: minmax(0, 1fr); gap: 1rem; }
-.workbench .panel { outline: none; }
 .workbench .empty { flex: 1; }
 .steps .badge { flex: none; align-self: start; }
 .badge.entered { background: var(--late-wash); color: var(--late); }

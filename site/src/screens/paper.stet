@@ -1,7 +1,7 @@
 // A document as the customer gets it. It's drawn only from what was issued, so it never changes.
+import ../parts/schedule { Schedule }
 import ../parts/settlement { Settlement }
 import ../parts/span_table { PeriodTable }
-import ../rules/cover { Cover }
 import ../rules/difference { Span }
 import ../rules/document { Document }
 import ../words
@@ -55,19 +55,4 @@ view Reasons(number: Int, document: Document) {
       </li>
     }
   </ul>
-}
-
-view Schedule(cover: Cover) {
-  <p>
-    "At {words.address(cover.address)}, with a deductible of {words.dollars(cover.deductible.dollars)}."
-  </p>
-  <dl class="lines schedule">
-    for name, item in cover.items {
-      <div>
-        <dt>"{name}, insured for {words.dollars(item.value)}"</dt>
-        <dd>"{words.money(cover.price_of(item))} a year"</dd>
-      </div>
-    }
-    <div><dt>"Policy fee"</dt><dd>"{words.money(cover.rates.fee)} a year"</dd></div>
-  </dl>
 }

@@ -1,5 +1,6 @@
 // The table of all the policies.
 import fields
+import icons { Icon }
 import time
 import extra/data_table
 import ../desk
@@ -53,7 +54,8 @@ pub view PolicyList() {
   <section class="panel policies">
     <header>
       <h2>"Policies"</h2>
-      <data_table.Search table={@table} label="Search policies"/>
+      <div class="search"><data_table.Search table={@table} label="Search policies"/></div>
+      <a class="button" href="/new"><Icon name={icons.plus}/>"Open a policy"</a>
     </header>
     <data_table.Table table={@table} label="Policies" empty="There are no policies yet.">
       view cell(row, field) {
