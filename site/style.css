@@ -72,6 +72,11 @@ h2 { font-family: var(--font-heading); font-size: 1.35rem; }
   align-items: end;
 }
 
+.rates { display: grid; grid-template-columns: repeat(auto-fit, minmax(min(17rem, 100%), 1fr)); gap: 1rem; max-width: none; }
+.rates label { grid-template-columns: 1fr 7rem; align-items: center; }
+.rates input { text-align: end; }
+.rates footer { grid-column: 1 / -1; justify-content: start; align-items: center; }
+
 .amount { font-variant-numeric: tabular-nums; white-space: nowrap; }
 .charge { color: var(--charge); }
 .refund { color: var(--refund); }

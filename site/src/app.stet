@@ -12,6 +12,7 @@ import ./screens/document_screen
 import ./screens/home
 import ./screens/new_policy_screen
 import ./screens/policy_screen
+import ./screens/rates_screen
 import ./words
 
 pub view Layout(children: view()) {
@@ -22,6 +23,10 @@ pub view Layout(children: view()) {
         <a href="/" aria-current={if router.segments().first() != "rates" { "page" }}>
           <Icon name={icons.folder_open}/>
           "Register"
+        </a>
+        <a href="/rates" aria-current={if router.segments().first() == "rates" { "page" }}>
+          <Icon name={icons.percent}/>
+          "Rates"
         </a>
       </nav>
       <div class="row muted">{words.date(desk.today)}</div>

@@ -5,6 +5,7 @@ import locale
 import storage
 import ./examples { Report, example_register, example_reports }
 import ./rules/cover { Cover }
+import ./rules/rates { Rates }
 import ./rules/register { Register }
 import ./rules/replay { Decision }
 import ./rules/request { Request }
@@ -55,6 +56,8 @@ pub fn amend(number: Int, seen: Int, request: Request, decisions: [Decision]) {
   @today = day
   @store.change(saved => saved.register.amend(number, seen, request, decisions, day))
 }
+
+pub fn set_rates(rates: Rates) { @store.change(saved => saved.register.rates = rates) }
 
 pub fn clear_report(number: Int) {
   @store.change(saved => saved.reports.retain(report => report.policy != number))
