@@ -72,10 +72,12 @@ h2 { font-family: var(--font-heading); font-size: 1.35rem; }
   align-items: end;
 }
 
-.rates { display: grid; grid-template-columns: repeat(auto-fit, minmax(min(17rem, 100%), 1fr)); gap: 1rem; max-width: none; }
-.rates label { grid-template-columns: 1fr 7rem; align-items: center; }
+.rates { display: flex; flex-flow: row wrap; gap: 1rem; max-width: none; }
+.rates > .panel { flex: 1 1 17rem; gap: 0.75rem; margin: 0; }
+.rates label { display: flex; gap: 1rem; align-items: center; justify-content: space-between; }
+.rates .input { width: 7.5rem; }
 .rates input { text-align: end; }
-.rates footer { grid-column: 1 / -1; justify-content: start; align-items: center; }
+.rates footer { flex-basis: 100%; justify-content: start; align-items: center; margin: 0; border: 0; }
 
 .amount { font-variant-numeric: tabular-nums; white-space: nowrap; }
 .charge { color: var(--charge); }

@@ -78,7 +78,7 @@ view MoneyField(label: Str, edit amount: Usd?) {
   <label>
     <span>{label}</span>
     <span class="input">
-      "$" <input aria-label={label} inputmode="decimal" value={edit @amount}/>
+      <span>"$"</span><input aria-label={label} inputmode="decimal" value={edit @amount}/>
     </span>
   </label>
 }
@@ -87,7 +87,7 @@ view PercentField(label: Str, edit percent: Int?) {
   <label>
     <span>{label}</span>
     <span class="input">
-      <input aria-label={label} inputmode="numeric" value={edit @percent}/> "%"
+      <input aria-label={label} inputmode="numeric" value={edit @percent}/><span>"%"</span>
     </span>
   </label>
 }
