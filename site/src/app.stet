@@ -3,6 +3,7 @@
 import calls { CallError }
 import icons { Icon }
 import router
+import widgets/dialog
 import widgets/toasts
 import ./desk
 import ./parts/missing { Missing }
@@ -14,6 +15,8 @@ import ./screens/new_policy_screen
 import ./screens/policy_screen
 import ./screens/rates_screen
 import ./words
+
+claim before desk.replace_everything(_) { dialog.confirm returned true }
 
 pub view Layout(children: view()) {
   <div class="shell">
@@ -36,6 +39,7 @@ pub view Layout(children: view()) {
       children()
     </main>
     <toasts.ToastList/>
+    <dialog.ConfirmDialog/>
   </div>
 }
 

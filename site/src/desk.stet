@@ -18,6 +18,7 @@ live store = storage.slot("hindsight", Saved { register: Register() }, shows_not
 
 pub var today = read_date()
 
+pub live saved = @store.value
 pub live register = @store.value.register
 pub live reports = @store.value.reports
 pub live has_save_failed = @store.has_failed
@@ -34,19 +35,21 @@ task follow_the_date {
   }
 }
 
+pub fn examples() -> Saved {
+  Saved { register: example_register(@today), reports: example_reports(@today) }
+}
+
 // The examples are saved at once, since their documents would otherwise be dated anew at each
 // visit.
 task start_with_examples {
-  if @store.found is none and not @store.is_unreadable {
-    @store.set(Saved { register: example_register(@today), reports: example_reports(@today) })
-  }
+  if @store.found is none and not @store.is_unreadable { @store.set(examples()) }
 }
 
 // Issues a new policy's first document, dated today, and returns the policy's number.
 pub fn open_policy(term: Term, cover: Cover) -> Int {
   day = read_date()
   @today = day
-  @store.change(saved => saved.register.open(term, cover, day))
+  @store.change(it => it.register.open(term, cover, day))
 }
 
 // Issues a policy's next document, dated today. It fails if document `seen` is no longer the
@@ -54,11 +57,14 @@ pub fn open_policy(term: Term, cover: Cover) -> Int {
 pub fn amend(number: Int, seen: Int, request: Request, decisions: [Decision]) {
   day = read_date()
   @today = day
-  @store.change(saved => saved.register.amend(number, seen, request, decisions, day))
+  @store.change(it => it.register.amend(number, seen, request, decisions, day))
 }
 
-pub fn set_rates(rates: Rates) { @store.change(saved => saved.register.rates = rates) }
+pub fn set_rates(rates: Rates) { @store.change(it => it.register.rates = rates) }
 
 pub fn clear_report(number: Int) {
-  @store.change(saved => saved.reports.retain(report => report.policy != number))
+  @store.change(it => it.reports.retain(report => report.policy != number))
 }
+
+// This is the only way that a document can leave the register.
+pub fn replace_everything(replacement: Saved) { @store.set(replacement) }

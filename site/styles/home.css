@@ -31,3 +31,5 @@
 .sketch .change-marker .edit-icon { width: 1.5rem; height: 1.5rem; }
 
 .policies .search { flex: 0 1 16rem; margin-inline-start: auto; }
+.backups { display: flex; flex-wrap: wrap; gap: 0.25rem; align-items: center; }
+.backups p { margin: 0 auto 0 0; }

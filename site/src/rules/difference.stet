@@ -12,7 +12,7 @@ pub fn Span.difference(self) -> Int { @new_cost - @old_cost }
 pub fn Span.size(self) -> Int { @last - @first + 1 }
 
 // A span for each day of the term. A first document has no old history, so that costs nothing.
-pub fn by_day(before: History?, after: History) -> List<Span> {
+pub fn by_day(before: read History?, after: History) -> List<Span> {
   require before is not some(history) or history.term == after.term
   claim result.sum(span => span.new_cost) == after.premium()
   claim result.sum(span => span.old_cost) == (before?.premium() else 0)

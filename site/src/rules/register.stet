@@ -50,3 +50,15 @@ pub fn Register.amend(
   if @policy(number) is none { fail Refusal.out_of_date }
   @policies[number - first_policy_number].amend(seen, request, decisions, today)
 }
+
+// How many documents would be lost, if `other` took this register's place.
+pub fn Register.count_documents_missing_from(self, other: Register) -> Int {
+  var missing = 0
+  for i, policy in @policies {
+    for j, document in policy.documents {
+      if other.policies.get(i)?.document(j + 1) != document { missing += 1 }
+    }
+  }
+
+  missing
+}

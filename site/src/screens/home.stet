@@ -1,5 +1,6 @@
 // The first screen, which says what the page is for and lists what there is to do.
 import ../app { Layout }
+import ./backups { Backups }
 import ./policy_list { PolicyList }
 import ./tray { Tray }
 
@@ -14,4 +15,5 @@ view Home() at "/" in Layout {
   </hgroup>
   <Tray/>
   <PolicyList/>
+  <Backups/>
 }

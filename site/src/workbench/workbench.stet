@@ -123,13 +123,13 @@ fn draft_of(policy: Policy, request: Request?, decisions: [Decision]) -> Documen
   policy.latest().next(try request, decisions, desk.today) catch _ { return none }
 }
 
-fn raised_changes(replayed: Replay?) -> List<Change> {
+fn raised_changes(replayed: read Replay?) -> List<Change> {
   result = replayed else return []
   result.steps.filter(step => step.verdict is :raised(_)).map(step => step.change)
 }
 
 // Why there's no figure yet.
-fn hold_up(request: Request?, replayed: Replay?) -> Text {
+fn hold_up(request: Request?, replayed: read Replay?) -> Text {
   result = replayed else return "The charge or refund will show here, once the change is filled in."
   if result.objection_to(request?.entered) is not none {
     return "This change doesn't fit the policy on that day."

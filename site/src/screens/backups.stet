@@ -1,0 +1,81 @@
+// Taking the register out of this browser, and putting another in its place.
+import browser
+import icons { Icon }
+import json
+import time
+import uploads
+import widgets/dialog
+import widgets/toasts
+import ../desk { Saved }
+import ../rules/register { Register }
+
+fn download() {
+  name = "hindsight-{time.Date.from_day_number(desk.today)}.json"
+  Files.download(File([json.encode(desk.saved)], name))
+}
+
+fn restore(file: File) {
+  text = await Files.read_text(file)
+  backup = json.try_decode<Saved>(text else "") else {
+    toasts.show("That file isn't a backup, or its figures don't add up.", kind: :error)
+    return
+  }
+
+  await offer_to_replace("Restore this backup?", backup)
+}
+
+fn offer_to_replace(question: Str, replacement: Saved) {
+  lost = desk.register.count_documents_missing_from(replacement.register)
+  detail = "It takes the place of this register and its rates, which erases {lost.with_noun("document", "documents")}."
+  if await dialog.confirm(
+    question,
+    detail: detail,
+    accept: "Replace the register",
+    is_destructive: true,
+  ) {
+    desk.replace_everything(replacement)
+  }
+}
+
+pub view Backups() {
+  var chosen: File? = none
+
+  // The button replaces its file field after each choice, which would take with it any question
+  // that its handler had asked. So the asking is done here.
+  task restore_the_chosen_file {
+    run while @chosen is not none
+
+    if @chosen is some(file) { await restore(file) }
+    @chosen = none
+  }
+
+  <footer class="backups">
+    <p class="muted">"The register is kept only in this browser."</p>
+    <button class="ghost" on.click={download()}>
+      <Icon name={icons.download}/>"Download a backup"
+    </button>
+    <uploads.FileButton
+      class="ghost"
+      accept=".json"
+      multiple={false}
+      on.files={@chosen = value.first()}
+    >
+      <Icon name={icons.upload}/>
+      "Restore one"
+    </uploads.FileButton>
+    <button
+      class="ghost"
+      on.click={await offer_to_replace("Start again with the examples?", desk.examples())}
+    >
+      <Icon name={icons.rotate_ccw}/>
+      "Reset the examples"
+    </button>
+    <button
+      class="ghost"
+      on.click={await offer_to_replace("Start with no policies?", Saved { register: Register() })}
+    >
+      <Icon name={icons.trash_2}/>
+      "Start empty"
+    </button>
+  </footer>
+}

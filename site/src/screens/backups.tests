@@ -1,0 +1,63 @@
+import test_tabs { BrowserTab, css, open_tab }
+import ../fixture { changed_twice, moved_late, open_with, rows }
+
+with test_tabs
+
+fn choose_backup(tab: BrowserTab, text: Str) {
+  tab.add_file("backup.json", "application/json", text.bytes)
+  tab.type(css("input[type=file]"), "backup.json")
+}
+
+test "a backup brings the register to another browser" {
+  tab = open_with(moved_late(), "/")
+  tab.click("Download a backup")
+  backup = tab.downloads()[0]
+  expect backup.name == "hindsight-2027-03-01.json"
+
+  other = open_tab("/", browser: "laptop")
+  choose_backup(other, backup.text())
+  other.click("Replace the register")
+  expect rows(other, ".policies") == rows(tab, ".policies")
+}
+
+test "an older backup says what it would erase, and can be turned down" {
+  tab = open_with(moved_late(), "/")
+  choose_backup(tab, json.encode(Saved { register: changed_twice() }))
+  expect tab.has_text(css("dialog"), "which erases 1 document.")
+  tab.press("escape")
+  expect rows(tab, ".policies")[0].ends_with("4 $557.88")
+}
+
+test "a backup whose money has been altered is refused" {
+  tab = open_tab("/")
+  choose_backup(tab, json.encode(Saved { register: changed_twice() }).replace("-3931", "-4931"))
+  expect tab.is_visible("That file isn't a backup, or its figures don't add up.")
+  expect rows(tab, ".policies").size == 3
+}
+
+test "an emptied register stays empty, until the examples are asked for" {
+  tab = open_tab("/")
+  tab.click("Start empty")
+  expect tab.has_text(css("dialog"), "which erases 10 documents.")
+  tab.click("Replace the register")
+  tab.reload()
+  expect tab.is_visible("There are no policies yet.") and tab.count(css(".tray li")) == 0
+  tab.click("Reset the examples")
+  tab.click("Replace the register")
+  expect tab.count(css(".tray li")) == 3
+}
+
+test "when the browser can't save, the page says so and keeps the work for a backup" {
+  tab = open_with(changed_twice(), "/policies/1001")
+  tab.set_storage_full(true)
+  for number, street in ["2 Oak Street", "3 Ash Street"] {
+    tab.click("Enter a change")
+    tab.type("New address", street)
+    tab.click("Issue document {number + 4}")
+  }
+
+  expect tab.has_text(css(".alert"), "couldn't save")
+  tab.click("Register")
+  tab.click("Download a backup")
+  expect json.decode<Saved>(tab.downloads()[0].text()).register.policies[0].documents.size == 5
+}
