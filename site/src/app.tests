@@ -1,4 +1,5 @@
 import test_tabs { css, open_blank_tab, open_tab, wait }
+import ./fixture { changed_twice, open_with }
 
 with test_tabs
 
@@ -24,4 +25,32 @@ test "a saved register that can't be read is reported, and left as it is" {
   expect tab.has_text(css("[role=alert]"), "damaged")
   expect tab.is_visible("There are no policies yet.")
   expect tab.stored(:local, "hindsight") == "\{broken"
+}
+
+test "a page that's left open dates its documents by the new day" {
+  tab = open_with(changed_twice(), "/policies/1001/enter")
+  tab.type("New address", "2 Oak Street")
+  wait(24h)
+  tab.click("Issue document 4")
+  expect tab.texts(css(".changes small"))[2] == "Mar 1, 2027 · Document 4, 1 day late"
+}
+
+test "every screen fits a phone" {
+  tab = open_tab("/")
+  tab.resize(360, 740)
+  screens = [
+    "/", "/new", "/rates", "/policies/1003", "/policies/1003/documents/3",
+    "/policies/1002/enter?from_report=true", "/policies/1003/withdraw/4/0",
+  ]
+  for address in screens {
+    tab.visit(address)
+    expect not tab.overflows_horizontally(css("html"))
+  }
+}
+
+test "clicking and typing at random breaks nothing" {
+  set_time_limit(120s)
+  for address in ["/", "/policies/1002/enter?from_report=true", "/policies/1003"] {
+    open_tab(address).run_random_steps(40)
+  }
 }
