@@ -1,5 +1,6 @@
 // The cover on a chosen day, as it was known then and as it's known now.
 import time
+import ../parts/amount { Amount }
 import ../parts/comparison { Comparison }
 import ../rules/policy { Policy }
 import ../rules/term { Day }
@@ -49,12 +50,25 @@ pub view DayPanel(policy: Policy, day: Day, then: Int?, edit against: Int?, on.p
       </label>
     </div>
     <Comparison then={@earlier?.history} now={policy.latest().history} day={day}/>
-    <p class="sources muted">
-      if then is some(number) {
-        "Then is document {number}, and now is document {policy.documents.size}."
-      } else {
-        "No document had been issued by that day."
-      }
-    </p>
+    if then is some(number) and @earlier is some(document) {
+      <Sources then={number} old_premium={document.premium} policy={policy}/>
+    } else {
+      <p class="muted">"No document had been issued by that day."</p>
+    }
   </section>
+}
+
+view Sources(then: Int, old_premium: Int, policy: Policy) {
+  (now, premium) = (policy.documents.size, policy.latest().premium)
+
+  <p class="sources muted">
+    if then == now {
+      "Both are from document {now}, since nothing has been reported after it."
+    } else {
+      "Document {then} put the year's premium at {words.money(old_premium)}. "
+      "Document {now} puts it at {words.money(premium)}, a difference of "
+      <Amount cents={premium - old_premium}/>
+      "."
+    }
+  </p>
 }

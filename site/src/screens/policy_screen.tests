@@ -30,11 +30,14 @@ test "a day's cover is shown as it was known then and as it's known now" {
   ]
 
   expect tab.texts(css(".comparison ins")) == ["9 Market Street, City center", "$649.70", "$1.78"]
-  expect tab.is_visible("Then is document 2, and now is document 4.")
+  expect tab.texts(css(".sources")) == [
+    "Document 2 put the year's premium at $456.20. Document 4 puts it at $557.88, a difference of +$101.68.",
+  ]
 
   // By the day of the late report, there's nothing left to differ.
   tab.type("Day", "2027-02-10")
   expect tab.count(css(".comparison ins")) == 0
+  expect tab.is_visible("Both are from document 4, since nothing has been reported after it.")
 }
 
 test "any document can stand for then" {
