@@ -15,7 +15,7 @@
 
   /* Violet marks whatever was learned late. Amber is a charge, and green is a refund. */
   --late: light-dark(#6a3fc0, #c0a6ff);
-  --late-wash: light-dark(#eee7fc, #342a50);
+  --late-wash: light-dark(#eee7fc, #2c2640);
   --charge: light-dark(#a04e00, #ffb86b);
   --refund: light-dark(#12723f, #72dba0);
   --trouble: light-dark(#b3261e, #ff9c94);
@@ -103,6 +103,8 @@ h2 { font-family: var(--font-heading); font-size: 1.35rem; }
 .changes .late .edit-icon { background: var(--late-wash); color: var(--late); }
 .changes em { color: var(--late); font-style: normal; font-weight: 600; }
 
+.comparison table { width: 100%; min-width: 0; table-layout: fixed; }
+.comparison :is(th, td) { min-width: 0; overflow-wrap: anywhere; white-space: normal; }
 .comparison td:first-child { color: var(--muted-foreground); }
 .comparison tr:has(ins) { --row-background: var(--late-wash); }
 .comparison del { color: var(--muted-foreground); }
@@ -111,6 +113,7 @@ h2 { font-family: var(--font-heading); font-size: 1.35rem; }
 @media (max-width: 40rem) {
   h1 { font-size: 1.6rem; }
   .panel { padding: 1rem 0.75rem; }
+  .comparison :is(th, td) { font-size: 0.8rem; }
   .item-line { grid-template-columns: 1fr 1fr auto; }
   .item-line > :first-child { grid-column: 1 / -1; }
 }

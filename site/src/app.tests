@@ -46,6 +46,9 @@ test "every screen fits a phone" {
     tab.visit(address)
     expect not tab.overflows_horizontally(css("html"))
   }
+
+  tab.visit("/policies/1003")
+  expect not tab.overflows_horizontally(css(".comparison"))
 }
 
 test "clicking and typing at random breaks nothing" {

@@ -1,7 +1,9 @@
 /* The workbench: the change, its replay and the difference, from left to right. */
 .workbench { display: grid; grid-template-columns: minmax(0, 1fr); gap: 1rem; }
 .workbench .empty { flex: 1; }
-.steps .badge { flex: none; align-self: start; }
+.steps > li { position: relative; }
+.steps :is(strong, del) { padding-inline-end: 5.5rem; }
+.steps .badge { position: absolute; inset-inline-end: 0; }
 .badge.entered { background: var(--late-wash); color: var(--late); }
 .steps .raised .edit-icon { background: var(--trouble); color: var(--sheet); }
 .objection { margin: 0.25rem 0 0; color: var(--trouble); }

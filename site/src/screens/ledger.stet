@@ -25,7 +25,7 @@ fn rows_for(policy: Policy) -> List<Row> {
 pub view Ledger(number: Int, policy: Policy) {
   live columns = [
     data_table.column("purpose", "Document", sortable: false, cell_class: "wrap"),
-    data_table.column("issued_on", "Issued", sortable: false),
+    data_table.column("issued_on", "Issued", has_data: false),
     data_table.column("standing", "Standing", has_data: false),
     data_table.column("adjustment", "Charge or refund", sortable: false),
     data_table.column("premium", "Premium then", sortable: false),
