@@ -1,5 +1,9 @@
 import test_tabs { css, open_blank_tab, open_tab, wait }
-import ./fixture { changed_twice, open_with }
+import time
+import ./fixture { changed_twice, day, enter, open_with }
+import ./rules/register { Register }
+import ./rules/request { Request }
+import ./rules/samples { bike, change, dollar_a_day }
 
 with test_tabs
 
@@ -56,4 +60,36 @@ test "clicking and typing at random breaks nothing" {
   for address in ["/", "/policies/1002/enter?from_report=true", "/policies/1003"] {
     open_tab(address).run_random_steps(40)
   }
+}
+
+fn large_register(policies: Int, changes: Int) -> Register {
+  var register = changed_twice()
+  for i in 0..changes {
+    effective = time.Date.from_day_number(day("2026-10-01") + i * 37 % 365)
+    enter(edit register, "{effective}", :add("Item {i}", bike), "2027-03-01")
+  }
+
+  for number in 1002..1001 + policies {
+    _ = register.open(register.policies[0].term(), dollar_a_day(), day("2026-10-01"))
+    for seen in 1..6 {
+      request = Request {
+        entered: change(day("2026-11-01") + seen, :revalue("Bike", seen), document: seen + 1),
+      }
+
+      register.amend(number, seen, request, [], day("2027-03-01"))
+    }
+  }
+
+  register
+}
+
+test "a large register opens, and takes a late change beneath sixty others" {
+  set_time_limit(120s)
+  tab = open_with(large_register(policies: 200, changes: 58), "/policies/1001/enter")
+  tab.type("Took effect on", "2026-10-01")
+  tab.type("New address", "2 Oak Street")
+  expect tab.count(css(".steps .success")) == 59
+  tab.click("Issue document 62")
+  expect tab.count(css(".ledger tbody .row-link")) == 62
+  expect tab.count(css(".alert")) == 0
 }
