@@ -1,6 +1,6 @@
 // What's been typed into the form for a new policy, and the history that it would begin with.
 import time
-import ../rules/cover { Address, Cover, Item }
+import ../rules/cover { Address, Cover, Item, Name }
 import ../rules/history { History }
 import ../rules/rates { Deductible, Kind, Rates, Zone }
 import ../rules/term { Term }
@@ -36,8 +36,8 @@ pub fn Application.to_history(self, rates: Rates) -> History {
 }
 
 // A line that's wholly blank is skipped.
-fn read_items(lines: [ItemLine]) -> Map<Text, Item> {
-  var items = Map<Text, Item>()
+fn read_items(lines: [ItemLine]) -> Map<Name, Item> {
+  var items = Map<Name, Item>()
   for line in lines {
     if line.name.is_blank() and line.value is none { continue }
     name = spelled_as_before(read_name(line.name, "each item's name"), items.keys())

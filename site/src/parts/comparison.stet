@@ -1,7 +1,7 @@
 // One day's cover in two histories, side by side.
 import fields
 import extra/data_table
-import ../rules/cover { Cover }
+import ../rules/cover { Cover, Name }
 import ../rules/history { History }
 import ../rules/term { Day }
 import ../words
@@ -26,7 +26,7 @@ fn rows_for(then: History?, now: History, day: Day) -> List<Row> {
 }
 
 // A label and a value for each line of the table.
-fn facts(history: History, day: Day, item_names: Set<Text>) -> List<(Text, Text)> {
+fn facts(history: History, day: Day, item_names: Set<Name>) -> List<(Text, Text)> {
   cover = history.cover_on(day)
   var lines: List<(Text, Text)> = [
     ("Policyholder", cover.holder),

@@ -16,7 +16,7 @@ pub data Cover {
   address: Address,
   deductible: Deductible,
   rates: Rates,
-  items: Map<Text, Item>,
+  items: Map<Name, Item>,
   is_canceled: Bool = false,
 }
 
@@ -46,7 +46,10 @@ pub fn Edit.needed_item(self) -> Text? {
 
 pub fn Cover.objection_to(self, what: Edit) -> Objection? {
   // An edit to an item that's gone is never let through.
-  claim if what.needed_item() is some(name) and not @items.has(name) { result is not none }
+  claim if what is (:revalue(name, _) | :remove(name)) and not @items.has(name) {
+    result == if @is_canceled { Objection.policy_canceled } else { Objection.item_gone }
+  }
+
   claim if @is_canceled { (result is none) == (what is :reinstate) }
 
   if @is_canceled {

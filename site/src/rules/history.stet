@@ -4,7 +4,7 @@ import ./cover { Cover, Edit, Name }
 import ./term { Day, Term }
 
 // `document` is the number of the document that first recorded the change.
-pub data Change { effective: Day, what: Edit, document: Int }
+pub data Change { effective: Day, what: Edit, document: Size }
 
 // `covers[i]` is the cover that `changes[i]` was made to, and the last is what they all leave.
 pub type History {
@@ -85,7 +85,12 @@ pub fn History.daily_costs(self) -> List<Int> {
   })
 }
 
-pub fn History.premium(self) -> Int { @daily_costs().sum() }
+pub fn History.premium(self) -> Int {
+  // So a policy's refunds can never come to more than its charges.
+  claim result >= 0
+
+  @daily_costs().sum()
+}
 
 // However the odd cents fall, a year with no changes costs exactly its yearly rate.
 pub proof fn an_unchanged_year_costs_its_rate(history: History) {

@@ -47,6 +47,8 @@ pub const standard_rates = Rates {
 
 // What a year of cover costs for one item, to the nearest cent.
 pub fn Rates.price(self, kind: Kind, value: Value, zone: Zone, deductible: Deductible) -> Int {
+  spec factors = @zones[Int(zone)] * @deductibles[Int(deductible)]
+  claim (result * 10_000_000 - value * @kinds[Int(kind)] * factors).abs() <= 5_000_000
   claim result >= 0
 
   // The rate is for $1,000, and each of the two factors is a percentage.

@@ -1,6 +1,6 @@
 // Values that the tests of the rules share.
 import time
-import ./cover { Address, Cover, Edit, Item }
+import ./cover { Address, Cover, Edit, Item, Name }
 import ./history { Change, History }
 import ./rates { standard_rates }
 import ./term { Day, Term }
@@ -12,7 +12,7 @@ pub const city = Address { street: "9 Market Street", zone: :city }
 // A year of this costs $36.50 for the fee, $208.50 for the cello and $120 for the bike. That's
 // $365, or a dollar a day.
 pub fn dollar_a_day() -> Cover {
-  var items = Map<Text, Item>()
+  var items = Map<Name, Item>()
   items["Cello"] = Item { kind: :instrument, value: 13_900 }
   items["Bike"] = bike
   Cover {
