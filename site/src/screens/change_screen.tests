@@ -34,11 +34,12 @@ test "a late move is slipped beneath two newer changes, priced and issued" {
   tab.click("Day by day")
   expect tab.texts(css(".days-total")) == ["Over 334 days: +$140.99"]
 
-  tab.click("Issue document 4")
+  tab.double_click("Issue document 4")
   expect tab.is_visible("Document 4 issued, with a charge of $140.99.")
   expect tab.is_visible("Cover on Nov 1, 2026")
   tab.reload()
   expect rows(tab, ".ledger")[3].ends_with("Mar 1, 2027 Current +$140.99 $557.88")
+  expect rows(tab, ".ledger").size == 4
 }
 
 test "a later change to an item that's gone has to be decided before anything is issued" {

@@ -49,7 +49,8 @@ pub view Workbench(
     @decisions.push(decision)
   }
 
-  fn issue(ready: Request, document: Document) {
+  fn issue() {
+    (some(ready), some(document)) = (@request, @draft) else return
     superseded = @seen
     desk.amend(number, superseded, ready, @decisions) catch _ {
       toasts.show("The policy has just been changed in another tab. Check it again.", kind: :error)
@@ -89,19 +90,7 @@ pub view Workbench(
         <Steps policy={policy} request={ready} steps={result.steps} on.decide={decide(value)}/>
       }
     </section>
-    <section class="panel bill">
-      <h2>"The difference"</h2>
-      if @request is some(ready) and @draft is some(document) {
-        <Settlement premium={document.premium} adjustment={document.adjustment}/>
-        <button class="primary" on.click={issue(ready, document)}>
-          "Issue document {@seen + 1}"
-        </button>
-        <small class="muted">"It supersedes document {@seen}, which is kept as it is."</small>
-      } else {
-        <p class="muted" role="status">{hold_up(@request, @replayed)}</p>
-        <button class="primary" disabled>"Issue document {@seen + 1}"</button>
-      }
-    </section>
+    <Bill seen={@seen} draft={@draft} hold_up={hold_up(@request, @replayed)} on.issue={issue()}/>
   </div>
   <section class="panel">
     <header>
@@ -116,6 +105,21 @@ pub view Workbench(
     />
   </section>
   if @draft is some(document) { <Working before={@history} after={document.history}/> }
+}
+
+view Bill(seen: Int, draft: Document?, hold_up: Text, on.issue) {
+  <section class="panel bill">
+    <h2>"The difference"</h2>
+    if draft is some(document) {
+      <Settlement premium={document.premium} adjustment={document.adjustment}/>
+    } else {
+      <p class="muted" role="status">{hold_up}</p>
+    }
+    <button class="primary" disabled={draft is none} on.click={on.issue()}>
+      "Issue document {seen + 1}"
+    </button>
+    <small class="muted">"It supersedes document {seen}, which is kept as it is."</small>
+  </section>
 }
 
 // The very document that would be issued, if one can be.
