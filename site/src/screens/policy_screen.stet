@@ -15,7 +15,13 @@ import ./ledger { Ledger, Totals }
 
 view PolicyScreen(number: Int, day: time.Date?) at "/policies/{number}" in Layout {
   if desk.register.policy(number) is some(policy) {
-    <Overview number={number} policy={policy} first_shown={day?.day_number() else desk.today}/>
+    // A backup that's restored in another tab can give this number to a policy with another year.
+    <Overview
+      key={policy.term().first}
+      number={number}
+      policy={policy}
+      first_shown={day?.day_number() else desk.today}
+    />
   } else {
     <Missing what="policy"/>
   }
@@ -27,7 +33,12 @@ view Overview(number: Int, policy: Policy, first_shown: Day) {
 
   live history = policy.latest().history
   live holder = @history.cover_on(desk.today).holder
-  live then = @against.map(it => some(it)) else policy.known_on(@day)
+  live then = if policy.document(@against else 0) is none {
+    policy.known_on(@day)
+  } else {
+    @against
+  }
+
   live earlier = policy.document(@then else 0)?.history else @history
   live issued = policy.documents.map(document => document.issued_on)
 

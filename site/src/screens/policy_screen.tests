@@ -1,7 +1,8 @@
+import json
 import test_tabs { css }
 import ../fixture { changed_twice, day, enter, moved_late, open_with, rows }
 import ../rules/register { Register }
-import ../rules/samples { dollar_a_day }
+import ../rules/samples { dollar_a_day, year_2026 }
 
 with test_tabs
 
@@ -74,4 +75,16 @@ test "a day outside the year, or a policy that isn't there, does no harm" {
   expect tab.is_visible("There's no such policy.")
   tab.visit("/nowhere")
   expect tab.is_visible("There's no such page.")
+}
+
+test "the screen follows a register that another tab has replaced" {
+  tab = open_with(moved_late(), "/policies/1001")
+  tab.type("“Then” means", "Document 4, of Feb 10, 2027")
+  tab.store(:local, "hindsight", json.encode(desk.Saved { register: changed_twice() }))
+  expect tab.is_visible("Both are from document 3, since nothing has been reported after it.")
+
+  var register = Register()
+  _ = register.open(year_2026, dollar_a_day(), day("2026-01-01"))
+  tab.store(:local, "hindsight", json.encode(desk.Saved { register }))
+  expect tab.is_visible("Cover on Dec 31, 2026")
 }
