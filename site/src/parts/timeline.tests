@@ -35,6 +35,7 @@ test "the chart steps through the yearly rates, and shades the days that were re
   shared = "0,46.09 61,46.09 61,22.00 92,22.00 92,33.56 123,33.56"
   expect tab.attribute(css("polyline.old-rate"), "points") == "{shared} 123,33.56 365,33.56"
   expect tab.attribute(css("polyline.new-rate"), "points") == "{shared} 123,78.00 365,78.00"
+  expect tab.attribute(css("rect.refund"), "y")?.starts_with("33.56") == true
   expect tab.attribute(css("rect.refund"), "x") == "123"
   expect tab.attribute(css("rect.refund"), "width") == "242"
   expect tab.count(css("rect.charge")) == 0
@@ -64,4 +65,15 @@ test "dragging across the timeline picks a day, until the button is let go" {
   expect tab.value("Day") == "2026-10-01"
   tab.press_in("Day on the timeline", "right")
   expect tab.is_visible("Cover on Oct 2, 2026")
+}
+
+test "each month is named where it begins, and documents of one day share a marker" {
+  var register = changed_twice()
+  enter(edit register, "2027-01-01", :remove("Bike"), "2027-01-01")
+  tab = open_with(register, "/policies/1001")
+  expect tab.texts(css(".document-marker")) == ["1", "2", "3–4"]
+  expect tab.texts(css(".months span")).join(" ")
+    == "Oct Nov Dec Jan Feb Mar Apr May Jun Jul Aug Sep"
+  january = tab.bounding_box(css(".months span", text: "Jan"))
+  expect (january.x - tab.bounding_box(css(".bar", text: "$1,000")).x).abs() < 0.5
 }

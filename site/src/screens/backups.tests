@@ -1,5 +1,5 @@
 import test_tabs { BrowserTab, css, open_tab }
-import ../fixture { changed_twice, moved_late, open_with, rows }
+import ../fixture { changed_twice, enter, moved_late, open_with, rows }
 
 with test_tabs
 
@@ -60,4 +60,12 @@ test "when the browser can't save, the page says so and keeps the work for a bac
   tab.click("Register")
   tab.click("Download a backup")
   expect json.decode<Saved>(tab.downloads()[0].text()).register.policies[0].documents.size == 5
+}
+
+test "a backup with a different document of the same number says that it would erase this one" {
+  tab = open_with(moved_late(), "/")
+  var other = changed_twice()
+  enter(edit other, "2027-02-01", :cancel, "2027-02-10")
+  choose_backup(tab, json.encode(Saved { register: other }))
+  expect tab.has_text(css("dialog"), "which erases 1 document.")
 }

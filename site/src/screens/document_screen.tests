@@ -19,6 +19,8 @@ test "a document shows its working, by period and by day" {
   tab = open_with(moved_late(), "/policies/1001/documents/4")
   expect tab.texts(css(".reasons li"))
     == ["Entered: Moved to 9 Market Street, City center, from Nov 1, 2026."]
+  expect tab.texts(css(".paper > p"))[0]
+    == "Ana 9 Market Street Policy year: Oct 1, 2026 – Sep 30, 2027"
   expect tab.texts(css(".schedule dd")) == ["$208.50 a year", "$120.00 a year", "$36.50 a year"]
   expect tab.texts(css(".history dd")) == ["Nov 1, 2026", "Dec 1, 2026", "Jan 1, 2027"]
   expect rows(tab, ".periods") == [

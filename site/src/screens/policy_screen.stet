@@ -33,14 +33,16 @@ view Overview(number: Int, policy: Policy, first_shown: Day) {
 
   live history = policy.latest().history
   live holder = @history.cover_on(desk.today).holder
-  live then = if policy.document(@against else 0) is none {
-    policy.known_on(@day)
-  } else {
-    @against
-  }
-
+  live then = if @against is none { policy.known_on(@day) } else { @against }
   live earlier = policy.document(@then else 0)?.history else @history
   live issued = policy.documents.map(document => document.issued_on)
+
+  // The chosen document may have gone, if another tab has restored a backup.
+  task forget_a_missing_document {
+    restart on policy.documents.size
+
+    if policy.document(@against else 0) is none { @against = none }
+  }
 
   <title>"{@holder} · Hindsight"</title>
   <header>

@@ -88,3 +88,11 @@ test "the screen follows a register that another tab has replaced" {
   tab.store(:local, "hindsight", json.encode(desk.Saved { register }))
   expect tab.is_visible("Cover on Dec 31, 2026")
 }
+
+test "a day's cost has that day's own odd cent" {
+  // At $421.94 a year, the first 92, 93 and 94 days cost $106.35, $107.50 and $108.66.
+  tab = open_with(changed_twice(), "/policies/1001?day=2027-01-01")
+  expect rows(tab, ".comparison").last() == "Cost of this day $1.15 $1.15"
+  tab.type("Day", "2027-01-02")
+  expect rows(tab, ".comparison").last() == "Cost of this day $1.16 $1.16"
+}
