@@ -33,3 +33,8 @@ test "a change that repeats the late one can only be dropped" {
   expect offered([:move(city)], :move(city)) == [[]]
   expect offered([:move(city)], :remove("Bike")).is_empty()
 }
+
+test "an item that's put back keeps its kind" {
+  expect offered([:revalue("Cello", 2000)], :remove("Cello"))
+    == [[], [:add("Cello", Item { kind: :instrument, value: 2000 })]]
+}

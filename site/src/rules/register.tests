@@ -60,7 +60,9 @@ fn Model.make(edit self, what: Edit) -> Bool {
   match what {
     :move(address) => @zone = [85, 100, 140, 165][Int(address.zone)]
     :set_deductible(deductible) => @deductible = [115, 100, 88][Int(deductible)]
-    :add(name, item) => if not @items.has(name) { @items[name] = (6000, Int(item.value)) }
+    :add(name, item) => if not @items.has(name) {
+      @items[name] = ([800, 6000, 1800, 1500, 3000, 1000][Int(item.kind)], Int(item.value))
+    }
     :revalue(name, value) => if edit @items.get(name) is some(item) { item.1 = value }
     :remove(name) => _ = @items.swap_remove(name)
     :cancel => @is_on = false
