@@ -103,8 +103,8 @@ h2 { font-family: var(--font-heading); font-size: 1.35rem; }
 .changes .late .edit-icon { background: var(--late-wash); color: var(--late); }
 .changes em { color: var(--late); font-style: normal; font-weight: 600; }
 
-.comparison table { width: 100%; min-width: 0; table-layout: fixed; }
-.comparison :is(th, td) { min-width: 0; overflow-wrap: anywhere; white-space: normal; }
+:is(.comparison, .days) table { width: 100%; min-width: 0; table-layout: fixed; }
+:is(.comparison, .days) :is(th, td) { min-width: 0; overflow-wrap: anywhere; white-space: normal; }
 .comparison td:first-child { color: var(--muted-foreground); }
 .comparison tr:has(ins) { --row-background: var(--late-wash); }
 .comparison del { color: var(--muted-foreground); }
@@ -113,7 +113,9 @@ h2 { font-family: var(--font-heading); font-size: 1.35rem; }
 @media (max-width: 40rem) {
   h1 { font-size: 1.6rem; }
   .panel { padding: 1rem 0.75rem; }
-  .comparison :is(th, td) { font-size: 0.8rem; }
+  :is(.comparison, .days) :is(th, td) { font-size: 0.8rem; }
+  .days th:first-child { width: 32%; }
+  .policies .search { flex-basis: 100%; order: 1; }
   .item-line { grid-template-columns: 1fr 1fr auto; }
   .item-line > :first-child { grid-column: 1 / -1; }
 }

@@ -53,6 +53,8 @@ test "every screen fits a phone" {
 
   tab.visit("/policies/1003")
   expect not tab.overflows_horizontally(css(".comparison"))
+  tab.visit("/policies/1003/documents/3")
+  expect not tab.overflows_horizontally(css(".days"))
 }
 
 test "clicking and typing at random breaks nothing" {

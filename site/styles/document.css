@@ -69,6 +69,6 @@
 }
 
 @media print {
-  .screen-only { display: none !important; }
+  .screen-only, .shell > header { display: none !important; }
   .paper { padding: 1rem 0 0; box-shadow: none; }
 }

@@ -138,7 +138,7 @@
 
 .legend li { display: flex; gap: 0.4em; align-items: center; margin: 0; }
 .legend li::before { content: ""; width: 1.1em; height: 0.8em; border-radius: 2px; }
-.legend .old-rate::before { height: 0; border-top: 2px dashed; }
+.legend .old-rate::before { height: 0; border-top: 2px dashed; border-radius: 0; }
 .legend .new-rate::before { height: 3px; background: var(--primary-text); }
 .legend .revised::before { background: color-mix(in srgb, var(--late) 35%, var(--sheet)); }
 .legend .charged::before { background: color-mix(in srgb, var(--charge) 35%, var(--sheet)); }
