@@ -1,5 +1,6 @@
 // The form for a change. It has no button, since the replay beside it follows each key.
 import time
+import ../desk
 import ../rules/history { History }
 import ./entry { Entry, Sort }
 import ./shared_fields { DeductibleField, KindField, ValueField, ZoneField }
@@ -39,6 +40,9 @@ pub view EntryForm(history: History, edit entry: Entry) {
       :remove => <ItemField history={history} item={edit @entry.item}/>
       :set_deductible => <DeductibleField deductible={edit @entry.deductible}/>
       :rename => <label>"New name" <input autocomplete="off" value={edit @entry.holder}/></label>
+      :rerate if @entry.rates != desk.register.rates => <p class="muted">
+        "The rates have been altered since this change was begun. It keeps the earlier ones."
+      </p>
       :rerate => <p class="muted">"From that day on, the policy is priced by the new rates."</p>
       :cancel => <p class="muted">"That's the first day with no cover, and with nothing to pay."</p>
       :reinstate => <p class="muted">"The cover starts again that day, just as it was left."</p>

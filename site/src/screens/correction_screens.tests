@@ -1,5 +1,6 @@
 import test_tabs { css }
 import ../fixture { changed_twice, enter, moved_late, open_with, rows }
+import ../rules/rates { Rates }
 import ../rules/register { Register }
 import ../rules/samples { bike }
 
@@ -51,4 +52,13 @@ test "withdrawing an item raises the later changes to it" {
   tab = open_with(with_tandem(), "/policies/1001/withdraw/5/2")
   expect tab.texts(css(".steps .badge")) == ["Withdrawn", "Raised"]
   expect tab.is_disabled("Issue document 6")
+}
+
+test "correcting the date of a switch of rates keeps the rates that it had" {
+  var register = changed_twice()
+  enter(edit register, "2027-09-01", :rerate(Rates { ..register.rates, fee: 73_00 }), "2027-03-01")
+  tab = open_with(register, "/policies/1001/correct/4/2")
+  expect tab.has_text(css("form"), "It keeps the earlier ones.")
+  tab.type("Took effect on", "2027-09-11")
+  expect tab.texts(css(".settlement .total")) == ["Refund $1.00"]
 }
