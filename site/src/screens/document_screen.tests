@@ -1,4 +1,4 @@
-import test_tabs { css }
+import test_tabs { css, open_tab }
 import ../fixture { changed_twice, moved_late, open_with, rows }
 
 with test_tabs
@@ -50,5 +50,22 @@ test "there's no document before the first or after the last" {
   for number in [0, 4] {
     tab = open_with(changed_twice(), "/policies/1001/documents/{number}")
     expect tab.is_visible("There's no such document.")
+  }
+}
+
+test "a document's periods can be read in full on a phone and on a desktop" {
+  tab = open_tab("/policies/1001/enter?from_report=true")
+  tab.click("Issue document 4")
+  for width in [390, 1280, 1920] {
+    tab.resize(width, 900)
+    tab.visit("/policies/1001/documents/4")
+    expect tab.texts(css(".periods td:first-child")) == [
+      "Sep 1, 2026 – Nov 13, 2026",
+      "Nov 14, 2026 – Dec 11, 2026",
+      "Dec 12, 2026 – Jan 19, 2027",
+      "Jan 20, 2027 – Aug 31, 2027",
+    ]
+
+    expect not tab.overflows_horizontally(css(".periods, .periods td"))
   }
 }
