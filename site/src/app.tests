@@ -1,6 +1,7 @@
 import test_tabs { css, open_blank_tab, open_tab, wait }
 import time
 import ./fixture { changed_twice, day, enter, open_with }
+import ./rules/rates { Rates, max_value }
 import ./rules/register { Register }
 import ./rules/request { Request }
 import ./rules/samples { bike, change, dollar_a_day }
@@ -55,6 +56,35 @@ test "every screen fits a phone" {
   expect not tab.overflows_horizontally(css(".comparison"))
   tab.visit("/policies/1003/documents/3")
   expect not tab.overflows_horizontally(css(".days"))
+}
+
+// Its yearly rate is over $3.6 million from November 20, since its rates and its item are the
+// dearest that can be typed.
+fn costly_register() -> Register {
+  var register = changed_twice()
+  rates = Rates { fee: 100_000, kinds: [20_000; 6], zones: [300; 4], deductibles: [300; 3] }
+  enter(edit register, "2026-11-20", :rerate(rates), "2026-11-20")
+  enter(edit register, "2026-11-20", :revalue("Cello", max_value), "2027-02-28")
+  register
+}
+
+// Rows are cards up to 768 pixels, so a table is at its tightest in a window of 769.
+test "no table cuts off a date or a figure, at any width" {
+  set_time_limit(120s)
+  tab = open_with(costly_register(), "/")
+  screens = ["/", "/policies/1001", "/policies/1001/documents/5", "/policies/1001/withdraw/5/0"]
+  var cut_off = List<Text>()
+  for address in screens {
+    tab.visit(address)
+    for width in [360, 600, 769, 900, 1024, 1280, 1920] {
+      tab.resize(width, 900)
+      if tab.overflows_horizontally(css("html, div:has(> table), td")) {
+        cut_off.push("{address} at {width}")
+      }
+    }
+  }
+
+  expect cut_off == []
 }
 
 test "clicking and typing at random breaks nothing" {
