@@ -103,8 +103,13 @@ h2 { font-family: var(--font-heading); font-size: 1.35rem; }
 .changes .late .edit-icon { background: var(--late-wash); color: var(--late); }
 .changes em { color: var(--late); font-style: normal; font-weight: 600; }
 
-:is(.comparison, .days) table { width: 100%; min-width: 0; table-layout: fixed; }
-:is(.comparison, .days) :is(th, td) { min-width: 0; overflow-wrap: anywhere; white-space: normal; }
+/* Left to itself, a table that isn't paged has columns of a set width, and cuts off what's longer. */
+:is(.periods, .days, .ledger) table { min-width: 0; table-layout: auto; }
+.days :is(th, td), .periods td:first-child { white-space: normal; }
+.ledger td:first-child { overflow-wrap: anywhere; }
+
+.comparison table { width: 100%; min-width: 0; table-layout: fixed; }
+.comparison :is(th, td) { min-width: 0; overflow-wrap: anywhere; white-space: normal; }
 .comparison td:first-child { color: var(--muted-foreground); }
 .comparison tr:has(ins) { --row-background: var(--late-wash); }
 .comparison del { color: var(--muted-foreground); }

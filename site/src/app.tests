@@ -1,6 +1,7 @@
 import test_tabs { css, open_blank_tab, open_tab, wait }
 import time
 import ./fixture { changed_twice, day, enter, open_with }
+import ./rules/cover { max_name_length }
 import ./rules/rates { Rates, max_value }
 import ./rules/register { Register }
 import ./rules/request { Request }
@@ -65,6 +66,7 @@ fn costly_register() -> Register {
   rates = Rates { fee: 100_000, kinds: [20_000; 6], zones: [300; 4], deductibles: [300; 3] }
   enter(edit register, "2026-11-20", :rerate(rates), "2026-11-20")
   enter(edit register, "2026-11-20", :revalue("Cello", max_value), "2027-02-28")
+  enter(edit register, "2027-02-28", :add("W".repeat(max_name_length), bike), "2027-02-28")
   register
 }
 
@@ -72,7 +74,7 @@ fn costly_register() -> Register {
 test "no table cuts off a date or a figure, at any width" {
   set_time_limit(120s)
   tab = open_with(costly_register(), "/")
-  screens = ["/", "/policies/1001", "/policies/1001/documents/5", "/policies/1001/withdraw/5/0"]
+  screens = ["/", "/policies/1001", "/policies/1001/documents/5", "/policies/1001/withdraw/6/0"]
   var cut_off = List<Text>()
   for address in screens {
     tab.visit(address)
