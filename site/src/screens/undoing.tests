@@ -1,0 +1,153 @@
+// Taking a change back undoes the decisions that were made when it was entered. These start from
+// the examples.
+import test_tabs { BrowserTab, css, open_blank_tab, open_tab }
+import ../fixture { rows }
+
+with test_tabs
+
+const november_move = "Moved to 41 Canal Street, City center, from Nov 14, 2026"
+const bike_sold = "Road bike removed, from Sep 3, 2026"
+const november_cancellation = "Policy canceled, from Nov 1, 2026"
+const drop = "Drop this change"
+const put_back = "Put Road bike back on that day, at $2,600"
+const revalue_other = "Revalue Gravel bike to $2,600 instead"
+
+fn issue(tab: BrowserTab) { tab.click(css(".bill button")) }
+
+// Enters what the customer reported, and settles the question that it raises.
+fn enter_report(number: Int, choice: Str) -> BrowserTab {
+  tab = open_tab("/policies/{number}/enter?from_report=true", browser: choice)
+  tab.click(choice)
+  issue(tab)
+  tab
+}
+
+fn withdraw(tab: BrowserTab, change: Str) {
+  tab.click("Alter “{change}”")
+  tab.click("Withdraw…")
+}
+
+fn correct(tab: BrowserTab, change: Str, field: Str, value: Str) {
+  tab.click("Alter “{change}”")
+  tab.click("Correct…")
+  tab.type(field, value)
+}
+
+// The premium, and then the charge or the refund.
+fn bill(tab: BrowserTab) -> List<Text> {
+  [tab.texts(css(".settlement dd"))[0]] + tab.texts(css(".settlement .total"))
+}
+
+fn changes(tab: BrowserTab) -> List<Text> { tab.texts(css(".changes li > div")) }
+
+fn reasons(tab: BrowserTab, policy: Int, document: Int) -> List<Text> {
+  tab.visit("/policies/{policy}/documents/{document}")
+  tab.texts(css(".reasons li"))
+}
+
+test "withdrawing a mistaken move brings back the one that it displaced" {
+  tab = open_tab("/policies/1001/enter?from_report=true")
+  tab.type("Took effect on", "2027-02-01")
+  issue(tab)
+  tab.click("Enter a change")
+  tab.type("Took effect on", "2026-11-14")
+  tab.type("New address", "41 Canal Street")
+  tab.type("Area", "City center")
+  tab.click(drop)
+  issue(tab)
+
+  withdraw(tab, november_move)
+  expect bill(tab) == ["$747.88", "Refund $52.33"]
+  issue(tab)
+  expect changes(tab) == [
+    "Engagement ring added at $6,500 Dec 12, 2026 · Document 2",
+    "Deductible set to $1,000 Jan 20, 2027 · Document 3",
+    "Moved to 41 Canal Street, City center Feb 1, 2027 · Document 4, 28 days late",
+  ]
+}
+
+test "withdrawing a removal puts the policy back, whatever was decided" {
+  for (choice, charge) in [(drop, "$194.60"), (put_back, "$77.33"), (revalue_other, "$172.05")] {
+    tab = enter_report(1002, choice)
+    withdraw(tab, bike_sold)
+    expect tab.count(css(".question")) == 0
+    expect bill(tab) == ["$742.30", "Charge {charge}"]
+    issue(tab)
+    expect changes(tab) == [
+      "Gravel bike added at $2,100 Oct 9, 2026 · Document 2",
+      "Road bike revalued to $2,600 Dec 17, 2026 · Document 3",
+    ]
+  }
+}
+
+test "correcting a cancellation's date brings back a change that now fits" {
+  tab = enter_report(1003, drop)
+  correct(tab, november_cancellation, "Took effect on", "2027-02-01")
+  expect bill(tab) == ["$1,072.67", "Charge $456.92"]
+}
+
+test "a change that comes back and doesn't fit is raised again, and can come back again" {
+  tab = enter_report(1003, drop)
+  correct(tab, november_cancellation, "Took effect on", "2026-12-01")
+  expect tab.texts(css(".raised strong")) == ["Deductible set to $250"]
+  expect tab.is_disabled("Issue document 6")
+  tab.click(drop)
+  expect bill(tab) == ["$759.25", "Charge $143.50"]
+  issue(tab)
+
+  withdraw(tab, "Policy canceled, from Dec 1, 2026")
+  expect bill(tab) == ["$1,730.97", "Charge $971.72"]
+}
+
+test "withdrawing a cancellation takes out the reinstatement that it called for" {
+  tab = enter_report(1003, "Reinstate the policy that day, and keep it")
+  withdraw(tab, november_cancellation)
+  expect tab.count(css(".question")) == 0
+  expect bill(tab) == ["$1,730.97", "Charge $325.26"]
+  issue(tab)
+  expect tab.texts(css(".changes strong"))
+    == ["Piano added at $24,000", "Seascape in oils revalued to $26,000", "Deductible set to $250"]
+}
+
+test "a change that's raised again has the same choices as before" {
+  tab = enter_report(1002, drop)
+  correct(tab, bike_sold, "Took effect on", "2026-10-01")
+  expect tab.texts(css(".question label")) == [drop, put_back, revalue_other]
+  tab.click(put_back)
+  expect bill(tab) == ["$685.59", "Charge $137.89"]
+}
+
+test "a decision is left as it is once what it put in has been corrected" {
+  tab = enter_report(1002, revalue_other)
+  correct(tab, "Gravel bike revalued to $2,600, from Dec 17, 2026", "Value in dollars", "2400")
+  expect bill(tab)[1] == "Refund $9.02"
+  issue(tab)
+
+  withdraw(tab, bike_sold)
+  expect bill(tab) == ["$782.90", "Charge $221.67"]
+  issue(tab)
+  expect tab.texts(css(".changes strong"))
+    == ["Gravel bike added at $2,100", "Gravel bike revalued to $2,400"]
+}
+
+// The page saved this before it undid decisions. Ana's bike was sold, which dropped its
+// revaluation, and correcting the sale's date left that dropped. Then a cancellation dropped her
+// deductible.
+const saved_before_undoing: Str = embed "saved_before_undoing.json"
+
+test "a decision that was saved by the earlier page is undone, and its documents read the same" {
+  tab = open_blank_tab()
+  tab.store(:local, "hindsight", saved_before_undoing)
+  tab.visit("/policies/1001")
+  withdraw(tab, "Policy canceled, from Dec 15, 2026")
+  expect bill(tab) == ["$237.80", "Charge $175.95"]
+  issue(tab)
+
+  // The correction's document decided nothing, so there's nothing more to undo.
+  withdraw(tab, "Bike removed, from Nov 5, 2026")
+  issue(tab)
+  expect changes(tab) == ["Deductible set to $1,000 Jan 1, 2027 · Document 3"]
+  expect rows(tab, ".ledger")[4].ends_with("Feb 2, 2027 Superseded +$1.31 $237.80")
+  expect reasons(tab, 1001, 5)
+    == ["Withdrawn: Bike removed, from Nov 1, 2026.", "Entered: Bike removed, from Nov 5, 2026."]
+}
