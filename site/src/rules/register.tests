@@ -1,10 +1,12 @@
 // Runs of generated changes and decisions, checked against a slow model that shares no code with
 // the rules.
+import random
 import ./choices { choices_for }
 import ./cover { Address, Edit, Item }
+import ./document { Document }
 import ./history { Change }
 import ./rates { Deductible, Zone }
-import ./replay { replay }
+import ./replay { Step, replay }
 import ./samples { dollar_a_day, year_2026 }
 
 // There are few days, items and values, so that changes often collide.
@@ -20,7 +22,8 @@ type Happening =
   | cancel
   | reinstate
 
-data Visit { day: Slot, happening: Happening?, withdrawn: Slot?, answer: Pick }
+// The questions that a visit raises get its answers in turn.
+data Visit { day: Slot, happening: Happening?, withdrawn: Size?, answers: [Pick; 3] }
 
 const offsets = [0, 59, 60, 200, 364]
 const names: List<Text> = ["Bike", "Cello", "Tandem"]
@@ -94,34 +97,92 @@ fn model_premium(changes: [Change]) -> Int {
   total
 }
 
+// The model's memory: every change there has ever been, and every decision. A day's changes are in
+// the order of their places, and `entered_in` is none for a change that a decision put in.
+data Record { change: Change, place: List<Int>, entered_in: Int? = none, is_in: Bool = true }
+data Ruling { document: Int, about: Size, instead: List<Size> }
+data Memory { records: List<Record> = [], rulings: List<Ruling> = [] }
+
+// The records that are in the history, in its order.
+fn Memory.order(self) -> List<Size> {
+  List
+    .filled_by(@records.size, i => Size(i))
+    .filter(i => @records[i].is_in)
+    .sorted_by(i => (@records[i].change.effective, @records[i].place + [Int.max_value()]))
+}
+
+fn Memory.changes(self) -> List<Change> { @order().map(i => @records[i].change) }
+
+fn Memory.carry_out(edit self, request: Request, document: Int) {
+  var place: List<Int> = [document]
+  if request.withdrawn is some(position) {
+    index = @order()[position]
+    withdrawn = copy @records[index]
+    @records[index].is_in = false
+    if request.entered?.effective == withdrawn.change.effective { place = withdrawn.place }
+    for ruling in @rulings {
+      if withdrawn.entered_in != ruling.document { continue }
+      if ruling.instead.any(i => not @records[i].is_in) { continue }
+      for i in ruling.instead { @records[i].is_in = false }
+      @records[ruling.about].is_in = true
+    }
+  }
+
+  if request.entered is some(change) {
+    @records.push(Record { change, place, entered_in: document })
+  }
+}
+
+// A replacement takes the place of the raised change, and a reinstatement goes just before it.
+fn Memory.note_decisions(edit self, steps: [Step], document: Int) {
+  order = @order()
+  for turn, about in order {
+    decision = steps[turn].decision() else continue
+    is_kept = decision.objection is :policy_canceled and not decision.instead.is_empty()
+    @records[about].is_in = is_kept
+    var instead: List<Size> = if is_kept { [about] } else { [] }
+    if decision.instead.first() is some(change) {
+      var place = copy @records[about].place
+      if is_kept { place.push(document) }
+      instead.push(@records.size)
+      @records.push(Record { change, place })
+    }
+
+    @rulings.push(Ruling { document, about, instead })
+  }
+}
+
 fn request_for(visit: Visit, policy: Policy) -> Request {
   count = policy.latest().history.changes.size
   effective = year_2026.first + offsets[visit.day]
   document = policy.documents.size + 1
   Request {
     entered: visit.happening.map(it => Change { effective, what: edit_for(it), document }),
-    withdrawn: if visit.withdrawn is some(at) and at < count { Size(at) } else { none },
+    withdrawn: if visit.withdrawn is some(at) and count > 0 { Size(at % count) } else { none },
   }
 }
 
+fn steps_for(policy: Policy, request: Request, decisions: [Decision]) -> List<Step> {
+  replay(policy.latest().history, request, decisions).steps
+}
+
 // Settles the raised changes in order, each by one of the choices that the page would offer.
-fn decide_all(policy: Policy, request: Request, answer: Int) -> List<Decision> {
-  history = policy.latest().history
+fn decide_all(policy: Policy, request: Request, answers: [Pick]) -> List<Decision> {
   var decisions = List<Decision>()
-  for _ in 0..=history.changes.size + 1 {
-    steps = replay(history, request, decisions).steps
+  for question in 0..=steps_for(policy, request, []).size {
+    steps = steps_for(policy, request, decisions)
     step = steps.first_where(it => it.verdict is :raised(_)) else return decisions
-    choices = choices_for(step, history, policy.documents.size + 1)
-    decisions.push(choices[answer % choices.size])
+    choices = choices_for(step, policy.latest().history, policy.documents.size + 1)
+    decisions.push(choices[answers[question % answers.size] % choices.size])
   }
 
   panic("a choice that was offered didn't settle its change")
 }
 
 // Whether the replay raised just what the model finds senseless.
-fn raises_as_the_model_does(policy: Policy, request: Request, decisions: [Decision]) -> Bool {
+fn raises_as_the_model_does(steps: [Step]) -> Bool {
   var model = opening_model()
-  for step in replay(policy.latest().history, request, decisions).steps {
+  for step in steps {
     if model.make(step.change.what) != (step.verdict is :fits) { return false }
     if step.verdict is not :decided(decision) { continue }
     for change in decision.instead { _ = model.make(change.what) }
@@ -130,25 +191,32 @@ fn raises_as_the_model_does(policy: Policy, request: Request, decisions: [Decisi
   true
 }
 
-test "any run of changes and decisions agrees with the model" (visits: [Visit; 10]) {
-  var register = Register()
+fn check_against_the_model(visits: [Visit]) {
+  var register = Register(), memory = Memory {}
   number = register.open(year_2026, dollar_a_day(), year_2026.first)
   for visit in visits {
     before = copy register.policies[0]
+    seen = before.documents.size
     request = request_for(visit, before)
     if not request.is_valid_for(before.latest().history) { continue }
-    decisions = decide_all(before, request, visit.answer)
-    expect raises_as_the_model_does(before, request, decisions)
+    decisions = decide_all(before, request, visit.answers)
+    steps = steps_for(before, request, decisions)
+    expect raises_as_the_model_does(steps)
 
-    register.amend(
-      number, before.documents.size, request, decisions, year_2026.last,
-    ) catch refusal {
+    var expected = copy memory
+    expected.carry_out(request, seen + 1)
+    expect steps.map(step => step.change) == expected.changes()
+    expected.note_decisions(steps, seen + 1)
+
+    register.amend(number, seen, request, decisions, year_2026.last) catch refusal {
       expect refusal is :senseless and register.policies[0] == before
       continue
     }
 
+    memory = expected
     after = register.policies[0]
     latest = after.latest()
+    expect latest.history.changes == memory.changes()
     expect after.documents.sum(it => it.adjustment) == model_premium(latest.history.changes)
 
     // The days before the earliest change that was touched keep their cover.
@@ -160,4 +228,67 @@ test "any run of changes and decisions agrees with the model" (visits: [Visit; 1
   }
 
   expect json.decode<Register>(json.encode(register)) == register
+}
+
+// A long run on three days and two bicycles, so that decisions pile up on one another.
+fn crowded_run(seed: u64, length: Size) -> List<Visit> {
+  var rng = random.new(seed)
+  List.filled_by(length, _ => {
+    (item, value) = (2 * rng.below(2), rng.below(2))
+    happenings: List<Happening> = [
+      :add(item, value), :revalue(item, value), :revalue(item, value), :remove(item),
+      :deductible(Deductible.all[value]), :cancel, :reinstate,
+    ]
+
+    sort = rng.below(8)
+    Visit {
+      day: rng.below(3),
+      happening: if sort > 0 { happenings[rng.below(happenings.size)] } else { none },
+      withdrawn: if sort <= 1 { Size(rng.below(1000)) } else { none },
+      answers: [rng.below(3), rng.below(3), rng.below(3)],
+    }
+  })
+}
+
+test "any run of changes and decisions agrees with the model" (visits: [Visit; 10]) {
+  check_against_the_model(visits)
+}
+
+test "a long and crowded run agrees with the model" (seed: u64) {
+  set_time_limit(120s)
+  check_against_the_model(crowded_run(seed, 60))
+}
+
+// Returns false if the visit's change doesn't fit.
+fn carry_out(edit policy: Policy, visit: Visit) -> Bool {
+  request = request_for(visit, policy)
+  if not request.is_valid_for(policy.latest().history) { return false }
+  decisions = decide_all(policy, request, visit.answers)
+  policy.amend(policy.documents.size, request, decisions, year_2026.last) catch refusal {
+    expect refusal is :senseless
+    return false
+  }
+
+  true
+}
+
+test "entering any changes and withdrawing them in turn leaves all as it was" (seed: u64) {
+  set_time_limit(120s)
+  var policy = Policy(year_2026, dollar_a_day(), year_2026.first)
+  for visit in crowded_run(seed, 40) { _ = carry_out(edit policy, visit) }
+
+  var earlier = List<(Document, Change?)>()
+  for visit in crowded_run(~seed, 12) {
+    before = copy policy.latest()
+    if carry_out(edit policy, Visit { ..visit, withdrawn: none }) {
+      earlier.push((before, policy.latest().entered))
+    }
+  }
+
+  for (before, entered) in earlier.reversed() {
+    withdrawn = policy.latest().history.changes.find_where(change => entered == change)
+    expect policy.amend(policy.documents.size, Request { withdrawn }, [], year_2026.last) succeeds
+    expect policy.latest().history == before.history
+    expect policy.documents.sum(it => it.adjustment) == before.premium
+  }
 }
