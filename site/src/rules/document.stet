@@ -30,7 +30,8 @@ pub fn Document.first(history: History, today: Day) -> Document {
 pub fn Document.next(self, request: Request, decisions: [Decision], today: Day) -> Document {
   claim succeeds == (request.is_valid_for(@history) and can_issue(@history, request, decisions))
   claim if succeeds {
-    result.history == replay(@history, request, decisions).history and follows(result, self)
+    result.history == replay(@history, request.line_up(@history), decisions).history
+      and follows(result, self)
   }
 
   // No change goes missing, unless it was withdrawn or an administrator decided about it.
@@ -47,7 +48,7 @@ pub fn Document.next(self, request: Request, decisions: [Decision], today: Day) 
   claim if succeeds and request.entered is some(change) { result.history.changes.has(change) }
 
   if not request.is_valid_for(@history) { fail Refusal.invalid_request }
-  replayed = replay(@history, request, decisions)
+  replayed = replay(@history, request.line_up(@history), decisions)
   if replayed.objection_to(request.entered) is not none { fail Refusal.senseless }
   if not replayed.is_settled() { fail Refusal.undecided }
 
@@ -65,7 +66,7 @@ pub fn Document.next(self, request: Request, decisions: [Decision], today: Day) 
 
 // The entered change has to make sense as it is, and each of the others has to be settled.
 spec fn can_issue(history: History, request: Request, decisions: [Decision]) -> Bool {
-  every step in replay(history, request, decisions).steps {
+  every step in replay(history, request.line_up(history), decisions).steps {
     step.verdict is :fits or (step.verdict is :decided(_) and request.entered != step.change)
   }
 }

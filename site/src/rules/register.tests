@@ -163,7 +163,8 @@ fn request_for(visit: Visit, policy: Policy) -> Request {
 }
 
 fn steps_for(policy: Policy, request: Request, decisions: [Decision]) -> List<Step> {
-  replay(policy.latest().history, request, decisions).steps
+  history = policy.latest().history
+  replay(history, request.line_up(history), decisions).steps
 }
 
 // Settles the raised changes in order, each by one of the choices that the page would offer.

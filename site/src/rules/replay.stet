@@ -1,7 +1,6 @@
 // Makes a history's changes again from the start, and raises each one that no longer makes sense.
 import ./cover { Cover, Edit, Objection }
 import ./history { Change, History, extends }
-import ./request { Request }
 
 // An administrator's decision about a change that was raised. The changes in `instead` take its
 // place on the same day, and with none it's simply dropped.
@@ -42,11 +41,10 @@ pub fn Replay.objection_to(self, change: Change?) -> Objection? {
 
 pub fn Replay.is_settled(self) -> Bool { @steps.all(step => step.verdict is not :raised(_)) }
 
-pub fn replay(before: History, request: Request, decisions: [Decision]) -> Replay {
-  require request.is_valid_for(before)
-
+// `changes` take the place of those in `before`. They have to be in its term, and in date order.
+pub fn replay(before: History, changes: [Change], decisions: [Decision]) -> Replay {
   // Every change has its turn, and the new history is just what those turns kept.
-  claim result.steps.map(step => step.change) == request.line_up(before)
+  claim result.steps.map(step => step.change) == changes
   claim result.history.changes == result.steps.flat_map(step => step.kept())
   claim result.history.term == before.term and result.history.opening() == before.opening()
 
@@ -58,13 +56,12 @@ pub fn replay(before: History, request: Request, decisions: [Decision]) -> Repla
   claim every step in result.steps { is_fair(step, decisions) }
 
   // A change is left out only if it was raised.
-  claim every change in request.line_up(before) {
+  claim every change in changes {
     result.history.changes.has(change)
       or any step in result.steps { step.change == change and step.verdict is not :fits }
   }
 
   var history = History(before.term, before.opening()), steps = List<Step>()
-  changes = request.line_up(before)
   for turn, change in changes {
     invariant steps.map(step => step.change) == changes[..turn]
     invariant history.changes == steps.flat_map(step => step.kept())

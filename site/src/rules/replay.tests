@@ -1,4 +1,5 @@
-import ./samples { bike, change, city, history_of, on }
+import ./request { Request }
+import ./samples { bike, change, city, history_of, on, replayed }
 
 fn edits(result: Replay) -> List<Edit> { result.history.changes.map(it => it.what) }
 
@@ -11,40 +12,40 @@ fn revalued_twice() -> History {
 fn bike_sold() -> Request { Request { entered: change(on(3, 1), :remove("Bike")) } }
 
 test "a late change slips beneath the newer ones, which are made again" {
-  result = replay(revalued_twice(), Request { entered: change(on(3, 1), :move(city)) }, [])
+  result = replayed(revalued_twice(), Request { entered: change(on(3, 1), :move(city)) }, [])
   expect edits(result) == [:move(city), :revalue("Bike", 2500), :revalue("Bike", 3000)]
   expect result.is_settled() and result.history.cover_on(on(4, 1)).address == city
 }
 
 test "a change goes after the others on its day, but a correction keeps its place" {
   history = history_of([(on(4, 1), :add("Tandem", bike)), (on(4, 1), :revalue("Tandem", 900))])
-  entered = replay(history, Request { entered: change(on(4, 1), :revalue("Tandem", 5)) }, [])
+  entered = replayed(history, Request { entered: change(on(4, 1), :revalue("Tandem", 5)) }, [])
   expect edits(entered) == [:add("Tandem", bike), :revalue("Tandem", 900), :revalue("Tandem", 5)]
 
   cheaper = Edit.add("Tandem", cover.Item { ..bike, value: 700 })
-  corrected = replay(history, Request { entered: change(on(4, 1), cheaper), withdrawn: 0 }, [])
+  corrected = replayed(history, Request { entered: change(on(4, 1), cheaper), withdrawn: 0 }, [])
   expect edits(corrected) == [cheaper, :revalue("Tandem", 900)]
 }
 
 test "each later change to an item that's gone is raised" {
-  result = replay(revalued_twice(), bike_sold(), [])
+  result = replayed(revalued_twice(), bike_sold(), [])
   expect verdicts(result) == [:fits, :raised(:item_gone), :raised(:item_gone)]
   expect not result.is_settled()
 }
 
 test "withdrawing an item raises what was done to it" {
   history = history_of([(on(4, 1), :add("Tandem", bike)), (on(5, 1), :remove("Tandem"))])
-  expect verdicts(replay(history, Request { withdrawn: 0 }, [])) == [:raised(:item_gone)]
+  expect verdicts(replayed(history, Request { withdrawn: 0 }, [])) == [:raised(:item_gone)]
 }
 
 test "dropping one change leaves the next raised, and putting the item back mends it" {
   history = revalued_twice()
   drop = Decision { change: history.changes[0], objection: :item_gone, instead: [] }
-  expect verdicts(replay(history, bike_sold(), [drop]))
+  expect verdicts(replayed(history, bike_sold(), [drop]))
     == [:fits, :decided(drop), :raised(:item_gone)]
 
   put_back = Decision { ..drop, instead: [change(on(4, 1), :add("Bike", bike))] }
-  result = replay(history, bike_sold(), [drop, put_back])
+  result = replayed(history, bike_sold(), [drop, put_back])
   expect verdicts(result) == [:fits, :decided(put_back), :fits]
   expect edits(result) == [:remove("Bike"), :add("Bike", bike), :revalue("Bike", 3000)]
 }
@@ -60,7 +61,7 @@ test "a decision that doesn't fit leaves the change raised" {
       instead: [change(on(4, 1), :move(city)), change(on(4, 1), :remove("Bike"))],
     },
   ] {
-    result = replay(history, bike_sold(), [unfit])
+    result = replayed(history, bike_sold(), [unfit])
     expect verdicts(result)[1] == :raised(:item_gone) and edits(result) == [:remove("Bike")]
   }
 }

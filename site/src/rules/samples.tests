@@ -3,6 +3,8 @@ import time
 import ./cover { Address, Cover, Edit, Item, Name }
 import ./history { Change, History }
 import ./rates { standard_rates }
+import ./replay { Decision, Replay, replay }
+import ./request { Request }
 import ./term { Day, Term }
 
 pub const bike = Item { kind: :bicycle, value: 2000 }
@@ -42,4 +44,8 @@ pub fn history_of(changes: [(Day, Edit)]) -> History {
 
 pub fn change(effective: Day, what: Edit, document: Int = 2) -> Change {
   Change { effective, what, document }
+}
+
+pub fn replayed(history: History, request: Request, decisions: [Decision]) -> Replay {
+  replay(history, request.line_up(history), decisions)
 }

@@ -32,7 +32,7 @@ pub view Workbench(
   live seen = policy.documents.size
   live history = policy.latest().history
   live request: Request? = if proposal is :ready(ready) { ready } else { none }
-  live replayed = @request.map(it => replay(@history, it, @decisions))
+  live replayed = @request.map(it => replay(@history, it.line_up(@history), @decisions))
   live draft = draft_of(policy, @request, @decisions)
   live raised = raised_changes(@replayed)
   live issued = policy.documents.map(document => document.issued_on) + [desk.today]
