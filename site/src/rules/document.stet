@@ -4,8 +4,10 @@ import ./history { Change, History }
 import ./replay { Decision, replay }
 import ./request { Request }
 import ./term { Day }
+import ./trail { Trail, in_role, to_replay }
 
-// `adjustment` is a charge if it's positive, and a refund if it's negative.
+// `adjustment` is a charge if it's positive, and a refund if it's negative. `brought_back` and
+// `taken_out` are what came of undoing the decisions that were made when `withdrawn` was entered.
 pub data Document {
   issued_on: Day,
   history: History,
@@ -13,6 +15,8 @@ pub data Document {
   adjustment: Int,
   entered: Change? = none,
   withdrawn: Change? = none,
+  brought_back: List<Change> = [],
+  taken_out: List<Change> = [],
   decisions: List<Decision> = [],
 }
 
@@ -27,28 +31,58 @@ pub fn Document.first(history: History, today: Day) -> Document {
 }
 
 // The document that would supersede this one.
-pub fn Document.next(self, request: Request, decisions: [Decision], today: Day) -> Document {
-  claim succeeds == (request.is_valid_for(@history) and can_issue(@history, request, decisions))
+pub fn Document.next(
+  self,
+  trail: Trail,
+  request: Request,
+  decisions: [Decision],
+  today: Day,
+) -> Document {
+  proved require trail.is_for(@history)
+
+  claim succeeds
+    == (request.is_valid_for(@history) and can_issue(@history, trail, request, decisions))
   claim if succeeds {
-    result.history == replay(@history, request.line_up(@history), decisions).history
+    result.history
+        == replay(@history, to_replay(request.line_up(@history, trail)), decisions).history
       and follows(result, self)
   }
 
-  // No change goes missing, unless it was withdrawn or an administrator decided about it.
+  // No change leaves the history or comes into it, unless the new document says so.
   claim if succeeds {
     every change in @history.changes {
       result.history.changes.has(change)
-        or request.withdrawn_from(@history) == change
-        or any decision in decisions {
-          decision.change == change and result.decisions.has(decision)
-        }
+        or result.withdrawn == change
+        or result.taken_out.has(change)
+        or any decision in result.decisions { decision.change == change }
     }
+  }
+
+  claim if succeeds {
+    every change in result.history.changes {
+      @history.changes.has(change)
+        or result.entered == change
+        or result.brought_back.has(change)
+        or any decision in result.decisions { decision.instead.has(change) }
+    }
+  }
+
+  // It says only what the administrator asked for and decided.
+  claim if succeeds {
+    result.entered == request.entered
+      and result.withdrawn == request.withdrawn_from(@history)
+      and every decision in result.decisions { decisions.has(decision) }
+  }
+
+  claim if succeeds and request.withdrawn is none {
+    result.brought_back.is_empty() and result.taken_out.is_empty()
   }
 
   claim if succeeds and request.entered is some(change) { result.history.changes.has(change) }
 
   if not request.is_valid_for(@history) { fail Refusal.invalid_request }
-  replayed = replay(@history, request.line_up(@history), decisions)
+  lines = request.line_up(@history, trail)
+  replayed = replay(@history, to_replay(lines), decisions)
   if replayed.objection_to(request.entered) is not none { fail Refusal.senseless }
   if not replayed.is_settled() { fail Refusal.undecided }
 
@@ -60,13 +94,15 @@ pub fn Document.next(self, request: Request, decisions: [Decision], today: Day) 
     adjustment: premium - @premium,
     entered: request.entered,
     withdrawn: request.withdrawn_from(@history),
+    brought_back: in_role(lines, :brought_back),
+    taken_out: in_role(lines, :taken_out),
     decisions: replayed.steps.filter_map(step => step.decision()),
   }
 }
 
 // The entered change has to make sense as it is, and each of the others has to be settled.
-spec fn can_issue(history: History, request: Request, decisions: [Decision]) -> Bool {
-  every step in replay(history, request.line_up(history), decisions).steps {
+spec fn can_issue(history: History, trail: Trail, request: Request, decisions: [Decision]) -> Bool {
+  every step in replay(history, to_replay(request.line_up(history, trail)), decisions).steps {
     step.verdict is :fits or (step.verdict is :decided(_) and request.entered != step.change)
   }
 }

@@ -1,11 +1,14 @@
 // A policy is its documents. The last one is in force, and supersedes all the others.
 import json { Json }
+import ./choices
 import ./cover { Cover }
 import ./document { Document, Refusal, follows }
 import ./history { History }
-import ./replay { Decision }
+import ./replay { Decision, Step }
 import ./request { Request }
+import ./retrace { retrace }
 import ./term { Day, Term }
+import ./trail { Trail }
 
 pub type Policy { pub readonly documents: List<Document> } where documents.size >= 1
   // Charges and refunds total the premium for the corrected history, to the cent.
@@ -43,19 +46,39 @@ pub fn Policy.known_on(self, day: Int) -> Int? {
   1 + try @documents.find_last_where(document => document.issued_on <= day)
 }
 
+pub fn Policy.trail(self) -> Trail {
+  claim result.is_for(@latest().history)
+
+  var trail = Trail(@documents[0].history)
+  for i in 1..@documents.size {
+    invariant trail.is_for(@documents[i - 1].history)
+
+    trail = retrace(@documents[i - 1].history, trail, @documents[i])
+  }
+
+  trail
+}
+
+// The ways to settle a raised change. One that's been brought back came from an earlier history.
+pub fn Policy.choices_for(self, step: Step) -> List<Decision> {
+  source = @documents.last_where(it => it.history.changes.has(step.change)) else @latest()
+  choices.choices_for(step, source.history, @documents.size + 1)
+}
+
 // Issues the next document. `seen` is the number of the one that the administrator was looking at,
 // since another tab may have superseded it.
 pub fn Policy.amend(edit self, seen: Int, request: Request, decisions: [Decision], today: Day) {
   spec latest = (old self).latest()
+  spec trail = (old self).trail()
   claim succeeds
-    == (seen == old @documents.size and latest.next(request, decisions, today) succeeds)
+    == (seen == old @documents.size and latest.next(trail, request, decisions, today) succeeds)
   claim if fails { identical(self, old self) }
   claim if succeeds {
-    @documents == old @documents + [latest.next(request, decisions, today)]
+    @documents == old @documents + [latest.next(trail, request, decisions, today)]
   }
 
   if seen != @documents.size { fail Refusal.out_of_date }
-  @documents.push(@latest().next(request, decisions, today))
+  @documents.push(@latest().next(@trail(), request, decisions, today))
 }
 
 // Loading prices each document again, so it rejects a policy whose money doesn't add up.

@@ -1,13 +1,13 @@
 // Runs of generated changes and decisions, checked against a slow model that shares no code with
 // the rules.
 import random
-import ./choices { choices_for }
 import ./cover { Address, Edit, Item }
 import ./document { Document }
 import ./history { Change }
 import ./rates { Deductible, Zone }
 import ./replay { Step, replay }
 import ./samples { dollar_a_day, year_2026 }
+import ./trail { Trail, to_replay }
 
 // There are few days, items and values, so that changes often collide.
 type Pick = Int where 0 <= it <= 2
@@ -113,7 +113,7 @@ fn Memory.order(self) -> List<Size> {
 
 fn Memory.changes(self) -> List<Change> { @order().map(i => @records[i].change) }
 
-fn Memory.carry_out(edit self, request: Request, document: Int) {
+fn Memory.carry_out(edit self, request: Request, document: Int, undoes: Bool) {
   var place: List<Int> = [document]
   if request.withdrawn is some(position) {
     index = @order()[position]
@@ -121,7 +121,7 @@ fn Memory.carry_out(edit self, request: Request, document: Int) {
     @records[index].is_in = false
     if request.entered?.effective == withdrawn.change.effective { place = withdrawn.place }
     for ruling in @rulings {
-      if withdrawn.entered_in != ruling.document { continue }
+      if not undoes or withdrawn.entered_in != ruling.document { continue }
       if ruling.instead.any(i => not @records[i].is_in) { continue }
       for i in ruling.instead { @records[i].is_in = false }
       @records[ruling.about].is_in = true
@@ -162,18 +162,18 @@ fn request_for(visit: Visit, policy: Policy) -> Request {
   }
 }
 
-fn steps_for(policy: Policy, request: Request, decisions: [Decision]) -> List<Step> {
+fn steps_for(policy: Policy, trail: Trail, request: Request, decisions: [Decision]) -> List<Step> {
   history = policy.latest().history
-  replay(history, request.line_up(history), decisions).steps
+  replay(history, to_replay(request.line_up(history, trail)), decisions).steps
 }
 
 // Settles the raised changes in order, each by one of the choices that the page would offer.
-fn decide_all(policy: Policy, request: Request, answers: [Pick]) -> List<Decision> {
+fn decide_all(policy: Policy, trail: Trail, request: Request, answers: [Pick]) -> List<Decision> {
   var decisions = List<Decision>()
-  for question in 0..=steps_for(policy, request, []).size {
-    steps = steps_for(policy, request, decisions)
+  for question in 0..=steps_for(policy, trail, request, []).size {
+    steps = steps_for(policy, trail, request, decisions)
     step = steps.first_where(it => it.verdict is :raised(_)) else return decisions
-    choices = choices_for(step, policy.latest().history, policy.documents.size + 1)
+    choices = policy.choices_for(step)
     decisions.push(choices[answers[question % answers.size] % choices.size])
   }
 
@@ -192,24 +192,35 @@ fn raises_as_the_model_does(steps: [Step]) -> Bool {
   true
 }
 
-fn check_against_the_model(visits: [Visit]) {
+// The first `old_visits` are made as the page's first version made them, which undid no decisions.
+fn check_against_the_model(visits: [Visit], old_visits: Int = 0) {
   var register = Register(), memory = Memory {}
   number = register.open(year_2026, dollar_a_day(), year_2026.first)
-  for visit in visits {
+  for i, visit in visits {
+    is_old = i < old_visits
     before = copy register.policies[0]
     seen = before.documents.size
     request = request_for(visit, before)
     if not request.is_valid_for(before.latest().history) { continue }
-    decisions = decide_all(before, request, visit.answers)
-    steps = steps_for(before, request, decisions)
+    trail = if is_old { Trail(before.latest().history) } else { before.trail() }
+    decisions = decide_all(before, trail, request, visit.answers)
+    steps = steps_for(before, trail, request, decisions)
     expect raises_as_the_model_does(steps)
 
     var expected = copy memory
-    expected.carry_out(request, seen + 1)
+    expected.carry_out(request, seen + 1, not is_old)
     expect steps.map(step => step.change) == expected.changes()
     expected.note_decisions(steps, seen + 1)
 
-    register.amend(number, seen, request, decisions, year_2026.last) catch refusal {
+    {
+      if is_old {
+        next = before.latest().next(trail, request, decisions, year_2026.last)
+        register.policies[0] =
+          Policy.from_stand_in(before.documents + [next]) else panic("it wasn't loaded")
+      } else {
+        register.amend(number, seen, request, decisions, year_2026.last)
+      }
+    } catch refusal {
       expect refusal is :senseless and register.policies[0] == before
       continue
     }
@@ -221,8 +232,10 @@ fn check_against_the_model(visits: [Visit]) {
     expect after.documents.sum(it => it.adjustment) == model_premium(latest.history.changes)
 
     // The days before the earliest change that was touched keep their cover.
-    touched = [latest.entered, latest.withdrawn].filter_map(it => it?.effective).min()
-      else panic("nothing changed")
+    listed = [latest.entered, latest.withdrawn].filter_map(it => it)
+      + latest.brought_back
+      + latest.taken_out
+    touched = listed.map(it => it.effective).min() else panic("nothing changed")
     if touched > year_2026.first {
       expect latest.history.cover_on(touched - 1) == before.latest().history.cover_on(touched - 1)
     }
@@ -260,11 +273,16 @@ test "a long and crowded run agrees with the model" (seed: u64) {
   check_against_the_model(crowded_run(seed, 60))
 }
 
+test "a run that the page's first version began agrees with the model" (seed: u64) {
+  set_time_limit(120s)
+  check_against_the_model(crowded_run(seed, 60), old_visits: 30)
+}
+
 // Returns false if the visit's change doesn't fit.
 fn carry_out(edit policy: Policy, visit: Visit) -> Bool {
   request = request_for(visit, policy)
   if not request.is_valid_for(policy.latest().history) { return false }
-  decisions = decide_all(policy, request, visit.answers)
+  decisions = decide_all(policy, policy.trail(), request, visit.answers)
   policy.amend(policy.documents.size, request, decisions, year_2026.last) catch refusal {
     expect refusal is :senseless
     return false

@@ -1,5 +1,6 @@
 // What an administrator asks of a history, and where that puts each change.
 import ./history { Change, History }
+import ./trail { Line, Mark, Trail, in_role, to_replay }
 
 // A request enters a change, or withdraws the one at a position. A correction does both.
 pub data Request { entered: Change? = none, withdrawn: Size? = none }
@@ -13,41 +14,43 @@ pub fn Request.withdrawn_from(self, history: History) -> Change? {
   history.changes.get(try @withdrawn)
 }
 
-// The changes that the request leaves to be replayed, in the order that they'll be made.
-pub fn Request.line_up(self, history: History) -> List<Change> {
+// What the request does to each change, in the order that they'll be made. Withdrawing or
+// correcting a change undoes the decisions that were made in the document that entered it.
+pub fn Request.line_up(self, history: History, trail: Trail, undoes: Bool = true) -> List<Line> {
   require @is_valid_for(history)
+  proved require trail.is_for(history)
 
-  spec others = if @withdrawn is some(at) { history.changes.without(at) } else { history.changes }
-  claim is_in_date_order(result) and every change in result { history.term.has(change.effective) }
+  spec changes = to_replay(result)
+  claim is_in_date_order(changes) and every change in changes { history.term.has(change.effective) }
 
-  // The entered change slips in among the others, which keep their order.
-  claim match @entered {
-    some(entered) => any at in 0..result.size {
-      result[at] == entered and result.without(at) == others
-    }
-    none => result == others
+  // The entered change and any that come back slip in among the others, which keep their order.
+  spec others = result.filter(line => line.role.was_in)
+  claim others.map(line => line.mark.change) == history.changes
+  claim every position, line in others { (line.role is :withdrawn) == (@withdrawn == position) }
+  claim in_role(result, :entered) == if @entered is some(entered) { [entered] } else { [] }
+
+  // Only a withdrawal or a correction undoes anything.
+  claim if @withdrawn is none {
+    every line in result { line.role is not (:brought_back | :taken_out) }
   }
 
-  claim if @entered is some(entered) { result.has(entered) }
-  claim every change in history.changes { result.has(change) or @withdrawn_from(history) == change }
-
-  var changes = copy history.changes
-  if @withdrawn is some(position) { changes.remove(position) }
-  if @entered is some(entered) {
-    changes.insert(@place_for(entered, history, changes), entered)
+  undone = if undoes and @withdrawn is some(position) { trail.undone_with(position) } else { [] }
+  var lines = trail.lines(@withdrawn, undone)
+  if @entered is some(change) {
+    mark = Mark { id: trail.next_id, change }
+    lines.insert(place_for(change, lines), Line { mark, role: :entered })
   }
 
-  changes
+  lines
 }
 
 // A change goes after any others on its day, since it was reported after them. But a correction
 // that keeps its date keeps its place, as the rest of that day may depend on it.
-fn Request.place_for(self, entered: Change, history: History, others: [Change]) -> Size {
-  if @withdrawn is some(position) and history.changes[position].effective == entered.effective {
-    return position
-  }
-
-  others.find_where(other => other.effective > entered.effective) else others.size
+fn place_for(entered: Change, lines: [Line]) -> Size {
+  lines.find_where(line => {
+    day = line.mark.change.effective
+    day > entered.effective or (day == entered.effective and line.role is :withdrawn)
+  }) else lines.size
 }
 
 pub spec fn is_in_date_order(changes: [Change]) -> Bool {

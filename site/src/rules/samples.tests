@@ -6,6 +6,7 @@ import ./rates { standard_rates }
 import ./replay { Decision, Replay, replay }
 import ./request { Request }
 import ./term { Day, Term }
+import ./trail { Trail, to_replay }
 
 pub const bike = Item { kind: :bicycle, value: 2000 }
 pub const cello = Item { kind: :instrument, value: 10_000 }
@@ -47,5 +48,5 @@ pub fn change(effective: Day, what: Edit, document: Int = 2) -> Change {
 }
 
 pub fn replayed(history: History, request: Request, decisions: [Decision]) -> Replay {
-  replay(history, request.line_up(history), decisions)
+  replay(history, to_replay(request.line_up(history, Trail(history))), decisions)
 }

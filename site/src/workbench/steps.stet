@@ -1,6 +1,5 @@
 // The replay, a change at a time, with a question for each change that was raised.
 import ../parts/edit_icon { EditIcon }
-import ../rules/choices { choices_for }
 import ../rules/policy { Policy }
 import ../rules/replay { Decision, Step }
 import ../rules/request { Request }
@@ -14,7 +13,7 @@ fn count_untouched(steps: [Step], request: Request) -> Size {
 
 // A decision that still stands is always shown, even if it would no longer be offered.
 fn choices_to_show(step: Step, policy: Policy) -> List<Decision> {
-  var choices = choices_for(step, policy.latest().history, policy.documents.size + 1)
+  var choices = policy.choices_for(step)
   if step.decision() is some(decision) and not choices.has(decision) { choices.push(decision) }
   choices
 }

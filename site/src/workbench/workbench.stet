@@ -11,6 +11,7 @@ import ../rules/history { Change }
 import ../rules/policy { Policy }
 import ../rules/replay { Decision, Replay, replay }
 import ../rules/request { Request }
+import ../rules/trail { Trail, to_replay }
 import ../words
 import ./steps { Steps }
 import ./working { Working }
@@ -31,9 +32,11 @@ pub view Workbench(
 
   live seen = policy.documents.size
   live history = policy.latest().history
+  live trail = policy.trail()
   live request: Request? = if proposal is :ready(ready) { ready } else { none }
-  live replayed = @request.map(it => replay(@history, it.line_up(@history), @decisions))
-  live draft = draft_of(policy, @request, @decisions)
+  live lines = @request.map(it => it.line_up(@history, @trail))
+  live replayed = @lines.map(it => replay(@history, to_replay(it), @decisions))
+  live draft = draft_of(policy, @trail, @request, @decisions)
   live raised = raised_changes(@replayed)
   live issued = policy.documents.map(document => document.issued_on) + [desk.today]
 
@@ -123,8 +126,8 @@ view Bill(seen: Int, draft: Document?, hold_up: Text, on.issue) {
 }
 
 // The very document that would be issued, if one can be.
-fn draft_of(policy: Policy, request: Request?, decisions: [Decision]) -> Document? {
-  policy.latest().next(try request, decisions, desk.today) catch _ { return none }
+fn draft_of(policy: Policy, trail: Trail, request: Request?, decisions: [Decision]) -> Document? {
+  policy.latest().next(trail, try request, decisions, desk.today) catch _ { return none }
 }
 
 fn raised_changes(replayed: read Replay?) -> List<Change> {

@@ -1,0 +1,154 @@
+import json
+import ./cover { Edit, Item }
+import ./policy { Policy }
+import ./replay { Decision, replay }
+import ./samples { bike, change, city, dollar_a_day, on, year_2026 }
+import ./term { Day }
+import ./trail { to_replay }
+
+// These are positions among a question's choices.
+const drop = 0
+const keep = 1
+const revalue_other = 2
+
+// Gives each question that the request raises the next of the answers.
+fn issue(edit policy: Policy, request: Request, answers: [Int]) {
+  history = copy policy.latest().history
+  changes = to_replay(request.line_up(history, policy.trail()))
+  var decisions = List<Decision>()
+  for answer in answers {
+    step = replay(history, changes, decisions).steps.first_where(it => it.verdict is :raised(_))
+      else panic("nothing was raised")
+    decisions.push(policy.choices_for(step)[answer])
+  }
+
+  policy.amend(policy.documents.size, request, decisions, on(12, 31))
+}
+
+fn enter(
+  edit policy: Policy,
+  day: Day,
+  what: Edit,
+  answers: [Int] = [],
+  in_place_of: Size? = none,
+) {
+  entered = change(day, what, document: policy.documents.size + 1)
+  issue(edit policy, Request { entered, withdrawn: in_place_of }, answers)
+}
+
+fn withdraw(edit policy: Policy, position: Size, answers: [Int] = []) {
+  issue(edit policy, Request { withdrawn: position }, answers)
+}
+
+fn with_changes_in_may(whats: [Edit]) -> Policy {
+  var policy = Policy(year_2026, dollar_a_day(), on(1, 1))
+  for what in whats { enter(edit policy, on(5, 1), what) }
+
+  policy
+}
+
+fn edits(policy: Policy) -> List<Edit> { policy.latest().history.changes.map(it => it.what) }
+
+test "a change comes back to its old place, though the rest of its day has altered" {
+  var policy = with_changes_in_may([:set_deductible(:low), :revalue("Bike", 5), :rename("Anna")])
+  enter(edit policy, on(3, 1), :remove("Bike"), answers: [drop])
+  enter(edit policy, on(5, 1), :set_deductible(:high), in_place_of: 1)
+  withdraw(edit policy, 2)
+  enter(edit policy, on(5, 1), :move(city))
+  withdraw(edit policy, 0)
+  expect edits(policy) == [:set_deductible(:high), :revalue("Bike", 5), :move(city)]
+}
+
+test "changes that were displaced separately come back in their old order" {
+  var policy = with_changes_in_may([:revalue("Bike", 5), :revalue("Cello", 5)])
+  enter(edit policy, on(2, 1), :remove("Bike"), answers: [drop])
+  enter(edit policy, on(3, 1), :remove("Cello"), answers: [drop])
+  withdraw(edit policy, 1)
+  withdraw(edit policy, 0)
+  expect edits(policy) == [:revalue("Bike", 5), :revalue("Cello", 5)]
+}
+
+test "a decision is left alone while what it put in is away, but not once that's back" {
+  var policy = with_changes_in_may([:move(city)])
+  enter(edit policy, on(3, 1), :cancel, answers: [keep])
+  enter(edit policy, on(4, 1), :reinstate, answers: [drop])
+
+  var away = copy policy
+  withdraw(edit away, 0, answers: [drop])
+  expect edits(away) == [:move(city)] and away.latest().taken_out.is_empty()
+
+  withdraw(edit policy, 1)
+  withdraw(edit policy, 0)
+  expect edits(policy) == [:move(city)]
+  expect policy.latest().taken_out == [change(on(5, 1), :reinstate, document: 3)]
+}
+
+test "a change that was kept and then withdrawn doesn't come back" {
+  var policy = with_changes_in_may([:move(city)])
+  enter(edit policy, on(3, 1), :cancel, answers: [keep])
+  withdraw(edit policy, 2)
+  withdraw(edit policy, 0, answers: [drop])
+  expect edits(policy).is_empty()
+}
+
+test "withdrawing what a decision put in brings nothing back" {
+  var policy = with_changes_in_may([:add("Tandem", bike), :revalue("Bike", 5)])
+  enter(edit policy, on(3, 1), :remove("Bike"), answers: [revalue_other])
+  withdraw(edit policy, 2)
+  withdraw(edit policy, 0)
+  expect edits(policy) == [:add("Tandem", bike)]
+}
+
+test "dropping a change doesn't undo the decisions that it called for" {
+  var policy = with_changes_in_may([:revalue("Bike", 5)])
+  enter(edit policy, on(3, 1), :remove("Bike"), answers: [drop])
+  enter(edit policy, on(2, 1), :remove("Bike"), answers: [drop])
+  expect policy.latest().history.changes == [change(on(2, 1), :remove("Bike"), document: 4)]
+}
+
+// The two decisions about $5 each put in "Tandem revalued to $5", on one day and in one document.
+fn with_twins() -> Policy {
+  var policy = with_changes_in_may([
+    :add("Tandem", bike),
+    :revalue("Bike", 5),
+    :revalue("Bike", 6),
+    :revalue("Bike", 5),
+  ])
+
+  enter(edit policy, on(3, 1), :remove("Bike"), answers: [revalue_other; 3])
+  policy
+}
+
+test "of two changes that are alike, only the one that's still there has its decision undone" {
+  for (twin, documents) in [(2, [2, 4, 5]), (4, [2, 3, 4])] {
+    var policy = with_twins()
+    withdraw(edit policy, twin)
+    withdraw(edit policy, 0)
+    expect policy.latest().history.changes.map(it => it.document) == documents
+  }
+}
+
+test "of two changes that are alike, the one that was dropped comes back to its own place" {
+  var policy = with_twins()
+  enter(
+    edit policy,
+    on(5, 1),
+    :add("Tandem", Item { ..bike, value: 5 }),
+    answers: [drop],
+    in_place_of: 1,
+  )
+  expect edits(policy)[2..] == [:revalue("Tandem", 6), :revalue("Tandem", 5)]
+
+  enter(edit policy, on(5, 1), :add("Tandem", bike), in_place_of: 1)
+  expect edits(policy) == edits(with_twins())
+}
+
+test "a backup whose reasons were edited by hand still opens, and undoes nothing" {
+  var policy = with_changes_in_may([:revalue("Bike", 5)])
+  enter(edit policy, on(3, 1), :remove("Bike"), answers: [drop])
+  var documents = copy policy.documents
+  documents[2].decisions = []
+  var edited = json.decode<Policy>(json.encode(documents))
+  withdraw(edit edited, 0)
+  expect edits(edited).is_empty()
+}
