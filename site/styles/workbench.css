@@ -2,7 +2,7 @@
 .workbench { display: grid; grid-template-columns: minmax(0, 1fr); gap: 1rem; }
 .workbench .empty { flex: 1; }
 .steps > li { position: relative; }
-.steps :is(strong, del) { padding-inline-end: 5.5rem; }
+.steps :is(strong, del) { padding-inline-end: 6.5rem; }
 .steps .badge { position: absolute; inset-inline-end: 0; }
 .badge.entered { background: var(--late-wash); color: var(--late); }
 .steps .raised .edit-icon { background: var(--trouble); color: var(--sheet); }

@@ -49,6 +49,12 @@ view Reasons(number: Int, document: Document) {
   <ul class="reasons">
     if document.withdrawn is some(change) { <li>"Withdrawn: {words.describe_change(change)}."</li> }
     if document.entered is some(change) { <li>"Entered: {words.describe_change(change)}."</li> }
+    for i, change in document.brought_back key i {
+      <li>"Brought back: {words.describe_change(change)}."</li>
+    }
+    for i, change in document.taken_out key i {
+      <li>"Taken out: {words.describe_change(change)}."</li>
+    }
     for i, decision in document.decisions key i {
       <li>
         "No longer made sense: {words.describe_change(decision.change)}. {words.outcome(decision)}."

@@ -40,6 +40,8 @@ fn bill(tab: BrowserTab) -> List<Text> {
 
 fn changes(tab: BrowserTab) -> List<Text> { tab.texts(css(".changes li > div")) }
 
+fn steps(tab: BrowserTab) -> List<Text> { tab.texts(css(".steps li")) }
+
 fn reasons(tab: BrowserTab, policy: Int, document: Int) -> List<Text> {
   tab.visit("/policies/{policy}/documents/{document}")
   tab.texts(css(".reasons li"))
@@ -57,12 +59,24 @@ test "withdrawing a mistaken move brings back the one that it displaced" {
   issue(tab)
 
   withdraw(tab, november_move)
+  expect steps(tab) == [
+    "Moved to 41 Canal Street, City center Nov 14, 2026 Withdrawn",
+    "Engagement ring added at $6,500 Dec 12, 2026 Replayed",
+    "Deductible set to $1,000 Jan 20, 2027 Replayed",
+    "Moved to 41 Canal Street, City center Feb 1, 2027 Brought back",
+  ]
+
   expect bill(tab) == ["$747.88", "Refund $52.33"]
   issue(tab)
   expect changes(tab) == [
     "Engagement ring added at $6,500 Dec 12, 2026 · Document 2",
     "Deductible set to $1,000 Jan 20, 2027 · Document 3",
     "Moved to 41 Canal Street, City center Feb 1, 2027 · Document 4, 28 days late",
+  ]
+
+  expect reasons(tab, 1001, 6) == [
+    "Withdrawn: {november_move}.",
+    "Brought back: Moved to 41 Canal Street, City center, from Feb 1, 2027.",
   ]
 }
 
@@ -80,9 +94,46 @@ test "withdrawing a removal puts the policy back, whatever was decided" {
   }
 }
 
+test "the replay and the document both say what comes back and what goes" {
+  tab = enter_report(1002, revalue_other)
+  withdraw(tab, bike_sold)
+  expect steps(tab) == [
+    "Road bike removed Sep 3, 2026 Withdrawn",
+    "Gravel bike revalued to $2,600 Dec 17, 2026 Taken out",
+    "Gravel bike added at $2,100 Oct 9, 2026 Replayed",
+    "Road bike revalued to $2,600 Dec 17, 2026 Brought back",
+  ]
+
+  issue(tab)
+  expect reasons(tab, 1002, 5) == [
+    "Withdrawn: {bike_sold}.",
+    "Brought back: Road bike revalued to $2,600, from Dec 17, 2026.",
+    "Taken out: Gravel bike revalued to $2,600, from Dec 17, 2026.",
+  ]
+}
+
+test "a change that comes back is shown, even if it's earlier than the one that's withdrawn" {
+  tab = open_tab("/policies/1002")
+  tab.click("Enter a change")
+  tab.type("What happened", "An item's value changed")
+  tab.type("Took effect on", "2026-11-01")
+  tab.type("Item", "Gravel bike")
+  tab.type("Value in dollars", "1900")
+  issue(tab)
+  correct(tab, "Gravel bike added at $2,100, from Oct 9, 2026", "Took effect on", "2027-01-05")
+  tab.click(drop)
+  issue(tab)
+
+  withdraw(tab, "Gravel bike added at $2,100, from Jan 5, 2027")
+  expect tab.texts(css(".steps .badge")) == ["Withdrawn", "Raised", "Replayed"]
+  expect tab.texts(css(".raised strong")) == ["Gravel bike revalued to $1,900"]
+}
+
 test "correcting a cancellation's date brings back a change that now fits" {
   tab = enter_report(1003, drop)
   correct(tab, november_cancellation, "Took effect on", "2027-02-01")
+  expect tab.is_visible("2 earlier changes are left alone.")
+  expect tab.texts(css(".steps .badge")) == ["Withdrawn", "Brought back", "New"]
   expect bill(tab) == ["$1,072.67", "Charge $456.92"]
 }
 
@@ -90,18 +141,25 @@ test "a change that comes back and doesn't fit is raised again, and can come bac
   tab = enter_report(1003, drop)
   correct(tab, november_cancellation, "Took effect on", "2026-12-01")
   expect tab.texts(css(".raised strong")) == ["Deductible set to $250"]
+  expect tab.texts(css(".steps .badge")) == ["Withdrawn", "New", "Raised"]
   expect tab.is_disabled("Issue document 6")
   tab.click(drop)
+  expect tab.texts(css(".steps .badge")) == ["Withdrawn", "New", "Decided"]
   expect bill(tab) == ["$759.25", "Charge $143.50"]
   issue(tab)
 
   withdraw(tab, "Policy canceled, from Dec 1, 2026")
   expect bill(tab) == ["$1,730.97", "Charge $971.72"]
+  expect reasons(tab, 1003, 6)[2..] == [
+    "Brought back: Deductible set to $250, from Jan 8, 2027.",
+    "No longer made sense: Deductible set to $250, from Jan 8, 2027. Dropped.",
+  ]
 }
 
 test "withdrawing a cancellation takes out the reinstatement that it called for" {
   tab = enter_report(1003, "Reinstate the policy that day, and keep it")
   withdraw(tab, november_cancellation)
+  expect tab.texts(css(".steps .badge")) == ["Withdrawn", "Taken out", "Replayed"]
   expect tab.count(css(".question")) == 0
   expect bill(tab) == ["$1,730.97", "Charge $325.26"]
   issue(tab)

@@ -1,14 +1,15 @@
 // The replay, a change at a time, with a question for each change that was raised.
 import ../parts/edit_icon { EditIcon }
+import ../rules/history { Change }
 import ../rules/policy { Policy }
 import ../rules/replay { Decision, Step }
-import ../rules/request { Request }
+import ../rules/trail { Line, in_role }
 import ../words
 
 // How many changes come before the first one that the request touches.
-fn count_untouched(steps: [Step], request: Request) -> Size {
-  entered = steps.find_where(step => request.entered == step.change) else steps.size
-  min(entered, request.withdrawn else steps.size)
+fn count_untouched(lines: [Line]) -> Size {
+  shown = lines.filter(line => line.role is not :stays_out)
+  shown.find_where(line => line.role is not :stays) else shown.size
 }
 
 // A decision that still stands is always shown, even if it would no longer be offered.
@@ -18,8 +19,10 @@ fn choices_to_show(step: Step, policy: Policy) -> List<Decision> {
   choices
 }
 
-pub view Steps(policy: Policy, request: Request, steps: List<Step>, on.decide: Decision) {
-  live untouched = count_untouched(steps, request)
+// There's a step for each of the lines that was replayed.
+pub view Steps(policy: Policy, lines: List<Line>, steps: List<Step>, on.decide: Decision) {
+  live untouched = count_untouched(lines)
+  live roles = lines.map(line => line.role).filter(role => role.is_in)
 
   if @untouched > 0 {
     <p class="muted">
@@ -27,17 +30,11 @@ pub view Steps(policy: Policy, request: Request, steps: List<Step>, on.decide: D
     </p>
   }
   <ol class="changes steps">
-    if request.withdrawn_from(policy.latest().history) is some(change) {
-      <li>
-        <EditIcon what={change.what}/>
-        <div>
-          <del>{words.describe(change.what)}</del><small>{words.date(change.effective)}</small>
-        </div>
-        <span class="badge">"Withdrawn"</span>
-      </li>
-    }
+    <Leaving changes={in_role(lines, :withdrawn)} label="Withdrawn"/>
+    <Leaving changes={in_role(lines, :taken_out)} label="Taken out"/>
     for i, step in steps if i >= @untouched key i {
-      is_entered = request.entered == step.change
+      role = @roles[i]
+      is_entered = role is :entered
       <li class.late={is_entered} class.raised={step.verdict is :raised(_)}>
         <EditIcon what={step.change.what}/>
         <div>
@@ -59,6 +56,7 @@ pub view Steps(policy: Policy, request: Request, steps: List<Step>, on.decide: D
         </div>
         match step.verdict {
           :fits if is_entered => <span class="badge entered">"New"</span>
+          :fits if role is :brought_back => <span class="badge entered">"Brought back"</span>
           :fits => <span class="badge success">"Replayed"</span>
           :raised(_) if is_entered => <span class="badge danger">"Doesn't fit"</span>
           :raised(_) => <span class="badge danger">"Raised"</span>
@@ -67,6 +65,18 @@ pub view Steps(policy: Policy, request: Request, steps: List<Step>, on.decide: D
       </li>
     }
   </ol>
+}
+
+view Leaving(changes: List<Change>, label: Str) {
+  for i, change in changes key i {
+    <li>
+      <EditIcon what={change.what}/>
+      <div>
+        <del>{words.describe(change.what)}</del><small>{words.date(change.effective)}</small>
+      </div>
+      <span class="badge">{label}</span>
+    </li>
+  }
 }
 
 view Question(

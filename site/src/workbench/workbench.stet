@@ -89,8 +89,8 @@ pub view Workbench(
     <section class="panel" id="replay" tabindex="-1">
       <h2>"The replay"</h2>
       if proposal is :unfinished(gap) { <p class="empty" role="status">{gap}</p> }
-      if @request is some(ready) and @replayed is some(result) {
-        <Steps policy={policy} request={ready} steps={result.steps} on.decide={decide(value)}/>
+      if @lines is some(lines) and @replayed is some(result) {
+        <Steps policy={policy} lines={lines} steps={result.steps} on.decide={decide(value)}/>
       }
     </section>
     <Bill seen={@seen} draft={@draft} hold_up={hold_up(@request, @replayed)} on.issue={issue()}/>
