@@ -4,6 +4,7 @@ import ./fixture { changed_twice, day, enter, open_with }
 import ./rules/cover { max_name_length }
 import ./rules/rates { Rates, max_value }
 import ./rules/register { Register }
+import ./rules/replay { Decision }
 import ./rules/request { Request }
 import ./rules/samples { bike, change, dollar_a_day }
 
@@ -126,4 +127,26 @@ test "a large register opens, and takes a late change beneath sixty others" {
   tab.click("Issue document 62")
   expect tab.count(css(".ledger tbody .row-link")) == 62
   expect tab.count(css(".alert")) == 0
+}
+
+test "withdrawing a cancellation brings back the 59 changes that it dropped" {
+  set_time_limit(120s)
+  var register = large_register(policies: 1, changes: 58)
+  before = copy register.policies[0].latest()
+  dropped = before.history.changes[1..].map(it => Decision {
+    change: it,
+    objection: :policy_canceled,
+    instead: [],
+  })
+
+  request = Request { entered: change(day("2026-10-01"), :cancel, document: 62) }
+  register.amend(1001, 61, request, dropped, day("2027-03-01"))
+
+  tab = open_with(register, "/policies/1001/withdraw/62/1")
+  expect tab.count(css(".steps .badge", text: "Brought back")) == 59
+  tab.click("Issue document 63")
+  expect tab.texts(css(".changes strong")).size == 60
+  premium = tab.texts(css(".totals dd"))[2]
+  tab.visit("/policies/1001/documents/61")
+  expect tab.texts(css(".settlement dd"))[0] == premium
 }
