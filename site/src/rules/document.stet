@@ -4,7 +4,7 @@ import ./history { Change, History }
 import ./replay { Decision, replay }
 import ./request { Request }
 import ./term { Day }
-import ./trail { Trail, in_role, to_replay }
+import ./trail { Trail, every_change_has_a_role, in_role, to_replay }
 
 // `adjustment` is a charge if it's positive, and a refund if it's negative. `brought_back` and
 // `taken_out` are what came of undoing the decisions that were made when `withdrawn` was entered.
@@ -86,6 +86,34 @@ pub fn Document.next(
   if replayed.objection_to(request.entered) is not none { fail Refusal.senseless }
   if not replayed.is_settled() { fail Refusal.undecided }
 
+  proof every_change_has_a_role(lines)
+  prove every change in @history.changes {
+    to_replay(lines).has(change)
+      or request.withdrawn_from(@history) == change
+      or in_role(lines, :taken_out).has(change)
+  }
+
+  prove every change in to_replay(lines) {
+    @history.changes.has(change)
+      or request.entered == change
+      or in_role(lines, :brought_back).has(change)
+  }
+
+  prove if request.entered is some(change) { to_replay(lines).has(change) }
+  prove every step in replayed.steps { to_replay(lines).has(step.change) }
+  prove every change in replayed.history.changes {
+    any step in replayed.steps { step.kept().has(change) }
+  }
+
+  decided = replayed.steps.filter_map(step => step.decision())
+  prove every step in replayed.steps {
+    step.verdict is not :decided(decision) or decided.has(decision)
+  }
+
+  prove every change in replayed.history.changes {
+    to_replay(lines).has(change) or any decision in decided { decision.instead.has(change) }
+  }
+
   premium = replayed.history.premium()
   Document {
     issued_on: max(today, @issued_on),  // A clock that's been set back can't backdate a document.
@@ -96,7 +124,7 @@ pub fn Document.next(
     withdrawn: request.withdrawn_from(@history),
     brought_back: in_role(lines, :brought_back),
     taken_out: in_role(lines, :taken_out),
-    decisions: replayed.steps.filter_map(step => step.decision()),
+    decisions: decided,
   }
 }
 

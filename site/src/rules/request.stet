@@ -1,6 +1,6 @@
 // What an administrator asks of a history, and where that puts each change.
 import ./history { Change, History }
-import ./trail { Line, Mark, Trail, in_role, to_replay }
+import ./trail { Line, Mark, Trail, in_role, is_by_date, to_replay, were_in }
 
 // A request enters a change, or withdraws the one at a position. A correction does both.
 pub data Request { entered: Change? = none, withdrawn: Size? = none }
@@ -24,7 +24,7 @@ pub fn Request.line_up(self, history: History, trail: Trail, undoes: Bool = true
   claim is_in_date_order(changes) and every change in changes { history.term.has(change.effective) }
 
   // The entered change and any that come back slip in among the others, which keep their order.
-  spec others = result.filter(line => line.role.was_in)
+  spec others = were_in(result)
   claim others.map(line => line.mark.change) == history.changes
   claim every position, line in others { (line.role is :withdrawn) == (@withdrawn == position) }
   claim in_role(result, :entered) == if @entered is some(entered) { [entered] } else { [] }
@@ -36,21 +36,50 @@ pub fn Request.line_up(self, history: History, trail: Trail, undoes: Bool = true
 
   undone = if undoes and @withdrawn is some(position) { trail.undone_with(position) } else { [] }
   var lines = trail.lines(@withdrawn, undone)
-  if @entered is some(change) {
-    mark = Mark { id: trail.next_id, change }
-    lines.insert(place_for(change, lines), Line { mark, role: :entered })
+  prove every j, later in trail.marks {
+    every i in 0..j { trail.marks[i].change.effective <= later.change.effective }
   }
 
+  prove is_by_date(lines)
+  prove every line in lines { history.term.has(line.mark.change.effective) }
+  prove in_role(lines, :entered) == []
+  if @entered is some(change) { slip_in(edit lines, Mark { id: trail.next_id, change }) }
+
+  prove every line in lines { history.term.has(line.mark.change.effective) }
+  proof replayed_in_date_order(lines)
   lines
+}
+
+proof fn replayed_in_date_order(lines: [Line]) {
+  require is_by_date(lines)
+  claim is_in_date_order(to_replay(lines))
+  claim every change in to_replay(lines) {
+    any line in lines { line.mark.change == change }
+  }
+
+  if lines.size > 0 { replayed_in_date_order(lines[..lines.size - 1]) }
 }
 
 // A change goes after any others on its day, since it was reported after them. But a correction
 // that keeps its date keeps its place, as the rest of that day may depend on it.
-fn place_for(entered: Change, lines: [Line]) -> Size {
-  lines.find_where(line => {
+fn slip_in(edit lines: List<Line>, mark: Mark) {
+  proved require is_by_date(lines) and every line in lines { line.role is not :entered }
+  claim is_by_date(lines) and were_in(lines) == were_in(old lines)
+  claim in_role(lines, :entered) == [mark.change]
+  claim every line in lines {
+    (old lines).has(line) or line == Line { mark, role: :entered }
+  }
+
+  place = lines.find_where(line => {
     day = line.mark.change.effective
-    day > entered.effective or (day == entered.effective and line.role is :withdrawn)
+    day > mark.change.effective or (day == mark.change.effective and line.role is :withdrawn)
   }) else lines.size
+
+  spec (earlier, later) = (lines[..place], lines[place..])
+  prove lines == earlier + later
+  prove in_role(earlier, :entered) == [] and in_role(later, :entered) == []
+  lines.insert(place, Line { mark, role: :entered })
+  prove lines == earlier + [Line { mark, role: :entered }] + later
 }
 
 pub spec fn is_in_date_order(changes: [Change]) -> Bool {

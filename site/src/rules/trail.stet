@@ -32,6 +32,33 @@ pub fn in_role(lines: [Line], role: Role) -> List<Change> {
   lines.filter(line => line.role == role).map(line => line.mark.change)
 }
 
+pub spec fn were_in(lines: [Line]) -> [Line] { lines.filter(line => line.role.was_in) }
+
+pub spec fn is_by_date(lines: [Line]) -> Bool {
+  every j, later in lines {
+    every i in 0..j {
+      lines[i].mark.change.effective <= later.mark.change.effective
+    }
+  }
+}
+
+pub proof fn every_change_has_a_role(lines: [Line]) {
+  spec before = were_in(lines).map(line => line.mark.change)
+  claim every line in were_in(lines) {
+    line.role is :withdrawn
+      or to_replay(lines).has(line.mark.change)
+      or in_role(lines, :taken_out).has(line.mark.change)
+  }
+
+  claim every change in to_replay(lines) {
+    before.has(change)
+      or in_role(lines, :entered).has(change)
+      or in_role(lines, :brought_back).has(change)
+  }
+
+  claim every change in in_role(lines, :entered) { to_replay(lines).has(change) }
+}
+
 // A trail with no decisions to undo.
 pub fn Trail.new(history: History) -> Trail {
   claim result.is_for(history)
@@ -56,8 +83,27 @@ pub fn Trail.undone_with(self, position: Size) -> List<Ruling> {
 
 // What becomes of each mark, if the change at `withdrawn` goes and these decisions are undone.
 pub fn Trail.lines(self, withdrawn: Size?, undone: [Ruling]) -> List<Line> {
+  claim result.size == @marks.size and every i, line in result { line.mark == @marks[i] }
+  claim were_in(result).map(line => line.mark.change)
+    == @marks.filter(mark => not mark.is_displaced).map(mark => mark.change)
+  claim every at, line in were_in(result) { (line.role is :withdrawn) == (withdrawn == at) }
+  claim every line in result {
+    line.role is not :entered
+      and (not undone.is_empty() or line.role is not (:brought_back | :taken_out))
+  }
+
   var lines = List<Line>(), position = 0
-  for mark in @marks {
+  for done, mark in @marks {
+    invariant lines.size == done and every i, line in lines { line.mark == @marks[i] }
+    invariant position == were_in(lines).size
+    invariant were_in(lines).map(line => line.mark.change)
+      == @marks[..done].filter(it => not it.is_displaced).map(it => it.change)
+    invariant every at, line in were_in(lines) { (line.role is :withdrawn) == (withdrawn == at) }
+    invariant every line in lines {
+      line.role is not :entered
+        and (not undone.is_empty() or line.role is not (:brought_back | :taken_out))
+    }
+
     is_raised = undone.any(ruling => ruling.about == mark.id)
     role: Role = if mark.is_displaced {
       if is_raised { :brought_back } else { :stays_out }

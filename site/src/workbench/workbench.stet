@@ -127,6 +127,8 @@ view Bill(seen: Int, draft: Document?, hold_up: Text, on.issue) {
 
 // The very document that would be issued, if one can be.
 fn draft_of(policy: Policy, trail: Trail, request: Request?, decisions: [Decision]) -> Document? {
+  proved require trail.is_for(policy.latest().history)
+
   policy.latest().next(trail, try request, decisions, desk.today) catch _ { return none }
 }
 
