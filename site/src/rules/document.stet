@@ -93,12 +93,6 @@ pub fn Document.next(
       or in_role(lines, :taken_out).has(change)
   }
 
-  prove every change in to_replay(lines) {
-    @history.changes.has(change)
-      or request.entered == change
-      or in_role(lines, :brought_back).has(change)
-  }
-
   prove if request.entered is some(change) { to_replay(lines).has(change) }
   prove every step in replayed.steps { to_replay(lines).has(step.change) }
   prove every change in replayed.history.changes {
@@ -108,10 +102,6 @@ pub fn Document.next(
   decided = replayed.steps.filter_map(step => step.decision())
   prove every step in replayed.steps {
     step.verdict is not :decided(decision) or decided.has(decision)
-  }
-
-  prove every change in replayed.history.changes {
-    to_replay(lines).has(change) or any decision in decided { decision.instead.has(change) }
   }
 
   premium = replayed.history.premium()

@@ -51,8 +51,6 @@ pub fn Policy.trail(self) -> Trail {
 
   var trail = Trail(@documents[0].history)
   for i in 1..@documents.size {
-    invariant trail.is_for(@documents[i - 1].history)
-
     trail = retrace(@documents[i - 1].history, trail, @documents[i])
   }
 

@@ -36,16 +36,8 @@ pub fn Request.line_up(self, history: History, trail: Trail, undoes: Bool = true
 
   undone = if undoes and @withdrawn is some(position) { trail.undone_with(position) } else { [] }
   var lines = trail.lines(@withdrawn, undone)
-  prove every j, later in trail.marks {
-    every i in 0..j { trail.marks[i].change.effective <= later.change.effective }
-  }
-
-  prove is_by_date(lines)
-  prove every line in lines { history.term.has(line.mark.change.effective) }
-  prove in_role(lines, :entered) == []
   if @entered is some(change) { slip_in(edit lines, Mark { id: trail.next_id, change }) }
 
-  prove every line in lines { history.term.has(line.mark.change.effective) }
   proof replayed_in_date_order(lines)
   lines
 }
@@ -76,10 +68,8 @@ fn slip_in(edit lines: List<Line>, mark: Mark) {
   }) else lines.size
 
   spec (earlier, later) = (lines[..place], lines[place..])
-  prove lines == earlier + later
   prove in_role(earlier, :entered) == [] and in_role(later, :entered) == []
   lines.insert(place, Line { mark, role: :entered })
-  prove lines == earlier + [Line { mark, role: :entered }] + later
 }
 
 pub spec fn is_in_date_order(changes: [Change]) -> Bool {

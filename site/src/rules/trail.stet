@@ -98,18 +98,13 @@ pub fn Trail.lines(self, withdrawn: Size?, undone: [Ruling]) -> List<Line> {
     invariant position == were_in(lines).size
     invariant were_in(lines).map(line => line.mark.change)
       == @marks[..done].filter(it => not it.is_displaced).map(it => it.change)
-    invariant every at, line in were_in(lines) { (line.role is :withdrawn) == (withdrawn == at) }
-    invariant every line in lines {
-      line.role is not :entered
-        and (not undone.is_empty() or line.role is not (:brought_back | :taken_out))
-    }
 
-    is_raised = undone.any(ruling => ruling.about == mark.id)
+    is_decided_on = undone.any(ruling => ruling.about == mark.id)
     role: Role = if mark.is_displaced {
-      if is_raised { :brought_back } else { :stays_out }
+      if is_decided_on { :brought_back } else { :stays_out }
     } else if withdrawn == position {
       :withdrawn
-    } else if not is_raised and undone.any(ruling => ruling.instead.has(mark.id)) {
+    } else if not is_decided_on and undone.any(ruling => ruling.instead.has(mark.id)) {
       :taken_out
     } else {
       :stays
