@@ -62,16 +62,21 @@ pub fn Entry.saying(self, day: Day, what: Edit) -> Entry {
   }
 }
 
-pub fn Entry.to_change(self, history: History, document: Int) -> Change {
+// A new item is spelled as it was before, in the history or among `other_names`.
+pub fn Entry.to_change(self, history: History, document: Int, other_names: [Text] = []) -> Change {
   date = @date else fail Gap { message: "Enter the day that it took effect." }
   if not history.term.has(date.day_number()) {
     fail Gap { message: "Choose a day in the policy's year." }
   }
 
-  Change { effective: date.day_number(), what: @to_edit(history.item_names()), document }
+  Change {
+    effective: date.day_number(),
+    what: @to_edit(history.item_names(), other_names),
+    document,
+  }
 }
 
-fn Entry.to_edit(self, known: [Text]) -> Edit {
+fn Entry.to_edit(self, known: [Text], other_names: [Text]) -> Edit {
   if @sort is (:revalue | :remove) and not known.has(@item) {
     fail Gap { message: "Choose the item." }
   }
@@ -79,7 +84,7 @@ fn Entry.to_edit(self, known: [Text]) -> Edit {
   match @sort {
     :move => :move(Address { street: read_name(@street, "the new address"), zone: @zone })
     :add => {
-      name = spelled_as_before(read_name(@new_item, "the item's name"), known)
+      name = spelled_as_before(read_name(@new_item, "the item's name"), known + other_names)
       :add(name, Item { kind: @kind, value: read_value(@value) })
     }
     :revalue => :revalue(@item, read_value(@value))

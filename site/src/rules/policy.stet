@@ -63,6 +63,15 @@ pub fn Policy.choices_for(self, step: Step) -> List<Decision> {
   choices.choices_for(step, source.history, @documents.size + 1)
 }
 
+// The items that raised changes were about. A change to one may come back, though the latest
+// history doesn't mention it.
+pub fn Policy.raised_item_names(self) -> List<Text> {
+  @documents.flat_map(document => document.decisions).filter_map(decision => {
+    what = decision.change.what
+    if what is :add(name, _) { name } else { what.needed_item() }
+  })
+}
+
 // Issues the next document. `seen` is the number of the one that the administrator was looking at,
 // since another tab may have superseded it.
 pub fn Policy.amend(edit self, seen: Int, request: Request, decisions: [Decision], today: Day) {

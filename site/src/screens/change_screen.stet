@@ -38,7 +38,11 @@ fn first_entry(policy: Policy, report: Report?) -> Entry {
 }
 
 fn propose(entry: Entry, policy: Policy) -> Proposal {
-  entered = entry.to_change(policy.latest().history, policy.documents.size + 1) catch gap {
+  entered = entry.to_change(
+    policy.latest().history,
+    policy.documents.size + 1,
+    other_names: policy.raised_item_names(),
+  ) catch gap {
     return :unfinished(gap.message)
   }
 

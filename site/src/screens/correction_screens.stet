@@ -41,7 +41,11 @@ view Correct(number: Int, policy: Policy, position: Size, change: Change) {
 }
 
 fn propose(entry: Entry, policy: Policy, position: Size, original: Change) -> Proposal {
-  entered = entry.to_change(policy.latest().history, policy.documents.size + 1) catch gap {
+  entered = entry.to_change(
+    policy.latest().history,
+    policy.documents.size + 1,
+    other_names: policy.raised_item_names(),
+  ) catch gap {
     return :unfinished(gap.message)
   }
 

@@ -209,3 +209,20 @@ test "a decision that was saved by the earlier page is undone, and its documents
   expect reasons(tab, 1001, 5)
     == ["Withdrawn: Bike removed, from Nov 1, 2026.", "Entered: Bike removed, from Nov 5, 2026."]
 }
+
+test "an item that comes back isn't insured twice under other capitals" {
+  tab = open_tab("/policies/1001/enter")
+  tab.type("What happened", "Canceled the policy")
+  tab.type("Took effect on", "2026-12-01")
+  tab.click(css(".steps li:nth-child(2) label", text: drop))
+  tab.click(css(".raised label", text: "Reinstate the policy that day, and keep it"))
+  issue(tab)
+  tab.click("Enter a change")
+  tab.type("What happened", "Got a new item")
+  tab.type("Item's name", "engagement RING")
+  tab.type("Value in dollars", "7000")
+  issue(tab)
+
+  withdraw(tab, "Policy canceled, from Dec 1, 2026")
+  expect tab.texts(css(".question label")) == [drop, "Revalue Engagement ring to $7,000 instead"]
+}
