@@ -52,6 +52,16 @@ pub fn Cover.objection_to(self, what: Edit) -> Objection? {
 
   claim if @is_canceled { (result is none) == (what is :reinstate) }
 
+  // These are all the objections that there are.
+  claim if @is_canceled and what is not :reinstate { result == :policy_canceled }
+  claim if not @is_canceled {
+    result == match what {
+      :revalue(name, _) | :remove(name) if not @items.has(name) => some(Objection.item_gone)
+      :add(name, _) if @items.has(name) => some(Objection.item_already_covered)
+      else => if already_says(self, what) { some(Objection.no_effect) } else { none }
+    }
+  }
+
   if @is_canceled {
     return if what is :reinstate { none } else { :policy_canceled }
   }
@@ -61,7 +71,38 @@ pub fn Cover.objection_to(self, what: Edit) -> Objection? {
   if @after(what) == self { :no_effect } else { none }
 }
 
+pub spec fn already_says(cover: Cover, what: Edit) -> Bool {
+  match what {
+    :move(address) => cover.address == address
+    :add(name, item) => cover.items.get(name) == item
+    :revalue(name, value) => cover.items.get(name)?.value == value
+    :remove(name) => not cover.items.has(name)
+    :set_deductible(deductible) => cover.deductible == deductible
+    :rename(holder) => cover.holder == holder
+    :rerate(rates) => cover.rates == rates
+    :cancel => cover.is_canceled
+    :reinstate => not cover.is_canceled
+  }
+}
+
 pub fn Cover.after(self, what: Edit) -> Cover {
+  // The cover then says what the edit does, unless that revalues an item that isn't there.
+  claim already_says(result, what) or (what is :revalue(name, _) and not @items.has(name))
+
+  // Nothing else is altered.
+  claim what is :move(_) or result.address == @address
+  claim what is :set_deductible(_) or result.deductible == @deductible
+  claim what is :rename(_) or result.holder == @holder
+  claim what is :rerate(_) or result.rates == @rates
+  claim what is (:cancel | :reinstate) or result.is_canceled == @is_canceled
+  claim every name, item in @items {
+    match what {
+      :add(other, _) | :remove(other) if other == name => true
+      :revalue(other, _) if other == name => result.items.get(name)?.kind == item.kind
+      else => result.items.get(name) == item
+    }
+  }
+
   // An item comes only by being added, and goes only by being removed.
   claim every name: Text {
     result.items.has(name) == match what {
@@ -87,7 +128,17 @@ pub fn Cover.after(self, what: Edit) -> Cover {
   cover
 }
 
+// An item's price in cents, from this cover's own rates, area and deductible. Half a cent goes up.
+spec fn tariff_price(cover: Cover, item: Item) -> Int {
+  for_each_thousand = cover.rates.kinds[Int(item.kind)]
+  area_percent = cover.rates.zones[Int(cover.address.zone)]
+  deductible_percent = cover.rates.deductibles[Int(cover.deductible)]
+  (item.value * for_each_thousand * area_percent * deductible_percent + 5_000_000) / 10_000_000
+}
+
 pub fn Cover.price_of(self, item: Item) -> Int {
+  claim result == tariff_price(self, item)
+
   @rates.price(item.kind, item.value, @address.zone, @deductible)
 }
 
@@ -95,7 +146,28 @@ pub fn Cover.price_of(self, item: Item) -> Int {
 pub fn Cover.yearly_rate(self) -> Int {
   claim result >= 0
   claim if @is_canceled { result == 0 }
+  claim if not @is_canceled {
+    result == @rates.fee + @items.values().sum(item => tariff_price(self, item))
+  }
 
   if @is_canceled { return 0 }
   @rates.fee + @items.values().sum(item => @price_of(item))
+}
+
+// Nobody pays for more than they asked for: a change to one item moves the rate by that item's
+// price alone, and a new name is free.
+pub proof fn an_edit_costs_only_its_own_price(cover: Cover, what: Edit) {
+  require not cover.is_canceled and cover.objection_to(what) is none
+
+  spec rise = cover.after(what).yearly_rate() - cover.yearly_rate()
+  claim match what {
+    :add(_, item) => rise == cover.price_of(item)
+    :remove(name) => rise == -cover.price_of(cover.items[name])
+    :revalue(name, value) => {
+      item = cover.items[name]
+      rise == cover.price_of(Item { ..item, value }) - cover.price_of(item)
+    }
+    :rename(_) => rise == 0
+    else => true
+  }
 }

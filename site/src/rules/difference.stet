@@ -17,6 +17,18 @@ pub fn by_day(before: read History?, after: History) -> List<Span> {
   claim result.sum(span => span.new_cost) == after.premium()
   claim result.sum(span => span.old_cost) == (before?.premium() else 0)
 
+  // Each span is its own day, at the rates of the cover that the two histories have on that day.
+  claim result.size == after.term.size()
+  claim every i, span in result {
+    day = after.term.first + i
+    span.first == day
+      and span.last == day
+      and span.new_rate == after.cover_on(day).yearly_rate()
+      and span.old_rate == (before?.cover_on(day).yearly_rate() else 0)
+      and span.new_cost == after.term.cost_of_day(day, span.new_rate)
+      and span.old_cost == after.term.cost_of_day(day, span.old_rate)
+  }
+
   // Nobody is charged or refunded for a day whose rate hasn't changed.
   claim every span in result {
     span.old_rate != span.new_rate or span.old_cost == span.new_cost

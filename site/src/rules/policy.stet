@@ -26,6 +26,9 @@ pub spec fn keeps_documents(was: Policy, now: Policy) -> Bool {
 }
 
 pub fn Policy.new(term: Term, cover: Cover, today: Day) -> Policy {
+  claim result.documents.size == 1 and result.latest().issued_on == today
+  claim result.term() == term and result.latest().history.covers == [cover]
+
   Policy { documents: [Document.first(History(term, cover), today)] }
 }
 
