@@ -4,7 +4,8 @@ import random
 import ./cover { Address, Edit, Item }
 import ./document { Document }
 import ./history { Change }
-import ./rates { Deductible, Zone }
+import ./model { Model, model_costs, model_on }
+import ./rates { Deductible, Kind, Zone }
 import ./replay { Step, replay }
 import ./samples { dollar_a_day, year_2026 }
 import ./trail { Trail, to_replay }
@@ -15,87 +16,61 @@ type Slot = Int where 0 <= it <= 4
 
 type Happening =
   | move(Zone)
-  | add(Pick, Pick)
+  | add(Pick, Pick, Kind)
   | revalue(Pick, Pick)
   | remove(Pick)
   | deductible(Deductible)
+  | rename(Pick)
+  | rerate(Pick)
   | cancel
   | reinstate
 
 // The questions that a visit raises get its answers in turn.
 data Visit { day: Slot, happening: Happening?, withdrawn: Size?, answers: [Pick; 3] }
 
-const offsets = [0, 59, 60, 200, 364]
+// This runs from March 1, 2027 through February 29, 2028.
+const leap_year = Term { first: 20_878, last: 21_243 }
+
+fn days_of(term: Term) -> [Day; 5] {
+  [term.first, term.first + 59, term.first + 60, term.first + 200, term.last]
+}
+
+const holders: List<Text> = ["Ana", "Ana Ruiz", "ana"]
 const names: List<Text> = ["Bike", "Cello", "Tandem"]
 const values = [2000, 777, 2_000_000]
+
+// No two of the second tariff's entries are the same, and the third has the extremes.
+const tariffs = [
+  standard_rates,
+  Rates {
+    fee: 1999,
+    kinds: [701, 5303, 1907, 1409, 3301, 997],
+    zones: [79, 103, 151, 173],
+    deductibles: [121, 97, 83],
+  },
+  Rates {
+    fee: 0,
+    kinds: [20_000, 1, 0, 20_000, 0, 1],
+    zones: [300, 10, 300, 10],
+    deductibles: [300, 300, 10],
+  },
+]
 
 fn edit_for(happening: Happening) -> Edit {
   match happening {
     :move(zone) => :move(Address { street: "1 Elm Road", zone })
-    :add(name, value) => :add(names[name], Item { kind: :bicycle, value: values[value] })
+    :add(name, value, kind) => :add(names[name], Item { kind, value: values[value] })
     :revalue(name, value) => :revalue(names[name], values[value])
     :remove(name) => :remove(names[name])
     :deductible(deductible) => :set_deductible(deductible)
+    :rename(holder) => :rename(holders[holder])
+    :rerate(tariff) => :rerate(tariffs[tariff])
     :cancel => :cancel
     :reinstate => :reinstate
   }
 }
 
-// Each item has its rate and its value.
-data Model {
-  zone: Int = 100,
-  deductible: Int = 100,
-  is_on: Bool = true,
-  items: Map<Text, (Int, Int)>,
-}
-
-fn opening_model() -> Model {
-  var items = Map<Text, (Int, Int)>()
-  items["Cello"] = (1500, 13_900)
-  items["Bike"] = (6000, 2000)
-  Model { items }
-}
-
-// Returns false, and does nothing, if the edit makes no sense.
-fn Model.make(edit self, what: Edit) -> Bool {
-  if not @is_on and what is not :reinstate { return false }
-  before = copy self
-  match what {
-    :move(address) => @zone = [85, 100, 140, 165][Int(address.zone)]
-    :set_deductible(deductible) => @deductible = [115, 100, 88][Int(deductible)]
-    :add(name, item) => if not @items.has(name) {
-      @items[name] = ([800, 6000, 1800, 1500, 3000, 1000][Int(item.kind)], Int(item.value))
-    }
-    :revalue(name, value) => if edit @items.get(name) is some(item) { item.1 = value }
-    :remove(name) => _ = @items.swap_remove(name)
-    :cancel => @is_on = false
-    :reinstate => @is_on = true
-    else => panic("the model isn't given this edit")
-  }
-
-  self != before
-}
-
-fn model_premium(changes: [Change]) -> Int {
-  var model = opening_model(), total = 0
-  for offset in 0..365 {
-    for change in changes {
-      if change.effective == year_2026.first + offset and not model.make(change.what) {
-        panic("a senseless change was kept")
-      }
-    }
-
-    if not model.is_on { continue }
-    var rate = 3650
-    for _, item in model.items {
-      rate += (item.0 * item.1 * model.zone * model.deductible + 5_000_000) / 10_000_000
-    }
-
-    total += rate * (offset + 1) / 365 - rate * offset / 365
-  }
-
-  total
-}
+fn opening_model() -> Model { Model.of(dollar_a_day()) }
 
 // The model's memory: every change there has ever been, and every decision. A day's changes are in
 // the order of their places, and `entered_in` is none for a change that a decision put in.
@@ -154,7 +129,7 @@ fn Memory.note_decisions(edit self, steps: [Step], document: Int) {
 
 fn request_for(visit: Visit, policy: Policy) -> Request {
   count = policy.latest().history.changes.size
-  effective = year_2026.first + offsets[visit.day]
+  effective = days_of(policy.term())[visit.day]
   document = policy.documents.size + 1
   Request {
     entered: visit.happening.map(it => Change { effective, what: edit_for(it), document }),
@@ -193,9 +168,9 @@ fn raises_as_the_model_does(steps: [Step]) -> Bool {
 }
 
 // The first `old_visits` are made as the page's first version made them, which undid no decisions.
-fn check_against_the_model(visits: [Visit], old_visits: Int = 0) {
+fn check_against_the_model(visits: [Visit], term: Term = year_2026, old_visits: Int = 0) {
   var register = Register(), memory = Memory {}
-  number = register.open(year_2026, dollar_a_day(), year_2026.first)
+  number = register.open(term, dollar_a_day(), term.first)
   for i, visit in visits {
     is_old = i < old_visits
     before = copy register.policies[0]
@@ -214,11 +189,11 @@ fn check_against_the_model(visits: [Visit], old_visits: Int = 0) {
 
     {
       if is_old {
-        next = before.latest().next(trail, request, decisions, year_2026.last)
+        next = before.latest().next(trail, request, decisions, term.last)
         register.policies[0] =
           Policy.from_stand_in(before.documents + [next]) else panic("it wasn't loaded")
       } else {
-        register.amend(number, seen, request, decisions, year_2026.last)
+        register.amend(number, seen, request, decisions, term.last)
       }
     } catch refusal {
       expect refusal is :senseless and register.policies[0] == before
@@ -229,14 +204,20 @@ fn check_against_the_model(visits: [Visit], old_visits: Int = 0) {
     after = register.policies[0]
     latest = after.latest()
     expect latest.history.changes == memory.changes()
-    expect after.documents.sum(it => it.adjustment) == model_premium(latest.history.changes)
+    costs = model_costs(opening_model(), term, latest.history.changes)
+    expect latest.history.daily_costs() == costs
+    expect after.documents.sum(it => it.adjustment) == costs.sum()
+    for day in days_of(term) {
+      expect Model.of(latest.history.cover_on(day))
+        == model_on(day, opening_model(), latest.history.changes)
+    }
 
     // The days before the earliest change that was touched keep their cover.
     listed = [latest.entered, latest.withdrawn].filter_map(it => it)
       + latest.brought_back
       + latest.taken_out
     touched = listed.map(it => it.effective).min() else panic("nothing changed")
-    if touched > year_2026.first {
+    if touched > term.first {
       expect latest.history.cover_on(touched - 1) == before.latest().history.cover_on(touched - 1)
     }
   }
@@ -250,7 +231,7 @@ fn crowded_run(seed: u64, length: Size) -> List<Visit> {
   List.filled_by(length, _ => {
     (item, value) = (2 * rng.below(2), rng.below(2))
     happenings: List<Happening> = [
-      :add(item, value), :revalue(item, value), :revalue(item, value), :remove(item),
+      :add(item, value, :bicycle), :revalue(item, value), :revalue(item, value), :remove(item),
       :deductible(Deductible.all[value]), :cancel, :reinstate,
     ]
 
@@ -264,8 +245,39 @@ fn crowded_run(seed: u64, length: Size) -> List<Visit> {
   })
 }
 
+// A run with every sort of change, in which the cover is seldom canceled.
+fn varied_run(seed: u64, length: Size) -> List<Visit> {
+  var rng = random.new(seed)
+  crowded_run(seed, length).map(visit => {
+    (first, second) = (rng.below(3), rng.below(3))
+    happenings: List<Happening> = [
+      :move(Zone.all[rng.below(4)]),
+      :add(first, second, Kind.all[rng.below(6)]),
+      :revalue(first, second),
+      :deductible(Deductible.all[first]),
+      :rename(first),
+      :rerate(first),
+    ]
+
+    happening = if rng.below(4) > 0 {
+      happenings[rng.below(happenings.size)]
+    } else {
+      visit.happening
+    }
+
+    Visit { ..visit, day: rng.below(5), happening }
+  })
+}
+
 test "any run of changes and decisions agrees with the model" (visits: [Visit; 10]) {
   check_against_the_model(visits)
+}
+
+test "a run with every sort of change agrees with the model, in a year of either length" (
+  seed: u64,
+) {
+  set_time_limit(120s)
+  for term in [year_2026, leap_year] { check_against_the_model(varied_run(seed, 20), term: term) }
 }
 
 test "a long and crowded run agrees with the model" (seed: u64) {
