@@ -111,7 +111,7 @@ fn large_register(policies: Int, changes: Int) -> Register {
         entered: change(day("2026-11-01") + seen, :revalue("Bike", seen), document: seen + 1),
       }
 
-      register.amend(number, seen, request, [], day("2027-03-01"))
+      register.amend(number, seen, request, Map(), day("2027-03-01"))
     }
   }
 
@@ -133,10 +133,8 @@ test "withdrawing a cancellation brings back the 59 changes that it dropped" {
   set_time_limit(120s)
   var register = large_register(policies: 1, changes: 58)
   before = copy register.policies[0].latest()
-  dropped = before.history.changes[1..].map(it => Decision {
-    change: it,
-    objection: :policy_canceled,
-    instead: [],
+  dropped = Map.of(register.policies[0].trail().marks[1..], mark => {
+    (mark.id, Decision { change: mark.change, objection: :policy_canceled, instead: [] })
   })
 
   request = Request { entered: change(day("2026-10-01"), :cancel, document: 62) }

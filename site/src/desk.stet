@@ -7,7 +7,7 @@ import ./examples { Report, example_register, example_reports }
 import ./rules/cover { Cover }
 import ./rules/rates { Rates }
 import ./rules/register { Register }
-import ./rules/replay { Decision }
+import ./rules/replay { Answers, Decision }
 import ./rules/request { Request }
 import ./rules/term { Day, Term }
 
@@ -54,10 +54,10 @@ pub fn open_policy(term: Term, cover: Cover) -> Int {
 
 // Issues a policy's next document, dated today. It fails if document `seen` is no longer the
 // latest.
-pub fn amend(number: Int, seen: Int, request: Request, decisions: [Decision]) {
+pub fn amend(number: Int, seen: Int, request: Request, answers: Answers) {
   day = read_date()
   @today = day
-  @store.change(it => it.register.amend(number, seen, request, decisions, day))
+  @store.change(it => it.register.amend(number, seen, request, answers, day))
 }
 
 pub fn set_rates(rates: Rates) { @store.change(it => it.register.rates = rates) }

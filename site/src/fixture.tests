@@ -17,7 +17,7 @@ pub fn day(text: Str) -> Day {
 pub fn enter(edit register: Register, effective: Str, what: Edit, reported: Str) {
   seen = register.policies[0].documents.size
   request = Request { entered: change(day(effective), what, document: seen + 1) }
-  register.amend(1001, seen, request, [], day(reported))
+  register.amend(1001, seen, request, Map(), day(reported))
 }
 
 // Ana's policy costs $1 a day from October 1. Her bike's new value makes that $1.30 from December

@@ -1,6 +1,6 @@
 // The ways to settle a change that was raised. These are only suggestions, since the replay checks
 // whichever is chosen.
-import ./cover { Cover, Edit, Item, Objection }
+import ./cover { Edit, Item, Objection }
 import ./history { Change, History }
 import ./replay { Decision, Step }
 
@@ -11,18 +11,30 @@ pub fn choices_for(step: Step, before: History, document: Int) -> List<Decision>
     result.first() == Decision { change: step.change, objection, instead: [] }
   }
 
+  // Whichever is chosen, the replay will accept it.
+  claim if step.objection() == step.cover.objection_to(step.change.what) {
+    every choice in result {
+      if choice.settles(step.change, step.cover) returns settles { settles }
+    }
+  }
+
   objection = step.objection() else return []
   change = step.change
   var choices: List<Decision> = [Decision { change, objection, instead: [] }]
   for edits in alternatives(step, objection, before) {
-    if not all_make_sense(edits, step.cover) { continue }
+    invariant choices.first() == Decision { change, objection, instead: [] }
+    invariant every choice in choices[1..] {
+      choice.settles(change, step.cover) returns _ and choice.settles(change, step.cover)
+    }
+
     instead = edits.map(what => if what == change.what {
       change
     } else {
       Change { ..change, what, document }
     })
 
-    choices.push(Decision { change, objection, instead })
+    choice = Decision { change, objection, instead }
+    if choice.settles(change, step.cover) { choices.push(choice) }
   }
 
   choices
@@ -54,14 +66,4 @@ fn alternatives_for_gone_item(step: Step, before: History) -> List<List<Edit>> {
   for other in others { found.push([:revalue(other, value)]) }
 
   found
-}
-
-fn all_make_sense(edits: [Edit], start: Cover) -> Bool {
-  var cover = copy start
-  for what in edits {
-    if cover.objection_to(what) is not none { return false }
-    cover = cover.after(what)
-  }
-
-  true
 }

@@ -1,7 +1,7 @@
 // What a customer is sent. A document has its own copy of the history, so it stands by itself.
 import json { Json }
 import ./history { Change, History }
-import ./replay { Decision, replay }
+import ./replay { Answers, Decision, replay }
 import ./request { Request }
 import ./term { Day }
 import ./trail { Trail, every_change_has_a_role, in_role, to_replay }
@@ -35,16 +35,15 @@ pub fn Document.next(
   self,
   trail: Trail,
   request: Request,
-  decisions: [Decision],
+  answers: Answers,
   today: Day,
 ) -> Document {
   proved require trail.is_for(@history)
 
   claim succeeds
-    == (request.is_valid_for(@history) and can_issue(@history, trail, request, decisions))
+    == (request.is_valid_for(@history) and can_issue(@history, trail, request, answers))
   claim if succeeds {
-    result.history
-        == replay(@history, to_replay(request.line_up(@history, trail)), decisions).history
+    result.history == replay(@history, request.line_up(@history, trail), answers).history
       and follows(result, self)
   }
 
@@ -71,7 +70,9 @@ pub fn Document.next(
   claim if succeeds {
     result.entered == request.entered
       and result.withdrawn == request.withdrawn_from(@history)
-      and every decision in result.decisions { decisions.has(decision) }
+      and every decision in result.decisions {
+        any _, answer in answers { answer == decision }
+      }
   }
 
   claim if succeeds and request.withdrawn is none {
@@ -82,7 +83,7 @@ pub fn Document.next(
 
   if not request.is_valid_for(@history) { fail Refusal.invalid_request }
   lines = request.line_up(@history, trail)
-  replayed = replay(@history, to_replay(lines), decisions)
+  replayed = replay(@history, lines, answers)
   if replayed.objection_to(request.entered) is not none { fail Refusal.senseless }
   if not replayed.is_settled() { fail Refusal.undecided }
 
@@ -119,8 +120,8 @@ pub fn Document.next(
 }
 
 // The entered change has to make sense as it is, and each of the others has to be settled.
-spec fn can_issue(history: History, trail: Trail, request: Request, decisions: [Decision]) -> Bool {
-  every step in replay(history, to_replay(request.line_up(history, trail)), decisions).steps {
+spec fn can_issue(history: History, trail: Trail, request: Request, answers: Answers) -> Bool {
+  every step in replay(history, request.line_up(history, trail), answers).steps {
     step.verdict is :fits or (step.verdict is :decided(_) and request.entered != step.change)
   }
 }

@@ -4,7 +4,7 @@ import ./choices
 import ./cover { Cover }
 import ./document { Document, Refusal, follows }
 import ./history { History }
-import ./replay { Decision, Step }
+import ./replay { Answers, Decision, Step }
 import ./request { Request }
 import ./retrace { retrace }
 import ./term { Day, Term }
@@ -77,18 +77,18 @@ pub fn Policy.raised_item_names(self) -> List<Text> {
 
 // Issues the next document. `seen` is the number of the one that the administrator was looking at,
 // since another tab may have superseded it.
-pub fn Policy.amend(edit self, seen: Int, request: Request, decisions: [Decision], today: Day) {
+pub fn Policy.amend(edit self, seen: Int, request: Request, answers: Answers, today: Day) {
   spec latest = (old self).latest()
   spec trail = (old self).trail()
   claim succeeds
-    == (seen == old @documents.size and latest.next(trail, request, decisions, today) succeeds)
+    == (seen == old @documents.size and latest.next(trail, request, answers, today) succeeds)
   claim if fails { identical(self, old self) }
   claim if succeeds {
-    @documents == old @documents + [latest.next(trail, request, decisions, today)]
+    @documents == old @documents + [latest.next(trail, request, answers, today)]
   }
 
   if seen != @documents.size { fail Refusal.out_of_date }
-  @documents.push(@latest().next(@trail(), request, decisions, today))
+  @documents.push(@latest().next(@trail(), request, answers, today))
 }
 
 // Loading prices each document again, so it rejects a policy whose money doesn't add up.

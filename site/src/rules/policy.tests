@@ -1,18 +1,12 @@
 import ./cover { Edit }
 import ./samples { change, city, dollar_a_day, on, year_2026 }
 
-fn enter(
-  edit policy: Policy,
-  effective: Day,
-  what: Edit,
-  reported: Day,
-  decisions: [Decision] = [],
-) {
+fn enter(edit policy: Policy, effective: Day, what: Edit, reported: Day, answers: Answers = Map()) {
   seen = policy.documents.size
   policy.amend(
     seen,
     Request { entered: change(effective, what, document: seen + 1) },
-    decisions,
+    answers,
     reported,
   )
 }
@@ -45,7 +39,8 @@ test "nothing is issued while a raised change is undecided" {
   expect policy == changed_twice()
 
   drop = Decision { change: policy.latest().history.changes[0], objection: :item_gone, instead: [] }
-  enter(edit policy, on(3, 1), :remove("Bike"), on(6, 15), decisions: [drop])
+  answers: Answers = Map.of(policy.trail().marks[..1], mark => (mark.id, drop))
+  enter(edit policy, on(3, 1), :remove("Bike"), on(6, 15), answers: answers)
   expect policy.latest().decisions == [drop]
 }
 
@@ -53,14 +48,14 @@ test "a change that's senseless, outside the term or out of date is refused" {
   var policy = changed_twice()
   expect enter(edit policy, on(3, 1), :remove("Boat"), on(6, 1)) fails Refusal.senseless
   expect enter(edit policy, on(1, 1) - 1, :cancel, on(6, 1)) fails Refusal.invalid_request
-  expect policy.amend(3, Request { withdrawn: 2 }, [], on(6, 1)) fails Refusal.invalid_request
-  expect policy.amend(3, Request {}, [], on(6, 1)) fails Refusal.invalid_request
-  expect policy.amend(2, Request { withdrawn: 0 }, [], on(6, 1)) fails Refusal.out_of_date
+  expect policy.amend(3, Request { withdrawn: 2 }, Map(), on(6, 1)) fails Refusal.invalid_request
+  expect policy.amend(3, Request {}, Map(), on(6, 1)) fails Refusal.invalid_request
+  expect policy.amend(2, Request { withdrawn: 0 }, Map(), on(6, 1)) fails Refusal.out_of_date
 }
 
 test "withdrawing a change gives back just what it cost" {
   var policy = changed_twice()
-  policy.amend(3, Request { withdrawn: 1 }, [], on(6, 1))
+  policy.amend(3, Request { withdrawn: 1 }, Map(), on(6, 1))
   expect adjustments(policy) == [365_00, 82_50, -35_28, 35_28]
 }
 

@@ -4,7 +4,7 @@ import ./cover { Cover }
 import ./document { Refusal }
 import ./policy { Policy, keeps_documents }
 import ./rates { Rates, standard_rates }
-import ./replay { Decision }
+import ./replay { Answers, Decision }
 import ./request { Request }
 import ./term { Day, Term }
 
@@ -40,7 +40,7 @@ pub fn Register.amend(
   number: Int,
   seen: Int,
   request: Request,
-  decisions: [Decision],
+  answers: Answers,
   today: Day,
 ) {
   claim every i, other in old @policies {
@@ -48,7 +48,7 @@ pub fn Register.amend(
   }
 
   if @policy(number) is none { fail Refusal.out_of_date }
-  @policies[number - first_policy_number].amend(seen, request, decisions, today)
+  @policies[number - first_policy_number].amend(seen, request, answers, today)
 }
 
 // How many documents would be lost, if `other` took this register's place.

@@ -137,19 +137,19 @@ fn request_for(visit: Visit, policy: Policy) -> Request {
   }
 }
 
-fn steps_for(policy: Policy, trail: Trail, request: Request, decisions: [Decision]) -> List<Step> {
+fn steps_for(policy: Policy, trail: Trail, request: Request, decisions: Answers) -> List<Step> {
   history = policy.latest().history
-  replay(history, to_replay(request.line_up(history, trail)), decisions).steps
+  replay(history, request.line_up(history, trail), decisions).steps
 }
 
 // Settles the raised changes in order, each by one of the choices that the page would offer.
-fn decide_all(policy: Policy, trail: Trail, request: Request, answers: [Pick]) -> List<Decision> {
-  var decisions = List<Decision>()
-  for question in 0..=steps_for(policy, trail, request, []).size {
+fn decide_all(policy: Policy, trail: Trail, request: Request, answers: [Pick]) -> Answers {
+  var decisions: Answers = Map()
+  for question in 0..=steps_for(policy, trail, request, Map()).size {
     steps = steps_for(policy, trail, request, decisions)
     step = steps.first_where(it => it.verdict is :raised(_)) else return decisions
     choices = policy.choices_for(step)
-    decisions.push(choices[answers[question % answers.size] % choices.size])
+    decisions[step.id] = choices[answers[question % answers.size] % choices.size]
   }
 
   panic("a choice that was offered didn't settle its change")
@@ -318,7 +318,12 @@ test "entering any changes and withdrawing them in turn leaves all as it was" (s
 
   for (before, entered) in earlier.reversed() {
     withdrawn = policy.latest().history.changes.find_where(change => entered == change)
-    expect policy.amend(policy.documents.size, Request { withdrawn }, [], year_2026.last) succeeds
+    expect policy.amend(
+      policy.documents.size,
+      Request { withdrawn },
+      Map(),
+      year_2026.last,
+    ) succeeds
     expect policy.latest().history == before.history
     expect policy.documents.sum(it => it.adjustment) == before.premium
   }

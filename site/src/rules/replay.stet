@@ -1,15 +1,20 @@
 // Makes a history's changes again from the start, and raises each one that no longer makes sense.
 import ./cover { Cover, Edit, Objection }
 import ./history { Change, History, extends }
+import ./trail { Line, to_replay }
 
 // An administrator's decision about a change that was raised. The changes in `instead` take its
 // place on the same day, and with none it's simply dropped.
 pub data Decision { change: Change, objection: Objection, instead: List<Change> }
 
+// What's been chosen so far. Two raised changes can be alike, so each answer is kept under the id
+// of the change that it's about.
+pub type Answers = Map<Int, Decision>
+
 pub type Verdict = fits | raised(Objection) | decided(Decision)
 
 // One change's turn in a replay. `cover` is what it met.
-pub data Step { change: Change, cover: Cover, verdict: Verdict }
+pub data Step { id: Int, change: Change, cover: Cover, verdict: Verdict }
 
 // Until every raised change has been decided, `history` goes without those changes.
 pub data Replay { history: History, steps: List<Step> }
@@ -41,9 +46,12 @@ pub fn Replay.objection_to(self, change: Change?) -> Objection? {
 
 pub fn Replay.is_settled(self) -> Bool { @steps.all(step => step.verdict is not :raised(_)) }
 
-// `changes` take the place of those in `before`. They have to be in its term, and in date order.
-pub fn replay(before: History, changes: [Change], decisions: [Decision]) -> Replay {
+// The lines take the place of the changes in `before`. They have to be in its term, and in date
+// order.
+pub fn replay(before: History, lines: [Line], answers: Answers) -> Replay {
   // Every change has its turn, and the new history is just what those turns kept.
+  spec changes = to_replay(lines)
+  claim result.steps.map(step => step.id) == lines.filter(it => it.role.is_in).map(it => it.mark.id)
   claim result.steps.map(step => step.change) == changes
   claim result.history.changes == result.steps.flat_map(step => step.kept())
   claim result.history.term == before.term and result.history.opening() == before.opening()
@@ -53,7 +61,7 @@ pub fn replay(before: History, changes: [Change], decisions: [Decision]) -> Repl
     result.history.covers.get(result.steps[..i].flat_map(it => it.kept()).size) == step.cover
   }
 
-  claim every step in result.steps { is_fair(step, decisions) }
+  claim every step in result.steps { is_fair(step, answers) }
 
   // A change is left out only if it was raised.
   claim every change in changes {
@@ -62,8 +70,12 @@ pub fn replay(before: History, changes: [Change], decisions: [Decision]) -> Repl
   }
 
   var history = History(before.term, before.opening()), steps = List<Step>()
-  for turn, change in changes {
-    invariant steps.map(step => step.change) == changes[..turn]
+  turns = lines.filter(line => line.role.is_in)
+  for turn, line in turns {
+    invariant steps.size == turn and every i, step in steps {
+      step.id == turns[i].mark.id and step.change == turns[i].mark.change
+    }
+
     invariant history.changes == steps.flat_map(step => step.kept())
     invariant every step in steps {
       step.verdict is not :fits or history.changes.has(step.change)
@@ -75,50 +87,64 @@ pub fn replay(before: History, changes: [Change], decisions: [Decision]) -> Repl
     }
 
     cover = copy history.closing()
-    verdict = take_turn(edit history, change, decisions)
+    (id, change) = (line.mark.id, line.mark.change)
+    verdict = take_turn(edit history, id, change, answers)
     spec earlier = steps
-    steps.push(Step { change, cover, verdict })
+    steps.push(Step { id, change, cover, verdict })
     prove every i in 0..=turn { steps[..i] == earlier[..i] }
   }
 
   Replay { history, steps }
 }
 
-// A change goes through if it makes sense. Otherwise it's raised, until there's a decision about
-// that very change and that very objection.
-pub spec fn is_fair(step: Step, decisions: [Decision]) -> Bool {
+// A change goes through if it makes sense. Otherwise it's raised, until it has an answer of its own
+// that settles it, and then it gets just that answer.
+pub spec fn is_fair(step: Step, answers: Answers) -> Bool {
   objection = step.cover.objection_to(step.change.what)
+  answer = answers.get(step.id)
   match step.verdict {
     :fits => objection is none
     :raised(reason) => objection == reason
-    :decided(decision) =>
-      decisions.has(decision) and decision.change == step.change and objection == decision.objection
+      and not (answer is some(decision) and decision.settles(step.change, step.cover))
+    :decided(decision) => answer == decision and decision.settles(step.change, step.cover)
   }
 }
 
-fn take_turn(edit history: History, change: Change, decisions: [Decision]) -> Verdict {
-  spec step = Step { change, cover: (old history).closing(), verdict: result }
-  claim is_fair(step, decisions) and extends(history, old history, step.kept())
+fn take_turn(edit history: History, id: Int, change: Change, answers: Answers) -> Verdict {
+  spec step = Step { id, change, cover: (old history).closing(), verdict: result }
+  claim is_fair(step, answers) and extends(history, old history, step.kept())
 
   objection = history.closing().objection_to(change.what) else {
     if not history.push(change) { panic("the changes were lined up out of order") }
     return :fits
   }
 
-  decision = decisions.last_where(it => it.change == change and it.objection == objection)
-    else return :raised(objection)
-  history = carry_out(decision, history) else return :raised(objection)
+  decision = answers.get(id) else return :raised(objection)
+  if not decision.settles(change, history.closing()) { return :raised(objection) }
+  for replacement in decision.instead {
+    if not history.push(replacement) { panic("the changes were lined up out of order") }
+  }
+
   :decided(decision)
 }
 
-// This is none if the decision doesn't make sense either, as when an earlier one has been altered.
-fn carry_out(decision: Decision, before: History) -> History? {
-  claim if result is some(after) { extends(after, before, decision.instead) }
-
-  var history = copy before
-  for change in decision.instead {
-    if change.effective != decision.change.effective or not history.push(change) { return none }
+// Whether this is about that very change and the objection that it meets, and makes sense itself.
+// It may not, once an earlier decision has been altered.
+pub fn Decision.settles(self, change: Change, met: Cover) -> Bool {
+  spec is_about_it = @change == change and met.objection_to(change.what) == @objection
+  claim if result {
+    is_about_it and every it in @instead { it.effective == change.effective }
   }
 
-  history
+  claim if @instead.is_empty() { result == is_about_it }
+
+  if @change != change or met.objection_to(change.what) != @objection { return false }
+  var cover = copy met
+  for replacement in @instead {
+    if replacement.effective != change.effective { return false }
+    if cover.objection_to(replacement.what) is not none { return false }
+    cover = cover.after(replacement.what)
+  }
+
+  true
 }

@@ -41,11 +41,11 @@ test "withdrawing an item raises what was done to it" {
 test "dropping one change leaves the next raised, and putting the item back mends it" {
   history = revalued_twice()
   drop = Decision { change: history.changes[0], objection: :item_gone, instead: [] }
-  expect verdicts(replayed(history, bike_sold(), [drop]))
+  expect verdicts(replayed(history, bike_sold(), [(0, drop)]))
     == [:fits, :decided(drop), :raised(:item_gone)]
 
   put_back = Decision { ..drop, instead: [change(on(4, 1), :add("Bike", bike))] }
-  result = replayed(history, bike_sold(), [drop, put_back])
+  result = replayed(history, bike_sold(), [(0, drop), (0, put_back)])
   expect verdicts(result) == [:fits, :decided(put_back), :fits]
   expect edits(result) == [:remove("Bike"), :add("Bike", bike), :revalue("Bike", 3000)]
 }
@@ -55,13 +55,24 @@ test "a decision that doesn't fit leaves the change raised" {
   drop = Decision { change: history.changes[0], objection: :item_gone, instead: [] }
   for unfit in [
     Decision { ..drop, objection: :policy_canceled },
+    Decision { ..drop, change: history.changes[1] },
     Decision { ..drop, instead: [change(on(4, 2), :add("Bike", bike))] },
     Decision {
       ..drop,
       instead: [change(on(4, 1), :move(city)), change(on(4, 1), :remove("Bike"))],
     },
   ] {
-    result = replayed(history, bike_sold(), [unfit])
+    result = replayed(history, bike_sold(), [(0, unfit)])
     expect verdicts(result)[1] == :raised(:item_gone) and edits(result) == [:remove("Bike")]
   }
+}
+
+test "of two changes that are alike, each gets the answer that was given for it" {
+  values = [5, 6, 5]
+  history = history_of(values.map(value => (on(4, 1), Edit.revalue("Bike", value))))
+  drop = Decision { change: history.changes[0], objection: :item_gone, instead: [] }
+  put_back = Decision { ..drop, instead: [change(on(4, 1), :add("Bike", bike))] }
+  expect verdicts(replayed(history, bike_sold(), [(0, drop)]))[3] == :raised(:item_gone)
+  expect verdicts(replayed(history, bike_sold(), [(0, drop), (2, put_back)]))
+    == [:fits, :decided(drop), :raised(:item_gone), :decided(put_back)]
 }

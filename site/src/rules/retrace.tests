@@ -1,10 +1,9 @@
 import json
 import ./cover { Edit, Item }
 import ./policy { Policy }
-import ./replay { Decision, replay }
+import ./replay { Answers, replay }
 import ./samples { bike, change, city, dollar_a_day, on, year_2026 }
 import ./term { Day }
-import ./trail { to_replay }
 
 // These are positions among a question's choices.
 const drop = 0
@@ -14,12 +13,12 @@ const revalue_other = 2
 // Gives each question that the request raises the next of the answers.
 fn issue(edit policy: Policy, request: Request, answers: [Int]) {
   history = copy policy.latest().history
-  changes = to_replay(request.line_up(history, policy.trail()))
-  var decisions = List<Decision>()
+  lines = request.line_up(history, policy.trail())
+  var decisions: Answers = Map()
   for answer in answers {
-    step = replay(history, changes, decisions).steps.first_where(it => it.verdict is :raised(_))
+    step = replay(history, lines, decisions).steps.first_where(it => it.verdict is :raised(_))
       else panic("nothing was raised")
-    decisions.push(policy.choices_for(step)[answer])
+    decisions[step.id] = policy.choices_for(step)[answer]
   }
 
   policy.amend(policy.documents.size, request, decisions, on(12, 31))

@@ -3,7 +3,7 @@ import time
 import ./cover { Address, Cover, Edit, Item, Name }
 import ./history { Change, History }
 import ./rates { standard_rates }
-import ./replay { Decision, Replay, replay }
+import ./replay { Answers, Decision, Replay, replay }
 import ./request { Request }
 import ./term { Day, Term }
 import ./trail { Trail, to_replay }
@@ -47,6 +47,7 @@ pub fn change(effective: Day, what: Edit, document: Int = 2) -> Change {
   Change { effective, what, document }
 }
 
-pub fn replayed(history: History, request: Request, decisions: [Decision]) -> Replay {
-  replay(history, to_replay(request.line_up(history, Trail(history))), decisions)
+// Each answer comes with the position of the change that it's about.
+pub fn replayed(history: History, request: Request, answers: [(Int, Decision)]) -> Replay {
+  replay(history, request.line_up(history, Trail(history)), Map.of(answers, it => it))
 }

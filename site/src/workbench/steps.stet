@@ -2,7 +2,7 @@
 import ../parts/edit_icon { EditIcon }
 import ../rules/history { Change }
 import ../rules/policy { Policy }
-import ../rules/replay { Decision, Step }
+import ../rules/replay { Answers, Decision, Step }
 import ../rules/trail { Line, in_role }
 import ../words
 
@@ -20,7 +20,7 @@ fn choices_to_show(step: Step, policy: Policy) -> List<Decision> {
 }
 
 // There's a step for each of the lines that was replayed.
-pub view Steps(policy: Policy, lines: List<Line>, steps: List<Step>, on.decide: Decision) {
+pub view Steps(policy: Policy, lines: List<Line>, steps: List<Step>, edit answers: Answers) {
   live untouched = count_untouched(lines)
   live roles = lines.map(line => line.role).filter(role => role.is_in)
 
@@ -49,7 +49,7 @@ pub view Steps(policy: Policy, lines: List<Line>, steps: List<Step>, on.decide: 
                 reason={words.explain(objection, step.change)}
                 choices={choices_to_show(step, policy)}
                 position={i}
-                on.decide={on.decide(value)}
+                on.decide={@answers[step.id] = value}
               />
             }
           }

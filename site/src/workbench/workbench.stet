@@ -9,7 +9,7 @@ import ../parts/timeline { Legend, Timeline }
 import ../rules/document { Document }
 import ../rules/history { Change }
 import ../rules/policy { Policy }
-import ../rules/replay { Decision, Replay, replay }
+import ../rules/replay { Answers, Decision, Replay, replay }
 import ../rules/request { Request }
 import ../rules/trail { Trail, to_replay }
 import ../words
@@ -28,34 +28,29 @@ pub view Workbench(
   on.issue,
   children: view(),
 ) {
-  var decisions = List<Decision>()
+  var answers: Answers = Map()
 
   live seen = policy.documents.size
   live history = policy.latest().history
   live trail = policy.trail()
   live request: Request? = if proposal is :ready(ready) { ready } else { none }
   live lines = @request.map(it => it.line_up(@history, @trail))
-  live replayed = @lines.map(it => replay(@history, to_replay(it), @decisions))
-  live draft = draft_of(policy, @trail, @request, @decisions)
+  live replayed = @lines.map(it => replay(@history, it, @answers))
+  live draft = draft_of(policy, @trail, @request, @answers)
   live raised = raised_changes(@replayed)
   live issued = policy.documents.map(document => document.issued_on) + [desk.today]
 
-  // Another tab has issued a document, so these decisions were about a history that's now gone.
-  task forget_decisions {
+  // Another tab has issued a document, so these answers were about a history that's now gone.
+  task forget_answers {
     restart on @seen
 
-    @decisions = []
-  }
-
-  fn decide(decision: Decision) {
-    @decisions.retain(other => other.change != decision.change)
-    @decisions.push(decision)
+    @answers = Map()
   }
 
   fn issue() {
     (some(ready), some(document)) = (@request, @draft) else return
     superseded = @seen
-    desk.amend(number, superseded, ready, @decisions) catch _ {
+    desk.amend(number, superseded, ready, @answers) catch _ {
       toasts.show("The policy has just been changed in another tab. Check it again.", kind: :error)
       return
     }
@@ -90,7 +85,7 @@ pub view Workbench(
       <h2>"The replay"</h2>
       if proposal is :unfinished(gap) { <p class="empty" role="status">{gap}</p> }
       if @lines is some(lines) and @replayed is some(result) {
-        <Steps policy={policy} lines={lines} steps={result.steps} on.decide={decide(value)}/>
+        <Steps policy={policy} lines={lines} steps={result.steps} answers={edit @answers}/>
       }
     </section>
     <Bill seen={@seen} draft={@draft} hold_up={hold_up(@request, @replayed)} on.issue={issue()}/>
@@ -126,10 +121,10 @@ view Bill(seen: Int, draft: Document?, hold_up: Text, on.issue) {
 }
 
 // The very document that would be issued, if one can be.
-fn draft_of(policy: Policy, trail: Trail, request: Request?, decisions: [Decision]) -> Document? {
+fn draft_of(policy: Policy, trail: Trail, request: Request?, answers: Answers) -> Document? {
   proved require trail.is_for(policy.latest().history)
 
-  policy.latest().next(trail, try request, decisions, desk.today) catch _ { return none }
+  policy.latest().next(trail, try request, answers, desk.today) catch _ { return none }
 }
 
 fn raised_changes(replayed: read Replay?) -> List<Change> {
