@@ -8,6 +8,7 @@ import ./trail { Trail, every_change_has_a_role, in_role, to_replay }
 
 // `adjustment` is a charge if it's positive, and a refund if it's negative. `brought_back` and
 // `taken_out` are what came of undoing the decisions that were made when `withdrawn` was entered.
+// `withdrawn_at` is where that stood in the superseded history, which older documents don't say.
 pub data Document {
   issued_on: Day,
   history: History,
@@ -15,6 +16,7 @@ pub data Document {
   adjustment: Int,
   entered: Change? = none,
   withdrawn: Change? = none,
+  withdrawn_at: Size? = none,
   brought_back: List<Change> = [],
   taken_out: List<Change> = [],
   decisions: List<Decision> = [],
@@ -70,6 +72,7 @@ pub fn Document.next(
   claim if succeeds {
     result.entered == request.entered
       and result.withdrawn == request.withdrawn_from(@history)
+      and result.withdrawn_at == request.withdrawn
       and every decision in result.decisions {
         any _, answer in answers { answer == decision }
       }
@@ -113,6 +116,7 @@ pub fn Document.next(
     adjustment: premium - @premium,
     entered: request.entered,
     withdrawn: request.withdrawn_from(@history),
+    withdrawn_at: request.withdrawn,
     brought_back: in_role(lines, :brought_back),
     taken_out: in_role(lines, :taken_out),
     decisions: decided,

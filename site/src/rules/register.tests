@@ -4,6 +4,7 @@ import random
 import ./cover { Address, Edit, Item }
 import ./document { Document }
 import ./history { Change }
+import ./memory { Memory, Question }
 import ./model { Model, model_costs, model_on }
 import ./rates { Deductible, Kind, Zone }
 import ./replay { Step, replay }
@@ -72,61 +73,6 @@ fn edit_for(happening: Happening) -> Edit {
 
 fn opening_model() -> Model { Model.of(dollar_a_day()) }
 
-// The model's memory: every change there has ever been, and every decision. A day's changes are in
-// the order of their places, and `entered_in` is none for a change that a decision put in.
-data Record { change: Change, place: List<Int>, entered_in: Int? = none, is_in: Bool = true }
-data Ruling { document: Int, about: Size, instead: List<Size> }
-data Memory { records: List<Record> = [], rulings: List<Ruling> = [] }
-
-// The records that are in the history, in its order.
-fn Memory.order(self) -> List<Size> {
-  List
-    .filled_by(@records.size, i => Size(i))
-    .filter(i => @records[i].is_in)
-    .sorted_by(i => (@records[i].change.effective, @records[i].place + [Int.max_value()]))
-}
-
-fn Memory.changes(self) -> List<Change> { @order().map(i => @records[i].change) }
-
-fn Memory.carry_out(edit self, request: Request, document: Int, undoes: Bool) {
-  var place: List<Int> = [document]
-  if request.withdrawn is some(position) {
-    index = @order()[position]
-    withdrawn = copy @records[index]
-    @records[index].is_in = false
-    if request.entered?.effective == withdrawn.change.effective { place = withdrawn.place }
-    for ruling in @rulings {
-      if not undoes or withdrawn.entered_in != ruling.document { continue }
-      if ruling.instead.any(i => not @records[i].is_in) { continue }
-      for i in ruling.instead { @records[i].is_in = false }
-      @records[ruling.about].is_in = true
-    }
-  }
-
-  if request.entered is some(change) {
-    @records.push(Record { change, place, entered_in: document })
-  }
-}
-
-// A replacement takes the place of the raised change, and a reinstatement goes just before it.
-fn Memory.note_decisions(edit self, steps: [Step], document: Int) {
-  order = @order()
-  for turn, about in order {
-    decision = steps[turn].decision() else continue
-    is_kept = decision.objection is :policy_canceled and not decision.instead.is_empty()
-    @records[about].is_in = is_kept
-    var instead: List<Size> = if is_kept { [about] } else { [] }
-    if decision.instead.first() is some(change) {
-      var place = copy @records[about].place
-      if is_kept { place.push(document) }
-      instead.push(@records.size)
-      @records.push(Record { change, place })
-    }
-
-    @rulings.push(Ruling { document, about, instead })
-  }
-}
-
 fn request_for(visit: Visit, policy: Policy) -> Request {
   count = policy.latest().history.changes.size
   effective = days_of(policy.term())[visit.day]
@@ -155,21 +101,35 @@ fn decide_all(policy: Policy, trail: Trail, request: Request, answers: [Pick]) -
   panic("a choice that was offered didn't settle its change")
 }
 
-// Whether the replay raised just what the model finds senseless.
-fn raises_as_the_model_does(steps: [Step]) -> Bool {
-  var model = opening_model()
-  for step in steps {
-    if model.make(step.change.what) != (step.verdict is :fits) { return false }
-    if step.verdict is not :decided(decision) { continue }
-    for change in decision.instead { _ = model.make(change.what) }
+// Answers the model's questions as an administrator might. She first gives each question on the
+// screen some other answer, from the bottom up, and then goes down the list and changes her mind.
+fn answer_as_the_model_does(
+  policy: Policy,
+  trail: Trail,
+  request: Request,
+  questions: [Question],
+) -> Answers {
+  var answers: Answers = Map()
+  for step in steps_for(policy, trail, request, Map()).reversed() {
+    if policy.choices_for(step).last() is some(choice) { answers[step.id] = choice }
   }
 
-  true
+  for question in questions {
+    step = steps_for(policy, trail, request, answers)[question.turn]
+    expect is_same_set(policy.choices_for(step), question.choices)
+    answers[step.id] = question.answer
+  }
+
+  answers
+}
+
+fn is_same_set(offered: [Decision], expected: [Decision]) -> Bool {
+  offered.size == expected.size and expected.all(choice => offered.has(choice))
 }
 
 // The first `old_visits` are made as the page's first version made them, which undid no decisions.
 fn check_against_the_model(visits: [Visit], term: Term = year_2026, old_visits: Int = 0) {
-  var register = Register(), memory = Memory {}
+  var register = Register(), memory = Memory(opening_model())
   number = register.open(term, dollar_a_day(), term.first)
   for i, visit in visits {
     is_old = i < old_visits
@@ -178,32 +138,33 @@ fn check_against_the_model(visits: [Visit], term: Term = year_2026, old_visits: 
     request = request_for(visit, before)
     if not request.is_valid_for(before.latest().history) { continue }
     trail = if is_old { Trail(before.latest().history) } else { before.trail() }
-    decisions = decide_all(before, trail, request, visit.answers)
-    steps = steps_for(before, trail, request, decisions)
-    expect raises_as_the_model_does(steps)
-
     var expected = copy memory
-    expected.carry_out(request, seen + 1, not is_old)
-    expect steps.map(step => step.change) == expected.changes()
-    expected.note_decisions(steps, seen + 1)
+    upshot = expected.carry_out(request, visit.answers.map(it => Int(it)), seen + 1, not is_old)
+    decisions = answer_as_the_model_does(before, trail, request, upshot.questions)
+    steps = steps_for(before, trail, request, decisions)
+    expect steps.map(step => step.change) == upshot.replayed
 
     {
       if is_old {
         next = before.latest().next(trail, request, decisions, term.last)
-        register.policies[0] =
-          Policy.from_stand_in(before.documents + [next]) else panic("it wasn't loaded")
+        register.policies[0] = Policy.from_stand_in(
+          before.documents + [Document { ..next, withdrawn_at: none }]
+        ) else panic("it wasn't loaded")
       } else {
         register.amend(number, seen, request, decisions, term.last)
       }
     } catch refusal {
-      expect refusal is :senseless and register.policies[0] == before
+      expect upshot.is_refused and refusal is :senseless and register.policies[0] == before
       continue
     }
 
     memory = expected
     after = register.policies[0]
     latest = after.latest()
-    expect latest.history.changes == memory.changes()
+    expect not upshot.is_refused and latest.history.changes == memory.changes()
+    expect latest.decisions == upshot.questions.map(question => question.answer)
+    expect (latest.entered, latest.withdrawn) == (request.entered, upshot.withdrawn)
+    expect (latest.brought_back, latest.taken_out) == (upshot.brought_back, upshot.taken_out)
     costs = model_costs(opening_model(), term, latest.history.changes)
     expect latest.history.daily_costs() == costs
     expect after.documents.sum(it => it.adjustment) == costs.sum()
@@ -269,6 +230,18 @@ fn varied_run(seed: u64, length: Size) -> List<Visit> {
   })
 }
 
+// A crowded run that begins with two pairs of changes that are alike. The bike is revalued four
+// times on one day, and its sale then hands all four revaluations to the tandem.
+fn run_with_twins(seed: u64, length: Size) -> List<Visit> {
+  plain = Visit { day: 2, happening: none, withdrawn: none, answers: [2, 2, 2] }
+  var visits: List<Visit> = [Visit { ..plain, day: 0, happening: :add(2, 0, :bicycle) }]
+  for i in 1..=4 {
+    visits.push(Visit { ..plain, happening: :revalue(0, i % 2) })
+  }
+
+  visits + [Visit { ..plain, day: 1, happening: :remove(0) }] + crowded_run(seed, length)
+}
+
 test "any run of changes and decisions agrees with the model" (visits: [Visit; 10]) {
   check_against_the_model(visits)
 }
@@ -283,6 +256,11 @@ test "a run with every sort of change agrees with the model, in a year of either
 test "a long and crowded run agrees with the model" (seed: u64) {
   set_time_limit(120s)
   check_against_the_model(crowded_run(seed, 60))
+}
+
+test "a run with changes that are alike agrees with the model" (seed: u64) {
+  set_time_limit(120s)
+  check_against_the_model(run_with_twins(seed, 15))
 }
 
 test "a run that the page's first version began agrees with the model" (seed: u64) {

@@ -25,12 +25,12 @@ pub fn retrace(before: History, trail: Trail, document: Document) -> Trail {
   Trail(document.history)
 }
 
-// There's only one, unless the history had two changes just like the one that was withdrawn.
+// There's only one, unless an older document withdrew one of two changes that were alike.
 fn possible_requests(before: History, document: Document) -> List<Request> {
   withdrawn = document.withdrawn else return [Request { entered: document.entered }]
   var requests = List<Request>()
   for position, change in before.changes {
-    if change == withdrawn {
+    if change == withdrawn and (document.withdrawn_at else position) == position {
       requests.push(Request { entered: document.entered, withdrawn: position })
     }
   }

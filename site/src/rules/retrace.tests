@@ -142,6 +142,28 @@ test "of two changes that are alike, the one that was dropped comes back to its 
   expect edits(policy) == edits(with_twins())
 }
 
+// Withdrawing either of the two revaluations to $5 drops one to $2,000, and leaves the same
+// history.
+test "of two changes that are alike, the trail follows the one that was really withdrawn" {
+  for (twin, documents) in [(2, [2, 5, 6]), (4, [2, 3, 4])] {
+    var policy = with_changes_in_may([:add("Tandem", bike)])
+    for value in [5, 2000, 5, 2000] { enter(edit policy, on(5, 1), :revalue("Bike", value)) }
+    enter(edit policy, on(3, 1), :remove("Bike"), answers: [revalue_other; 4])
+    withdraw(edit policy, twin, answers: [drop])
+    withdraw(edit policy, 0)
+    expect policy.latest().history.changes.map(it => it.document) == documents
+  }
+}
+
+test "an older document, which doesn't say where a withdrawn change stood, is read by its history" {
+  for twin in [2, 4] {
+    var policy = with_twins()
+    withdraw(edit policy, twin)
+    documents = policy.documents.map(it => Document { ..it, withdrawn_at: none })
+    expect json.decode<Policy>(json.encode(documents)).trail() == policy.trail()
+  }
+}
+
 test "a backup whose reasons were edited by hand still opens, and undoes nothing" {
   var policy = with_changes_in_may([:revalue("Bike", 5)])
   enter(edit policy, on(3, 1), :remove("Bike"), answers: [drop])

@@ -1,0 +1,175 @@
+// A slow model of requests and decisions. It works out its own questions, choices and answers, and
+// shares no code with the rules.
+import ./cover { Edit, Item, Objection }
+import ./history { Change }
+import ./model { Model }
+import ./rates { Kind }
+import ./replay { Decision }
+import ./request { Request }
+
+// A day's changes are in the order of their places, and `entered_in` is none for a change that a
+// decision put in. `kind` is that of the change's item, when the change last made sense.
+data Record {
+  change: Change,
+  place: List<Int>,
+  entered_in: Int? = none,
+  is_in: Bool = true,
+  kind: Kind? = none,
+}
+
+data Ruling { document: Int, about: Size, instead: List<Size> }
+
+// Every change there has ever been, and every decision.
+pub type Memory { opening: Model, records: List<Record> = [], rulings: List<Ruling> = [] }
+
+// What's asked about the change whose turn it is in the replay, and the answer that's chosen.
+pub data Question { turn: Size, choices: List<Decision>, answer: Decision }
+
+// What a request comes to. It's refused if the entered change doesn't make sense.
+pub data Upshot {
+  replayed: List<Change> = [],
+  questions: List<Question> = [],
+  withdrawn: Change? = none,
+  brought_back: List<Change> = [],
+  taken_out: List<Change> = [],
+  is_refused: Bool = false,
+}
+
+pub fn Memory.new(opening: Model) -> Memory { Memory { opening } }
+
+// The records that are in the history, in its order.
+fn Memory.order(self) -> List<Size> {
+  List
+    .filled_by(@records.size, i => Size(i))
+    .filter(i => @records[i].is_in)
+    .sorted_by(i => (@records[i].change.effective, @records[i].place + [Int.max_value()]))
+}
+
+pub fn Memory.changes(self) -> List<Change> { @order().map(i => @records[i].change) }
+
+// The questions get the `picks` in turn, each of which is a position among the choices.
+pub fn Memory.carry_out(
+  edit self,
+  request: Request,
+  picks: [Int],
+  document: Int,
+  undoes: Bool,
+) -> Upshot {
+  var upshot = Upshot {}, place: List<Int> = [document]
+  if request.withdrawn is some(position) {
+    index = @order()[position]
+    withdrawn = copy @records[index]
+    @records[index].is_in = false
+    upshot.withdrawn = withdrawn.change
+    if request.entered?.effective == withdrawn.change.effective { place = withdrawn.place }
+
+    before = @order()
+    if undoes and withdrawn.entered_in is some(earlier) { @undo(earlier) }
+    after = @order()
+    upshot.brought_back = after.filter(i => not before.has(i)).map(i => @records[i].change)
+    upshot.taken_out = before.filter(i => not after.has(i)).map(i => @records[i].change)
+  }
+
+  if request.entered is some(change) {
+    @records.push(Record { change, place, entered_in: document })
+  }
+
+  upshot.replayed = @changes()
+  var model = copy @opening
+  for turn, index in @order() {
+    objection = objection_to(@records[index].change.what, model) else {
+      @make(index, edit model)
+      continue
+    }
+
+    if @records[index].entered_in == document { return Upshot { ..upshot, is_refused: true } }
+    choices = choices_for(@records[index], objection, model, document)
+    answer = choices[picks[upshot.questions.size % picks.size] % choices.size]
+    upshot.questions.push(Question { turn, choices, answer })
+    @decide(index, answer, edit model, document)
+  }
+
+  upshot
+}
+
+fn Memory.undo(edit self, document: Int) {
+  for ruling in @rulings {
+    if ruling.document != document or ruling.instead.any(i => not @records[i].is_in) { continue }
+    for i in ruling.instead { @records[i].is_in = false }
+    @records[ruling.about].is_in = true
+  }
+}
+
+fn Memory.make(edit self, index: Size, edit model: Model) {
+  what = copy @records[index].change.what
+  if what is (:revalue(name, _) | :remove(name)) { @records[index].kind = model.items[name].0 }
+  if not model.make(what) { panic("the model chose a senseless change") }
+}
+
+// A replacement takes the place of the raised change, and a reinstatement goes just before it.
+fn Memory.decide(edit self, about: Size, decision: Decision, edit model: Model, document: Int) {
+  is_kept = decision.instead.size == 2
+  @records[about].is_in = is_kept
+  var instead = List<Size>()
+  if decision.instead.first() is some(change) {
+    var place = copy @records[about].place
+    if is_kept { place.push(document) }
+    instead.push(@records.size)
+    @records.push(Record { change, place })
+  }
+
+  if is_kept { instead.push(about) }
+  for index in instead { @make(index, edit model) }
+  @rulings.push(Ruling { document, about, instead })
+}
+
+fn objection_to(what: Edit, model: Model) -> Objection? {
+  var tried = copy model
+  if tried.make(what) { return none }
+  match what {
+    _ if not model.is_on => :policy_canceled
+    :add(_, _) => :item_already_covered
+    :revalue(name, _) | :remove(name) if not model.items.has(name) => :item_gone
+    else => :no_effect
+  }
+}
+
+fn choices_for(
+  record: Record,
+  objection: Objection,
+  model: Model,
+  document: Int,
+) -> List<Decision> {
+  change = record.change
+  others = model.items.filter((_, item) => record.kind == item.0).keys().sorted()
+  var ways: List<List<Edit>> = [[]]
+  match (objection, change.what) {
+    (:item_gone, :revalue(name, value)) => {
+      if record.kind is some(kind) { ways.push([:add(name, Item { kind, value })]) }
+      for other in others { ways.push([:revalue(other, value)]) }
+    }
+    (:item_gone, _) => for other in others { ways.push([:remove(other)]) }
+    (:item_already_covered, :add(name, item)) => ways.push([:revalue(name, item.value)])
+    (:policy_canceled, what) if what is not :cancel => ways.push([:reinstate, what])
+    else => {}
+  }
+
+  ways.filter(way => make_sense(way, model)).map(way => {
+    instead = way.map(what => if what == change.what {
+      change
+    } else {
+      Change { ..change, what, document }
+    })
+
+    Decision { change, objection, instead }
+  })
+}
+
+fn make_sense(edits: [Edit], start: Model) -> Bool {
+  var model = copy start
+  for what in edits {
+    if not model.make(what) { return false }
+  }
+
+  true
+}
