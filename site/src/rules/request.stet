@@ -29,6 +29,9 @@ pub fn Request.line_up(self, history: History, trail: Trail, undoes: Bool = true
   claim every position, line in others { (line.role is :withdrawn) == (@withdrawn == position) }
   claim in_role(result, :entered) == if @entered is some(entered) { [entered] } else { [] }
 
+  // The entered change has one place on its day, and no other will do.
+  claim every at, line in result { line.role is not :entered or is_in_its_place(result, at) }
+
   // Only a withdrawal or a correction undoes anything.
   claim if @withdrawn is none {
     every line in result { line.role is not (:brought_back | :taken_out) }
@@ -54,10 +57,22 @@ proof fn replayed_in_date_order(lines: [Line]) {
 
 // A change goes after any others on its day, since it was reported after them. But a correction
 // that keeps its date keeps its place, as the rest of that day may depend on it.
+pub spec fn is_in_its_place(lines: [Line], at: Size) -> Bool {
+  day = lines[at].mark.change.effective
+  if any line in lines {
+    line.role is :withdrawn and line.mark.change.effective == day
+  } {
+    lines.get(at + 1)?.role == :withdrawn
+  } else {
+    every i, line in lines { (i <= at) == (line.mark.change.effective <= day) }
+  }
+}
+
 fn slip_in(edit lines: List<Line>, mark: Mark) {
   proved require is_by_date(lines) and every line in lines { line.role is not :entered }
   claim is_by_date(lines) and were_in(lines) == were_in(old lines)
   claim in_role(lines, :entered) == [mark.change]
+  claim every at, line in lines { line.role is not :entered or is_in_its_place(lines, at) }
   claim every line in lines {
     (old lines).has(line) or line == Line { mark, role: :entered }
   }
