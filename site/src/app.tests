@@ -133,7 +133,7 @@ test "withdrawing a cancellation brings back the 59 changes that it dropped" {
   set_time_limit(120s)
   var register = large_register(policies: 1, changes: 58)
   before = copy register.policies[0].latest()
-  dropped = Map.of(register.policies[0].trail().marks[1..], mark => {
+  dropped = Map.of(register.policies[0].trail().present()[1..], mark => {
     (mark.id, Decision { change: mark.change, objection: :policy_canceled, instead: [] })
   })
 

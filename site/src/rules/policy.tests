@@ -39,7 +39,7 @@ test "nothing is issued while a raised change is undecided" {
   expect policy == changed_twice()
 
   drop = Decision { change: policy.latest().history.changes[0], objection: :item_gone, instead: [] }
-  answers: Answers = Map.of(policy.trail().marks[..1], mark => (mark.id, drop))
+  answers: Answers = Map.of(policy.trail().present()[..1], mark => (mark.id, drop))
   enter(edit policy, on(3, 1), :remove("Bike"), on(6, 15), answers: answers)
   expect policy.latest().decisions == [drop]
 }

@@ -1,6 +1,6 @@
 // What an administrator asks of a history, and where that puts each change.
 import ./history { Change, History }
-import ./trail { Line, Mark, Trail, in_role, is_by_date, to_replay, were_in }
+import ./trail { Line, Mark, Place, Trail, in_role, is_by_date, is_undone, to_replay, were_in }
 
 // A request enters a change, or withdraws the one at a position. A correction does both.
 pub data Request { entered: Change? = none, withdrawn: Size? = none }
@@ -32,6 +32,17 @@ pub fn Request.line_up(self, history: History, trail: Trail, undoes: Bool = true
   // The entered change has one place on its day, and no other will do.
   claim every at, line in result { line.role is not :entered or is_in_its_place(result, at) }
 
+  // A change that comes back does so to its old place.
+  claim result
+      .filter(line => line.role is not :entered)
+      .map(line => Place { mark: line.mark, is_displaced: not line.role.was_in })
+    == trail.places
+
+  // Just what the undone decisions displaced comes back, and just what they put in goes.
+  claim every line in result {
+    obeys_the_undoing(line, trail, if undoes { @withdrawn } else { none })
+  }
+
   // Only a withdrawal or a correction undoes anything.
   claim if @withdrawn is none {
     every line in result { line.role is not (:brought_back | :taken_out) }
@@ -43,6 +54,18 @@ pub fn Request.line_up(self, history: History, trail: Trail, undoes: Bool = true
 
   proof replayed_in_date_order(lines)
   lines
+}
+
+pub spec fn obeys_the_undoing(line: Line, trail: Trail, withdrawn: Size?) -> Bool {
+  match line.role {
+    :brought_back | :stays_out => (line.role is :brought_back) == any ruling in trail.rulings {
+      is_undone(ruling, trail, withdrawn) and ruling.about == line.mark
+    }
+    :taken_out | :stays => (line.role is :taken_out) == any ruling in trail.rulings {
+      is_undone(ruling, trail, withdrawn) and ruling.put_in.has(line.mark)
+    }
+    :withdrawn | :entered => true
+  }
 }
 
 proof fn replayed_in_date_order(lines: [Line]) {
@@ -72,6 +95,7 @@ fn slip_in(edit lines: List<Line>, mark: Mark) {
   proved require is_by_date(lines) and every line in lines { line.role is not :entered }
   claim is_by_date(lines) and were_in(lines) == were_in(old lines)
   claim in_role(lines, :entered) == [mark.change]
+  claim lines.filter(line => line.role is not :entered) == old lines
   claim every at, line in lines { line.role is not :entered or is_in_its_place(lines, at) }
   claim every line in lines {
     (old lines).has(line) or line == Line { mark, role: :entered }

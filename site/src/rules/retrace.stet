@@ -3,7 +3,7 @@
 import ./document { Document }
 import ./history { History }
 import ./request { Request }
-import ./trail { Line, Mark, Ruling, Trail }
+import ./trail { Line, Mark, Place, Ruling, Trail }
 
 // The trail that `document` leaves, given the history that it superseded and the trail for that.
 pub fn retrace(before: History, trail: Trail, document: Document) -> Trail {
@@ -15,7 +15,7 @@ pub fn retrace(before: History, trail: Trail, document: Document) -> Trail {
   for request in possible_requests(before, document) {
     if not request.is_valid_for(before) { continue }
     lines = request.line_up(before, trail, undoes: undoes)
-    if settle(lines, document, trail.next_id + 1) is some(next) and next.is_for(document.history) {
+    if settle(trail, lines, document) is some(next) and next.is_for(document.history) {
       return next
     }
   }
@@ -39,41 +39,37 @@ fn possible_requests(before: History, document: Document) -> List<Request> {
 }
 
 // Matches the document's decisions to the lines, in order. It's none if any are left over.
-fn settle(lines: [Line], document: Document, first_id: Int) -> Trail? {
-  var marks = List<Mark>(), rulings = List<Ruling>(), next_id = first_id, kept = 0
+fn settle(trail: Trail, lines: [Line], document: Document) -> Trail? {
+  var next = Trail { places: [], rulings: copy trail.rulings, next_id: trail.next_id + 1 }
+  var decided = 0, kept = 0
+  cause = lines.first_where(line => line.role is :entered)?.mark
   for line in lines {
-    if line.role is :stays_out { marks.push(line.mark) }
+    mark = line.mark
+    if line.role is :stays_out { next.places.push(Place { mark, is_displaced: true }) }
     if not line.role.is_in { continue }
 
     // Of two changes that are alike, the decision is about the one that didn't make sense.
-    mark = Mark { ..line.mark, is_displaced: false }
-    if document.decisions.get(rulings.size) is some(decision)
+    if document.decisions.get(decided) is some(decision)
         and decision.change == mark.change
         and document.history.covers.get(kept)?.objection_to(mark.change.what) is not none {
-      var instead = List<Int>()
-      for change in decision.instead {
-        if change == mark.change { continue }
-        marks.push(Mark { id: next_id, change })
-        instead.push(next_id)
-        next_id += 1
+      is_kept = decision.instead.last() == mark.change
+      var put_in = List<Mark>()
+      for change in decision.instead[..decision.instead.size - if is_kept { 1 } else { 0 }] {
+        put_in.push(Mark { id: next.next_id, change })
+        next.places.push(Place { mark: Mark { id: next.next_id, change } })
+        next.next_id += 1
       }
 
-      is_kept = decision.instead.has(mark.change)
-      if is_kept { instead.push(mark.id) }
-      rulings.push(Ruling { about: mark.id, instead })
-      marks.push(Mark { ..mark, is_displaced: not is_kept })
+      next.rulings.push(Ruling { cause, about: mark, is_kept, put_in })
+      next.places.push(Place { mark, is_displaced: not is_kept })
+      decided += 1
       kept += decision.instead.size
     } else {
-      marks.push(mark)
+      next.places.push(Place { mark })
       kept += 1
     }
   }
 
-  if rulings.size < document.decisions.size { return none }
-  entered = lines.first_where(line => line.role is :entered)?.mark.id
-  for edit mark in marks {
-    if entered == mark.id { mark.rulings = rulings }
-  }
-
-  Trail { marks, next_id }
+  if decided < document.decisions.size { return none }
+  next
 }

@@ -2,15 +2,17 @@
 // still in their places among them. It isn't saved, since it's worked out from the documents.
 import ./history { Change, History }
 
-// A decision, in which the changes are named by their marks' ids.
-pub data Ruling { about: Int, instead: List<Int> }
+// Two changes can be alike in every way, so each has an id.
+pub data Mark { id: Int, change: Change }
 
-// Two changes can be alike in every way, so each has an id. `rulings` are the decisions that were
-// made in the document that entered it, and a change that a decision put in has none.
-pub data Mark { id: Int, change: Change, is_displaced: Bool = false, rulings: List<Ruling> = [] }
+pub data Place { mark: Mark, is_displaced: Bool = false }
 
-// A change that was withdrawn or corrected has no mark, so it can never come back.
-pub data Trail { marks: List<Mark>, next_id: Int }
+// A decision about a raised change, which either kept it or displaced it. `cause` is the change
+// that the decision's document entered, and a withdrawal has none.
+pub data Ruling { cause: Mark?, about: Mark, is_kept: Bool, put_in: List<Mark> }
+
+// A change that was withdrawn or corrected has no place, so it can never come back.
+pub data Trail { places: List<Place>, rulings: List<Ruling> = [], next_id: Int }
 
 // What a request does to a change: whether it was in the history, and whether it's to be replayed.
 pub table Role | was_in: Bool | is_in: Bool {
@@ -61,50 +63,86 @@ pub proof fn every_change_has_a_role(lines: [Line]) {
 
 // A trail with no decisions to undo.
 pub fn Trail.new(history: History) -> Trail {
-  claim result.is_for(history)
+  claim result.is_for(history) and result.rulings.is_empty()
 
-  marks = List.filled_by(history.changes.size, id => Mark { id, change: history.changes[id] })
-  Trail { marks, next_id: marks.size }
+  places = List.filled_by(history.changes.size, id => {
+    Place { mark: Mark { id, change: history.changes[id] } }
+  })
+
+  Trail { places, next_id: places.size }
+}
+
+// The marks of the changes that are in the history, in its order.
+pub fn Trail.present(self) -> List<Mark> {
+  @places.filter(place => not place.is_displaced).map(place => place.mark)
 }
 
 pub fn Trail.is_for(self, history: History) -> Bool {
-  @marks.filter(mark => not mark.is_displaced).map(mark => mark.change) == history.changes
-    and @marks.all(mark => history.term.has(mark.change.effective))
-    and @marks.is_sorted_by(mark => mark.change.effective)
+  @present().map(mark => mark.change) == history.changes
+    and @places.all(place => history.term.has(place.mark.change.effective))
+    and @places.is_sorted_by(place => place.mark.change.effective)
 }
 
-// The decisions that are undone by withdrawing the change at this position in the history. One is
-// left as it is if a change that it put in or kept is no longer there.
+// Withdrawing a change undoes each decision of the document that entered it, unless a change that
+// the decision put in or kept is no longer there.
+pub spec fn is_undone(ruling: Ruling, trail: Trail, withdrawn: Size?) -> Bool {
+  position = withdrawn else return false
+  present = trail.present()
+  ruling.cause == present[position]
+    and (not ruling.is_kept or present.has(ruling.about))
+    and every mark in ruling.put_in { present.has(mark) }
+}
+
+// The decisions that are undone by withdrawing the change at this position in the history.
 pub fn Trail.undone_with(self, position: Size) -> List<Ruling> {
-  present = @marks.filter(mark => not mark.is_displaced)
-  ids = Set.of(present.map(mark => mark.id))
-  present[position].rulings.filter(ruling => ruling.instead.all(id => ids.has(id)))
+  claim every ruling in result { @rulings.has(ruling) and is_undone(ruling, self, position) }
+  claim every ruling in @rulings { result.has(ruling) or not is_undone(ruling, self, position) }
+
+  present = @present()
+  cause = present[position]
+  there = Set.of(present)
+  @rulings.filter(ruling => {
+    ruling.cause == cause
+      and (not ruling.is_kept or there.has(ruling.about))
+      and ruling.put_in.all(mark => there.has(mark))
+  })
 }
 
-// What becomes of each mark, if the change at `withdrawn` goes and these decisions are undone.
+// What becomes of each place, if the change at `withdrawn` goes and these decisions are undone.
 pub fn Trail.lines(self, withdrawn: Size?, undone: [Ruling]) -> List<Line> {
-  claim result.size == @marks.size and every i, line in result { line.mark == @marks[i] }
-  claim were_in(result).map(line => line.mark.change)
-    == @marks.filter(mark => not mark.is_displaced).map(mark => mark.change)
+  claim result.size == @places.size and every i, line in result {
+    line.mark == @places[i].mark and line.role.was_in != @places[i].is_displaced
+  }
+
+  claim were_in(result).map(line => line.mark) == @present()
   claim every at, line in were_in(result) { (line.role is :withdrawn) == (withdrawn == at) }
   claim every line in result {
-    line.role is not :entered
-      and (not undone.is_empty() or line.role is not (:brought_back | :taken_out))
+    match line.role {
+      :brought_back => any ruling in undone { ruling.about == line.mark }
+      :stays_out => every ruling in undone { ruling.about != line.mark }
+      :taken_out => any ruling in undone { ruling.put_in.has(line.mark) }
+      :stays => every ruling in undone { not ruling.put_in.has(line.mark) }
+      :withdrawn => true
+      :entered => false
+    }
   }
 
   var lines = List<Line>(), position = 0
-  for done, mark in @marks {
-    invariant lines.size == done and every i, line in lines { line.mark == @marks[i] }
-    invariant position == were_in(lines).size
-    invariant were_in(lines).map(line => line.mark.change)
-      == @marks[..done].filter(it => not it.is_displaced).map(it => it.change)
+  for done, place in @places {
+    invariant lines.size == done and every i, line in lines {
+      line.mark == @places[i].mark and line.role.was_in != @places[i].is_displaced
+    }
 
-    is_decided_on = undone.any(ruling => ruling.about == mark.id)
-    role: Role = if mark.is_displaced {
-      if is_decided_on { :brought_back } else { :stays_out }
+    invariant position == were_in(lines).size
+    invariant were_in(lines).map(line => line.mark)
+      == @places[..done].filter(it => not it.is_displaced).map(it => it.mark)
+
+    mark = place.mark
+    role: Role = if place.is_displaced {
+      if undone.any(ruling => ruling.about == mark) { :brought_back } else { :stays_out }
     } else if withdrawn == position {
       :withdrawn
-    } else if not is_decided_on and undone.any(ruling => ruling.instead.has(mark.id)) {
+    } else if undone.any(ruling => ruling.put_in.has(mark)) {
       :taken_out
     } else {
       :stays
