@@ -1,6 +1,8 @@
 // What an administrator asks of a history, and where that puts each change.
 import ./history { Change, History }
-import ./trail { Line, Mark, Place, Trail, in_role, is_by_date, is_undone, to_replay, were_in }
+import ./trail {
+  Line, Mark, Place, Trail, in_role, is_by_date, is_lined_up, is_undone, to_replay, were_in,
+}
 
 // A request enters a change, or withdraws the one at a position. A correction does both.
 pub data Request { entered: Change? = none, withdrawn: Size? = none }
@@ -28,15 +30,14 @@ pub fn Request.line_up(self, history: History, trail: Trail, undoes: Bool = true
   claim others.map(line => line.mark.change) == history.changes
   claim every position, line in others { (line.role is :withdrawn) == (@withdrawn == position) }
   claim in_role(result, :entered) == if @entered is some(entered) { [entered] } else { [] }
+  claim in_role(result, :withdrawn)
+    == if @withdrawn is some(at) { [history.changes[at]] } else { [] }
 
   // The entered change has one place on its day, and no other will do.
   claim every at, line in result { line.role is not :entered or is_in_its_place(result, at) }
 
   // A change that comes back does so to its old place.
-  claim result
-      .filter(line => line.role is not :entered)
-      .map(line => Place { mark: line.mark, is_displaced: not line.role.was_in })
-    == trail.places
+  claim is_lined_up(result, trail, history.term)
 
   // Just what the undone decisions displaced comes back, and just what they put in goes.
   claim every line in result {
@@ -50,9 +51,14 @@ pub fn Request.line_up(self, history: History, trail: Trail, undoes: Bool = true
 
   undone = if undoes and @withdrawn is some(position) { trail.undone_with(position) } else { [] }
   var lines = trail.lines(@withdrawn, undone)
+  spec unentered = lines
+  prove unentered.map(line => line.place()) == trail.places
   if @entered is some(change) { slip_in(edit lines, Mark { id: trail.next_id, change }) }
 
   proof replayed_in_date_order(lines)
+  proof withdraws_at_most_one(lines, @withdrawn)
+  prove lines.filter(line => line.role is :entered).size == in_role(lines, :entered).size
+  prove lines.filter(line => line.role is not :entered) == unentered
   lines
 }
 
@@ -66,6 +72,17 @@ pub spec fn obeys_the_undoing(line: Line, trail: Trail, withdrawn: Size?) -> Boo
     }
     :withdrawn | :entered => true
   }
+}
+
+proof fn withdraws_at_most_one(lines: [Line], withdrawn: Size?) {
+  spec others = were_in(lines)
+
+  require every at, line in others { (line.role is :withdrawn) == (withdrawn == at) }
+
+  claim in_role(lines, :withdrawn)
+    == if withdrawn is some(at) and at < others.size { [others[at].mark.change] } else { [] }
+
+  if lines.size > 0 { withdraws_at_most_one(lines[..lines.size - 1], withdrawn) }
 }
 
 proof fn replayed_in_date_order(lines: [Line]) {

@@ -1,6 +1,7 @@
 // What it takes to undo a decision: a history's changes, with those that decisions have displaced
 // still in their places among them. It isn't saved, since it's worked out from the documents.
 import ./history { Change, History }
+import ./term { Term }
 
 // Two changes can be alike in every way, so each has an id.
 pub data Mark { id: Int, change: Change }
@@ -26,6 +27,9 @@ pub table Role | was_in: Bool | is_in: Bool {
 
 pub data Line { mark: Mark, role: Role }
 
+// Where the line's change stood before the request.
+pub spec fn Line.place(self) -> Place { Place { mark: @mark, is_displaced: not @role.was_in } }
+
 pub fn to_replay(lines: [Line]) -> List<Change> {
   lines.filter(line => line.role.is_in).map(line => line.mark.change)
 }
@@ -42,6 +46,17 @@ pub spec fn is_by_date(lines: [Line]) -> Bool {
       lines[i].mark.change.effective <= later.mark.change.effective
     }
   }
+}
+
+// Whether these are the trail's places, in its order, with at most one new change among them.
+pub spec fn is_lined_up(lines: [Line], trail: Trail, term: Term) -> Bool {
+  lines.filter(line => line.role is not :entered).map(line => line.place()) == trail.places
+    and lines.filter(line => line.role is :entered).size <= 1
+    and is_by_date(lines)
+    and every line in lines {
+      term.has(line.mark.change.effective)
+        and (line.role is not :entered or line.mark.id == trail.next_id)
+    }
 }
 
 pub proof fn every_change_has_a_role(lines: [Line]) {

@@ -1,0 +1,210 @@
+// Reads a document's reasons against the history that it superseded. A document records changes and
+// decisions but not where they stood, and one from a backup may have been edited.
+import ./document { Document }
+import ./history { Change, History }
+import ./replay { Decision }
+import ./request { Request }
+import ./trail { Line, Trail, in_role, is_lined_up, to_replay, were_in }
+
+// A change that a document's request lined up, and what was decided about it, if it was raised.
+pub data Outcome { line: Line, decision: Decision? }
+
+// What this leaves in the document's history.
+pub fn Outcome.kept(self) -> List<Change> {
+  if not @line.role.is_in { return [] }
+  if @decision is some(decision) { decision.instead } else { [@line.mark.change] }
+}
+
+pub spec fn all_kept(outcomes: [Outcome]) -> [Change] { outcomes.flat_map(it => it.kept()) }
+
+pub spec fn all_decided(outcomes: [Outcome]) -> [Decision] {
+  outcomes.filter_map(it => it.decision)
+}
+
+// Whether the document's history is just what its reasons make of the one before.
+pub spec fn is_account(outcomes: [Outcome], document: Document, before: History) -> Bool {
+  lines = outcomes.map(it => it.line)
+  were_in(lines).map(line => line.mark.change) == before.changes
+    and document.history.term == before.term
+    and document.history.opening() == before.opening()
+    and in_role(lines, :entered) == listed(document.entered)
+    and in_role(lines, :withdrawn) == listed(document.withdrawn)
+    and in_role(lines, :brought_back) == document.brought_back
+    and in_role(lines, :taken_out) == document.taken_out
+    and all_decided(outcomes) == document.decisions
+    and all_kept(outcomes) == document.history.changes
+    and every i, outcome in outcomes {
+      outcome.decision is not some(decision)
+        or is_called_for(decision, outcome.line, document.history, all_kept(outcomes[..i]).size)
+    }
+}
+
+pub spec fn listed(change: Change?) -> [Change] {
+  if change is some(it) { [it] } else { [] }
+}
+
+// Each change is in the new history as many times as it was in the old one, apart from what the
+// reasons say came and went. Counting tells apart even two changes that are alike.
+pub spec fn reasons_balance(document: Document, before: History) -> Bool {
+  every change: Change { balances(change, document, before) }
+}
+
+spec fn balances(change: Change, document: Document, before: History) -> Bool {
+  came = listed(document.entered).count_of(change)
+    + document.brought_back.count_of(change)
+    + document.decisions.sum(decision => decision.instead.count_of(change))
+  went = listed(document.withdrawn).count_of(change)
+    + document.taken_out.count_of(change)
+    + document.decisions.count(decision => decision.change == change)
+  document.history.changes.count_of(change) == before.changes.count_of(change) + came - went
+}
+
+pub proof fn an_account_balances(outcomes: [Outcome], document: Document, before: History) {
+  require is_account(outcomes, document, before)
+  claim reasons_balance(document, before)
+
+  prove every change: Change { balances(change, document, before) } by {
+    kept_is_replayed_as_decided(outcomes, change)
+    replayed_is_what_came_and_went(outcomes.map(it => it.line), change)
+  }
+}
+
+proof fn kept_is_replayed_as_decided(outcomes: [Outcome], change: Change) {
+  require every it in outcomes {
+    it.decision is not some(decision)
+      or (it.line.role.is_in and decision.change == it.line.mark.change)
+  }
+
+  claim all_kept(outcomes).count_of(change)
+    == to_replay(outcomes.map(it => it.line)).count_of(change)
+      + all_decided(outcomes).sum(decision => decision.instead.count_of(change))
+      - all_decided(outcomes).count(decision => decision.change == change)
+
+  if outcomes.last() is some(last) {
+    earlier = outcomes[..outcomes.size - 1]
+    kept_is_replayed_as_decided(earlier, change)
+    prove outcomes == earlier + [last]
+    prove all_kept(outcomes) == all_kept(earlier) + last.kept()
+    prove all_decided(outcomes)
+      == all_decided(earlier) + if last.decision is some(it) { [it] } else { [] }
+    prove to_replay(outcomes.map(it => it.line))
+      == to_replay(earlier.map(it => it.line))
+        + if last.line.role.is_in { [last.line.mark.change] } else { [] }
+  }
+}
+
+proof fn replayed_is_what_came_and_went(lines: [Line], change: Change) {
+  claim to_replay(lines).count_of(change)
+    == were_in(lines).map(line => line.mark.change).count_of(change)
+      + in_role(lines, :entered).count_of(change)
+      + in_role(lines, :brought_back).count_of(change)
+      - in_role(lines, :withdrawn).count_of(change)
+      - in_role(lines, :taken_out).count_of(change)
+
+  if lines.size > 0 {
+    replayed_is_what_came_and_went(lines[..lines.size - 1], change)
+  }
+}
+
+// What became of each change, or none if the document's reasons don't account for its history.
+pub fn account_for(document: Document, before: History, trail: Trail) -> List<Outcome>? {
+  proved require trail.is_for(before)
+  claim if result is some(outcomes) {
+    is_account(outcomes, document, before)
+      and is_lined_up(outcomes.map(it => it.line), trail, before.term)
+  }
+
+  entered = document.entered
+  if document.withdrawn is none or document.withdrawn_at is not none {
+    return account_by(
+      Request { entered, withdrawn: document.withdrawn_at },
+      document,
+      before,
+      trail,
+    )
+  }
+
+  // An older document doesn't say where the withdrawn change stood, and one that the page's first
+  // version issued undid nothing.
+  undoes = not (document.brought_back.is_empty() and document.taken_out.is_empty())
+  for position, change in before.changes {
+    if document.withdrawn != change { continue }
+    request = Request { entered, withdrawn: position }
+    if account_by(request, document, before, trail, undoes: undoes) is some(found) { return found }
+  }
+
+  none
+}
+
+fn account_by(
+  request: Request,
+  document: Document,
+  before: History,
+  trail: Trail,
+  undoes: Bool = true,
+) -> List<Outcome>? {
+  proved require trail.is_for(before)
+  proved require request.entered == document.entered
+  claim if result is some(outcomes) {
+    is_account(outcomes, document, before)
+      and is_lined_up(outcomes.map(it => it.line), trail, before.term)
+  }
+
+  if not request.is_valid_for(before) { return none }
+  lines = request.line_up(before, trail, undoes: undoes)
+  outcomes = match_decisions(lines, document)
+  is_whole = document.history.term == before.term
+    and document.history.opening() == before.opening()
+    and document.withdrawn == request.withdrawn_from(before)
+    and document.brought_back == in_role(lines, :brought_back)
+    and document.taken_out == in_role(lines, :taken_out)
+    and document.decisions == outcomes.filter_map(it => it.decision)
+    and document.history.changes == outcomes.flat_map(it => it.kept())
+
+  if is_whole { outcomes } else { none }
+}
+
+// Hands out the document's decisions in order, each to the first line that calls for it.
+fn match_decisions(lines: [Line], document: Document) -> List<Outcome> {
+  claim result.map(it => it.line) == lines and are_matched(result, document)
+
+  var outcomes = List<Outcome>(), kept = 0, decided = 0
+  for done, line in lines {
+    invariant outcomes.map(it => it.line) == lines[..done] and are_matched(outcomes, document)
+    invariant kept == all_kept(outcomes).size and decided == all_decided(outcomes).size
+
+    outcome = Outcome { line, decision: decision_about(line, document, kept, decided) }
+    kept += outcome.kept().size
+    if outcome.decision is not none { decided += 1 }
+    spec earlier = outcomes
+    outcomes.push(outcome)
+    prove every i in 0..=done { outcomes[..i] == earlier[..i] }
+  }
+
+  outcomes
+}
+
+spec fn are_matched(outcomes: [Outcome], document: Document) -> Bool {
+  every i, outcome in outcomes {
+    (kept, decided) = (all_kept(outcomes[..i]).size, all_decided(outcomes[..i]).size)
+    kept <= Int.max_value()
+      and decided <= Int.max_value()
+      and decision_about(outcome.line, document, kept, decided) returns _
+      and outcome.decision == decision_about(outcome.line, document, kept, decided)
+  }
+}
+
+fn decision_about(line: Line, document: Document, kept: Int, decided: Int) -> Decision? {
+  decision = try document.decisions.get(decided)
+  if is_called_for(decision, line, document.history, kept) { decision } else { none }
+}
+
+// A decision is about a change that was replayed, and that met its very objection after the first
+// `kept` changes. That tells apart two changes that are alike, if only one of them made sense.
+pub fn is_called_for(decision: Decision, line: Line, history: History, kept: Int) -> Bool {
+  change = line.mark.change
+  line.role is (:stays | :brought_back)
+    and decision.change == change
+    and history.covers.get(kept)?.objection_to(change.what) == decision.objection
+    and decision.instead.all(it => it.effective == change.effective)
+}
