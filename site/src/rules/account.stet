@@ -202,9 +202,12 @@ fn decision_about(line: Line, document: Document, kept: Int, decided: Int) -> De
 // A decision is about a change that was replayed, and that met its very objection after the first
 // `kept` changes. That tells apart two changes that are alike, if only one of them made sense.
 pub fn is_called_for(decision: Decision, line: Line, history: History, kept: Int) -> Bool {
-  change = line.mark.change
+  is_about(decision, line)
+    and history.covers.get(kept)?.objection_to(decision.change.what) == decision.objection
+}
+
+pub fn is_about(decision: Decision, line: Line) -> Bool {
   line.role is (:stays | :brought_back)
-    and decision.change == change
-    and history.covers.get(kept)?.objection_to(change.what) == decision.objection
-    and decision.instead.all(it => it.effective == change.effective)
+    and decision.change == line.mark.change
+    and decision.instead.all(change => change.effective == decision.change.effective)
 }

@@ -1,7 +1,8 @@
 // What an administrator asks of a history, and where that puts each change.
 import ./history { Change, History }
 import ./trail {
-  Line, Mark, Place, Trail, in_role, is_by_date, is_lined_up, is_undone, to_replay, were_in,
+  Line, Mark, Place, Trail, in_role, have_own_ids, is_by_date, is_lined_up, is_undone, to_replay,
+  were_in,
 }
 
 // A request enters a change, or withdraws the one at a position. A correction does both.
@@ -112,6 +113,7 @@ fn slip_in(edit lines: List<Line>, mark: Mark) {
   proved require is_by_date(lines) and every line in lines { line.role is not :entered }
   claim is_by_date(lines) and were_in(lines) == were_in(old lines)
   claim in_role(lines, :entered) == [mark.change]
+  claim if have_own_ids(old lines, mark.id - 1) { have_own_ids(lines, mark.id) }
   claim lines.filter(line => line.role is not :entered) == old lines
   claim every at, line in lines { line.role is not :entered or is_in_its_place(lines, at) }
   claim every line in lines {

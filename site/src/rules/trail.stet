@@ -13,7 +13,19 @@ pub data Place { mark: Mark, is_displaced: Bool = false }
 pub data Ruling { cause: Mark?, about: Mark, is_kept: Bool, put_in: List<Mark> }
 
 // A change that was withdrawn or corrected has no place, so it can never come back.
-pub data Trail { places: List<Place>, rulings: List<Ruling> = [], next_id: Int }
+pub type Trail {
+  pub readonly places: List<Place>,
+  pub readonly rulings: List<Ruling> = [],
+  pub readonly next_id: Int,
+}
+  claim uses_each_id_once(@places, @rulings, @next_id)
+
+// No two changes have the same id, and one that's gone never passes its decisions to a new one.
+pub spec fn uses_each_id_once(places: [Place], rulings: [Ruling], next_id: Int) -> Bool {
+  (every j, later in places {
+    later.mark.id < next_id and every i in 0..j { places[i].mark.id != later.mark.id }
+  }) and every ruling in rulings { ruling.cause is not some(cause) or cause.id < next_id }
+}
 
 // What a request does to a change: whether it was in the history, and whether it's to be replayed.
 pub table Role | was_in: Bool | is_in: Bool {
@@ -48,11 +60,19 @@ pub spec fn is_by_date(lines: [Line]) -> Bool {
   }
 }
 
+// So an answer that's kept under one line's id can't be taken for another's.
+pub spec fn have_own_ids(lines: [Line], last_id: Int) -> Bool {
+  every j, later in lines {
+    later.mark.id <= last_id and every i in 0..j { lines[i].mark.id != later.mark.id }
+  }
+}
+
 // Whether these are the trail's places, in its order, with at most one new change among them.
 pub spec fn is_lined_up(lines: [Line], trail: Trail, term: Term) -> Bool {
   lines.filter(line => line.role is not :entered).map(line => line.place()) == trail.places
     and lines.filter(line => line.role is :entered).size <= 1
     and is_by_date(lines)
+    and have_own_ids(lines, trail.next_id)
     and every line in lines {
       term.has(line.mark.change.effective)
         and (line.role is not :entered or line.mark.id == trail.next_id)
@@ -85,6 +105,12 @@ pub fn Trail.new(history: History) -> Trail {
   })
 
   Trail { places, next_id: places.size }
+}
+
+pub fn Trail.of(take places: List<Place>, take rulings: List<Ruling>, next_id: Int) -> Trail {
+  proved require uses_each_id_once(places, rulings, next_id)
+
+  Trail { places, rulings, next_id }
 }
 
 // The marks of the changes that are in the history, in its order.
