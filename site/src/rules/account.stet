@@ -2,9 +2,11 @@
 // decisions but not where they stood, and one from a backup may have been edited.
 import ./document { Document }
 import ./history { Change, History }
-import ./replay { Decision }
+import ./replay { Decision, Step }
 import ./request { Request }
 import ./trail { Line, Trail, in_role, is_lined_up, to_replay, were_in }
+
+part proofs/account
 
 // A change that a document's request lined up, and what was decided about it, if it was raised.
 pub data Outcome { line: Line, decision: Decision? }
@@ -59,51 +61,54 @@ spec fn balances(change: Change, document: Document, before: History) -> Bool {
   document.history.changes.count_of(change) == before.changes.count_of(change) + came - went
 }
 
-pub proof fn an_account_balances(outcomes: [Outcome], document: Document, before: History) {
-  require is_account(outcomes, document, before)
-  claim reasons_balance(document, before)
-
-  prove every change: Change { balances(change, document, before) } by {
-    kept_is_replayed_as_decided(outcomes, change)
-    replayed_is_what_came_and_went(outcomes.map(it => it.line), change)
-  }
+// Whether the document is what came of this request, and of a replay that had these steps.
+pub spec fn was_issued_for(
+  document: Document,
+  request: Request,
+  before: History,
+  trail: Trail,
+  steps: [Step],
+) -> Bool {
+  if not (trail.is_for(before) and request.is_valid_for(before)) { return false }
+  lines = request.line_up(before, trail)
+  document.history.term == before.term
+    and document.history.opening() == before.opening()
+    and document.entered == request.entered
+    and document.withdrawn == request.withdrawn_from(before)
+    and document.withdrawn_at == request.withdrawn
+    and document.brought_back == in_role(lines, :brought_back)
+    and document.taken_out == in_role(lines, :taken_out)
+    and are_the_turns_of(steps, lines, document)
 }
 
-proof fn kept_is_replayed_as_decided(outcomes: [Outcome], change: Change) {
-  require every it in outcomes {
-    it.decision is not some(decision)
-      or (it.line.role.is_in and decision.change == it.line.mark.change)
-  }
-
-  claim all_kept(outcomes).count_of(change)
-    == to_replay(outcomes.map(it => it.line)).count_of(change)
-      + all_decided(outcomes).sum(decision => decision.instead.count_of(change))
-      - all_decided(outcomes).count(decision => decision.change == change)
-
-  if outcomes.last() is some(last) {
-    earlier = outcomes[..outcomes.size - 1]
-    kept_is_replayed_as_decided(earlier, change)
-    prove outcomes == earlier + [last]
-    prove all_kept(outcomes) == all_kept(earlier) + last.kept()
-    prove all_decided(outcomes)
-      == all_decided(earlier) + if last.decision is some(it) { [it] } else { [] }
-    prove to_replay(outcomes.map(it => it.line))
-      == to_replay(earlier.map(it => it.line))
-        + if last.line.role.is_in { [last.line.mark.change] } else { [] }
-  }
+// What's known of a replay's steps, once a document has been issued from them.
+pub spec fn are_the_turns_of(steps: [Step], lines: [Line], document: Document) -> Bool {
+  turns = lines.filter(line => line.role.is_in)
+  steps.size == turns.size
+    and document.history.changes == steps.flat_map(step => step.kept())
+    and document.decisions == steps.filter_map(step => step.decision())
+    and every i, step in steps {
+      kept = steps[..i].flat_map(it => it.kept()).size
+      step.change == turns[i].mark.change
+        and kept < document.history.covers.size
+        and match step.verdict {
+          :fits => document.history.covers[kept].objection_to(step.change.what) is none
+          :decided(decision) => is_called_for(decision, turns[i], document.history, kept)
+          :raised(_) => false
+        }
+    }
 }
 
-proof fn replayed_is_what_came_and_went(lines: [Line], change: Change) {
-  claim to_replay(lines).count_of(change)
-    == were_in(lines).map(line => line.mark.change).count_of(change)
-      + in_role(lines, :entered).count_of(change)
-      + in_role(lines, :brought_back).count_of(change)
-      - in_role(lines, :withdrawn).count_of(change)
-      - in_role(lines, :taken_out).count_of(change)
+// Whether there's an account, of these very lines, which gives each the decision that its step had.
+pub spec fn tells_of(found: List<Outcome>?, lines: [Line], steps: [Step]) -> Bool {
+  found is some(outcomes)
+    and outcomes.map(it => it.line) == lines
+    and have_same_decisions(outcomes, steps)
+}
 
-  if lines.size > 0 {
-    replayed_is_what_came_and_went(lines[..lines.size - 1], change)
-  }
+pub spec fn have_same_decisions(outcomes: [Outcome], steps: [Step]) -> Bool {
+  outcomes.filter(it => it.line.role.is_in).map(it => it.decision)
+    == steps.map(step => step.decision())
 }
 
 // What became of each change, or none if the document's reasons don't account for its history.
@@ -112,6 +117,14 @@ pub fn account_for(document: Document, before: History, trail: Trail) -> List<Ou
   claim if result is some(outcomes) {
     is_account(outcomes, document, before)
       and is_lined_up(outcomes.map(it => it.line), trail, before.term)
+  }
+
+  // A document that came of a replay always has an account, and it's of that very replay.
+  spec asked = Request { entered: document.entered, withdrawn: document.withdrawn_at }
+  claim every steps: List<Step> {
+    if was_issued_for(document, asked, before, trail, steps) {
+      tells_of(result, asked.line_up(before, trail), steps)
+    }
   }
 
   entered = document.entered
@@ -150,9 +163,22 @@ fn account_by(
       and is_lined_up(outcomes.map(it => it.line), trail, before.term)
   }
 
+  claim every steps: List<Step> {
+    if undoes and was_issued_for(document, request, before, trail, steps) {
+      tells_of(result, request.line_up(before, trail), steps)
+    }
+  }
+
   if not request.is_valid_for(before) { return none }
   lines = request.line_up(before, trail, undoes: undoes)
   outcomes = match_decisions(lines, document)
+  proof every_replay_is_matched(outcomes, lines, document)
+  prove every steps: List<Step> {
+    if undoes and was_issued_for(document, request, before, trail, steps) {
+      is_matched_to(steps, outcomes, document)
+    }
+  }
+
   is_whole = document.history.term == before.term
     and document.history.opening() == before.opening()
     and document.withdrawn == request.withdrawn_from(before)

@@ -44,9 +44,16 @@ pub fn Document.next(
 
   claim succeeds
     == (request.is_valid_for(@history) and can_issue(@history, trail, request, answers))
+  claim if succeeds { follows(result, self) }
+
+  // The history and the reasons are just those of the replay.
   claim if succeeds {
-    result.history == replay(@history, request.line_up(@history, trail), answers).history
-      and follows(result, self)
+    lines = request.line_up(@history, trail)
+    replayed = replay(@history, lines, answers)
+    identical(result.history, replayed.history)
+      and result.decisions == replayed.steps.filter_map(step => step.decision())
+      and result.brought_back == in_role(lines, :brought_back)
+      and result.taken_out == in_role(lines, :taken_out)
   }
 
   // No change leaves the history or comes into it, unless the new document says so.

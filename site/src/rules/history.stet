@@ -48,7 +48,7 @@ pub fn History.push(edit self, change: Change) -> Bool {
 pub spec fn extends(later: History, earlier: History, added: [Change]) -> Bool {
   later.term == earlier.term
     and later.changes == earlier.changes + added
-    and every i, cover in earlier.covers { later.covers[i] == cover }
+    and every i, cover in earlier.covers { identical(later.covers[i], cover) }
 }
 
 fn History.accepts(self, change: Change) -> Bool {

@@ -1,9 +1,11 @@
 // A policy is its documents. The last one is in force, and supersedes all the others.
 import json { Json }
+import ./account { account_for }
 import ./choices
 import ./cover { Cover }
 import ./document { Document, Refusal, follows }
 import ./history { History }
+import ./issuing { an_issued_document_is_accounted_for }
 import ./replay { Answers, Decision, Step }
 import ./request { Request }
 import ./retrace { retrace }
@@ -87,8 +89,15 @@ pub fn Policy.amend(edit self, seen: Int, request: Request, answers: Answers, to
     @documents == old @documents + [latest.next(trail, request, answers, today)]
   }
 
+  // The new document's reasons account for its history, so no decision is forgotten because of it.
+  claim if succeeds {
+    if account_for(@latest(), latest.history, trail) returns found { found is not none }
+  }
+
   if seen != @documents.size { fail Refusal.out_of_date }
-  @documents.push(@latest().next(@trail(), request, answers, today))
+  issued = @latest().next(@trail(), request, answers, today)
+  proof an_issued_document_is_accounted_for(latest, trail, request, answers, today, issued)
+  @documents.push(issued)
 }
 
 // Loading prices each document again, so it rejects a policy whose money doesn't add up.

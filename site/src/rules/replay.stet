@@ -58,7 +58,10 @@ pub fn replay(before: History, lines: [Line], answers: Answers) -> Replay {
 
   // Each change meets the cover that the turns before it left.
   claim every i, step in result.steps {
-    result.history.covers.get(result.steps[..i].flat_map(it => it.kept()).size) == step.cover
+    identical(
+      result.history.covers.get(result.steps[..i].flat_map(it => it.kept()).size),
+      some(step.cover),
+    )
   }
 
   claim every step in result.steps { is_fair(step, answers) }
@@ -83,7 +86,7 @@ pub fn replay(before: History, lines: [Line], answers: Answers) -> Replay {
 
     invariant history.term == before.term and history.opening() == before.opening()
     invariant every i, step in steps {
-      history.covers.get(steps[..i].flat_map(it => it.kept()).size) == step.cover
+      identical(history.covers.get(steps[..i].flat_map(it => it.kept()).size), some(step.cover))
     }
 
     cover = copy history.closing()
