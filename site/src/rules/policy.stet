@@ -1,6 +1,6 @@
 // A policy is its documents. The last one is in force, and supersedes all the others.
 import json { Json }
-import ./account { account_for }
+import ./account { reasons_balance }
 import ./choices
 import ./cover { Cover }
 import ./document { Document, Refusal, follows }
@@ -8,7 +8,7 @@ import ./history { History }
 import ./issuing { an_issued_document_is_accounted_for }
 import ./replay { Answers, Decision, Step }
 import ./request { Request }
-import ./retrace { retrace }
+import ./retrace { Retraced, is_true_to, retrace }
 import ./term { Day, Term }
 import ./trail { Trail }
 
@@ -51,15 +51,16 @@ pub fn Policy.known_on(self, day: Int) -> Int? {
   1 + try @documents.find_last_where(document => document.issued_on <= day)
 }
 
+pub fn Policy.retraced(self) -> Retraced {
+  claim result.trail.is_for(@latest().history) and is_true_to(result, @documents)
+
+  retrace(@documents)
+}
+
 pub fn Policy.trail(self) -> Trail {
   claim result.is_for(@latest().history)
 
-  var trail = Trail(@documents[0].history)
-  for i in 1..@documents.size {
-    trail = retrace(@documents[i - 1].history, trail, @documents[i])
-  }
-
-  trail
+  @retraced().trail
 }
 
 // The ways to settle a raised change. One that's been brought back came from an earlier history.
@@ -91,13 +92,16 @@ pub fn Policy.amend(edit self, seen: Int, request: Request, answers: Answers, to
 
   // The new document's reasons account for its history, so no decision is forgotten because of it.
   claim if succeeds {
-    if account_for(@latest(), latest.history, trail) returns found { found is not none }
+    if @retraced() returns now {
+      now.doubted == (old self).retraced().doubted and reasons_balance(@latest(), latest.history)
+    }
   }
 
   if seen != @documents.size { fail Refusal.out_of_date }
   issued = @latest().next(@trail(), request, answers, today)
   proof an_issued_document_is_accounted_for(latest, trail, request, answers, today, issued)
   @documents.push(issued)
+  prove identical(@documents[..@documents.size - 1], old @documents)
 }
 
 // Loading prices each document again, so it rejects a policy whose money doesn't add up.

@@ -47,6 +47,20 @@ pub fn Register.amend(
     first_policy_number + i == number or @policies[i] == other
   }
 
+  // The policy with that number is amended just as it would be by itself.
+  claim match (old self).policy(number) {
+    none => fails
+    some(was) => {
+      trail = was.trail()
+      succeeds
+          == (seen == was.documents.size
+            and was.latest().next(trail, request, answers, today) succeeds)
+        and @policy(number)?.documents
+          == was.documents
+            + if succeeds { [was.latest().next(trail, request, answers, today)] } else { [] }
+    }
+  }
+
   if @policy(number) is none { fail Refusal.out_of_date }
   @policies[number - first_policy_number].amend(seen, request, answers, today)
 }

@@ -162,6 +162,7 @@ fn check_against_the_model(visits: [Visit], term: Term = year_2026, old_visits: 
     after = register.policies[0]
     latest = after.latest()
     expect not upshot.is_refused and latest.history.changes == memory.changes()
+    expect after.retraced().doubted == 0
     expect latest.decisions == upshot.questions.map(question => question.answer)
     expect (latest.entered, latest.withdrawn) == (request.entered, upshot.withdrawn)
     expect (latest.brought_back, latest.taken_out) == (upshot.brought_back, upshot.taken_out)

@@ -1,20 +1,110 @@
 // Works out a policy's trail from its documents.
-import ./account { Outcome, account_for, all_kept, is_about }
+import ./account {
+  Outcome, account_for, all_decided, all_kept, an_account_balances, is_about, reasons_balance,
+}
 import ./document { Document }
 import ./history { Change, History }
 import ./replay { Decision }
 import ./term { Term }
-import ./trail { Mark, Place, Ruling, Trail, is_lined_up }
+import ./trail { Mark, Place, Ruling, Trail, in_role, is_lined_up }
 
-// The trail that `document` leaves, given the history that it superseded and the trail for that.
-pub fn retrace(before: History, trail: Trail, document: Document) -> Trail {
-  proved require trail.is_for(before)
-  claim result.is_for(document.history)
+// `doubted` is the number of the last document whose reasons don't account for its history, or 0.
+// Such a document was edited by hand. It can still be opened, but no decision up to it can be
+// undone.
+pub data Retraced { trail: Trail, doubted: Size = 0 }
 
-  // If the document's reasons don't account for its history, it was edited by hand. It can still be
-  // opened, but no decision up to here can be undone.
-  outcomes = account_for(document, before, trail) else return Trail(document.history)
-  advance(trail, outcomes, before.term)
+pub fn retrace(documents: [Document]) -> Retraced {
+  require documents.size >= 1
+  claim result.trail.is_for(documents[documents.size - 1].history)
+  claim result.doubted <= documents.size and is_true_to(result, documents)
+  claim identical(one_by_one(documents), some(result))
+
+  var retraced = Retraced { trail: Trail(documents[0].history) }
+  for i in 1..documents.size {
+    invariant retraced.trail.is_for(documents[i - 1].history)
+    invariant retraced.doubted <= i and is_true_to(retraced, documents[..i])
+    invariant identical(one_by_one(documents[..i]), some(retraced))
+
+    spec earlier = retraced
+    retraced = retraced.then(documents[i], i + 1, documents[i - 1].history)
+    prove documents[..i + 1] == documents[..i] + [documents[i]]
+    prove identical(documents[..i + 1][..i], documents[..i])
+  }
+
+  retraced
+}
+
+// What's known of the earlier documents doesn't depend on the later ones.
+pub spec fn one_by_one(documents: [Document]) -> Retraced? {
+  count = documents.size
+  last = try documents.last()
+  if count == 1 { return first_of(last) }
+  if count > 1 << 56 { return none }
+  try_then(try one_by_one(documents[..count - 1]), last, count, documents[count - 2].history)
+}
+
+fn first_of(document: Document) -> Retraced? { Retraced { trail: Trail(document.history) } }
+
+pub fn try_then(earlier: Retraced, document: Document, number: Size, before: History) -> Retraced? {
+  if not earlier.trail.is_for(before) { return none }
+  earlier.then(document, number, before)
+}
+
+// The reasons of each document since the doubted one balance, and the trail has just the decisions
+// of those documents, each under the change that its document entered.
+pub spec fn is_true_to(retraced: Retraced, documents: [Document]) -> Bool {
+  since = max(retraced.doubted, 1)
+  since <= documents.size
+    and (every j in since..documents.size {
+      reasons_balance(documents[j], documents[j - 1].history)
+    })
+    and are_rulings_of(retraced.trail.rulings, documents[since..].flat_map(it => decided_in(it)))
+}
+
+spec fn decided_in(document: Document) -> [(Change?, Decision)] {
+  document.decisions.map(decision => (document.entered, decision))
+}
+
+spec fn are_rulings_of(rulings: [Ruling], decided: [(Change?, Decision)]) -> Bool {
+  rulings.size == decided.size and every i, ruling in rulings {
+    ruling.cause?.change == decided[i].0 and records(ruling, decided[i].1)
+  }
+}
+
+// What's known after one more document, which superseded `before`.
+pub fn Retraced.then(self, document: Document, number: Size, before: History) -> Retraced {
+  proved require @trail.is_for(before)
+  claim result.trail.is_for(document.history)
+  claim if account_for(document, before, @trail) is some(outcomes) {
+    result.doubted == @doubted
+      and comes_after(result.trail, @trail, outcomes)
+      and reasons_balance(document, before)
+      and are_rulings_of(result.trail.rulings[@trail.rulings.size..], decided_in(document))
+  } else {
+    result.doubted == number and result.trail.rulings.is_empty()
+  }
+
+  outcomes = account_for(document, before, @trail)
+    else return Retraced { trail: Trail(document.history), doubted: number }
+
+  proof an_account_balances(outcomes, document, before)
+  proof decided_outcomes(outcomes)
+  proof the_entered_outcome(outcomes)
+  Retraced { trail: advance(@trail, outcomes, before.term), doubted: @doubted }
+}
+
+proof fn decided_outcomes(outcomes: [Outcome]) {
+  claim outcomes.filter(it => it.decision is not none).map(it => it.decision)
+    == all_decided(outcomes).map(it => some(it))
+
+  if outcomes.size > 0 { decided_outcomes(outcomes[..outcomes.size - 1]) }
+}
+
+proof fn the_entered_outcome(outcomes: [Outcome]) {
+  claim outcomes.first_where(it => it.line.role is :entered)?.line.mark.change
+    == in_role(outcomes.map(it => it.line), :entered).first()
+
+  if outcomes.size > 0 { the_entered_outcome(outcomes[..outcomes.size - 1]) }
 }
 
 fn advance(trail: Trail, outcomes: [Outcome], term: Term) -> Trail {

@@ -127,5 +127,14 @@ test "a backup whose reasons were edited by hand still opens, and undoes nothing
   documents[2].decisions = []
   var edited = json.decode<Policy>(json.encode(documents))
   withdraw(edit edited, 0)
-  expect edits(edited).is_empty()
+  expect edits(edited).is_empty() and edited.retraced().doubted == 3
+}
+
+test "a decision that's made after an edited document can still be undone" {
+  var documents = with_changes_in_may([:revalue("Bike", 5)]).documents
+  documents[1].entered = none
+  var edited = json.decode<Policy>(json.encode(documents))
+  enter(edit edited, on(3, 1), :remove("Bike"), answers: [drop])
+  withdraw(edit edited, 0)
+  expect edits(edited) == [:revalue("Bike", 5)] and edited.retraced().doubted == 2
 }
