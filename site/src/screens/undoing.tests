@@ -198,7 +198,7 @@ test "a decision that was saved by the earlier page is undone, and its documents
   tab.store(:local, "hindsight", saved_before_undoing)
   tab.visit("/policies/1001")
   withdraw(tab, "Policy canceled, from Dec 15, 2026")
-  expect bill(tab) == ["$237.80", "Charge $175.95"]
+  expect bill(tab) == ["$237.80", "Charge $175.95"] and tab.count(css(".alert")) == 0
   issue(tab)
 
   // The correction's document decided nothing, so there's nothing more to undo.
@@ -225,4 +225,16 @@ test "an item that comes back isn't insured twice under other capitals" {
 
   withdraw(tab, "Policy canceled, from Dec 1, 2026")
   expect tab.texts(css(".question label")) == [drop, "Revalue Engagement ring to $7,000 instead"]
+}
+
+test "if a saved document's reasons were edited, withdrawing says that decisions are left" {
+  tab = open_blank_tab()
+  edited = saved_before_undoing.replace(`"objection":"policy_canceled"`, `"objection":"no_effect"`)
+  tab.store(:local, "hindsight", edited)
+  tab.visit("/policies/1001")
+  withdraw(tab, "Policy canceled, from Dec 15, 2026")
+  expect tab.texts(css(".alert")) == [
+    "Document 6's reasons don't account for its history, so no decision up to it will be undone.",
+  ]
+  expect tab.texts(css(".steps .badge")) == ["Withdrawn"]
 }

@@ -32,7 +32,8 @@ pub view Workbench(
 
   live seen = policy.documents.size
   live history = policy.latest().history
-  live trail = policy.trail()
+  live retraced = policy.retraced()
+  live trail = @retraced.trail
   live request: Request? = if proposal is :ready(ready) { ready } else { none }
   live lines = @request.map(it => it.line_up(@history, @trail))
   live replayed = @lines.map(it => replay(@history, it, @answers))
@@ -84,6 +85,11 @@ pub view Workbench(
     <section class="panel" id="replay" tabindex="-1">
       <h2>"The replay"</h2>
       if proposal is :unfinished(gap) { <p class="empty" role="status">{gap}</p> }
+      if @retraced.doubted > 0 and @request?.withdrawn is not none {
+        <p class="alert warning" role="status">
+          "Document {@retraced.doubted}'s reasons don't account for its history, so no decision up to it will be undone."
+        </p>
+      }
       if @lines is some(lines) and @replayed is some(result) {
         <Steps policy={policy} lines={lines} steps={result.steps} answers={edit @answers}/>
       }
