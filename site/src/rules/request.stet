@@ -1,9 +1,10 @@
 // What an administrator asks of a history, and where that puts each change.
 import ./history { Change, History }
 import ./trail {
-  Line, Mark, Place, Trail, in_role, have_own_ids, is_by_date, is_lined_up, is_undone, to_replay,
-  were_in,
+  Line, Mark, Trail, have_own_ids, in_role, is_by_date, is_lined_up, is_undone, to_replay, were_in,
 }
+
+part proofs/request
 
 // A request enters a change, or withdraws the one at a position. A correction does both.
 pub data Request { entered: Change? = none, withdrawn: Size? = none }
@@ -73,27 +74,6 @@ pub spec fn obeys_the_undoing(line: Line, trail: Trail, withdrawn: Size?) -> Boo
     }
     :withdrawn | :entered => true
   }
-}
-
-proof fn withdraws_at_most_one(lines: [Line], withdrawn: Size?) {
-  spec others = were_in(lines)
-
-  require every at, line in others { (line.role is :withdrawn) == (withdrawn == at) }
-
-  claim in_role(lines, :withdrawn)
-    == if withdrawn is some(at) and at < others.size { [others[at].mark.change] } else { [] }
-
-  if lines.size > 0 { withdraws_at_most_one(lines[..lines.size - 1], withdrawn) }
-}
-
-proof fn replayed_in_date_order(lines: [Line]) {
-  require is_by_date(lines)
-  claim is_in_date_order(to_replay(lines))
-  claim every change in to_replay(lines) {
-    any line in lines { line.mark.change == change }
-  }
-
-  if lines.size > 0 { replayed_in_date_order(lines[..lines.size - 1]) }
 }
 
 // A change goes after any others on its day, since it was reported after them. But a correction
