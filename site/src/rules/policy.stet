@@ -87,7 +87,7 @@ pub fn Policy.amend(edit self, seen: Int, request: Request, answers: Answers, to
     == (seen == old @documents.size and latest.next(trail, request, answers, today) succeeds)
   claim if fails { identical(self, old self) }
   claim if succeeds {
-    @documents == old @documents + [latest.next(trail, request, answers, today)]
+    identical(@documents, old @documents + [latest.next(trail, request, answers, today)])
   }
 
   // The new document's reasons account for its history, so no decision is forgotten because of it.
