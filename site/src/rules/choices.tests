@@ -1,11 +1,14 @@
 import ./request { Request }
 import ./samples { bike, change, city, history_of, on, replayed }
+import ./trail { Trail }
 
 // What could be done instead of the last of these changes, once `late` has been entered beneath it.
 fn offered(earlier: [Edit], late: Edit) -> List<List<Edit>> {
   history = history_of(earlier.map(what => (on(5, 1), what)))
   steps = replayed(history, Request { entered: change(on(3, 1), late) }, []).steps
-  choices = choices_for(steps[steps.size - 1], history, 2)
+  var kinds: Kinds = Map()
+  note_kinds(edit kinds, Trail(history).present(), history)
+  choices = choices_for(steps[steps.size - 1], kinds, 2)
   choices.map(choice => choice.instead.map(it => it.what))
 }
 

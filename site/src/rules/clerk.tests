@@ -1,4 +1,5 @@
 // Short ways for a test to enter and withdraw changes, and to answer what's raised.
+import ./choices { choices_for }
 import ./cover { Edit }
 import ./policy { Policy }
 import ./replay { Answers, replay }
@@ -19,7 +20,8 @@ fn issue(edit policy: Policy, request: Request, answers: [Int]) {
   for answer in answers {
     step = replay(history, lines, decisions).steps.first_where(it => it.verdict is :raised(_))
       else panic("nothing was raised")
-    decisions[step.id] = policy.choices_for(step)[answer]
+    decisions[step.id] =
+      choices_for(step, policy.retraced().kinds, policy.documents.size + 1)[answer]
   }
 
   policy.amend(policy.documents.size, request, decisions, on(12, 31))

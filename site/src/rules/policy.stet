@@ -1,12 +1,11 @@
 // A policy is its documents. The last one is in force, and supersedes all the others.
 import json { Json }
 import ./account { reasons_balance }
-import ./choices
 import ./cover { Cover }
 import ./document { Document, Refusal, follows }
 import ./history { History }
 import ./issuing { an_issued_document_is_accounted_for }
-import ./replay { Answers, Decision, Step }
+import ./replay { Answers }
 import ./request { Request }
 import ./retrace { Retraced, is_true_to, retrace }
 import ./term { Day, Term }
@@ -61,12 +60,6 @@ pub fn Policy.trail(self) -> Trail {
   claim result.is_for(@latest().history)
 
   @retraced().trail
-}
-
-// The ways to settle a raised change. One that's been brought back came from an earlier history.
-pub fn Policy.choices_for(self, step: Step) -> List<Decision> {
-  source = @documents.last_where(it => it.history.changes.has(step.change)) else @latest()
-  choices.choices_for(step, source.history, @documents.size + 1)
 }
 
 // The items that raised changes were about. A change to one may come back, though the latest

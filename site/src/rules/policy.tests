@@ -1,4 +1,5 @@
 import ./cover { Edit }
+import ./replay { Decision }
 import ./samples { change, city, dollar_a_day, on, year_2026 }
 
 fn enter(edit policy: Policy, effective: Day, what: Edit, reported: Day, answers: Answers = Map()) {
@@ -39,6 +40,7 @@ test "nothing is issued while a raised change is undecided" {
   expect policy == changed_twice()
 
   drop = Decision { change: policy.latest().history.changes[0], objection: :item_gone, instead: [] }
+
   answers: Answers = Map.of(policy.trail().present()[..1], mark => (mark.id, drop))
   enter(edit policy, on(3, 1), :remove("Bike"), on(6, 15), answers: answers)
   expect policy.latest().decisions == [drop]

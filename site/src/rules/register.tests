@@ -1,6 +1,7 @@
 // Runs of generated changes and decisions, checked against a slow model that shares no code with
 // the rules.
 import random
+import ./choices { choices_for }
 import ./cover { Address, Edit, Item }
 import ./document { Document }
 import ./history { Change }
@@ -8,8 +9,8 @@ import ./memory { Memory, Question }
 import ./model { Model, model_costs, model_on }
 import ./rates { Deductible, Kind, Zone }
 import ./replay { Step, replay }
+import ./retrace { Retraced, retrace }
 import ./samples { dollar_a_day, year_2026 }
-import ./trail { Trail, to_replay }
 
 // There are few days, items and values, so that changes often collide.
 type Pick = Int where 0 <= it <= 2
@@ -83,18 +84,27 @@ fn request_for(visit: Visit, policy: Policy) -> Request {
   }
 }
 
-fn steps_for(policy: Policy, trail: Trail, request: Request, decisions: Answers) -> List<Step> {
+fn steps_for(
+  policy: Policy,
+  retraced: Retraced,
+  request: Request,
+  decisions: Answers,
+) -> List<Step> {
   history = policy.latest().history
-  replay(history, request.line_up(history, trail), decisions).steps
+  replay(history, request.line_up(history, retraced.trail), decisions).steps
+}
+
+fn offered(policy: Policy, retraced: Retraced, step: Step) -> List<Decision> {
+  choices_for(step, retraced.kinds, policy.documents.size + 1)
 }
 
 // Settles the raised changes in order, each by one of the choices that the page would offer.
-fn decide_all(policy: Policy, trail: Trail, request: Request, answers: [Pick]) -> Answers {
+fn decide_all(policy: Policy, retraced: Retraced, request: Request, answers: [Pick]) -> Answers {
   var decisions: Answers = Map()
-  for question in 0..=steps_for(policy, trail, request, Map()).size {
-    steps = steps_for(policy, trail, request, decisions)
+  for question in 0..=steps_for(policy, retraced, request, Map()).size {
+    steps = steps_for(policy, retraced, request, decisions)
     step = steps.first_where(it => it.verdict is :raised(_)) else return decisions
-    choices = policy.choices_for(step)
+    choices = offered(policy, retraced, step)
     decisions[step.id] = choices[answers[question % answers.size] % choices.size]
   }
 
@@ -105,26 +115,26 @@ fn decide_all(policy: Policy, trail: Trail, request: Request, answers: [Pick]) -
 // screen some other answer, from the bottom up, and then goes down the list and changes her mind.
 fn answer_as_the_model_does(
   policy: Policy,
-  trail: Trail,
+  retraced: Retraced,
   request: Request,
   questions: [Question],
 ) -> Answers {
   var answers: Answers = Map()
-  for step in steps_for(policy, trail, request, Map()).reversed() {
-    if policy.choices_for(step).last() is some(choice) { answers[step.id] = choice }
+  for step in steps_for(policy, retraced, request, Map()).reversed() {
+    if offered(policy, retraced, step).last() is some(choice) { answers[step.id] = choice }
   }
 
   for question in questions {
-    step = steps_for(policy, trail, request, answers)[question.turn]
-    expect is_same_set(policy.choices_for(step), question.choices)
+    step = steps_for(policy, retraced, request, answers)[question.turn]
+    expect is_same_set(offered(policy, retraced, step), question.choices)
     answers[step.id] = question.answer
   }
 
   answers
 }
 
-fn is_same_set(offered: [Decision], expected: [Decision]) -> Bool {
-  offered.size == expected.size and expected.all(choice => offered.has(choice))
+fn is_same_set(found: [Decision], expected: [Decision]) -> Bool {
+  found.size == expected.size and expected.all(choice => found.has(choice))
 }
 
 // The first `old_visits` are made as the page's first version made them, which undid no decisions.
@@ -137,16 +147,16 @@ fn check_against_the_model(visits: [Visit], term: Term = year_2026, old_visits: 
     seen = before.documents.size
     request = request_for(visit, before)
     if not request.is_valid_for(before.latest().history) { continue }
-    trail = if is_old { Trail(before.latest().history) } else { before.trail() }
+    retraced = if is_old { retrace([before.latest()]) } else { before.retraced() }
     var expected = copy memory
     upshot = expected.carry_out(request, visit.answers.map(it => Int(it)), seen + 1, not is_old)
-    decisions = answer_as_the_model_does(before, trail, request, upshot.questions)
-    steps = steps_for(before, trail, request, decisions)
+    decisions = answer_as_the_model_does(before, retraced, request, upshot.questions)
+    steps = steps_for(before, retraced, request, decisions)
     expect steps.map(step => step.change) == upshot.replayed
 
     {
       if is_old {
-        next = before.latest().next(trail, request, decisions, term.last)
+        next = before.latest().next(retraced.trail, request, decisions, term.last)
         register.policies[0] = Policy.from_stand_in(
           before.documents + [Document { ..next, withdrawn_at: none }]
         ) else panic("it wasn't loaded")
@@ -273,7 +283,7 @@ test "a run that the page's first version began agrees with the model" (seed: u6
 fn carry_out(edit policy: Policy, visit: Visit) -> Bool {
   request = request_for(visit, policy)
   if not request.is_valid_for(policy.latest().history) { return false }
-  decisions = decide_all(policy, policy.trail(), request, visit.answers)
+  decisions = decide_all(policy, policy.retraced(), request, visit.answers)
   policy.amend(policy.documents.size, request, decisions, year_2026.last) catch refusal {
     expect refusal is :senseless
     return false

@@ -1,6 +1,7 @@
 // Works out a policy's trail from its documents.
 import ./account { Outcome, account_for, all_decided, an_account_balances, reasons_balance }
 import ./advance { advance, comes_after, records }
+import ./choices { Kinds, note_kinds }
 import ./document { Document }
 import ./history { Change, History }
 import ./replay { Decision }
@@ -11,7 +12,19 @@ part proofs/retrace
 // `doubted` is the number of the last document whose reasons don't account for its history, or 0.
 // Such a document was edited by hand. It can still be opened, but no decision up to it can be
 // undone.
-pub data Retraced { trail: Trail, doubted: Size = 0 }
+pub data Retraced { trail: Trail, doubted: Size = 0, kinds: Kinds }
+
+// What's known from a history alone, with no decision to undo.
+fn Retraced.new(history: History, doubted: Size = 0) -> Retraced {
+  claim result.trail.is_for(history)
+    and result.trail.rulings.is_empty()
+    and result.doubted == doubted
+
+  trail = Trail(history)
+  var kinds: Kinds = Map()
+  note_kinds(edit kinds, trail.present(), history)
+  Retraced { trail, doubted, kinds }
+}
 
 pub fn retrace(documents: [Document]) -> Retraced {
   require documents.size >= 1
@@ -19,7 +32,7 @@ pub fn retrace(documents: [Document]) -> Retraced {
   claim result.doubted <= documents.size and is_true_to(result, documents)
   claim identical(one_by_one(documents), some(result))
 
-  var retraced = Retraced { trail: Trail(documents[0].history) }
+  var retraced = Retraced(documents[0].history)
   for i in 1..documents.size {
     invariant retraced.trail.is_for(documents[i - 1].history)
     invariant retraced.doubted <= i and is_true_to(retraced, documents[..i])
@@ -46,13 +59,16 @@ fn Retraced.then(self, document: Document, number: Size, before: History) -> Ret
     result.doubted == number and result.trail.rulings.is_empty()
   }
 
-  outcomes = account_for(document, before, @trail)
-    else return Retraced { trail: Trail(document.history), doubted: number }
+  outcomes =
+    account_for(document, before, @trail) else return Retraced(document.history, doubted: number)
 
   proof an_account_balances(outcomes, document, before)
   proof decided_outcomes(outcomes)
   proof the_entered_outcome(outcomes)
-  Retraced { trail: advance(@trail, outcomes, before.term), doubted: @doubted }
+  trail = advance(@trail, outcomes, before.term)
+  var kinds = copy @kinds
+  note_kinds(edit kinds, trail.present(), document.history)
+  Retraced { trail, doubted: @doubted, kinds }
 }
 
 // The reasons of each document since the doubted one balance, and the trail has just the decisions
@@ -86,7 +102,7 @@ pub spec fn one_by_one(documents: [Document]) -> Retraced? {
   try_then(try one_by_one(documents[..count - 1]), last, count, documents[count - 2].history)
 }
 
-fn try_first(document: Document) -> Retraced? { Retraced { trail: Trail(document.history) } }
+fn try_first(document: Document) -> Retraced? { Retraced(document.history) }
 
 fn try_then(earlier: Retraced, document: Document, number: Size, before: History) -> Retraced? {
   if not earlier.trail.is_for(before) { return none }

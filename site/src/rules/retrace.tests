@@ -111,6 +111,22 @@ test "of two changes that are alike, the trail follows the one that was really w
   }
 }
 
+// "Gift" is a bicycle and then a jewel on one day, and decisions revalue both to $5.
+test "of two changes that are alike, each has its own item put back" {
+  jewel = Item { kind: :jewelry, value: 900 }
+  var policy = with_changes_in_may([
+    :add("Gift", bike),
+    :revalue("Bike", 5),
+    :remove("Gift"),
+    :add("Gift", jewel),
+  ])
+  enter(edit policy, on(2, 1), :add("Ring", jewel))
+  enter(edit policy, on(5, 1), :revalue("Ring", 5))
+  enter(edit policy, on(2, 1), :remove("Bike"), answers: [revalue_other; 2], in_place_of: 0)
+  withdraw(edit policy, 4, answers: [keep])
+  expect edits(policy).last() == :add("Gift", Item { ..jewel, value: 5 })
+}
+
 test "an older document, which doesn't say where a withdrawn change stood, is read by its history" {
   for twin in [2, 4] {
     var policy = with_twins()

@@ -1,7 +1,7 @@
 // The replay, a change at a time, with a question for each change that was raised.
 import ../parts/edit_icon { EditIcon }
+import ../rules/choices { Kinds, choices_for }
 import ../rules/history { Change }
-import ../rules/policy { Policy }
 import ../rules/replay { Answers, Decision, Step }
 import ../rules/trail { Line, in_role }
 import ../words
@@ -13,14 +13,20 @@ fn count_untouched(lines: [Line]) -> Size {
 }
 
 // A decision that still stands is always shown, even if it would no longer be offered.
-fn choices_to_show(step: Step, policy: Policy) -> List<Decision> {
-  var choices = policy.choices_for(step)
+fn choices_to_show(step: Step, kinds: Kinds, document: Int) -> List<Decision> {
+  var choices = choices_for(step, kinds, document)
   if step.decision() is some(decision) and not choices.has(decision) { choices.push(decision) }
   choices
 }
 
-// There's a step for each of the lines that was replayed.
-pub view Steps(policy: Policy, lines: List<Line>, steps: List<Step>, edit answers: Answers) {
+// There's a step for each of the lines that was replayed. `document` is the one being prepared.
+pub view Steps(
+  document: Int,
+  kinds: Kinds,
+  lines: List<Line>,
+  steps: List<Step>,
+  edit answers: Answers,
+) {
   live untouched = count_untouched(lines)
   live roles = lines.map(line => line.role).filter(role => role.is_in)
 
@@ -47,7 +53,7 @@ pub view Steps(policy: Policy, lines: List<Line>, steps: List<Step>, edit answer
               <Question
                 step={step}
                 reason={words.explain(objection, step.change)}
-                choices={choices_to_show(step, policy)}
+                choices={choices_to_show(step, kinds, document)}
                 position={i}
                 on.decide={@answers[step.id] = value}
               />

@@ -91,7 +91,13 @@ pub view Workbench(
         </p>
       }
       if @lines is some(lines) and @replayed is some(result) {
-        <Steps policy={policy} lines={lines} steps={result.steps} answers={edit @answers}/>
+        <Steps
+          document={@seen + 1}
+          kinds={@retraced.kinds}
+          lines={lines}
+          steps={result.steps}
+          answers={edit @answers}
+        />
       }
     </section>
     <Bill seen={@seen} draft={@draft} hold_up={hold_up(@request, @replayed)} on.issue={issue()}/>
