@@ -195,16 +195,13 @@ fn match_decisions(lines: [Line], document: Document) -> List<Outcome> {
   claim result.map(it => it.line) == lines and are_matched(result, document)
 
   var outcomes = List<Outcome>(), kept = 0, decided = 0
-  for done, line in lines {
-    invariant outcomes.map(it => it.line) == lines[..done] and are_matched(outcomes, document)
+  for line in lines {
     invariant kept == all_kept(outcomes).size and decided == all_decided(outcomes).size
 
     outcome = Outcome { line, decision: decision_about(line, document, kept, decided) }
     kept += outcome.kept().size
     if outcome.decision is not none { decided += 1 }
-    spec earlier = outcomes
     outcomes.push(outcome)
-    prove every i in 0..=done { outcomes[..i] == earlier[..i] }
   }
 
   outcomes

@@ -36,11 +36,6 @@ pub fn choices_for(step: Step, kinds: Kinds, document: Int) -> List<Decision> {
   change = step.change
   var choices: List<Decision> = [Decision { change, objection, instead: [] }]
   for edits in alternatives(step, objection, kinds) {
-    invariant choices.first() == Decision { change, objection, instead: [] }
-    invariant every choice in choices[1..] {
-      choice.settles(change, step.cover) returns _ and choice.settles(change, step.cover)
-    }
-
     instead = edits.map(what => if what == change.what {
       change
     } else {

@@ -104,16 +104,12 @@ pub fn Document.next(
       or in_role(lines, :taken_out).has(change)
   }
 
-  prove if request.entered is some(change) { to_replay(lines).has(change) }
   prove every step in replayed.steps { to_replay(lines).has(step.change) }
   prove every change in replayed.history.changes {
     any step in replayed.steps { step.kept().has(change) }
   }
 
   decided = replayed.steps.filter_map(step => step.decision())
-  prove every step in replayed.steps {
-    step.verdict is not :decided(decision) or decided.has(decision)
-  }
 
   premium = replayed.history.premium()
   Document {

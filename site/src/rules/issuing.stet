@@ -1,5 +1,5 @@
 // Proves that the page reads back each document that it issues just as it was decided.
-import ./account { account_for, are_the_turns_of, is_about, tells_of }
+import ./account { account_for, are_the_turns_of, is_about, tells_of, was_issued_for }
 import ./document { Document }
 import ./replay { Answers, replay }
 import ./request { Request }
@@ -43,5 +43,5 @@ pub proof fn an_issued_document_is_accounted_for(
   }
 
   prove are_the_turns_of(steps, lines, issued)
-  prove account.was_issued_for(issued, request, previous.history, trail, steps)
+  prove was_issued_for(issued, request, previous.history, trail, steps)
 }

@@ -84,7 +84,6 @@ pub fn replay(before: History, lines: [Line], answers: Answers) -> Replay {
       step.verdict is not :fits or history.changes.has(step.change)
     }
 
-    invariant history.term == before.term and history.opening() == before.opening()
     invariant every i, step in steps {
       identical(history.covers.get(steps[..i].flat_map(it => it.kept()).size), some(step.cover))
     }

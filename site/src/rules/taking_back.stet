@@ -59,7 +59,6 @@ pub proof fn withdrawing_a_new_change_puts_the_policy_back(
   prove comes_after(next, trail, outcomes)
   an_entry_is_lined_up(mark, was.history, trail, outcomes.map(it => it.line))
   decisions_are_about_their_lines(outcomes, issued, was.history)
-  prove is_an_entry(mark, outcomes, trail, next)
   the_entered_change_is_present(mark, outcomes, trail, next)
   if next.present().get(position) != mark { return }
 
@@ -68,9 +67,6 @@ pub proof fn withdrawing_a_new_change_puts_the_policy_back(
     the_old_changes_are_lined_up(mark, outcomes, trail, next, position, lines)
     if replay(issued.history, lines, later_answers) returns again {
       a_history_replays_cleanly(was.history, again, later_answers, was.history.changes.size)
-      prove again.steps[..again.steps.size] == again.steps
-      prove again.history.changes == was.history.changes
-      prove again.history.covers == was.history.covers
     }
   }
 }

@@ -73,9 +73,7 @@ proof fn a_replay_is_matched(
   claim is_matched_to(steps, outcomes, document)
 
   decisions_are_matched_as_made(outcomes, steps, document, outcomes.size)
-  prove outcomes[..outcomes.size] == outcomes
   prove outcomes.filter(it => it.line.role.is_in).size == steps.size
-  prove steps[..steps.size] == steps
 }
 
 proof fn decisions_are_matched_as_made(
@@ -98,34 +96,17 @@ proof fn decisions_are_matched_as_made(
   if count == 0 { return }
   decisions_are_matched_as_made(outcomes, steps, document, count - 1)
   (earlier, outcome) = (outcomes[..count - 1], outcomes[count - 1])
-  prove done == earlier + [outcome]
-  if not outcome.line.role.is_in {
-    prove outcome.decision is none
-    return
-  }
+  if not outcome.line.role.is_in { return }
 
-  prove outcomes == done + outcomes[count..]
   prove turn == earlier.filter(it => it.line.role.is_in).size + 1
   spec lines = outcomes.map(it => it.line)
   prove lines == earlier.map(it => it.line) + [outcome.line] + lines[count..]
   prove earlier.map(it => it.line).filter(line => line.role.is_in).size == turn - 1
-  prove lines.filter(line => line.role.is_in)
-    == earlier.map(it => it.line).filter(line => line.role.is_in)
-      + [outcome.line]
-      + lines[count..].filter(line => line.role.is_in)
-  prove turn <= steps.size
-    and outcomes.map(it => it.line).filter(line => line.role.is_in)[turn - 1] == outcome.line
   step = steps[turn - 1]
-  prove steps[..turn] == steps[..turn - 1] + [step]
-  prove steps == steps[..turn - 1] + [step] + steps[turn..]
   prove document.decisions
     == steps[..turn - 1].filter_map(it => it.decision())
       + [step].filter_map(it => it.decision())
       + steps[turn..].filter_map(it => it.decision())
-  prove if step.verdict is :decided(decision) {
-    document.decisions.get(all_decided(earlier).size) == decision
-  }
 
   prove outcome.decision == step.decision()
-  prove outcome.kept() == step.kept()
 }

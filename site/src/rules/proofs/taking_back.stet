@@ -38,9 +38,6 @@ proof fn an_entry_is_lined_up(entered: Mark, history: History, trail: Trail, lin
   claim every line in lines {
     line.role is (:stays | :stays_out) or line == Line { mark: entered, role: :entered }
   }
-
-  prove every line in lines { in_role(lines, line.role).has(line.mark.change) }
-  prove lines.has(lines.filter(line => line.role == :entered)[0])
 }
 
 proof fn the_entered_change_is_present(
@@ -54,8 +51,6 @@ proof fn the_entered_change_is_present(
 
   the_places_that_are_left(entered, outcomes, trail, next)
   prove any it in outcomes { it.line == Line { mark: entered, role: :entered } }
-  prove any it in outcomes { place_after(it) == Place { mark: entered } }
-  prove next.places.has(Place { mark: entered })
 }
 
 proof fn a_withdrawal_is_lined_up(
@@ -73,15 +68,9 @@ proof fn a_withdrawal_is_lined_up(
     line.role is not :entered and (line.role is :withdrawn) == (line.mark == withdrawn)
   }
 
-  prove every line in lines { line.role is not :entered }
-
   filter_all(lines, line => line.role is not :entered)
   were_in_is_present(lines)
   prove were_in(lines).map(line => line.mark) == trail.present()
-  spec found = were_in(lines)[position]
-  prove lines.has(found) and found == Line { mark: withdrawn, role: :withdrawn }
-  prove every line in lines { line.mark != withdrawn or line == found }
-  prove every line in lines { line.role is not :withdrawn or were_in(lines).has(line) }
 }
 
 proof fn the_places_that_are_left(entered: Mark, outcomes: [Outcome], trail: Trail, next: Trail) {
@@ -118,7 +107,6 @@ proof fn just_its_decisions_are_undone(
 
   the_places_that_are_left(entered, outcomes, trail, next)
   spec added = next.rulings[trail.rulings.size..]
-  prove outcomes.first_where(it => it.line.role is :entered)?.line.mark == entered
   prove every place in next.places { place.is_displaced or next.present().has(place.mark) }
   prove every mark in added.flat_map(ruling => ruling.put_in) { next.present().has(mark) }
   prove every ruling in added {
@@ -131,16 +119,6 @@ proof fn just_its_decisions_are_undone(
 
   prove every ruling in added {
     not ruling.is_kept or next.places.has(Place { mark: ruling.about })
-  }
-
-  prove every ruling in added { is_undone(ruling, next, position) }
-  prove every ruling in trail.rulings { ruling.cause != entered }
-  prove every i, ruling in next.rulings {
-    if i < trail.rulings.size {
-      ruling == trail.rulings[i]
-    } else {
-      ruling == added[i - trail.rulings.size]
-    }
   }
 }
 
@@ -162,35 +140,21 @@ proof fn a_line_goes_back(
   just_its_decisions_are_undone(entered, outcomes, trail, next, position)
   spec added = next.rulings[trail.rulings.size..]
   spec decided = outcomes.filter(it => it.decision is not none)
-  prove every ruling in next.rulings { not is_undone(ruling, next, position) or added.has(ruling) }
-  prove every ruling in added {
-    next.rulings.has(ruling) and is_undone(ruling, next, position)
-  }
 
   prove every mark in added.flat_map(ruling => ruling.put_in) { mark.id > trail.next_id }
   if line.mark.id > trail.next_id {
     prove next.places.filter(place => place.mark.id > trail.next_id).has(line.place())
     prove added.flat_map(ruling => ruling.put_in).has(line.mark)
-    prove any ruling in added { ruling.put_in.has(line.mark) }
-    prove line.role is :taken_out
     return
   }
 
   prove every ruling in added { not ruling.put_in.has(line.mark) }
-  prove line.role is not :taken_out
-  prove next.places.filter(it => it.mark.id <= trail.next_id).has(line.place())
-  prove any it in outcomes { place_after(it) == line.place() }
   if outcomes.first_where(it => place_after(it) == line.place()) is some(outcome) {
-    prove every other in outcomes { other.line.mark != line.mark or other == outcome }
     if outcome.decision is none {
       prove every other in decided { other.line.mark != line.mark }
-      prove every ruling in added { ruling.about != line.mark }
     } else {
-      prove decided.has(outcome)
       prove any ruling in added { ruling.about == line.mark }
     }
-
-    prove line.role.is_in == (outcome.line.role is :stays)
   }
 }
 
