@@ -1,6 +1,6 @@
-import test_tabs { css, open_blank_tab, open_tab, wait }
+import test_tabs { css, open_tab, wait }
 import time
-import ./fixture { changed_twice, day, enter, open_with }
+import ./fixture { changed_twice, day, enter, open_with, open_with_saved }
 import ./rules/cover { max_name_length }
 import ./rules/rates { Rates, max_value }
 import ./rules/register { Register }
@@ -26,12 +26,10 @@ test "the examples keep their dates at a later visit" {
 }
 
 test "a saved register that can't be read is reported, and left as it is" {
-  tab = open_blank_tab()
-  tab.store(:local, "hindsight", "\{broken")
-  tab.visit("/")
+  tab = open_with_saved("\{broken", "/")
   expect tab.has_text(css("[role=alert]"), "damaged")
   expect tab.is_visible("There are no policies yet.")
-  expect tab.stored(:local, "hindsight") == "\{broken"
+  expect tab.stored(:unsent, "hindsight") == "\{broken"
 }
 
 test "a page that's left open dates its documents by the new day" {

@@ -2,6 +2,7 @@
 // change the register only by calling the functions here.
 import json { Json }
 import locale
+import page { StorageArea }
 import storage
 import ./examples { Report, example_register, example_reports }
 import ./rules/cover { Cover }
@@ -14,7 +15,10 @@ import ./rules/term { Day, Term }
 pub data Saved { register: Register, reports: List<Report> = [] }
 pub Saved is Json
 
-live store = storage.slot("hindsight", Saved { register: Register() }, shows_notice: false)
+var area = choose_area()
+
+live store =
+  storage.slot("hindsight", Saved { register: Register() }, area: @area, shows_notice: false)
 
 pub var today = read_date()
 
@@ -23,6 +27,19 @@ pub live register = @store.value.register
 pub live reports = @store.value.reports
 pub live has_save_failed = @store.has_failed
 pub live is_unreadable = @store.is_unreadable
+
+// A killed browser can lose the last minute of `:local`, where the page's earlier versions saved,
+// but not of `:unsent`. So an older register is moved there, and stays put only if that fails.
+fn choose_area() -> StorageArea {
+  if Storage.get(:unsent, "hindsight") is not none { return :unsent }
+  older = Storage.get(:local, "hindsight") else return :unsent
+
+  // There may not be room for two copies.
+  if not Storage.set(:local, "hindsight", none) { return :local }
+  if Storage.set(:unsent, "hindsight", older) { return :unsent }
+  _ = Storage.set(:local, "hindsight", older)
+  :local
+}
 
 fn read_date() -> Day {
   (locale.local_date(Clock.now()) else panic("the clock is far out")).day_number()

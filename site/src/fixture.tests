@@ -1,7 +1,7 @@
 // A register for the page tests, whose figures are easy to work out by hand. In a test, today is
 // March 1, 2027.
 import json
-import test_tabs { BrowserTab, css, open_blank_tab }
+import test_tabs { BrowserTab, css, open_tab }
 import time
 import ./desk { Saved }
 import ./rules/cover { Edit }
@@ -39,8 +39,13 @@ pub fn moved_late() -> Register {
 }
 
 pub fn open_with(register: Register, address: Str) -> BrowserTab {
-  tab = open_blank_tab()
-  tab.store(:local, "hindsight", json.encode(Saved { register }))
+  open_with_saved(json.encode(Saved { register }), address)
+}
+
+// A test can reach the area `:unsent` only once the page has been visited.
+pub fn open_with_saved(text: Str, address: Str) -> BrowserTab {
+  tab = open_tab("/nowhere")
+  tab.store(:unsent, "hindsight", text)
   tab.visit(address)
   tab
 }

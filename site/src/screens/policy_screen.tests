@@ -80,12 +80,12 @@ test "a day outside the year, or a policy that isn't there, does no harm" {
 test "the screen follows a register that another tab has replaced" {
   tab = open_with(moved_late(), "/policies/1001")
   tab.type("“Then” means", "Document 4, of Feb 10, 2027")
-  tab.store(:local, "hindsight", json.encode(desk.Saved { register: changed_twice() }))
+  tab.store(:unsent, "hindsight", json.encode(desk.Saved { register: changed_twice() }))
   expect tab.is_visible("Both are from document 3, since nothing has been reported after it.")
 
   var register = Register()
   _ = register.open(year_2026, dollar_a_day(), day("2026-01-01"))
-  tab.store(:local, "hindsight", json.encode(desk.Saved { register }))
+  tab.store(:unsent, "hindsight", json.encode(desk.Saved { register }))
   expect tab.is_visible("Cover on Dec 31, 2026")
 }
 
