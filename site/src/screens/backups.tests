@@ -69,3 +69,19 @@ test "a backup with a different document of the same number says that it would e
   choose_backup(tab, json.encode(Saved { register: other }))
   expect tab.has_text(css("dialog"), "which erases 1 document.")
 }
+
+fn issue_a_move(tab: BrowserTab) {
+  tab.visit("/policies/1001/enter")
+  tab.type("New address", "2 Oak Street")
+  tab.click("Issue document 4")
+}
+
+test "a yes to erasing no documents doesn't erase one that another tab has issued since" {
+  tab = open_with(changed_twice(), "/")
+  choose_backup(tab, json.encode(Saved { register: changed_twice() }))
+  expect tab.has_text(css("dialog"), "which erases 0 documents.")
+  issue_a_move(open_tab("/"))
+  tab.click("Replace the register")
+  expect rows(tab, ".policies") == ["Ana No. 1001 2 Oak Street Oct 1, 2026 In force 4 $416.89"]
+  expect tab.is_visible("The register has just been changed in another tab, so it wasn't replaced.")
+}
