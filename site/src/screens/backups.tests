@@ -1,5 +1,6 @@
 import test_tabs { BrowserTab, css, open_tab }
-import ../fixture { changed_twice, enter, moved_late, open_with, rows }
+import ../fixture { changed_twice, day, enter, moved_late, open_with, rows }
+import ../rules/samples { dollar_a_day, year_2026 }
 
 with test_tabs
 
@@ -84,4 +85,44 @@ test "a yes to erasing no documents doesn't erase one that another tab has issue
   tab.click("Replace the register")
   expect rows(tab, ".policies") == ["Ana No. 1001 2 Oak Street Oct 1, 2026 In force 4 $416.89"]
   expect tab.is_visible("The register has just been changed in another tab, so it wasn't replaced.")
+}
+
+type Replacement = backup | examples | nothing
+type OtherWork = document | policy | rates
+
+fn ask_for(tab: BrowserTab, replacement: Replacement) {
+  match replacement {
+    :backup => choose_backup(tab, json.encode(Saved { register: changed_twice() }))
+    :examples => tab.click("Reset the examples")
+    :nothing => tab.click("Start empty")
+  }
+}
+
+fn saved_after(work: OtherWork) -> Text {
+  var register = changed_twice()
+  match work {
+    :document => enter(edit register, "2027-02-01", :cancel, "2027-03-01")
+    :policy => _ = register.open(year_2026, dollar_a_day(), day("2027-03-01"))
+    :rates => register.rates.fee = 1
+  }
+
+  json.encode(Saved { register })
+}
+
+// A tab that's frozen, or kept for the Back button, doesn't hear what the others save.
+test "no way of replacing the register erases work that it didn't ask about" {
+  set_time_limit(120s)
+  (replacement, is_heard) = (each(Replacement.backup, :examples, :nothing), each(true, false))
+  tab = open_with(changed_twice(), "/")
+  for work in OtherWork.all {
+    ask_for(tab, replacement)
+    tab.store(:unsent, "hindsight", saved_after(work), is_heard: is_heard)
+    tab.click("Replace the register")
+    expect tab.stored(:unsent, "hindsight") == saved_after(work)
+  }
+
+  // It goes through once it has been asked about as it is.
+  ask_for(tab, replacement)
+  tab.click("Replace the register")
+  expect json.decode<Saved>(tab.stored(:unsent, "hindsight") else "").register.rates.fee == 36_50
 }
