@@ -16,7 +16,7 @@ import ./screens/policy_screen
 import ./screens/rates_screen
 import ./words
 
-claim before desk.replace_everything(_) { dialog.confirm returned true }
+claim before desk.replace_everything(_, _) { dialog.confirm returned true }
 
 pub view Layout(children: view()) {
   <div class="shell">

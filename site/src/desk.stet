@@ -83,5 +83,12 @@ pub fn clear_report(number: Int) {
   @store.change(it => it.reports.retain(report => report.policy != number))
 }
 
-// This is the only way that a document can leave the register.
-pub fn replace_everything(replacement: Saved) { @store.set(replacement) }
+// This is the only way that a document can leave the register. `seen` is the register that the
+// administrator agreed to lose, and it returns false if another tab has changed that since.
+pub fn replace_everything(seen: Register, replacement: Saved) -> Bool {
+  @store.change(it => {
+    is_as_seen = it.register == seen
+    if is_as_seen { it = copy replacement }
+    is_as_seen
+  })
+}

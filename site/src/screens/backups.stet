@@ -25,15 +25,21 @@ fn restore(file: File) {
 }
 
 fn offer_to_replace(question: Str, replacement: Saved) {
-  lost = desk.register.count_documents_missing_from(replacement.register)
+  seen = copy desk.register
+  lost = seen.count_documents_missing_from(replacement.register)
   detail = "It takes the place of this register and its rates, which erases {lost.with_noun("document", "documents")}."
-  if await dialog.confirm(
+  is_agreed = await dialog.confirm(
     question,
     detail: detail,
     accept: "Replace the register",
     is_destructive: true,
-  ) {
-    desk.replace_everything(replacement)
+  )
+
+  if is_agreed and not desk.replace_everything(seen, replacement) {
+    toasts.show(
+      "The register has just been changed in another tab, so it wasn't replaced.",
+      kind: :error,
+    )
   }
 }
 

@@ -126,3 +126,17 @@ test "no way of replacing the register erases work that it didn't ask about" {
   tab.click("Replace the register")
   expect json.decode<Saved>(tab.stored(:unsent, "hindsight") else "").register.rates.fee == 36_50
 }
+
+test "a register that has outgrown the storage can be replaced" {
+  tab = open_with(changed_twice(), "/")
+  tab.set_storage_full(true)
+  issue_a_move(tab)
+  tab.click("Register")
+  tab.set_storage_full(false)
+  tab.click("Start empty")
+  expect tab.has_text(css("dialog"), "which erases 4 documents.")
+  tab.click("Replace the register")
+  expect tab.count(css(".alert")) == 0
+  tab.reload()
+  expect tab.is_visible("There are no policies yet.")
+}
