@@ -1,0 +1,31 @@
+// A restored backup can give a policy's number to another policy, even one with as many documents.
+import json
+import test_tabs { css, open_tab }
+import ../desk { Saved }
+import ../fixture { changed_twice, enter, moved_late, open_with }
+
+with test_tabs
+
+// This has four documents, as `moved_late` does, but its first change is the bike's revaluation.
+fn sold_cello() -> Text {
+  var register = changed_twice()
+  enter(edit register, "2027-02-01", :remove("Cello"), "2027-02-10")
+  json.encode(Saved { register })
+}
+
+test "a cancellation that was begun for one customer isn't offered for another" {
+  tab = open_with(changed_twice(), "/policies/1001/enter")
+  tab.type("What happened", "Canceled the policy")
+  other = open_tab("/")
+  other.click("Reset the examples")
+  other.click("Replace the register")
+  expect tab.texts(css("h1")) == ["This link is out of date."]
+}
+
+test "withdrawing a move doesn't withdraw whatever now has its position" {
+  tab = open_with(moved_late(), "/policies/1001/withdraw/4/0")
+  tab.store(:unsent, "hindsight", sold_cello(), is_heard: false)
+  tab.click("Issue document 5")
+  expect tab.stored(:unsent, "hindsight") == sold_cello()
+  expect tab.is_visible("The policy has just been changed in another tab. Check it again.")
+}
