@@ -109,7 +109,13 @@ fn large_register(policies: Int, changes: Int) -> Register {
         entered: change(day("2026-11-01") + seen, :revalue("Bike", seen), document: seen + 1),
       }
 
-      register.amend(number, seen, request, Map(), day("2027-03-01"))
+      register.amend(
+        number,
+        copy register.policies[number - 1001],
+        request,
+        Map(),
+        day("2027-03-01"),
+      )
     }
   }
 
@@ -136,7 +142,7 @@ test "withdrawing a cancellation brings back the 59 changes that it dropped" {
   })
 
   request = Request { entered: change(day("2026-10-01"), :cancel, document: 62) }
-  register.amend(1001, 61, request, dropped, day("2027-03-01"))
+  register.amend(1001, copy register.policies[0], request, dropped, day("2027-03-01"))
 
   tab = open_with(register, "/policies/1001/withdraw/62/1")
   expect tab.count(css(".steps .badge", text: "Brought back")) == 59

@@ -6,6 +6,7 @@ import page { StorageArea }
 import storage
 import ./examples { Report, example_register, example_reports }
 import ./rules/cover { Cover }
+import ./rules/policy { Policy }
 import ./rules/rates { Rates }
 import ./rules/register { Register }
 import ./rules/replay { Answers, Decision }
@@ -69,9 +70,8 @@ pub fn open_policy(term: Term, cover: Cover) -> Int {
   @store.change(it => it.register.open(term, cover, day))
 }
 
-// Issues a policy's next document, dated today. It fails if document `seen` is no longer the
-// latest.
-pub fn amend(number: Int, seen: Int, request: Request, answers: Answers) {
+// Issues a policy's next document, dated today. It fails if the policy is no longer as `seen`.
+pub fn amend(number: Int, seen: Policy, request: Request, answers: Answers) {
   day = read_date()
   @today = day
   @store.change(it => it.register.amend(number, seen, request, answers, day))

@@ -115,8 +115,8 @@ fn open(
 }
 
 fn amend(edit register: Register, number: Int, effective: Day, what: Edit, days_late: Int) {
-  seen = register.policy(number)?.documents.size else panic("the example has no such policy")
-  request = Request { entered: Change { effective, what, document: seen + 1 } }
+  seen = copy (register.policy(number) else panic("the example has no such policy"))
+  request = Request { entered: Change { effective, what, document: seen.documents.size + 1 } }
   register.amend(number, seen, request, Map(), effective + days_late) catch _ {
     panic("an example's change was refused")
   }

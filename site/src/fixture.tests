@@ -15,8 +15,8 @@ pub fn day(text: Str) -> Day {
 }
 
 pub fn enter(edit register: Register, effective: Str, what: Edit, reported: Str) {
-  seen = register.policies[0].documents.size
-  request = Request { entered: change(day(effective), what, document: seen + 1) }
+  seen = copy register.policies[0]
+  request = Request { entered: change(day(effective), what, document: seen.documents.size + 1) }
   register.amend(1001, seen, request, Map(), day(reported))
 }
 

@@ -24,7 +24,7 @@ fn issue(edit policy: Policy, request: Request, answers: [Int]) {
       choices_for(step, policy.retraced().kinds, policy.documents.size + 1)[answer]
   }
 
-  policy.amend(policy.documents.size, request, decisions, on(12, 31))
+  policy.amend(request, decisions, on(12, 31))
 }
 
 pub fn enter(

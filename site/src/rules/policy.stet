@@ -71,13 +71,11 @@ pub fn Policy.raised_item_names(self) -> List<Text> {
   })
 }
 
-// Issues the next document. `seen` is the number of the one that the administrator was looking at,
-// since another tab may have superseded it.
-pub fn Policy.amend(edit self, seen: Int, request: Request, answers: Answers, today: Day) {
+// Issues the next document.
+pub fn Policy.amend(edit self, request: Request, answers: Answers, today: Day) {
   spec latest = (old self).latest()
   spec trail = (old self).trail()
-  claim succeeds
-    == (seen == old @documents.size and latest.next(trail, request, answers, today) succeeds)
+  claim succeeds == (latest.next(trail, request, answers, today) succeeds)
   claim if fails { identical(self, old self) }
   claim if succeeds {
     identical(@documents, old @documents + [latest.next(trail, request, answers, today)])
@@ -90,7 +88,6 @@ pub fn Policy.amend(edit self, seen: Int, request: Request, answers: Answers, to
     }
   }
 
-  if seen != @documents.size { fail Refusal.out_of_date }
   issued = @latest().next(@trail(), request, answers, today)
   proof an_issued_document_is_accounted_for(latest, trail, request, answers, today, issued)
   @documents.push(issued)

@@ -3,13 +3,8 @@ import ./replay { Decision }
 import ./samples { change, city, dollar_a_day, on, year_2026 }
 
 fn enter(edit policy: Policy, effective: Day, what: Edit, reported: Day, answers: Answers = Map()) {
-  seen = policy.documents.size
-  policy.amend(
-    seen,
-    Request { entered: change(effective, what, document: seen + 1) },
-    answers,
-    reported,
-  )
+  entered = change(effective, what, document: policy.documents.size + 1)
+  policy.amend(Request { entered }, answers, reported)
 }
 
 // The bike is revalued in April, and the deductible goes up in May.
@@ -46,18 +41,17 @@ test "nothing is issued while a raised change is undecided" {
   expect policy.latest().decisions == [drop]
 }
 
-test "a change that's senseless, outside the term or out of date is refused" {
+test "a change that's senseless or outside the term is refused" {
   var policy = changed_twice()
   expect enter(edit policy, on(3, 1), :remove("Boat"), on(6, 1)) fails Refusal.senseless
   expect enter(edit policy, on(1, 1) - 1, :cancel, on(6, 1)) fails Refusal.invalid_request
-  expect policy.amend(3, Request { withdrawn: 2 }, Map(), on(6, 1)) fails Refusal.invalid_request
-  expect policy.amend(3, Request {}, Map(), on(6, 1)) fails Refusal.invalid_request
-  expect policy.amend(2, Request { withdrawn: 0 }, Map(), on(6, 1)) fails Refusal.out_of_date
+  expect policy.amend(Request { withdrawn: 2 }, Map(), on(6, 1)) fails Refusal.invalid_request
+  expect policy.amend(Request {}, Map(), on(6, 1)) fails Refusal.invalid_request
 }
 
 test "withdrawing a change gives back just what it cost" {
   var policy = changed_twice()
-  policy.amend(3, Request { withdrawn: 1 }, Map(), on(6, 1))
+  policy.amend(Request { withdrawn: 1 }, Map(), on(6, 1))
   expect adjustments(policy) == [365_00, 82_50, -35_28, 35_28]
 }
 

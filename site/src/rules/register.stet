@@ -35,10 +35,12 @@ pub fn Register.open(edit self, term: Term, cover: Cover, today: Day) -> Int {
   first_policy_number + @policies.size - 1
 }
 
+// `seen` is the policy that the administrator was looking at. Another tab may have added to it
+// since, or restored a backup that gives its number to another.
 pub fn Register.amend(
   edit self,
   number: Int,
-  seen: Int,
+  seen: Policy,
   request: Request,
   answers: Answers,
   today: Day,
@@ -47,22 +49,23 @@ pub fn Register.amend(
     first_policy_number + i == number or @policies[i] == other
   }
 
+  // No document is issued on a policy that differs in any way from the one that was seen.
+  claim if succeeds { (old self).policy(number) == seen }
+
   // The policy with that number is amended just as it would be by itself.
   claim match (old self).policy(number) {
     none => fails
     some(was) => {
       trail = was.trail()
-      succeeds
-          == (seen == was.documents.size
-            and was.latest().next(trail, request, answers, today) succeeds)
+      succeeds == (seen == was and was.latest().next(trail, request, answers, today) succeeds)
         and @policy(number)?.documents
           == was.documents
             + if succeeds { [was.latest().next(trail, request, answers, today)] } else { [] }
     }
   }
 
-  if @policy(number) is none { fail Refusal.out_of_date }
-  @policies[number - first_policy_number].amend(seen, request, answers, today)
+  if @policy(number)?.documents.size != seen.documents.size { fail Refusal.out_of_date }
+  @policies[number - first_policy_number].amend(request, answers, today)
 }
 
 // How many documents would be lost, if `other` took this register's place.

@@ -161,7 +161,7 @@ fn check_against_the_model(visits: [Visit], term: Term = year_2026, old_visits: 
           before.documents + [Document { ..next, withdrawn_at: none }]
         ) else panic("it wasn't loaded")
       } else {
-        register.amend(number, seen, request, decisions, term.last)
+        register.amend(number, before, request, decisions, term.last)
       }
     } catch refusal {
       expect upshot.is_refused and refusal is :senseless and register.policies[0] == before
@@ -284,7 +284,7 @@ fn carry_out(edit policy: Policy, visit: Visit) -> Bool {
   request = request_for(visit, policy)
   if not request.is_valid_for(policy.latest().history) { return false }
   decisions = decide_all(policy, policy.retraced(), request, visit.answers)
-  policy.amend(policy.documents.size, request, decisions, year_2026.last) catch refusal {
+  policy.amend(request, decisions, year_2026.last) catch refusal {
     expect refusal is :senseless
     return false
   }
@@ -307,13 +307,22 @@ test "entering any changes and withdrawing them in turn leaves all as it was" (s
 
   for (before, entered) in earlier.reversed() {
     withdrawn = policy.latest().history.changes.find_where(change => entered == change)
-    expect policy.amend(
-      policy.documents.size,
-      Request { withdrawn },
-      Map(),
-      year_2026.last,
-    ) succeeds
+    expect policy.amend(Request { withdrawn }, Map(), year_2026.last) succeeds
     expect policy.latest().history == before.history
     expect policy.documents.sum(it => it.adjustment) == before.premium
   }
+}
+
+test "a request is refused unless it's about the policy as it is now" {
+  var register = Register()
+  number = register.open(year_2026, dollar_a_day(), year_2026.first)
+  opened = copy register.policies[0]
+  request = Request { entered: Change { effective: year_2026.last, what: :cancel, document: 2 } }
+  today = year_2026.last
+  namesake = Policy(year_2026, Cover { ..dollar_a_day(), holder: "Bo" }, year_2026.first)
+  expect register.amend(number, namesake, request, Map(), today) fails Refusal.out_of_date
+  expect register.amend(number + 1, opened, request, Map(), today) fails Refusal.out_of_date
+  expect register.amend(number, opened, request, Map(), today) succeeds
+  withdrawal = Request { withdrawn: 0 }
+  expect register.amend(number, opened, withdrawal, Map(), today) fails Refusal.out_of_date
 }

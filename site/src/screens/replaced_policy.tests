@@ -29,3 +29,14 @@ test "withdrawing a move doesn't withdraw whatever now has its position" {
   expect tab.stored(:unsent, "hindsight") == sold_cello()
   expect tab.is_visible("The policy has just been changed in another tab. Check it again.")
 }
+
+test "no screen issues its work on a policy that has taken its own policy's place" {
+  (screen, is_heard) = (each("enter", "correct/4/0", "withdraw/4/0"), each(true, false))
+  tab = open_with(moved_late(), "/policies/1001/{screen}")
+  if screen != "withdraw/4/0" { tab.type("New address", "2 Oak Street") }
+  expect tab.is_enabled("Issue document 5")
+  tab.store(:unsent, "hindsight", sold_cello(), is_heard: is_heard)
+  if not is_heard { tab.click("Issue document 5") }
+  expect tab.texts(css("h1")) == ["This link is out of date."]
+  expect tab.stored(:unsent, "hindsight") == sold_cello()
+}

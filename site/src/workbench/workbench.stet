@@ -51,7 +51,7 @@ pub view Workbench(
   fn issue() {
     (some(ready), some(document)) = (@request, @draft) else return
     superseded = @seen
-    desk.amend(number, superseded, ready, @answers) catch _ {
+    desk.amend(number, policy, ready, @answers) catch _ {
       toasts.show("The policy has just been changed in another tab. Check it again.", kind: :error)
       return
     }
