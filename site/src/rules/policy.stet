@@ -37,6 +37,14 @@ pub fn Policy.latest(self) -> read Document { @documents[@documents.size - 1] }
 
 pub fn Policy.term(self) -> Term { @latest().history.term }
 
+// Whether this is `earlier`, with any documents that have been issued since.
+pub fn Policy.continues(self, earlier: Policy) -> Bool {
+  claim result == keeps_documents(earlier, self)
+
+  count = earlier.documents.size
+  count <= @documents.size and @documents[..count] == earlier.documents
+}
+
 // Documents are numbered from 1.
 pub fn Policy.document(self, number: Int) -> read Document? {
   if number < 1 { return none }

@@ -64,7 +64,7 @@ pub fn Register.amend(
     }
   }
 
-  if @policy(number)?.documents.size != seen.documents.size { fail Refusal.out_of_date }
+  if @policy(number) != seen { fail Refusal.out_of_date }
   @policies[number - first_policy_number].amend(request, answers, today)
 }
 

@@ -4,6 +4,7 @@ import ../app { Layout }
 import ../desk
 import ../forms/entry { Entry }
 import ../forms/entry_form { EntryForm }
+import ../parts/missing { Outdated }
 import ../rules/history { Change }
 import ../rules/policy { Policy }
 import ../rules/request { Request }
@@ -77,12 +78,4 @@ view WithdrawScreen(
   } else {
     <Outdated number={number}/>
   }
-}
-
-view Outdated(number: Int) {
-  <title>"Out of date · Hindsight"</title>
-  <div class="empty">
-    <h1>"This link is out of date."</h1>
-    <a href="/policies/{number}">"See the policy as it is now"</a>
-  </div>
 }

@@ -4,6 +4,7 @@ import router
 import time
 import widgets/toasts
 import ../desk
+import ../parts/missing { Outdated }
 import ../parts/settlement { Settlement }
 import ../parts/timeline { Legend, Timeline }
 import ../rules/document { Document }
@@ -28,6 +29,26 @@ pub view Workbench(
   on.issue,
   children: view(),
 ) {
+  // A backup that's restored in another tab can give this number to some other policy.
+  var begun_on = policy
+
+  if policy.continues(@begun_on) {
+    <Bench title={title} number={number} policy={policy} proposal={proposal} on.issue={on.issue()}>
+      children()
+    </Bench>
+  } else {
+    <Outdated number={number}/>
+  }
+}
+
+view Bench(
+  title: Str,
+  number: Int,
+  policy: Policy,
+  proposal: Proposal,
+  on.issue,
+  children: view(),
+) {
   var answers: Answers = Map()
 
   live seen = policy.documents.size
@@ -41,9 +62,9 @@ pub view Workbench(
   live raised = raised_changes(@replayed)
   live issued = policy.documents.map(document => document.issued_on) + [desk.today]
 
-  // Another tab has issued a document, so these answers were about a history that's now gone.
+  // Another tab has changed the policy, so these answers were about a history that's now gone.
   task forget_answers {
-    restart on @seen
+    restart on policy
 
     @answers = Map()
   }
