@@ -1,0 +1,41 @@
+import json
+import test_tabs { css }
+import ../desk { Saved }
+import ../fixture { changed_twice, open_with_saved }
+
+with test_tabs
+
+// One refund is a cent out.
+fn damaged() -> Text {
+  json.encode(Saved { register: changed_twice() }).replace("-3931", "-3932")
+}
+
+test "a damaged register isn't passed off as an empty one" {
+  tab = open_with_saved(damaged(), "/")
+  expect tab.is_disabled("Download a backup")
+  tab.click("Download the damaged register")
+  expect tab.downloads()[0].text() == damaged()
+  tab.click("Start empty")
+  expect tab.texts(css("dialog p")) == [
+    "It takes the place of the damaged register, which is erased if there's no room to keep it. Download that first.",
+  ]
+}
+
+test "starting empty takes a damaged register's place" {
+  tab = open_with_saved(damaged(), "/")
+  tab.click("Start empty")
+  tab.click("Replace the register")
+  expect tab.count(css(".alert")) == 0
+  tab.reload()
+  expect tab.count(css(".alert")) == 0 and tab.is_visible("There are no policies yet.")
+}
+
+test "a damaged register that fills most of the storage can be replaced" {
+  set_time_limit(120s)
+  tab = open_with_saved(damaged() + " ".repeat(3_000_000), "/")
+  tab.click("Reset the examples")
+  tab.click("Replace the register")
+  expect tab.count(css(".alert")) == 0
+  tab.reload()
+  expect tab.is_visible("Maya Okafor")
+}
