@@ -1,13 +1,8 @@
 import test_tabs { BrowserTab, css, open_tab }
-import ../fixture { changed_twice, day, enter, moved_late, open_with, rows }
+import ../fixture { changed_twice, choose_backup, day, enter, moved_late, open_with, rows }
 import ../rules/samples { dollar_a_day, year_2026 }
 
 with test_tabs
-
-fn choose_backup(tab: BrowserTab, text: Str) {
-  tab.add_file("backup.json", "application/json", text.bytes)
-  tab.type(css("input[type=file]"), "backup.json")
-}
 
 test "a backup brings the register to another browser" {
   tab = open_with(moved_late(), "/")

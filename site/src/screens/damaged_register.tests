@@ -1,7 +1,7 @@
 import json
-import test_tabs { css }
+import test_tabs { BrowserTab, css }
 import ../desk { Saved }
-import ../fixture { changed_twice, open_with_saved }
+import ../fixture { changed_twice, choose_backup, open_with_saved, rows }
 
 with test_tabs
 
@@ -38,4 +38,37 @@ test "a damaged register that fills most of the storage can be replaced" {
   expect tab.count(css(".alert")) == 0
   tab.reload()
   expect tab.is_visible("Maya Okafor")
+}
+
+type WayOn = backup | examples | nothing | new_rates
+
+fn go_on(tab: BrowserTab, way: WayOn) {
+  match way {
+    :backup => choose_backup(tab, json.encode(Saved { register: changed_twice() }))
+    :examples => tab.click("Reset the examples")
+    :nothing => tab.click("Start empty")
+    :new_rates => {
+      tab.click("Rates")
+      tab.type("Coast", "170")
+      tab.click("Save the rates")
+      tab.click("Register")
+      return
+    }
+  }
+
+  tab.click("Replace the register")
+}
+
+test "however work goes on after any damage, it's saved, and the damaged text can still be had" {
+  set_time_limit(120s)
+  way = each(WayOn.backup, :examples, :nothing, :new_rates)
+  text = each(damaged(), damaged().first_bytes(500))
+  tab = open_with_saved(text, "/")
+  go_on(tab, way)
+  expect tab.count(css(".alert")) == 0 and tab.is_enabled("Download the damaged register")
+  policies = rows(tab, ".policies")
+  tab.reload()
+  expect tab.count(css(".alert")) == 0 and rows(tab, ".policies") == policies
+  tab.click("Download the damaged register")
+  expect tab.downloads()[0].text() == text
 }
