@@ -16,10 +16,15 @@ import ./rules/term { Day, Term }
 pub data Saved { register: Register, reports: List<Report> = [] }
 pub Saved is Json
 
+const storage_key = "hindsight"
+
+// This is where a slot moves text that it can't read, at its next save.
+const set_aside_key = "{storage_key}.unread"
+
 var area = choose_area()
 
 live store =
-  storage.slot("hindsight", Saved { register: Register() }, area: @area, shows_notice: false)
+  storage.slot(storage_key, Saved { register: Register() }, area: @area, shows_notice: false)
 
 pub var today = read_date()
 
@@ -32,13 +37,13 @@ pub live is_unreadable = @store.is_unreadable
 // A killed browser can lose the last minute of `:local`, where the page's earlier versions saved,
 // but not of `:unsent`. So an older register is moved there, and stays put only if that fails.
 fn choose_area() -> StorageArea {
-  if Storage.get(:unsent, "hindsight") is not none { return :unsent }
-  older = Storage.get(:local, "hindsight") else return :unsent
+  if Storage.get(:unsent, storage_key) is not none { return :unsent }
+  older = Storage.get(:local, storage_key) else return :unsent
 
   // There may not be room for two copies.
-  if not Storage.set(:local, "hindsight", none) { return :local }
-  if Storage.set(:unsent, "hindsight", older) { return :unsent }
-  _ = Storage.set(:local, "hindsight", older)
+  if not Storage.set(:local, storage_key, none) { return :local }
+  if Storage.set(:unsent, storage_key, older) { return :unsent }
+  _ = Storage.set(:local, storage_key, older)
   :local
 }
 
@@ -86,9 +91,26 @@ pub fn clear_report(number: Int) {
 // This is the only way that a document can leave the register. `seen` is the register that the
 // administrator agreed to lose, and it returns false if another tab has changed that since.
 pub fn replace_everything(seen: Register, replacement: Saved) -> Bool {
+  if replace_damaged(replacement) { return true }
   @store.change(it => {
     is_as_seen = it.register == seen
     if is_as_seen { it = copy replacement }
     is_as_seen
   })
+}
+
+// The slot won't save over damaged text unless there's room for a copy of it, and takes an empty
+// register for no change. So this writes first, and then keeps the text if it can.
+fn replace_damaged(replacement: Saved) -> Bool {
+  text = Storage.get(@area, storage_key) else return false
+  if json.try_decode<Saved>(text) is not none { return false }
+  if not Storage.set(@area, storage_key, json.encode(replacement)) { return false }
+  _ = Storage.set(@area, set_aside_key, text)
+  @store.set(replacement)
+  true
+}
+
+// The text of the last saved register that couldn't be loaded.
+pub fn read_damaged() -> Text? {
+  Storage.get(@area, if @is_unreadable { storage_key } else { set_aside_key })
 }

@@ -9,9 +9,8 @@ import widgets/toasts
 import ../desk { Saved }
 import ../rules/register { Register }
 
-fn download() {
-  name = "hindsight-{time.Date.from_day_number(desk.today)}.json"
-  Files.download(File([json.encode(desk.saved)], name))
+fn download(text: Str, name: Str) {
+  Files.download(File([text], "{name}-{time.Date.from_day_number(desk.today)}.json"))
 }
 
 fn restore(file: File) {
@@ -27,7 +26,14 @@ fn restore(file: File) {
 fn offer_to_replace(question: Str, replacement: Saved) {
   seen = copy desk.register
   lost = seen.count_documents_missing_from(replacement.register)
-  detail = "It takes the place of this register and its rates, which erases {lost.with_noun("document", "documents")}."
+  erased = lost.with_noun("document", "documents")
+  detail = if not desk.is_unreadable {
+    "It takes the place of this register and its rates, which erases {erased}."
+  } else {
+    also = if lost > 0 { " It also erases {erased} that couldn't be saved." } else { "" }
+    "It takes the place of the damaged register, which is erased if there's no room to keep it. Download that first.{also}"
+  }
+
   is_agreed = await dialog.confirm(
     question,
     detail: detail,
@@ -45,6 +51,13 @@ fn offer_to_replace(question: Str, replacement: Saved) {
 
 pub view Backups() {
   var chosen: File? = none
+  var damaged = desk.read_damaged()
+
+  task follow_the_damage {
+    restart on desk.is_unreadable
+
+    @damaged = desk.read_damaged()
+  }
 
   // The button replaces its file field after each choice, which would take with it any question
   // that its handler had asked. So the asking is done here.
@@ -57,9 +70,18 @@ pub view Backups() {
 
   <footer class="backups">
     <p class="muted">"The register is kept only in this browser."</p>
-    <button class="ghost" on.click={download()}>
+    <button
+      class="ghost"
+      disabled={desk.is_unreadable and not desk.has_save_failed}
+      on.click={download(json.encode(desk.saved), "hindsight")}
+    >
       <Icon name={icons.download}/>"Download a backup"
     </button>
+    if @damaged is some(text) {
+      <button class="ghost" on.click={download(text, "hindsight-damaged")}>
+        <Icon name={icons.download}/>"Download the damaged register"
+      </button>
+    }
     <uploads.FileButton
       class="ghost"
       accept=".json"

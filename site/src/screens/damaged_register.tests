@@ -33,6 +33,13 @@ test "starting empty takes a damaged register's place" {
 test "a damaged register that fills most of the storage can be replaced" {
   set_time_limit(120s)
   tab = open_with_saved(damaged() + " ".repeat(3_000_000), "/")
+
+  // Only a replacement may erase it, so other work can't be saved until then.
+  go_on(tab, :new_rates)
+  expect tab.has_text(css(".alert"), "couldn't save") and tab.is_enabled("Download a backup")
+  tab.click("Download the damaged register")
+  expect tab.downloads()[0].text().size > 3_000_000
+
   tab.click("Reset the examples")
   tab.click("Replace the register")
   expect tab.count(css(".alert")) == 0
