@@ -124,3 +124,11 @@ test "a document isn't issued over one that this tab hasn't heard about" {
   expect tab.is_visible("The policy has just been changed in another tab. Check it again.")
   expect tab.is_enabled("Issue document 5")
 }
+
+test "an item isn't insured twice because of a stray space in its name" {
+  tab = open_tab("/policies/1002/enter")
+  tab.type("What happened", "Got a new item")
+  tab.type("Item's name", "Road  bike")
+  tab.type("Value in dollars", "3200")
+  expect tab.texts(css(".objection")) == ["That item is already on the policy by Mar 1, 2027."]
+}
