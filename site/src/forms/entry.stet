@@ -84,7 +84,9 @@ fn Entry.to_edit(self, known: [Text], other_names: [Text]) -> Edit {
   match @sort {
     :move => :move(Address { street: read_name(@street, "the new address"), zone: @zone })
     :add => {
-      name = spelled_as_before(read_name(@new_item, "the item's name"), known + other_names)
+      // An older history can have two names that read the same, and each has to stay itself.
+      typed = read_name(@new_item, "the item's name")
+      name = if known.has(typed) { typed } else { spelled_as_before(typed, known + other_names) }
       :add(name, Item { kind: @kind, value: read_value(@value) })
     }
     :revalue => :revalue(@item, read_value(@value))

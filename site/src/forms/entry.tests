@@ -31,6 +31,13 @@ test "an item's name is matched however it's spelled" {
   expect entry.to_change(history_of([]), 2).what == :add("Bike", bike)
 }
 
+test "two items that were already insured under names that read the same stay apart" {
+  history = history_of([(on(2, 1), :add("Road bike", bike)), (on(3, 1), :add("Road  bike", bike))])
+  for it in history.changes {
+    expect blank().saying(it.effective, it.what).to_change(history, 1) == it
+  }
+}
+
 test "an unfinished entry says what it needs" {
   expect gap_in(Entry { ..blank(), street: " \u{a0}" }) == "Enter the new address."
   expect gap_in(Entry { ..blank(), street: "界".repeat(60) }) == ""

@@ -13,7 +13,8 @@ pub fn read_name(typed: Str, what: Str) -> Name {
     fail Gap { message: "Keep {what} to {max_name_length} characters." }
   }
 
-  Name.of(name) else fail Gap { message: "Enter {what}." }
+  if as_it_reads(name).is_empty() { fail Gap { message: "Enter {what}." } }
+  name
 }
 
 pub fn read_value(typed: Int?) -> Value {
@@ -24,5 +25,15 @@ pub fn read_value(typed: Int?) -> Value {
 
 // An item is known by its name, so "road  BIKE" has to mean the "Road bike" that's already there.
 pub fn spelled_as_before(name: Str, known: [Text]) -> Text {
-  known.first_where(other => unicode.name_key(other) == unicode.name_key(name)) else name
+  known.first_where(other => as_it_reads(other) == as_it_reads(name)) else name
+}
+
+// Leaves out capitals, invisible characters, and the kind and number of spaces between words.
+fn as_it_reads(name: Str) -> Text {
+  var visible = ""
+  for c in name.chars {
+    if not unicode.is_default_ignorable(c) { visible.push_char(c) }
+  }
+
+  unicode.name_key(unicode.words(visible).join(" "))
 }
