@@ -1,4 +1,4 @@
-import test_tabs { BrowserTab, css }
+import test_tabs { BrowserTab, css, open_tab }
 import ../fixture { changed_twice, enter, open_with }
 
 with test_tabs
@@ -76,4 +76,10 @@ test "each month is named where it begins, and documents of one day share a mark
     == "Oct Nov Dec Jan Feb Mar Apr May Jun Jul Aug Sep"
   january = tab.bounding_box(css(".months span", text: "Jan"))
   expect (january.x - tab.bounding_box(css(".bar", text: "$1,000")).x).abs() < 0.5
+}
+
+test "an item whose kind is corrected is marked as cover that differs" {
+  tab = open_tab("/policies/1001/correct/3/0")
+  tab.type("Kind", "Art")
+  expect tab.texts(css(".bar.revised")) == ["$6,500"]
 }
