@@ -1,6 +1,7 @@
 // The timeline's lanes: one for each thing that a policy says, with a bar for each stretch of days.
-import ../rules/cover { Cover }
+import ../rules/cover { Address, Cover, Item }
 import ../rules/history { History }
+import ../rules/rates { Deductible }
 import ../rules/term { Day }
 import ../words
 
@@ -12,6 +13,9 @@ pub data Bar { first: Day, last: Day, text: Text, mark: Mark }
 pub data Lane { label: Text, bars: List<Bar> }
 
 type Subject = address | deductible | item(name: Text)
+
+// All that a cover says about a subject, which is more than a bar has room for.
+type Fact = address(Address) | deductible(Deductible) | item(Item)
 
 pub fn lanes(before: History, after: History) -> List<Lane> {
   names = Set.of(after.item_names() + before.item_names())
@@ -33,8 +37,8 @@ fn bars(subject: Subject, before: History, after: History) -> List<Bar> {
   var found = List<Bar>()
   for i, first in starts {
     last = (starts.get(i + 1) else after.term.last + 1) - 1
-    (was, now) = (text_of(subject, before.cover_on(first)), text_of(subject, after.cover_on(first)))
-    text = now else was else continue
+    (was, now) = (fact_of(subject, before.cover_on(first)), fact_of(subject, after.cover_on(first)))
+    text = (now else was else continue).text()
     mark: Mark = if now is none { :struck } else if now == was { :same } else { :revised }
     if edit found.last() is some(bar)
         and (bar.last + 1, bar.text, bar.mark) == (first, text, mark) {
@@ -55,11 +59,19 @@ fn turning_days(before: History, after: History) -> List<Day> {
   days.keys().sorted()
 }
 
-fn text_of(subject: Subject, cover: Cover) -> Text? {
+fn fact_of(subject: Subject, cover: Cover) -> Fact? {
   if cover.is_canceled { return none }
   match subject {
-    :address => words.address(cover.address)
-    :deductible => words.dollars(cover.deductible.dollars)
-    :item(name) => words.dollars((try cover.items.get(name)).value)
+    :address => :address(cover.address)
+    :deductible => :deductible(cover.deductible)
+    :item(name) => :item(try cover.items.get(name))
+  }
+}
+
+fn Fact.text(self) -> Text {
+  match self {
+    :address(address) => words.address(address)
+    :deductible(deductible) => words.dollars(deductible.dollars)
+    :item(item) => words.dollars(item.value)
   }
 }

@@ -1,5 +1,5 @@
 import messages
-import ../rules/cover { Address, Edit, Item }
+import ../rules/cover { Edit }
 import ../rules/samples { bike, city, history_of, on }
 
 with Intl = messages.English {}
