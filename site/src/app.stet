@@ -46,7 +46,7 @@ pub view Layout(children: view()) {
 view StorageProblem() {
   if desk.has_save_failed {
     <p class="alert danger" role="alert">
-      "This browser couldn't save the register, so your latest work will go when this tab is closed."
+      "This browser couldn't save the register, so your latest work will go when this tab is closed or reloaded. Download a backup first."
     </p>
   } else if desk.is_unreadable {
     <p class="alert danger" role="alert">

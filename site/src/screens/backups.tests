@@ -53,6 +53,7 @@ test "when the browser can't save, the page says so and keeps the work for a bac
   }
 
   expect tab.has_text(css(".alert"), "couldn't save")
+  expect tab.has_text(css(".alert"), "closed or reloaded. Download a backup first.")
   tab.click("Register")
   tab.click("Download a backup")
   expect json.decode<Saved>(tab.downloads()[0].text()).register.policies[0].documents.size == 5
