@@ -17,6 +17,7 @@ import ./screens/rates_screen
 import ./words
 
 claim before desk.replace_everything(_, _) { dialog.confirm returned true }
+claim before desk.erase_set_aside() { dialog.confirm returned true }
 
 pub view Layout(children: view()) {
   <div class="shell">

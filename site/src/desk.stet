@@ -114,3 +114,6 @@ fn replace_damaged(replacement: Saved) -> Bool {
 pub fn read_damaged() -> Text? {
   Storage.get(@area, if @is_unreadable { storage_key } else { set_aside_key })
 }
+
+// What's been set aside shares the register's 5 MB, and may leave too little of it.
+pub fn erase_set_aside() { _ = Storage.set(@area, set_aside_key, none) }

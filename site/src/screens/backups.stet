@@ -51,13 +51,6 @@ fn offer_to_replace(question: Str, replacement: Saved) {
 
 pub view Backups() {
   var chosen: File? = none
-  var damaged = desk.read_damaged()
-
-  task follow_the_damage {
-    restart on desk.is_unreadable
-
-    @damaged = desk.read_damaged()
-  }
 
   // The button replaces its file field after each choice, which would take with it any question
   // that its handler had asked. So the asking is done here.
@@ -77,11 +70,6 @@ pub view Backups() {
     >
       <Icon name={icons.download}/>"Download a backup"
     </button>
-    if @damaged is some(text) {
-      <button class="ghost" on.click={download(text, "hindsight-damaged")}>
-        <Icon name={icons.download}/>"Download the damaged register"
-      </button>
-    }
     <uploads.FileButton
       class="ghost"
       accept=".json"
@@ -105,5 +93,34 @@ pub view Backups() {
       <Icon name={icons.trash_2}/>
       "Start empty"
     </button>
+    <DamagedRegister/>
   </footer>
+}
+
+view DamagedRegister() {
+  var damaged = desk.read_damaged()
+
+  task follow_the_damage {
+    restart on desk.is_unreadable
+
+    @damaged = desk.read_damaged()
+  }
+
+  fn offer_to_erase() {
+    if await dialog.confirm("Erase the damaged register?", accept: "Erase it", is_destructive: true) {
+      desk.erase_set_aside()
+      @damaged = desk.read_damaged()
+    }
+  }
+
+  if @damaged is some(text) {
+    <button class="ghost" on.click={download(text, "hindsight-damaged")}>
+      <Icon name={icons.download}/>"Download the damaged register"
+    </button>
+    if not desk.is_unreadable {
+      <button class="ghost" on.click={await offer_to_erase()}>
+        <Icon name={icons.trash_2}/>"Erase the damaged register"
+      </button>
+    }
+  }
 }

@@ -47,6 +47,19 @@ test "a damaged register that fills most of the storage can be replaced" {
   expect tab.is_visible("Maya Okafor")
 }
 
+test "a damaged register that's been set aside is erased only after a yes" {
+  tab = open_with_saved(damaged(), "/")
+  expect not tab.is_visible("Erase the damaged register")
+  go_on(tab, :examples)
+  tab.click("Erase the damaged register")
+  tab.press("escape")
+  expect tab.stored(:unsent, "hindsight.unread") == damaged()
+  tab.click("Erase the damaged register")
+  tab.click("Erase it")
+  expect tab.stored(:unsent, "hindsight.unread") is none and rows(tab, ".policies").size == 3
+  expect not tab.is_visible("Download the damaged register")
+}
+
 type WayOn = backup | examples | nothing | new_rates
 
 fn go_on(tab: BrowserTab, way: WayOn) {
