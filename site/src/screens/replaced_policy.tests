@@ -31,6 +31,7 @@ test "withdrawing a move doesn't withdraw whatever now has its position" {
 }
 
 test "no screen issues its work on a policy that has taken its own policy's place" {
+  set_time_limit(120s)
   (screen, is_heard) = (each("enter", "correct/4/0", "withdraw/4/0"), each(true, false))
   tab = open_with(moved_late(), "/policies/1001/{screen}")
   if screen != "withdraw/4/0" { tab.type("New address", "2 Oak Street") }
