@@ -107,7 +107,11 @@ view DamagedRegister() {
   }
 
   fn offer_to_erase() {
-    if await dialog.confirm("Erase the damaged register?", accept: "Erase it", is_destructive: true) {
+    if await dialog.confirm(
+      "Erase the damaged register?",
+      accept: "Erase it",
+      is_destructive: true,
+    ) {
       desk.erase_set_aside()
       @damaged = desk.read_damaged()
     }
