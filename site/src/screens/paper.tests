@@ -3,7 +3,7 @@
 //
 // Never edit those files to get a test to pass, since customers hold documents with those words.
 import json
-import test_tabs { BrowserTab, css, open_tab }
+import test_tabs { BrowserTab, css, open_blank_tab, open_tab }
 import ../desk { Saved }
 import ../fixture { choose_backup }
 
@@ -41,6 +41,15 @@ fn expect_to_read(tab: BrowserTab, backup: Str, text: Str) {
 test "every sort of document reads as it did when it was issued, on the screen and in print" {
   set_time_limit(120s)
   tab = open_tab("/")
+  restore(tab, brief_backup)
+  expect_to_read(tab, brief_backup, brief_text)
+}
+
+test "a document reads the same in a browser that's set to another kind of English" {
+  set_time_limit(120s)
+  tab = open_blank_tab()
+  tab.set_language("en-GB")
+  tab.visit("/")
   restore(tab, brief_backup)
   expect_to_read(tab, brief_backup, brief_text)
 }
