@@ -1,5 +1,6 @@
 <!doctype html>
-<html lang="en">
+<!-- With no region here, the browser's own would reword the dates and money in issued documents. -->
+<html lang="en-US">
 <head>
   <meta charset="utf-8">
   <meta name="viewport" content="width=device-width, initial-scale=1">
