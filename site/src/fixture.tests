@@ -56,3 +56,26 @@ pub fn choose_backup(tab: BrowserTab, text: Str) {
   tab.add_file("backup.json", "application/json", text.bytes)
   tab.type(css("input[type=file]"), "backup.json")
 }
+
+pub fn issue(tab: BrowserTab) { tab.click(css(".bill button")) }
+
+pub fn withdraw(tab: BrowserTab, change: Str) {
+  tab.click("Alter “{change}”")
+  tab.click("Withdraw…")
+}
+
+pub fn correct(tab: BrowserTab, change: Str, field: Str, value: Str) {
+  tab.click("Alter “{change}”")
+  tab.click("Correct…")
+  tab.type(field, value)
+}
+
+// The premium, and then the charge or the refund.
+pub fn bill(tab: BrowserTab) -> List<Text> {
+  [tab.texts(css(".settlement dd"))[0]] + tab.texts(css(".settlement .total"))
+}
+
+pub fn reasons(tab: BrowserTab, policy: Int, document: Int) -> List<Text> {
+  tab.visit("/policies/{policy}/documents/{document}")
+  tab.texts(css(".reasons li"))
+}

@@ -1,7 +1,7 @@
 // Taking a change back undoes the decisions that were made when it was entered. These start from
 // the examples.
 import test_tabs { BrowserTab, css, open_blank_tab, open_tab }
-import ../fixture { rows }
+import ../fixture { bill, correct, issue, reasons, rows, withdraw }
 
 with test_tabs
 
@@ -12,8 +12,6 @@ const drop = "Drop this change"
 const put_back = "Put Road bike back on that day, at $2,600"
 const revalue_other = "Revalue Gravel bike to $2,600 instead"
 
-fn issue(tab: BrowserTab) { tab.click(css(".bill button")) }
-
 // Enters what the customer reported, and settles the question that it raises.
 fn enter_report(number: Int, choice: Str) -> BrowserTab {
   tab = open_tab("/policies/{number}/enter?from_report=true", browser: choice)
@@ -22,30 +20,9 @@ fn enter_report(number: Int, choice: Str) -> BrowserTab {
   tab
 }
 
-fn withdraw(tab: BrowserTab, change: Str) {
-  tab.click("Alter “{change}”")
-  tab.click("Withdraw…")
-}
-
-fn correct(tab: BrowserTab, change: Str, field: Str, value: Str) {
-  tab.click("Alter “{change}”")
-  tab.click("Correct…")
-  tab.type(field, value)
-}
-
-// The premium, and then the charge or the refund.
-fn bill(tab: BrowserTab) -> List<Text> {
-  [tab.texts(css(".settlement dd"))[0]] + tab.texts(css(".settlement .total"))
-}
-
 fn changes(tab: BrowserTab) -> List<Text> { tab.texts(css(".changes li > div")) }
 
 fn steps(tab: BrowserTab) -> List<Text> { tab.texts(css(".steps li")) }
-
-fn reasons(tab: BrowserTab, policy: Int, document: Int) -> List<Text> {
-  tab.visit("/policies/{policy}/documents/{document}")
-  tab.texts(css(".reasons li"))
-}
 
 test "withdrawing a mistaken move brings back the one that it displaced" {
   tab = open_tab("/policies/1001/enter?from_report=true")

@@ -1,0 +1,144 @@
+// The replay warns of a decision that's left in place, and of a change that comes back without the
+// one that led to it. These start from the examples.
+import test_tabs { BrowserTab, css, open_tab }
+import ../fixture { bill, correct, issue, open_with_saved, reasons, withdraw }
+
+with test_tabs
+
+const road_bike_sold = "Road bike removed, from Sep 3, 2026"
+const gravel_bike_sold = "Gravel bike removed, from Nov 1, 2026"
+const road_bike_revalued = "Road bike revalued to $2,600, from Dec 17, 2026"
+const gravel_bike_revalued = "Gravel bike revalued to $2,600, from Dec 17, 2026"
+
+const stays_out =
+  "The decision about “{road_bike_revalued}” is left as it is, and that change stays out."
+
+const comes_back = "“{gravel_bike_revalued}” comes back, but it was put in because of “{road_bike_sold}”, which is no longer there."
+
+fn warnings(tab: BrowserTab) -> List<Text> { tab.texts(css("#replay .alert")) }
+
+fn promises_no_trace(tab: BrowserTab) -> Bool {
+  tab.has_text(css("main"), "as if this had never happened")
+}
+
+// Road bike's sale hands its revaluation to Gravel bike, whose own sale then drops it.
+fn after_the_two_sales() -> BrowserTab {
+  tab = open_tab("/policies/1002/enter?from_report=true")
+  tab.click("Revalue Gravel bike to $2,600 instead")
+  issue(tab)
+  tab.click("Enter a change")
+  tab.type("What happened", "Sold or lost an item")
+  tab.type("Took effect on", "2026-11-01")
+  tab.type("Item", "Gravel bike")
+  tab.click("Drop this change")
+  expect bill(tab)[0] == "$430.75" and warnings(tab) == []
+  issue(tab)
+  tab
+}
+
+test "withdrawing two sales oldest first warns each time, and the documents don't" {
+  tab = after_the_two_sales()
+  withdraw(tab, road_bike_sold)
+  expect warnings(tab) == [stays_out] and not promises_no_trace(tab)
+  expect bill(tab) == ["$652.42", "Charge $221.67"]
+  issue(tab)
+
+  withdraw(tab, gravel_bike_sold)
+  expect warnings(tab) == [comes_back] and not promises_no_trace(tab)
+  expect tab.texts(css(".steps .badge")) == ["Withdrawn", "Brought back"]
+  expect bill(tab) == ["$791.92", "Charge $139.50"]
+  issue(tab)
+
+  expect reasons(tab, 1002, 6) == ["Withdrawn: {road_bike_sold}."]
+  expect tab.count(css(".alert")) == 0
+  expect reasons(tab, 1002, 7)
+    == ["Withdrawn: {gravel_bike_sold}.", "Brought back: {gravel_bike_revalued}."]
+  expect tab.count(css(".alert")) == 0
+}
+
+test "withdrawing them newest first puts everything back, with no warning" {
+  tab = after_the_two_sales()
+  withdraw(tab, gravel_bike_sold)
+  expect warnings(tab) == [] and promises_no_trace(tab)
+  expect bill(tab) == ["$570.25", "Charge $139.50"]
+  issue(tab)
+
+  withdraw(tab, road_bike_sold)
+  expect warnings(tab) == [] and promises_no_trace(tab)
+  expect bill(tab) == ["$742.30", "Charge $172.05"]
+}
+
+test "a correction warns of a decision that it leaves in place" {
+  tab = after_the_two_sales()
+  correct(tab, road_bike_sold, "Took effect on", "2027-01-15")
+  expect warnings(tab) == [stays_out]
+  expect bill(tab) == ["$529.44", "Charge $98.69"]
+}
+
+test "a change that comes back without its cause is warned of, even if it's raised" {
+  tab = after_the_two_sales()
+  correct(tab, road_bike_sold, "Took effect on", "2027-01-15")
+  issue(tab)
+  correct(tab, gravel_bike_sold, "Took effect on", "2026-11-20")
+  expect tab.texts(css(".raised strong")) == ["Gravel bike revalued to $2,600"]
+  expect warnings(tab) == [comes_back]
+  tab.click("Drop this change")
+  expect warnings(tab) == [comes_back] and tab.is_enabled("Issue document 7")
+}
+
+test "a warning doesn't say that a change stays out if the decision kept it" {
+  tab = open_tab("/policies/1003/enter?from_report=true")
+  tab.click("Reinstate the policy that day, and keep it")
+  issue(tab)
+  correct(tab, "Policy reinstated, from Jan 8, 2027", "Took effect on", "2026-12-01")
+  issue(tab)
+  withdraw(tab, "Policy canceled, from Nov 1, 2026")
+  expect warnings(tab)
+    == ["The decision about “Deductible set to $250, from Jan 8, 2027” is left as it is."]
+  expect not promises_no_trace(tab)
+}
+
+// The page saved this before it gave warnings. Bo's cancellation dropped his new name, and kept his
+// move with a reinstatement, which an earlier reinstatement then dropped.
+const older_register: Str = embed "issued/brief.json"
+
+const bo_canceled = "Policy canceled, from May 15, 2026"
+const bo_reinstated = "Policy reinstated, from Jun 20, 2026"
+
+const move_is_left =
+  "The decision about “Moved to Mill Farm, Countryside, from Jul 14, 2026” is left as it is."
+
+const reinstatement_comes_back = "“Policy reinstated, from Jul 14, 2026” comes back, but it was put in because of “{bo_canceled}”, which is no longer there."
+
+test "decisions in an older register get the same warnings" {
+  tab = open_with_saved(older_register, "/policies/1002")
+  correct(tab, bo_canceled, "Took effect on", "2026-06-10")
+  expect warnings(tab) == [move_is_left]
+  issue(tab)
+  withdraw(tab, bo_reinstated)
+  expect warnings(tab) == [reinstatement_comes_back]
+}
+
+test "so do decisions that can't be undone, because a backup was edited" {
+  edited = older_register.replace(`"objection":"policy_canceled"`, `"objection":"item_gone"`)
+  doubt =
+    "Document 5's reasons don't account for its history, so no decision up to it will be undone."
+  tab = open_with_saved(edited, "/policies/1002")
+  withdraw(tab, bo_canceled)
+  expect not promises_no_trace(tab)
+    and warnings(tab) == [
+      doubt,
+      "The decision about “Name changed to Bo Achterberg, from Jun 1, 2026” is left as it is, and that change stays out.",
+      move_is_left,
+    ]
+
+  tab.click("Back without issuing")
+  withdraw(tab, bo_reinstated)
+  expect not promises_no_trace(tab) and warnings(tab) == [doubt]
+
+  tab.click("Back without issuing")
+  correct(tab, bo_canceled, "Took effect on", "2026-06-10")
+  issue(tab)
+  withdraw(tab, bo_reinstated)
+  expect warnings(tab) == [doubt, reinstatement_comes_back]
+}
