@@ -6,6 +6,7 @@ import ./model { Model }
 import ./rates { Kind }
 import ./replay { Decision }
 import ./request { Request }
+import ./warnings { Warning }
 
 // A day's changes are in the order of their places, and `entered_in` is none for a change that a
 // decision put in. `kind` is that of the change's item, when the change last made sense.
@@ -14,6 +15,7 @@ data Record {
   place: List<Int>,
   entered_in: Int? = none,
   is_in: Bool = true,
+  is_withdrawn: Bool = false,
   kind: Kind? = none,
 }
 
@@ -32,6 +34,7 @@ pub data Upshot {
   withdrawn: Change? = none,
   brought_back: List<Change> = [],
   taken_out: List<Change> = [],
+  warnings: List<Warning> = [],
   is_refused: Bool = false,
 }
 
@@ -60,14 +63,16 @@ pub fn Memory.carry_out(
     index = @order()[position]
     withdrawn = copy @records[index]
     @records[index].is_in = false
+    @records[index].is_withdrawn = true
     upshot.withdrawn = withdrawn.change
     if request.entered?.effective == withdrawn.change.effective { place = withdrawn.place }
 
     before = @order()
-    if undoes and withdrawn.entered_in is some(earlier) { @undo(earlier) }
+    if undoes and withdrawn.entered_in is some(earlier) { upshot.warnings = @undo(earlier) }
     after = @order()
     upshot.brought_back = after.filter(i => not before.has(i)).map(i => @records[i].change)
     upshot.taken_out = before.filter(i => not after.has(i)).map(i => @records[i].change)
+    upshot.warnings += after.filter(i => not before.has(i)).filter_map(i => @warn_of_return(i))
   }
 
   if request.entered is some(change) {
@@ -92,12 +97,27 @@ pub fn Memory.carry_out(
   upshot
 }
 
-fn Memory.undo(edit self, document: Int) {
+// Returns a warning for each decision that it leaves.
+fn Memory.undo(edit self, document: Int) -> List<Warning> {
+  var left = List<Warning>()
   for ruling in @rulings {
-    if ruling.document != document or ruling.instead.any(i => not @records[i].is_in) { continue }
+    if ruling.document != document { continue }
+    if ruling.instead.any(i => not @records[i].is_in) {
+      left.push(:decision_left(@records[ruling.about].change, not @records[ruling.about].is_in))
+      continue
+    }
+
     for i in ruling.instead { @records[i].is_in = false }
     @records[ruling.about].is_in = true
   }
+
+  left
+}
+
+fn Memory.warn_of_return(self, index: Size) -> Warning? {
+  ruling = try @rulings.first_where(it => it.about != index and it.instead.has(index))
+  cause = try @records.first_where(it => it.entered_in == ruling.document and it.is_withdrawn)
+  :cause_gone(@records[index].change, cause.change)
 }
 
 fn Memory.make(edit self, index: Size, edit model: Model) {
