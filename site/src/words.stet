@@ -6,6 +6,7 @@ import ./rules/document { Document }
 import ./rules/history { Change }
 import ./rules/replay { Decision }
 import ./rules/term { Day }
+import ./rules/warnings { Warning }
 
 pub fn money(cents: Int) -> Text { locale.money_minor(cents, "USD") }
 
@@ -86,5 +87,17 @@ pub fn offer(decision: Decision) -> Text {
     :revalue(name, value) => "Revalue {name} to {dollars(value)} instead"
     :remove(name) => "Remove {name} instead"
     else => describe(replacement.what)
+  }
+}
+
+pub fn warn(warning: Warning) -> Text {
+  match warning {
+    :decision_left(about, stays_out) => {
+      result = if stays_out { ", and that change stays out" } else { "" }
+      "The decision about “{describe_change(about)}” is left as it is{result}."
+    }
+    :cause_gone(change, cause) => {
+      "“{describe_change(change)}” comes back, but it was put in because of “{describe_change(cause)}”, which is no longer there."
+    }
   }
 }

@@ -1,8 +1,9 @@
 // What the administrator has to be told before taking a change back, where that doesn't put the
 // policy back as it would have been. A warning alters nothing, and isn't saved.
+import ./document { Document }
 import ./history { Change, History }
 import ./request { Request }
-import ./trail { Line, Mark, Ruling, Trail, is_undone }
+import ./trail { Line, Ruling, Trail, in_role, is_undone, to_replay }
 
 pub type Warning =
   // A decision that was made when the change was entered isn't undone.
@@ -14,15 +15,17 @@ pub fn warnings_for(request: Request, history: History, trail: Trail) -> List<Wa
   require request.is_valid_for(history)
   proved require trail.is_for(history)
 
-  // Whatever a change's decisions did, it doesn't outlast that change without a word.
+  // Nothing that a change's decisions left out or put in outlasts that change without a word.
   spec lines = request.line_up(history, trail)
   claim every ruling in trail.rulings {
+    about = ruling.about.change
     if is_caused_by(ruling, trail, request.withdrawn) {
       every line in lines {
-        (if line.mark == ruling.about and line.role is :stays_out {
-          result.has(:decision_left(ruling.about.change, true))
-        }) and if ruling.put_in.has(line.mark) and line.role is :stays {
-          any warning in result { warning is :decision_left(about, _) and about == ruling.about.change }
+        match line.role {
+          :stays_out if line.mark == ruling.about => result.has(:decision_left(about, true))
+          :stays if ruling.put_in.has(line.mark) =>
+            result.has(:decision_left(about, true)) or result.has(:decision_left(about, false))
+          else => true
         }
       }
     }
@@ -31,34 +34,97 @@ pub fn warnings_for(request: Request, history: History, trail: Trail) -> List<Wa
   // There's a warning just where one is called for.
   claim every warning: Warning {
     result.has(warning) == any ruling in trail.rulings {
-      calls_for(ruling, warning, trail, request.withdrawn, lines)
+      is_left(ruling, warning, trail, request.withdrawn, lines)
+        or has_lost_its_cause(ruling, warning, trail, lines)
     }
   }
 
-  []
+  position = request.withdrawn else return []
+  lined_up = request.line_up(history, trail)
+  decisions_left(trail, position, lined_up) + causes_gone(trail, lined_up)
+}
+
+fn decisions_left(trail: Trail, position: Size, lines: [Line]) -> List<Warning> {
+  claim every warning: Warning {
+    result.has(warning)
+      == any ruling in trail.rulings { is_left(ruling, warning, trail, position, lines) }
+  }
+
+  (cause, undone) = (trail.present()[position], trail.undone_with(position))
+  trail.rulings.filter(ruling => ruling.cause == cause and not undone.has(ruling)).map(ruling => {
+    is_in = lines.any(line => line.mark == ruling.about and line.role.is_in)
+    Warning.decision_left(ruling.about.change, not is_in)
+  })
+}
+
+// A cause that a decision has only displaced still has its place, since it may come back too.
+fn causes_gone(trail: Trail, lines: [Line]) -> List<Warning> {
+  claim every warning: Warning {
+    result.has(warning)
+      == any ruling in trail.rulings { has_lost_its_cause(ruling, warning, trail, lines) }
+  }
+
+  lines.filter(line => line.role is :brought_back).flat_map(line => {
+    trail.rulings.filter_map(ruling => {
+      cause = try ruling.cause
+      if not ruling.put_in.has(line.mark) or trail.places.any(place => place.mark == cause) {
+        return none
+      }
+
+      Warning.cause_gone(line.mark.change, cause.change)
+    })
+  })
+}
+
+// The trail has no decisions from the first `doubted` documents, so none of those is ever undone.
+// They get the same warnings, going by what the documents say.
+pub fn warnings_for_doubted(documents: [Document], doubted: Size, lines: [Line]) -> List<Warning> {
+  var found = List<Warning>()
+  for document in documents[..doubted] {
+    cause = document.entered else continue
+    for decision in document.decisions {
+      if in_role(lines, :withdrawn).has(cause) {
+        found.push(:decision_left(decision.change, not to_replay(lines).has(decision.change)))
+      }
+
+      for change in in_role(lines, :brought_back) {
+        is_put_in = change != decision.change and decision.instead.has(change)
+        if is_put_in and documents.any(later => later.withdrawn == cause) {
+          found.push(:cause_gone(change, cause))
+        }
+      }
+    }
+  }
+
+  found
 }
 
 spec fn is_caused_by(ruling: Ruling, trail: Trail, withdrawn: Size?) -> Bool {
   withdrawn is some(position) and ruling.cause == trail.present()[position]
 }
 
-spec fn calls_for(
+spec fn is_left(
   ruling: Ruling,
   warning: Warning,
   trail: Trail,
   withdrawn: Size?,
   lines: [Line],
 ) -> Bool {
-  match warning {
-    :decision_left(about, stays_out) => is_caused_by(ruling, trail, withdrawn)
-      and not is_undone(ruling, trail, withdrawn)
-      and about == ruling.about.change
-      and stays_out == every line in lines { line.mark != ruling.about or not line.role.is_in }
-    :cause_gone(brought_back, cause) => ruling.cause is some(mark)
-      and mark.change == cause
-      and (every place in trail.places { place.mark != mark })
-      and any line in lines {
-        line.role is :brought_back and line.mark.change == brought_back and ruling.put_in.has(line.mark)
-      }
-  }
+  warning is :decision_left(about, stays_out)
+    and is_caused_by(ruling, trail, withdrawn)
+    and not is_undone(ruling, trail, withdrawn)
+    and about == ruling.about.change
+    and stays_out == every line in lines { line.mark != ruling.about or not line.role.is_in }
+}
+
+spec fn has_lost_its_cause(ruling: Ruling, warning: Warning, trail: Trail, lines: [Line]) -> Bool {
+  warning is :cause_gone(brought_back, cause)
+    and ruling.cause is some(mark)
+    and mark.change == cause
+    and (every place in trail.places { place.mark != mark })
+    and any line in lines {
+      line.role is :brought_back
+        and line.mark.change == brought_back
+        and ruling.put_in.has(line.mark)
+    }
 }

@@ -71,9 +71,6 @@ view WithdrawScreen(
       proposal={:ready(Request { withdrawn: position })}
     >
       <p><strong>{words.describe_change(change)}</strong></p>
-      <p class="muted">
-        "The year is replayed as if this had never happened. The documents that mention it stay on file."
-      </p>
     </Workbench>
   } else {
     <Outdated number={number}/>

@@ -12,7 +12,9 @@ import ../rules/history { Change }
 import ../rules/policy { Policy }
 import ../rules/replay { Answers, Decision, Replay, replay }
 import ../rules/request { Request }
+import ../rules/retrace { Retraced }
 import ../rules/trail { Trail, to_replay }
+import ../rules/warnings { warnings_for, warnings_for_doubted }
 import ../words
 import ./steps { Steps }
 import ./working { Working }
@@ -59,6 +61,7 @@ view Bench(
   live lines = @request.map(it => it.line_up(@history, @trail))
   live replayed = @lines.map(it => replay(@history, it, @answers))
   live draft = draft_of(policy, @trail, @request, @answers)
+  live cautions = cautions_for(policy, @retraced, @request)
   live raised = raised_changes(@replayed)
   live issued = policy.documents.map(document => document.issued_on) + [desk.today]
 
@@ -102,15 +105,17 @@ view Bench(
     <section class="panel">
       <h2>"The change"</h2>
       children()
+      if @request is some(asked) and asked.entered is none {
+        <p class="muted">
+          if @cautions.is_empty() { "The year is replayed as if this had never happened. " }
+          "The documents that mention it stay on file."
+        </p>
+      }
     </section>
     <section class="panel" id="replay" tabindex="-1">
       <h2>"The replay"</h2>
       if proposal is :unfinished(gap) { <p class="empty" role="status">{gap}</p> }
-      if @retraced.doubted > 0 and @request?.withdrawn is not none {
-        <p class="alert warning" role="status">
-          "Document {@retraced.doubted}'s reasons don't account for its history, so no decision up to it will be undone."
-        </p>
-      }
+      for i, caution in @cautions key i { <p class="alert warning" role="status">{caution}</p> }
       if @lines is some(lines) and @replayed is some(result) {
         <Steps
           document={@seen + 1}
@@ -158,6 +163,24 @@ fn draft_of(policy: Policy, trail: Trail, request: Request?, answers: Answers) -
   proved require trail.is_for(policy.latest().history)
 
   policy.latest().next(trail, try request, answers, desk.today) catch _ { return none }
+}
+
+// All that the administrator has to be told before taking a change back.
+fn cautions_for(policy: Policy, retraced: Retraced, request: Request?) -> List<Text> {
+  proved require retraced.trail.is_for(policy.latest().history)
+
+  if request is not some(asked) or asked.withdrawn is none { return [] }
+  (history, doubted) = (policy.latest().history, retraced.doubted)
+  var cautions = List<Text>()
+  if doubted > 0 {
+    cautions.push(
+      "Document {doubted}'s reasons don't account for its history, so no decision up to it will be undone."
+    )
+  }
+
+  warnings = warnings_for_doubted(policy.documents, doubted, asked.line_up(history, retraced.trail))
+    + warnings_for(asked, history, retraced.trail)
+  cautions + warnings.map(warning => words.warn(warning))
 }
 
 fn raised_changes(replayed: read Replay?) -> List<Change> {
