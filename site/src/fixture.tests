@@ -79,3 +79,8 @@ pub fn reasons(tab: BrowserTab, policy: Int, document: Int) -> List<Text> {
   tab.visit("/policies/{policy}/documents/{document}")
   tab.texts(css(".reasons li"))
 }
+
+pub fn restore(tab: BrowserTab, backup: Str) {
+  choose_backup(tab, backup)
+  tab.click("Replace the register")
+}

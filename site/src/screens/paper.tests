@@ -1,21 +1,16 @@
 // An issued document reads word for word as it did when it was issued. Each .json in issued/ is a
-// backup that the page saved, and the .txt beside it is how its documents read then.
+// backup that the page saved, and a .txt beside it is how its documents read then.
 //
 // Never edit those files to get a test to pass, since customers hold documents with those words.
 import json
 import test_tabs { BrowserTab, css, open_blank_tab, open_tab }
 import ../desk { Saved }
-import ../fixture { choose_backup }
+import ../fixture { restore }
 
 with test_tabs
 
 const brief_backup: Str = embed "issued/brief.json"
 const brief_text: Str = embed "issued/brief.txt"
-
-fn restore(tab: BrowserTab, backup: Str) {
-  choose_backup(tab, backup)
-  tab.click("Replace the register")
-}
 
 // `text` has a paragraph for each document. Its first line is the document's title in the ledger.
 fn expect_to_read(tab: BrowserTab, backup: Str, text: Str) {
