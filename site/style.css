@@ -98,6 +98,7 @@ h2 { font-family: var(--font-heading); font-size: 1.35rem; }
 .changes { display: grid; gap: 1rem; padding: 0; list-style: none; }
 .changes > li { display: flex; gap: 0.75rem; margin: 0; }
 .changes > li > div { display: grid; flex: 1; gap: 0.125rem; min-width: 0; overflow-wrap: anywhere; }
+.changes :is(strong, del) { white-space: pre-line; }
 .changes strong { font-weight: 600; }
 .changes small { color: var(--muted-foreground); }
 .changes .late .edit-icon { background: var(--late-wash); color: var(--late); }

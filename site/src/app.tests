@@ -88,6 +88,21 @@ test "no table cuts off a date or a figure, at any width" {
   expect cut_off == []
 }
 
+test "a switch that alters every rate fits a phone and a printed page" {
+  tab = open_with(costly_register(), "/")
+  tab.resize(360, 740)
+  for address in ["/policies/1001", "/policies/1001/withdraw/6/0", "/policies/1001/documents/4"] {
+    tab.visit(address)
+    expect tab.has_text(css(".changes, .history"), "the fee at $1,000.00)")
+    expect not tab.overflows_horizontally(css("html, .changes li, .paper :is(li, dl, dt)"))
+  }
+
+  tab.resize(680, 960)
+  tab.set_printing(true)
+  expect tab.texts(css(".history dt"))[0].split(';').list().size == 14
+  expect not tab.overflows_horizontally(css("html, .paper :is(li, dl, dt)"))
+}
+
 test "clicking and typing at random breaks nothing" {
   set_time_limit(120s)
   for address in ["/", "/policies/1002/enter?from_report=true", "/policies/1003"] {

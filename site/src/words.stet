@@ -1,9 +1,11 @@
-// How the page writes money, dates and changes.
+// How the page writes money, dates and changes. Issued documents are drawn with these words, so
+// what they use can be altered only for a new `Wording`.
 import locale
 import time
 import ./rules/cover { Address, Edit, Objection }
-import ./rules/document { Document }
-import ./rules/history { Change }
+import ./rules/document { Document, Wording, current_wording }
+import ./rules/history { Change, History }
+import ./rules/rates { Figure, Kind, Rates }
 import ./rules/replay { Decision }
 import ./rules/term { Day }
 import ./rules/warnings { Warning }
@@ -33,39 +35,79 @@ pub fn days(count: Int) -> Text { count.with_noun("day", "days") }
 
 pub fn address(place: Address) -> Text { "{place.street}, {place.zone.label}" }
 
-pub fn describe(what: Edit) -> Text {
+// What the words for a policy's changes depend on.
+pub data Voice { wording: Wording, opening_rates: Rates }
+
+pub fn Voice.of(document: Document) -> Voice {
+  Voice { wording: document.wording, opening_rates: document.history.opening().rates }
+}
+
+// The voice of the policy's next document, which the rest of the page speaks in too.
+pub fn Voice.current(history: History) -> Voice {
+  Voice { wording: current_wording, opening_rates: history.opening().rates }
+}
+
+pub fn item(name: Str, kind: Kind, wording: Wording) -> Text {
+  match wording {
+    :brief => name
+    :detailed => "{name} ({kind.label})"
+  }
+}
+
+// Each figure has a line of its own, where the style sheet keeps line breaks.
+fn switch_to(rates: Rates, voice: Voice) -> Text {
+  if voice.wording is :brief { return "Switched to new rates" }
+  figures = rates.differences_from(voice.opening_rates).map(figure => describe_figure(figure))
+  if figures.is_empty() {
+    "Switched to new rates (no rate differs from those the policy opened with)"
+  } else {
+    "Switched to new rates (differing from those the policy opened with:\n{figures.join(";\n")})"
+  }
+}
+
+fn describe_figure(figure: Figure) -> Text {
+  match figure {
+    :kind(kind, rate) => "{kind.label} at {money(rate)} per $1,000"
+    :zone(zone, percent) => "{zone.label} at {percent}%"
+    :deductible(deductible, percent) => "the {dollars(deductible.dollars)} deductible at {percent}%"
+    :fee(fee) => "the fee at {money(fee)}"
+  }
+}
+
+pub fn describe(what: Edit, voice: Voice) -> Text {
   match what {
     :move(place) => "Moved to {address(place)}"
-    :add(name, item) => "{name} added at {dollars(item.value)}"
+    :add(name, added) => "{item(name, added.kind, voice.wording)} added at {dollars(added.value)}"
     :revalue(name, value) => "{name} revalued to {dollars(value)}"
     :remove(name) => "{name} removed"
     :set_deductible(deductible) => "Deductible set to {dollars(deductible.dollars)}"
     :rename(holder) => "Name changed to {holder}"
-    :rerate(_) => "Switched to new rates"
+    :rerate(rates) => switch_to(rates, voice)
     :cancel => "Policy canceled"
     :reinstate => "Policy reinstated"
   }
 }
 
-pub fn describe_change(change: Change) -> Text {
-  "{describe(change.what)}, from {date(change.effective)}"
+pub fn describe_change(change: Change, voice: Voice) -> Text {
+  "{describe(change.what, voice)}, from {date(change.effective)}"
 }
 
 // Why a document was issued.
 pub fn purpose(document: Document) -> Text {
+  voice = Voice.of(document)
   match (document.entered, document.withdrawn) {
     (none, none) => "Policy opened"
-    (some(entered), none) => describe_change(entered)
-    (none, some(withdrawn)) => "Withdrawn: {describe_change(withdrawn)}"
-    (some(entered), some(_)) => "Corrected: {describe_change(entered)}"
+    (some(entered), none) => describe_change(entered, voice)
+    (none, some(withdrawn)) => "Withdrawn: {describe_change(withdrawn, voice)}"
+    (some(entered), some(_)) => "Corrected: {describe_change(entered, voice)}"
   }
 }
 
 // What came of a change that was raised.
-pub fn outcome(decision: Decision) -> Text {
+pub fn outcome(decision: Decision, voice: Voice) -> Text {
   if decision.instead.is_empty() { return "Dropped" }
   if decision.instead.has(decision.change) { return "Kept, with the policy reinstated that day" }
-  "Replaced by: {decision.instead.map(change => describe(change.what)).join("; ")}"
+  "Replaced by: {decision.instead.map(change => describe(change.what, voice)).join("; ")}"
 }
 
 pub fn explain(objection: Objection, change: Change) -> Text {
@@ -79,25 +121,27 @@ pub fn explain(objection: Objection, change: Change) -> Text {
 }
 
 // A decision, worded as something that could be done.
-pub fn offer(decision: Decision) -> Text {
+pub fn offer(decision: Decision, voice: Voice) -> Text {
   if decision.instead.has(decision.change) { return "Reinstate the policy that day, and keep it" }
   replacement = decision.instead.first() else return "Drop this change"
   match replacement.what {
-    :add(name, item) => "Put {name} back on that day, at {dollars(item.value)}"
+    :add(name, added) => {
+      "Put {item(name, added.kind, voice.wording)} back on that day, at {dollars(added.value)}"
+    }
     :revalue(name, value) => "Revalue {name} to {dollars(value)} instead"
     :remove(name) => "Remove {name} instead"
-    else => describe(replacement.what)
+    else => describe(replacement.what, voice)
   }
 }
 
-pub fn warn(warning: Warning) -> Text {
+pub fn warn(warning: Warning, voice: Voice) -> Text {
   match warning {
     :decision_left(about, stays_out) => {
       result = if stays_out { ", and that change stays out" } else { "" }
-      "The decision about “{describe_change(about)}” is left as it is{result}."
+      "The decision about “{describe_change(about, voice)}” is left as it is{result}."
     }
     :cause_gone(change, cause) => {
-      "“{describe_change(change)}” comes back, but it was put in because of “{describe_change(cause)}”, which is no longer there."
+      "“{describe_change(change, voice)}” comes back, but it was put in because of “{describe_change(cause, voice)}”, which is no longer there."
     }
   }
 }

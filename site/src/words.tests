@@ -1,5 +1,8 @@
+import messages
 import ./rules/cover { Item, Name }
-import ./rules/rates { Fee, Kind, Percent, Rates, Value }
+import ./rules/rates { Percent, Value }
+
+with Intl = messages.English {}
 
 // Every set of rates that has `figure` in place of just one of the fourteen in `rates`.
 fn with_one_altered(rates: Rates, figure: Percent) -> List<Rates> {
@@ -17,7 +20,8 @@ fn with_one_altered(rates: Rates, figure: Percent) -> List<Rates> {
 }
 
 fn expect_told_apart(edits: [Edit], opening: Rates) {
-  texts = edits.map(what => describe(what))
+  texts =
+    edits.map(what => describe(what, Voice { wording: current_wording, opening_rates: opening }))
   for i, what in edits {
     for j in 0..i { expect (texts[i] == texts[j]) == (what == edits[j]) }
   }

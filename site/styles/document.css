@@ -36,6 +36,7 @@
 .lines > div, .settlement > div { display: flex; gap: 1rem; align-items: baseline; justify-content: space-between; }
 .lines :is(dt, dd), .settlement :is(dt, dd) { margin: 0; color: inherit; font: inherit; }
 .lines > div > dd, .settlement > div > dd { font-variant-numeric: tabular-nums; white-space: nowrap; }
+.reasons li, .history dt { white-space: pre-line; }
 .paper .settlement { justify-self: end; width: min(100%, 20rem); }
 
 .settlement .total {

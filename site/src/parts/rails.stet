@@ -3,7 +3,7 @@
 // others.
 import ../rules/history { Change }
 import ../rules/term { Day, Term }
-import ../words
+import ../words { Voice }
 import ./edit_icon { EditIcon }
 import ./scale { middle_of }
 
@@ -25,7 +25,13 @@ fn markers(term: Term, issued: [Day]) -> List<Marker> {
 }
 
 // `issued` has the date of each document. The changes in `raised` are waiting for a decision.
-pub view Rails(term: Term, issued: List<Day>, changes: List<Change>, raised: List<Change> = []) {
+pub view Rails(
+  term: Term,
+  issued: List<Day>,
+  changes: List<Change>,
+  voice: Voice,
+  raised: List<Change> = [],
+) {
   live all_changes = changes + raised
 
   fn reported(change: Change) -> Day { issued.get(change.document - 1) else change.effective }
@@ -51,7 +57,7 @@ pub view Rails(term: Term, issued: List<Day>, changes: List<Change>, raised: Lis
         class.late={reported(change) > change.effective}
         class.raised={i >= changes.size}
         style.left="{middle_of(term, change.effective)}%"
-        title={words.describe(change.what)}
+        title={words.describe(change.what, voice)}
       >
         <EditIcon what={change.what}/>
       </span>

@@ -1,15 +1,16 @@
 // What a cover insures, and what each part of it costs for a year.
 import ../rules/cover { Cover }
+import ../rules/document { Wording }
 import ../words
 
-pub view Schedule(cover: Cover) {
+pub view Schedule(cover: Cover, wording: Wording) {
   <p>
     "At {words.address(cover.address)}, with a deductible of {words.dollars(cover.deductible.dollars)}."
   </p>
   <dl class="lines schedule">
     for name, item in cover.items {
       <div>
-        <dt>"{name}, insured for {words.dollars(item.value)}"</dt>
+        <dt>"{words.item(name, item.kind, wording)}, insured for {words.dollars(item.value)}"</dt>
         <dd>"{words.money(cover.price_of(item))} a year"</dd>
       </div>
     }

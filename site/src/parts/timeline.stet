@@ -4,7 +4,7 @@ import time
 import ../rules/difference { by_day, by_period }
 import ../rules/history { Change, History }
 import ../rules/term { Day, Term }
-import ../words
+import ../words { Voice }
 import ./lanes { Lane, lanes }
 import ./rails { Rails }
 import ./rate_chart { RateChart }
@@ -32,7 +32,13 @@ pub view Timeline(
     </div>
     <div class="lane clocks">
       <div class="lane-label"><span>"Reported"</span><span>"Took effect"</span></div>
-      <Rails term={@term} issued={issued} changes={after.changes} raised={raised}/>
+      <Rails
+        term={@term}
+        issued={issued}
+        changes={after.changes}
+        voice={Voice.current(after)}
+        raised={raised}
+      />
     </div>
     for i, lane in @all_lanes key i { <LaneRow term={@term} lane={lane}/> }
     <div class="lane">

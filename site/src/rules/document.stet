@@ -6,9 +6,16 @@ import ./request { Request }
 import ./term { Day }
 import ./trail { Trail, every_change_has_a_role, in_role, to_replay }
 
+// A document is always drawn in the wording that it was issued in. `brief` doesn't name an item's
+// kind or the rates that a policy switches to. To alter what documents say, add a case here.
+pub type Wording = brief | detailed
+
+pub const current_wording = Wording.detailed
+
 // `adjustment` is a charge if it's positive, and a refund if it's negative. `brought_back` and
 // `taken_out` are what came of undoing the decisions that were made when `withdrawn` was entered.
 // `withdrawn_at` is where that stood in the superseded history, which older documents don't say.
+// Nor do they give their wording.
 pub data Document {
   issued_on: Day,
   history: History,
@@ -20,6 +27,7 @@ pub data Document {
   brought_back: List<Change> = [],
   taken_out: List<Change> = [],
   decisions: List<Decision> = [],
+  wording: Wording = :brief,
 }
 
 pub Document is Json
@@ -28,8 +36,10 @@ pub type Refusal = out_of_date | invalid_request | senseless | undecided
 
 // A policy's first document, which charges for the whole year.
 pub fn Document.first(history: History, today: Day) -> Document {
+  claim result.wording == current_wording
+
   premium = history.premium()
-  Document { issued_on: today, history, premium, adjustment: premium }
+  Document { issued_on: today, history, premium, adjustment: premium, wording: current_wording }
 }
 
 // The document that would supersede this one.
@@ -44,7 +54,7 @@ pub fn Document.next(
 
   claim succeeds
     == (request.is_valid_for(@history) and can_issue(@history, trail, request, answers))
-  claim if succeeds { follows(result, self) }
+  claim if succeeds { follows(result, self) and result.wording == current_wording }
 
   // The history and the reasons are just those of the replay.
   claim if succeeds {
@@ -123,6 +133,7 @@ pub fn Document.next(
     brought_back: in_role(lines, :brought_back),
     taken_out: in_role(lines, :taken_out),
     decisions: decided,
+    wording: current_wording,
   }
 }
 

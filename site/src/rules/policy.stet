@@ -110,7 +110,8 @@ pub Policy is StandIn {
     claim if result is some(policy) { policy.documents == documents }
 
     first = try documents.first()
-    if first != Document.first(first.history, first.issued_on) { return none }
+    expected = Document.first(first.history, first.issued_on)
+    if first != (Document { ..expected, wording: first.wording }) { return none }
 
     var policy = Policy { documents: [first] }
     for document in documents[1..] {

@@ -45,6 +45,65 @@ pub const standard_rates = Rates {
   deductibles: [115, 100, 88],
 }
 
+// One of the figures in a set of rates.
+pub type Figure =
+  | kind(Kind, Rate)
+  | zone(Zone, Percent)
+  | deductible(Deductible, Percent)
+  | fee(Fee)
+
+spec fn is_in(figure: Figure, rates: Rates) -> Bool {
+  match figure {
+    :kind(kind, rate) => rates.kinds[Int(kind)] == rate
+    :zone(zone, percent) => rates.zones[Int(zone)] == percent
+    :deductible(deductible, percent) => rates.deductibles[Int(deductible)] == percent
+    :fee(fee) => rates.fee == fee
+  }
+}
+
+fn Rates.figures(self) -> List<Figure> {
+  claim every figure: Figure { result.has(figure) == is_in(figure, self) }
+
+  Kind.all.map(it => Figure.kind(it, @kinds[Int(it)]))
+    + Zone.all.map(it => Figure.zone(it, @zones[Int(it)]))
+    + Deductible.all.map(it => Figure.deductible(it, @deductibles[Int(it)]))
+    + [Figure.fee(@fee)]
+}
+
+pub fn Rates.differences_from(self, opening: Rates) -> List<Figure> {
+  claim every figure: Figure {
+    result.has(figure) == (is_in(figure, self) and not is_in(figure, opening))
+  }
+
+  usual = opening.figures()
+  @figures().filter(figure => not usual.has(figure))
+}
+
+// No difference goes unlisted, even one in a field that's added to Rates later.
+pub proof fn different_rates_are_told_apart(one: Rates, other: Rates, opening: Rates) {
+  claim (one.differences_from(opening) == other.differences_from(opening)) == (one == other)
+
+  if one.differences_from(opening) != other.differences_from(opening) { return }
+  prove every figure: Figure {
+    is_in(figure, opening) or is_in(figure, one) == is_in(figure, other)
+  }
+
+  prove every it in Kind.all {
+    is_in(:kind(it, one.kinds[Int(it)]), other) or is_in(:kind(it, other.kinds[Int(it)]), one)
+  }
+
+  prove every it in Zone.all {
+    is_in(:zone(it, one.zones[Int(it)]), other) or is_in(:zone(it, other.zones[Int(it)]), one)
+  }
+
+  prove every it in Deductible.all {
+    is_in(:deductible(it, one.deductibles[Int(it)]), other)
+      or is_in(:deductible(it, other.deductibles[Int(it)]), one)
+  }
+
+  prove is_in(:fee(one.fee), other) or is_in(:fee(other.fee), one)
+}
+
 // What a year of cover costs for one item, to the nearest cent.
 pub fn Rates.price(self, kind: Kind, value: Value, zone: Zone, deductible: Deductible) -> Int {
   spec factors = @zones[Int(zone)] * @deductibles[Int(deductible)]

@@ -46,7 +46,7 @@ test "two alike changes that are raised each get their own answer" {
   choose(tab, 2, drop)
   expect tab.texts(css(".steps .badge")) == ["New", "Decided", "Raised", "Raised"]
 
-  put_back = "Put Gravel bike back on that day, at $2,600"
+  put_back = "Put Gravel bike (Bicycle) back on that day, at $2,600"
   choose(tab, 3, drop)
   choose(tab, 4, put_back)
   expect chosen(tab) == [drop, drop, put_back]
@@ -56,7 +56,7 @@ test "two alike changes that are raised each get their own answer" {
   expect tab.texts(css(".reasons li"))[1..] == [
     "No longer made sense: Gravel bike revalued to $2,600, from Dec 17, 2026. Dropped.",
     "No longer made sense: Gravel bike revalued to $3,000, from Dec 17, 2026. Dropped.",
-    "No longer made sense: Gravel bike revalued to $2,600, from Dec 17, 2026. Replaced by: Gravel bike added at $2,600.",
+    "No longer made sense: Gravel bike revalued to $2,600, from Dec 17, 2026. Replaced by: Gravel bike (Bicycle) added at $2,600.",
   ]
 }
 

@@ -5,7 +5,7 @@ import ../parts/edit_icon { EditIcon }
 import ../rules/history { Change }
 import ../rules/policy { Policy }
 import ../rules/term { Day }
-import ../words
+import ../words { Voice }
 
 fn days_late(change: Change, policy: Policy) -> Int {
   document = policy.document(change.document) else return 0
@@ -14,6 +14,7 @@ fn days_late(change: Change, policy: Policy) -> Int {
 
 pub view ChangeList(number: Int, policy: Policy, on.pick: Day) {
   live changes = policy.latest().history.changes
+  live voice = Voice.current(policy.latest().history)
 
   <section class="panel">
     <h2>"Changes"</h2>
@@ -26,7 +27,7 @@ pub view ChangeList(number: Int, policy: Policy, on.pick: Day) {
         <li class.late={late > 0}>
           <EditIcon what={change.what}/>
           <div>
-            <strong>{words.describe(change.what)}</strong>
+            <strong>{words.describe(change.what, @voice)}</strong>
             <small>
               <button class="link" on.click={on.pick(change.effective)}>
                 {words.date(change.effective)}
@@ -35,7 +36,10 @@ pub view ChangeList(number: Int, policy: Policy, on.pick: Day) {
               if late > 0 { ", " <em>"{words.days(late)} late"</em> }
             </small>
           </div>
-          <menus.Menu class="ghost icon" aria-label="Alter “{words.describe_change(change)}”">
+          <menus.Menu
+            class="ghost icon"
+            aria-label="Alter “{words.describe_change(change, @voice)}”"
+          >
             view label() { <Icon name={icons.ellipsis}/> }
             <menus.MenuLink href="/policies/{number}/correct/{policy.documents.size}/{position}">
               "Correct…"

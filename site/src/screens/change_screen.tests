@@ -51,7 +51,7 @@ test "a later change to an item that's gone has to be decided before anything is
   expect tab.is_disabled("Issue document 4") and tab.count(css(".change-marker.raised")) == 1
 
   // Putting it back leaves only November's 30 days to refund, at $120 a year.
-  tab.click("Put Bike back on that day, at $3,825")
+  tab.click("Put Bike (Bicycle) back on that day, at $3,825")
   expect tab.texts(css(".settlement .total")) == ["Refund $9.86"]
 
   // Dropping it leaves $31 for October, $40.95 to the end of December and $164.54 after that.

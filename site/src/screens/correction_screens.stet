@@ -8,7 +8,7 @@ import ../parts/missing { Outdated }
 import ../rules/history { Change }
 import ../rules/policy { Policy }
 import ../rules/request { Request }
-import ../words
+import ../words { Voice }
 import ../workbench/workbench { Proposal, Workbench }
 
 // Once that document is superseded, the position may hold some other change.
@@ -70,7 +70,9 @@ view WithdrawScreen(
       policy={policy}
       proposal={:ready(Request { withdrawn: position })}
     >
-      <p><strong>{words.describe_change(change)}</strong></p>
+      <p>
+        <strong>{words.describe_change(change, Voice.current(policy.latest().history))}</strong>
+      </p>
     </Workbench>
   } else {
     <Outdated number={number}/>

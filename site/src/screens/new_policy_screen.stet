@@ -91,7 +91,8 @@ view QuotePanel(quote: Quote) {
       }
       :ready(history) => {
         <p class="muted">{words.dates(history.term.first, history.term.last)}</p>
-        <Schedule cover={history.opening()}/>
+        // The form beside this has each item's kind.
+        <Schedule cover={history.opening()} wording={:brief}/>
         <dl class="settlement">
           <div class="total"><dt>"Premium"</dt><dd>{words.money(history.premium())}</dd></div>
         </dl>

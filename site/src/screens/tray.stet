@@ -5,7 +5,7 @@ import ../examples { Report }
 import ../parts/rails { Rails }
 import ../rules/history { Change }
 import ../rules/policy { Policy }
-import ../words
+import ../words { Voice }
 
 pub view Tray() {
   if not desk.reports.is_empty() {
@@ -46,6 +46,7 @@ view ReportCard(report: Report, policy: Policy) {
         term={history.term}
         issued={policy.documents.map(document => document.issued_on) + [desk.today]}
         changes={history.changes + [proposed]}
+        voice={Voice.current(history)}
       />
     </div>
     <p class="muted">

@@ -9,7 +9,7 @@ const november_move = "Moved to 41 Canal Street, City center, from Nov 14, 2026"
 const bike_sold = "Road bike removed, from Sep 3, 2026"
 const november_cancellation = "Policy canceled, from Nov 1, 2026"
 const drop = "Drop this change"
-const put_back = "Put Road bike back on that day, at $2,600"
+const put_back = "Put Road bike (Bicycle) back on that day, at $2,600"
 const revalue_other = "Revalue Gravel bike to $2,600 instead"
 
 // Enters what the customer reported, and settles the question that it raises.
@@ -38,7 +38,7 @@ test "withdrawing a mistaken move brings back the one that it displaced" {
   withdraw(tab, november_move)
   expect steps(tab) == [
     "Moved to 41 Canal Street, City center Nov 14, 2026 Withdrawn",
-    "Engagement ring added at $6,500 Dec 12, 2026 Replayed",
+    "Engagement ring (Jewelry) added at $6,500 Dec 12, 2026 Replayed",
     "Deductible set to $1,000 Jan 20, 2027 Replayed",
     "Moved to 41 Canal Street, City center Feb 1, 2027 Brought back",
   ]
@@ -46,7 +46,7 @@ test "withdrawing a mistaken move brings back the one that it displaced" {
   expect bill(tab) == ["$747.88", "Refund $52.33"]
   issue(tab)
   expect changes(tab) == [
-    "Engagement ring added at $6,500 Dec 12, 2026 · Document 2",
+    "Engagement ring (Jewelry) added at $6,500 Dec 12, 2026 · Document 2",
     "Deductible set to $1,000 Jan 20, 2027 · Document 3",
     "Moved to 41 Canal Street, City center Feb 1, 2027 · Document 4, 28 days late",
   ]
@@ -65,7 +65,7 @@ test "withdrawing a removal puts the policy back, whatever was decided" {
     expect bill(tab) == ["$742.30", "Charge {charge}"]
     issue(tab)
     expect changes(tab) == [
-      "Gravel bike added at $2,100 Oct 9, 2026 · Document 2",
+      "Gravel bike (Bicycle) added at $2,100 Oct 9, 2026 · Document 2",
       "Road bike revalued to $2,600 Dec 17, 2026 · Document 3",
     ]
   }
@@ -77,7 +77,7 @@ test "the replay and the document both say what comes back and what goes" {
   expect steps(tab) == [
     "Road bike removed Sep 3, 2026 Withdrawn",
     "Gravel bike revalued to $2,600 Dec 17, 2026 Taken out",
-    "Gravel bike added at $2,100 Oct 9, 2026 Replayed",
+    "Gravel bike (Bicycle) added at $2,100 Oct 9, 2026 Replayed",
     "Road bike revalued to $2,600 Dec 17, 2026 Brought back",
   ]
 
@@ -97,11 +97,16 @@ test "a change that comes back is shown, even if it's earlier than the one that'
   tab.type("Item", "Gravel bike")
   tab.type("Value in dollars", "1900")
   issue(tab)
-  correct(tab, "Gravel bike added at $2,100, from Oct 9, 2026", "Took effect on", "2027-01-05")
+  correct(
+    tab,
+    "Gravel bike (Bicycle) added at $2,100, from Oct 9, 2026",
+    "Took effect on",
+    "2027-01-05",
+  )
   tab.click(drop)
   issue(tab)
 
-  withdraw(tab, "Gravel bike added at $2,100, from Jan 5, 2027")
+  withdraw(tab, "Gravel bike (Bicycle) added at $2,100, from Jan 5, 2027")
   expect tab.texts(css(".steps .badge")) == ["Withdrawn", "Raised", "Replayed"]
   expect tab.texts(css(".raised strong")) == ["Gravel bike revalued to $1,900"]
 }
@@ -140,8 +145,11 @@ test "withdrawing a cancellation takes out the reinstatement that it called for"
   expect tab.count(css(".question")) == 0
   expect bill(tab) == ["$1,730.97", "Charge $325.26"]
   issue(tab)
-  expect tab.texts(css(".changes strong"))
-    == ["Piano added at $24,000", "Seascape in oils revalued to $26,000", "Deductible set to $250"]
+  expect tab.texts(css(".changes strong")) == [
+    "Piano (Instrument) added at $24,000",
+    "Seascape in oils revalued to $26,000",
+    "Deductible set to $250",
+  ]
 }
 
 test "a change that's raised again has the same choices as before" {
@@ -162,7 +170,7 @@ test "a decision is left as it is once what it put in has been corrected" {
   expect bill(tab) == ["$782.90", "Charge $221.67"]
   issue(tab)
   expect tab.texts(css(".changes strong"))
-    == ["Gravel bike added at $2,100", "Gravel bike revalued to $2,400"]
+    == ["Gravel bike (Bicycle) added at $2,100", "Gravel bike revalued to $2,400"]
 }
 
 // The page saved this before it undid decisions. Ana's bike was sold, which dropped its

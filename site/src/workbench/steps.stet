@@ -4,7 +4,7 @@ import ../rules/choices { Kinds, choices_for }
 import ../rules/history { Change }
 import ../rules/replay { Answers, Decision, Step }
 import ../rules/trail { Line, in_role }
-import ../words
+import ../words { Voice }
 
 // How many changes come before the first one that the request touches.
 fn count_untouched(lines: [Line]) -> Size {
@@ -23,6 +23,7 @@ fn choices_to_show(step: Step, kinds: Kinds, document: Int) -> List<Decision> {
 pub view Steps(
   document: Int,
   kinds: Kinds,
+  voice: Voice,
   lines: List<Line>,
   steps: List<Step>,
   edit answers: Answers,
@@ -36,15 +37,15 @@ pub view Steps(
     </p>
   }
   <ol class="changes steps">
-    <Leaving changes={in_role(lines, :withdrawn)} label="Withdrawn"/>
-    <Leaving changes={in_role(lines, :taken_out)} label="Taken out"/>
+    <Leaving changes={in_role(lines, :withdrawn)} label="Withdrawn" voice={voice}/>
+    <Leaving changes={in_role(lines, :taken_out)} label="Taken out" voice={voice}/>
     for i, step in steps if i >= @untouched key i {
       role = @roles[i]
       is_entered = role is :entered
       <li class.late={is_entered} class.raised={step.verdict is :raised(_)}>
         <EditIcon what={step.change.what}/>
         <div>
-          <strong>{words.describe(step.change.what)}</strong>
+          <strong>{words.describe(step.change.what, voice)}</strong>
           <small>{words.date(step.change.effective)}</small>
           if step.objection() is some(objection) {
             if is_entered {
@@ -54,6 +55,7 @@ pub view Steps(
                 step={step}
                 reason={words.explain(objection, step.change)}
                 choices={choices_to_show(step, kinds, document)}
+                voice={voice}
                 position={i}
                 on.decide={@answers[step.id] = value}
               />
@@ -73,12 +75,12 @@ pub view Steps(
   </ol>
 }
 
-view Leaving(changes: List<Change>, label: Str) {
+view Leaving(changes: List<Change>, label: Str, voice: Voice) {
   for i, change in changes key i {
     <li>
       <EditIcon what={change.what}/>
       <div>
-        <del>{words.describe(change.what)}</del><small>{words.date(change.effective)}</small>
+        <del>{words.describe(change.what, voice)}</del><small>{words.date(change.effective)}</small>
       </div>
       <span class="badge">{label}</span>
     </li>
@@ -89,6 +91,7 @@ view Question(
   step: Step,
   reason: Text,
   choices: List<Decision>,
+  voice: Voice,
   position: Int,
   on.decide: Decision,
 ) {
@@ -102,7 +105,7 @@ view Question(
           checked={step.decision() == choice}
           on.change={on.decide(choice)}
         />
-        {words.offer(choice)}
+        {words.offer(choice, voice)}
       </label>
     }
   </fieldset>

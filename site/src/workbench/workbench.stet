@@ -15,7 +15,7 @@ import ../rules/request { Request }
 import ../rules/retrace { Retraced }
 import ../rules/trail { Trail, to_replay }
 import ../rules/warnings { warnings_for, warnings_for_doubted }
-import ../words
+import ../words { Voice }
 import ./steps { Steps }
 import ./working { Working }
 
@@ -120,6 +120,7 @@ view Bench(
         <Steps
           document={@seen + 1}
           kinds={@retraced.kinds}
+          voice={Voice.current(@history)}
           lines={lines}
           steps={result.steps}
           answers={edit @answers}
@@ -180,7 +181,7 @@ fn cautions_for(policy: Policy, retraced: Retraced, request: Request?) -> List<T
 
   warnings = warnings_for_doubted(policy.documents, doubted, asked.line_up(history, retraced.trail))
     + warnings_for(asked, history, retraced.trail)
-  cautions + warnings.map(warning => words.warn(warning))
+  cautions + warnings.map(warning => words.warn(warning, Voice.current(history)))
 }
 
 fn raised_changes(replayed: read Replay?) -> List<Change> {
