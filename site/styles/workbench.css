@@ -1,6 +1,7 @@
 /* The workbench: the change, its replay and the difference, from left to right. */
 .workbench { display: grid; grid-template-columns: minmax(0, 1fr); gap: 1rem; }
 .workbench .empty { flex: 1; }
+.workbench .alert { overflow-wrap: anywhere; }
 .steps > li { position: relative; }
 .steps :is(strong, del) { padding-inline-end: 6.5rem; }
 .steps .badge { position: absolute; inset-inline-end: 0; }

@@ -142,3 +142,10 @@ test "so do decisions that can't be undone, because a backup was edited" {
   withdraw(tab, bo_reinstated)
   expect warnings(tab) == [doubt, reinstatement_comes_back]
 }
+
+test "a warning fits a phone, however long the name in it" {
+  tab = open_with_saved(older_register.replace("Mill Farm", "W".repeat(60)), "/")
+  tab.resize(360, 740)
+  tab.visit("/policies/1002/withdraw/6/0")
+  expect warnings(tab).size == 1 and not tab.overflows_horizontally(css("html, .alert"))
+}
