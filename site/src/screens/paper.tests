@@ -3,17 +3,31 @@
 //
 // Never edit those files to get a test to pass, since customers hold documents with those words.
 import json
-import test_tabs { BrowserTab, css, open_blank_tab, open_tab }
+import test_tabs { BrowserTab, css, open_blank_tab }
 import ../desk { Saved }
 import ../fixture { restore }
+import ../rules/document { Wording }
 
 with test_tabs
 
 const brief_backup: Str = embed "issued/brief.json"
 const brief_text: Str = embed "issued/brief.txt"
+const detailed_backup: Str = embed "issued/detailed.json"
+const detailed_text: Str = embed "issued/detailed.txt"
 
-// `text` has a paragraph for each document. Its first line is the document's title in the ledger.
-fn expect_to_read(tab: BrowserTab, backup: Str, text: Str) {
+// A new wording needs a backup of its own, with every sort of change, reason, decision and bill.
+fn backup_and_text(wording: Wording) -> (Text, Text) {
+  match wording {
+    :brief => (brief_backup, brief_text)
+    :detailed => (detailed_backup, detailed_text)
+  }
+}
+
+// The text has a paragraph for each document, whose first line is its title in the ledger.
+fn expect_to_read_as_issued(tab: BrowserTab, wording: Wording) {
+  (backup, text) = backup_and_text(wording)
+  tab.visit("/")
+  restore(tab, backup)
   var paragraphs = text.trim().split_text("\n\n").list().reversed()
   for i, _ in json.decode<Saved>(backup).register.policies {
     tab.visit("/policies/{1001 + i}")
@@ -35,16 +49,13 @@ fn expect_to_read(tab: BrowserTab, backup: Str, text: Str) {
 
 test "every sort of document reads as it did when it was issued, on the screen and in print" {
   set_time_limit(120s)
-  tab = open_tab("/")
-  restore(tab, brief_backup)
-  expect_to_read(tab, brief_backup, brief_text)
+  tab = open_blank_tab()
+  for wording in Wording.all { expect_to_read_as_issued(tab, wording) }
 }
 
 test "a document reads the same in a browser that's set to another kind of English" {
   set_time_limit(120s)
   tab = open_blank_tab()
   tab.set_language("en-GB")
-  tab.visit("/")
-  restore(tab, brief_backup)
-  expect_to_read(tab, brief_backup, brief_text)
+  for wording in Wording.all { expect_to_read_as_issued(tab, wording) }
 }

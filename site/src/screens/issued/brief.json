@@ -17,4 +17,6 @@
 {"issued_on":20641,"history":{"term":{"first":20544,"last":20908},"opening":{"holder":"Cy Nakamura","address":{"street":"9 Market Street","zone":"city"},"deductible":"high","rates":{"fee":3900,"kinds":[800,6000,1800,1500,3000,1000],"zones":[85,100,140,165],"deductibles":[115,100,88]},"items":{},"is_canceled":false},"changes":[{"effective":20578,"what":{"add":["Ring",{"kind":"art","value":5000}]},"document":3},{"effective":20610,"what":{"revalue":["Ring",6500]},"document":3}]},"premium":11000,"adjustment":-4708,"entered":{"effective":20578,"what":{"add":["Ring",{"kind":"art","value":5000}]},"document":3},"brought_back":[],"taken_out":[],"decisions":[{"change":{"effective":20610,"what":{"add":["Ring",{"kind":"jewelry","value":6500}]},"document":2},"objection":"item_already_covered","instead":[{"effective":20610,"what":{"revalue":["Ring",6500]},"document":3}]}]},
 {"issued_on":20829,"history":{"term":{"first":20544,"last":20908},"opening":{"holder":"Cy Nakamura","address":{"street":"9 Market Street","zone":"city"},"deductible":"high","rates":{"fee":3900,"kinds":[800,6000,1800,1500,3000,1000],"zones":[85,100,140,165],"deductibles":[115,100,88]},"items":{},"is_canceled":false},"changes":[{"effective":20578,"what":{"add":["Ring",{"kind":"art","value":5000}]},"document":3},{"effective":20610,"what":{"revalue":["Ring",6500]},"document":3},{"effective":20819,"what":{"rerate":{"fee":100000,"kinds":[701,5303,1907,1409,20000,0],"zones":[10,103,151,300],"deductibles":[121,97,83]}},"document":4}]},"premium":32721,"adjustment":21721,"entered":{"effective":20819,"what":{"rerate":{"fee":100000,"kinds":[701,5303,1907,1409,20000,0],"zones":[10,103,151,300],"deductibles":[121,97,83]}},"document":4},"brought_back":[],"taken_out":[],"decisions":[]},
 {"issued_on":20851,"history":{"term":{"first":20544,"last":20908},"opening":{"holder":"Cy Nakamura","address":{"street":"9 Market Street","zone":"city"},"deductible":"high","rates":{"fee":3900,"kinds":[800,6000,1800,1500,3000,1000],"zones":[85,100,140,165],"deductibles":[115,100,88]},"items":{},"is_canceled":false},"changes":[{"effective":20578,"what":{"add":["Ring",{"kind":"art","value":5000}]},"document":3},{"effective":20610,"what":{"revalue":["Ring",6500]},"document":3},{"effective":20819,"what":{"rerate":{"fee":100000,"kinds":[701,5303,1907,1409,20000,0],"zones":[10,103,151,300],"deductibles":[121,97,83]}},"document":4},{"effective":20850,"what":{"rerate":{"fee":3900,"kinds":[800,6000,1800,1500,3000,1250],"zones":[85,100,140,165],"deductibles":[115,100,88]}},"document":5}]},"premium":18805,"adjustment":-13916,"entered":{"effective":20850,"what":{"rerate":{"fee":3900,"kinds":[800,6000,1800,1500,3000,1250],"zones":[85,100,140,165],"deductibles":[115,100,88]}},"document":5},"brought_back":[],"taken_out":[],"decisions":[]},
-{"issued_on":20875,"history":{"term":{"first":20544,"last":20908},"opening":{"holder":"Cy Nakamura","address":{"street":"9 Market Street","zone":"city"},"deductible":"high","rates":{"fee":3900,"kinds":[800,6000,1800,1500,3000,1000],"zones":[85,100,140,165],"deductibles":[115,100,88]},"items":{},"is_canceled":false},"changes":[{"effective":20578,"what":{"add":["Ring",{"kind":"art","value":5000}]},"document":3},{"effective":20610,"what":{"revalue":["Ring",6500]},"document":3},{"effective":20819,"what":{"rerate":{"fee":100000,"kinds":[701,5303,1907,1409,20000,0],"zones":[10,103,151,300],"deductibles":[121,97,83]}},"document":4},{"effective":20850,"what":{"rerate":{"fee":3900,"kinds":[800,6000,1800,1500,3000,1250],"zones":[85,100,140,165],"deductibles":[115,100,88]}},"document":5},{"effective":20908,"what":{"rerate":{"fee":3900,"kinds":[800,6000,1800,1500,3000,1000],"zones":[85,100,140,165],"deductibles":[115,100,88]}},"document":6}]},"premium":18799,"adjustment":-6,"entered":{"effective":20908,"what":{"rerate":{"fee":3900,"kinds":[800,6000,1800,1500,3000,1000],"zones":[85,100,140,165],"deductibles":[115,100,88]}},"document":6},"brought_back":[],"taken_out":[],"decisions":[]}]],"rates":{"fee":3650,"kinds":[800,6000,1800,1500,3000,1000],"zones":[85,100,140,165],"deductibles":[115,100,88]}},"reports":[]}
+{"issued_on":20875,"history":{"term":{"first":20544,"last":20908},"opening":{"holder":"Cy Nakamura","address":{"street":"9 Market Street","zone":"city"},"deductible":"high","rates":{"fee":3900,"kinds":[800,6000,1800,1500,3000,1000],"zones":[85,100,140,165],"deductibles":[115,100,88]},"items":{},"is_canceled":false},"changes":[{"effective":20578,"what":{"add":["Ring",{"kind":"art","value":5000}]},"document":3},{"effective":20610,"what":{"revalue":["Ring",6500]},"document":3},{"effective":20819,"what":{"rerate":{"fee":100000,"kinds":[701,5303,1907,1409,20000,0],"zones":[10,103,151,300],"deductibles":[121,97,83]}},"document":4},{"effective":20850,"what":{"rerate":{"fee":3900,"kinds":[800,6000,1800,1500,3000,1250],"zones":[85,100,140,165],"deductibles":[115,100,88]}},"document":5},{"effective":20908,"what":{"rerate":{"fee":3900,"kinds":[800,6000,1800,1500,3000,1000],"zones":[85,100,140,165],"deductibles":[115,100,88]}},"document":6}]},"premium":18799,"adjustment":-6,"entered":{"effective":20908,"what":{"rerate":{"fee":3900,"kinds":[800,6000,1800,1500,3000,1000],"zones":[85,100,140,165],"deductibles":[115,100,88]}},"document":6},"brought_back":[],"taken_out":[],"decisions":[]},
+{"issued_on":20876,"history":{"term":{"first":20544,"last":20908},"opening":{"holder":"Cy Nakamura","address":{"street":"9 Market Street","zone":"city"},"deductible":"high","rates":{"fee":3900,"kinds":[800,6000,1800,1500,3000,1000],"zones":[85,100,140,165],"deductibles":[115,100,88]},"items":{},"is_canceled":false},"changes":[{"effective":20578,"what":{"add":["Ring",{"kind":"contents","value":5000}]},"document":7},{"effective":20819,"what":{"rerate":{"fee":100000,"kinds":[701,5303,1907,1409,20000,0],"zones":[10,103,151,300],"deductibles":[121,97,83]}},"document":4},{"effective":20850,"what":{"rerate":{"fee":3900,"kinds":[800,6000,1800,1500,3000,1250],"zones":[85,100,140,165],"deductibles":[115,100,88]}},"document":5},{"effective":20908,"what":{"rerate":{"fee":3900,"kinds":[800,6000,1800,1500,3000,1000],"zones":[85,100,140,165],"deductibles":[115,100,88]}},"document":6}]},"premium":16485,"adjustment":-2314,"entered":{"effective":20578,"what":{"add":["Ring",{"kind":"contents","value":5000}]},"document":7},"withdrawn":{"effective":20578,"what":{"add":["Ring",{"kind":"art","value":5000}]},"document":3},"withdrawn_at":0,"brought_back":[{"effective":20610,"what":{"add":["Ring",{"kind":"jewelry","value":6500}]},"document":2}],"taken_out":[{"effective":20610,"what":{"revalue":["Ring",6500]},"document":3}],"decisions":[{"change":{"effective":20610,"what":{"add":["Ring",{"kind":"jewelry","value":6500}]},"document":2},"objection":"item_already_covered","instead":[]}]},
+{"issued_on":20877,"history":{"term":{"first":20544,"last":20908},"opening":{"holder":"Cy Nakamura","address":{"street":"9 Market Street","zone":"city"},"deductible":"high","rates":{"fee":3900,"kinds":[800,6000,1800,1500,3000,1000],"zones":[85,100,140,165],"deductibles":[115,100,88]},"items":{},"is_canceled":false},"changes":[{"effective":20610,"what":{"add":["Ring",{"kind":"jewelry","value":6500}]},"document":2},{"effective":20819,"what":{"rerate":{"fee":100000,"kinds":[701,5303,1907,1409,20000,0],"zones":[10,103,151,300],"deductibles":[121,97,83]}},"document":4},{"effective":20850,"what":{"rerate":{"fee":3900,"kinds":[800,6000,1800,1500,3000,1250],"zones":[85,100,140,165],"deductibles":[115,100,88]}},"document":5},{"effective":20908,"what":{"rerate":{"fee":3900,"kinds":[800,6000,1800,1500,3000,1000],"zones":[85,100,140,165],"deductibles":[115,100,88]}},"document":6}]},"premium":23966,"adjustment":7481,"withdrawn":{"effective":20578,"what":{"add":["Ring",{"kind":"contents","value":5000}]},"document":7},"withdrawn_at":0,"brought_back":[{"effective":20610,"what":{"add":["Ring",{"kind":"jewelry","value":6500}]},"document":2}],"taken_out":[],"decisions":[]}]],"rates":{"fee":3650,"kinds":[800,6000,1800,1500,3000,1000],"zones":[85,100,140,165],"deductibles":[115,100,88]}},"reports":[]}

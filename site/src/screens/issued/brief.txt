@@ -426,3 +426,57 @@ Mar 31, 2027 1 $139.10 $119.08 −$0.06
 Premium for the year $187.99
 Billed before this $188.05
 Refund $0.06
+
+7. Corrected: Ring added at $5,000, from May 5, 2026
+Hindsight Mutual Revised policy schedule Policy 1003, document 7 Issued Feb 27, 2027
+Cy Nakamura 9 Market Street Policy year: Apr 1, 2026 – Mar 31, 2027
+Why this supersedes document 6
+Withdrawn: Ring added at $5,000, from May 5, 2026.
+Entered: Ring added at $5,000, from May 5, 2026.
+Brought back: Ring added at $6,500, from Jun 6, 2026.
+Taken out: Ring revalued to $6,500, from Jun 6, 2026.
+No longer made sense: Ring added at $6,500, from Jun 6, 2026. Dropped.
+Cover at the start of the year
+At 9 Market Street, City center, with a deductible of $1,000.
+Policy fee $39.00 a year
+Changes to that cover
+Ring added at $5,000 May 5, 2026
+Switched to new rates Jan 1, 2027
+Switched to new rates Feb 1, 2027
+Switched to new rates Mar 31, 2027
+The premium
+Period Days Old yearly rate New yearly rate Difference
+Apr 1, 2026 – May 4, 2026 34 $39.00 $39.00 $0.00
+May 5, 2026 – Jun 5, 2026 32 $100.60 $88.28 −$1.08
+Jun 6, 2026 – Dec 31, 2026 209 $119.08 $88.28 −$17.63
+Jan 1, 2027 – Jan 31, 2027 31 $1,000.00 $1,043.93 +$3.73
+Feb 1, 2027 – Mar 30, 2027 58 $139.10 $88.28 −$8.08
+Mar 31, 2027 1 $119.08 $88.28 −$0.08
+Premium for the year $164.85
+Billed before this $187.99
+Refund $23.14
+
+8. Withdrawn: Ring added at $5,000, from May 5, 2026
+Hindsight Mutual Revised policy schedule Policy 1003, document 8 Issued Feb 28, 2027
+Cy Nakamura 9 Market Street Policy year: Apr 1, 2026 – Mar 31, 2027
+Why this supersedes document 7
+Withdrawn: Ring added at $5,000, from May 5, 2026.
+Brought back: Ring added at $6,500, from Jun 6, 2026.
+Cover at the start of the year
+At 9 Market Street, City center, with a deductible of $1,000.
+Policy fee $39.00 a year
+Changes to that cover
+Ring added at $6,500 Jun 6, 2026
+Switched to new rates Jan 1, 2027
+Switched to new rates Feb 1, 2027
+Switched to new rates Mar 31, 2027
+The premium
+Period Days Old yearly rate New yearly rate Difference
+Apr 1, 2026 – May 4, 2026 34 $39.00 $39.00 $0.00
+May 5, 2026 – Jun 5, 2026 32 $88.28 $39.00 −$4.32
+Jun 6, 2026 – Dec 31, 2026 209 $88.28 $183.14 +$54.32
+Jan 1, 2027 – Jan 31, 2027 31 $1,043.93 $1,155.35 +$9.47
+Feb 1, 2027 – Mar 31, 2027 59 $88.28 $183.14 +$15.34
+Premium for the year $239.66
+Billed before this $164.85
+Charge $74.81
