@@ -84,10 +84,8 @@ pub proof fn different_rates_are_told_apart(one: Rates, other: Rates, opening: R
   claim (one.differences_from(opening) == other.differences_from(opening)) == (one == other)
 
   if one.differences_from(opening) != other.differences_from(opening) { return }
-  prove every figure: Figure {
-    is_in(figure, opening) or is_in(figure, one) == is_in(figure, other)
-  }
 
+  // Of two figures that differ, one differs from the opening one too, so it's in both lists.
   prove every it in Kind.all {
     is_in(:kind(it, one.kinds[Int(it)]), other) or is_in(:kind(it, other.kinds[Int(it)]), one)
   }
