@@ -2,22 +2,22 @@
 import fields
 import extra/data_table
 import ../rules/cover { Cover, Name }
-import ../rules/history { History }
 import ../rules/term { Day }
+import ../rules/year { Year }
 import ../words
 
 data Row { id: Text, label: Text, then: Text, now: Text, differs: Bool }
 Row is fields.Fields
 
 // `then` is none if no document had been issued yet.
-fn rows_for(then: History?, now: History, day: Day) -> List<Row> {
+fn rows_for(then: Year?, now: Year, day: Day) -> List<Row> {
   var names = Set.of(now.cover_on(day).items.keys())
-  if then is some(history) {
-    for name, _ in history.cover_on(day).items { names.add(name) }
+  if then is some(year) {
+    for name, _ in year.cover_on(day).items { names.add(name) }
   }
 
   current = facts(now, day, names)
-  earlier = then.map(history => facts(history, day, names))
+  earlier = then.map(year => facts(year, day, names))
   List.filled_by(current.size, i => {
     (label, text) = current[i]
     was = earlier.map(it => it[i].1)
@@ -26,8 +26,8 @@ fn rows_for(then: History?, now: History, day: Day) -> List<Row> {
 }
 
 // A label and a value for each line of the table.
-fn facts(history: History, day: Day, item_names: Set<Name>) -> List<(Text, Text)> {
-  cover = history.cover_on(day)
+fn facts(year: Year, day: Day, item_names: Set<Name>) -> List<(Text, Text)> {
+  cover = year.cover_on(day)
   var lines: List<(Text, Text)> = [
     ("Policyholder", cover.holder),
     ("Address", words.address(cover.address)),
@@ -37,7 +37,7 @@ fn facts(history: History, day: Day, item_names: Set<Name>) -> List<(Text, Text)
   for name in item_names { lines.push((name, describe_item(cover, name))) }
   rate = cover.yearly_rate()
   lines.push(("Yearly rate", if cover.is_canceled { "Canceled" } else { words.money(rate) }))
-  lines.push(("Cost of this day", words.money(history.term.cost_of_day(day, rate))))
+  lines.push(("Cost of this day", words.money(year.term.cost_of_day(day, rate))))
   lines
 }
 
@@ -46,7 +46,7 @@ fn describe_item(cover: Cover, name: Str) -> Text {
   "{words.dollars(item.value)} ({item.kind.label})"
 }
 
-pub view Comparison(then: History?, now: History, day: Day) {
+pub view Comparison(then: Year?, now: Year, day: Day) {
   live rows = rows_for(then, now, day)
   live columns = [
     data_table.column("label", "Cover", sortable: false, cell_class: "wrap"),

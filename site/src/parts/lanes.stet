@@ -1,8 +1,8 @@
 // The timeline's lanes: one for each thing that a policy says, with a bar for each stretch of days.
 import ../rules/cover { Address, Cover, Item }
-import ../rules/history { History }
 import ../rules/rates { Deductible }
 import ../rules/term { Day }
+import ../rules/year { Year }
 import ../words
 
 // A bar is `revised` where the old history said something else, and `struck` where only the old
@@ -17,7 +17,7 @@ type Subject = address | deductible | item(name: Text)
 // All that a cover says about a subject, which is more than a bar has room for.
 type Fact = address(Address) | deductible(Deductible) | item(Item)
 
-pub fn lanes(before: History, after: History) -> List<Lane> {
+pub fn lanes(before: Year, after: Year) -> List<Lane> {
   names = Set.of(after.item_names() + before.item_names())
   var found: List<Lane> = [
     Lane { label: "Address", bars: bars(:address, before, after) },
@@ -32,7 +32,7 @@ pub fn lanes(before: History, after: History) -> List<Lane> {
   found
 }
 
-fn bars(subject: Subject, before: History, after: History) -> List<Bar> {
+fn bars(subject: Subject, before: Year, after: Year) -> List<Bar> {
   starts = turning_days(before, after)
   var found = List<Bar>()
   for i, first in starts {
@@ -52,7 +52,7 @@ fn bars(subject: Subject, before: History, after: History) -> List<Bar> {
 }
 
 // The term's first day, and each day on which either history changes.
-fn turning_days(before: History, after: History) -> List<Day> {
+fn turning_days(before: Year, after: Year) -> List<Day> {
   var days = Set.of([after.term.first])
   for change in before.changes + after.changes { days.add(change.effective) }
 

@@ -1,6 +1,6 @@
 import messages
 import ../rules/cover { Edit }
-import ../rules/samples { bike, city, history_of, on }
+import ../rules/samples { bike, city, on, year_of }
 
 with Intl = messages.English {}
 
@@ -26,8 +26,8 @@ fn agree_on(label: Str, was: Cover, now: Cover) -> Bool {
 }
 
 test "a bar is left unmarked just where the two histories agree about its lane" {
-  before = history_of([(on(3, 1), edits[each(0..edits.size)])])
-  after = history_of([(on(5, 1), edits[each(0..edits.size)])])
+  before = year_of([(on(3, 1), edits[each(0..edits.size)])])
+  after = year_of([(on(5, 1), edits[each(0..edits.size)])])
   for lane in lanes(before, after) {
     for bar in lane.bars {
       for day in bar.first..=bar.last {

@@ -1,9 +1,10 @@
-// A policy's year in one picture, which marks where the history `after` departs from `before`.
+// A policy's year in one picture, which marks where `after` departs from `before`.
 import locale
 import time
 import ../rules/difference { by_day, by_period }
-import ../rules/history { Change, History }
+import ../rules/history { Change }
 import ../rules/term { Day, Term }
+import ../rules/year { Year }
 import ../words { Voice }
 import ./lanes { Lane, lanes }
 import ./rails { Rails }
@@ -12,9 +13,10 @@ import ./scale { day_at, middle_of, month_starts, start_of, width_of }
 
 // Any children are drawn over the tracks.
 pub view Timeline(
-  before: History,
-  after: History,
+  before: Year,
+  after: Year,
   issued: List<Day>,
+  voice: Voice,
   raised: List<Change> = [],
   children: view(),
 ) {
@@ -32,13 +34,7 @@ pub view Timeline(
     </div>
     <div class="lane clocks">
       <div class="lane-label"><span>"Reported"</span><span>"Took effect"</span></div>
-      <Rails
-        term={@term}
-        issued={issued}
-        changes={after.changes}
-        voice={Voice.current(after)}
-        raised={raised}
-      />
+      <Rails term={@term} issued={issued} changes={after.changes} voice={voice} raised={raised}/>
     </div>
     for i, lane in @all_lanes key i { <LaneRow term={@term} lane={lane}/> }
     <div class="lane">

@@ -22,6 +22,10 @@ pub data Cover {
 
 pub Cover is Json
 
+pub fn item_names(covers: [Cover]) -> List<Text> {
+  Set.of(covers.flat_map(cover => cover.items.keys())).keys()
+}
+
 pub type Edit =
   | move(to: Address)
   | add(name: Name, item: Item)

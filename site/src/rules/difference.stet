@@ -1,7 +1,7 @@
-// How the premium differs between two histories, day by day and period by period.
+// How a year's premium differs between two histories, day by day and period by period.
 import fields
-import ./history { History }
 import ./term { Day }
+import ./year { Year }
 
 // Some days in a row, with their yearly rate and their cost in the old history and in the new one.
 pub data Span { first: Day, last: Day, old_rate: Int, new_rate: Int, old_cost: Int, new_cost: Int }
@@ -12,8 +12,8 @@ pub fn Span.difference(self) -> Int { @new_cost - @old_cost }
 pub fn Span.size(self) -> Int { @last - @first + 1 }
 
 // A span for each day of the term. A first document has no old history, so that costs nothing.
-pub fn by_day(before: read History?, after: History) -> List<Span> {
-  require before is not some(history) or history.term == after.term
+pub fn by_day(before: read Year?, after: Year) -> List<Span> {
+  require before is not some(year) or year.term == after.term
   claim result.sum(span => span.new_cost) == after.premium()
   claim result.sum(span => span.old_cost) == (before?.premium() else 0)
 
@@ -41,7 +41,7 @@ pub fn by_day(before: read History?, after: History) -> List<Span> {
     Span {
       first: day,
       last: day,
-      old_rate: if before is some(history) { history.cover_on(day).yearly_rate() } else { 0 },
+      old_rate: if before is some(year) { year.cover_on(day).yearly_rate() } else { 0 },
       new_rate: after.cover_on(day).yearly_rate(),
       old_cost: old_costs[i],
       new_cost: new_costs[i],

@@ -1,8 +1,8 @@
-import ./samples { city, history_of, on }
+import ./samples { city, on, year_of }
 
 test "a late move costs more from its day until the policy was canceled" {
-  before = history_of([(on(4, 1), :cancel)])
-  after = history_of([(on(3, 1), :move(city)), (on(4, 1), :cancel)])
+  before = year_of([(on(4, 1), :cancel)])
+  after = year_of([(on(3, 1), :move(city)), (on(4, 1), :cancel)])
   days = by_day(before, after)
   expect days.size == 365
   expect [58, 59, 89, 90].map(i => days[i].difference()) == [0, 36, 36, 0]
@@ -15,6 +15,6 @@ test "a late move costs more from its day until the policy was canceled" {
 }
 
 test "a first document charges for every day" {
-  periods = by_period(by_day(none, history_of([])))
+  periods = by_period(by_day(none, year_of([])))
   expect periods.map(it => (it.size(), it.difference())) == [(365, 365_00)]
 }

@@ -1,10 +1,26 @@
 // One account of a policy's year: the cover that it opened with, and its changes in date order.
 import json { Json }
-import ./cover { Cover, Edit, Name }
+import ./cover { Cover, Edit, Name, item_names }
 import ./term { Day, Term }
+import ./year { Year }
 
 // `document` is the number of the document that first recorded the change.
 pub data Change { effective: Day, what: Edit, document: Size }
+
+pub spec fn is_in_date_order(changes: [Change]) -> Bool {
+  every j, later in changes {
+    every i in 0..j { changes[i].effective <= later.effective }
+  }
+}
+
+// How many of the changes have taken effect by `day`. A change counts from the start of its day.
+pub fn count_by(changes: [Change], day: Int) -> Size {
+  proved require is_in_date_order(changes)
+  claim result <= changes.size
+  claim every i, change in changes { (i < result) == (change.effective <= day) }
+
+  changes.find_where(change => change.effective > day) else changes.size
+}
 
 // `covers[i]` is the cover that `changes[i]` was made to, and the last is what they all leave.
 pub type History {
@@ -17,9 +33,7 @@ pub type History {
     @covers[i].after(change.what) returns _ and @covers[i + 1] == @covers[i].after(change.what)
   }
   claim every change in @changes { @term.has(change.effective) }
-  claim every j, later in @changes {
-    every i in 0..j { @changes[i].effective <= later.effective }
-  }
+  claim is_in_date_order(@changes)
   // Every change makes sense where it stands.
   claim every i, change in @changes {
     @covers[i].objection_to(change.what) returns _ and @covers[i].objection_to(change.what) is none
@@ -56,49 +70,18 @@ fn History.accepts(self, change: Change) -> Bool {
   is_in_order and @term.has(change.effective) and @closing().objection_to(change.what) is none
 }
 
-// How many of the changes have taken effect by `day`. A change counts from the start of its day.
-pub fn History.count_by(self, day: Int) -> Size {
-  claim result <= @changes.size
-  claim every i, change in @changes { (i < result) == (change.effective <= day) }
-
-  @changes.find_where(change => change.effective > day) else @changes.size
-}
-
-pub fn History.cover_on(self, day: Int) -> read Cover { @covers[@count_by(day)] }
+pub fn History.cover_on(self, day: Int) -> read Cover { @covers[count_by(@changes, day)] }
 
 // The items that are on the policy at any time, in the order that they came.
-pub fn History.item_names(self) -> List<Text> {
-  Set.of(@covers.flat_map(cover => cover.items.keys())).keys()
-}
+pub fn History.item_names(self) -> List<Text> { item_names(@covers) }
 
-// What each day of the term costs.
-pub fn History.daily_costs(self) -> List<Int> {
-  claim result.size == @term.size()
-  claim every i, cost in result {
-    cost == @term.cost_of_day(@term.first + i, @cover_on(@term.first + i).yearly_rate())
-  }
-
-  rates = @covers.map(cover => cover.yearly_rate())
-  List.filled_by(@term.size(), i => {
-    day = @term.first + i
-    @term.cost_of_day(day, rates[@count_by(day)])
-  })
-}
+pub fn History.year(self) -> Year { Year.of(@term, @changes, @covers) }
 
 pub fn History.premium(self) -> Int {
   // So a policy's refunds can never come to more than its charges.
   claim result >= 0
 
-  @daily_costs().sum()
-}
-
-// However the odd cents fall, a year with no changes costs exactly its yearly rate.
-pub proof fn an_unchanged_year_costs_its_rate(history: History) {
-  require history.changes.is_empty()
-  claim history.premium() == history.opening().yearly_rate()
-
-  (costs, rate) = (history.daily_costs(), history.opening().yearly_rate())
-  prove every days in 0..costs.size + 1 { costs[..days].sum() == rate * days / costs.size }
+  @year().premium()
 }
 
 // Once an item has been removed, no history revalues it or removes it again, unless it was added

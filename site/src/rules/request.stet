@@ -1,5 +1,5 @@
 // What an administrator asks of a history, and where that puts each change.
-import ./history { Change, History }
+import ./history { Change, History, is_in_date_order }
 import ./trail {
   Line, Mark, Trail, have_own_ids, in_role, is_by_date, is_lined_up, is_undone, to_replay, were_in,
 }
@@ -108,10 +108,4 @@ fn slip_in(edit lines: List<Line>, mark: Mark) {
   spec (earlier, later) = (lines[..place], lines[place..])
   prove in_role(earlier, :entered) == [] and in_role(later, :entered) == []
   lines.insert(place, Line { mark, role: :entered })
-}
-
-pub spec fn is_in_date_order(changes: [Change]) -> Bool {
-  every j, later in changes {
-    every i in 0..j { changes[i].effective <= later.effective }
-  }
 }

@@ -7,6 +7,7 @@ import ./replay { Answers, Decision, Replay, replay }
 import ./request { Request }
 import ./term { Day, Term }
 import ./trail { Trail, to_replay }
+import ./year { Year }
 
 pub const bike = Item { kind: :bicycle, value: 2000 }
 pub const cello = Item { kind: :instrument, value: 10_000 }
@@ -42,6 +43,8 @@ pub fn history_of(changes: [(Day, Edit)]) -> History {
 
   history
 }
+
+pub fn year_of(changes: [(Day, Edit)]) -> Year { history_of(changes).year() }
 
 pub fn change(effective: Day, what: Edit, document: Int = 2) -> Change {
   Change { effective, what, document }

@@ -49,7 +49,7 @@ pub view DayPanel(policy: Policy, day: Day, then: Int?, edit against: Int?, on.p
         </select>
       </label>
     </div>
-    <Comparison then={@earlier?.history} now={policy.latest().history} day={day}/>
+    <Comparison then={@earlier?.history.year()} now={policy.latest().history.year()} day={day}/>
     if then is some(number) and @earlier is some(document) {
       <Sources then={number} old_premium={document.premium} policy={policy}/>
     } else {

@@ -8,7 +8,7 @@ import ../parts/standing { StandingBadge, standing_of }
 import ../parts/timeline { DayCursor, Legend, Timeline }
 import ../rules/policy { Policy }
 import ../rules/term { Day }
-import ../words
+import ../words { Voice }
 import ./change_list { ChangeList }
 import ./day_panel { DayPanel }
 import ./ledger { Ledger, Totals }
@@ -67,7 +67,12 @@ view Overview(number: Int, policy: Policy, first_shown: Day) {
       </hgroup>
       <Legend before="As known then" after="As known now"/>
     </header>
-    <Timeline before={@earlier} after={@history} issued={@issued}>
+    <Timeline
+      before={@earlier.year()}
+      after={@history.year()}
+      issued={@issued}
+      voice={Voice.current(@history)}
+    >
       <DayCursor term={@history.term} day={edit @day}/>
     </Timeline>
   </section>

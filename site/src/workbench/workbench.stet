@@ -135,13 +135,16 @@ view Bench(
       <Legend before="As it stands" after="With this change"/>
     </header>
     <Timeline
-      before={@history}
-      after={@replayed?.history else @history}
+      before={@history.year()}
+      after={(@replayed?.history else @history).year()}
       issued={@issued}
+      voice={Voice.current(@history)}
       raised={@raised}
     />
   </section>
-  if @draft is some(document) { <Working before={@history} after={document.history}/> }
+  if @draft is some(document) {
+    <Working before={@history.year()} after={document.history.year()}/>
+  }
 }
 
 view Bill(seen: Int, draft: Document?, hold_up: Text, on.issue) {

@@ -2,14 +2,14 @@
 import widgets/tabs
 import ../parts/span_table { DayTable, PeriodTable }
 import ../rules/difference { by_day, by_period }
-import ../rules/history { History }
+import ../rules/year { Year }
 
 table Grain | label: Str {
   period    | "By period"
   day       | "Day by day"
 }
 
-pub view Working(before: History, after: History) {
+pub view Working(before: Year, after: Year) {
   var grain = Grain.period
 
   live days = by_day(before, after)
