@@ -4,7 +4,7 @@ test "on any first visit, each example is in force, and its report is late" (tod
   register = example_register(today)
   for report in example_reports(today) {
     policy = register.policy(report.policy) else panic("a report has no policy")
-    expect policy.term().has(today) and policy.latest().issued_on <= today
-    expect policy.term().has(report.effective) and report.effective < policy.latest().issued_on
+    expect policy.terms().has(today) and policy.latest().issued_on <= today
+    expect policy.terms().has(report.effective) and report.effective < policy.latest().issued_on
   }
 }

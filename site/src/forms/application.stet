@@ -4,6 +4,7 @@ import ../rules/cover { Address, Cover, Item, Name }
 import ../rules/history { History }
 import ../rules/rates { Deductible, Kind, Rates, Zone }
 import ../rules/term { Term }
+import ../rules/terms { Terms }
 import ./typed { Gap, read_name, read_value, spelled_as_before }
 
 pub data ItemLine { key id: Int, name: Text = "", kind: Kind = :contents, value: Int? = none }
@@ -26,7 +27,7 @@ pub fn Application.to_history(self, rates: Rates) -> History {
   address = Address { street: read_name(@street, "the address"), zone: @zone }
   starts = @starts else fail Gap { message: "Enter the first day of cover." }
   term = Term.beginning(starts) else fail Gap { message: "Choose an earlier first day." }
-  History(term, Cover {
+  History(Terms(term), Cover {
     holder,
     address,
     deductible: @deductible,

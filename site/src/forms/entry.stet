@@ -34,7 +34,7 @@ pub data Entry {
 }
 
 pub fn Entry.blank(history: History, today: Day, rates: Rates) -> Entry {
-  day = history.term.nearest(today)
+  day = history.terms.nearest(today)
   cover = history.cover_on(day)
   date = time.Date.from_day_number(day)
   Entry { date, zone: cover.address.zone, deductible: cover.deductible, rates }
@@ -65,7 +65,7 @@ pub fn Entry.saying(self, day: Day, what: Edit) -> Entry {
 // A new item is spelled as it was before, in the history or among `other_names`.
 pub fn Entry.to_change(self, history: History, document: Int, other_names: [Text] = []) -> Change {
   date = @date else fail Gap { message: "Enter the day that it took effect." }
-  if not history.term.has(date.day_number()) {
+  if not history.terms.has(date.day_number()) {
     fail Gap { message: "Choose a day in the policy's year." }
   }
 

@@ -18,8 +18,8 @@ pub view EntryForm(history: History, edit entry: Entry) {
       "Took effect on"
       <input
         type="date"
-        min="{time.Date.from_day_number(history.term.first)}"
-        max="{time.Date.from_day_number(history.term.last)}"
+        min="{time.Date.from_day_number(history.terms.opening.first)}"
+        max="{time.Date.from_day_number(history.terms.latest().last)}"
         value={edit @entry.date}
       />
     </label>

@@ -10,9 +10,9 @@ pub table Standing | label: Str    | tone: Literal {
 }
 
 pub fn standing_of(history: History, today: Day) -> Standing {
-  if history.cover_on(max(today, history.term.first)).is_canceled { return :canceled }
-  if today < history.term.first { return :not_started }
-  if today > history.term.last { :expired } else { :in_force }
+  if history.cover_on(max(today, history.terms.opening.first)).is_canceled { return :canceled }
+  if today < history.terms.opening.first { return :not_started }
+  if today > history.terms.latest().last { :expired } else { :in_force }
 }
 
 pub view StandingBadge(standing: Standing) {

@@ -27,7 +27,7 @@ pub spec fn all_decided(outcomes: [Outcome]) -> [Decision] {
 pub spec fn is_account(outcomes: [Outcome], document: Document, before: History) -> Bool {
   lines = outcomes.map(it => it.line)
   were_in(lines).map(line => line.mark.change) == before.changes
-    and document.history.term == before.term
+    and document.history.terms == before.terms
     and document.history.opening() == before.opening()
     and in_role(lines, :entered) == listed(document.entered)
     and in_role(lines, :withdrawn) == listed(document.withdrawn)
@@ -71,7 +71,7 @@ pub spec fn was_issued_for(
 ) -> Bool {
   if not (trail.is_for(before) and request.is_valid_for(before)) { return false }
   lines = request.line_up(before, trail)
-  document.history.term == before.term
+  document.history.terms == before.terms
     and document.history.opening() == before.opening()
     and document.entered == request.entered
     and document.withdrawn == request.withdrawn_from(before)
@@ -90,9 +90,11 @@ pub spec fn are_the_turns_of(steps: [Step], lines: [Line], document: Document) -
     and every i, step in steps {
       kept = steps[..i].flat_map(it => it.kept()).size
       step.change == turns[i].mark.change
-        and kept < document.history.covers.size
+        and kept <= document.history.changes.size
         and match step.verdict {
-          :fits => document.history.covers[kept].objection_to(step.change.what) is none
+          :fits => document.history.cover_after(kept, step.change.effective)
+              .objection_to(step.change.what)
+            is none
           :decided(decision) => is_called_for(decision, turns[i], document.history, kept)
           :raised(_) => false
         }
@@ -116,7 +118,7 @@ pub fn account_for(document: Document, before: History, trail: Trail) -> List<Ou
   proved require trail.is_for(before)
   claim if result is some(outcomes) {
     is_account(outcomes, document, before)
-      and is_lined_up(outcomes.map(it => it.line), trail, before.term)
+      and is_lined_up(outcomes.map(it => it.line), trail, before.terms)
   }
 
   // A document that came of a replay always has an account, and it's of that very replay.
@@ -160,7 +162,7 @@ fn account_by(
   proved require request.entered == document.entered
   claim if result is some(outcomes) {
     is_account(outcomes, document, before)
-      and is_lined_up(outcomes.map(it => it.line), trail, before.term)
+      and is_lined_up(outcomes.map(it => it.line), trail, before.terms)
   }
 
   claim every steps: List<Step> {
@@ -179,7 +181,7 @@ fn account_by(
     }
   }
 
-  is_whole = document.history.term == before.term
+  is_whole = document.history.terms == before.terms
     and document.history.opening() == before.opening()
     and document.withdrawn == request.withdrawn_from(before)
     and document.brought_back == in_role(lines, :brought_back)
@@ -225,8 +227,10 @@ fn decision_about(line: Line, document: Document, kept: Int, decided: Int) -> De
 // A decision is about a change that was replayed, and that met its very objection after the first
 // `kept` changes. That tells apart two changes that are alike, if only one of them made sense.
 pub fn is_called_for(decision: Decision, line: Line, history: History, kept: Int) -> Bool {
+  change = decision.change
   is_about(decision, line)
-    and history.covers.get(kept)?.objection_to(decision.change.what) == decision.objection
+    and 0 <= kept <= history.changes.size
+    and history.cover_after(kept, change.effective).objection_to(change.what) == decision.objection
 }
 
 pub fn is_about(decision: Decision, line: Line) -> Bool {

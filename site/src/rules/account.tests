@@ -18,7 +18,7 @@ fn is_accounted_for(document: Document) -> Bool {
 }
 
 fn with_opening(history: History, opening: Cover) -> History {
-  var altered = History(history.term, opening)
+  var altered = History(history.terms, opening)
   for it in history.changes { expect altered.push(it) }
   altered
 }

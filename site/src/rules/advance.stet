@@ -2,17 +2,17 @@
 import ./account { Outcome, all_kept, is_about }
 import ./history { Change }
 import ./replay { Decision }
-import ./term { Term }
+import ./terms { Terms }
 import ./trail { Mark, Place, Ruling, Trail, is_lined_up }
 
-pub fn advance(trail: Trail, outcomes: [Outcome], term: Term) -> Trail {
-  proved require is_lined_up(outcomes.map(it => it.line), trail, term)
+pub fn advance(trail: Trail, outcomes: [Outcome], terms: Terms) -> Trail {
+  proved require is_lined_up(outcomes.map(it => it.line), trail, terms)
   proved require every it in outcomes {
     it.decision is not some(decision) or is_about(decision, it.line)
   }
 
   claim result.present().map(mark => mark.change) == all_kept(outcomes)
-  claim every place in result.places { term.has(place.mark.change.effective) }
+  claim every place in result.places { terms.has(place.mark.change.effective) }
   claim result.places.is_sorted_by(place => place.mark.change.effective)
   claim comes_after(result, trail, outcomes)
 
@@ -23,7 +23,7 @@ pub fn advance(trail: Trail, outcomes: [Outcome], term: Term) -> Trail {
     invariant places.filter(it => not it.is_displaced).map(it => it.mark.change)
       == all_kept(outcomes[..done])
     invariant every place in places {
-      term.has(place.mark.change.effective) and place.mark.id < next_id
+      terms.has(place.mark.change.effective) and place.mark.id < next_id
     }
 
     invariant every place in places {

@@ -1,6 +1,8 @@
 // What a customer is sent. A document has its own copy of the history, so it stands by itself.
 import json { Json }
 import ./history { Change, History }
+import ./rates { Rates }
+import ./renewing { obstacle_to_renewing }
 import ./replay { Answers, Decision, replay }
 import ./request { Request }
 import ./term { Day }
@@ -12,6 +14,7 @@ pub type Wording = brief | detailed
 
 pub const current_wording = Wording.detailed
 
+// `history`, `premium` and `adjustment` are those of all the years that the policy had by then.
 // `adjustment` is a charge if it's positive, and a refund if it's negative. `brought_back` and
 // `taken_out` are what came of undoing the decisions that were made when `withdrawn` was entered.
 // `withdrawn_at` is where that stood in the superseded history, which older documents don't say.
@@ -32,7 +35,7 @@ pub data Document {
 
 pub Document is Json
 
-pub type Refusal = out_of_date | invalid_request | senseless | undecided
+pub type Refusal = out_of_date | invalid_request | senseless | undecided | not_renewable
 
 // A policy's first document, which charges for the whole year.
 pub fn Document.first(history: History, today: Day) -> Document {
@@ -42,7 +45,40 @@ pub fn Document.first(history: History, today: Day) -> Document {
   Document { issued_on: today, history, premium, adjustment: premium, wording: current_wording }
 }
 
-// The document that would supersede this one.
+// The document that would follow this one, to renew the policy at these rates.
+pub fn Document.renewal(self, rates: Rates, today: Day) -> Document {
+  claim succeeds == (obstacle_to_renewing(@history, today) is none)
+  claim if succeeds { identical(result.history, @history.renewed(rates)) }
+  claim if succeeds {
+    follows(result, self) and result.renews(@history) and result.wording == current_wording
+  }
+
+  if obstacle_to_renewing(@history, today) is not none { fail Refusal.not_renewable }
+  history = @history.renewed(rates)
+  premium = history.premium()
+  Document {
+    issued_on: max(today, @issued_on),
+    history,
+    premium,
+    adjustment: premium - @premium,
+    wording: current_wording,
+  }
+}
+
+// Whether this adds a year to `before`, and does nothing else.
+pub fn Document.renews(self, before: History) -> Bool {
+  @history.terms.count() == before.terms.count() + 1
+    and @history.terms.continues(before.terms)
+    and @history.opening() == before.opening()
+    and @history.changes == before.changes
+    and @entered is none
+    and @withdrawn is none
+    and @brought_back.is_empty()
+    and @taken_out.is_empty()
+    and @decisions.is_empty()
+}
+
+// The document that would follow this one, to carry out a request.
 pub fn Document.next(
   self,
   trail: Trail,
@@ -55,6 +91,9 @@ pub fn Document.next(
   claim succeeds
     == (request.is_valid_for(@history) and can_issue(@history, trail, request, answers))
   claim if succeeds { follows(result, self) and result.wording == current_wording }
+
+  // No request adds, alters or removes a renewal.
+  claim if succeeds { result.history.terms == @history.terms }
 
   // The history and the reasons are just those of the replay.
   claim if succeeds {
@@ -147,7 +186,7 @@ spec fn can_issue(history: History, trail: Trail, request: Request, answers: Ans
 // Whether a document can come straight after `previous`.
 pub fn follows(document: Document, previous: Document) -> Bool {
   document.issued_on >= previous.issued_on
-    and document.history.term == previous.history.term
+    and document.history.terms.continues(previous.history.terms)
     and document.premium == document.history.premium()
     and i128(previous.premium) + document.adjustment == document.premium
 }

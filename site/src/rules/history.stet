@@ -1,7 +1,9 @@
-// One account of a policy's year: the cover that it opened with, and its changes in date order.
+// One account of a policy's years: the cover that it opened with, and its changes in date order.
 import json { Json }
 import ./cover { Cover, Edit, Name, item_names }
+import ./rates { Rates }
 import ./term { Day, Term }
+import ./terms { Renewal, Terms }
 import ./year { Year }
 
 // `document` is the number of the document that first recorded the change.
@@ -22,30 +24,48 @@ pub fn count_by(changes: [Change], day: Int) -> Size {
   changes.find_where(change => change.effective > day) else changes.size
 }
 
-// `covers[i]` is the cover that `changes[i]` was made to, and the last is what they all leave.
+// `covers[i]` is the cover that the first `i` changes left. A year that begins before the next
+// change sets its own rates, which `cover_after` allows for.
 pub type History {
-  pub readonly term: Term,
+  pub readonly terms: Terms,
   pub readonly changes: List<Change>,
   pub readonly covers: List<Cover>,
 }
   claim @covers.size == @changes.size + 1
-  claim every i, change in @changes {
-    @covers[i].after(change.what) returns _ and @covers[i + 1] == @covers[i].after(change.what)
-  }
-  claim every change in @changes { @term.has(change.effective) }
+  claim every change in @changes { @terms.has(change.effective) }
   claim is_in_date_order(@changes)
-  // Every change makes sense where it stands.
   claim every i, change in @changes {
-    @covers[i].objection_to(change.what) returns _ and @covers[i].objection_to(change.what) is none
+    since = if i == 0 { @terms.opening.first } else { @changes[i - 1].effective }
+    leads_to(@terms.carry(@covers[i], since, change.effective), change.what, @covers[i + 1])
   }
 
-pub fn History.new(term: Term, opening: Cover) -> History {
-  History { term, changes: [], covers: [opening] }
+// Every change makes sense where it stands.
+spec fn leads_to(met: Cover, what: Edit, left: Cover) -> Bool {
+  met.objection_to(what) returns _
+    and met.objection_to(what) is none
+    and met.after(what) returns _
+    and left == met.after(what)
+}
+
+pub fn History.new(terms: Terms, opening: Cover) -> History {
+  History { terms, changes: [], covers: [opening] }
 }
 
 pub fn History.opening(self) -> read Cover { @covers[0] }
 
-pub fn History.closing(self) -> read Cover { @covers[@changes.size] }
+// The cover on the last day of the latest year.
+pub fn History.closing(self) -> Cover { @cover_after(@changes.size, @terms.latest().last) }
+
+// The cover on `day`, going by just the first `count` changes.
+pub fn History.cover_after(self, count: Size, day: Int) -> Cover {
+  since = if count == 0 { @terms.opening.first } else { @changes[count - 1].effective }
+  @terms.carry(@covers[count], since, day)
+}
+
+pub fn History.cover_on(self, day: Int) -> Cover { @cover_after(count_by(@changes, day), day) }
+
+// The cover that a change on `day` would meet, if it came after all the others.
+pub fn History.met_on(self, day: Int) -> Cover { @cover_after(@changes.size, day) }
 
 // Adds a change after all the others, or returns false if it doesn't belong there.
 pub fn History.push(edit self, change: Change) -> Bool {
@@ -53,35 +73,74 @@ pub fn History.push(edit self, change: Change) -> Bool {
   claim if result { extends(self, old self, [change]) } else { identical(self, old self) }
 
   if not @accepts(change) { return false }
-  @covers.push(@closing().after(change.what))
+  @covers.push(@met_on(change.effective).after(change.what))
   @changes.push(change)
   true
 }
 
 // Whether `later` is `earlier` with these changes added at its end.
 pub spec fn extends(later: History, earlier: History, added: [Change]) -> Bool {
-  later.term == earlier.term
+  later.terms == earlier.terms
     and later.changes == earlier.changes + added
     and every i, cover in earlier.covers { identical(later.covers[i], cover) }
 }
 
 fn History.accepts(self, change: Change) -> Bool {
   is_in_order = @changes.last() is not some(last) or last.effective <= change.effective
-  is_in_order and @term.has(change.effective) and @closing().objection_to(change.what) is none
+  is_in_order
+    and @terms.has(change.effective)
+    and @met_on(change.effective).objection_to(change.what) is none
 }
 
-pub fn History.cover_on(self, day: Int) -> read Cover { @covers[count_by(@changes, day)] }
+// This history with one more year, which starts at these rates.
+pub fn History.renewed(self, rates: Rates) -> History {
+  claim result.terms.opening == @terms.opening
+    and result.terms.renewals == @terms.renewals + [Renewal { term: @terms.next(), rates }]
+  claim result.changes == @changes and identical(result.covers, @covers)
+
+  terms = @terms.renewed(Renewal { term: @terms.next(), rates }) else panic("a day was skipped")
+  History { terms, changes: @changes, covers: @covers }
+}
 
 // The items that are on the policy at any time, in the order that they came.
 pub fn History.item_names(self) -> List<Text> { item_names(@covers) }
 
-pub fn History.year(self) -> Year { Year.of(@term, @changes, @covers) }
+// A change on a year's first day follows the renewal, so it isn't in the year's opening cover.
+pub fn History.year(self, index: Size) -> Year {
+  require index < @terms.count()
+  claim result.term == @terms.at(index)
+  claim result.changes == @changes.filter(change => @terms.at(index).has(change.effective))
 
+  term = @terms.at(index)
+  (from, to) = (count_by(@changes, term.first - 1), count_by(@changes, term.last))
+  covers: List<Cover> = [@cover_after(from, term.first)]
+  Year.of(term, @changes[from..to], covers + @covers[from + 1..to + 1])
+}
+
+// The year that has this day, or else the nearest.
+pub fn History.year_on(self, day: Int) -> Year { @year(@terms.year_on(day)) }
+
+// What all the years cost together.
 pub fn History.premium(self) -> Int {
   // So a policy's refunds can never come to more than its charges.
   claim result >= 0
 
-  @year().premium()
+  List.filled_by(@terms.count(), index => @year(index).premium()).sum()
+}
+
+// Whatever its changes are, each year opens with the cover that the year before closed with, at the
+// rates that it was renewed at.
+pub proof fn a_year_opens_as_the_last_one_closed(history: History, index: Size) {
+  require 1 <= index < history.terms.count()
+
+  spec rates = history.terms.renewals[index - 1].rates
+  claim history.year(index).opening() == Cover { ..history.year(index - 1).closing(), rates }
+}
+
+// The cover that a year is priced and shown by is the one that the replay judged its changes by.
+pub proof fn a_year_has_the_cover_of_its_days(history: History, index: Size, day: Day) {
+  require index < history.terms.count() and history.terms.at(index).has(day)
+  claim history.year(index).cover_on(day) == history.cover_on(day)
 }
 
 // Once an item has been removed, no history revalues it or removes it again, unless it was added
@@ -106,22 +165,38 @@ pub proof fn nothing_is_done_to_a_gone_item(
     nothing_is_done_to_a_gone_item(history, name, removal, previous)
   }
 
-  prove not history.covers[previous].after(history.changes[previous].what).items.has(name)
+  change = history.changes[previous]
+  prove not history.cover_after(previous, change.effective).after(change.what).items.has(name)
 }
 
-pub data SavedHistory { term: Term, opening: Cover, changes: List<Change> }
+// `term` is the first year.
+pub data SavedHistory {
+  term: Term,
+  opening: Cover,
+  changes: List<Change>,
+  renewals: List<Renewal> = [],
+}
+
 pub SavedHistory is Json
 
 // Loading makes the changes again one at a time, so it rejects a history that makes no sense.
 pub History is StandIn {
   fn stand_in(self) -> SavedHistory {
-    SavedHistory { term: @term, opening: @opening(), changes: @changes }
+    SavedHistory {
+      term: @terms.opening,
+      opening: @opening(),
+      changes: @changes,
+      renewals: @terms.renewals,
+    }
   }
 
   fn from_stand_in(take saved: SavedHistory) -> History? {
     claim if result is some(history) { history.stand_in() == saved }
 
-    var history = History(saved.term, saved.opening)
+    var terms = Terms(saved.term)
+    for renewal in saved.renewals { terms = try terms.renewed(renewal) }
+
+    var history = History(terms, saved.opening)
     for change in saved.changes {
       if not history.push(change) { return none }
     }

@@ -1,7 +1,7 @@
 // Proves that the page reads back each document that it issues just as it was decided.
 import ./account { account_for, are_the_turns_of, is_about, tells_of, was_issued_for }
 import ./document { Document }
-import ./replay { Answers, replay }
+import ./replay { Answers, has_met, replay }
 import ./request { Request }
 import ./term { Day }
 import ./trail { Trail }
@@ -28,10 +28,7 @@ pub proof fn an_issued_document_is_accounted_for(
   spec turns = lines.filter(line => line.role.is_in)
   prove steps.size == turns.size and every i, step in steps { step.change == turns[i].mark.change }
   prove every i, step in steps {
-    identical(
-      issued.history.covers.get(steps[..i].flat_map(it => it.kept()).size),
-      some(step.cover),
-    )
+    has_met(step, issued.history, steps[..i].flat_map(it => it.kept()).size)
   }
 
   prove every line in turns {

@@ -1,14 +1,16 @@
-// A policy is its documents. The last one is in force, and supersedes all the others.
+// A policy is its documents. The last one has its history as it's known now.
 import json { Json }
 import ./account { reasons_balance }
 import ./cover { Cover }
 import ./document { Document, Refusal, follows }
 import ./history { History }
 import ./issuing { an_issued_document_is_accounted_for }
+import ./rates { Rates }
 import ./replay { Answers }
 import ./request { Request }
 import ./retrace { Retraced, is_true_to, retrace }
 import ./term { Day, Term }
+import ./terms { Terms }
 import ./trail { Trail }
 
 pub type Policy { pub readonly documents: List<Document> } where documents.size >= 1
@@ -19,6 +21,10 @@ pub type Policy { pub readonly documents: List<Document> } where documents.size 
   claim every j, later in @documents {
     every i in 0..j { @documents[i].issued_on <= later.issued_on }
   }
+  // No renewal is ever corrected or withdrawn.
+  claim every j in 1..@documents.size {
+    @documents[j].history.terms.continues(@documents[j - 1].history.terms)
+  }
   // A document that's been issued is never rewritten or removed.
   claim every method { keeps_documents(old self, self) }
 
@@ -28,14 +34,14 @@ pub spec fn keeps_documents(was: Policy, now: Policy) -> Bool {
 
 pub fn Policy.new(term: Term, cover: Cover, today: Day) -> Policy {
   claim result.documents.size == 1 and result.latest().issued_on == today
-  claim result.term() == term and result.latest().history.covers == [cover]
+  claim result.terms() == Terms(term) and result.latest().history.covers == [cover]
 
-  Policy { documents: [Document.first(History(term, cover), today)] }
+  Policy { documents: [Document.first(History(Terms(term), cover), today)] }
 }
 
 pub fn Policy.latest(self) -> read Document { @documents[@documents.size - 1] }
 
-pub fn Policy.term(self) -> Term { @latest().history.term }
+pub fn Policy.terms(self) -> read Terms { @latest().history.terms }
 
 // Whether this is `earlier`, with any documents that have been issued since.
 pub fn Policy.continues(self, earlier: Policy) -> Bool {
@@ -51,7 +57,7 @@ pub fn Policy.document(self, number: Int) -> read Document? {
   @documents.get(number - 1)
 }
 
-// The number of the document that was in force at the end of `day`, if there was one yet.
+// The number of the last document that had been issued by the end of `day`, if there was one yet.
 pub fn Policy.known_on(self, day: Int) -> Int? {
   claim every i, document in @documents { (i < (result else 0)) == (document.issued_on <= day) }
 
@@ -99,6 +105,26 @@ pub fn Policy.amend(edit self, request: Request, answers: Answers, today: Day) {
   issued = @latest().next(@trail(), request, answers, today)
   proof an_issued_document_is_accounted_for(latest, trail, request, answers, today, issued)
   @documents.push(issued)
+  prove identical(@documents[..@documents.size - 1], old @documents)
+}
+
+// Issues the document that adds a year.
+pub fn Policy.renew(edit self, rates: Rates, today: Day) {
+  spec latest = (old self).latest()
+  claim succeeds == (latest.renewal(rates, today) succeeds)
+  claim if fails { identical(self, old self) }
+  claim if succeeds {
+    identical(@documents, old @documents + [latest.renewal(rates, today)])
+  }
+
+  // No decision is forgotten because of it.
+  claim if succeeds {
+    if (old self).retraced() returns was {
+      if @retraced() returns now { identical(now, was) }
+    }
+  }
+
+  @documents.push(@latest().renewal(rates, today))
   prove identical(@documents[..@documents.size - 1], old @documents)
 }
 

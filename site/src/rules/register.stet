@@ -1,4 +1,4 @@
-// All the policies, and the rates that a new one is given.
+// All the policies, and the rates that a new one or a renewal is given.
 import json { Json }
 import ./cover { Cover }
 import ./document { Refusal }
@@ -66,6 +66,27 @@ pub fn Register.amend(
 
   if @policy(number) != seen { fail Refusal.out_of_date }
   @policies[number - first_policy_number].amend(request, answers, today)
+}
+
+// `seen` and `rates` are what the administrator was looking at, which another tab may have altered.
+pub fn Register.renew(edit self, number: Int, seen: Policy, rates: Rates, today: Day) {
+  claim every i, other in old @policies {
+    first_policy_number + i == number or @policies[i] == other
+  }
+
+  // The policy with that number is renewed at the current rates, just if both are as they were
+  // seen.
+  claim match (old self).policy(number) {
+    none => fails
+    some(was) => {
+      succeeds == (seen == was and rates == @rates and was.latest().renewal(@rates, today) succeeds)
+        and @policy(number)?.documents
+          == was.documents + if succeeds { [was.latest().renewal(@rates, today)] } else { [] }
+    }
+  }
+
+  if @policy(number) != seen or @rates != rates { fail Refusal.out_of_date }
+  @policies[number - first_policy_number].renew(rates, today)
 }
 
 // How many documents would be lost, if `other` took this register's place.

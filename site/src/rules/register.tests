@@ -77,7 +77,7 @@ fn opening_model() -> Model { Model.of(dollar_a_day()) }
 
 fn request_for(visit: Visit, policy: Policy) -> Request {
   count = policy.latest().history.changes.size
-  effective = days_of(policy.term())[visit.day]
+  effective = days_of(policy.terms().opening)[visit.day]
   document = policy.documents.size + 1
   Request {
     entered: visit.happening.map(it => Change { effective, what: edit_for(it), document }),
@@ -179,7 +179,7 @@ fn check_against_the_model(visits: [Visit], term: Term = year_2026, old_visits: 
     expect (latest.entered, latest.withdrawn) == (request.entered, upshot.withdrawn)
     expect (latest.brought_back, latest.taken_out) == (upshot.brought_back, upshot.taken_out)
     costs = model_costs(opening_model(), term, latest.history.changes)
-    expect latest.history.year().daily_costs() == costs
+    expect latest.history.year(0).daily_costs() == costs
     expect after.documents.sum(it => it.adjustment) == costs.sum()
     for day in days_of(term) {
       expect Model.of(latest.history.cover_on(day))

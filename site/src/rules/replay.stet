@@ -46,7 +46,7 @@ pub fn Replay.objection_to(self, change: Change?) -> Objection? {
 
 pub fn Replay.is_settled(self) -> Bool { @steps.all(step => step.verdict is not :raised(_)) }
 
-// The lines take the place of the changes in `before`. They have to be in its term, and in date
+// The lines take the place of the changes in `before`. They have to be in its years, and in date
 // order.
 pub fn replay(before: History, lines: [Line], answers: Answers) -> Replay {
   // Every change has its turn, and the new history is just what those turns kept.
@@ -54,14 +54,11 @@ pub fn replay(before: History, lines: [Line], answers: Answers) -> Replay {
   claim result.steps.map(step => step.id) == lines.filter(it => it.role.is_in).map(it => it.mark.id)
   claim result.steps.map(step => step.change) == changes
   claim result.history.changes == result.steps.flat_map(step => step.kept())
-  claim result.history.term == before.term and result.history.opening() == before.opening()
+  claim result.history.terms == before.terms and result.history.opening() == before.opening()
 
-  // Each change meets the cover that the turns before it left.
+  // Each change meets the cover that the turns before it left, at its own year's rates.
   claim every i, step in result.steps {
-    identical(
-      result.history.covers.get(result.steps[..i].flat_map(it => it.kept()).size),
-      some(step.cover),
-    )
+    has_met(step, result.history, result.steps[..i].flat_map(it => it.kept()).size)
   }
 
   claim every step in result.steps { is_fair(step, answers) }
@@ -72,7 +69,7 @@ pub fn replay(before: History, lines: [Line], answers: Answers) -> Replay {
       or any step in result.steps { step.change == change and step.verdict is not :fits }
   }
 
-  var history = History(before.term, before.opening()), steps = List<Step>()
+  var history = History(before.terms, before.opening()), steps = List<Step>()
   turns = lines.filter(line => line.role.is_in)
   for turn, line in turns {
     invariant steps.size == turn and every i, step in steps {
@@ -85,11 +82,11 @@ pub fn replay(before: History, lines: [Line], answers: Answers) -> Replay {
     }
 
     invariant every i, step in steps {
-      identical(history.covers.get(steps[..i].flat_map(it => it.kept()).size), some(step.cover))
+      has_met(step, history, steps[..i].flat_map(it => it.kept()).size)
     }
 
-    cover = copy history.closing()
     (id, change) = (line.mark.id, line.mark.change)
+    cover = history.met_on(change.effective)
     verdict = take_turn(edit history, id, change, answers)
     spec earlier = steps
     steps.push(Step { id, change, cover, verdict })
@@ -97,6 +94,12 @@ pub fn replay(before: History, lines: [Line], answers: Answers) -> Replay {
   }
 
   Replay { history, steps }
+}
+
+// Whether the step met the cover that the history's first `kept` changes leave on its day.
+pub spec fn has_met(step: Step, history: History, kept: Int) -> Bool {
+  0 <= kept <= history.changes.size
+    and identical(step.cover, history.cover_after(kept, step.change.effective))
 }
 
 // A change goes through if it makes sense. Otherwise it's raised, until it has an answer of its own
@@ -113,16 +116,17 @@ pub spec fn is_fair(step: Step, answers: Answers) -> Bool {
 }
 
 fn take_turn(edit history: History, id: Int, change: Change, answers: Answers) -> Verdict {
-  spec step = Step { id, change, cover: (old history).closing(), verdict: result }
+  spec step = Step { id, change, cover: (old history).met_on(change.effective), verdict: result }
   claim is_fair(step, answers) and extends(history, old history, step.kept())
 
-  objection = history.closing().objection_to(change.what) else {
+  met = history.met_on(change.effective)
+  objection = met.objection_to(change.what) else {
     if not history.push(change) { panic("the changes were lined up out of order") }
     return :fits
   }
 
   decision = answers.get(id) else return :raised(objection)
-  if not decision.settles(change, history.closing()) { return :raised(objection) }
+  if not decision.settles(change, met) { return :raised(objection) }
   for replacement in decision.instead {
     if not history.push(replacement) { panic("the changes were lined up out of order") }
   }

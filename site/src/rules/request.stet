@@ -10,7 +10,7 @@ part proofs/request
 pub data Request { entered: Change? = none, withdrawn: Size? = none }
 
 pub fn Request.is_valid_for(self, history: History) -> Bool {
-  if @entered is some(change) and not history.term.has(change.effective) { return false }
+  if @entered is some(change) and not history.terms.has(change.effective) { return false }
   if @withdrawn is some(position) { position < history.changes.size } else { @entered is not none }
 }
 
@@ -25,7 +25,8 @@ pub fn Request.line_up(self, history: History, trail: Trail, undoes: Bool = true
   proved require trail.is_for(history)
 
   spec changes = to_replay(result)
-  claim is_in_date_order(changes) and every change in changes { history.term.has(change.effective) }
+  claim is_in_date_order(changes)
+    and every change in changes { history.terms.has(change.effective) }
 
   // The entered change and any that come back slip in among the others, which keep their order.
   spec others = were_in(result)
@@ -39,7 +40,7 @@ pub fn Request.line_up(self, history: History, trail: Trail, undoes: Bool = true
   claim every at, line in result { line.role is not :entered or is_in_its_place(result, at) }
 
   // A change that comes back does so to its old place.
-  claim is_lined_up(result, trail, history.term)
+  claim is_lined_up(result, trail, history.terms)
 
   // Just what the undone decisions displaced comes back, and just what they put in goes.
   claim every line in result {

@@ -46,11 +46,13 @@ pub fn retrace(documents: [Document]) -> Retraced {
   retraced
 }
 
-// What's known after one more document, which superseded `before`.
+// What's known after one more document, whose history follows `before`.
 fn Retraced.then(self, document: Document, number: Size, before: History) -> Retraced {
   proved require @trail.is_for(before)
   claim result.trail.is_for(document.history)
-  claim if account_for(document, before, @trail) is some(outcomes) {
+  claim if document.renews(before) {
+    identical(result, self)
+  } else if account_for(document, before, @trail) is some(outcomes) {
     result.doubted == @doubted
       and comes_after(result.trail, @trail, outcomes)
       and reasons_balance(document, before)
@@ -59,13 +61,14 @@ fn Retraced.then(self, document: Document, number: Size, before: History) -> Ret
     result.doubted == number and result.trail.rulings.is_empty()
   }
 
+  if document.renews(before) { return self }
   outcomes =
     account_for(document, before, @trail) else return Retraced(document.history, doubted: number)
 
   proof an_account_balances(outcomes, document, before)
   proof decided_outcomes(outcomes)
   proof the_entered_outcome(outcomes)
-  trail = advance(@trail, outcomes, before.term)
+  trail = advance(@trail, outcomes, before.terms)
   var kinds = copy @kinds
   note_kinds(edit kinds, trail.present(), document.history)
   Retraced { trail, doubted: @doubted, kinds }

@@ -6,6 +6,7 @@ import ./rates { standard_rates }
 import ./replay { Answers, Decision, Replay, replay }
 import ./request { Request }
 import ./term { Day, Term }
+import ./terms { Terms }
 import ./trail { Trail, to_replay }
 import ./year { Year }
 
@@ -36,7 +37,7 @@ pub fn on(month: Int, day: Int) -> Day {
 }
 
 pub fn history_of(changes: [(Day, Edit)]) -> History {
-  var history = History(year_2026, dollar_a_day())
+  var history = History(Terms(year_2026), dollar_a_day())
   for (effective, what) in changes {
     if not history.push(Change { effective, what, document: 1 }) { panic("a change was refused") }
   }
@@ -44,7 +45,7 @@ pub fn history_of(changes: [(Day, Edit)]) -> History {
   history
 }
 
-pub fn year_of(changes: [(Day, Edit)]) -> Year { history_of(changes).year() }
+pub fn year_of(changes: [(Day, Edit)]) -> Year { history_of(changes).year(0) }
 
 pub fn change(effective: Day, what: Edit, document: Int = 2) -> Change {
   Change { effective, what, document }

@@ -7,7 +7,7 @@ import ./document { Document }
 import ./history { Change, History }
 import ./issuing { an_issued_document_is_accounted_for }
 import ./policy { Policy }
-import ./replay { Answers, Replay, is_fair, replay }
+import ./replay { Answers, Replay, has_met, is_fair, replay }
 import ./request { Request, obeys_the_undoing }
 import ./term { Day }
 import ./trail {

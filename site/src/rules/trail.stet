@@ -1,7 +1,7 @@
 // What it takes to undo a decision: a history's changes, with those that decisions have displaced
 // still in their places among them. It isn't saved, since it's worked out from the documents.
 import ./history { Change, History }
-import ./term { Term }
+import ./terms { Terms }
 
 // Two changes can be alike in every way, so each has an id.
 pub data Mark { id: Int, change: Change }
@@ -68,13 +68,13 @@ pub spec fn have_own_ids(lines: [Line], last_id: Int) -> Bool {
 }
 
 // Whether these are the trail's places, in its order, with at most one new change among them.
-pub spec fn is_lined_up(lines: [Line], trail: Trail, term: Term) -> Bool {
+pub spec fn is_lined_up(lines: [Line], trail: Trail, terms: Terms) -> Bool {
   lines.filter(line => line.role is not :entered).map(line => line.place()) == trail.places
     and lines.filter(line => line.role is :entered).size <= 1
     and is_by_date(lines)
     and have_own_ids(lines, trail.next_id)
     and every line in lines {
-      term.has(line.mark.change.effective)
+      terms.has(line.mark.change.effective)
         and (line.role is not :entered or line.mark.id == trail.next_id)
     }
 }
@@ -120,7 +120,7 @@ pub fn Trail.present(self) -> List<Mark> {
 
 pub fn Trail.is_for(self, history: History) -> Bool {
   @present().map(mark => mark.change) == history.changes
-    and @places.all(place => history.term.has(place.mark.change.effective))
+    and @places.all(place => history.terms.has(place.mark.change.effective))
     and @places.is_sorted_by(place => place.mark.change.effective)
 }
 

@@ -9,7 +9,7 @@ import ../words
 // `against` is the document that's been chosen to stand for "then", if one has. `then` is the one
 // that does stand for it.
 pub view DayPanel(policy: Policy, day: Day, then: Int?, edit against: Int?, on.pick: Day) {
-  live term = policy.term()
+  live term = policy.terms().opening
   live earlier = policy.document(then else 0)
 
   // A date that's half typed is outside the term, and is left alone until it's finished.
@@ -49,7 +49,7 @@ pub view DayPanel(policy: Policy, day: Day, then: Int?, edit against: Int?, on.p
         </select>
       </label>
     </div>
-    <Comparison then={@earlier?.history.year()} now={policy.latest().history.year()} day={day}/>
+    <Comparison then={@earlier?.history.year(0)} now={policy.latest().history.year(0)} day={day}/>
     if then is some(number) and @earlier is some(document) {
       <Sources then={number} old_premium={document.premium} policy={policy}/>
     } else {

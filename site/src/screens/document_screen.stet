@@ -23,7 +23,7 @@ view DocumentScreen(
 }
 
 view Filed(policy_number: Int, policy: Policy, number: Int, document: Document) {
-  live days = by_day(policy.document(number - 1)?.history.year(), document.history.year())
+  live days = by_day(policy.document(number - 1)?.history.year(0), document.history.year(0))
   live periods = by_period(@days)
 
   <title>"Policy {policy_number}, document {number} · Hindsight"</title>

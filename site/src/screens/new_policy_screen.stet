@@ -77,7 +77,7 @@ view Line(number: Int, edit line: ItemLine, on.remove) {
 
 view QuotePanel(quote: Quote) {
   fn issue(history: History) {
-    number = desk.open_policy(history.term, history.opening())
+    number = desk.open_policy(history.terms.opening, history.opening())
     toasts.show("Policy {number} opened, with {words.bill(history.premium())}.", kind: :success)
     router.replace("/policies/{number}")
   }
@@ -90,7 +90,7 @@ view QuotePanel(quote: Quote) {
         <button class="primary" disabled>"Issue the policy"</button>
       }
       :ready(history) => {
-        <p class="muted">{words.dates(history.term.first, history.term.last)}</p>
+        <p class="muted">{words.dates(history.terms.opening.first, history.terms.opening.last)}</p>
         // The form beside this has each item's kind.
         <Schedule cover={history.opening()} wording={:brief}/>
         <dl class="settlement">

@@ -27,7 +27,7 @@ pub view Paper(policy_number: Int, number: Int, document: Document, periods: Lis
     <p>
       <strong>{addressee.holder}</strong> <br/>
       {addressee.address.street} <br/>
-      "Policy year: {words.dates(history.term.first, history.term.last)}"
+      "Policy year: {words.dates(history.terms.opening.first, history.terms.opening.last)}"
     </p>
     if number > 1 { <Reasons number={number} document={document}/> }
     <h2>"Cover at the start of the year"</h2>

@@ -24,12 +24,12 @@ Row is fields.Fields
 
 fn row_for(number: Int, policy: Policy, today: Day) -> Row {
   history = policy.latest().history
-  cover = history.cover_on(history.term.nearest(today))
+  cover = history.cover_on(history.terms.nearest(today))
   Row {
     number,
     holder: cover.holder,
     street: cover.address.street,
-    starts: time.Date.from_day_number(history.term.first),
+    starts: time.Date.from_day_number(history.terms.opening.first),
     standing: standing_of(history, today),
     documents: policy.documents.size,
     premium: policy.latest().premium,

@@ -17,7 +17,7 @@ view PolicyScreen(number: Int, day: time.Date?) at "/policies/{number}" in Layou
   if desk.register.policy(number) is some(policy) {
     // A backup that's restored in another tab can give this number to a policy with another year.
     <Overview
-      key={policy.term().first}
+      key={policy.terms().opening.first}
       number={number}
       policy={policy}
       first_shown={day?.day_number() else desk.today}
@@ -28,7 +28,7 @@ view PolicyScreen(number: Int, day: time.Date?) at "/policies/{number}" in Layou
 }
 
 view Overview(number: Int, policy: Policy, first_shown: Day) {
-  var day = policy.term().nearest(first_shown)
+  var day = policy.terms().nearest(first_shown)
   var against: Int? = none
 
   live history = policy.latest().history
@@ -49,7 +49,7 @@ view Overview(number: Int, policy: Policy, first_shown: Day) {
     <hgroup>
       <h1>{@holder}</h1>
       <p>
-        "No. {number} · {words.dates(@history.term.first, @history.term.last)} "
+        "No. {number} · {words.dates(@history.terms.opening.first, @history.terms.opening.last)} "
         <StandingBadge standing={standing_of(@history, desk.today)}/>
       </p>
     </hgroup>
@@ -68,12 +68,12 @@ view Overview(number: Int, policy: Policy, first_shown: Day) {
       <Legend before="As known then" after="As known now"/>
     </header>
     <Timeline
-      before={@earlier.year()}
-      after={@history.year()}
+      before={@earlier.year(0)}
+      after={@history.year(0)}
       issued={@issued}
       voice={Voice.current(@history)}
     >
-      <DayCursor term={@history.term} day={edit @day}/>
+      <DayCursor term={@history.terms.opening} day={edit @day}/>
     </Timeline>
   </section>
   <div class="columns">

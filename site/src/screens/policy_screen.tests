@@ -59,7 +59,7 @@ test "nothing is covered once a policy is canceled" {
 
 test "nothing was known before the first document" {
   var register = Register()
-  _ = register.open(changed_twice().policies[0].term(), dollar_a_day(), day("2026-10-05"))
+  _ = register.open(changed_twice().policies[0].terms().opening, dollar_a_day(), day("2026-10-05"))
   tab = open_with(register, "/policies/1001?day=2026-10-04")
   expect rows(tab, ".comparison")[0] == "Policyholder – Ana"
   expect tab.is_visible("No document had been issued by that day.")

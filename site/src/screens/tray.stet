@@ -21,6 +21,7 @@ pub view Tray() {
 
 view ReportCard(report: Report, policy: Policy) {
   history = policy.latest().history
+  year = history.year_on(report.effective)
   holder = history.cover_on(desk.today).holder
   newer = history.changes.count(change => change.effective > report.effective)
   proposed = Change {
@@ -43,9 +44,9 @@ view ReportCard(report: Report, policy: Policy) {
     <blockquote>"“{report.said}”"</blockquote>
     <div class="sketch" aria-hidden="true">
       <Rails
-        term={history.term}
+        term={year.term}
         issued={policy.documents.map(document => document.issued_on) + [desk.today]}
-        changes={history.changes + [proposed]}
+        changes={year.changes + [proposed]}
         voice={Voice.current(history)}
       />
     </div>

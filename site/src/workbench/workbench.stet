@@ -94,7 +94,7 @@ view Bench(
     <hgroup>
       <h1>{title}</h1>
       <p>
-        "{@history.cover_on(desk.today).holder} · No. {number} · {words.dates(@history.term.first, @history.term.last)}"
+        "{@history.cover_on(desk.today).holder} · No. {number} · {words.dates(@history.terms.opening.first, @history.terms.latest().last)}"
       </p>
     </hgroup>
     <a class="back" href="/policies/{number}">
@@ -135,15 +135,15 @@ view Bench(
       <Legend before="As it stands" after="With this change"/>
     </header>
     <Timeline
-      before={@history.year()}
-      after={(@replayed?.history else @history).year()}
+      before={@history.year(0)}
+      after={(@replayed?.history else @history).year(0)}
       issued={@issued}
       voice={Voice.current(@history)}
       raised={@raised}
     />
   </section>
   if @draft is some(document) {
-    <Working before={@history.year()} after={document.history.year()}/>
+    <Working before={@history.year(0)} after={document.history.year(0)}/>
   }
 }
 

@@ -31,7 +31,7 @@ proof fn were_in_is_present(lines: [Line]) {
 }
 
 proof fn an_entry_is_lined_up(entered: Mark, history: History, trail: Trail, lines: [Line]) {
-  require is_lined_up(lines, trail, history.term) and entered.id == trail.next_id
+  require is_lined_up(lines, trail, history.terms) and entered.id == trail.next_id
   require in_role(lines, :entered) == [entered.change] and in_role(lines, :withdrawn) == []
   require every line in lines { line.role is not (:brought_back | :taken_out) }
   claim lines.has(Line { mark: entered, role: :entered })
@@ -60,7 +60,7 @@ proof fn a_withdrawal_is_lined_up(
   position: Size,
   lines: [Line],
 ) {
-  require is_lined_up(lines, trail, history.term) and in_role(lines, :entered) == []
+  require is_lined_up(lines, trail, history.terms) and in_role(lines, :entered) == []
   require trail.present().get(position) == withdrawn
   require every at, line in were_in(lines) { (line.role is :withdrawn) == (position == at) }
   claim lines.map(line => line.place()) == trail.places
@@ -231,13 +231,10 @@ proof fn a_history_replays_cleanly(history: History, again: Replay, answers: Ans
   require count <= history.changes.size
   require again.steps.map(step => step.change) == history.changes
   require again.history.changes == again.steps.flat_map(step => step.kept())
-  require again.history.opening() == history.opening()
+  require again.history.terms == history.terms and again.history.opening() == history.opening()
   require every i, step in again.steps {
     is_fair(step, answers)
-      and identical(
-        again.history.covers.get(again.steps[..i].flat_map(it => it.kept()).size),
-        some(step.cover),
-      )
+      and has_met(step, again.history, again.steps[..i].flat_map(it => it.kept()).size)
   }
 
   claim again.steps[..count].flat_map(step => step.kept()) == history.changes[..count]
@@ -248,20 +245,18 @@ proof fn a_history_replays_cleanly(history: History, again: Replay, answers: Ans
   if count == 0 { return }
   a_history_replays_cleanly(history, again, answers, count - 1)
   step = again.steps[count - 1]
-  prove identical(step.cover, again.history.covers[count - 1])
+  met = history.cover_after(count - 1, step.change.effective)
+  prove identical(step.cover, again.history.cover_after(count - 1, step.change.effective))
   prove step.change == history.changes[count - 1]
+  prove step.cover == met
   prove step.verdict is :fits
   prove again.steps == again.steps[..count - 1] + [step] + again.steps[count..]
   prove again.history.changes
     == history.changes[..count - 1] + [step.change] + again.steps[count..].flat_map(it => it.kept())
   prove again.history.changes[count - 1] == step.change
-  prove again.history.covers[count] == again.history.covers[count - 1].after(step.change.what)
-  prove history.covers[count] == history.covers[count - 1].after(step.change.what)
-  equal_covers_stay_equal(
-    again.history.covers[count - 1],
-    history.covers[count - 1],
-    step.change.what,
-  )
+  prove again.history.covers[count] == step.cover.after(step.change.what)
+  prove history.covers[count] == met.after(step.change.what)
+  equal_covers_stay_equal(step.cover, met, step.change.what)
   prove again.history.covers[count] == history.covers[count]
 }
 
