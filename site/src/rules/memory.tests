@@ -3,9 +3,10 @@
 import ./cover { Edit, Item, Objection }
 import ./history { Change }
 import ./model { Model }
-import ./rates { Kind }
+import ./rates { Kind, Rates }
 import ./replay { Decision }
 import ./request { Request }
+import ./term { Day }
 import ./warnings { Warning }
 
 // A day's changes are in the order of their places, and `entered_in` is none for a change that a
@@ -21,8 +22,13 @@ data Record {
 
 data Ruling { document: Int, about: Size, instead: List<Size> }
 
-// Every change there has ever been, and every decision.
-pub type Memory { opening: Model, records: List<Record> = [], rulings: List<Ruling> = [] }
+// Every change there has ever been, every decision, and each renewal's first day and rates.
+pub type Memory {
+  opening: Model,
+  records: List<Record> = [],
+  rulings: List<Ruling> = [],
+  renewals: List<(Day, Rates)> = [],
+}
 
 // What's asked about the change whose turn it is in the replay, and the answer that's chosen.
 pub data Question { turn: Size, choices: List<Decision>, answer: Decision }
@@ -39,6 +45,8 @@ pub data Upshot {
 }
 
 pub fn Memory.new(opening: Model) -> Memory { Memory { opening } }
+
+pub fn Memory.renew(edit self, first: Day, rates: Rates) { @renewals.push((first, rates)) }
 
 // The records that are in the history, in its order.
 fn Memory.order(self) -> List<Size> {
@@ -80,8 +88,13 @@ pub fn Memory.carry_out(
   }
 
   upshot.replayed = @changes()
-  var model = copy @opening
+  var model = copy @opening, begun = 0
   for turn, index in @order() {
+    while @renewals.get(begun) is some((first, rates)) and first <= @records[index].change.effective {
+      model.rates = rates
+      begun += 1
+    }
+
     objection = objection_to(@records[index].change.what, model) else {
       @make(index, edit model)
       continue

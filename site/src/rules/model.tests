@@ -70,7 +70,7 @@ pub fn Model.yearly_rate(self) -> Int {
 }
 
 // What each day of the term costs.
-pub fn model_costs(opening: Model, term: Term, changes: [Change]) -> List<Int> {
+fn model_costs(opening: Model, term: Term, changes: [Change]) -> List<Int> {
   var model = copy opening, costs = List<Int>()
   days = term.last - term.first + 1
   for offset in 0..days {
@@ -95,3 +95,20 @@ pub fn model_on(day: Int, opening: Model, changes: [Change]) -> Model {
 
   model
 }
+
+pub data ModelYear { term: Term, opening: Model, changes: List<Change> }
+
+// Each year comes with the rates that it starts at, and takes the rest from the year before.
+pub fn model_years(start: Model, years: [(Term, Rates)], changes: [Change]) -> List<ModelYear> {
+  var model = copy start, found = List<ModelYear>()
+  for (term, rates) in years {
+    model.rates = rates
+    own = changes.filter(change => term.first <= change.effective <= term.last)
+    found.push(ModelYear { term, opening: model, changes: own })
+    model = model_on(term.last, model, own)
+  }
+
+  found
+}
+
+pub fn ModelYear.costs(self) -> List<Int> { model_costs(@opening, @term, @changes) }

@@ -6,7 +6,7 @@ import ./cover { Address, Edit, Item }
 import ./document { Document }
 import ./history { Change }
 import ./memory { Memory, Question }
-import ./model { Model, model_costs, model_on }
+import ./model { Model, ModelYear, model_on, model_years }
 import ./rates { Deductible, Kind, Zone }
 import ./replay { Step, replay }
 import ./retrace { Retraced, retrace }
@@ -29,10 +29,23 @@ type Happening =
   | reinstate
 
 // The questions that a visit raises get its answers in turn.
-data Visit { day: Slot, happening: Happening?, withdrawn: Size?, answers: [Pick; 3] }
+data Visit {
+  day: Slot,
+  year: Slot = 0,
+  happening: Happening?,
+  withdrawn: Size?,
+  answers: [Pick; 3],
+}
 
 // This runs from March 1, 2027 through February 29, 2028.
 const leap_year = Term { first: 20_878, last: 21_243 }
+
+// These are 2027, 2028 and 2029.
+const later_years = [
+  Term { first: 20_819, last: 21_183 },
+  Term { first: 21_184, last: 21_549 },
+  Term { first: 21_550, last: 21_914 },
+]
 
 fn days_of(term: Term) -> [Day; 5] {
   [term.first, term.first + 59, term.first + 60, term.first + 200, term.last]
@@ -77,7 +90,7 @@ fn opening_model() -> Model { Model.of(dollar_a_day()) }
 
 fn request_for(visit: Visit, policy: Policy) -> Request {
   count = policy.latest().history.changes.size
-  effective = days_of(policy.terms().opening)[visit.day]
+  effective = days_of(policy.terms().at(visit.year % policy.terms().count()))[visit.day]
   document = policy.documents.size + 1
   Request {
     entered: visit.happening.map(it => Change { effective, what: edit_for(it), document }),
@@ -139,10 +152,22 @@ fn is_same_set(found: [Decision], expected: [Decision]) -> Bool {
 }
 
 // The first `old_visits` are made as the page's first version made them, which undid no decisions.
-fn check_against_the_model(visits: [Visit], term: Term = year_2026, old_visits: Int = 0) {
+// A renewal is tried before each of the visits in `renewals`, at one of the tariffs.
+fn check_against_the_model(
+  visits: [Visit],
+  term: Term = year_2026,
+  old_visits: Int = 0,
+  renewals: Map<Int, Pick> = Map(),
+) {
   var register = Register(), memory = Memory(opening_model())
+  var years: List<(Term, Rates)> = [(term, standard_rates)]
   number = register.open(term, dollar_a_day(), term.first)
   for i, visit in visits {
+    if renewals.get(i) is some(tariff) and years.size <= later_years.size {
+      register.rates = tariffs[tariff]
+      renew_as_the_model_does(edit register, edit memory, edit years)
+    }
+
     is_old = i < old_visits
     before = copy register.policies[0]
     seen = before.documents.size
@@ -178,13 +203,7 @@ fn check_against_the_model(visits: [Visit], term: Term = year_2026, old_visits: 
     expect latest.decisions == upshot.questions.map(question => question.answer)
     expect (latest.entered, latest.withdrawn) == (request.entered, upshot.withdrawn)
     expect (latest.brought_back, latest.taken_out) == (upshot.brought_back, upshot.taken_out)
-    costs = model_costs(opening_model(), term, latest.history.changes)
-    expect latest.history.year(0).daily_costs() == costs
-    expect after.documents.sum(it => it.adjustment) == costs.sum()
-    for day in days_of(term) {
-      expect Model.of(latest.history.cover_on(day))
-        == model_on(day, opening_model(), latest.history.changes)
-    }
+    expect_the_same_years(after, model_years(opening_model(), years, memory.changes()))
 
     // The days before the earliest change that was touched keep their cover.
     listed = [latest.entered, latest.withdrawn].filter_map(it => it)
@@ -197,6 +216,46 @@ fn check_against_the_model(visits: [Visit], term: Term = year_2026, old_visits: 
   }
 
   expect json.decode<Register>(json.encode(register)) == register
+}
+
+fn renew_as_the_model_does(
+  edit register: Register,
+  edit memory: Memory,
+  edit years: List<(Term, Rates)>,
+) {
+  latest =
+    model_years(opening_model(), years, memory.changes()).last() else panic("there's no year")
+  is_on = model_on(latest.term.last, latest.opening, latest.changes).is_on
+  (seen, rates) = (copy register.policies[0], copy register.rates)
+  register.renew(1001, seen, rates, latest.term.first) catch refusal {
+    expect not is_on and refusal is :not_renewable and register.policies[0] == seen
+    return
+  }
+
+  expect is_on
+  term = later_years[years.size - 1]
+  years.push((term, rates))
+  memory.renew(term.first, rates)
+  expect_the_same_years(register.policies[0], model_years(opening_model(), years, memory.changes()))
+}
+
+fn expect_the_same_years(policy: Policy, expected: [ModelYear]) {
+  history = policy.latest().history
+  expect history.terms.count() == expected.size
+  var total = 0
+  for i, model in expected {
+    (year, costs) = (history.year(i), model.costs())
+    expect (year.term, year.changes) == (model.term, model.changes)
+    expect Model.of(year.opening()) == model.opening and year.daily_costs() == costs
+    for day in days_of(model.term) {
+      cover = model_on(day, model.opening, model.changes)
+      expect Model.of(history.cover_on(day)) == cover and Model.of(year.cover_on(day)) == cover
+    }
+
+    total += costs.sum()
+  }
+
+  expect policy.documents.sum(it => it.adjustment) == total
 }
 
 // A long run on three days and two bicycles, so that decisions pile up on one another.
@@ -279,6 +338,15 @@ test "a run with changes that are alike agrees with the model" (seed: u64) {
 test "a run that the page's first version began agrees with the model" (seed: u64) {
   set_time_limit(120s)
   check_against_the_model(crowded_run(seed, 60), old_visits: 30)
+}
+
+test "a run that's renewed along the way agrees with the model" (seed: u64, is_crowded: Bool) {
+  set_time_limit(120s)
+  var rng = random.new(~seed)
+  run = if is_crowded { crowded_run(seed, 30) } else { varied_run(seed, 20) }
+  visits = run.map(visit => Visit { ..visit, year: rng.below(4) })
+  renewals: Map<Int, Pick> = Map.of([0; 6], _ => (rng.below(visits.size), rng.below(3)))
+  check_against_the_model(visits, renewals: renewals)
 }
 
 // Returns false if the visit's change doesn't fit.
