@@ -1,6 +1,7 @@
 // Runs of generated changes and decisions, checked against a slow model that shares no code with
 // the rules.
 import random
+import ./billing { Bill, all_bills, bills_for }
 import ./choices { choices_for }
 import ./cover { Address, Edit, Item }
 import ./document { Document }
@@ -195,6 +196,7 @@ fn check_against_the_model(
       continue
     }
 
+    was = model_years(opening_model(), years, memory.changes())
     memory = expected
     after = register.policies[0]
     latest = after.latest()
@@ -203,7 +205,9 @@ fn check_against_the_model(
     expect latest.decisions == upshot.questions.map(question => question.answer)
     expect (latest.entered, latest.withdrawn) == (request.entered, upshot.withdrawn)
     expect (latest.brought_back, latest.taken_out) == (upshot.brought_back, upshot.taken_out)
-    expect_the_same_years(after, model_years(opening_model(), years, memory.changes()))
+    now = model_years(opening_model(), years, memory.changes())
+    expect_the_same_years(after, now)
+    expect bills_for(before.latest().history, latest.history) == model_bills(was, now)
 
     // The days before the earliest change that was touched keep their cover.
     listed = [latest.entered, latest.withdrawn].filter_map(it => it)
@@ -213,6 +217,11 @@ fn check_against_the_model(
     if touched > term.first {
       expect latest.history.cover_on(touched - 1) == before.latest().history.cover_on(touched - 1)
     }
+  }
+
+  bills = all_bills(register.policies[0])
+  for year, model in model_years(opening_model(), years, memory.changes()) {
+    expect bills.filter(it => it.year == year).sum(it => it.difference()) == model.costs().sum()
   }
 
   expect json.decode<Register>(json.encode(register)) == register
@@ -237,6 +246,17 @@ fn renew_as_the_model_does(
   years.push((term, rates))
   memory.renew(term.first, rates)
   expect_the_same_years(register.policies[0], model_years(opening_model(), years, memory.changes()))
+}
+
+// There's one for the earliest year whose list of changes is altered, and for each later year.
+fn model_bills(was: [ModelYear], now: [ModelYear]) -> List<Bill> {
+  var bills = List<Bill>()
+  for year, model in now {
+    if bills.is_empty() and model.changes == was[year].changes { continue }
+    bills.push(Bill { year, billed: was[year].costs().sum(), premium: model.costs().sum() })
+  }
+
+  bills
 }
 
 fn expect_the_same_years(policy: Policy, expected: [ModelYear]) {
