@@ -5,6 +5,7 @@ import test_tabs { BrowserTab, css, open_tab }
 import time
 import ./desk { Saved }
 import ./rules/cover { Edit }
+import ./rules/rates { Rates }
 import ./rules/register { Register }
 import ./rules/request { Request }
 import ./rules/samples { change, city, dollar_a_day }
@@ -34,6 +35,27 @@ pub fn changed_twice() -> Register {
 // The premium is then 31 days at $1, 30 at $1.36, 31 at $1.78 and 273 at $1.5784.
 pub fn moved_late() -> Register {
   var register = changed_twice()
+  enter(edit register, "2026-11-01", :move(city), "2027-02-10")
+  register
+}
+
+pub fn renew(edit register: Register, today: Str) {
+  (seen, rates) = (copy register.policies[0], copy register.rates)
+  register.renew(1001, seen, rates, day(today))
+}
+
+// Document 4 renews Ana from October 1, 2027, with the fee doubled. That year has 366 days, and
+// costs $458.44.
+pub fn renewed() -> Register {
+  var register = changed_twice()
+  register.rates = Rates { ..register.rates, fee: 73_00 }
+  renew(edit register, "2027-02-01")
+  register
+}
+
+// Document 5 charges $140.99 for the first year, as in `moved_late`, and $154.17 for the second.
+pub fn renewed_and_moved() -> Register {
+  var register = renewed()
   enter(edit register, "2026-11-01", :move(city), "2027-02-10")
   register
 }

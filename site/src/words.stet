@@ -7,7 +7,7 @@ import ./rules/document { Document, Wording, current_wording }
 import ./rules/history { Change, History }
 import ./rules/rates { Figure, Kind, Rates }
 import ./rules/replay { Decision }
-import ./rules/term { Day }
+import ./rules/term { Day, Term }
 import ./rules/warnings { Warning }
 
 pub fn money(cents: Int) -> Text { locale.money_minor(cents, "USD") }
@@ -29,6 +29,29 @@ pub fn date(day: Day) -> Text { locale.date(time.Date.from_day_number(day)) }
 
 pub fn dates(first: Day, last: Day) -> Text {
   if first == last { date(first) } else { "{date(first)} – {date(last)}" }
+}
+
+pub fn term(year: Term) -> Text { dates(year.first, year.last) }
+
+pub fn year(index: Size) -> Text { "Year {index + 1}" }
+
+pub fn dated_year(index: Size, its: Term) -> Text { "{year(index)}: {term(its)}" }
+
+// There has to be at least one, and no gap between them.
+pub fn years(indexes: [Size]) -> Text {
+  (first, last) = (indexes[0] + 1, indexes[indexes.size - 1] + 1)
+  match indexes.size {
+    1 => "year {first}"
+    2 => "years {first} and {last}"
+    else => "years {first} to {last}"
+  }
+}
+
+// There has to be at least one.
+pub fn documents(numbers: [Size]) -> Text {
+  (others, last) = (numbers[..numbers.size - 1], numbers[numbers.size - 1])
+  if others.is_empty() { return "document {last}" }
+  "documents {others.map(number => "{number}").join(", ")} and {last}"
 }
 
 pub fn days(count: Int) -> Text { count.with_noun("day", "days") }
@@ -54,14 +77,22 @@ pub fn item(name: Str, kind: Kind, wording: Wording) -> Text {
   }
 }
 
-// Each figure has a line of its own, where the style sheet keeps line breaks.
 fn switch_to(rates: Rates, voice: Voice) -> Text {
   if voice.wording is :brief { return "Switched to new rates" }
+  "Switched to new rates ({name_rates(rates, voice)})"
+}
+
+pub fn renewal_at(rates: Rates, voice: Voice) -> Text {
+  "Renewed{if rates == voice.opening_rates { "" } else { " at new rates" }} ({name_rates(rates, voice)})"
+}
+
+// Each figure has a line of its own, where the style sheet keeps line breaks.
+fn name_rates(rates: Rates, voice: Voice) -> Text {
   figures = rates.differences_from(voice.opening_rates).map(figure => describe_figure(figure))
   if figures.is_empty() {
-    "Switched to new rates (no rate differs from those the policy opened with)"
+    "no rate differs from those the policy opened with"
   } else {
-    "Switched to new rates (differing from those the policy opened with:\n{figures.join(";\n")})"
+    "differing from those the policy opened with:\n{figures.join(";\n")}"
   }
 }
 
@@ -94,8 +125,9 @@ pub fn describe_change(change: Change, voice: Voice) -> Text {
 
 // Why a document was issued.
 pub fn purpose(document: Document) -> Text {
-  voice = Voice.of(document)
+  (voice, terms) = (Voice.of(document), document.history.terms)
   match (document.entered, document.withdrawn) {
+    (none, none) if terms.is_renewed() => "Policy renewed for {term(terms.latest())}"
     (none, none) => "Policy opened"
     (some(entered), none) => describe_change(entered, voice)
     (none, some(withdrawn)) => "Withdrawn: {describe_change(withdrawn, voice)}"

@@ -13,12 +13,15 @@
   --row-background: var(--sheet);
 }
 
-.paper > * { margin: 0; }
+.paper .year { display: grid; grid-template-columns: minmax(0, 1fr); gap: inherit; }
+.paper > *, .paper .year > * { margin: 0; }
 .paper > header { display: flex; flex-wrap: wrap; gap: 0.5rem 2rem; align-items: end; justify-content: space-between; margin-bottom: 1rem; }
 .paper > header p { margin: 0; color: var(--muted-foreground); }
 .paper hgroup > p { color: var(--primary-text); font-weight: 600; letter-spacing: 0.1em; text-transform: uppercase; }
-.paper > h2 { margin-top: 1.25rem; padding-bottom: 0.25rem; border-bottom: 1px solid var(--foreground); font-size: 1.15rem; }
+.paper > h2, .paper .year > h2 { margin-top: 1.25rem; padding-bottom: 0.25rem; border-bottom: 1px solid var(--foreground); font-size: 1.15rem; }
+.paper .year > h3 { margin-top: 0.5rem; font-size: 1rem; }
 
+.partly-current { margin: 0; }
 .superseded { display: flex; flex-wrap: wrap; gap: 0.5rem 1rem; align-items: center; margin: 0; }
 
 .superseded strong {
@@ -36,8 +39,10 @@
 .lines > div, .settlement > div { display: flex; gap: 1rem; align-items: baseline; justify-content: space-between; }
 .lines :is(dt, dd), .settlement :is(dt, dd) { margin: 0; color: inherit; font: inherit; }
 .lines > div > dd, .settlement > div > dd { font-variant-numeric: tabular-nums; white-space: nowrap; }
-.reasons li, .history dt { white-space: pre-line; }
+.reasons li, .history dt, .renewal { white-space: pre-line; }
 .paper .settlement { justify-self: end; width: min(100%, 20rem); }
+
+.settlement .subtotal { font-weight: 600; }
 
 .settlement .total {
   padding-top: 0.4rem;
@@ -72,4 +77,6 @@
 @media print {
   .screen-only, .shell > header { display: none !important; }
   .paper { padding: 1rem 0 0; box-shadow: none; }
+  .paper :is(h2, h3) { break-after: avoid; }
+  .settlement { break-inside: avoid; }
 }

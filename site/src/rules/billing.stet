@@ -1,6 +1,7 @@
 // Which years a document covers, and what it charges or refunds for each. That comes of its history
 // and the one before it, so no later document can alter it.
 import ./difference { Span, by_day }
+import ./document { Document }
 import ./history { History }
 import ./policy { Policy }
 import ./reach { Reach }
@@ -74,11 +75,9 @@ pub fn days_for(before: read History?, after: History, year: Size) -> List<Span>
   }
 }
 
-// The years that each of the policy's documents covers.
-pub fn reaches_of(policy: Policy) -> List<Reach> {
-  List.filled_by(policy.documents.size, i => {
-    reach_of(policy.document(i)?.history, policy.documents[i].history)
-  })
+// The years that each of a policy's documents covers.
+pub fn reaches_of(documents: [Document]) -> List<Reach> {
+  List.filled_by(documents.size, i => reach_of(documents.get(i - 1)?.history, documents[i].history))
 }
 
 // The bills of all the policy's documents, in the order that they were issued.

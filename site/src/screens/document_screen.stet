@@ -4,9 +4,10 @@ import ../app { Layout }
 import ../desk
 import ../parts/missing { Missing }
 import ../parts/span_table { DayTable }
-import ../rules/difference { by_day, by_period }
+import ../rules/billing { days_for, reach_of, reaches_of }
 import ../rules/document { Document }
 import ../rules/policy { Policy }
+import ../rules/reach { successors, years_current }
 import ../words
 import ./paper { Paper }
 
@@ -23,8 +24,8 @@ view DocumentScreen(
 }
 
 view Filed(policy_number: Int, policy: Policy, number: Int, document: Document) {
-  live days = by_day(policy.document(number - 1)?.history.year(0), document.history.year(0))
-  live periods = by_period(@days)
+  live before = policy.document(number - 1)?.history
+  live terms = document.history.terms
 
   <title>"Policy {policy_number}, document {number} · Hindsight"</title>
   <div class="filed">
@@ -34,20 +35,45 @@ view Filed(policy_number: Int, policy: Policy, number: Int, document: Document) 
       </a>
       <button class="end" on.click={Window.print()}><Icon name={icons.printer}/>"Print"</button>
     </div>
-    if policy.document(number + 1) is some(next) {
-      <p class="superseded">
-        <strong>"Superseded"</strong>
-        <span>
-          "by "
-          <a href="/policies/{policy_number}/documents/{number + 1}">"document {number + 1}"</a>
-          " on {words.date(next.issued_on)}. It's kept here just as it was issued."
-        </span>
-      </p>
-    }
-    <Paper policy_number={policy_number} number={number} document={document} periods={@periods}/>
+    <Standing policy_number={policy_number} policy={policy} number={number}/>
+    <Paper policy_number={policy_number} documents={policy.documents[..number]}/>
     <section class="panel screen-only">
       <h2>"Day by day"</h2>
-      <DayTable days={@days}/>
+      for year in reach_of(@before, document.history).years() {
+        if @terms.is_renewed() { <h3>{words.dated_year(year, @terms.at(year))}</h3> }
+        <DayTable days={days_for(@before, document.history, year)}/>
+      }
     </section>
   </div>
+}
+
+// What has superseded a document, for all of its years or for some.
+view Standing(policy_number: Int, policy: Policy, number: Size) {
+  reaches = reaches_of(policy.documents)
+  (current, later) = (years_current(reaches, number), successors(reaches, number))
+
+  if current.is_empty() {
+    <p class="superseded">
+      <strong>"Superseded"</strong>
+      <span>
+        <Successors policy_number={policy_number} policy={policy} numbers={later}/>
+        ". It's kept here just as it was issued."
+      </span>
+    </p>
+  } else if not later.is_empty() {
+    <p class="partly-current">
+      "This is still current for {words.years(current)}. The rest of it was superseded "
+      <Successors policy_number={policy_number} policy={policy} numbers={later}/>
+      "."
+    </p>
+  }
+}
+
+view Successors(policy_number: Int, policy: Policy, numbers: List<Size>) {
+  for i, number in numbers key i {
+    if i > 0 { ", and " }
+    "by "
+    <a href="/policies/{policy_number}/documents/{number}">"document {number}"</a>
+    " on {words.date(policy.documents[number - 1].issued_on)}"
+  }
 }

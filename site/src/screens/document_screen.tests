@@ -1,5 +1,5 @@
 import test_tabs { css, open_tab }
-import ../fixture { changed_twice, moved_late, open_with, rows }
+import ../fixture { changed_twice, enter, moved_late, open_with, renewed, renewed_and_moved, rows }
 
 with test_tabs
 
@@ -68,4 +68,56 @@ test "a document's periods can be read in full on a phone and on a desktop" {
 
     expect not tab.overflows_horizontally(css(".periods, .periods td"))
   }
+}
+
+test "a renewal's document has only its new year, names its rates, and supersedes nothing" {
+  tab = open_with(renewed(), "/policies/1001/documents/4")
+  expect tab.texts(css(".paper :is(h1, h2)"))
+    == ["Renewal schedule", "Year 2: Oct 1, 2027 – Sep 30, 2028", "In all"]
+  expect tab.texts(css(".renewal"))
+    == ["Renewed at new rates (differing from those the policy opened with: the fee at $73.00)."]
+  expect rows(tab, ".periods") == ["Oct 1, 2027 – Sep 30, 2028 366 $0.00 $458.44 +$458.44"]
+  expect tab.texts(css(".net")) == ["Year 2 +$458.44 Net charge $458.44"]
+
+  tab.visit("/policies/1001/documents/3")
+  expect tab.count(css(".superseded, .partly-current")) == 0
+}
+
+test "a document gives each year that it covers, and then one net figure" {
+  tab = open_with(renewed_and_moved(), "/policies/1001/documents/5")
+  expect tab.texts(css(".paper > p"))[0].ends_with("Policy years: Oct 1, 2026 – Sep 30, 2028")
+  expect tab.is_visible("Why this supersedes documents 3 and 4")
+  expect tab.texts(css(".year > p:not(.renewal)")) == [
+    "At 1 Elm Road, Suburbs, with a deductible of $500.",
+    "At 9 Market Street, City center, with a deductible of $1,000.",
+  ]
+
+  expect tab.texts(css(".history dd")) == ["Nov 1, 2026", "Dec 1, 2026", "Jan 1, 2027"]
+  expect rows(tab, ".periods")[4..] == ["Oct 1, 2027 – Sep 30, 2028 366 $458.44 $612.61 +$154.17"]
+  expect tab.texts(css(".for-year dd"))
+    == ["$557.88", "$416.89", "+$140.99", "$612.61", "$458.44", "+$154.17"]
+  expect tab.texts(css(".net")) == ["Year 1 +$140.99 Year 2 +$154.17 Net charge $295.16"]
+  expect tab.texts(css(".days-total")) == ["Over 334 days: +$140.99", "Over 366 days: +$154.17"]
+}
+
+test "a document is marked superseded only once it's the last for no year" {
+  var register = renewed_and_moved()
+  enter(edit register, "2027-10-01", :cancel, "2027-02-20")
+  tab = open_with(register, "/policies/1001")
+  expect tab.texts(css(".ledger .badge"))[3..]
+    == ["Superseded", "Current for year 1", "Current for year 2"]
+  tab.visit("/policies/1001/documents/5")
+  expect tab.count(css(".superseded")) == 0
+    and tab.texts(css(".partly-current")) == [
+      "This is still current for year 1. The rest of it was superseded by document 6 on Feb 20, 2027.",
+    ]
+
+  enter(edit register, "2027-09-30", :rename("Anna"), "2027-02-21")
+  later = open_with(register, "/policies/1001/documents/5")
+  expect later.has_text(
+    css(".superseded"),
+    "by document 6 on Feb 20, 2027, and by document 7 on Feb 21, 2027.",
+  )
+  later.visit("/policies/1001")
+  expect later.texts(css(".ledger .success")) == ["Current for years 1 and 2"]
 }

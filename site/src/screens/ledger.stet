@@ -2,20 +2,25 @@
 import fields
 import extra/data_table
 import ../parts/amount { Amount }
+import ../rules/billing { reaches_of }
 import ../rules/policy { Policy }
+import ../rules/reach { years_current }
 import ../rules/term { Day }
 import ../words
 
-data Row { number: Int, issued_on: Day, purpose: Text, adjustment: Int, premium: Int }
+// `current_for` names the years that the document is the last for, if there are any.
+data Row { number: Int, issued_on: Day, purpose: Text, current_for: Text?, adjustment: Int, premium: Int }
 Row is fields.Fields
 
 fn rows_for(policy: Policy) -> List<Row> {
+  reaches = reaches_of(policy.documents)
   List.filled_by(policy.documents.size, i => {
-    document = policy.documents[i]
+    (document, current) = (policy.documents[i], years_current(reaches, i + 1))
     Row {
       number: i + 1,
       issued_on: document.issued_on,
       purpose: words.purpose(document),
+      current_for: if current.is_empty() { none } else { words.years(current) },
       adjustment: document.adjustment,
       premium: document.premium,
     }
@@ -23,12 +28,13 @@ fn rows_for(policy: Policy) -> List<Row> {
 }
 
 pub view Ledger(number: Int, policy: Policy) {
+  live is_renewed = policy.terms().is_renewed()
   live columns = [
     data_table.column("purpose", "Document", sortable: false, cell_class: "wrap"),
     data_table.column("issued_on", "Issued", has_data: false),
     data_table.column("standing", "Standing", has_data: false),
     data_table.column("adjustment", "Charge or refund", sortable: false),
-    data_table.column("premium", "Premium then", sortable: false),
+    data_table.column("premium", if @is_renewed { "All years then" } else { "Premium then" }, sortable: false),
   ]
 
   live rows = rows_for(policy)
@@ -43,7 +49,9 @@ pub view Ledger(number: Int, policy: Policy) {
             "{row.number}. {row.purpose}"
           </a>
           "issued_on" => "{words.date(row.issued_on)}"
-          "standing" if row.number == @rows.size => <span class="badge success">"Current"</span>
+          "standing" if row.current_for is some(years) => <span class="badge success">
+            if @is_renewed { "Current for {years}" } else { "Current" }
+          </span>
           "standing" => <span class="badge">"Superseded"</span>
           "adjustment" => <Amount cents={row.adjustment}/>
           else => "{words.money(row.premium)}"
