@@ -68,6 +68,12 @@
 .totals .minus dd::before { content: "−"; }
 .totals .equals dd::before { content: "="; }
 
+.by-year { flex-flow: row wrap; gap: 1rem 3rem; }
+.by-year > div { display: grid; flex: 1 1 24rem; gap: 0.75rem; align-content: space-between; min-width: 0; }
+.by-year h2 { margin: 0; }
+.by-year .totals { flex-wrap: wrap; row-gap: 0.25rem; margin: 0; }
+.year-picker { width: fit-content; max-width: 100%; }
+
 @media (max-width: 40rem) {
   .totals { gap: 1.75rem; }
   .totals dd { font-size: 1.1rem; }

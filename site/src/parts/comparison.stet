@@ -9,8 +9,7 @@ import ../words
 data Row { id: Text, label: Text, then: Text, now: Text, differs: Bool }
 Row is fields.Fields
 
-// `then` is none if no document had been issued yet.
-fn rows_for(then: Year?, now: Year, day: Day) -> List<Row> {
+fn rows_for(then: Year?, now: Year, day: Day, unknown: Str) -> List<Row> {
   var names = Set.of(now.cover_on(day).items.keys())
   if then is some(year) {
     for name, _ in year.cover_on(day).items { names.add(name) }
@@ -21,7 +20,7 @@ fn rows_for(then: Year?, now: Year, day: Day) -> List<Row> {
   List.filled_by(current.size, i => {
     (label, text) = current[i]
     was = earlier.map(it => it[i].1)
-    Row { id: "{i}", label, then: was else "–", now: text, differs: (was else text) != text }
+    Row { id: "{i}", label, then: was else unknown, now: text, differs: (was else text) != text }
   })
 }
 
@@ -46,8 +45,9 @@ fn describe_item(cover: Cover, name: Str) -> Text {
   "{words.dollars(item.value)} ({item.kind.label})"
 }
 
-pub view Comparison(then: Year?, now: Year, day: Day) {
-  live rows = rows_for(then, now, day)
+// `then` is none if no document had covered the year yet, and `unknown` is shown in its place.
+pub view Comparison(then: Year?, now: Year, day: Day, unknown: Str) {
+  live rows = rows_for(then, now, day, unknown)
   live columns = [
     data_table.column("label", "Cover", sortable: false, cell_class: "wrap"),
     data_table.column("then", "As known then", sortable: false, cell_class: "wrap"),

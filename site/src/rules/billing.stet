@@ -14,11 +14,11 @@ pub fn Bill.difference(self) -> Int { @premium - @billed }
 
 // A year that the policy didn't have yet had cost nothing, and a first document has no `before`.
 fn premium_of(history: read History?, year: Size) -> Int {
-  if history is some(known) and year < known.terms.count() { known.year(year).premium() } else { 0 }
+  history?.find_year(year)?.premium() else 0
 }
 
 fn is_unaltered(before: read History?, after: History, year: Size) -> Bool {
-  before is some(known) and year < known.terms.count() and known.year(year) == after.year(year)
+  before?.find_year(year) == after.year(year)
 }
 
 // The earliest year that's new or altered, and all the later ones.
@@ -68,11 +68,7 @@ pub fn days_for(before: read History?, after: History, year: Size) -> List<Span>
   claim result.sum(span => span.old_cost) == premium_of(before, year)
   claim result.sum(span => span.new_cost) == premium_of(after, year)
 
-  if before is some(known) and year < known.terms.count() {
-    by_day(known.year(year), after.year(year))
-  } else {
-    by_day(none, after.year(year))
-  }
+  by_day(before?.find_year(year), after.year(year))
 }
 
 // The years that each of a policy's documents covers.

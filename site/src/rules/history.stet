@@ -117,6 +117,11 @@ pub fn History.year(self, index: Size) -> Year {
   Year.of(term, @changes[from..to], covers + @covers[from + 1..to + 1])
 }
 
+// It's none if the policy didn't have that year yet.
+pub fn History.find_year(self, index: Size) -> Year? {
+  if index < @terms.count() { @year(index) } else { none }
+}
+
 // The year that has this day, or else the nearest.
 pub fn History.year_on(self, day: Int) -> Year { @year(@terms.year_on(day)) }
 

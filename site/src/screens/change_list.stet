@@ -1,4 +1,4 @@
-// A policy's changes as they're known now, in the order that they took effect.
+// A year's changes as they're known now, in the order that they took effect.
 import icons { Icon }
 import widgets/menus
 import ../parts/edit_icon { EditIcon }
@@ -12,17 +12,23 @@ fn days_late(change: Change, policy: Policy) -> Int {
   document.issued_on - change.effective
 }
 
-pub view ChangeList(number: Int, policy: Policy, on.pick: Day) {
+pub view ChangeList(number: Int, policy: Policy, year: Size, on.pick: Day) {
   live changes = policy.latest().history.changes
+  live term = policy.terms().at(year)
   live voice = Voice.current(policy.latest().history)
 
   <section class="panel">
     <h2>"Changes"</h2>
-    if @changes.is_empty() {
-      <p class="empty">"Nothing has changed since the policy was opened."</p>
+    if policy.terms().renewals.get(year - 1) is some(renewal) {
+      <p class="renewal muted">"{words.renewal_at(renewal.rates, @voice)}."</p>
+    }
+    if not @changes.any(change => @term.has(change.effective)) {
+      <p class="empty">
+        if policy.terms().is_renewed() { "There are no changes in this year." } else { "Nothing has changed since the policy was opened." }
+      </p>
     }
     <ol class="changes">
-      for position, change in @changes key position {
+      for position, change in @changes if @term.has(change.effective) key position {
         late = days_late(change, policy)
         <li class.late={late > 0}>
           <EditIcon what={change.what}/>

@@ -2,19 +2,22 @@
 import time
 import ../parts/amount { Amount }
 import ../parts/comparison { Comparison }
+import ../rules/billing { reaches_of }
 import ../rules/policy { Policy }
+import ../rules/reach { last_for }
 import ../rules/term { Day }
+import ../rules/year { Year }
 import ../words
 
 // `against` is the document that's been chosen to stand for "then", if one has. `then` is the one
-// that does stand for it.
-pub view DayPanel(policy: Policy, day: Day, then: Int?, edit against: Int?, on.pick: Day) {
-  live term = policy.terms().opening
-  live earlier = policy.document(then else 0)
+// that does stand for it. `year` has the day, and `earlier` is that year as it was known then.
+pub view DayPanel(policy: Policy, day: Day, year: Year, then: Int?, earlier: Year?, edit against: Int?, on.pick: Day) {
+  live terms = policy.terms()
+  live source = if policy.document(then else 0) is none { none } else { then }
 
-  // A date that's half typed is outside the term, and is left alone until it's finished.
+  // A date that's half typed is outside the policy's years, and is left alone until it's finished.
   fn pick(date: time.Date?) {
-    if date is some(typed) and @term.has(typed.day_number()) { on.pick(typed.day_number()) }
+    if date is some(typed) and @terms.has(typed.day_number()) { on.pick(typed.day_number()) }
   }
 
   var typed: time.Date? = time.Date.from_day_number(day)
@@ -32,8 +35,8 @@ pub view DayPanel(policy: Policy, day: Day, then: Int?, edit against: Int?, on.p
         "Day"
         <input
           type="date"
-          min="{time.Date.from_day_number(@term.first)}"
-          max="{time.Date.from_day_number(@term.last)}"
+          min="{time.Date.from_day_number(@terms.opening.first)}"
+          max="{time.Date.from_day_number(@terms.latest().last)}"
           value={edit @typed}
           on.input={pick(@typed)}
           on.blur={@typed = time.Date.from_day_number(day)}
@@ -49,25 +52,45 @@ pub view DayPanel(policy: Policy, day: Day, then: Int?, edit against: Int?, on.p
         </select>
       </label>
     </div>
-    <Comparison then={@earlier?.history.year(0)} now={policy.latest().history.year(0)} day={day}/>
-    if then is some(number) and @earlier is some(document) {
-      <Sources then={number} old_premium={document.premium} policy={policy}/>
-    } else {
-      <p class="muted">"No document had been issued by that day."</p>
+    <Comparison
+      then={earlier}
+      now={year}
+      day={day}
+      unknown={if @source is none { "–" } else { "Not yet renewed" }}
+    />
+    match (@source, earlier) {
+      (none, _) => <p class="muted">"No document had been issued by that day."</p>
+      (some(number), none) => <p class="sources muted">
+        "Document {number} was issued before this year's renewal."
+      </p>
+      (some(number), some(was)) => <Sources
+        policy={policy}
+        known={number}
+        year={@terms.year_on(day)}
+        was={was}
+        latest={year}
+      />
     }
   </section>
 }
 
-view Sources(then: Int, old_premium: Int, policy: Policy) {
-  (now, premium) = (policy.documents.size, policy.latest().premium)
+// A year's figures come from the last document that covers it, which may not be the last one known.
+view Sources(policy: Policy, known: Size, year: Size, was: Year, latest: Year) {
+  live reaches = reaches_of(policy.documents)
+  live old_premium = was.premium()
+  live premium = latest.premium()
+
+  (some(then), some(now)) = (last_for(@reaches[..known], year), last_for(@reaches, year)) else return
 
   <p class="sources muted">
-    if then == now {
+    if then == now and now == @reaches.size {
       "Both are from document {now}, since nothing has been reported after it."
+    } else if then == now {
+      "Both are from document {now}, since no later one covers this year."
     } else {
-      "Document {then} put the year's premium at {words.money(old_premium)}. "
-      "Document {now} puts it at {words.money(premium)}, a difference of "
-      <Amount cents={premium - old_premium}/>
+      "Document {then} put the year's premium at {words.money(@old_premium)}. "
+      "Document {now} puts it at {words.money(@premium)}, a difference of "
+      <Amount cents={@premium - @old_premium}/>
       "."
     }
   </p>

@@ -60,16 +60,3 @@ pub view Ledger(number: Int, policy: Policy) {
     </data_table.Table>
   </section>
 }
-
-// The premium here is priced afresh from the history, and isn't the sum of the other two figures.
-pub view Totals(policy: Policy) {
-  live charged = policy.documents.sum(document => max(document.adjustment, 0))
-  live refunded = policy.documents.sum(document => max(-document.adjustment, 0))
-  live premium = policy.latest().history.premium()
-
-  <dl class="totals">
-    <div><dt>"Charged"</dt><dd>{words.money(@charged)}</dd></div>
-    <div class="minus"><dt>"Refunded"</dt><dd>{words.money(@refunded)}</dd></div>
-    <div class="equals"><dt>"Premium for the year"</dt><dd>{words.money(@premium)}</dd></div>
-  </dl>
-}

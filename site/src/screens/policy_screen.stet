@@ -11,13 +11,14 @@ import ../rules/term { Day }
 import ../words { Voice }
 import ./change_list { ChangeList }
 import ./day_panel { DayPanel }
-import ./ledger { Ledger, Totals }
+import ./ledger { Ledger }
+import ./totals { Totals, TotalsByYear }
 
 view PolicyScreen(number: Int, day: time.Date?) at "/policies/{number}" in Layout {
   if desk.register.policy(number) is some(policy) {
-    // A backup that's restored in another tab can give this number to a policy with another year.
+    // A backup that's restored in another tab can give this number to a policy with other years.
     <Overview
-      key={policy.terms().opening.first}
+      key={(policy.terms().opening, policy.terms().latest())}
       number={number}
       policy={policy}
       first_shown={day?.day_number() else desk.today}
@@ -34,7 +35,9 @@ view Overview(number: Int, policy: Policy, first_shown: Day) {
   live history = policy.latest().history
   live holder = @history.cover_on(desk.today).holder
   live then = if @against is none { policy.known_on(@day) } else { @against }
-  live earlier = policy.document(@then else 0)?.history else @history
+  live index = @history.terms.year_on(@day)
+  live year = @history.year(@index)
+  live earlier = policy.document(@then else 0)?.history.find_year(@index)
   live issued = policy.documents.map(document => document.issued_on)
 
   // The chosen document may have gone, if another tab has restored a backup.
@@ -49,16 +52,23 @@ view Overview(number: Int, policy: Policy, first_shown: Day) {
     <hgroup>
       <h1>{@holder}</h1>
       <p>
-        "No. {number} · {words.dates(@history.terms.opening.first, @history.terms.opening.last)} "
+        "No. {number} · {words.term(@year.term)} "
         <StandingBadge standing={standing_of(@history, desk.today)}/>
       </p>
     </hgroup>
-    <Totals policy={policy}/>
+    if not @history.terms.is_renewed() { <Totals policy={policy}/> }
     <a class="button primary" href="/policies/{number}/enter">
       <Icon name={icons.pen_line}/>
       "Enter a change"
     </a>
   </header>
+  if @history.terms.is_renewed() {
+    <TotalsByYear
+      policy={policy}
+      year={@index}
+      on.pick={@day = @history.terms.at(value).nearest(desk.today)}
+    />
+  }
   <section class="panel">
     <header>
       <hgroup>
@@ -68,23 +78,25 @@ view Overview(number: Int, policy: Policy, first_shown: Day) {
       <Legend before="As known then" after="As known now"/>
     </header>
     <Timeline
-      before={@earlier.year(0)}
-      after={@history.year(0)}
+      before={@earlier else @year}
+      after={@year}
       issued={@issued}
       voice={Voice.current(@history)}
     >
-      <DayCursor term={@history.terms.opening} day={edit @day}/>
+      <DayCursor key={@index} term={@year.term} day={edit @day}/>
     </Timeline>
   </section>
   <div class="columns">
     <DayPanel
       policy={policy}
       day={@day}
+      year={@year}
       then={@then}
+      earlier={@earlier}
       against={edit @against}
       on.pick={@day = value}
     />
-    <ChangeList number={number} policy={policy} on.pick={@day = value}/>
+    <ChangeList number={number} policy={policy} year={@index} on.pick={@day = value}/>
   </div>
   <Ledger number={number} policy={policy}/>
 }

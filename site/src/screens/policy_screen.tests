@@ -1,6 +1,8 @@
 import json
 import test_tabs { css }
-import ../fixture { changed_twice, day, enter, moved_late, open_with, rows }
+import ../fixture {
+  changed_twice, day, enter, moved_late, open_with, renewed, renewed_and_moved, rows,
+}
 import ../rules/register { Register }
 import ../rules/samples { dollar_a_day, year_2026 }
 
@@ -95,4 +97,55 @@ test "a day's cost has that day's own odd cent" {
   expect rows(tab, ".comparison").last() == "Cost of this day $1.15 $1.15"
   tab.type("Day", "2027-01-02")
   expect rows(tab, ".comparison").last() == "Cost of this day $1.16 $1.16"
+}
+
+const second_year = "Year 2: Oct 1, 2027 – Sep 30, 2028"
+
+test "the page opens on today's year, and gives its totals and those of all the years" {
+  var register = renewed_and_moved()
+  enter(edit register, "2028-09-30", :cancel, "2027-02-20")
+  tab = open_with(register, "/policies/1001")
+  expect tab.is_visible("Cover on Mar 1, 2027") and tab.count(css(".changes li")) == 3
+  expect tab.texts(css(".this-year dd")) == ["$597.19", "$39.31", "$557.88"]
+  expect tab.texts(css(".all-years dd")) == ["$1,209.80", "$40.99", "$1,168.81"]
+
+  tab.type("Policy year", second_year)
+  expect tab.texts(css(".this-year dd")) == ["$612.61", "$1.68", "$610.93"]
+  expect tab.is_visible("Cover on Oct 1, 2027") and tab.has_text(css(".renewal"), "fee at $73.00")
+  expect tab.texts(css(".changes strong")) == ["Policy canceled"]
+  expect tab.texts(css(".lane.bars"))[1] == "Deductible $1,000"
+
+  // The menu names the change by its place among those of all the years.
+  tab.click("Alter “Policy canceled, from Sep 30, 2028”")
+  tab.click("Withdraw…")
+  expect tab.address() == "/policies/1001/withdraw/6/3"
+}
+
+test "a day of any year is shown as it was known then, when it may not have been renewed" {
+  tab = open_with(renewed_and_moved(), "/policies/1001")
+  tab.type("Day", "2028-02-29")
+  expect tab.is_visible("Both are from document 5, since nothing has been reported after it.")
+  tab.type("“Then” means", "Document 4, of Feb 1, 2027")
+  expect rows(tab, ".comparison")[5] == "Yearly rate $458.44 $612.61"
+  expect tab.texts(css(".sources")) == [
+    "Document 4 put the year's premium at $458.44. Document 5 puts it at $612.61, a difference of +$154.17.",
+  ]
+
+  // The renewal's document says nothing of the first year.
+  tab.type("Day", "2027-09-30")
+  expect tab.has_text(css(".sources"), "Document 3 put the year's premium at $416.89.")
+
+  tab.type("“Then” means", "Document 3, of Jan 1, 2027")
+  tab.type("Day", "2027-10-01")
+  expect rows(tab, ".comparison")[5] == "Yearly rate Not yet renewed $612.61"
+  expect tab.is_visible("Document 3 was issued before this year's renewal.")
+}
+
+test "the screen follows a register in which its year is no longer there" {
+  tab = open_with(renewed(), "/policies/1001")
+  expect tab.is_visible("Both are from document 3, since no later one covers this year.")
+  tab.type("Policy year", second_year)
+  expect tab.is_visible("There are no changes in this year.")
+  tab.store(:unsent, "hindsight", json.encode(desk.Saved { register: changed_twice() }))
+  expect tab.is_visible("Cover on Mar 1, 2027") and tab.count(css(".year-picker")) == 0
 }
