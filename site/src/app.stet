@@ -14,6 +14,7 @@ import ./screens/home
 import ./screens/new_policy_screen
 import ./screens/policy_screen
 import ./screens/rates_screen
+import ./screens/renewal_screen
 import ./words
 
 claim before desk.replace_everything(_, _) { dialog.confirm returned true }

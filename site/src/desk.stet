@@ -82,6 +82,14 @@ pub fn amend(number: Int, seen: Policy, request: Request, answers: Answers) {
   @store.change(it => it.register.amend(number, seen, request, answers, day))
 }
 
+// Issues a policy's renewal, dated today. It fails if the policy is no longer as `seen`, or if
+// these are no longer the rates.
+pub fn renew(number: Int, seen: Policy, rates: Rates) {
+  day = read_date()
+  @today = day
+  @store.change(it => it.register.renew(number, seen, rates, day))
+}
+
 pub fn set_rates(rates: Rates) { @store.change(it => it.register.rates = rates) }
 
 pub fn clear_report(number: Int) {

@@ -6,8 +6,10 @@ import ./rules/cover { Address, Edit, Objection }
 import ./rules/document { Document, Wording, current_wording }
 import ./rules/history { Change, History }
 import ./rules/rates { Figure, Kind, Rates }
+import ./rules/renewing { Obstacle }
 import ./rules/replay { Decision }
 import ./rules/term { Day, Term }
+import ./rules/terms { Terms }
 import ./rules/warnings { Warning }
 
 pub fn money(cents: Int) -> Text { locale.money_minor(cents, "USD") }
@@ -32,6 +34,8 @@ pub fn dates(first: Day, last: Day) -> Text {
 }
 
 pub fn term(year: Term) -> Text { dates(year.first, year.last) }
+
+pub fn terms(all: Terms) -> Text { dates(all.opening.first, all.latest().last) }
 
 pub fn year(index: Size) -> Text { "Year {index + 1}" }
 
@@ -125,9 +129,9 @@ pub fn describe_change(change: Change, voice: Voice) -> Text {
 
 // Why a document was issued.
 pub fn purpose(document: Document) -> Text {
-  (voice, terms) = (Voice.of(document), document.history.terms)
+  (voice, its_years) = (Voice.of(document), document.history.terms)
   match (document.entered, document.withdrawn) {
-    (none, none) if terms.is_renewed() => "Policy renewed for {term(terms.latest())}"
+    (none, none) if its_years.is_renewed() => "Policy renewed for {term(its_years.latest())}"
     (none, none) => "Policy opened"
     (some(entered), none) => describe_change(entered, voice)
     (none, some(withdrawn)) => "Withdrawn: {describe_change(withdrawn, voice)}"
@@ -149,6 +153,14 @@ pub fn explain(objection: Objection, change: Change) -> Text {
     :item_already_covered => "That item is already on the policy by {day}."
     :policy_canceled => "The policy has been canceled by {day}."
     :no_effect => "That's what the policy already says on {day}."
+  }
+}
+
+pub fn why_not_renewed(obstacle: Obstacle, latest: Term) -> Text {
+  match obstacle {
+    :ends_canceled =>
+      "This policy can't be renewed, since it's canceled on its last day, {date(latest.last)}."
+    :not_begun => "This policy can't be renewed yet, since its latest year doesn't begin until {date(latest.first)}."
   }
 }
 

@@ -90,7 +90,8 @@ pub fn Memory.carry_out(
   upshot.replayed = @changes()
   var model = copy @opening, begun = 0
   for turn, index in @order() {
-    while @renewals.get(begun) is some((first, rates)) and first <= @records[index].change.effective {
+    while @renewals.get(begun) is some((first, rates))
+        and first <= @records[index].change.effective {
       model.rates = rates
       begun += 1
     }

@@ -79,7 +79,8 @@ test "a yes to erasing no documents doesn't erase one that another tab has issue
   expect tab.has_text(css("dialog"), "which erases 0 documents.")
   issue_a_move(open_tab("/"))
   tab.click("Replace the register")
-  expect rows(tab, ".policies") == ["Ana No. 1001 2 Oak Street Oct 1, 2026 In force 4 $416.89"]
+  expect rows(tab, ".policies")
+    == ["Ana No. 1001 2 Oak Street Oct 1, 2026 – Sep 30, 2027 In force 4 $416.89"]
   expect tab.is_visible("The register has just been changed in another tab, so it wasn't replaced.")
 }
 

@@ -24,7 +24,11 @@ pub view ChangeList(number: Int, policy: Policy, year: Size, on.pick: Day) {
     }
     if not @changes.any(change => @term.has(change.effective)) {
       <p class="empty">
-        if policy.terms().is_renewed() { "There are no changes in this year." } else { "Nothing has changed since the policy was opened." }
+        if policy.terms().is_renewed() {
+          "There are no changes in this year."
+        } else {
+          "Nothing has changed since the policy was opened."
+        }
       </p>
     }
     <ol class="changes">

@@ -11,7 +11,15 @@ import ../words
 
 // `against` is the document that's been chosen to stand for "then", if one has. `then` is the one
 // that does stand for it. `year` has the day, and `earlier` is that year as it was known then.
-pub view DayPanel(policy: Policy, day: Day, year: Year, then: Int?, earlier: Year?, edit against: Int?, on.pick: Day) {
+pub view DayPanel(
+  policy: Policy,
+  day: Day,
+  year: Year,
+  then: Int?,
+  earlier: Year?,
+  edit against: Int?,
+  on.pick: Day,
+) {
   live terms = policy.terms()
   live source = if policy.document(then else 0) is none { none } else { then }
 
@@ -80,7 +88,8 @@ view Sources(policy: Policy, known: Size, year: Size, was: Year, latest: Year) {
   live old_premium = was.premium()
   live premium = latest.premium()
 
-  (some(then), some(now)) = (last_for(@reaches[..known], year), last_for(@reaches, year)) else return
+  (some(then), some(now)) =
+    (last_for(@reaches[..known], year), last_for(@reaches, year)) else return
 
   <p class="sources muted">
     if then == now and now == @reaches.size {

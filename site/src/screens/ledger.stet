@@ -9,7 +9,15 @@ import ../rules/term { Day }
 import ../words
 
 // `current_for` names the years that the document is the last for, if there are any.
-data Row { number: Int, issued_on: Day, purpose: Text, current_for: Text?, adjustment: Int, premium: Int }
+data Row {
+  number: Int,
+  issued_on: Day,
+  purpose: Text,
+  current_for: Text?,
+  adjustment: Int,
+  premium: Int,
+}
+
 Row is fields.Fields
 
 fn rows_for(policy: Policy) -> List<Row> {
@@ -34,7 +42,11 @@ pub view Ledger(number: Int, policy: Policy) {
     data_table.column("issued_on", "Issued", has_data: false),
     data_table.column("standing", "Standing", has_data: false),
     data_table.column("adjustment", "Charge or refund", sortable: false),
-    data_table.column("premium", if @is_renewed { "All years then" } else { "Premium then" }, sortable: false),
+    data_table.column(
+      "premium",
+      if @is_renewed { "All years then" } else { "Premium then" },
+      sortable: false,
+    ),
   ]
 
   live rows = rows_for(policy)

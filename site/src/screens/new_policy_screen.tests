@@ -32,7 +32,7 @@ test "a policy is quoted and issued once, even at a double click" {
   tab.double_click("Issue the policy")
   tab.visit("/")
   expect rows(tab, ".policies")[1..]
-    == ["Bo No. 1002 5 Quay Side Apr 1, 2027 Not started 1 $167.18"]
+    == ["Bo No. 1002 5 Quay Side Apr 1, 2027 – Mar 31, 2028 Not started 1 $167.18"]
 }
 
 test "each item needs its own name and a value, and a line can be removed" {

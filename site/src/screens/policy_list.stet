@@ -7,6 +7,7 @@ import ../desk
 import ../parts/standing { Standing, StandingBadge, standing_of }
 import ../rules/policy { Policy }
 import ../rules/register { first_policy_number }
+import ../rules/renewing { is_renewal_due }
 import ../rules/term { Day }
 import ../words
 
@@ -15,24 +16,30 @@ data Row {
   holder: Text,
   street: Text,
   starts: time.Date,
+  ends: time.Date,
   standing: Standing,
+  is_due: Bool,
   documents: Int,
   premium: Int,
 }
 
 Row is fields.Fields
 
+// The dates and the premium are those of today's year, or the nearest.
 fn row_for(number: Int, policy: Policy, today: Day) -> Row {
   history = policy.latest().history
-  cover = history.cover_on(history.terms.nearest(today))
+  year = history.year_on(today)
+  cover = year.cover_on(year.term.nearest(today))
   Row {
     number,
     holder: cover.holder,
     street: cover.address.street,
-    starts: time.Date.from_day_number(history.terms.opening.first),
+    starts: time.Date.from_day_number(year.term.first),
+    ends: time.Date.from_day_number(year.term.last),
     standing: standing_of(history, today),
+    is_due: is_renewal_due(history, today),
     documents: policy.documents.size,
-    premium: policy.latest().premium,
+    premium: if history.terms.is_renewed() { year.premium() } else { policy.latest().premium },
   }
 }
 
@@ -43,7 +50,7 @@ pub view PolicyList() {
   live columns = [
     data_table.column("holder", "Policyholder", also_shows: ["number"]),
     data_table.column("street", "Address"),
-    data_table.column("starts", "Year from"),
+    data_table.column("starts", "Year", also_shows: ["ends"]),
     data_table.column("standing", "Today", searchable: false),
     data_table.column("documents", "Documents", searchable: false),
     data_table.column("premium", "Premium", searchable: false),
@@ -64,8 +71,15 @@ pub view PolicyList() {
             <a class="row-link" href="/policies/{row.number}">{row.holder}</a>
             <small class="muted">" No. {row.number}"</small>
           }
-          "starts" => "{words.date(row.starts.day_number())}"
-          "standing" => <StandingBadge standing={row.standing}/>
+          "starts" => <span class="pair">
+            <span>"{words.date(row.starts.day_number())} –"</span>
+            " "
+            <span>{words.date(row.ends.day_number())}</span>
+          </span>
+          "standing" => <span class="pair">
+            <StandingBadge standing={row.standing}/>
+            if row.is_due { " " <span class="badge warning">"Renewal due"</span> }
+          </span>
           "premium" => "{words.money(row.premium)}"
           else => "{@table.cell_text(row, field)}"
         }

@@ -57,10 +57,15 @@ view Overview(number: Int, policy: Policy, first_shown: Day) {
       </p>
     </hgroup>
     if not @history.terms.is_renewed() { <Totals policy={policy}/> }
-    <a class="button primary" href="/policies/{number}/enter">
-      <Icon name={icons.pen_line}/>
-      "Enter a change"
-    </a>
+    <div class="row">
+      <a class="button" href="/policies/{number}/renew">
+        <Icon name={icons.calendar_plus}/>"Renew"
+      </a>
+      <a class="button primary" href="/policies/{number}/enter">
+        <Icon name={icons.pen_line}/>
+        "Enter a change"
+      </a>
+    </div>
   </header>
   if @history.terms.is_renewed() {
     <TotalsByYear

@@ -10,7 +10,8 @@ with test_tabs
 
 test "a policy's row leads to its changes, in the order that they took effect" {
   tab = open_with(moved_late(), "/")
-  expect rows(tab, ".policies") == ["Ana No. 1001 9 Market Street Oct 1, 2026 In force 4 $557.88"]
+  expect rows(tab, ".policies")
+    == ["Ana No. 1001 9 Market Street Oct 1, 2026 – Sep 30, 2027 In force 4 $557.88"]
   tab.click("Ana")
   expect tab.texts(css(".changes li")) == [
     "Moved to 9 Market Street, City center Nov 1, 2026 · Document 4, 101 days late",

@@ -37,7 +37,7 @@ view RatesScreen() at "/rates" in Layout {
     <h1>"Rates"</h1>
     <p>
       "These are made up, and yours to alter. A policy keeps the rates that it was opened with, until "
-      "you enter a dated change that switches it to these."
+      "you renew it, or enter a dated change that switches it to these."
     </p>
   </hgroup>
   <form class="rates" on.submit={save()}>
