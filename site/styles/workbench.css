@@ -7,6 +7,7 @@
 .steps .badge { position: absolute; inset-inline-end: 0; }
 .badge.entered { background: var(--late-wash); color: var(--late); }
 .steps .raised .edit-icon { background: var(--trouble); color: var(--sheet); }
+.steps .year-start { padding-top: 0.75rem; border-top: 1px dashed var(--muted-foreground); }
 .objection { margin: 0.25rem 0 0; color: var(--trouble); }
 
 .question {
@@ -21,6 +22,11 @@
 .question legend { float: left; margin: 0; padding: 0; font-weight: 600; }
 .raised .question { background: color-mix(in srgb, var(--trouble) 9%, var(--sheet)); }
 .bill > button { margin-top: auto; }
+
+.year-working { display: grid; grid-template-columns: minmax(0, 1fr); gap: 0.75rem; }
+.year-working + .year-working { margin-top: 1.5rem; }
+.year-working > * { margin: 0; }
+.year-working .settlement { justify-self: end; width: min(100%, 20rem); }
 
 @media (min-width: 64rem) {
   .workbench { grid-template-columns: 17.5rem minmax(0, 1fr) 18rem; }

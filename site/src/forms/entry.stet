@@ -66,7 +66,13 @@ pub fn Entry.saying(self, day: Day, what: Edit) -> Entry {
 pub fn Entry.to_change(self, history: History, document: Int, other_names: [Text] = []) -> Change {
   date = @date else fail Gap { message: "Enter the day that it took effect." }
   if not history.terms.has(date.day_number()) {
-    fail Gap { message: "Choose a day in the policy's year." }
+    years = if history.terms.is_renewed() {
+      "one of the policy's years"
+    } else {
+      "the policy's year"
+    }
+
+    fail Gap { message: "Choose a day in {years}." }
   }
 
   Change {

@@ -1,6 +1,6 @@
 import json
 import test_tabs { BrowserTab, css, open_tab }
-import ../fixture { changed_twice, enter, open_with, rows }
+import ../fixture { changed_twice, enter, open_with, renew, renewed, rows }
 
 with test_tabs
 
@@ -131,4 +131,45 @@ test "an item isn't insured twice because of a stray space in its name" {
   tab.type("Item's name", "Road  bike")
   tab.type("Value in dollars", "3200")
   expect tab.texts(css(".objection")) == ["That item is already on the policy by Mar 1, 2027."]
+}
+
+// Ana has three years, and revalues her bike again on the first day of the second.
+fn open_form_with_three_years() -> BrowserTab {
+  var register = renewed()
+  enter(edit register, "2027-10-01", :revalue("Bike", 2000), "2027-02-01")
+  renew(edit register, "2027-10-01")
+  open_with(register, "/policies/1001/enter")
+}
+
+test "the replay runs on through the later years, and marks where each begins" {
+  tab = open_form_with_three_years()
+  begin(tab, "Sold or lost an item", "2027-09-01")
+  tab.type("Item", "Bike")
+  expect tab.texts(css(".steps :is(strong, b)"))
+    == ["Bike removed", "Year 2 begins", "Bike revalued to $2,000", "Year 3 begins"]
+  expect tab.is_disabled("Issue document 7") and tab.count(css(".change-marker.raised")) == 0
+  tab.type("Policy year", "Year 2: Oct 1, 2027 – Sep 30, 2028")
+  expect tab.count(css(".change-marker.raised")) == 1
+
+  // The bike cost $201.96 a year in September, and $105.60 in each of the later years.
+  tab.click("Drop this change")
+  expect tab.texts(css(".net"))
+    == ["Year 1 −$16.59 Year 2 −$105.60 Year 3 −$105.60 Net refund $227.79"]
+  expect tab.is_visible("It supersedes documents 3, 5 and 6, which are kept as they are.")
+  expect tab.texts(css(".periods .amount"))
+    == ["$0.00", "$0.00", "$0.00", "−$16.59", "−$105.60", "−$105.60"]
+  expect tab.texts(css(".for-year dd"))[3..6] == ["$256.48", "$362.08", "−$105.60"]
+  tab.click("Day by day")
+  expect tab.texts(css(".days-total"))
+    == ["Over 30 days: −$16.59", "Over 366 days: −$105.60", "Over 365 days: −$105.60"]
+}
+
+test "a change on a year's first day follows the renewal, and leaves the earlier years out" {
+  tab = open_form_with_three_years()
+  begin(tab, "Canceled the policy", "2028-10-01")
+  expect tab.texts(css(".steps :is(strong, b)")) == ["Year 3 begins", "Policy canceled"]
+  expect tab.texts(css(".net")) == ["Year 3 −$362.08 Net refund $362.08"]
+  expect tab.is_visible("It supersedes document 6, which is kept as it is.")
+  tab.type("Took effect on", "2029-10-01")
+  expect tab.is_visible("Choose a day in one of the policy's years.")
 }

@@ -1,8 +1,10 @@
 // The replay, a change at a time, with a question for each change that was raised.
+import icons { Icon }
 import ../parts/edit_icon { EditIcon }
 import ../rules/choices { Kinds, choices_for }
 import ../rules/history { Change }
 import ../rules/replay { Answers, Decision, Step }
+import ../rules/terms { Terms }
 import ../rules/trail { Line, in_role }
 import ../words { Voice }
 
@@ -10,6 +12,15 @@ import ../words { Voice }
 fn count_untouched(lines: [Line]) -> Size {
   shown = lines.filter(line => line.role is not :stays_out)
   shown.find_where(line => line.role is not :stays) else shown.size
+}
+
+// The last day whose years have been marked by the time that the replay comes to this step. None is
+// marked that began before the first change that the request touches.
+fn marked_through(lines: [Line], steps: [Step], position: Size) -> Int {
+  if position > count_untouched(lines) { return steps[position - 1].change.effective }
+  touched = lines.first_where(line => line.role is not (:stays | :stays_out))
+    else panic("the request touches nothing")
+  touched.mark.change.effective - 1
 }
 
 // A decision that still stands is always shown, even if it would no longer be offered.
@@ -24,6 +35,7 @@ pub view Steps(
   document: Int,
   kinds: Kinds,
   voice: Voice,
+  terms: Terms,
   lines: List<Line>,
   steps: List<Step>,
   edit answers: Answers,
@@ -42,6 +54,7 @@ pub view Steps(
     for i, step in steps if i >= @untouched key i {
       role = @roles[i]
       is_entered = role is :entered
+      <YearStarts terms={terms} after={marked_through(lines, steps, i)} through={step.change.effective}/>
       <li class.late={is_entered} class.raised={step.verdict is :raised(_)}>
         <EditIcon what={step.change.what}/>
         <div>
@@ -72,7 +85,17 @@ pub view Steps(
         }
       </li>
     }
+    <YearStarts terms={terms} after={marked_through(lines, steps, steps.size)} through={terms.latest().last}/>
   </ol>
+}
+
+view YearStarts(terms: Terms, after: Int, through: Int) {
+  for i, renewal in terms.renewals if after < renewal.term.first <= through key i {
+    <li class="year-start">
+      <span class="edit-icon"><Icon name={icons.calendar_plus}/></span>
+      <div><b>"{words.year(i + 1)} begins"</b><small>{words.date(renewal.term.first)}</small></div>
+    </li>
+  }
 }
 
 view Leaving(changes: List<Change>, label: Str, voice: Voice) {

@@ -5,14 +5,18 @@ import time
 import widgets/toasts
 import ../desk
 import ../parts/missing { Outdated }
-import ../parts/settlement { Settlement }
+import ../parts/settlement { NetSettlement, Settlement }
 import ../parts/timeline { Legend, Timeline }
+import ../parts/year_picker { YearPicker }
+import ../rules/billing { Bill, bills_for, reach_of, reaches_of }
 import ../rules/document { Document }
-import ../rules/history { Change }
+import ../rules/history { Change, History }
 import ../rules/policy { Policy }
+import ../rules/reach { superseded_by }
 import ../rules/replay { Answers, Decision, Replay, replay }
 import ../rules/request { Request }
 import ../rules/retrace { Retraced }
+import ../rules/term { Day }
 import ../rules/trail { Trail, to_replay }
 import ../rules/warnings { warnings_for, warnings_for_doubted }
 import ../words { Voice }
@@ -61,9 +65,8 @@ view Bench(
   live lines = @request.map(it => it.line_up(@history, @trail))
   live replayed = @lines.map(it => replay(@history, it, @answers))
   live draft = draft_of(policy, @trail, @request, @answers)
+  live bills = @draft.map(it => bills_for(@history, it.history)) else []
   live cautions = cautions_for(policy, @retraced, @request)
-  live raised = raised_changes(@replayed)
-  live issued = policy.documents.map(document => document.issued_on) + [desk.today]
 
   // Another tab has changed the policy, so these answers were about a history that's now gone.
   task forget_answers {
@@ -74,7 +77,7 @@ view Bench(
 
   fn issue() {
     (some(ready), some(document)) = (@request, @draft) else return
-    superseded = @seen
+    (issued, day) = (@seen + 1, day_of(ready, @history))
     desk.amend(number, policy, ready, @answers) catch _ {
       toasts.show("The policy has just been changed in another tab. Check it again.", kind: :error)
       return
@@ -82,10 +85,9 @@ view Bench(
 
     on.issue()
     toasts.show(
-      "Document {superseded + 1} issued, with {words.bill(document.adjustment)}.",
+      "Document {issued} issued, with {words.bill(document.adjustment)}.",
       kind: :success,
     )
-    day = (document.entered else document.withdrawn)?.effective else desk.today
     router.replace("/policies/{number}?day={time.Date.from_day_number(day)}")
   }
 
@@ -94,7 +96,7 @@ view Bench(
     <hgroup>
       <h1>{title}</h1>
       <p>
-        "{@history.cover_on(desk.today).holder} · No. {number} · {words.dates(@history.terms.opening.first, @history.terms.latest().last)}"
+        "{@history.cover_on(desk.today).holder} · No. {number} · {words.terms(@history.terms)}"
       </p>
     </hgroup>
     <a class="back" href="/policies/{number}">
@@ -107,7 +109,10 @@ view Bench(
       children()
       if @request is some(asked) and asked.entered is none {
         <p class="muted">
-          if @cautions.is_empty() { "The year is replayed as if this had never happened. " }
+          if @cautions.is_empty() {
+            if @history.terms.is_renewed() { "The years are" } else { "The year is" }
+            " replayed as if this had never happened. "
+          }
           "The documents that mention it stay on file."
         </p>
       }
@@ -121,44 +126,71 @@ view Bench(
           document={@seen + 1}
           kinds={@retraced.kinds}
           voice={Voice.current(@history)}
+          terms={@history.terms}
           lines={lines}
           steps={result.steps}
           answers={edit @answers}
         />
       }
     </section>
-    <Bill seen={@seen} draft={@draft} hold_up={hold_up(@request, @replayed)} on.issue={issue()}/>
+    <Difference policy={policy} draft={@draft} bills={@bills} hold_up={hold_up(@request, @replayed)} on.issue={issue()}/>
   </div>
+  <CorrectedYear policy={policy} request={@request} replayed={@replayed}/>
+  if @draft is some(document) { <Working before={@history} after={document.history} bills={@bills}/> }
+}
+
+// It follows the request to its year, until another is picked.
+view CorrectedYear(policy: Policy, request: Request?, replayed: Replay?) {
+  var picked: Day? = none
+
+  live history = policy.latest().history
+  live index = @history.terms.year_on(@picked else day_of(request, @history))
+  live before = @history.year(@index)
+
   <section class="panel">
     <header>
       <h2>"The corrected year"</h2>
+      if @history.terms.is_renewed() {
+        <YearPicker terms={@history.terms} year={@index} on.pick={@picked = @history.terms.at(value).first}/>
+      }
       <Legend before="As it stands" after="With this change"/>
     </header>
     <Timeline
-      before={@history.year(0)}
-      after={(@replayed?.history else @history).year(0)}
-      issued={@issued}
+      before={@before}
+      after={replayed?.history.year(@index) else @before}
+      issued={policy.documents.map(document => document.issued_on) + [desk.today]}
       voice={Voice.current(@history)}
-      raised={@raised}
+      raised={raised_changes(replayed).filter(change => @before.term.has(change.effective))}
     />
   </section>
-  if @draft is some(document) {
-    <Working before={@history.year(0)} after={document.history.year(0)}/>
-  }
 }
 
-view Bill(seen: Int, draft: Document?, hold_up: Text, on.issue) {
+fn day_of(request: Request?, history: History) -> Day {
+  (request?.entered else request?.withdrawn_from(history))?.effective else desk.today
+}
+
+view Difference(policy: Policy, draft: Document?, bills: List<Bill>, hold_up: Text, on.issue) {
+  live reaches = reaches_of(policy.documents)
+
   <section class="panel bill">
     <h2>"The difference"</h2>
-    if draft is some(document) {
-      <Settlement premium={document.premium} adjustment={document.adjustment}/>
-    } else {
-      <p class="muted" role="status">{hold_up}</p>
+    match draft {
+      none => <p class="muted" role="status">{hold_up}</p>
+      some(document) if policy.terms().is_renewed() => <NetSettlement bills={bills} adjustment={document.adjustment}/>
+      some(document) => <Settlement premium={document.premium} adjustment={document.adjustment}/>
     }
     <button class="primary" disabled={draft is none} on.click={on.issue()}>
-      "Issue document {seen + 1}"
+      "Issue document {policy.documents.size + 1}"
     </button>
-    <small class="muted">"It supersedes document {seen}, which is kept as it is."</small>
+    // With several years, that depends on which of them the decisions alter.
+    if draft is not none or not policy.terms().is_renewed() {
+      history = policy.latest().history
+      numbers = superseded_by(reach_of(history, draft?.history else history), @reaches)
+      <small class="muted">
+        "It supersedes {words.documents(numbers)}, which "
+        if numbers.size == 1 { "is kept as it is." } else { "are kept as they are." }
+      </small>
+    }
   </section>
 }
 
