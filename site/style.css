@@ -56,6 +56,9 @@ h2 { font-family: var(--font-heading); font-size: 1.35rem; }
 .columns > .panel { flex: 2 1 18rem; }
 .columns > .panel.wide { flex: 3 1 28rem; }
 
+/* Scrolling can take an Issue button under any corner, so the notices give way to one. */
+.shell:has(.issue) .notices [data-kind="success"] { display: none; }
+
 .back { display: inline-flex; gap: 0.4em; align-items: center; text-decoration: none; }
 
 .fields {

@@ -40,7 +40,7 @@ pub view Layout(children: view()) {
       <StorageProblem/>
       children()
     </main>
-    <toasts.ToastList/>
+    <toasts.ToastList class="notices"/>
     <dialog.ConfirmDialog/>
   </div>
 }

@@ -167,3 +167,18 @@ test "withdrawing a cancellation brings back the 59 changes that it dropped" {
   tab.visit("/policies/1001/documents/61")
   expect tab.texts(css(".settlement dd"))[0] == premium
 }
+
+test "the notice of a document that's just been issued covers no Issue button" {
+  set_time_limit(120s)
+  tab = open_with(changed_twice(), "/policies/1001/enter")
+  tab.type("New address", "2 Oak Street")
+  tab.click("Issue document 4")
+  notice = "Document 4 issued, with nothing to pay."
+  ways: List<List<Text>> = [["Enter a change"], ["Renew"], ["Register", "Open a policy"]]
+  for links in ways {
+    expect tab.is_visible(notice)
+    for link in links { tab.click(link) }
+    expect tab.count(css(".issue")) == 1 and not tab.is_visible(notice)
+    for _ in links { tab.back() }
+  }
+}

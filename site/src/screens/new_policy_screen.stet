@@ -87,7 +87,7 @@ view QuotePanel(quote: Quote) {
     match quote {
       :unfinished(gap) => {
         <p class="empty" role="status">{gap}</p>
-        <button class="primary" disabled>"Issue the policy"</button>
+        <button class="primary issue" disabled>"Issue the policy"</button>
       }
       :ready(history) => {
         <p class="muted">{words.dates(history.terms.opening.first, history.terms.opening.last)}</p>
@@ -96,7 +96,7 @@ view QuotePanel(quote: Quote) {
         <dl class="settlement">
           <div class="total"><dt>"Premium"</dt><dd>{words.money(history.premium())}</dd></div>
         </dl>
-        <button class="primary" on.click={issue(history)}>"Issue the policy"</button>
+        <button class="primary issue" on.click={issue(history)}>"Issue the policy"</button>
       }
     }
   </section>

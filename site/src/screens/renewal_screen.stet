@@ -98,7 +98,7 @@ view Offer(number: Int, policy: Policy, document: Document) {
         <div><dt>"New yearly rate"</dt><dd>{words.money(@year.opening().yearly_rate())}</dd></div>
       </dl>
       <Settlement premium={@year.premium()} adjustment={document.adjustment}/>
-      <button class="primary" on.click={issue()}>
+      <button class="primary issue" on.click={issue()}>
         "Issue document {policy.documents.size + 1}"
       </button>
       <small class="muted">

@@ -179,7 +179,7 @@ view Difference(policy: Policy, draft: Document?, bills: List<Bill>, hold_up: Te
       some(document) if policy.terms().is_renewed() => <NetSettlement bills={bills} adjustment={document.adjustment}/>
       some(document) => <Settlement premium={document.premium} adjustment={document.adjustment}/>
     }
-    <button class="primary" disabled={draft is none} on.click={on.issue()}>
+    <button class="primary issue" disabled={draft is none} on.click={on.issue()}>
       "Issue document {policy.documents.size + 1}"
     </button>
     // With several years, that depends on which of them the decisions alter.
