@@ -52,7 +52,7 @@ view Overview(number: Int, policy: Policy, first_shown: Day) {
     <hgroup>
       <h1>{@holder}</h1>
       <p>
-        "No. {number} · {words.term(@year.term)} "
+        "No. {number} · {words.terms(@history.terms)} "
         <StandingBadge standing={standing_of(@history, desk.today)}/>
       </p>
     </hgroup>
