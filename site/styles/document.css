@@ -19,6 +19,7 @@
 .paper > header p { margin: 0; color: var(--muted-foreground); }
 .paper hgroup > p { color: var(--primary-text); font-weight: 600; letter-spacing: 0.1em; text-transform: uppercase; }
 .paper > h2, .paper .year > h2 { margin-top: 1.25rem; padding-bottom: 0.25rem; border-bottom: 1px solid var(--foreground); font-size: 1.15rem; }
+.paper .year > h2 { font-size: 1.35rem; }
 .paper .year > h3 { margin-top: 0.5rem; font-size: 1rem; }
 
 .partly-current { margin: 0; }
@@ -42,6 +43,7 @@
 .reasons li, .history dt, .renewal { white-space: pre-line; }
 .paper .settlement { justify-self: end; width: min(100%, 20rem); }
 
+.net .total { flex-wrap: wrap; row-gap: 0; }
 .settlement .subtotal { font-weight: 600; }
 
 .settlement .total {
@@ -54,6 +56,8 @@
 
 .days { max-height: 26rem; }
 .days-total { font-weight: 600; text-align: end; }
+
+.ledger .badge { white-space: normal; }
 
 @media (min-width: 40rem) {
   .ledger th:first-child { width: 46%; }
@@ -68,16 +72,20 @@
 .totals .minus dd::before { content: "−"; }
 .totals .equals dd::before { content: "="; }
 
-.by-year { flex-flow: row wrap; gap: 1rem 3rem; }
-.by-year > div { display: grid; flex: 1 1 24rem; gap: 0.75rem; align-content: space-between; min-width: 0; }
+.panel.by-year { flex-flow: row wrap; gap: 1rem 3rem; }
+.by-year > div { display: grid; flex: 1 1 auto; gap: 0.75rem; align-content: space-between; min-width: 0; }
 .by-year h2 { margin: 0; }
-.by-year .totals { flex-wrap: wrap; row-gap: 0.25rem; margin: 0; }
+.by-year .totals { margin: 0; }
 .year-picker { width: fit-content; max-width: 100%; }
 
 @media (max-width: 40rem) {
   .totals { gap: 1.75rem; }
   .totals dd { font-size: 1.1rem; }
   .totals dd::before { left: -1.2rem; }
+  .by-year > div { flex-basis: 100%; }
+  .by-year .totals { display: grid; grid-template-columns: minmax(0, 1fr); gap: 0.25rem; }
+  .by-year .totals > div { display: flex; align-items: baseline; justify-content: space-between; }
+  .by-year .totals dd::before { content: none; }
 }
 
 @media print {
@@ -85,4 +93,5 @@
   .paper { padding: 1rem 0 0; box-shadow: none; }
   .paper :is(h2, h3) { break-after: avoid; }
   .settlement { break-inside: avoid; }
+  .ledger td:nth-child(2) { white-space: nowrap; }
 }

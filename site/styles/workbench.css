@@ -26,6 +26,7 @@
 .year-working { display: grid; grid-template-columns: minmax(0, 1fr); gap: 0.75rem; }
 .year-working + .year-working { margin-top: 1.5rem; }
 .year-working > * { margin: 0; }
+.year-working > h3 { padding-bottom: 0.25rem; border-bottom: 1px solid var(--foreground); }
 .year-working .settlement { justify-self: end; width: min(100%, 20rem); }
 
 @media (min-width: 64rem) {

@@ -61,14 +61,14 @@ view Years(document: Document, before: History?) {
   bills = bills_for(before, document.history)
 
   for bill in bills key bill.year {
-    <section class="year">
+    <div class="year">
       <h2>{words.dated_year(bill.year, terms.at(bill.year))}</h2>
       if terms.renewals.get(bill.year - 1) is some(renewal) {
         <p class="renewal">"{words.renewal_at(renewal.rates, Voice.of(document))}."</p>
       }
       <Particulars document={document} before={before} index={bill.year}/>
       <YearSettlement bill={bill}/>
-    </section>
+    </div>
   }
   <h2>"In all"</h2>
   <NetSettlement bills={bills} adjustment={document.adjustment}/>

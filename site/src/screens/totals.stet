@@ -29,7 +29,7 @@ pub view TotalsByYear(policy: Policy, year: Size, on.pick: Size) {
       />
     </div>
     <div class="all-years">
-      <h2>"All {@history.terms.count()} years together"</h2>
+      <h2>"All years together"</h2>
       <Sum amounts={@bills.map(bill => bill.difference())} label="Premium" premium={@premium}/>
     </div>
   </section>
