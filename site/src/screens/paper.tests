@@ -14,6 +14,8 @@ const brief_backup: Str = embed "issued/brief.json"
 const brief_text: Str = embed "issued/brief.txt"
 const detailed_backup: Str = embed "issued/detailed.json"
 const detailed_text: Str = embed "issued/detailed.txt"
+const renewed_backup: Str = embed "issued/renewed.json"
+const renewed_text: Str = embed "issued/renewed.txt"
 
 // A new wording needs a backup of its own, with every sort of change, reason, decision and bill.
 fn backup_and_text(wording: Wording) -> (Text, Text) {
@@ -24,8 +26,8 @@ fn backup_and_text(wording: Wording) -> (Text, Text) {
 }
 
 // The text has a paragraph for each document, whose first line is its title in the ledger.
-fn expect_to_read_as_issued(tab: BrowserTab, wording: Wording) {
-  (backup, text) = backup_and_text(wording)
+fn expect_to_read_as_issued(tab: BrowserTab, issued: (Text, Text)) {
+  (backup, text) = issued
   tab.visit("/")
   restore(tab, backup)
   var paragraphs = text.trim().split_text("\n\n").list().reversed()
@@ -50,12 +52,17 @@ fn expect_to_read_as_issued(tab: BrowserTab, wording: Wording) {
 test "every sort of document reads as it did when it was issued, on the screen and in print" {
   set_time_limit(120s)
   tab = open_blank_tab()
-  for wording in Wording.all { expect_to_read_as_issued(tab, wording) }
+  for wording in Wording.all { expect_to_read_as_issued(tab, backup_and_text(wording)) }
 }
 
 test "a document reads the same in a browser that's set to another kind of English" {
   set_time_limit(120s)
   tab = open_blank_tab()
   tab.set_language("en-GB")
-  for wording in Wording.all { expect_to_read_as_issued(tab, wording) }
+  for wording in Wording.all { expect_to_read_as_issued(tab, backup_and_text(wording)) }
+}
+
+test "a renewed policy's documents read as they did when they were issued" {
+  set_time_limit(120s)
+  expect_to_read_as_issued(open_blank_tab(), (renewed_backup, renewed_text))
 }
