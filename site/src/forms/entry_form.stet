@@ -43,7 +43,9 @@ pub view EntryForm(history: History, edit entry: Entry) {
       :rerate if @entry.rates != desk.register.rates => <p class="muted">
         "The rates have been altered since this change was begun. It keeps the earlier ones."
       </p>
-      :rerate => <p class="muted">"From that day to the end of its year, the policy is priced by the new rates."</p>
+      :rerate => <p class="muted">
+        "From that day to the end of its year, the policy is priced by the new rates."
+      </p>
       :cancel => <p class="muted">"That's the first day with no cover, and with nothing to pay."</p>
       :reinstate => <p class="muted">"The cover starts again that day, just as it was left."</p>
     }

@@ -1,10 +1,15 @@
 // Which years a document covers, and what it charges or refunds for each. That comes of its history
 // and the one before it, so no later document can alter it.
 import ./difference { Span, by_day }
+import ./cover { Cover }
 import ./document { Document }
-import ./history { History }
+import ./history { History, count_by }
 import ./policy { Policy }
+import ./rates { Rates }
 import ./reach { Reach }
+import ./year { an_unchanged_year_costs_its_rate, equal_years_cost_the_same }
+
+part proofs/billing
 
 // `billed` is what the year had cost before.
 pub data Bill { year: Size, billed: Int, premium: Int }
@@ -12,13 +17,14 @@ pub data Bill { year: Size, billed: Int, premium: Int }
 // It's a charge if it's positive, and a refund if it's negative.
 pub fn Bill.difference(self) -> Int { @premium - @billed }
 
-// A year that the policy didn't have yet had cost nothing, and a first document has no `before`.
-fn premium_of(history: read History?, year: Size) -> Int {
-  history?.find_year(year)?.premium() else 0
-}
+// A first document has no history before it.
+fn premiums_of(history: read History?) -> List<Int> { history?.premiums() else [] }
+
+// A year that the policy didn't have yet had cost nothing.
+spec fn premium_of(history: History?, year: Int) -> Int { premiums_of(history).get(year) else 0 }
 
 fn is_unaltered(before: read History?, after: History, year: Size) -> Bool {
-  before?.find_year(year) == after.year(year)
+  before?.find_year(year) == after.find_year(year)
 }
 
 // The earliest year that's new or altered, and all the later ones.
@@ -44,19 +50,57 @@ pub fn bills_for(before: read History?, after: History) -> List<Bill> {
       and bill.premium == after.year(bill.year).premium()
   }
 
-  // No money moves for a year that the document leaves out.
-  claim every year in 0..after.terms.count() {
-    total_for(result, year) == premium_of(after, year) - premium_of(before, year)
+  // No year's premium moves without a bill, so a document leaves out no year that it reprices.
+  claim every year: Size {
+    total_for(result, year)
+      == if year < after.terms.count() {
+        premium_of(after, year) - premium_of(before, year)
+      } else {
+        0
+      }
   }
 
   // So the bills come to the document's one charge or refund.
   claim if before is not some(known) or after.terms.continues(known.terms) {
-    result.sum(bill => bill.difference()) == after.premium() - (before?.premium() else 0)
+    result.sum(bill => bill.premium - bill.billed) == after.premium() - (before?.premium() else 0)
   }
 
-  reach_of(before, after).years().map(year => {
-    Bill { year, billed: premium_of(before, year), premium: premium_of(after, year) }
+  (was, now) = (premiums_of(before), after.premiums())
+  bills = reach_of(before, after).years().map(year => {
+    Bill { year, billed: was.get(year) else 0, premium: now[year] }
   })
+
+  prove every year in 0..reach.first { year < was.size and was[year] == now[year] } by {
+    prove is_unaltered(before, after, year)
+    if before is some(known) {
+      equal_years_cost_the_same(known.year(year), after.year(year))
+    }
+  }
+
+  prove reach.first <= was.size by { prove reach.first == 0 or reach.first - 1 < was.size }
+  proof each_year_has_its_own_bill(bills, reach.first)
+  proof if was.size <= now.size {
+    bills_total_the_difference(bills, reach.first, was, now, now.size)
+  }
+
+  bills
+}
+
+// A renewal covers only its new year, and charges one year of the last day's cover at its rates.
+pub proof fn a_renewal_bills_its_own_year(before: History, rates: Rates, after: History) {
+  require before.renewed(rates) returns _ and identical(after, before.renewed(rates))
+
+  spec added = before.terms.count()
+  claim reach_of(before, after) == Reach { first: added, last: added }
+  claim identical(after.year(added).opening(), Cover { ..before.closing(), rates })
+  claim after.year(added).premium() == after.year(added).opening().yearly_rate()
+
+  prove every year in 0..added { is_unaltered(before, after, year) } by {
+    a_renewal_leaves_a_year_alone(before, after, year)
+  }
+
+  filter_none(after.changes, it => after.terms.at(added).has(it.effective))
+  an_unchanged_year_costs_its_rate(after.year(added))
 }
 
 spec fn total_for(bills: [Bill], year: Int) -> Int {
@@ -65,8 +109,8 @@ spec fn total_for(bills: [Bill], year: Int) -> Int {
 
 // The working for one year's bill.
 pub fn days_for(before: read History?, after: History, year: Size) -> List<Span> {
-  claim result.sum(span => span.old_cost) == premium_of(before, year)
-  claim result.sum(span => span.new_cost) == premium_of(after, year)
+  claim result.sum(span => span.old_cost) == (before?.find_year(year)?.premium() else 0)
+  claim result.sum(span => span.new_cost) == after.year(year).premium()
 
   by_day(before?.find_year(year), after.year(year))
 }
@@ -79,13 +123,16 @@ pub fn reaches_of(documents: [Document]) -> List<Reach> {
 // The bills of all the policy's documents, in the order that they were issued.
 pub fn all_bills(policy: Policy) -> List<Bill> {
   // Each year's charges and refunds total that year's corrected premium, to the cent.
-  spec history = policy.latest().history
-  claim every year in 0..history.terms.count() {
-    total_for(result, year) == history.year(year).premium()
+  claim every year, premium in policy.latest().history.premiums() {
+    total_for(result, year) == premium
   }
 
   var bills = List<Bill>()
   for i, document in policy.documents {
+    invariant every year: Size {
+      total_for(bills, year) == premium_of(policy.document(i)?.history, year)
+    }
+
     bills.append(bills_for(policy.document(i)?.history, document.history))
   }
 

@@ -34,15 +34,16 @@ pub fn by_day(before: read Year?, after: Year) -> List<Span> {
     span.old_rate != span.new_rate or span.old_cost == span.new_cost
   }
 
-  new_costs = after.daily_costs()
+  (new_rates, new_costs) = (after.daily_rates(), after.daily_costs())
+  old_rates = before?.daily_rates() else List.filled(new_rates.size, 0)
   old_costs = before?.daily_costs() else List.filled(new_costs.size, 0)
   List.filled_by(new_costs.size, i => {
     day = after.term.first + i
     Span {
       first: day,
       last: day,
-      old_rate: if before is some(year) { year.cover_on(day).yearly_rate() } else { 0 },
-      new_rate: after.cover_on(day).yearly_rate(),
+      old_rate: old_rates[i],
+      new_rate: new_rates[i],
       old_cost: old_costs[i],
       new_cost: new_costs[i],
     }

@@ -6,6 +6,8 @@ import ./term { Day, Term }
 import ./terms { Renewal, Terms }
 import ./year { Year }
 
+part proofs/history
+
 // `document` is the number of the document that first recorded the change.
 pub data Change { effective: Day, what: Edit, document: Size }
 
@@ -105,15 +107,40 @@ pub fn History.renewed(self, rates: Rates) -> History {
 // The items that are on the policy at any time, in the order that they came.
 pub fn History.item_names(self) -> List<Text> { item_names(@covers) }
 
-// A change on a year's first day follows the renewal, so it isn't in the year's opening cover.
 pub fn History.year(self, index: Size) -> Year {
   require index < @terms.count()
-  claim result.term == @terms.at(index)
-  claim result.changes == @changes.filter(change => @terms.at(index).has(change.effective))
+
+  // It has the very changes and cover that the replay gave its days.
+  spec days = @terms.at(index)
+  claim result.term == days and result.changes == @changes.filter(it => days.has(it.effective))
+  claim every day in days.first..=days.last { identical(result.cover_on(day), @cover_on(day)) }
+  claim identical(result.closing(), @cover_on(days.last))
+
+  spec start = count_by(@changes, days.first - 1)
+  spec end = count_by(@changes, days.last)
+  claim result.changes == @changes[start..end]
+  claim identical(result.covers[1..], @covers[start + 1..end + 1])
+
+  // A change on its first day follows the renewal, so it isn't in the opening cover.
+  claim identical(
+    result.opening(),
+    if index == 0 {
+      @opening()
+    } else {
+      Cover { ..@cover_on(days.first - 1), rates: @terms.renewals[index - 1].rates }
+    },
+  )
 
   term = @terms.at(index)
   (from, to) = (count_by(@changes, term.first - 1), count_by(@changes, term.last))
   covers: List<Cover> = [@cover_after(from, term.first)]
+
+  proof filters_to_a_slice(@changes, from, to, term)
+  prove every day in term.first..=term.last { @terms.year_on(day) == index }
+  prove every day in term.first..=term.last {
+    count_by(@changes[from..to], day) == count_by(@changes, day) - from
+  }
+
   Year.of(term, @changes[from..to], covers + @covers[from + 1..to + 1])
 }
 
@@ -125,12 +152,19 @@ pub fn History.find_year(self, index: Size) -> Year? {
 // The year that has this day, or else the nearest.
 pub fn History.year_on(self, day: Int) -> Year { @year(@terms.year_on(day)) }
 
+pub fn History.premiums(self) -> List<Int> {
+  claim result.size == @terms.count()
+  claim every index, premium in result { premium == @year(index).premium() and premium >= 0 }
+
+  List.filled_by(@terms.count(), index => @year(index).premium())
+}
+
 // What all the years cost together.
 pub fn History.premium(self) -> Int {
   // So a policy's refunds can never come to more than its charges.
   claim result >= 0
 
-  List.filled_by(@terms.count(), index => @year(index).premium()).sum()
+  @premiums().sum()
 }
 
 // Whatever its changes are, each year opens with the cover that the year before closed with, at the
@@ -139,13 +173,10 @@ pub proof fn a_year_opens_as_the_last_one_closed(history: History, index: Size) 
   require 1 <= index < history.terms.count()
 
   spec rates = history.terms.renewals[index - 1].rates
-  claim history.year(index).opening() == Cover { ..history.year(index - 1).closing(), rates }
-}
-
-// The cover that a year is priced and shown by is the one that the replay judged its changes by.
-pub proof fn a_year_has_the_cover_of_its_days(history: History, index: Size, day: Day) {
-  require index < history.terms.count() and history.terms.at(index).has(day)
-  claim history.year(index).cover_on(day) == history.cover_on(day)
+  claim identical(history.year(index).opening(), Cover {
+    ..history.year(index - 1).closing(),
+    rates,
+  })
 }
 
 // Once an item has been removed, no history revalues it or removes it again, unless it was added

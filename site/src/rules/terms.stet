@@ -64,6 +64,10 @@ pub fn Terms.continues(self, earlier: Terms) -> Bool {
 
 // What one day's cover has become by a later day, if no change is made to it.
 pub fn Terms.carry(self, cover: Cover, from: Int, to: Int) -> Cover {
+  // Only the rates can differ, and only if a year has begun in between.
+  claim identical(result, Cover { ..cover, rates: result.rates })
+  claim result.rates == cover.rates or any renewal in @renewals { from < renewal.term.first <= to }
+
   year = @year_on(to)
   if year > @year_on(from) { Cover { ..cover, rates: @renewals[year - 1].rates } } else { cover }
 }

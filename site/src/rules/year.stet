@@ -1,5 +1,5 @@
 // One year of a history, which is priced and shown by itself.
-import ./cover { Cover, item_names }
+import ./cover { Cover, equal_covers_cost_the_same, item_names }
 import ./history { Change, count_by, is_in_date_order }
 import ./term { Term }
 
@@ -26,6 +26,15 @@ pub fn Year.cover_on(self, day: Int) -> read Cover { @covers[count_by(@changes, 
 // The items that are on the policy at any time in the year, in the order that they came.
 pub fn Year.item_names(self) -> List<Text> { item_names(@covers) }
 
+// The yearly rate on each day of the term.
+pub fn Year.daily_rates(self) -> List<Int> {
+  claim result.size == @term.size()
+  claim every i, rate in result { rate == @cover_on(@term.first + i).yearly_rate() }
+
+  rates = @covers.map(cover => cover.yearly_rate())
+  List.filled_by(@term.size(), i => rates[count_by(@changes, @term.first + i)])
+}
+
 // What each day of the term costs.
 pub fn Year.daily_costs(self) -> List<Int> {
   claim result.size == @term.size()
@@ -33,11 +42,8 @@ pub fn Year.daily_costs(self) -> List<Int> {
     cost == @term.cost_of_day(@term.first + i, @cover_on(@term.first + i).yearly_rate())
   }
 
-  rates = @covers.map(cover => cover.yearly_rate())
-  List.filled_by(@term.size(), i => {
-    day = @term.first + i
-    @term.cost_of_day(day, rates[count_by(@changes, day)])
-  })
+  rates = @daily_rates()
+  List.filled_by(@term.size(), i => @term.cost_of_day(@term.first + i, rates[i]))
 }
 
 pub fn Year.premium(self) -> Int {
@@ -54,4 +60,15 @@ pub proof fn an_unchanged_year_costs_its_rate(year: Year) {
 
   (costs, rate) = (year.daily_costs(), year.opening().yearly_rate())
   prove every days in 0..costs.size + 1 { costs[..days].sum() == rate * days / costs.size }
+}
+
+pub proof fn equal_years_cost_the_same(one: Year, other: Year) {
+  require one == other
+  claim one.premium() == other.premium()
+
+  prove every i, cover in one.covers { cover.yearly_rate() == other.covers[i].yearly_rate() } by {
+    equal_covers_cost_the_same(cover, other.covers[i])
+  }
+
+  prove one.daily_costs() == other.daily_costs()
 }

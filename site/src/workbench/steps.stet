@@ -54,7 +54,11 @@ pub view Steps(
     for i, step in steps if i >= @untouched key i {
       role = @roles[i]
       is_entered = role is :entered
-      <YearStarts terms={terms} after={marked_through(lines, steps, i)} through={step.change.effective}/>
+      <YearStarts
+        terms={terms}
+        after={marked_through(lines, steps, i)}
+        through={step.change.effective}
+      />
       <li class.late={is_entered} class.raised={step.verdict is :raised(_)}>
         <EditIcon what={step.change.what}/>
         <div>
@@ -85,7 +89,11 @@ pub view Steps(
         }
       </li>
     }
-    <YearStarts terms={terms} after={marked_through(lines, steps, steps.size)} through={terms.latest().last}/>
+    <YearStarts
+      terms={terms}
+      after={marked_through(lines, steps, steps.size)}
+      through={terms.latest().last}
+    />
   </ol>
 }
 

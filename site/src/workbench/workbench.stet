@@ -84,10 +84,7 @@ view Bench(
     }
 
     on.issue()
-    toasts.show(
-      "Document {issued} issued, with {words.bill(document.adjustment)}.",
-      kind: :success,
-    )
+    toasts.show("Document {issued} issued, with {words.bill(document.adjustment)}.", kind: :success)
     router.replace("/policies/{number}?day={time.Date.from_day_number(day)}")
   }
 
@@ -95,9 +92,7 @@ view Bench(
   <header>
     <hgroup>
       <h1>{title}</h1>
-      <p>
-        "{@history.cover_on(desk.today).holder} · No. {number} · {words.terms(@history.terms)}"
-      </p>
+      <p>"{@history.cover_on(desk.today).holder} · No. {number} · {words.terms(@history.terms)}"</p>
     </hgroup>
     <a class="back" href="/policies/{number}">
       <Icon name={icons.arrow_left}/>"Back without issuing"
@@ -133,10 +128,18 @@ view Bench(
         />
       }
     </section>
-    <Difference policy={policy} draft={@draft} bills={@bills} hold_up={hold_up(@request, @replayed)} on.issue={issue()}/>
+    <Difference
+      policy={policy}
+      draft={@draft}
+      bills={@bills}
+      hold_up={hold_up(@request, @replayed)}
+      on.issue={issue()}
+    />
   </div>
   <CorrectedYear policy={policy} request={@request} replayed={@replayed}/>
-  if @draft is some(document) { <Working before={@history} after={document.history} bills={@bills}/> }
+  if @draft is some(document) {
+    <Working before={@history} after={document.history} bills={@bills}/>
+  }
 }
 
 // It follows the request to its year, until another is picked.
@@ -151,7 +154,11 @@ view CorrectedYear(policy: Policy, request: Request?, replayed: Replay?) {
     <header>
       <h2>"The corrected year"</h2>
       if @history.terms.is_renewed() {
-        <YearPicker terms={@history.terms} year={@index} on.pick={@picked = @history.terms.at(value).first}/>
+        <YearPicker
+          terms={@history.terms}
+          year={@index}
+          on.pick={@picked = @history.terms.at(value).first}
+        />
       }
       <Legend before="As it stands" after="With this change"/>
     </header>
@@ -176,7 +183,10 @@ view Difference(policy: Policy, draft: Document?, bills: List<Bill>, hold_up: Te
     <h2>"The difference"</h2>
     match draft {
       none => <p class="muted" role="status">{hold_up}</p>
-      some(document) if policy.terms().is_renewed() => <NetSettlement bills={bills} adjustment={document.adjustment}/>
+      some(document) if policy.terms().is_renewed() => <NetSettlement
+        bills={bills}
+        adjustment={document.adjustment}
+      />
       some(document) => <Settlement premium={document.premium} adjustment={document.adjustment}/>
     }
     <button class="primary issue" disabled={draft is none} on.click={on.issue()}>
