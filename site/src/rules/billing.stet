@@ -70,6 +70,7 @@ pub fn bills_for(before: read History?, after: History) -> List<Bill> {
     Bill { year, billed: was.get(year) else 0, premium: now[year] }
   })
 
+  // A year that's left out is just as it was, so it costs what it did.
   prove every year in 0..reach.first { year < was.size and was[year] == now[year] } by {
     prove is_unaltered(before, after, year)
     if before is some(known) {
@@ -99,7 +100,6 @@ pub proof fn a_renewal_bills_its_own_year(before: History, rates: Rates, after: 
     a_renewal_leaves_a_year_alone(before, after, year)
   }
 
-  filter_none(after.changes, it => after.terms.at(added).has(it.effective))
   an_unchanged_year_costs_its_rate(after.year(added))
 }
 

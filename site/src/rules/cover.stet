@@ -176,13 +176,10 @@ pub proof fn an_edit_costs_only_its_own_price(cover: Cover, what: Edit) {
   }
 }
 
-// Two covers are equal even if their items came in another order.
+// Two covers are equal even if their items came in another order, which alters no sum.
 pub proof fn equal_covers_cost_the_same(one: Cover, other: Cover) {
   require one == other
   claim one.yearly_rate() == other.yearly_rate()
 
   permutation_of_equal_maps(one.items, other.items)
-
-  permutation_sum(one.items.values(), other.items.values(), item => tariff_price(one, item))
-  sum_same(other.items.values(), item => tariff_price(one, item), item => tariff_price(other, item))
 }

@@ -10,9 +10,7 @@ pub fn Reach.years(self) -> List<Size> {
   claim result.size == @last - @first + 1 and every i, year in result { year == @first + i }
   claim every year in @first..=@last { result.has(year) }
 
-  years: List<Size> = List.filled_by(@last - @first + 1, i => @first + i)
-  prove every year in @first..=@last { years[year - @first] == year }
-  years
+  List.filled_by(@last - @first + 1, i => @first + i)
 }
 
 spec fn is_last_for(reaches: [Reach], number: Int, year: Int) -> Bool {

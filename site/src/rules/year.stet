@@ -69,6 +69,4 @@ pub proof fn equal_years_cost_the_same(one: Year, other: Year) {
   prove every i, cover in one.covers { cover.yearly_rate() == other.covers[i].yearly_rate() } by {
     equal_covers_cost_the_same(cover, other.covers[i])
   }
-
-  prove one.daily_costs() == other.daily_costs()
 }

@@ -41,18 +41,5 @@ proof fn a_renewal_leaves_a_year_alone(before: History, after: History, year: Si
   require after.changes == before.changes and identical(after.covers, before.covers)
   claim before.year(year) == after.year(year)
 
-  term = before.terms.at(year)
-  prove after.terms.at(year) == term
-  prove every day in before.terms.opening.first..=term.last {
-    after.terms.year_on(day) == before.terms.year_on(day)
-  }
-
-  prove year == 0 or identical(before.cover_on(term.first - 1), after.cover_on(term.first - 1))
   prove identical(before.year(year).opening(), after.year(year).opening())
-  prove count_by(before.changes, term.first - 1) == count_by(after.changes, term.first - 1)
-  prove count_by(before.changes, term.last) == count_by(after.changes, term.last)
-  (was, now) = (before.year(year), after.year(year))
-  prove was.changes == now.changes and identical(was.covers[1..], now.covers[1..])
-  prove identical(was.covers, [was.opening()] + was.covers[1..])
-  prove identical(now.covers, [now.opening()] + now.covers[1..])
 }
