@@ -68,3 +68,10 @@ test "a document is printed with every period of all ten years" {
   tab.visit("/policies/1001")
   expect not tab.overflows_horizontally(css("html, div:has(> table), td, .totals"))
 }
+
+test "clicking and typing at random breaks nothing" {
+  set_time_limit(120s)
+  for screen in ["", "/withdraw/22/0"] {
+    open_with(ten_years(), "/policies/1001{screen}").run_random_steps(30)
+  }
+}
