@@ -1,9 +1,9 @@
 // Which years a document covers, and what it charges or refunds for each. That comes of its history
 // and the one before it, so no later document can alter it.
-import ./difference { Span, by_day }
 import ./cover { Cover }
+import ./difference { Span, by_day }
 import ./document { Document }
-import ./history { History, count_by }
+import ./history { History }
 import ./policy { Policy }
 import ./rates { Rates }
 import ./reach { Reach }
