@@ -31,6 +31,7 @@
 .sketch .change-marker .edit-icon { width: 1.5rem; height: 1.5rem; }
 
 .policies .search { flex: 0 1 16rem; margin-inline-start: auto; }
+.policies :is(th, td):nth-child(-n + 2) { min-width: 0; white-space: normal; }
 .policies .pair { display: inline-flex; flex-wrap: wrap; gap: 0.15rem 0.3em; white-space: nowrap; }
 .policies .pair > .badge { margin: 0; }
 .backups { display: flex; flex-wrap: wrap; gap: 0.25rem; align-items: center; }

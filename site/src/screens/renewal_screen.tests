@@ -79,3 +79,12 @@ test "a policy isn't renewed at rates that this tab hasn't shown" {
   expect tab.texts(css(".yearly-rates dd")) == ["$421.94", "$458.44"]
   expect tab.is_enabled("Issue document 4")
 }
+
+test "the mark that a renewal is due leaves room for the premium, in the tightest table" {
+  open_tab("/").close()
+  wait(70 * 24h)
+  tab = open_tab("/")
+  tab.resize(769, 900)
+  expect tab.is_visible("Renewal due")
+  expect not tab.overflows_horizontally(css("html, div:has(> table), td"))
+}
