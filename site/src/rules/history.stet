@@ -1,6 +1,7 @@
 // One account of a policy's years: the cover that it opened with, and its changes in date order.
 import json { Json }
 import ./cover { Cover, Edit, Name, item_names }
+import ./name_fix { NameFix, is_fixed }
 import ./rates { Rates }
 import ./term { Day, Term }
 import ./terms { Renewal, Terms }
@@ -106,6 +107,32 @@ pub fn History.renewed(self, rates: Rates) -> History {
 
 // The items that are on the policy at any time, in the order that they came.
 pub fn History.item_names(self) -> List<Text> { item_names(@covers) }
+
+// Whether the policy has the item, and no item with its right name.
+pub fn History.admits(self, fix: NameFix) -> Bool {
+  @covers.any(cover => cover.items.has(fix.wrong))
+    and @covers.all(cover => not cover.items.has(fix.right))
+}
+
+// This history as it would be if the item had always had its right name.
+pub fn History.fixed(self, fix: NameFix) -> History {
+  proved require @admits(fix)
+  claim result.terms == @terms and result.changes == @changes.map(change => fix.in_change(change))
+
+  // Nothing in any day's cover is altered but that name, and no day's cost is.
+  claim every day: Int { is_fixed(result.cover_on(day), @cover_on(day), fix) }
+  claim every index in 0..@terms.count() {
+    result.year(index).daily_costs() == @year(index).daily_costs()
+  }
+
+  claim result.premium() == @premium()
+
+  History {
+    terms: @terms,
+    changes: @changes.map(change => fix.in_change(change)),
+    covers: @covers.map(cover => fix.in_cover(cover)),
+  }
+}
 
 pub fn History.year(self, index: Size) -> Year {
   require index < @terms.count()
