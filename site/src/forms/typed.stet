@@ -1,6 +1,6 @@
 // Reads the fields that several forms share.
 import unicode
-import ../rules/cover { Name, max_name_length }
+import ../rules/cover { Name, as_it_reads, max_name_length }
 import ../rules/rates { Value, max_value }
 
 // What a form still needs, as a sentence.
@@ -26,14 +26,4 @@ pub fn read_value(typed: Int?) -> Value {
 // An item is known by its name, so "road  BIKE" has to mean the "Road bike" that's already there.
 pub fn spelled_as_before(name: Str, known: [Text]) -> Text {
   known.first_where(other => as_it_reads(other) == as_it_reads(name)) else name
-}
-
-// Leaves out capitals, invisible characters, and the kind and number of spaces between words.
-fn as_it_reads(name: Str) -> Text {
-  var visible = ""
-  for c in name.chars {
-    if not unicode.is_default_ignorable(c) { visible.push_char(c) }
-  }
-
-  unicode.name_key(unicode.words(visible).join(" "))
 }

@@ -1,6 +1,7 @@
 // Short ways for a test to enter and withdraw changes, and to answer what's raised.
 import ./choices { choices_for }
-import ./cover { Edit }
+import ./cover { Edit, Name }
+import ./name_fix { NameFix }
 import ./policy { Policy }
 import ./replay { Answers, replay }
 import ./request { Request }
@@ -50,3 +51,7 @@ pub fn with_changes_in_may(whats: [Edit]) -> Policy {
 }
 
 pub fn edits(policy: Policy) -> List<Edit> { policy.latest().history.changes.map(it => it.what) }
+
+pub fn fix(edit policy: Policy, wrong: Name, right: Name) {
+  policy.fix_name(NameFix { wrong, right }, on(12, 31))
+}

@@ -1,11 +1,22 @@
 // What a policy covers on one day, and the edits that can be made to it.
 import json { Json }
+import unicode
 import ./rates { Deductible, Kind, Rates, Value, Zone }
 
 pub const max_name_length = 60
 
 // The limit is in bytes, and leaves room for the longest name in any alphabet.
 pub type Name = Text where 1 <= it.size <= 4 * max_name_length
+
+// Leaves out capitals, invisible characters, and the kind and number of spaces between words.
+pub fn as_it_reads(name: Str) -> Text {
+  var visible = ""
+  for c in name.chars {
+    if not unicode.is_default_ignorable(c) { visible.push_char(c) }
+  }
+
+  unicode.name_key(unicode.words(visible).join(" "))
+}
 
 pub data Address { street: Name, zone: Zone }
 pub data Item { kind: Kind, value: Value }
@@ -46,6 +57,11 @@ pub fn Edit.needed_item(self) -> Text? {
     :revalue(name, _) | :remove(name) => name
     else => none
   }
+}
+
+// The item that this edit is about.
+pub fn Edit.item(self) -> Text? {
+  if self is :add(name, _) { name } else { @needed_item() }
 }
 
 pub fn Cover.objection_to(self, what: Edit) -> Objection? {

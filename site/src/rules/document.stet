@@ -1,6 +1,7 @@
 // What a customer is sent. A document has its own copy of the history, so it stands by itself.
 import json { Json }
 import ./history { Change, History }
+import ./name_fix { NameFix }
 import ./rates { Rates }
 import ./renewing { obstacle_to_renewing }
 import ./replay { Answers, Decision, replay }
@@ -18,7 +19,7 @@ pub const current_wording = Wording.detailed
 // `adjustment` is a charge if it's positive, and a refund if it's negative. `brought_back` and
 // `taken_out` are what came of undoing the decisions that were made when `withdrawn` was entered.
 // `withdrawn_at` is where that stood in the superseded history, which older documents don't say.
-// Nor do they give their wording.
+// Nor do they give their wording. A document that has a `fix` does nothing else.
 pub data Document {
   issued_on: Day,
   history: History,
@@ -31,6 +32,7 @@ pub data Document {
   taken_out: List<Change> = [],
   decisions: List<Decision> = [],
   wording: Wording = :brief,
+  fix: NameFix? = none,
 }
 
 pub Document is Json
@@ -71,7 +73,38 @@ pub fn Document.renews(self, before: History) -> Bool {
     and @history.terms.continues(before.terms)
     and @history.opening() == before.opening()
     and @history.changes == before.changes
-    and @entered is none
+    and @touches_no_change()
+}
+
+// The document that would follow this one, to fix an item's name.
+pub fn Document.fixing(self, fix: NameFix, today: Day) -> Document {
+  proved require @history.admits(fix)
+  claim identical(result.history, @history.fixed(fix)) and result.fix_to(@history) == fix
+  claim result.adjustment == 0 and result.premium == @premium
+  claim result.issued_on >= @issued_on and result.wording == current_wording
+
+  Document {
+    issued_on: max(today, @issued_on),
+    history: @history.fixed(fix),
+    premium: @premium,
+    adjustment: 0,
+    wording: current_wording,
+    fix,
+  }
+}
+
+// The fix that this makes to `before`, if that's all that it does.
+pub fn Document.fix_to(self, before: History) -> NameFix? {
+  fix = try @fix
+  if before.admits(fix) and @history == before.fixed(fix) and @touches_no_change() {
+    fix
+  } else {
+    none
+  }
+}
+
+fn Document.touches_no_change(self) -> Bool {
+  @entered is none
     and @withdrawn is none
     and @brought_back.is_empty()
     and @taken_out.is_empty()
@@ -92,8 +125,8 @@ pub fn Document.next(
     == (request.is_valid_for(@history) and can_issue(@history, trail, request, answers))
   claim if succeeds { follows(result, self) and result.wording == current_wording }
 
-  // No request adds, alters or removes a renewal.
-  claim if succeeds { result.history.terms == @history.terms }
+  // No request adds, alters or removes a renewal, or fixes a name.
+  claim if succeeds { result.history.terms == @history.terms and result.fix is none }
 
   // The history and the reasons are just those of the replay.
   claim if succeeds {

@@ -3,8 +3,10 @@ import json { Json }
 import ./account { reasons_balance }
 import ./cover { Cover }
 import ./document { Document, Refusal, follows }
+import ./fixing { obstacle_to_fixing }
 import ./history { History }
 import ./issuing { an_issued_document_is_accounted_for }
+import ./name_fix { NameFix }
 import ./rates { Rates }
 import ./replay { Answers }
 import ./request { Request }
@@ -125,6 +127,28 @@ pub fn Policy.renew(edit self, rates: Rates, today: Day) {
   }
 
   @documents.push(@latest().renewal(rates, today))
+  prove identical(@documents[..@documents.size - 1], old @documents)
+}
+
+// Issues the document that fixes an item's name, or fails with what's in the way.
+pub fn Policy.fix_name(edit self, fix: NameFix, today: Day) {
+  spec latest = (old self).latest()
+  claim succeeds == (obstacle_to_fixing(latest.history, (old self).trail(), fix) is none)
+  claim if fails { identical(self, old self) }
+  claim if succeeds {
+    identical(@documents, old @documents + [latest.fixing(fix, today)])
+  }
+
+  // No decision is forgotten because of it.
+  claim if succeeds {
+    was = (old self).retraced()
+    if @retraced() returns now {
+      identical(now, Retraced { ..was, trail: was.trail.fixed(fix) })
+    }
+  }
+
+  if obstacle_to_fixing(@latest().history, @trail(), fix) is some(obstacle) { fail obstacle }
+  @documents.push(@latest().fixing(fix, today))
   prove identical(@documents[..@documents.size - 1], old @documents)
 }
 

@@ -2,6 +2,8 @@
 import json { Json }
 import ./cover { Cover }
 import ./document { Refusal }
+import ./fixing { obstacle_to_fixing }
+import ./name_fix { NameFix }
 import ./policy { Policy, keeps_documents }
 import ./rates { Rates, standard_rates }
 import ./replay { Answers, Decision }
@@ -87,6 +89,26 @@ pub fn Register.renew(edit self, number: Int, seen: Policy, rates: Rates, today:
 
   if @policy(number) != seen or @rates != rates { fail Refusal.out_of_date }
   @policies[number - first_policy_number].renew(rates, today)
+}
+
+// `seen` is the policy that the administrator was looking at.
+pub fn Register.fix_name(edit self, number: Int, seen: Policy, fix: NameFix, today: Day) {
+  claim every i, other in old @policies {
+    first_policy_number + i == number or @policies[i] == other
+  }
+
+  // The policy with that number has the name fixed, just if it's as it was seen and allows that.
+  claim match (old self).policy(number) {
+    none => fails
+    some(was) => {
+      succeeds == (seen == was and obstacle_to_fixing(was.latest().history, was.trail(), fix) is none)
+        and @policy(number)?.documents
+          == was.documents + if succeeds { [was.latest().fixing(fix, today)] } else { [] }
+    }
+  }
+
+  if @policy(number) != seen { fail Refusal.out_of_date }
+  @policies[number - first_policy_number].fix_name(fix, today)
 }
 
 // How many documents would be lost, if `other` took this register's place.

@@ -52,6 +52,8 @@ fn Retraced.then(self, document: Document, number: Size, before: History) -> Ret
   claim result.trail.is_for(document.history)
   claim if document.renews(before) {
     identical(result, self)
+  } else if document.fix_to(before) is some(fix) {
+    identical(result, Retraced { ..self, trail: @trail.fixed(fix) })
   } else if account_for(document, before, @trail) is some(outcomes) {
     result.doubted == @doubted
       and comes_after(result.trail, @trail, outcomes)
@@ -62,6 +64,7 @@ fn Retraced.then(self, document: Document, number: Size, before: History) -> Ret
   }
 
   if document.renews(before) { return self }
+  if document.fix_to(before) is some(fix) { return Retraced { ..copy self, trail: @trail.fixed(fix) } }
   outcomes =
     account_for(document, before, @trail) else return Retraced(document.history, doubted: number)
 

@@ -1,6 +1,7 @@
 // What it takes to undo a decision: a history's changes, with those that decisions have displaced
 // still in their places among them. It isn't saved, since it's worked out from the documents.
 import ./history { Change, History }
+import ./name_fix { NameFix }
 import ./terms { Terms }
 
 // Two changes can be alike in every way, so each has an id.
@@ -122,6 +123,47 @@ pub fn Trail.is_for(self, history: History) -> Bool {
   @present().map(mark => mark.change) == history.changes
     and @places.all(place => history.terms.has(place.mark.change.effective))
     and @places.is_sorted_by(place => place.mark.change.effective)
+}
+
+pub fn Mark.fixed(self, fix: NameFix) -> Mark { Mark { id: @id, change: fix.in_change(@change) } }
+
+pub fn Ruling.fixed(self, fix: NameFix) -> Ruling {
+  Ruling {
+    cause: @cause.map(mark => mark.fixed(fix)),
+    about: @about.fixed(fix),
+    is_kept: @is_kept,
+    put_in: @put_in.map(mark => mark.fixed(fix)),
+  }
+}
+
+// The same places and decisions, so that a change that comes back has the item's right name.
+pub fn Trail.fixed(self, fix: NameFix) -> Trail {
+  Trail {
+    places: @places.map(place => Place { ..place, mark: place.mark.fixed(fix) }),
+    rulings: @rulings.map(ruling => ruling.fixed(fix)),
+    next_id: @next_id,
+  }
+}
+
+// The changes that are in the history, and those that withdrawals could bring back to it. What a
+// decision depends on can only have been displaced by a later one, so the latest go first.
+pub fn Trail.within_reach(self) -> List<Mark> {
+  claim every mark in @present() { result.has(mark) }
+  claim every ruling in @rulings {
+    every position in 0..@present().size {
+      result.has(ruling.about) or not is_undone(ruling, self, position)
+    }
+  }
+
+  var marks = @present()
+  for ruling in reverse @rulings {
+    cause = ruling.cause else continue
+    if not ruling.is_kept and marks.has(cause) and ruling.put_in.all(mark => marks.has(mark)) {
+      marks.push(ruling.about)
+    }
+  }
+
+  marks
 }
 
 // Withdrawing a change undoes each decision of the document that entered it, unless a change that
