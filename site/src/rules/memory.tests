@@ -10,13 +10,15 @@ import ./term { Day }
 import ./warnings { Warning }
 
 // A day's changes are in the order of their places, and `entered_in` is none for a change that a
-// decision put in. `kind` is that of the change's item, when the change last made sense.
+// decision put in. `kind` is that of the change's item, when the change last made sense. A change is
+// written off if a name was fixed in the belief that it could never come back.
 data Record {
   change: Change,
   place: List<Int>,
   entered_in: Int? = none,
   is_in: Bool = true,
   is_withdrawn: Bool = false,
+  is_written_off: Bool = false,
   kind: Kind? = none,
 }
 
@@ -24,7 +26,7 @@ data Ruling { document: Int, about: Size, instead: List<Size> }
 
 // Every change there has ever been, every decision, and each renewal's first day and rates.
 pub type Memory {
-  opening: Model,
+  pub readonly opening: Model,
   records: List<Record> = [],
   rulings: List<Ruling> = [],
   renewals: List<(Day, Rates)> = [],
@@ -47,6 +49,39 @@ pub data Upshot {
 pub fn Memory.new(opening: Model) -> Memory { Memory { opening } }
 
 pub fn Memory.renew(edit self, first: Day, rates: Rates) { @renewals.push((first, rates)) }
+
+// Returns false, and does nothing, unless the policy has the item and the right name is free.
+pub fn Memory.fix_name(edit self, wrong: Text, right: Text) -> Bool {
+  var has_item = @opening.items.has(wrong), is_taken = @opening.items.has(right)
+  for i, record in @records {
+    if record.change.what is not (:add(name, _) | :revalue(name, _) | :remove(name)) { continue }
+    if name == wrong and record.is_in { has_item = true }
+    if name == right and @could_be_in(i) { is_taken = true }
+  }
+
+  if is_taken or not has_item { return false }
+  if @opening.items.swap_remove(wrong) is some(item) { @opening.items[right] = item }
+  for i in 0..@records.size {
+    @records[i].is_written_off = @records[i].is_written_off or not @could_be_in(i)
+    @records[i].change.what = match copy @records[i].change.what {
+      :add(name, item) if name == wrong => :add(right, item)
+      :revalue(name, value) if name == wrong => :revalue(right, value)
+      :remove(name) if name == wrong => :remove(right)
+      other => other
+    }
+  }
+
+  true
+}
+
+// Whether the record is in the history, or some run of withdrawals could bring it back.
+fn Memory.could_be_in(self, index: Size) -> Bool {
+  @records[index].is_in or @rulings.any(ruling => {
+    if ruling.about != index or ruling.instead.has(index) { return false }
+    cause = @records.find_where(it => it.entered_in == ruling.document) else return false
+    @could_be_in(cause) and ruling.instead.all(i => @could_be_in(i))
+  })
+}
 
 // The records that are in the history, in its order.
 fn Memory.order(self) -> List<Size> {
@@ -122,6 +157,7 @@ fn Memory.undo(edit self, document: Int) -> List<Warning> {
     }
 
     for i in ruling.instead { @records[i].is_in = false }
+    if @records[ruling.about].is_written_off { panic("a change came back after all") }
     @records[ruling.about].is_in = true
   }
 

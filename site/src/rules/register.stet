@@ -101,7 +101,8 @@ pub fn Register.fix_name(edit self, number: Int, seen: Policy, fix: NameFix, tod
   claim match (old self).policy(number) {
     none => fails
     some(was) => {
-      succeeds == (seen == was and obstacle_to_fixing(was.latest().history, was.trail(), fix) is none)
+      succeeds
+          == (seen == was and obstacle_to_fixing(was.latest().history, was.trail(), fix) is none)
         and @policy(number)?.documents
           == was.documents + if succeeds { [was.latest().fixing(fix, today)] } else { [] }
     }

@@ -153,12 +153,14 @@ fn is_same_set(found: [Decision], expected: [Decision]) -> Bool {
 }
 
 // The first `old_visits` are made as the page's first version made them, which undid no decisions.
-// A renewal is tried before each of the visits in `renewals`, at one of the tariffs.
+// A renewal is tried before each of the visits in `renewals`, at one of the tariffs, and
+// a fix before each of those in `fixes`.
 fn check_against_the_model(
   visits: [Visit],
   term: Term = year_2026,
   old_visits: Int = 0,
   renewals: Map<Int, Pick> = Map(),
+  fixes: Map<Int, NameFix> = Map(),
 ) {
   var register = Register(), memory = Memory(opening_model())
   var years: List<(Term, Rates)> = [(term, standard_rates)]
@@ -167,6 +169,10 @@ fn check_against_the_model(
     if renewals.get(i) is some(tariff) and years.size <= later_years.size {
       register.rates = tariffs[tariff]
       renew_as_the_model_does(edit register, edit memory, edit years)
+    }
+
+    if fixes.get(i) is some(fix) {
+      fix_as_the_model_does(edit register, edit memory, years, fix)
     }
 
     is_old = i < old_visits
@@ -196,7 +202,7 @@ fn check_against_the_model(
       continue
     }
 
-    was = model_years(opening_model(), years, memory.changes())
+    was = model_years(memory.opening, years, memory.changes())
     memory = expected
     after = register.policies[0]
     latest = after.latest()
@@ -205,7 +211,7 @@ fn check_against_the_model(
     expect latest.decisions == upshot.questions.map(question => question.answer)
     expect (latest.entered, latest.withdrawn) == (request.entered, upshot.withdrawn)
     expect (latest.brought_back, latest.taken_out) == (upshot.brought_back, upshot.taken_out)
-    now = model_years(opening_model(), years, memory.changes())
+    now = model_years(memory.opening, years, memory.changes())
     expect_the_same_years(after, now)
     expect bills_for(before.latest().history, latest.history) == model_bills(was, now)
 
@@ -220,7 +226,7 @@ fn check_against_the_model(
   }
 
   bills = all_bills(register.policies[0])
-  for year, model in model_years(opening_model(), years, memory.changes()) {
+  for year, model in model_years(memory.opening, years, memory.changes()) {
     expect bills.filter(it => it.year == year).sum(it => it.difference()) == model.costs().sum()
   }
 
@@ -232,8 +238,7 @@ fn renew_as_the_model_does(
   edit memory: Memory,
   edit years: List<(Term, Rates)>,
 ) {
-  latest =
-    model_years(opening_model(), years, memory.changes()).last() else panic("there's no year")
+  latest = model_years(memory.opening, years, memory.changes()).last() else panic("there's no year")
   is_on = model_on(latest.term.last, latest.opening, latest.changes).is_on
   (seen, rates) = (copy register.policies[0], copy register.rates)
   register.renew(1001, seen, rates, latest.term.first) catch refusal {
@@ -245,7 +250,35 @@ fn renew_as_the_model_does(
   term = later_years[years.size - 1]
   years.push((term, rates))
   memory.renew(term.first, rates)
-  expect_the_same_years(register.policies[0], model_years(opening_model(), years, memory.changes()))
+  expect_the_same_years(register.policies[0], model_years(memory.opening, years, memory.changes()))
+}
+
+fn fix_as_the_model_does(
+  edit register: Register,
+  edit memory: Memory,
+  years: [(Term, Rates)],
+  fix: NameFix,
+) {
+  was = model_years(memory.opening, years, memory.changes())
+  is_allowed = memory.fix_name(fix.wrong, fix.right)
+  seen = copy register.policies[0]
+  register.fix_name(1001, seen, fix, years[0].0.last) catch _ {
+    expect not is_allowed and register.policies[0] == seen
+    return
+  }
+
+  now = model_years(memory.opening, years, memory.changes())
+  expect is_allowed and now.map(it => it.costs()) == was.map(it => it.costs())
+  expect_the_same_years(register.policies[0], now)
+
+  // Its document covers the earliest year that has the item, and all the later ones.
+  bills = bills_for(seen.latest().history, register.policies[0].latest().history)
+  expect bills.first()?.year == was.find_where(year => {
+    year.opening.items.has(fix.wrong)
+      or year.changes.any(it => it.what is :add(name, _) and name == fix.wrong)
+  })
+
+  expect bills.last()?.year == years.size - 1 and bills.all(bill => bill.difference() == 0)
 }
 
 // There's one for the earliest year whose list of changes is altered, and for each later year.
@@ -367,6 +400,22 @@ test "a run that's renewed along the way agrees with the model" (seed: u64, is_c
   visits = run.map(visit => Visit { ..visit, year: rng.below(4) })
   renewals: Map<Int, Pick> = Map.of([0; 6], _ => (rng.below(visits.size), rng.below(3)))
   check_against_the_model(visits, renewals: renewals)
+}
+
+test "a run whose names are fixed along the way agrees with the model" (seed: u64) {
+  set_time_limit(120s)
+  var rng = random.new(~seed)
+  visits = crowded_run(seed, 40).map(visit => Visit { ..visit, year: rng.below(2) })
+  spellings = names + ["Bicycle"]
+  fixes: Map<Int, NameFix> = Map.of([0; 30], _ => {
+    (
+      rng.below(visits.size),
+      NameFix { wrong: spellings[rng.below(4)], right: spellings[rng.below(4)] },
+    )
+  })
+
+  renewals: Map<Int, Pick> = Map.of([0; 2], _ => (rng.below(visits.size), rng.below(3)))
+  check_against_the_model(visits, renewals: renewals, fixes: fixes)
 }
 
 // Returns false if the visit's change doesn't fit.
