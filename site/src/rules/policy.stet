@@ -7,6 +7,7 @@ import ./fixing { obstacle_to_fixing }
 import ./history { History }
 import ./issuing { an_issued_document_is_accounted_for }
 import ./name_fix { NameFix }
+import ./names_now { change_as_named_now, year_as_named_now }
 import ./rates { Rates }
 import ./replay { Answers }
 import ./request { Request }
@@ -14,6 +15,7 @@ import ./retrace { Retraced, is_true_to, retrace }
 import ./term { Day, Term }
 import ./terms { Terms }
 import ./trail { Trail }
+import ./year { Year }
 
 pub type Policy { pub readonly documents: List<Document> } where documents.size >= 1
   // Charges and refunds total the premium for the corrected history, to the cent.
@@ -66,6 +68,13 @@ pub fn Policy.known_on(self, day: Int) -> Int? {
   1 + try @documents.find_last_where(document => document.issued_on <= day)
 }
 
+// A year as one document had it, but under the names that its items have now. It's none if there's
+// no such document, or it didn't have that year yet.
+pub fn Policy.year_as_known(self, number: Int, index: Size) -> Year? {
+  year = try @document(number)?.history.find_year(index)
+  year_as_named_now(year, @documents[number..])
+}
+
 pub fn Policy.retraced(self) -> Retraced {
   claim result.trail.is_for(@latest().history) and is_true_to(result, @documents)
 
@@ -81,10 +90,14 @@ pub fn Policy.trail(self) -> Trail {
 // The items that raised changes were about. A change to one may come back, though the latest
 // history doesn't mention it.
 pub fn Policy.raised_item_names(self) -> List<Text> {
-  @documents.flat_map(document => document.decisions).filter_map(decision => {
-    what = decision.change.what
-    if what is :add(name, _) { name } else { what.needed_item() }
-  })
+  var names = List<Text>()
+  for i, document in @documents {
+    names += document.decisions.filter_map(decision => {
+      change_as_named_now(decision.change, @documents[i + 1..]).what.item()
+    })
+  }
+
+  names
 }
 
 // Issues the next document.

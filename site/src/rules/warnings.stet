@@ -2,6 +2,7 @@
 // policy back as it would have been. A warning alters nothing, and isn't saved.
 import ./document { Document }
 import ./history { Change, History }
+import ./names_now { change_as_named_now }
 import ./request { Request }
 import ./trail { Line, Ruling, Trail, in_role, is_undone, to_replay }
 
@@ -80,16 +81,19 @@ fn causes_gone(trail: Trail, lines: [Line]) -> List<Warning> {
 // They get the same warnings, going by what the documents say.
 pub fn warnings_for_doubted(documents: [Document], doubted: Size, lines: [Line]) -> List<Warning> {
   var found = List<Warning>()
-  for document in documents[..doubted] {
-    cause = document.entered else continue
+  for i, document in documents[..doubted] {
+    later = documents[i + 1..]
+    cause = change_as_named_now(document.entered else continue, later)
     for decision in document.decisions {
+      about = change_as_named_now(decision.change, later)
+      instead = decision.instead.map(change => change_as_named_now(change, later))
       if in_role(lines, :withdrawn).has(cause) {
-        found.push(:decision_left(decision.change, not to_replay(lines).has(decision.change)))
+        found.push(:decision_left(about, not to_replay(lines).has(about)))
       }
 
       for change in in_role(lines, :brought_back) {
-        is_put_in = change != decision.change and decision.instead.has(change)
-        if is_put_in and documents.any(later => later.withdrawn == cause) {
+        is_put_in = change != about and instead.has(change)
+        if is_put_in and was_withdrawn(cause, documents) {
           found.push(:cause_gone(change, cause))
         }
       }
@@ -97,6 +101,16 @@ pub fn warnings_for_doubted(documents: [Document], doubted: Size, lines: [Line])
   }
 
   found
+}
+
+fn was_withdrawn(change: Change, documents: [Document]) -> Bool {
+  for i, document in documents {
+    if document.withdrawn is some(it) and change_as_named_now(it, documents[i + 1..]) == change {
+      return true
+    }
+  }
+
+  false
 }
 
 spec fn is_caused_by(ruling: Ruling, trail: Trail, withdrawn: Size?) -> Bool {

@@ -37,7 +37,7 @@ view Overview(number: Int, policy: Policy, first_shown: Day) {
   live then = if @against is none { policy.known_on(@day) } else { @against }
   live index = @history.terms.year_on(@day)
   live year = @history.year(@index)
-  live earlier = policy.document(@then else 0)?.history.find_year(@index)
+  live earlier = policy.year_as_known(@then else 0, @index)
   live issued = policy.documents.map(document => document.issued_on)
 
   // The chosen document may have gone, if another tab has restored a backup.
