@@ -75,6 +75,10 @@ h2 { font-family: var(--font-heading); font-size: 1.35rem; }
   align-items: end;
 }
 
+.name-fixer { display: flex; flex-wrap: wrap; gap: 0.75rem; align-items: end; }
+.name-fixer label { flex: 0 1 16rem; grid-template-columns: minmax(0, 1fr); min-width: 0; }
+.fix-dialog { margin: auto; overflow-wrap: anywhere; }
+
 .rates { display: flex; flex-flow: row wrap; gap: 1rem; max-width: none; }
 .rates > .panel { flex: 1 1 17rem; gap: 0.75rem; margin: 0; }
 .rates label { display: flex; gap: 1rem; align-items: center; justify-content: space-between; }

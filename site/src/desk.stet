@@ -6,6 +6,7 @@ import page { StorageArea }
 import storage
 import ./examples { Report, example_register, example_reports }
 import ./rules/cover { Cover }
+import ./rules/name_fix { NameFix }
 import ./rules/policy { Policy }
 import ./rules/rates { Rates }
 import ./rules/register { Register }
@@ -88,6 +89,19 @@ pub fn renew(number: Int, seen: Policy, rates: Rates) {
   day = read_date()
   @today = day
   @store.change(it => it.register.renew(number, seen, rates, day))
+}
+
+// Issues the document that fixes an item's name, dated today, and fixes it in a waiting report too.
+// It fails if the policy is no longer as `seen`, or with what's in the way.
+pub fn fix_name(number: Int, seen: Policy, fix: NameFix) {
+  day = read_date()
+  @today = day
+  @store.change(it => {
+    it.register.fix_name(number, seen, fix, day)
+    for edit report in it.reports {
+      if report.policy == number { report.what = fix.in_edit(report.what) }
+    }
+  })
 }
 
 pub fn set_rates(rates: Rates) { @store.change(it => it.register.rates = rates) }

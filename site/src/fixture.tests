@@ -92,6 +92,13 @@ pub fn correct(tab: BrowserTab, change: Str, field: Str, value: Str) {
   tab.type(field, value)
 }
 
+pub fn fix_name(tab: BrowserTab, wrong: Str, right: Str) {
+  tab.type("Item", wrong)
+  tab.click("Fix the name")
+  tab.type("Item's name", right)
+  tab.click("Confirm")
+}
+
 // The premium, and then the charge or the refund.
 pub fn bill(tab: BrowserTab) -> List<Text> {
   [tab.texts(css(".settlement dd"))[0]] + tab.texts(css(".settlement .total"))

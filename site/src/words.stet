@@ -4,7 +4,9 @@ import locale
 import time
 import ./rules/cover { Address, Edit, Objection }
 import ./rules/document { Document, Wording, current_wording }
+import ./rules/fixing { FixObstacle }
 import ./rules/history { Change, History }
+import ./rules/name_fix { NameFix }
 import ./rules/rates { Figure, Kind, Rates }
 import ./rules/renewing { Obstacle }
 import ./rules/replay { Decision }
@@ -127,8 +129,11 @@ pub fn describe_change(change: Change, voice: Voice) -> Text {
   "{describe(change.what, voice)}, from {date(change.effective)}"
 }
 
+pub fn describe_fix(fix: NameFix) -> Text { "Name fixed: “{fix.wrong}” to “{fix.right}”" }
+
 // Why a document was issued.
 pub fn purpose(document: Document) -> Text {
+  if document.fix is some(fix) { return describe_fix(fix) }
   (voice, its_years) = (Voice.of(document), document.history.terms)
   match (document.entered, document.withdrawn) {
     (none, none) if its_years.is_renewed() => "Policy renewed for {term(its_years.latest())}"
@@ -161,6 +166,16 @@ pub fn why_not_renewed(obstacle: Obstacle, latest: Term) -> Text {
     :ends_canceled =>
       "This policy can't be renewed, since it's canceled on its last day, {date(latest.last)}."
     :not_begun => "This policy can't be renewed yet, since its latest year doesn't begin until {date(latest.first)}."
+  }
+}
+
+pub fn why_not_fixed(obstacle: FixObstacle) -> Text {
+  match obstacle {
+    :no_such_item => "That item isn't on the policy."
+    :unchanged => "That's the name that it already has."
+    :taken(name) => "Another item on this policy is called {name}."
+    :may_come_back(name) =>
+      "Another item is called {name}, in a change that a decision left out and that could come back."
   }
 }
 

@@ -41,6 +41,8 @@
 .lines :is(dt, dd), .settlement :is(dt, dd) { margin: 0; color: inherit; font: inherit; }
 .lines > div > dd, .settlement > div > dd { font-variant-numeric: tabular-nums; white-space: nowrap; }
 .reasons li, .history dt, .renewal { white-space: pre-line; }
+/* The two names may differ only in their spaces. */
+.reasons .fix { white-space: pre-wrap; }
 .paper .settlement { justify-self: end; width: min(100%, 20rem); }
 
 .net .total { flex-wrap: wrap; row-gap: 0; }

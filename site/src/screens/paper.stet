@@ -110,6 +110,7 @@ view Reasons(superseded: List<Size>, document: Document) {
 
   <h2>"Why this supersedes {words.documents(superseded)}"</h2>
   <ul class="reasons">
+    if document.fix is some(fix) { <li class="fix">"{words.describe_fix(fix)}."</li> }
     if document.withdrawn is some(change) {
       <li>"Withdrawn: {words.describe_change(change, voice)}."</li>
     }

@@ -12,6 +12,7 @@ import ../words { Voice }
 import ./change_list { ChangeList }
 import ./day_panel { DayPanel }
 import ./ledger { Ledger }
+import ./name_fixer { NameFixer }
 import ./totals { Totals, TotalsByYear }
 
 view PolicyScreen(number: Int, day: time.Date?) at "/policies/{number}" in Layout {
@@ -90,6 +91,7 @@ view Overview(number: Int, policy: Policy, first_shown: Day) {
     >
       <DayCursor key={@index} term={@year.term} day={edit @day}/>
     </Timeline>
+    <NameFixer key={@index} number={number} policy={policy} names={@year.item_names()}/>
   </section>
   <div class="columns">
     <DayPanel

@@ -1,0 +1,81 @@
+// Picking one of a year's items, and fixing its name.
+import icons { Icon }
+import widgets/dialog
+import widgets/toasts
+import ../desk
+import ../forms/typed { Gap, read_name }
+import ../rules/cover { Name }
+import ../rules/document { Refusal }
+import ../rules/fixing { FixObstacle }
+import ../rules/name_fix { NameFix }
+import ../rules/policy { Policy }
+import ../words
+
+// An item is picked by its place among `names`, which a fix doesn't alter.
+pub view NameFixer(number: Int, policy: Policy, names: List<Text>) {
+  var picked: Size = 0
+  var fixing: Text? = none
+
+  // Another tab may have left the year with fewer items.
+  live place: Size = if @picked < names.size { @picked } else { 0 }
+
+  if not names.is_empty() {
+    <div class="name-fixer screen-only">
+      <label>
+        "Item"
+        <select value={@place} on.change={@picked = value}>
+          for i, name in names key i { <option value="{i}">{name}</option> }
+        </select>
+      </label>
+      <button on.click={@fixing = names[@place]}>
+        <Icon name={icons.spell_check}/>"Fix the name"
+      </button>
+    </div>
+  }
+  if @fixing is some(wrong) {
+    <FixDialog number={number} policy={policy} wrong={wrong} on.close={@fixing = none}/>
+  }
+}
+
+view FixDialog(number: Int, policy: Policy, wrong: Name, on.close) {
+  // After another tab has changed the policy, this name may be some other item's.
+  var seen = policy
+  var typed: Text = wrong
+  var problem: Text? = none
+
+  fn confirm() {
+    desk.fix_name(number, @seen, NameFix {
+      wrong,
+      right: read_name(@typed, "the item's name"),
+    }) catch e {
+      @problem = match e {
+        Gap(gap) => gap.message
+        FixObstacle(obstacle) => words.why_not_fixed(obstacle)
+        Refusal(_) => "The policy has just been changed in another tab. Go back and check it again."
+      }
+
+      return
+    }
+
+    toasts.show("Document {@seen.documents.size + 1} issued, with {words.bill(0)}.", kind: :success)
+    on.close()
+  }
+
+  <dialog.Dialog class="fix-dialog" aria-label="Fix the name of {wrong}" on.close={on.close()}>
+    <h2>"Fix the name of {wrong}"</h2>
+    <form on.submit={confirm()}>
+      <label>
+        "Item's name"
+        <input autocomplete="off" autofocus value={edit @typed} on.input={@problem = none}/>
+      </label>
+      if @problem is some(message) { <p class="objection" role="alert">{message}</p> }
+      <p class="muted">
+        "It's free, and holds for every day of every year. Document {@seen.documents.size + 1} will be a revised schedule with the right name, and the earlier ones are kept as they are."
+      </p>
+      <footer>
+        <button type="button" on.click={on.close()}>"Go back"</button>
+        <button class="primary">"Confirm"</button>
+      </footer>
+    </form>
+  </dialog.Dialog>
+}
