@@ -16,6 +16,8 @@ const detailed_backup: Str = embed "issued/detailed.json"
 const detailed_text: Str = embed "issued/detailed.txt"
 const renewed_backup: Str = embed "issued/renewed.json"
 const renewed_text: Str = embed "issued/renewed.txt"
+const fixed_backup: Str = embed "issued/fixed.json"
+const fixed_text: Str = embed "issued/fixed.txt"
 
 // A new wording needs a backup of its own, with every sort of change, reason, decision and bill.
 fn backup_and_text(wording: Wording) -> (Text, Text) {
@@ -65,4 +67,9 @@ test "a document reads the same in a browser that's set to another kind of Engli
 test "a renewed policy's documents read as they did when they were issued" {
   set_time_limit(120s)
   expect_to_read_as_issued(open_blank_tab(), (renewed_backup, renewed_text))
+}
+
+test "the documents that fix names, and those before them, read as they did when they were issued" {
+  set_time_limit(120s)
+  expect_to_read_as_issued(open_blank_tab(), (fixed_backup, fixed_text))
 }
