@@ -174,8 +174,7 @@ pub fn why_not_fixed(obstacle: FixObstacle) -> Text {
     :no_such_item => "That item isn't on the policy."
     :unchanged => "That's the name that it already has."
     :taken(name) => "Another item on this policy is called {name}."
-    :may_come_back(name) =>
-      "Another item is called {name}, in a change that a decision left out and that could come back."
+    :may_come_back(name) => "Another item is called {name}, in a change that a decision left out and that could come back."
   }
 }
 

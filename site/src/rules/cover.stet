@@ -34,6 +34,10 @@ pub data Cover {
 pub Cover is Json
 
 pub fn item_names(covers: [Cover]) -> List<Text> {
+  claim every name: Text {
+    result.has(name) == any cover in covers { cover.items.has(name) }
+  }
+
   Set.of(covers.flat_map(cover => cover.items.keys())).keys()
 }
 

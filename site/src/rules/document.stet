@@ -79,31 +79,30 @@ pub fn Document.renews(self, before: History) -> Bool {
 // The document that would follow this one, to fix an item's name.
 pub fn Document.fixing(self, fix: NameFix, today: Day) -> Document {
   proved require @history.admits(fix)
-  claim identical(result.history, @history.fixed(fix)) and result.fix_to(@history) == fix
-  claim result.adjustment == 0 and result.premium == @premium
-  claim result.issued_on >= @issued_on and result.wording == current_wording
+  claim identical(result.history, @history.fixed(fix)) and result.fix == fix
+  claim if result.fixes(@history) returns fixes { fixes }
+  claim follows(result, self) and result.wording == current_wording
+  claim if @history.premium() returns was { result.premium == was }
 
+  history = @history.fixed(fix)
+  premium = history.premium()
   Document {
     issued_on: max(today, @issued_on),
-    history: @history.fixed(fix),
-    premium: @premium,
-    adjustment: 0,
+    history,
+    premium,
+    adjustment: premium - @premium,
     wording: current_wording,
     fix,
   }
 }
 
-// The fix that this makes to `before`, if that's all that it does.
-pub fn Document.fix_to(self, before: History) -> NameFix? {
-  fix = try @fix
-  if before.admits(fix) and @history == before.fixed(fix) and @touches_no_change() {
-    fix
-  } else {
-    none
-  }
+// Whether this fixes a name in `before`, and does nothing else.
+pub fn Document.fixes(self, before: History) -> Bool {
+  fix = @fix else return false
+  before.admits(fix) and @history == before.fixed(fix) and @touches_no_change()
 }
 
-fn Document.touches_no_change(self) -> Bool {
+pub fn Document.touches_no_change(self) -> Bool {
   @entered is none
     and @withdrawn is none
     and @brought_back.is_empty()
@@ -126,7 +125,9 @@ pub fn Document.next(
   claim if succeeds { follows(result, self) and result.wording == current_wording }
 
   // No request adds, alters or removes a renewal, or fixes a name.
-  claim if succeeds { result.history.terms == @history.terms and result.fix is none }
+  claim if succeeds {
+    result.history.terms == @history.terms and result.fix is none
+  }
 
   // The history and the reasons are just those of the replay.
   claim if succeeds {

@@ -24,8 +24,13 @@ pub fn obstacle_to_fixing(history: History, trail: Trail, fix: NameFix) -> FixOb
   names = history.item_names()
   if not names.has(fix.wrong) { return :no_such_item }
   if fix.right == fix.wrong { return :unchanged }
-  if namesake(names, fix) is some(name) { return :taken(name) }
-  :may_come_back(try namesake(trail.within_reach().filter_map(it => it.change.what.item()), fix))
+  if namesake(names, fix) is some(other) { return :taken(other) }
+  marks = trail.within_reach()
+  reserved = marks.filter_map(mark => mark.change.what.item())
+  name = try namesake(reserved, fix)
+  prove reserved.has(name) and clashes(name, fix)
+  prove any mark in marks { mark.change.what.item() == name }
+  :may_come_back(name)
 }
 
 spec fn clashes(name: Str, fix: NameFix) -> Bool {
@@ -33,6 +38,9 @@ spec fn clashes(name: Str, fix: NameFix) -> Bool {
 }
 
 fn namesake(names: [Text], fix: NameFix) -> Text? {
+  claim (result is none) == every name in names { not clashes(name, fix) }
+  claim if result is some(name) { names.has(name) and clashes(name, fix) }
+
   right = as_it_reads(fix.right)
   names.first_where(name => name != fix.wrong and as_it_reads(name) == right)
 }

@@ -1,6 +1,6 @@
 // One account of a policy's years: the cover that it opened with, and its changes in date order.
 import json { Json }
-import ./cover { Cover, Edit, Name, item_names }
+import ./cover { Cover, Edit, Name, equal_covers_cost_the_same, item_names }
 import ./name_fix { NameFix, is_fixed }
 import ./rates { Rates }
 import ./term { Day, Term }
@@ -121,16 +121,42 @@ pub fn History.fixed(self, fix: NameFix) -> History {
 
   // Nothing in any day's cover is altered but that name, and no day's cost is.
   claim every day: Int { is_fixed(result.cover_on(day), @cover_on(day), fix) }
-  claim every index in 0..@terms.count() {
-    result.year(index).daily_costs() == @year(index).daily_costs()
+  claim every index in 0..@terms.count() { costs_the_same(result, self, index) }
+  claim if @premium() returns was {
+    if result.premium() returns now { now == was }
   }
 
-  claim result.premium() == @premium()
+  var fixed = History(@terms, fix.in_cover(@opening()))
+  for i, change in @changes {
+    invariant fixed.terms == @terms and fixed.changes == @changes[..i].map(it => fix.in_change(it))
+    invariant every j, cover in fixed.covers { is_fixed(cover, @covers[j], fix) }
 
-  History {
-    terms: @terms,
-    changes: @changes.map(change => fix.in_change(change)),
-    covers: @covers.map(cover => fix.in_cover(cover)),
+    proof a_fixed_change_makes_sense(
+      fix,
+      @cover_after(i, change.effective),
+      change.what,
+      @covers[i + 1],
+      fixed.met_on(change.effective),
+    )
+
+    if not fixed.push(fix.in_change(change)) { panic("a change doesn't fit under the right name") }
+  }
+
+  prove every day: Int { count_by(fixed.changes, day) == count_by(@changes, day) }
+  prove every day: Int { is_fixed(fixed.cover_on(day), @cover_on(day), fix) }
+  prove every day: Int { not @cover_on(day).items.has(fix.right) }
+  prove every index in 0..@terms.count() { costs_the_same(fixed, self, index) } by {
+    a_fixed_year_costs_the_same(fix, self, fixed, index)
+  }
+
+  proof same_days_make_the_same_premium(self, fixed)
+  fixed
+}
+
+// Each day of this year costs in `later` what it did in `earlier`.
+pub spec fn costs_the_same(later: History, earlier: History, index: Size) -> Bool {
+  if earlier.year(index).daily_costs() returns was {
+    if later.year(index).daily_costs() returns now { now == was }
   }
 }
 

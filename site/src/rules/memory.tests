@@ -10,8 +10,8 @@ import ./term { Day }
 import ./warnings { Warning }
 
 // A day's changes are in the order of their places, and `entered_in` is none for a change that a
-// decision put in. `kind` is that of the change's item, when the change last made sense. A change is
-// written off if a name was fixed in the belief that it could never come back.
+// decision put in. `kind` is that of the change's item, when the change last made sense. A change
+// is written off if a name was fixed in the belief that it could never come back.
 data Record {
   change: Change,
   place: List<Int>,

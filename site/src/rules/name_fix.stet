@@ -25,12 +25,33 @@ pub fn NameFix.in_cover(self, cover: Cover) -> Cover {
   proved require not cover.items.has(@right)
   claim is_fixed(result, cover, self)
 
-  Cover { ..cover, items: Map.of(cover.items.keys(), name => (@in_name(name), cover.items[name])) }
+  // The item keeps its place among the others.
+  claim result.items.keys() == cover.items.keys().map(name => @in_name(name))
+    and result.items.values() == cover.items.values()
+
+  var items = Map<Name, Item>()
+  for i in 0..cover.items.size {
+    invariant items.size == i and every j in 0..i {
+      items.key_at(j) == @in_name(cover.items.key_at(j))
+        and items.value_at(j) == cover.items.value_at(j)
+    }
+
+    items[@in_name(cover.items.key_at(i))] = cover.items.value_at(i)
+  }
+
+  Cover { ..cover, items }
 }
 
-// The item has its right name, in the same place among the others, and nothing else is altered.
+// The item has its right name, and nothing else is altered.
 pub spec fn is_fixed(now: Cover, was: Cover, fix: NameFix) -> Bool {
-  identical(now, Cover { ..was, items: now.items })
-    and now.items.keys() == was.items.keys().map(it => if it == fix.wrong { fix.right } else { it })
-    and now.items.values() == was.items.values()
+  identical(now, Cover { ..was, items: now.items }) and every name: Name {
+    now.items.get(name)
+      == if name == fix.right {
+        was.items.get(fix.wrong)
+      } else if name == fix.wrong {
+        none
+      } else {
+        was.items.get(name)
+      }
+  }
 }

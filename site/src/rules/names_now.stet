@@ -7,6 +7,8 @@ import ./name_fix { NameFix }
 import ./year { Year }
 
 pub fn change_as_named_now(change: Change, later: [Document]) -> Change {
+  claim result.effective == change.effective
+
   var named = copy change
   for document in later {
     if document.fix is some(fix) { named = fix.in_change(named) }

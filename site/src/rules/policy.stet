@@ -152,6 +152,9 @@ pub fn Policy.fix_name(edit self, fix: NameFix, today: Day) {
     identical(@documents, old @documents + [latest.fixing(fix, today)])
   }
 
+  // It's free.
+  claim if succeeds and latest.history.premium() returns _ { @latest().adjustment == 0 }
+
   // No decision is forgotten because of it.
   claim if succeeds {
     was = (old self).retraced()

@@ -1,9 +1,10 @@
 // Works out a policy's trail from its documents.
 import ./account { Outcome, account_for, all_decided, an_account_balances, reasons_balance }
-import ./advance { advance, comes_after, records }
+import ./advance { advance, comes_after }
 import ./choices { Kinds, note_kinds }
 import ./document { Document }
 import ./history { Change, History }
+import ./name_fix { NameFix }
 import ./replay { Decision }
 import ./trail { Ruling, Trail, in_role }
 
@@ -38,6 +39,14 @@ pub fn retrace(documents: [Document]) -> Retraced {
     invariant retraced.doubted <= i and is_true_to(retraced, documents[..i])
     invariant identical(one_by_one(documents[..i]), some(retraced))
 
+    proof if documents[i].fix is some(fix) {
+      rulings_follow_a_fix(
+        retraced.trail.rulings,
+        decided_since(documents[..i], max(retraced.doubted, 1)),
+        fix,
+      )
+    }
+
     retraced = retraced.then(documents[i], i + 1, documents[i - 1].history)
     prove documents[..i + 1] == documents[..i] + [documents[i]]
     prove identical(documents[..i + 1][..i], documents[..i])
@@ -50,10 +59,15 @@ pub fn retrace(documents: [Document]) -> Retraced {
 fn Retraced.then(self, document: Document, number: Size, before: History) -> Retraced {
   proved require @trail.is_for(before)
   claim result.trail.is_for(document.history)
-  claim if document.renews(before) {
+  claim if document.fix is some(fix) {
+    if document.fixes(before) {
+      identical(result, Retraced { ..self, trail: @trail.fixed(fix) })
+        and balances(document, before)
+    } else {
+      result.doubted == number and result.trail.rulings.is_empty()
+    }
+  } else if document.renews(before) {
     identical(result, self)
-  } else if document.fix_to(before) is some(fix) {
-    identical(result, Retraced { ..self, trail: @trail.fixed(fix) })
   } else if account_for(document, before, @trail) is some(outcomes) {
     result.doubted == @doubted
       and comes_after(result.trail, @trail, outcomes)
@@ -63,8 +77,13 @@ fn Retraced.then(self, document: Document, number: Size, before: History) -> Ret
     result.doubted == number and result.trail.rulings.is_empty()
   }
 
+  if document.fix is some(fix) {
+    if not document.fixes(before) { return Retraced(document.history, doubted: number) }
+    proof a_fixed_trail_is_for(@trail, before, fix, document.history)
+    return Retraced { ..copy self, trail: @trail.fixed(fix) }
+  }
+
   if document.renews(before) { return self }
-  if document.fix_to(before) is some(fix) { return Retraced { ..copy self, trail: @trail.fixed(fix) } }
   outcomes =
     account_for(document, before, @trail) else return Retraced(document.history, doubted: number)
 
@@ -82,20 +101,60 @@ fn Retraced.then(self, document: Document, number: Size, before: History) -> Ret
 pub spec fn is_true_to(retraced: Retraced, documents: [Document]) -> Bool {
   since = max(retraced.doubted, 1)
   since <= documents.size
-    and (every j in since..documents.size {
-      reasons_balance(documents[j], documents[j - 1].history)
-    })
-    and are_rulings_of(retraced.trail.rulings, documents[since..].flat_map(it => decided_in(it)))
+    and (every j in since..documents.size { balances(documents[j], documents[j - 1].history) })
+    and are_rulings_of(retraced.trail.rulings, decided_since(documents, since))
 }
 
-spec fn decided_in(document: Document) -> [(Change?, Decision)] {
-  document.decisions.map(decision => (document.entered, decision))
+// A fix has no other reason, and has the very changes that there were, under the right name.
+spec fn balances(document: Document, before: History) -> Bool {
+  fix = document.fix else return reasons_balance(document, before)
+  document.touches_no_change()
+    and document.history.changes == before.changes.map(change => fix.in_change(change))
 }
 
-spec fn are_rulings_of(rulings: [Ruling], decided: [(Change?, Decision)]) -> Bool {
-  rulings.size == decided.size and every i, ruling in rulings {
-    ruling.cause?.change == decided[i].0 and records(ruling, decided[i].1)
+// A decision, with the change that its document entered.
+spec data Decided { cause: Change?, about: Change, is_kept: Bool, instead: [Change] }
+
+spec fn decided_in(document: Document) -> [Decided] {
+  document.decisions.map(decision => Decided {
+    cause: document.entered,
+    about: decision.change,
+    is_kept: decision.instead.last() == decision.change,
+    instead: decision.instead,
+  })
+}
+
+// The decisions after the first `since` documents, each with any later fixes made to it.
+spec fn decided_since(documents: [Document], since: Int) -> [Decided] {
+  count = documents.size
+  if count <= max(since, 0) { return [] }
+  (earlier, last) = (decided_since(documents[..count - 1], since), documents[count - 1])
+  if last.fix is some(fix) {
+    earlier.map(it => with_fix(it, fix))
+  } else {
+    earlier + decided_in(last)
   }
+}
+
+spec fn with_fix(decided: Decided, fix: NameFix) -> Decided {
+  Decided {
+    cause: decided.cause.map(change => fix.in_change(change)),
+    about: fix.in_change(decided.about),
+    is_kept: decided.is_kept,
+    instead: decided.instead.map(change => fix.in_change(change)),
+  }
+}
+
+spec fn are_rulings_of(rulings: [Ruling], decided: [Decided]) -> Bool {
+  rulings.size == decided.size and every i, ruling in rulings { is_ruling_of(ruling, decided[i]) }
+}
+
+spec fn is_ruling_of(ruling: Ruling, decided: Decided) -> Bool {
+  kept: [Change] = if ruling.is_kept { [decided.about] } else { [] }
+  ruling.cause?.change == decided.cause
+    and ruling.about.change == decided.about
+    and ruling.is_kept == decided.is_kept
+    and ruling.put_in.map(mark => mark.change) + kept == decided.instead
 }
 
 // What's known of the earlier documents doesn't depend on the later ones. It's none only if a call

@@ -56,6 +56,7 @@ pub proof fn withdrawing_a_new_change_puts_the_policy_back(
   prove identical(after.documents[..after.documents.size - 1], before.documents)
   an_issued_document_is_accounted_for(was, trail, Request { entered }, answers, today, issued)
   outcomes = account_for(issued, was.history, trail) else return
+  prove issued.fix is none and not issued.renews(was.history)
   prove comes_after(next, trail, outcomes)
   an_entry_is_lined_up(mark, was.history, trail, outcomes.map(it => it.line))
   decisions_are_about_their_lines(outcomes, issued, was.history)

@@ -138,11 +138,25 @@ pub fn Ruling.fixed(self, fix: NameFix) -> Ruling {
 
 // The same places and decisions, so that a change that comes back has the item's right name.
 pub fn Trail.fixed(self, fix: NameFix) -> Trail {
+  claim result.present() == @present().map(mark => mark.fixed(fix))
+
+  proof present_after_a_fix(@places, fix)
   Trail {
     places: @places.map(place => Place { ..place, mark: place.mark.fixed(fix) }),
     rulings: @rulings.map(ruling => ruling.fixed(fix)),
     next_id: @next_id,
   }
+}
+
+proof fn present_after_a_fix(places: [Place], fix: NameFix) {
+  spec fixed = places.map(place => Place { ..place, mark: place.mark.fixed(fix) })
+  claim fixed.filter(place => not place.is_displaced).map(place => place.mark)
+    == places
+      .filter(place => not place.is_displaced)
+      .map(place => place.mark)
+      .map(mark => mark.fixed(fix))
+
+  if places.size > 0 { present_after_a_fix(places[..places.size - 1], fix) }
 }
 
 // The changes that are in the history, and those that withdrawals could bring back to it. What a

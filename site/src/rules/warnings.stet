@@ -93,9 +93,7 @@ pub fn warnings_for_doubted(documents: [Document], doubted: Size, lines: [Line])
 
       for change in in_role(lines, :brought_back) {
         is_put_in = change != about and instead.has(change)
-        if is_put_in and was_withdrawn(cause, documents) {
-          found.push(:cause_gone(change, cause))
-        }
+        if is_put_in and was_withdrawn(cause, documents) { found.push(:cause_gone(change, cause)) }
       }
     }
   }
