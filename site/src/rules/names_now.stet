@@ -18,59 +18,55 @@ pub fn change_as_named_now(change: Change, later: [Document]) -> Change {
 }
 
 pub fn year_as_named_now(year: Year, later: [Document]) -> Year {
-  Year.of(
-    year.term,
-    year.changes.map(change => change_as_named_now(change, later)),
-    year.covers.map(cover => cover_as_named_now(cover, later)),
-  )
-}
+  claim result.term == year.term and differ_only_in_names(result.covers, year.covers)
 
-fn cover_as_named_now(cover: Cover, later: [Document]) -> Cover {
-  // Only names are altered, so no item is lost or doubled, and the rate is what it was.
-  claim identical(result, Cover { ..cover, items: result.items })
-  claim result.items.values() == cover.items.values()
-
-  var named = copy cover
+  var covers = copy year.covers
   for document in later {
-    if document.fix is some(fix) { named = follow(fix, named) }
+    invariant differ_only_in_names(covers, year.covers)
+
+    if document.fix is some(fix) { covers = follow(fix, covers) }
   }
 
-  named
+  Year.of(year.term, year.changes.map(change => change_as_named_now(change, later)), covers)
 }
 
-// An earlier cover may also have an item that was withdrawn, and whose name the fix has since
-// taken. That one makes way.
-fn follow(fix: NameFix, earlier: Cover) -> Cover {
-  if not earlier.items.has(fix.wrong) { return earlier }
-  if not earlier.items.has(fix.right) { return fix.in_cover(earlier) }
-  aside = NameFix { wrong: fix.right, right: spare_name(fix.right, earlier) }
-  fix.in_cover(aside.in_cover(earlier))
+// No item is lost or doubled, and each keeps its kind and value.
+spec fn differ_only_in_names(now: [Cover], was: [Cover]) -> Bool {
+  now.size == was.size and every i, cover in now {
+    identical(cover, Cover { ..was[i], items: cover.items })
+      and cover.items.values() == was[i].items.values()
+  }
+}
+
+// An earlier document may have an item that was then withdrawn, and whose name the fix has taken.
+// If the two were ever covered together, that one makes way for the whole year.
+fn follow(fix: NameFix, covers: [Cover]) -> List<Cover> {
+  claim differ_only_in_names(result, covers)
+
+  // Each item goes by the name that the fix gives it in the latest history, so it's still one item.
+  claim every i, cover in covers {
+    every name, item in cover.items {
+      name == fix.right or result[i].items.get(fix.in_name(name)) == item
+    }
+  }
+
+  if covers.all(cover => not (cover.items.has(fix.wrong) and cover.items.has(fix.right))) {
+    return covers.map(cover => if cover.items.has(fix.right) { cover } else { fix.in_cover(cover) })
+  }
+
+  aside = NameFix { wrong: fix.right, right: spare_name(fix.right, covers) }
+  covers.map(cover => fix.in_cover(aside.in_cover(cover)))
 }
 
 // Only a name of over 200 bytes is cut short, to leave room for the mark.
-fn spare_name(name: Name, cover: Cover) -> Name {
-  claim not cover.items.has(result)
+fn spare_name(name: Name, covers: [Cover]) -> Name {
+  claim result != name and every cover in covers { not cover.items.has(result) }
 
   var spare: Name = "{name.first_bytes(200)} (another item)", count = 1
-  while cover.items.has(spare) {
+  while spare == name or covers.any(cover => cover.items.has(spare)) {
     count += 1
     spare = "{name.first_bytes(200)} (another item {count})"
   }
 
   spare
-}
-
-// An item that has one name in an earlier cover and in the latest still has one after any fix.
-pub proof fn a_fix_never_makes_one_item_two(
-  earlier: Cover,
-  latest: Cover,
-  fix: NameFix,
-  name: Name,
-) {
-  require not latest.items.has(fix.right) and earlier.items.has(name) and latest.items.has(name)
-
-  spec (then, now) = (follow(fix, earlier), fix.in_cover(latest))
-  spec right = if name == fix.wrong { fix.right } else { name }
-  claim then.items.get(right) == earlier.items[name] and now.items.get(right) == latest.items[name]
-  claim right == name or not (then.items.has(name) or now.items.has(name))
 }

@@ -34,6 +34,13 @@ test "an item that was withdrawn stays apart from the one that has since taken i
   expect known(policy, 2) == ["Viola 13900", "Bike 2000", "Viola (another item) 10000"]
 }
 
+test "an item that makes way has one name all year, even after the other is sold" {
+  var policy = with_changes_in_may([:add("Viola", cello), :remove("Cello")])
+  withdraw(edit policy, 0)
+  fix(edit policy, "Cello", "Viola")
+  expect known(policy, 3) == ["Bike 2000", "Viola (another item) 10000"]
+}
+
 test "an item that makes way takes no other's name, and may have the longest name there is" {
   longest = "🎻".repeat(60)
   marked = "{"🎻".repeat(50)} (another item)"

@@ -271,6 +271,13 @@ fn fix_as_the_model_does(
   expect is_allowed and now.map(it => it.costs()) == was.map(it => it.costs())
   expect_the_same_years(register.policies[0], now)
 
+  // No timeline gains a lane, whichever document is set against the latest.
+  for number in 1..=seen.documents.size {
+    for year in 0..years.size {
+      expect count_lanes(register.policies[0], number, year) <= count_lanes(seen, number, year)
+    }
+  }
+
   // Its document covers the earliest year that has the item, and all the later ones.
   bills = bills_for(seen.latest().history, register.policies[0].latest().history)
   expect bills.first()?.year == was.find_where(year => {
@@ -279,6 +286,11 @@ fn fix_as_the_model_does(
   })
 
   expect bills.last()?.year == years.size - 1 and bills.all(bill => bill.difference() == 0)
+}
+
+fn count_lanes(policy: Policy, number: Int, year: Size) -> Int {
+  then = policy.year_as_known(number, year)?.item_names() else []
+  Set.of(then + policy.latest().history.year(year).item_names()).size
 }
 
 // There's one for the earliest year whose list of changes is altered, and for each later year.
