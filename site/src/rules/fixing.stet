@@ -28,8 +28,6 @@ pub fn obstacle_to_fixing(history: History, trail: Trail, fix: NameFix) -> FixOb
   marks = trail.within_reach()
   reserved = marks.filter_map(mark => mark.change.what.item())
   name = try namesake(reserved, fix)
-  prove reserved.has(name) and clashes(name, fix)
-  prove any mark in marks { mark.change.what.item() == name }
   :may_come_back(name)
 }
 

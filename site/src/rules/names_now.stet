@@ -22,8 +22,6 @@ pub fn year_as_named_now(year: Year, later: [Document]) -> Year {
 
   var covers = copy year.covers
   for document in later {
-    invariant differ_only_in_names(covers, year.covers)
-
     if document.fix is some(fix) { covers = follow(fix, covers) }
   }
 

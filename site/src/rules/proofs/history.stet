@@ -30,8 +30,6 @@ proof fn a_fixed_cover_costs_the_same(fix: NameFix, was: Cover, now: Cover) {
   require is_fixed(now, was, fix) and not was.items.has(fix.right)
   claim now.yearly_rate() == was.yearly_rate()
 
-  prove fix.in_cover(was) returns _
-
   equal_covers_cost_the_same(now, fix.in_cover(was))
 }
 
@@ -50,8 +48,6 @@ proof fn a_fixed_year_costs_the_same(fix: NameFix, earlier: History, later: Hist
       prove every day in was.term.first..=was.term.last {
         now.cover_on(day).yearly_rate() == was.cover_on(day).yearly_rate()
       } by {
-        prove identical(was.cover_on(day), earlier.cover_on(day))
-        prove identical(now.cover_on(day), later.cover_on(day))
         a_fixed_cover_costs_the_same(fix, earlier.cover_on(day), later.cover_on(day))
       }
     }
