@@ -18,6 +18,9 @@ pub fn NameFix.in_edit(self, what: Edit) -> Edit {
 }
 
 pub fn NameFix.in_change(self, change: Change) -> Change {
+  claim result.effective == change.effective and result.document == change.document
+  claim if change.what.item() == @wrong { result.what.item() == @right } else { result == change }
+
   Change { ..change, what: @in_edit(change.what) }
 }
 
