@@ -36,3 +36,36 @@ README.md names these gaps, or they follow from its rules. I tried each, and eac
 - **"Gravelbike" is accepted beside "Gravel bike".** The ticket refuses another item's name "whatever the capitals or spaces".
 - **An item that's entered again with a typo can't have it fixed** while its first entry could come back. After a cancellation dropped Tomás's Gravel bike and he was reinstated, a new "Gravle bike" couldn't be fixed to "Gravel bike". This is README.md's open question.
 - **The previous build shows a fixed item as two,** and titles the fix "Policy opened". In my try it then failed to save, and said so, which kept the fix and lost the document that it had just issued.
+
+## January 9, 2027, of 6d7946b
+
+This looks where the review above didn't, in the same program. In Chromium I tried late changes that come in pairs, withdrawals in either order, printing (dark, superseded, and 105 periods), tables of over 100 rows at three widths, searching and sorting the register, dates and rates typed key by key, names such as "10", "__proto__" and Arabic ones, the Back button, month ends and far time zones, a kill during the first visit, and a second tab after a failed save. I also issued 655 random documents through the forms. Each charged what its preview showed, and each policy's total matched my own day-by-day sum. One policy with 120 items and 120 changes, or with ten years and 210 documents, took at most about two seconds to open or issue on, and a third of a second for each key. I saw no panic and no wrong sum. I didn't run the gate.
+
+Each case starts from the examples, on Maya's policy, with March 1, 2027 as today.
+
+### Bugs
+
+There's one, and it's small. The money and the documents stay right.
+
+1. **"As known then" shows one item as two, if it was withdrawn and entered again with other capitals.** Every change here is dated March 1, which is also the day shown.
+   - Add "piano" (Instrument, $24,000), which is document 4, and withdraw it. Add the same as "Piano". Set "Then" to document 4.
+   - It should show one row, with $24,000 both then and now, as it does if both are typed "Piano". README.md says that an item is known by its name, whatever its capitals.
+   - It shows "Piano: Not covered then, $24,000 now" and "piano: $24,000 then, Not covered now", with two lanes.
+   - A fix of capitals does it too, which the ticket rules out. Add "Grand piano", fix it to "Grand Piano", withdraw it, and add "Grand piano" again. That shows two rows, and without the fix it shows one. No fix here takes another item's name, as those in the review above do.
+
+### For the owner to decide
+
+These follow from README.md's rules, or it names them. I tried each, and the first two can leave a customer with the wrong cover and bill.
+
+- **A real change that has to be dropped stays out when the next late report makes it matter again.** Its question has only one answer, "Drop this change", and the second report gets no question or warning.
+  - Cancel from June 1. She then reports a gap in cover, so cancel from February 1, which drops the June cancellation, and reinstate from February 15. She's now covered through August, for $589.74 in place of $434.59. The reinstatement can't be entered first.
+  - Set the deductible to $1,000 from October 1, which drops January's change to $1,000. Then set it to $250 from November 1. The premium is $736.53, and the same two reports in the other order give $627.50.
+  - Remove Laptop from February 1. Then remove it from October 1, and add it again from November 1. It's still covered on March 1.
+- **The order of two withdrawals can cost an item its cover.** Cancel from February 1, reinstate from February 5, and add Piano (Instrument, $24,000) from February 10. Withdraw the reinstatement, dropping Piano, and then withdraw the cancellation. That says "as if this had never happened", with no warning, though Piano was dropped only because of it and stays out. The premium is $613.35. Withdrawing the cancellation first keeps Piano, at $789.54.
+- **A backdated cancellation sends its refund to an address that she has left.** Enter her call about moving, and then cancel from November 1, dropping the later changes. The document that refunds $703.70 is addressed to 8 Linden Avenue. A canceled policy refuses a move, so that can't be put right.
+- **After a failed save, a tab stops following the others, and the backup that it asks for lacks their work.** With storage filled by a damaged register, I entered Maya's call and erased the damaged register, which by itself saved nothing. Tomás's call, entered in a second tab, was saved. The first tab didn't show his document, couldn't save again, and left it out of its backup. After a reload, restoring that backup erased his document, and not restoring it lost hers. The dialog did count the one document.
+- **Typing a day outside the policy's years shows some other day's cover.** Type 08/15/2026 in "Day", which is before her policy began. The panel shows full cover, for August 15, 2027. The field has a red border and the heading has the other year, but nothing says that she had no cover, and leaving the field changes it to 2027.
+- **A slip in opening a policy is hard to put right.** A first day in 1027 or 2072 is accepted, and can't be corrected. Open a policy for "Ann Smyth" from April 1, and change the name to "Ann Smith" from that day. The register says Smith, but her page and the new schedule still say Smyth.
+- **A call is cleared by whatever is issued from its form.** Open Maya's call, and enter a change of name instead. The call goes, though her move was never entered.
+- **An edited backup rewrites issued documents.** With "Cello" replaced by "Viola" in the file, document 1 insures a viola. The dialog says only that it "erases 3 documents".
+- **Leaving a half-filled new policy loses it without asking,** as on a visit to "Rates" and back.
