@@ -17,9 +17,14 @@ import ./rules/term { Day, Term }
 pub data Saved { register: Register, reports: List<Report> = [] }
 pub Saved is Json
 
+fn Saved.clear_report(edit self, number: Int) { @reports.retain(report => report.policy != number) }
+
+// The browser wouldn't store a change, so it wasn't made.
+pub data Unsaved {}
+
 const storage_key = "hindsight"
 
-// This is where a slot moves text that it can't read, at its next save.
+// Text that can't be read is moved here at the next save, whether by `save` or by the slot.
 const set_aside_key = "{storage_key}.unread"
 
 var area = choose_area()
@@ -32,8 +37,11 @@ pub var today = read_date()
 pub live saved = @store.value
 pub live register = @store.value.register
 pub live reports = @store.value.reports
-pub live has_save_failed = @store.has_failed
 pub live is_unreadable = @store.is_unreadable
+
+// Only the examples, or a register that has just replaced another, can be shown without being
+// saved.
+pub live has_save_failed = @store.has_failed
 
 // A killed browser can lose the last minute of `:local`, where the page's earlier versions saved,
 // but not of `:unsent`. So an older register is moved there, and stays put only if that fails.
@@ -69,18 +77,42 @@ task start_with_examples {
   if @store.found is none and not @store.is_unreadable { @store.set(examples()) }
 }
 
+// Makes a change to the newest register, or fails and leaves that as it was. The slot would keep a
+// value that it couldn't store, and stop following other tabs, so it's given only what's been
+// stored.
+fn save<R: Owned, E>(make_change: fn(edit Saved) -> R fails E) -> R fails E | Unsaved {
+  // An unsaved replacement goes through the slot, which won't save it over another tab's work.
+  if @store.has_failed {
+    @store.change(_ => {})
+  }
+
+  if @store.has_failed { fail Unsaved {} }
+
+  text = Storage.get(@area, storage_key)
+  @store.read_again()
+  var next = copy @store.value
+  outcome = make_change(edit next)
+  if @store.is_unreadable and not Storage.set(@area, set_aside_key, text) { fail Unsaved {} }
+  if not Storage.set_if_unchanged(@area, storage_key, text, json.encode(next)) { fail Unsaved {} }
+  @store.set(next)
+  outcome
+}
+
 // Issues a new policy's first document, dated today, and returns the policy's number.
 pub fn open_policy(term: Term, cover: Cover) -> Int {
   day = read_date()
   @today = day
-  @store.change(it => it.register.open(term, cover, day))
+  save(it => it.register.open(term, cover, day))
 }
 
 // Issues a policy's next document, dated today. It fails if the policy is no longer as `seen`.
-pub fn amend(number: Int, seen: Policy, request: Request, answers: Answers) {
+pub fn amend(number: Int, seen: Policy, request: Request, answers: Answers, clears_report: Bool) {
   day = read_date()
   @today = day
-  @store.change(it => it.register.amend(number, seen, request, answers, day))
+  save(it => {
+    it.register.amend(number, seen, request, answers, day)
+    if clears_report { it.clear_report(number) }
+  })
 }
 
 // Issues a policy's renewal, dated today. It fails if the policy is no longer as `seen`, or if
@@ -88,7 +120,7 @@ pub fn amend(number: Int, seen: Policy, request: Request, answers: Answers) {
 pub fn renew(number: Int, seen: Policy, rates: Rates) {
   day = read_date()
   @today = day
-  @store.change(it => it.register.renew(number, seen, rates, day))
+  save(it => it.register.renew(number, seen, rates, day))
 }
 
 // Issues the document that fixes an item's name, dated today, and fixes it in a waiting report too.
@@ -96,7 +128,7 @@ pub fn renew(number: Int, seen: Policy, rates: Rates) {
 pub fn fix_name(number: Int, seen: Policy, fix: NameFix) {
   day = read_date()
   @today = day
-  @store.change(it => {
+  save(it => {
     it.register.fix_name(number, seen, fix, day)
     for edit report in it.reports {
       if report.policy == number { report.what = fix.in_edit(report.what) }
@@ -104,11 +136,9 @@ pub fn fix_name(number: Int, seen: Policy, fix: NameFix) {
   })
 }
 
-pub fn set_rates(rates: Rates) { @store.change(it => it.register.rates = rates) }
+pub fn set_rates(rates: Rates) { save(it => it.register.rates = rates) }
 
-pub fn clear_report(number: Int) {
-  @store.change(it => it.reports.retain(report => report.policy != number))
-}
+pub fn clear_report(number: Int) { save(it => it.clear_report(number)) }
 
 // This is the only way that a document can leave the register. `seen` is the register that the
 // administrator agreed to lose, and it returns false if another tab has changed that since.

@@ -43,20 +43,45 @@ test "an emptied register stays empty, until the examples are asked for" {
   expect tab.count(css(".tray li")) == 3
 }
 
-test "when the browser can't save, the page says so and keeps the work for a backup" {
-  tab = open_with(changed_twice(), "/policies/1001")
+fn with_unsaved_replacement() -> BrowserTab {
+  tab = open_with(changed_twice(), "/")
   tab.set_storage_full(true)
-  for number, street in ["2 Oak Street", "3 Ash Street"] {
-    tab.click("Enter a change")
-    tab.type("New address", street)
-    tab.click("Issue document {number + 4}")
-  }
+  choose_backup(tab, json.encode(Saved { register: moved_late() }))
+  tab.click("Replace the register")
+  tab
+}
 
+fn try_a_move(tab: BrowserTab) {
+  tab.click("Ana")
+  tab.click("Enter a change")
+  tab.type("New address", "2 Oak Street")
+  tab.click("Issue document 5")
+}
+
+test "when the browser can't save a replacement, the page says so and keeps it for a backup" {
+  tab = with_unsaved_replacement()
+  try_a_move(tab)
+  expect tab.has_text(css(".objection"), "wasn't issued")
   expect tab.has_text(css(".alert"), "couldn't save")
   expect tab.has_text(css(".alert"), "closed or reloaded. Download a backup first.")
   tab.click("Register")
   tab.click("Download a backup")
-  expect json.decode<Saved>(tab.downloads()[0].text()).register.policies[0].documents.size == 5
+  expect json.decode<Saved>(tab.downloads()[0].text()).register == moved_late()
+
+  tab.set_storage_full(false)
+  try_a_move(tab)
+  expect tab.count(css(".alert")) == 0
+  tab.reload()
+  expect rows(tab, ".ledger").size == 5
+}
+
+test "a document isn't saved over another tab's work along with an unsaved replacement" {
+  tab = with_unsaved_replacement()
+  tab.set_storage_full(false)
+  tab.store(:unsent, "hindsight", saved_after(:document))
+  try_a_move(tab)
+  expect tab.has_text(css(".objection"), "wasn't issued")
+  expect tab.stored(:unsent, "hindsight") == saved_after(:document)
 }
 
 test "a backup with a different document of the same number says that it would erase this one" {
@@ -131,7 +156,7 @@ test "a register that has outgrown the storage can be replaced" {
   tab.click("Register")
   tab.set_storage_full(false)
   tab.click("Start empty")
-  expect tab.has_text(css("dialog"), "which erases 4 documents.")
+  expect tab.has_text(css("dialog"), "which erases 3 documents.")
   tab.click("Replace the register")
   expect tab.count(css(".alert")) == 0
   tab.reload()

@@ -26,7 +26,7 @@ view Enter(number: Int, policy: Policy, report: Report?) {
     number={number}
     policy={policy}
     proposal={propose(@entry, policy)}
-    on.issue={if report is not none { desk.clear_report(number) }}
+    clears_report={report is not none}
   >
     <EntryForm history={policy.latest().history} entry={edit @entry}/>
   </Workbench>

@@ -35,8 +35,12 @@ test "a damaged register that fills most of the storage can be replaced" {
   tab = open_with_saved(damaged() + " ".repeat(3_000_000), "/")
 
   // Only a replacement may erase it, so other work can't be saved until then.
-  go_on(tab, :new_rates)
-  expect tab.has_text(css(".alert"), "couldn't save") and tab.is_enabled("Download a backup")
+  tab.click("Rates")
+  tab.type("Coast", "170")
+  tab.click("Save the rates")
+  expect tab.has_text(css(".objection"), "couldn't be saved")
+  tab.click("Register")
+  expect tab.has_text(css(".alert"), "damaged") and tab.is_disabled("Download a backup")
   tab.click("Download the damaged register")
   expect tab.downloads()[0].text().size > 3_000_000
 

@@ -2,7 +2,7 @@
 import icons { Icon }
 import widgets/dialog
 import widgets/toasts
-import ../desk
+import ../desk { Unsaved }
 import ../forms/typed { Gap, read_name }
 import ../rules/cover { Name }
 import ../rules/document { Refusal }
@@ -52,6 +52,7 @@ view FixDialog(number: Int, policy: Policy, wrong: Name, on.close) {
         Gap(gap) => gap.message
         FixObstacle(obstacle) => words.why_not_fixed(obstacle)
         Refusal(_) => "The policy has just been changed in another tab. Go back and check it again."
+        Unsaved(_) => words.not_issued()
       }
 
       return

@@ -76,8 +76,14 @@ view Line(number: Int, edit line: ItemLine, on.remove) {
 }
 
 view QuotePanel(quote: Quote) {
+  var is_unsaved = false
+
   fn issue(history: History) {
-    number = desk.open_policy(history.terms.opening, history.opening())
+    number = desk.open_policy(history.terms.opening, history.opening()) catch _ {
+      @is_unsaved = true
+      return
+    }
+
     toasts.show("Policy {number} opened, with {words.bill(history.premium())}.", kind: :success)
     router.replace("/policies/{number}")
   }
@@ -99,5 +105,6 @@ view QuotePanel(quote: Quote) {
         <button class="primary issue" on.click={issue(history)}>"Issue the policy"</button>
       }
     }
+    if @is_unsaved { <p class="objection" role="alert">{words.not_issued()}</p> }
   </section>
 }

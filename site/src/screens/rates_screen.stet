@@ -27,8 +27,12 @@ view RatesScreen() at "/rates" in Layout {
       return
     }
 
+    desk.set_rates(rates) catch _ {
+      @problem = words.unsaved("The rates", "they're as they were")
+      return
+    }
+
     @problem = none
-    desk.set_rates(rates)
     toasts.show("The rates are saved.", kind: :success)
   }
 

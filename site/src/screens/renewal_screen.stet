@@ -4,11 +4,11 @@ import router
 import time
 import widgets/toasts
 import ../app { Layout }
-import ../desk
+import ../desk { Unsaved }
 import ../parts/missing { Missing, Outdated }
 import ../parts/schedule { Schedule }
 import ../parts/settlement { Settlement }
-import ../rules/document { Document }
+import ../rules/document { Document, Refusal }
 import ../rules/policy { Policy }
 import ../rules/rates { Rates }
 import ../rules/renewing { obstacle_to_renewing }
@@ -60,16 +60,22 @@ fn draft_of(policy: Policy, rates: Rates) -> Document? {
 }
 
 view Offer(number: Int, policy: Policy, document: Document) {
+  var is_unsaved = false
+
   live index = document.history.terms.renewals.size
   live year = document.history.year(@index)
 
   fn issue() {
     (issued, first, rates) = (policy.documents.size + 1, @year.term.first, @year.opening().rates)
-    desk.renew(number, policy, rates) catch _ {
-      toasts.show(
-        "The policy or the rates have just been changed in another tab. Check them again.",
-        kind: :error,
-      )
+    desk.renew(number, policy, rates) catch e {
+      @is_unsaved = e is Unsaved(_)
+      if e is Refusal(_) {
+        toasts.show(
+          "The policy or the rates have just been changed in another tab. Check them again.",
+          kind: :error,
+        )
+      }
+
       return
     }
 
@@ -101,6 +107,7 @@ view Offer(number: Int, policy: Policy, document: Document) {
       <button class="primary issue" on.click={issue()}>
         "Issue document {policy.documents.size + 1}"
       </button>
+      if @is_unsaved { <p class="objection" role="alert">{words.not_issued()}</p> }
       <small class="muted">
         "It supersedes nothing, and can't be withdrawn. To refund it, cancel from its first day."
       </small>

@@ -1,5 +1,6 @@
 // The late reports that are waiting to be entered.
 import icons { Icon }
+import widgets/toasts
 import ../desk
 import ../examples { Report }
 import ../parts/rails { Rails }
@@ -16,6 +17,12 @@ pub view Tray() {
         }
       }
     </ul>
+  }
+}
+
+fn dismiss(number: Int) {
+  desk.clear_report(number) catch _ {
+    toasts.show(words.unsaved("That", "the call is still waiting"), kind: :error)
   }
 }
 
@@ -36,7 +43,7 @@ view ReportCard(report: Report, policy: Policy) {
       <button
         class="ghost icon small"
         aria-label="Dismiss {holder}'s report"
-        on.click={desk.clear_report(report.policy)}
+        on.click={dismiss(report.policy)}
       >
         <Icon name={icons.x}/>
       </button>

@@ -3,13 +3,13 @@ import icons { Icon }
 import router
 import time
 import widgets/toasts
-import ../desk
+import ../desk { Unsaved }
 import ../parts/missing { Outdated }
 import ../parts/settlement { NetSettlement, Settlement }
 import ../parts/timeline { Legend, Timeline }
 import ../parts/year_picker { YearPicker }
 import ../rules/billing { Bill, bills_for, reach_of, reaches_of }
-import ../rules/document { Document }
+import ../rules/document { Document, Refusal }
 import ../rules/history { Change, History }
 import ../rules/policy { Policy }
 import ../rules/reach { superseded_by }
@@ -26,20 +26,21 @@ import ./working { Working }
 // A request is ready to be tried, or else there's a sentence about what its form still needs.
 pub type Proposal = ready(Request) | unfinished(Text)
 
-// The children say what's being asked for, and are usually a form.
+// The children say what's being asked for, and are usually a form. `clears_report` is whether that
+// was filled in from the policy's waiting report.
 pub view Workbench(
   title: Str,
   number: Int,
   policy: Policy,
   proposal: Proposal,
-  on.issue,
+  clears_report: Bool = false,
   children: view(),
 ) {
   // A backup that's restored in another tab can give this number to some other policy.
   var begun_on = policy
 
   if policy.continues(@begun_on) {
-    <Bench title={title} number={number} policy={policy} proposal={proposal} on.issue={on.issue()}>
+    <Bench title={title} number={number} policy={policy} proposal={proposal} clears_report={clears_report}>
       children()
     </Bench>
   } else {
@@ -52,10 +53,11 @@ view Bench(
   number: Int,
   policy: Policy,
   proposal: Proposal,
-  on.issue,
+  clears_report: Bool,
   children: view(),
 ) {
   var answers: Answers = Map()
+  var is_unsaved = false
 
   live seen = policy.documents.size
   live history = policy.latest().history
@@ -78,12 +80,15 @@ view Bench(
   fn issue() {
     (some(ready), some(document)) = (@request, @draft) else return
     (issued, day) = (@seen + 1, day_of(ready, @history))
-    desk.amend(number, policy, ready, @answers) catch _ {
-      toasts.show("The policy has just been changed in another tab. Check it again.", kind: :error)
+    desk.amend(number, policy, ready, @answers, clears_report) catch e {
+      @is_unsaved = e is Unsaved(_)
+      if e is Refusal(_) {
+        toasts.show("The policy has just been changed in another tab. Check it again.", kind: :error)
+      }
+
       return
     }
 
-    on.issue()
     toasts.show("Document {issued} issued, with {words.bill(document.adjustment)}.", kind: :success)
     router.replace("/policies/{number}?day={time.Date.from_day_number(day)}")
   }
@@ -133,6 +138,7 @@ view Bench(
       draft={@draft}
       bills={@bills}
       hold_up={hold_up(@request, @replayed)}
+      is_unsaved={@is_unsaved}
       on.issue={issue()}
     />
   </div>
@@ -176,7 +182,7 @@ fn day_of(request: Request?, history: History) -> Day {
   (request?.entered else request?.withdrawn_from(history))?.effective else desk.today
 }
 
-view Difference(policy: Policy, draft: Document?, bills: List<Bill>, hold_up: Text, on.issue) {
+view Difference(policy: Policy, draft: Document?, bills: List<Bill>, hold_up: Text, is_unsaved: Bool, on.issue) {
   live reaches = reaches_of(policy.documents)
 
   <section class="panel bill">
@@ -192,6 +198,7 @@ view Difference(policy: Policy, draft: Document?, bills: List<Bill>, hold_up: Te
     <button class="primary issue" disabled={draft is none} on.click={on.issue()}>
       "Issue document {policy.documents.size + 1}"
     </button>
+    if is_unsaved { <p class="objection" role="alert">{words.not_issued()}</p> }
     // With several years, that depends on which of them the decisions alter.
     if draft is not none or not policy.terms().is_renewed() {
       history = policy.latest().history
