@@ -113,3 +113,10 @@ pub fn restore(tab: BrowserTab, backup: Str) {
   choose_backup(tab, backup)
   tab.click("Replace the register")
 }
+
+// Fills in the start of the form, from a policy's page.
+pub fn begin_change(tab: BrowserTab, happening: Str, effective: Str) {
+  tab.click("Enter a change")
+  tab.type("What happened", happening)
+  tab.type("Took effect on", effective)
+}
