@@ -74,6 +74,11 @@ pub fn Cover.objection_to(self, what: Edit) -> Objection? {
     result == if @is_canceled { Objection.policy_canceled } else { Objection.item_gone }
   }
 
+  // Documents are addressed by the cover, so nothing stops its name or address being put right.
+  claim if what is (:move(_) | :rename(_)) {
+    result == if already_says(self, what) { some(Objection.no_effect) } else { none }
+  }
+
   claim if @is_canceled { (result is none) == (what is :reinstate) }
 
   // These are all the objections that there are.

@@ -464,6 +464,28 @@ test "entering any changes and withdrawing them in turn leaves all as it was" (s
   }
 }
 
+fn addressees(policy: Policy) -> List<(Text, Address)> {
+  days_of(year_2026).map(day => {
+    cover = policy.latest().history.cover_on(day)
+    (Text(cover.holder), cover.address)
+  })
+}
+
+test "only her own moves and new names ever alter whom a document would be sent to" (seed: u64) {
+  set_time_limit(120s)
+  var policy = Policy(year_2026, dollar_a_day(), year_2026.first)
+  others = crowded_run(~seed, 20)
+  for i, varied in varied_run(seed, 20) {
+    for visit in [varied, others[i]] {
+      before = addressees(policy)
+      if not carry_out(edit policy, visit) { continue }
+      asked = [policy.latest().entered, policy.latest().withdrawn]
+      expect addressees(policy) == before
+        or asked.any(it => it is some(change) and change.what is (:move(_) | :rename(_)))
+    }
+  }
+}
+
 test "withdrawing changes in any order leaves all as it was, or else warns or asks" (seed: u64) {
   set_time_limit(120s)
   var start = Policy(year_2026, dollar_a_day(), year_2026.first), rng = random.new(seed)
