@@ -21,7 +21,9 @@ claim before desk.replace_everything(_, _) { dialog.confirm returned true }
 claim before desk.erase_set_aside() { dialog.confirm returned true }
 
 // The page never says that something was issued or saved, unless the browser has just stored it.
-claim before toasts.show(_, kind, _) { kind is not :success or Storage.set_if_unchanged returned true }
+claim before toasts.show(_, kind, _) {
+  kind is not :success or Storage.set_if_unchanged returned true
+}
 
 pub view Layout(children: view()) {
   <div class="shell">

@@ -47,7 +47,9 @@ pub view EntryForm(history: History, edit entry: Entry) {
         "From that day to the end of its year, the policy is priced by the new rates."
       </p>
       :cancel => <p class="muted">"That's the first day with no cover, and with nothing to pay."</p>
-      :reinstate => <p class="muted">"The cover starts again that day, just as it was left."</p>
+      :reinstate => <p class="muted">
+        "The cover starts again that day as it was left, apart from any move or new name since."
+      </p>
     }
   </form>
 }

@@ -87,6 +87,7 @@ pub spec fn are_the_turns_of(steps: [Step], lines: [Line], document: Document) -
   steps.size == turns.size
     and document.history.changes == steps.flat_map(step => step.kept())
     and document.decisions == steps.filter_map(step => step.decision())
+    and (every decision in document.decisions { not is_by_old_rule(decision) })
     and every i, step in steps {
       kept = steps[..i].flat_map(it => it.kept()).size
       step.change == turns[i].mark.change
@@ -228,9 +229,18 @@ fn decision_about(line: Line, document: Document, kept: Int, decided: Int) -> De
 // `kept` changes. That tells apart two changes that are alike, if only one of them made sense.
 pub fn is_called_for(decision: Decision, line: Line, history: History, kept: Int) -> Bool {
   change = decision.change
-  is_about(decision, line)
-    and 0 <= kept <= history.changes.size
-    and history.cover_after(kept, change.effective).objection_to(change.what) == decision.objection
+  if not (is_about(decision, line) and 0 <= kept <= history.changes.size) { return false }
+  met = history.cover_after(kept, change.effective)
+  if is_by_old_rule(decision) {
+    met.is_canceled
+  } else {
+    met.objection_to(change.what) == decision.objection
+  }
+}
+
+// Earlier versions of the page raised a move or a new name too, if the policy had been canceled.
+fn is_by_old_rule(decision: Decision) -> Bool {
+  decision.objection is :policy_canceled and decision.change.what.is_readdressing()
 }
 
 pub fn is_about(decision: Decision, line: Line) -> Bool {

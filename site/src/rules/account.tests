@@ -1,12 +1,12 @@
 import ./clerk { drop, enter, keep, with_changes_in_may }
-import ./cover { Cover }
+import ./cover { Cover, Edit }
 import ./policy { Policy }
 import ./samples { change, city, on }
 
 // Document 5 has every sort of reason. It corrects a cancellation's date, which takes out a
-// reinstatement and brings back a move, and the move is then raised and dropped.
+// reinstatement and brings back a deductible, which is then raised and dropped.
 fn with_every_reason() -> Policy {
-  var policy = with_changes_in_may([:move(city), :rename("Anna")])
+  var policy = with_changes_in_may([:set_deductible(:low), :revalue("Bike", 5)])
   enter(edit policy, on(3, 1), :cancel, answers: [drop, keep])
   enter(edit policy, on(4, 1), :cancel, answers: [drop, keep], in_place_of: 0)
   policy
@@ -56,5 +56,20 @@ test "a document isn't accounted for once any of its reasons has been altered" {
     Document { ..issued, history: with_opening(issued.history, opening) },
   ] {
     expect not is_accounted_for(altered)
+  }
+}
+
+test "a move that a cancellation is said to have raised is accounted for only if there was one" {
+  for (late, is_sound) in [(Edit.cancel, true), (Edit.remove("Bike"), false)] {
+    earlier = with_changes_in_may([:move(city)])
+    var other = with_changes_in_may([])
+    enter(edit other, on(3, 1), late)
+    moved = earlier.latest().history.changes[0]
+    decisions: List<Decision> = [
+      Decision { change: moved, objection: :policy_canceled, instead: [] },
+    ]
+    document = Document { ..other.latest(), decisions }
+    expect (account_for(document, earlier.latest().history, earlier.trail()) is not none)
+      == is_sound
   }
 }

@@ -27,7 +27,7 @@ test "adding an item twice can become a revaluation, if the values differ" {
 }
 
 test "a canceled policy can be reinstated for a change" {
-  expect offered([:move(city)], :cancel) == [[], [:reinstate, :move(city)]]
+  expect offered([:remove("Bike")], :cancel) == [[], [:reinstate, :remove("Bike")]]
   expect offered([:cancel], :cancel) == [[]]
 }
 

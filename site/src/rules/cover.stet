@@ -68,6 +68,9 @@ pub fn Edit.item(self) -> Text? {
   if self is :add(name, _) { name } else { @needed_item() }
 }
 
+// Whether this only says who or where the customer is, which can change while there's no cover.
+pub fn Edit.is_readdressing(self) -> Bool { self is (:move(_) | :rename(_)) }
+
 pub fn Cover.objection_to(self, what: Edit) -> Objection? {
   // An edit to an item that's gone is never let through.
   claim if what is (:revalue(name, _) | :remove(name)) and not @items.has(name) {
@@ -79,10 +82,11 @@ pub fn Cover.objection_to(self, what: Edit) -> Objection? {
     result == if already_says(self, what) { some(Objection.no_effect) } else { none }
   }
 
-  claim if @is_canceled { (result is none) == (what is :reinstate) }
+  // These are all the other objections that there are.
+  claim if @is_canceled and what is not (:move(_) | :rename(_)) {
+    result == if what is :reinstate { none } else { some(Objection.policy_canceled) }
+  }
 
-  // These are all the objections that there are.
-  claim if @is_canceled and what is not :reinstate { result == :policy_canceled }
   claim if not @is_canceled {
     result == match what {
       :revalue(name, _) | :remove(name) if not @items.has(name) => some(Objection.item_gone)
@@ -91,7 +95,7 @@ pub fn Cover.objection_to(self, what: Edit) -> Objection? {
     }
   }
 
-  if @is_canceled {
+  if @is_canceled and not what.is_readdressing() {
     return if what is :reinstate { none } else { :policy_canceled }
   }
 

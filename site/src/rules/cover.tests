@@ -22,7 +22,9 @@ test "an edit that makes no sense gets its objection" {
   expect cover.objection_to(:revalue("Bike", 2000)) == :no_effect
   expect cover.objection_to(:move(cover.address)) == :no_effect
   expect cover.objection_to(:reinstate) == :no_effect
-  expect cover.after(:cancel).objection_to(:move(city)) == :policy_canceled
+  expect cover.after(:cancel).objection_to(:remove("Bike")) == :policy_canceled
+  expect cover.after(:cancel).objection_to(:move(cover.address)) == :no_effect
+  expect cover.after(:cancel).objection_to(:rename(cover.holder)) == :no_effect
   expect cover.after(:cancel).objection_to(:cancel) == :policy_canceled
 }
 
@@ -36,5 +38,7 @@ test "an edit that makes sense gets none" {
     :cancel,
   ]
   for what in edits { expect cover.objection_to(what) is none }
-  expect cover.after(:cancel).objection_to(:reinstate) is none
+  for what in [Edit.reinstate, :move(city), :rename("Ana Ruiz")] {
+    expect cover.after(:cancel).objection_to(what) is none
+  }
 }

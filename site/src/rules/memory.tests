@@ -93,13 +93,15 @@ fn Memory.order(self) -> List<Size> {
 
 pub fn Memory.changes(self) -> List<Change> { @order().map(i => @records[i].change) }
 
-// The questions get the `picks` in turn, each of which is a position among the choices.
+// The questions get the `picks` in turn, each of which is a position among the choices. A strict
+// page is an earlier version, on which a canceled policy took no move or new name.
 pub fn Memory.carry_out(
   edit self,
   request: Request,
   picks: [Int],
   document: Int,
   undoes: Bool,
+  is_strict: Bool = false,
 ) -> Upshot {
   var upshot = Upshot {}, place: List<Int> = [document]
   if request.withdrawn is some(position) {
@@ -131,7 +133,7 @@ pub fn Memory.carry_out(
       begun += 1
     }
 
-    objection = objection_to(@records[index].change.what, model) else {
+    objection = objection_to(@records[index].change.what, model, is_strict) else {
       @make(index, edit model)
       continue
     }
@@ -193,10 +195,12 @@ fn Memory.decide(edit self, about: Size, decision: Decision, edit model: Model, 
   @rulings.push(Ruling { document, about, instead })
 }
 
-fn objection_to(what: Edit, model: Model) -> Objection? {
+fn objection_to(what: Edit, model: Model, is_strict: Bool) -> Objection? {
+  if is_strict and not model.is_on and what is not :reinstate { return :policy_canceled }
   var tried = copy model
   if tried.make(what) { return none }
   match what {
+    :move(_) | :rename(_) => :no_effect
     _ if not model.is_on => :policy_canceled
     :add(_, _) => :item_already_covered
     :revalue(name, _) | :remove(name) if not model.items.has(name) => :item_gone

@@ -31,7 +31,7 @@ pub fn Model.of(cover: Cover) -> Model {
 
 // Returns false, and does nothing, if the edit makes no sense.
 pub fn Model.make(edit self, what: Edit) -> Bool {
-  if not @is_on and what is not :reinstate { return false }
+  if not @is_on and what is not (:reinstate | :move(_) | :rename(_)) { return false }
   before = copy self
   match what {
     :move(address) => {

@@ -5,7 +5,7 @@ import ./billing { Bill, all_bills, bills_for }
 import ./choices { choices_for }
 import ./cover { Address, Edit, Item }
 import ./document { Document }
-import ./history { Change }
+import ./history { Change, History }
 import ./memory { Memory, Question }
 import ./model { Model, ModelYear, model_on, model_years }
 import ./rates { Deductible, Kind, Zone }
@@ -153,12 +153,14 @@ fn is_same_set(found: [Decision], expected: [Decision]) -> Bool {
 }
 
 // The first `old_visits` are made as the page's first version made them, which undid no decisions.
+// The first `strict_visits` are made as they were while a cancellation raised moves and new names.
 // A renewal is tried before each of the visits in `renewals`, at one of the tariffs, and
 // a fix before each of those in `fixes`.
 fn check_against_the_model(
   visits: [Visit],
   term: Term = year_2026,
   old_visits: Int = 0,
+  strict_visits: Int = 0,
   renewals: Map<Int, Pick> = Map(),
   fixes: Map<Int, NameFix> = Map(),
 ) {
@@ -180,6 +182,11 @@ fn check_against_the_model(
     seen = before.documents.size
     request = request_for(visit, before)
     if not request.is_valid_for(before.latest().history) { continue }
+    if i < strict_visits {
+      issue_strictly(edit register.policies[0], edit memory, request, visit)
+      continue
+    }
+
     retraced = if is_old { retrace([before.latest()]) } else { before.retraced() }
     var expected = copy memory
     upshot = expected.carry_out(request, visit.answers.map(it => Int(it)), seen + 1, not is_old)
@@ -231,6 +238,32 @@ fn check_against_the_model(
   }
 
   expect json.decode<Register>(json.encode(register)) == register
+}
+
+// The rules can no longer issue such a document, so it's written out from the model.
+fn issue_strictly(edit policy: Policy, edit memory: Memory, request: Request, visit: Visit) {
+  var next = copy memory
+  picks = visit.answers.map(it => Int(it))
+  upshot = next.carry_out(request, picks, policy.documents.size + 1, true, is_strict: true)
+  if upshot.is_refused { return }
+  memory = next
+
+  var history = History(policy.terms(), dollar_a_day())
+  for change in memory.changes() { expect history.push(change) }
+  document = Document {
+    issued_on: policy.latest().issued_on,
+    history,
+    premium: history.premium(),
+    adjustment: history.premium() - policy.latest().premium,
+    entered: request.entered,
+    withdrawn: upshot.withdrawn,
+    withdrawn_at: request.withdrawn,
+    brought_back: upshot.brought_back,
+    taken_out: upshot.taken_out,
+    decisions: upshot.questions.map(question => question.answer),
+  }
+
+  policy = Policy.from_stand_in(policy.documents + [document]) else panic("it wasn't loaded")
 }
 
 fn renew_as_the_model_does(
@@ -367,6 +400,19 @@ fn varied_run(seed: u64, length: Size) -> List<Visit> {
   })
 }
 
+// A crowded run of moves and new names, among cancellations and reinstatements.
+fn run_with_moves(seed: u64, length: Size) -> List<Visit> {
+  crowded_run(seed, length).map(visit => {
+    happening = visit.happening.map(it => match it {
+      :add(_, value, _) | :revalue(_, value) => Happening.move(Zone.all[value])
+      :remove(name) => Happening.rename(name)
+      other => other
+    })
+
+    Visit { ..visit, happening }
+  })
+}
+
 // A crowded run that begins with two pairs of changes that are alike. The bike is revalued four
 // times on one day, and its sale then hands all four revaluations to the tandem.
 fn run_with_twins(seed: u64, length: Size) -> List<Visit> {
@@ -403,6 +449,11 @@ test "a run with changes that are alike agrees with the model" (seed: u64) {
 test "a run that the page's first version began agrees with the model" (seed: u64) {
   set_time_limit(120s)
   check_against_the_model(crowded_run(seed, 60), old_visits: 30)
+}
+
+test "a run that began while cancellations raised moves agrees with the model" (seed: u64) {
+  set_time_limit(120s)
+  check_against_the_model(run_with_moves(seed, 50), strict_visits: 20)
 }
 
 test "a run that's renewed along the way agrees with the model" (seed: u64, is_crowded: Bool) {

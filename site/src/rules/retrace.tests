@@ -24,22 +24,22 @@ test "changes that were displaced separately come back in their old order" {
 }
 
 test "a decision is left alone while what it put in is away, but not once that's back" {
-  var policy = with_changes_in_may([:move(city)])
+  var policy = with_changes_in_may([:remove("Bike")])
   enter(edit policy, on(3, 1), :cancel, answers: [keep])
   enter(edit policy, on(4, 1), :reinstate, answers: [drop])
 
   var away = copy policy
   withdraw(edit away, 0, answers: [drop])
-  expect edits(away) == [:move(city)] and away.latest().taken_out.is_empty()
+  expect edits(away) == [:remove("Bike")] and away.latest().taken_out.is_empty()
 
   withdraw(edit policy, 1)
   withdraw(edit policy, 0)
-  expect edits(policy) == [:move(city)]
+  expect edits(policy) == [:remove("Bike")]
   expect policy.latest().taken_out == [change(on(5, 1), :reinstate, document: 3)]
 }
 
 test "a change that was kept and then withdrawn doesn't come back" {
-  var policy = with_changes_in_may([:move(city)])
+  var policy = with_changes_in_may([:remove("Bike")])
   enter(edit policy, on(3, 1), :cancel, answers: [keep])
   withdraw(edit policy, 2)
   withdraw(edit policy, 0, answers: [drop])

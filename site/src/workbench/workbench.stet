@@ -40,7 +40,13 @@ pub view Workbench(
   var begun_on = policy
 
   if policy.continues(@begun_on) {
-    <Bench title={title} number={number} policy={policy} proposal={proposal} clears_report={clears_report}>
+    <Bench
+      title={title}
+      number={number}
+      policy={policy}
+      proposal={proposal}
+      clears_report={clears_report}
+    >
       children()
     </Bench>
   } else {
@@ -83,7 +89,10 @@ view Bench(
     desk.amend(number, policy, ready, @answers, clears_report) catch e {
       @is_unsaved = e is Unsaved(_)
       if e is Refusal(_) {
-        toasts.show("The policy has just been changed in another tab. Check it again.", kind: :error)
+        toasts.show(
+          "The policy has just been changed in another tab. Check it again.",
+          kind: :error,
+        )
       }
 
       return
@@ -182,7 +191,14 @@ fn day_of(request: Request?, history: History) -> Day {
   (request?.entered else request?.withdrawn_from(history))?.effective else desk.today
 }
 
-view Difference(policy: Policy, draft: Document?, bills: List<Bill>, hold_up: Text, is_unsaved: Bool, on.issue) {
+view Difference(
+  policy: Policy,
+  draft: Document?,
+  bills: List<Bill>,
+  hold_up: Text,
+  is_unsaved: Bool,
+  on.issue,
+) {
   live reaches = reaches_of(policy.documents)
 
   <section class="panel bill">

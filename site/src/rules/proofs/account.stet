@@ -103,10 +103,16 @@ proof fn decisions_are_matched_as_made(
   prove lines == earlier.map(it => it.line) + [outcome.line] + lines[count..]
   prove earlier.map(it => it.line).filter(line => line.role.is_in).size == turn - 1
   step = steps[turn - 1]
-  prove document.decisions
-    == steps[..turn - 1].filter_map(it => it.decision())
-      + [step].filter_map(it => it.decision())
-      + steps[turn..].filter_map(it => it.decision())
-
+  decisions_around(steps, turn - 1)
   prove outcome.decision == step.decision()
+}
+
+proof fn decisions_around(steps: [Step], at: Size) {
+  require at < steps.size
+  claim steps.filter_map(it => it.decision())
+    == steps[..at].filter_map(it => it.decision())
+      + [steps[at]].filter_map(it => it.decision())
+      + steps[at + 1..].filter_map(it => it.decision())
+
+  prove steps == steps[..at] + [steps[at]] + steps[at + 1..]
 }
