@@ -43,6 +43,19 @@ pub fn withdraw(edit policy: Policy, position: Size, answers: [Int] = []) {
   issue(edit policy, Request { withdrawn: position }, answers)
 }
 
+// Drops whatever is raised. Returns false if the entered change doesn't fit.
+pub fn try_dropping(edit policy: Policy, request: Request) -> Bool {
+  history = copy policy.latest().history
+  lines = request.line_up(history, policy.trail())
+  var decisions: Answers = Map()
+  while replay(history, lines, decisions).steps.first_where(it => it.verdict is :raised(_)) is some(step) {
+    decisions[step.id] = choices_for(step, Map(), 0)[drop]
+  }
+
+  policy.amend(request, decisions, on(12, 31)) catch _ { return false }
+  true
+}
+
 pub fn with_changes_in_may(whats: [Edit]) -> Policy {
   var policy = Policy(year_2026, dollar_a_day(), on(1, 1))
   for what in whats { enter(edit policy, on(5, 1), what) }

@@ -1,5 +1,6 @@
 // A slow model of requests and decisions. It works out its own questions, choices and answers, and
 // shares no code with the rules.
+import ./cast { Cast }
 import ./cover { Edit, Item, Objection }
 import ./history { Change }
 import ./model { Model }
@@ -20,6 +21,7 @@ data Record {
   is_withdrawn: Bool = false,
   is_written_off: Bool = false,
   kind: Kind? = none,
+  item: Size? = none,
 }
 
 data Ruling { document: Int, about: Size, instead: List<Size> }
@@ -30,6 +32,7 @@ pub type Memory {
   records: List<Record> = [],
   rulings: List<Ruling> = [],
   renewals: List<(Day, Rates)> = [],
+  cast: Cast = Cast(),
 }
 
 // What's asked about the change whose turn it is in the replay, and the answer that's chosen.
@@ -61,12 +64,14 @@ pub fn Memory.fix_name(edit self, wrong: Text, right: Text) -> Bool {
 
   if is_taken or not has_item { return false }
   if @opening.items.swap_remove(wrong) is some(item) { @opening.items[right] = item }
+  fixed = @cast.fix(wrong, right)
   for i in 0..@records.size {
     @records[i].is_written_off = @records[i].is_written_off or not @could_be_in(i)
+    if @records[i].item != fixed { continue }
     @records[i].change.what = match copy @records[i].change.what {
-      :add(name, item) if name == wrong => :add(right, item)
-      :revalue(name, value) if name == wrong => :revalue(right, value)
-      :remove(name) if name == wrong => :remove(right)
+      :add(_, item) => :add(right, item)
+      :revalue(_, value) => :revalue(right, value)
+      :remove(_) => :remove(right)
       other => other
     }
   }
@@ -121,7 +126,7 @@ pub fn Memory.carry_out(
   }
 
   if request.entered is some(change) {
-    @records.push(Record { change, place, entered_in: document })
+    @keep(Record { change, place, entered_in: document })
   }
 
   upshot.replayed = @changes()
@@ -146,6 +151,14 @@ pub fn Memory.carry_out(
   }
 
   upshot
+}
+
+fn Memory.keep(edit self, take record: Record) {
+  if copy record.change.what is (:add(name, _) | :revalue(name, _) | :remove(name)) {
+    record.item = @cast.meet(name)
+  }
+
+  @records.push(record)
 }
 
 // Returns a warning for each decision that it leaves.
@@ -187,7 +200,7 @@ fn Memory.decide(edit self, about: Size, decision: Decision, edit model: Model, 
     var place = copy @records[about].place
     if is_kept { place.push(document) }
     instead.push(@records.size)
-    @records.push(Record { change, place })
+    @keep(Record { change, place })
   }
 
   if is_kept { instead.push(about) }

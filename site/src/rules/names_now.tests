@@ -1,7 +1,10 @@
 import json
-import ./clerk { drop, enter, fix, with_changes_in_may, withdraw }
+import random
+import ./cast { Cast }
+import ./clerk { drop, enter, fix, try_dropping, with_changes_in_may, withdraw }
+import ./cover { Edit, Item }
 import ./policy { Policy }
-import ./samples { bike, cello, on }
+import ./samples { bike, cello, change, on }
 import ./warnings { Warning, warnings_for_doubted }
 import ./request { Request }
 
@@ -68,4 +71,110 @@ test "a decision in an edited backup is still warned of after a fix, by the righ
   left = Change { effective: on(5, 1), what: :revalue("Bicycle", 5), document: 2 }
   expect warnings_for_doubted(edited.documents, edited.retraced().doubted, lines)
     == [Warning.decision_left(left, true)]
+}
+
+// There are few names and days, so that items often take one another's.
+const spellings: List<Text> = ["Bike", "Cello", "Piano", "Watch"]
+
+fn some_days() -> List<Int> { [on(1, 1), on(3, 1), on(5, 1)] }
+
+fn some_name(edit rng: random.Rng) -> Text { spellings[rng.below(spellings.size)] }
+
+// It's none if the fix that it tries is refused.
+fn try_a_fix(edit policy: Policy, edit rng: random.Rng) -> NameFix? {
+  tried = NameFix { wrong: some_name(edit rng), right: some_name(edit rng) }
+  policy.fix_name(tried, on(12, 31)) catch _ { return none }
+  tried
+}
+
+// Each item that's added has a value of its own.
+fn try_a_request(edit policy: Policy, edit rng: random.Rng) {
+  (count, name) = (policy.latest().history.changes.size, some_name(edit rng))
+  added = Edit.add(name, Item { ..bike, value: 1 + rng.below(100_000) })
+  whats: List<Edit> = [added, added, added, :remove(name), :remove(name), :cancel, :reinstate]
+  (day, what) = (some_days()[rng.below(3)], whats[rng.below(whats.size)])
+  request = if count > 0 and rng.below(5) < 2 {
+    Request { withdrawn: Size(rng.below(count)) }
+  } else {
+    Request { entered: change(day, what, document: policy.documents.size + 1) }
+  }
+
+  _ = try_dropping(edit policy, request)
+}
+
+// The items that a document covers on each of the days. A canceled policy covers none.
+fn covered(year: Year) -> List<List<(Text, Item)>> {
+  some_days().map(day => {
+    cover = year.cover_on(day)
+    if cover.is_canceled { [] } else { cover.items.map((name, item) => (Text(name), item)) }
+  })
+}
+
+fn shown(policy: Policy, number: Int) -> List<List<(Text, Item)>> {
+  covered(policy.year_as_known(number, 0) else panic("there's no such document"))
+}
+
+// `days` has the items that a document covers on each day, by their numbers.
+fn is_marked(item: Size, days: [List<Size>], cast: Cast) -> Bool {
+  cast.takers_of(item).any(other => {
+    days.any(day => day.has(item) and day.has(other)) and not is_marked(other, days, cast)
+  })
+}
+
+test "each document shows each of its items under the name that this very item has now" (
+  seed: u64,
+) {
+  set_time_limit(120s)
+  var policy = with_changes_in_may([]), rng = random.new(seed), cast = Cast()
+  var numbered = List<List<List<Size>>>()
+  for _ in 0..50 {
+    if numbered.size < policy.documents.size {
+      year = policy.latest().history.year(0)
+      for name in year.item_names() { _ = cast.meet(name) }
+      numbered.push(covered(year).map(day => day.map(it => cast.meet(it.0))))
+    }
+
+    for i, days in numbered {
+      (issued, found) = (covered(policy.documents[i].history.year(0)), shown(policy, i + 1))
+      var labels = Map<Size, Text>()
+      for day, items in days {
+        expect found[day].map(it => it.1) == issued[day].map(it => it.1)
+        for place, item in items {
+          label = found[day][place].0
+          expect labels.get_or_insert(item, label) == label
+          (name, mark) = label.cut_text(" (another item")
+          expect name == cast.name_of(item) and (mark is not none) == is_marked(item, days, cast)
+        }
+      }
+    }
+
+    if rng.below(3) == 0 {
+      try_a_request(edit policy, edit rng)
+    } else if try_a_fix(edit policy, edit rng) is some(made) {
+      _ = cast.fix(made.wrong, made.right)
+    } else {
+      try_a_request(edit policy, edit rng)
+    }
+  }
+}
+
+test "fixing a name and fixing it back leaves every document as it would be without" (seed: u64) {
+  set_time_limit(120s)
+  var plain = with_changes_in_may([]), fixed = with_changes_in_may([]), rng = random.new(seed)
+  var pairs: List<(Int, Int)> = [(1, 1)]
+  for _ in 0..40 {
+    if try_a_fix(edit fixed, edit rng) is some(made) { fix(edit fixed, made.right, made.wrong) }
+
+    is_a_fix = rng.below(3) == 0
+    var twin = copy rng
+    if is_a_fix {
+      _ = (try_a_fix(edit plain, edit rng), try_a_fix(edit fixed, edit twin))
+    } else {
+      try_a_request(edit plain, edit rng)
+      try_a_request(edit fixed, edit twin)
+    }
+
+    pairs.push((plain.documents.size, fixed.documents.size))
+    for (one, other) in pairs { expect shown(plain, one) == shown(fixed, other) }
+  }
 }
