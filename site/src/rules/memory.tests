@@ -79,6 +79,11 @@ pub fn Memory.fix_name(edit self, wrong: Text, right: Text) -> Bool {
   true
 }
 
+// Whether this is the name of any item that there has ever been, even a withdrawn one.
+pub fn Memory.has_had_item(self, name: Str) -> Bool {
+  @records.any(it => it.item is some(item) and @cast.name_of(item) == name)
+}
+
 // Whether the record is in the history, or some run of withdrawals could bring it back.
 fn Memory.could_be_in(self, index: Size) -> Bool {
   @records[index].is_in or @rulings.any(ruling => {

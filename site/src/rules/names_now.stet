@@ -1,67 +1,100 @@
 // What an earlier document says, under the names that its items have now. The page compares it with
 // the latest by name, so an item would otherwise be two. `later` are the documents issued since.
-import ./cover { Cover, Name }
+import ./alias { Alias, aliases_of }
+import ./cover { Cover, Item, Name }
 import ./document { Document }
 import ./history { Change }
 import ./name_fix { NameFix }
 import ./year { Year }
 
+fn with_item(change: Change, name: Name) -> Change {
+  claim result.effective == change.effective and result.document == change.document
+
+  wrong = change.what.item() else return change
+  NameFix { wrong, right: name }.in_change(change)
+}
+
 pub fn change_as_named_now(change: Change, later: [Document]) -> Change {
-  claim result.effective == change.effective
+  name = change.what.item() else return change
+  with_item(change, aliases_of([name], later)[0].name)
+}
 
-  var named = copy change
-  for document in later {
-    if document.fix is some(fix) { named = fix.in_change(named) }
-  }
-
-  named
+// The trail follows a fix by spelling alone. That's right for any change that can come back, since
+// its name is never free, so this is for the others. It looks the change up where it was recorded.
+pub fn recall(change: Change, documents: [Document]) -> Change {
+  name = change.what.item() else return change
+  document = documents.get(change.document - 1) else return change
+  recorded = [document.entered].filter_map(it => it) + document.decisions.flat_map(it => it.instead)
+  named = recorded.map(it => change_as_named_now(it, documents[change.document..]))
+  if named.has(change) { return change }
+  named.first_where(it => with_item(it, name) == change) else change
 }
 
 pub fn year_as_named_now(year: Year, later: [Document]) -> Year {
-  claim result.term == year.term and differ_only_in_names(result.covers, year.covers)
+  claim result.term == year.term
 
-  var covers = copy year.covers
-  for document in later {
-    if document.fix is some(fix) { covers = follow(fix, covers) }
+  // On no day is an item's cover lost, doubled or altered.
+  claim every day in year.term.first..=year.term.last {
+    (now, was) = (result.cover_on(day), year.cover_on(day))
+    identical(now, Cover { ..was, items: now.items })
+      and (was.is_canceled or now.items.values() == was.items.values())
   }
 
-  Year.of(year.term, year.changes.map(change => change_as_named_now(change, later)), covers)
+  names = year.item_names()
+  labels =
+    labels_for(year, names, aliases_of(names, later), later.last()?.history.item_names() else [])
+  changes = year.changes.map(change => {
+    if labels.get(change.what.item() else "") is some(label) {
+      with_item(change, label)
+    } else {
+      change
+    }
+  })
+
+  Year.of(year.term, changes, year.covers.map(cover => labeled(cover, labels)))
 }
 
-// No item is lost or doubled, and each keeps its kind and value.
-spec fn differ_only_in_names(now: [Cover], was: [Cover]) -> Bool {
-  now.size == was.size and every i, cover in now {
-    identical(cover, Cover { ..was[i], items: cover.items })
-      and cover.items.values() == was[i].items.values()
+// Two items share a label only if they were never covered together, so no cover is lost here.
+fn labeled(cover: Cover, labels: Map<Text, Name>) -> Cover {
+  var items = Map<Name, Item>()
+  for name, item in cover.items { items[labels[name]] = item }
+
+  Cover { ..cover, items }
+}
+
+fn covers_both(year: Year, one: Str, other: Str) -> Bool {
+  for day in year.term.first..=year.term.last {
+    cover = year.cover_on(day)
+    if not cover.is_canceled and cover.items.has(one) and cover.items.has(other) { return true }
   }
+
+  false
 }
 
-// An earlier document may have an item that was then withdrawn, and whose name the fix has taken.
-// If the two were ever covered together, that one makes way for the whole year.
-fn follow(fix: NameFix, covers: [Cover]) -> List<Cover> {
-  claim differ_only_in_names(result, covers)
-
-  // Each item goes by the name that the fix gives it in the latest history, so it's still one item.
-  claim every i, cover in covers {
-    every name, item in cover.items {
-      name == fix.right or result[i].items.get(fix.in_name(name)) == item
+// What each of the year's items is shown as. Of two that have one name now, the last to take it
+// keeps it, and the other is marked if they were ever covered together.
+fn labels_for(year: Year, names: [Text], aliases: [Alias], in_use: [Text]) -> Map<Text, Name> {
+  wanted = aliases.map(alias => alias.name)
+  var labels = Map<Text, Name>()
+  for i in List.filled_by(names.size, it => it).sorted_by(it => aliases[it].takers) {
+    is_taken =
+      labels.any((other, label) => label == wanted[i] and covers_both(year, names[i], other))
+    labels[names[i]] = if is_taken {
+      spare_name(wanted[i], in_use + wanted + labels.values())
+    } else {
+      wanted[i]
     }
   }
 
-  if covers.all(cover => not (cover.items.has(fix.wrong) and cover.items.has(fix.right))) {
-    return covers.map(cover => if cover.items.has(fix.right) { cover } else { fix.in_cover(cover) })
-  }
-
-  aside = NameFix { wrong: fix.right, right: spare_name(fix.right, covers) }
-  covers.map(cover => fix.in_cover(aside.in_cover(cover)))
+  labels
 }
 
 // Only a name of over 200 bytes is cut short, to leave room for the mark.
-fn spare_name(name: Name, covers: [Cover]) -> Name {
-  claim result != name and every cover in covers { not cover.items.has(result) }
+fn spare_name(name: Name, taken: [Text]) -> Name {
+  claim not taken.has(result)
 
   var spare: Name = "{name.first_bytes(200)} (another item)", count = 1
-  while spare == name or covers.any(cover => cover.items.has(spare)) {
+  while taken.has(spare) {
     count += 1
     spare = "{name.first_bytes(200)} (another item {count})"
   }

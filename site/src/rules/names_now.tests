@@ -38,7 +38,8 @@ test "an item that was withdrawn stays apart from the one that has since taken i
 }
 
 test "an item that makes way has one name all year, even after the other is sold" {
-  var policy = with_changes_in_may([:add("Viola", cello), :remove("Cello")])
+  var policy = with_changes_in_may([:add("Viola", cello)])
+  enter(edit policy, on(5, 2), :remove("Cello"))
   withdraw(edit policy, 0)
   fix(edit policy, "Cello", "Viola")
   expect known(policy, 3) == ["Bike 2000", "Viola (another item) 10000"]

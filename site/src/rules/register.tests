@@ -193,7 +193,8 @@ fn check_against_the_model(
     decisions = answer_as_the_model_does(before, retraced, request, upshot.questions)
     steps = steps_for(before, retraced, request, decisions)
     expect steps.map(step => step.change) == upshot.replayed
-    expect warnings_for(request, before.latest().history, retraced.trail) == upshot.warnings
+    warnings = warnings_for(request, before.latest().history, retraced.trail)
+    expect warnings.map(it => it.recalled(before.documents)) == upshot.warnings
 
     {
       if is_old {
@@ -304,10 +305,13 @@ fn fix_as_the_model_does(
   expect is_allowed and now.map(it => it.costs()) == was.map(it => it.costs())
   expect_the_same_years(register.policies[0], now)
 
-  // No timeline gains a lane, whichever document is set against the latest.
+  // No timeline gains a lane, whichever document is set against the latest, unless the fix gives a
+  // name back to a withdrawn item.
+  given_back = if memory.has_had_item(fix.wrong) { 1 } else { 0 }
   for number in 1..=seen.documents.size {
     for year in 0..years.size {
-      expect count_lanes(register.policies[0], number, year) <= count_lanes(seen, number, year)
+      expect count_lanes(register.policies[0], number, year)
+        <= count_lanes(seen, number, year) + given_back
     }
   }
 

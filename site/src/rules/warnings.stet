@@ -2,7 +2,7 @@
 // policy back as it would have been. A warning alters nothing, and isn't saved.
 import ./document { Document }
 import ./history { Change, History }
-import ./names_now { change_as_named_now }
+import ./names_now { change_as_named_now, recall }
 import ./request { Request }
 import ./trail { Line, Ruling, Trail, in_role, is_undone, to_replay }
 
@@ -11,6 +11,14 @@ pub type Warning =
   | decision_left(about: Change, stays_out: Bool)
   // A change comes back that a decision put in, though the change that led to that has gone.
   | cause_gone(brought_back: Change, cause: Change)
+
+// A warning from the trail can be about an item that has gone, and whose name another has had.
+pub fn Warning.recalled(self, documents: [Document]) -> Warning {
+  match self {
+    :decision_left(about, stays_out) => :decision_left(recall(about, documents), stays_out)
+    :cause_gone(change, cause) => :cause_gone(change, recall(cause, documents))
+  }
+}
 
 pub fn warnings_for(request: Request, history: History, trail: Trail) -> List<Warning> {
   require request.is_valid_for(history)

@@ -248,7 +248,7 @@ fn cautions_for(policy: Policy, retraced: Retraced, request: Request?) -> List<T
   }
 
   warnings = warnings_for_doubted(policy.documents, doubted, asked.line_up(history, retraced.trail))
-    + warnings_for(asked, history, retraced.trail)
+    + warnings_for(asked, history, retraced.trail).map(it => it.recalled(policy.documents))
   cautions + warnings.map(warning => words.warn(warning, Voice.current(history)))
 }
 
