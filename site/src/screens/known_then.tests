@@ -1,7 +1,7 @@
 // "As known then" gives each item one row and one lane, whatever has become of its name. These are
 // all on Maya's example policy, on March 1.
 import test_tabs { BrowserTab, css, open_tab }
-import ../fixture { begin_change, fix_name, issue, rows, withdraw }
+import ../fixture { begin_change, fix_name, issue, reasons, rows, withdraw }
 
 with test_tabs
 
@@ -88,4 +88,23 @@ test "a warning doesn't give a withdrawn item the name of one that had its name 
   expect tab.texts(css(".alert")) == [
     "The decision about “Piano (Instrument) added at $24,000, from Mar 1, 2027” is left as it is, and that change stays out.",
   ]
+}
+
+test "an item that's entered again with other capitals is one item, under today's spelling" {
+  set_time_limit(120s)
+  tab = with_withdrawn("piano")
+  add(tab, "Piano", "Instrument", "24000")
+  expect against(tab, 4) == [cello, "Piano $24,000 (Instrument) $24,000 (Instrument)"]
+  expect reasons(tab, 1001, 4)
+    == ["Entered: piano (Instrument) added at $24,000, from Mar 1, 2027."]
+}
+
+test "so is one whose capitals and spaces were fixed before it was withdrawn" {
+  set_time_limit(120s)
+  tab = open_tab("/policies/1001")
+  add(tab, "Grand piano", "Instrument", "24000")
+  fix_name(tab, "Grand piano", "Grand Piano")
+  take_back(tab, "Grand Piano (Instrument) added at $24,000")
+  add(tab, "grand  piano", "Instrument", "24000")
+  expect against(tab, 4) == [cello, "grand piano $24,000 (Instrument) $24,000 (Instrument)"]
 }
