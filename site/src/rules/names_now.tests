@@ -1,5 +1,6 @@
 import json
 import random
+import ../forms/typed { spelled_as_before }
 import ./cast { Cast }
 import ./clerk { drop, enter, fix, try_dropping, with_changes_in_may, withdraw }
 import ./cover { Edit, Item }
@@ -75,7 +76,7 @@ test "a decision in an edited backup is still warned of after a fix, by the righ
 }
 
 // There are few names and days, so that items often take one another's.
-const spellings: List<Text> = ["Bike", "Cello", "Piano", "Watch"]
+const spellings: List<Text> = ["Bike", "Cello", "CELLO", "Grand piano", "grand  Piano", "Watch"]
 
 fn some_days() -> List<Int> { [on(1, 1), on(3, 1), on(5, 1)] }
 
@@ -88,9 +89,11 @@ fn try_a_fix(edit policy: Policy, edit rng: random.Rng) -> NameFix? {
   tried
 }
 
-// Each item that's added has a value of its own.
+// A name is spelled as the form would spell it, and each item that's added has its own value.
 fn try_a_request(edit policy: Policy, edit rng: random.Rng) {
-  (count, name) = (policy.latest().history.changes.size, some_name(edit rng))
+  known = policy.latest().history.item_names() + policy.raised_item_names()
+  name = spelled_as_before(some_name(edit rng), known)
+  count = policy.latest().history.changes.size
   added = Edit.add(name, Item { ..bike, value: 1 + rng.below(100_000) })
   whats: List<Edit> = [added, added, added, :remove(name), :remove(name), :cancel, :reinstate]
   (day, what) = (some_days()[rng.below(3)], whats[rng.below(whats.size)])
