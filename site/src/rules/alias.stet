@@ -1,27 +1,54 @@
-// What has become of an item's name since a document gave it. A withdrawn item leaves its name free,
-// so a later fix of that name may be about another item.
-import ./cover { Name }
+// What has become of an item's name since a document gave it. A withdrawn item leaves its name
+// free, so it may be entered again in another spelling, or a fix may give it to another item.
+import ./cover { Name, as_it_reads }
 import ./document { Document }
 import ./name_fix { NameFix }
 
-// `takers` is how many other items a fix has since given this name, and no fix has taken it from. A
-// name always means the last item to take it.
-pub data Alias { name: Name, takers: Size = 0 }
+// `reading` is how the name reads. `takers` has the spelling of each other item that a fix has
+// since given this name, and that no fix has taken it from. A name means the last item to take it.
+pub data Alias { name: Name, reading: Text, takers: List<Name> = [] }
 
-fn Alias.after(self, fix: NameFix) -> Alias {
-  if @name == fix.right { return Alias { ..self, takers: @takers + 1 } }
-  if @name != fix.wrong { return self }
-  if @takers == 0 { Alias { name: fix.right } } else { Alias { ..self, takers: @takers - 1 } }
+fn Alias.new(name: Name) -> Alias { Alias { name, reading: as_it_reads(name) } }
+
+// How the name is spelled now.
+pub fn Alias.spelling(self) -> Name { @takers.last() else @name }
+
+// `reading` is how the fix's right name reads.
+fn Alias.after(self, fix: NameFix, reading: Text) -> Alias {
+  var takers = copy @takers
+  if @spelling() == fix.wrong and takers.pop() is none { return Alias { name: fix.right, reading } }
+  if @reading == reading { takers.push(fix.right) }
+  Alias { name: @name, reading: @reading, takers }
 }
 
 // `later` are the documents that have been issued since the one that gave these names.
 pub fn aliases_of(names: [Text], later: [Document]) -> List<Alias> {
   claim result.size == names.size
 
-  var aliases = names.map(name => Alias { name })
+  if names.is_empty() { return [] }
+  var aliases = names.map(name => Alias(name))
   for document in later {
-    if document.fix is some(fix) { aliases = aliases.map(alias => alias.after(fix)) }
+    if document.fix is some(fix) {
+      reading = as_it_reads(fix.right)
+      aliases = aliases.map(alias => alias.after(fix, reading))
+    }
+
+    for change in document.brought_back { respell(edit aliases, change.what.item(), document) }
+    respell(edit aliases, document.entered?.what.item(), document)
   }
 
   aliases
+}
+
+// An older history can have two names that read the same, and each of those stays itself.
+fn respell(edit aliases: List<Alias>, item: Text?, document: Document) {
+  claim aliases.size == old aliases.size
+
+  name = item else return
+  reading = as_it_reads(name)
+  for edit alias in aliases {
+    if alias.reading != reading or alias.spelling() == name { continue }
+    if document.history.item_names().has(alias.spelling()) { continue }
+    if edit alias.takers.last() is some(taker) { taker = name } else { alias.name = name }
+  }
 }

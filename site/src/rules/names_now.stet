@@ -16,7 +16,7 @@ fn with_item(change: Change, name: Name) -> Change {
 
 pub fn change_as_named_now(change: Change, later: [Document]) -> Change {
   name = change.what.item() else return change
-  with_item(change, aliases_of([name], later)[0].name)
+  with_item(change, aliases_of([name], later)[0].spelling())
 }
 
 // The trail follows a fix by spelling alone. That's right for any change that can come back, since
@@ -74,9 +74,9 @@ fn covers_both(year: Year, one: Str, other: Str) -> Bool {
 // What each of the year's items is shown as. Of two that have one name now, the last to take it
 // keeps it, and the other is marked if they were ever covered together.
 fn labels_for(year: Year, names: [Text], aliases: [Alias], in_use: [Text]) -> Map<Text, Name> {
-  wanted = aliases.map(alias => alias.name)
+  wanted = aliases.map(alias => alias.spelling())
   var labels = Map<Text, Name>()
-  for i in List.filled_by(names.size, it => it).sorted_by(it => aliases[it].takers) {
+  for i in List.filled_by(names.size, it => it).sorted_by(it => aliases[it].takers.size) {
     is_taken =
       labels.any((other, label) => label == wanted[i] and covers_both(year, names[i], other))
     labels[names[i]] = if is_taken {

@@ -55,6 +55,21 @@ test "an item that makes way takes no other's name, and may have the longest nam
   expect known(policy, 3)[2..] == ["{"🎻".repeat(50)} (another item 2) 10000", "{marked} 2000"]
 }
 
+test "two names that read the same in an older history each stay their own item's" {
+  var policy = with_changes_in_may([:add("BIKE", cello), :revalue("Bike", 5), :revalue("BIKE", 6)])
+  fix(edit policy, "BIKE", "Viola")
+  expect known(policy, 1) == ["Cello 13900", "Bike 2000"]
+  expect known(policy, 2) == ["Cello 13900", "Bike 2000", "Viola 10000"]
+}
+
+test "a mark isn't the name of any item that there is now" {
+  var policy = with_changes_in_may([:add("Viola", cello)])
+  withdraw(edit policy, 0)
+  fix(edit policy, "Cello", "Viola")
+  enter(edit policy, on(5, 1), :add("Viola (another item)", bike))
+  expect known(policy, 2)[2] == "Viola (another item 2) 10000"
+}
+
 test "an item that a raised change was about is known by its right name" {
   var policy = with_changes_in_may([:revalue("Bike", 5)])
   enter(edit policy, on(3, 1), :remove("Bike"), answers: [drop])

@@ -1,13 +1,14 @@
 // A policy is its documents. The last one has its history as it's known now.
 import json { Json }
 import ./account { reasons_balance }
+import ./alias { aliases_of }
 import ./cover { Cover }
 import ./document { Document, Refusal, follows }
 import ./fixing { obstacle_to_fixing }
 import ./history { History }
 import ./issuing { an_issued_document_is_accounted_for }
 import ./name_fix { NameFix }
-import ./names_now { change_as_named_now, year_as_named_now }
+import ./names_now { year_as_named_now }
 import ./rates { Rates }
 import ./replay { Answers }
 import ./request { Request }
@@ -92,9 +93,8 @@ pub fn Policy.trail(self) -> Trail {
 pub fn Policy.raised_item_names(self) -> List<Text> {
   var names = List<Text>()
   for i, document in @documents {
-    names += document.decisions.filter_map(decision => {
-      change_as_named_now(decision.change, @documents[i + 1..]).what.item()
-    })
+    raised = document.decisions.filter_map(decision => decision.change.what.item())
+    names += aliases_of(raised, @documents[i + 1..]).map(alias => alias.spelling())
   }
 
   names
