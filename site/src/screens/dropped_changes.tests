@@ -1,0 +1,91 @@
+// The replay warns of a dropped change that fits again. These are all on Maya's example policy.
+import test_tabs { BrowserTab, css, open_tab }
+import ../fixture { begin_change, bill, issue, restore, withdraw }
+
+with test_tabs
+
+fn warnings(tab: BrowserTab) -> List<Text> { tab.texts(css(".alert")) }
+
+fn fits_again(change: Str) -> Text {
+  "“{change}” was dropped earlier, and fits again after this. It stays out unless you enter it again."
+}
+
+test "a reinstatement warns of the cancellation that a gap in cover made her drop" {
+  set_time_limit(120s)
+  tab = open_tab("/policies/1001")
+  begin_change(tab, "Canceled the policy", "2027-06-01")
+  expect bill(tab)[1] == "Refund $155.15" and warnings(tab) == []
+  issue(tab)
+  begin_change(tab, "Canceled the policy", "2027-02-01")
+  tab.click("Drop this change")
+  expect bill(tab)[1] == "Refund $202.37" and warnings(tab) == []
+  issue(tab)
+
+  begin_change(tab, "Reinstated the policy", "2027-02-15")
+  expect warnings(tab) == [fits_again("Policy canceled, from Jun 1, 2027")]
+  expect bill(tab) == ["$589.74", "Charge $333.91"]
+  issue(tab)
+  tab.visit("/policies/1001/documents/6")
+  expect warnings(tab) == [] and not tab.has_text(css(".paper"), "Jun 1")
+
+  tab.click("Back to the policy")
+  begin_change(tab, "Changed name", "2027-03-01")
+  tab.type("New name", "Maya Smith")
+  expect warnings(tab) == []
+  issue(tab)
+  begin_change(tab, "Canceled the policy", "2027-06-01")
+  expect bill(tab) == ["$434.59", "Refund $155.15"] and warnings(tab) == []
+}
+
+// The page saved this before it gave these warnings. October's deductible dropped January's.
+const older_backup: Str = embed "issued/dropped_deductible.json"
+
+test "a dropped deductible is warned of unless it's brought back, in an older register too" {
+  set_time_limit(120s)
+  tab = open_tab("/")
+  if each(true, false) {
+    restore(tab, older_backup)
+    tab.click("Maya Okafor")
+  } else {
+    tab.click("Maya Okafor")
+    begin_change(tab, "Changed the deductible", "2026-10-01")
+    tab.type("Deductible", "$1,000")
+    tab.click("Drop this change")
+    issue(tab)
+  }
+
+  begin_change(tab, "Changed the deductible", "2026-11-01")
+  tab.type("Deductible", "$250")
+  expect warnings(tab) == [fits_again("Deductible set to $1,000, from Jan 20, 2027")]
+  expect bill(tab)[1] == "Charge $144.42"
+
+  tab.click("Back without issuing")
+  withdraw(tab, "Deductible set to $1,000, from Oct 1, 2026")
+  expect tab.is_visible("Brought back") and warnings(tab) == [] and bill(tab)[0] == "$613.35"
+}
+
+fn promises_no_trace(tab: BrowserTab) -> Bool {
+  tab.has_text(css("main"), "as if this had never happened")
+}
+
+test "a withdrawal warns of an item that was dropped in an earlier one" {
+  set_time_limit(120s)
+  tab = open_tab("/policies/1001")
+  begin_change(tab, "Canceled the policy", "2027-02-01")
+  issue(tab)
+  begin_change(tab, "Reinstated the policy", "2027-02-05")
+  issue(tab)
+  begin_change(tab, "Got a new item", "2027-02-10")
+  tab.type("Item's name", "Piano")
+  tab.type("Kind", "Instrument")
+  tab.type("Value in dollars", "24000")
+  issue(tab)
+  withdraw(tab, "Policy reinstated, from Feb 5, 2027")
+  tab.click("Drop this change")
+  expect warnings(tab) == [] and promises_no_trace(tab)
+  issue(tab)
+
+  withdraw(tab, "Policy canceled, from Feb 1, 2027")
+  expect warnings(tab) == [fits_again("Piano (Instrument) added at $24,000, from Feb 10, 2027")]
+  expect not promises_no_trace(tab) and bill(tab) == ["$613.35", "Charge $357.52"]
+}
