@@ -18,6 +18,7 @@ data Record {
   place: List<Int>,
   entered_in: Int? = none,
   is_in: Bool = true,
+  dropped_in: Int? = none,
   is_withdrawn: Bool = false,
   is_written_off: Bool = false,
   kind: Kind? = none,
@@ -103,6 +104,30 @@ fn Memory.order(self) -> List<Size> {
 
 pub fn Memory.changes(self) -> List<Change> { @order().map(i => @records[i].change) }
 
+// The changes that were dropped by the time of `earlier` and have stayed out since, and that could
+// be entered now but couldn't then.
+pub fn Memory.fitting_again(self, earlier: Memory) -> List<Change> {
+  var found = List<Change>()
+  for i, was in earlier.records {
+    now = @records[i]
+    if was.dropped_in is none or now.dropped_in != was.dropped_in { continue }
+    if @could_enter(now.change) and not earlier.could_enter(was.change) { found.push(now.change) }
+  }
+
+  found
+}
+
+fn Memory.could_enter(self, change: Change) -> Bool {
+  switches = @renewals.map(((first, rates)) => Change { effective: first, what: :rerate(rates), document: 0 })
+  var model = copy @opening
+  for it in (switches + @changes()).sorted_by(it => it.effective) {
+    if it.effective > change.effective { break }
+    if it.what is :rerate(rates) { model.rates = rates } else { _ = model.make(it.what) }
+  }
+
+  model.make(change.what)
+}
+
 // The questions get the `picks` in turn, each of which is a position among the choices. A strict
 // page is an earlier version, on which a canceled policy took no move or new name.
 pub fn Memory.carry_out(
@@ -179,6 +204,7 @@ fn Memory.undo(edit self, document: Int) -> List<Warning> {
     for i in ruling.instead { @records[i].is_in = false }
     if @records[ruling.about].is_written_off { panic("a change came back after all") }
     @records[ruling.about].is_in = true
+    @records[ruling.about].dropped_in = none
   }
 
   left
@@ -200,6 +226,7 @@ fn Memory.make(edit self, index: Size, edit model: Model) {
 fn Memory.decide(edit self, about: Size, decision: Decision, edit model: Model, document: Int) {
   is_kept = decision.instead.size == 2
   @records[about].is_in = is_kept
+  if decision.instead.is_empty() { @records[about].dropped_in = document }
   var instead = List<Size>()
   if decision.instead.first() is some(change) {
     var place = copy @records[about].place

@@ -211,6 +211,7 @@ fn check_against_the_model(
     }
 
     was = model_years(memory.opening, years, memory.changes())
+    expect expected.fitting_again(memory).is_empty() or not warnings.is_empty()
     memory = expected
     after = register.policies[0]
     latest = after.latest()
