@@ -209,3 +209,12 @@ pub fn warn(warning: Warning, voice: Voice) -> Text {
     }
   }
 }
+
+// They're in date order, and changes that read the same share one warning.
+pub fn warn_of_fitting(dropped: [Change], voice: Voice) -> List<Text> {
+  warnings = dropped.sorted_by(change => change.effective).map(change => {
+    "“{describe_change(change, voice)}” was dropped earlier, and fits again after this. It stays out unless you enter it again."
+  })
+
+  Set.of(warnings).keys()
+}

@@ -48,7 +48,8 @@ pub fn try_dropping(edit policy: Policy, request: Request) -> Bool {
   history = copy policy.latest().history
   lines = request.line_up(history, policy.trail())
   var decisions: Answers = Map()
-  while replay(history, lines, decisions).steps.first_where(it => it.verdict is :raised(_)) is some(step) {
+  while replay(history, lines, decisions).steps.first_where(it => it.verdict is :raised(_))
+      is some(step) {
     decisions[step.id] = choices_for(step, Map(), 0)[drop]
   }
 

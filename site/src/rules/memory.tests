@@ -118,7 +118,12 @@ pub fn Memory.fitting_again(self, earlier: Memory) -> List<Change> {
 }
 
 fn Memory.could_enter(self, change: Change) -> Bool {
-  switches = @renewals.map(((first, rates)) => Change { effective: first, what: :rerate(rates), document: 0 })
+  switches = @renewals.map(((first, rates)) => Change {
+    effective: first,
+    what: :rerate(rates),
+    document: 0,
+  })
+
   var model = copy @opening
   for it in (switches + @changes()).sorted_by(it => it.effective) {
     if it.effective > change.effective { break }
@@ -155,9 +160,7 @@ pub fn Memory.carry_out(
     upshot.warnings += after.filter(i => not before.has(i)).filter_map(i => @warn_of_return(i))
   }
 
-  if request.entered is some(change) {
-    @keep(Record { change, place, entered_in: document })
-  }
+  if request.entered is some(change) { @keep(Record { change, place, entered_in: document }) }
 
   upshot.replayed = @changes()
   var model = copy @opening, begun = 0

@@ -14,9 +14,22 @@ fn with_item(change: Change, name: Name) -> Change {
   NameFix { wrong, right: name }.in_change(change)
 }
 
+fn with_labels(changes: [Change], labels: Map<Text, Name>) -> List<Change> {
+  changes.map(change => {
+    if change.what.item() is some(name) { with_item(change, labels[name]) } else { change }
+  })
+}
+
+pub fn changes_as_named_now(changes: [Change], later: [Document]) -> List<Change> {
+  names = changes.filter_map(change => change.what.item())
+  var labels = Map<Text, Name>()
+  for i, alias in aliases_of(names, later) { labels[names[i]] = alias.spelling() }
+
+  with_labels(changes, labels)
+}
+
 pub fn change_as_named_now(change: Change, later: [Document]) -> Change {
-  name = change.what.item() else return change
-  with_item(change, aliases_of([name], later)[0].spelling())
+  changes_as_named_now([change], later)[0]
 }
 
 // The trail follows a fix by spelling alone. That's right for any change that can come back, since
@@ -25,7 +38,7 @@ pub fn recall(change: Change, documents: [Document]) -> Change {
   name = change.what.item() else return change
   document = documents.get(change.document - 1) else return change
   recorded = [document.entered].filter_map(it => it) + document.decisions.flat_map(it => it.instead)
-  named = recorded.map(it => change_as_named_now(it, documents[change.document..]))
+  named = changes_as_named_now(recorded, documents[change.document..])
   if named.has(change) { return change }
   named.first_where(it => with_item(it, name) == change) else change
 }
@@ -43,15 +56,11 @@ pub fn year_as_named_now(year: Year, later: [Document]) -> Year {
   names = year.item_names()
   labels =
     labels_for(year, names, aliases_of(names, later), later.last()?.history.item_names() else [])
-  changes = year.changes.map(change => {
-    if labels.get(change.what.item() else "") is some(label) {
-      with_item(change, label)
-    } else {
-      change
-    }
-  })
-
-  Year.of(year.term, changes, year.covers.map(cover => labeled(cover, labels)))
+  Year.of(
+    year.term,
+    with_labels(year.changes, labels),
+    year.covers.map(cover => labeled(cover, labels)),
+  )
 }
 
 // Two items share a label only if they were never covered together, so no cover is lost here.

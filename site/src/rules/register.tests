@@ -5,6 +5,7 @@ import ./billing { Bill, all_bills, bills_for }
 import ./choices { choices_for }
 import ./cover { Address, Edit, Item }
 import ./document { Document }
+import ./dropped { fitting_again }
 import ./history { Change, History }
 import ./memory { Memory, Question }
 import ./model { Model, ModelYear, model_on, model_years }
@@ -211,7 +212,7 @@ fn check_against_the_model(
     }
 
     was = model_years(memory.opening, years, memory.changes())
-    expect expected.fitting_again(memory).is_empty() or not warnings.is_empty()
+    expect_the_same_to_fit_again(register.policies[0], expected.fitting_again(memory))
     memory = expected
     after = register.policies[0]
     latest = after.latest()
@@ -240,6 +241,20 @@ fn check_against_the_model(
   }
 
   expect json.decode<Register>(json.encode(register)) == register
+}
+
+fn expect_the_same_to_fit_again(policy: Policy, expected: [Change]) {
+  found = fitting_again(policy.documents)
+  for change in found + expected {
+    expect found.count(it => it == change) == expected.count(it => it == change)
+  }
+
+  // Each really can be entered again.
+  for change in found {
+    request = Request { entered: Change { ..change, document: policy.documents.size + 1 } }
+    steps = steps_for(policy, retrace([policy.latest()]), request, Map())
+    expect steps.any(step => request.entered == step.change and step.verdict is :fits)
+  }
 }
 
 // The rules can no longer issue such a document, so it's written out from the model.
@@ -285,6 +300,7 @@ fn renew_as_the_model_does(
   term = later_years[years.size - 1]
   years.push((term, rates))
   memory.renew(term.first, rates)
+  expect_the_same_to_fit_again(register.policies[0], [])
   expect_the_same_years(register.policies[0], model_years(memory.opening, years, memory.changes()))
 }
 
@@ -295,6 +311,7 @@ fn fix_as_the_model_does(
   fix: NameFix,
 ) {
   was = model_years(memory.opening, years, memory.changes())
+  earlier = copy memory
   is_allowed = memory.fix_name(fix.wrong, fix.right)
   seen = copy register.policies[0]
   register.fix_name(1001, seen, fix, years[0].0.last) catch _ {
@@ -305,6 +322,7 @@ fn fix_as_the_model_does(
   now = model_years(memory.opening, years, memory.changes())
   expect is_allowed and now.map(it => it.costs()) == was.map(it => it.costs())
   expect_the_same_years(register.policies[0], now)
+  expect_the_same_to_fit_again(register.policies[0], memory.fitting_again(earlier))
 
   // No timeline gains a lane, whichever document is set against the latest, unless the fix gives a
   // name back to a withdrawn item.

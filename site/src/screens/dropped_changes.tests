@@ -89,3 +89,23 @@ test "a withdrawal warns of an item that was dropped in an earlier one" {
   expect warnings(tab) == [fits_again("Piano (Instrument) added at $24,000, from Feb 10, 2027")]
   expect not promises_no_trace(tab) and bill(tab) == ["$613.35", "Charge $357.52"]
 }
+
+test "each change that fits again is named once the questions are settled, as the form has it" {
+  set_time_limit(120s)
+  tab = open_tab("/policies/1001")
+  begin_change(tab, "Canceled the policy", "2026-12-01")
+  for i in 1..=2 { tab.click(css("label:first-of-type [name=decision-{i}]")) }
+  issue(tab)
+  begin_change(tab, "Reinstated the policy", "2027-02-15")
+  expect warnings(tab) == []
+  issue(tab)
+
+  begin_change(tab, "Reinstated the policy", "2026-12-05")
+  expect tab.count(css(".steps .raised")) == 1 and warnings(tab) == []
+  tab.click("Drop this change")
+  deductible = fits_again("Deductible set to $1,000, from Jan 20, 2027")
+  expect warnings(tab)
+    == [fits_again("Engagement ring (Jewelry) added at $6,500, from Dec 12, 2026"), deductible]
+  tab.type("Took effect on", "2026-12-13")
+  expect warnings(tab) == [deductible] and tab.is_enabled("Issue document 6")
+}

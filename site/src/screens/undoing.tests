@@ -221,6 +221,7 @@ test "if a saved document's reasons were edited, withdrawing says that decisions
   expect tab.texts(css(".alert")) == [
     "Document 6's reasons don't account for its history, so no decision up to it will be undone.",
     "The decision about “Deductible set to $1,000, from Jan 1, 2027” is left as it is, and that change stays out.",
+    "“Deductible set to $1,000, from Jan 1, 2027” was dropped earlier, and fits again after this. It stays out unless you enter it again.",
   ]
   expect tab.texts(css(".steps .badge")) == ["Withdrawn"]
 }

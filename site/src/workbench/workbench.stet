@@ -10,6 +10,7 @@ import ../parts/timeline { Legend, Timeline }
 import ../parts/year_picker { YearPicker }
 import ../rules/billing { Bill, bills_for, reach_of, reaches_of }
 import ../rules/document { Document, Refusal }
+import ../rules/dropped { fitting_again }
 import ../rules/history { Change, History }
 import ../rules/policy { Policy }
 import ../rules/reach { superseded_by }
@@ -74,7 +75,9 @@ view Bench(
   live replayed = @lines.map(it => replay(@history, it, @answers))
   live draft = draft_of(policy, @trail, @request, @answers)
   live bills = @draft.map(it => bills_for(@history, it.history)) else []
+  live fitting = @draft.map(it => fitting_again(policy.documents + [it])) else []
   live cautions = cautions_for(policy, @retraced, @request)
+    + words.warn_of_fitting(@fitting, Voice.current(@history))
 
   // Another tab has changed the policy, so these answers were about a history that's now gone.
   task forget_answers {
@@ -234,7 +237,7 @@ fn draft_of(policy: Policy, trail: Trail, request: Request?, answers: Answers) -
   policy.latest().next(trail, try request, answers, desk.today) catch _ { return none }
 }
 
-// All that the administrator has to be told before taking a change back.
+// What the administrator has to be told of the decisions that taking a change back leaves.
 fn cautions_for(policy: Policy, retraced: Retraced, request: Request?) -> List<Text> {
   proved require retraced.trail.is_for(policy.latest().history)
 
