@@ -109,3 +109,45 @@ test "each change that fits again is named once the questions are settled, as th
   tab.type("Took effect on", "2026-12-13")
   expect warnings(tab) == [deductible] and tab.is_enabled("Issue document 6")
 }
+
+// Maya's own cello was entered twice. Withdrawing the second drops its new value for good.
+fn with_a_dropped_revaluation(name: Str) -> BrowserTab {
+  tab = open_tab("/policies/1001")
+  begin_change(tab, "Got a new item", "2027-02-01")
+  tab.type("Item's name", name)
+  tab.type("Kind", "Instrument")
+  tab.type("Value in dollars", "12000")
+  issue(tab)
+  begin_change(tab, "An item's value changed", "2027-02-10")
+  tab.type("Item", name)
+  tab.type("Value in dollars", "15000")
+  issue(tab)
+  withdraw(tab, "{name} (Instrument) added at $12,000, from Feb 1, 2027")
+  tab.click("Drop this change")
+  issue(tab)
+  tab.type("Item", "Cello")
+  tab.click("Fix the name")
+  tab
+}
+
+test "a fix warns of a dropped change that it would make fit, before it's confirmed" {
+  set_time_limit(120s)
+  tab = with_a_dropped_revaluation("violoncello")
+  for name in ["Viola", "", "laptop"] {
+    tab.type("Item's name", name)
+    expect warnings(tab) == []
+  }
+
+  tab.type("Item's name", "Violoncello")
+  expect warnings(tab) == [fits_again("Violoncello revalued to $15,000, from Feb 10, 2027")]
+  tab.click("Confirm")
+  expect tab.is_visible("Document 7 issued, with nothing to pay.") and warnings(tab) == []
+}
+
+test "that warning fits a phone, however long the name in it" {
+  set_time_limit(120s)
+  tab = with_a_dropped_revaluation("W".repeat(60))
+  tab.resize(360, 740)
+  tab.type("Item's name", "W".repeat(60))
+  expect warnings(tab).size == 1 and not tab.overflows_horizontally(css("html, dialog, .alert"))
+}

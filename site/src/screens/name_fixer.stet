@@ -6,10 +6,23 @@ import ../desk { Unsaved }
 import ../forms/typed { Gap, read_name }
 import ../rules/cover { Name }
 import ../rules/document { Refusal }
-import ../rules/fixing { FixObstacle }
+import ../rules/dropped { fitting_again }
+import ../rules/fixing { FixObstacle, obstacle_to_fixing }
 import ../rules/name_fix { NameFix }
 import ../rules/policy { Policy }
-import ../words
+import ../words { Voice }
+
+// A dropped change can be about a withdrawn item, and fit again once a fix takes or frees its name.
+fn cautions_for(policy: Policy, wrong: Name, typed: Str) -> List<Text> {
+  fix = NameFix { wrong, right: read_name(typed, "the item's name") catch _ { return [] } }
+  history = policy.latest().history
+  if not history.admits(fix) { return [] }
+  fitting = fitting_again(policy.documents + [policy.latest().fixing(fix, desk.today)])
+
+  // The trail is slow to work out, so that's left until there's something to say.
+  if fitting.is_empty() or obstacle_to_fixing(history, policy.trail(), fix) is not none { return [] }
+  words.warn_of_fitting(fitting, Voice.current(history))
+}
 
 // An item is picked by its place among `names`, which a fix doesn't alter.
 pub view NameFixer(number: Int, policy: Policy, names: List<Text>) {
@@ -43,6 +56,8 @@ view FixDialog(number: Int, policy: Policy, wrong: Name, on.close) {
   var typed: Text = wrong
   var problem: Text? = none
 
+  live cautions = cautions_for(@seen, wrong, @typed)
+
   fn confirm() {
     desk.fix_name(number, @seen, NameFix {
       wrong,
@@ -70,6 +85,7 @@ view FixDialog(number: Int, policy: Policy, wrong: Name, on.close) {
         <input autocomplete="off" autofocus value={edit @typed} on.input={@problem = none}/>
       </label>
       if @problem is some(message) { <p class="objection" role="alert">{message}</p> }
+      for i, caution in @cautions key i { <p class="alert warning" role="status">{caution}</p> }
       <p class="muted">
         "It's free, and holds for every day of every year. Document {@seen.documents.size + 1} will be a revised schedule with the right name, and the earlier ones are kept as they are."
       </p>
