@@ -22,31 +22,44 @@ fn Alias.after(self, fix: NameFix, reading: Text) -> Alias {
 }
 
 // `later` are the documents that have been issued since the one that gave these names.
-pub fn aliases_of(names: [Text], later: [Document]) -> List<Alias> {
-  claim result.size == names.size
+pub fn aliases_of(names: [Text], later: [Document]) -> Map<Text, Alias> {
+  var aliases = Map.of(names, name => (name, Alias(name)))
+  for document in later { follow(edit aliases, document) }
 
-  if names.is_empty() { return [] }
-  var aliases = names.map(name => Alias(name))
-  for document in later {
-    if document.fix is some(fix) {
-      reading = as_it_reads(fix.right)
-      aliases = aliases.map(alias => alias.after(fix, reading))
+  aliases
+}
+
+// Each is under the number of a document that raised a change to the item, and the name that it used.
+pub type RaisedItems = Map<(Int, Text), Alias>
+
+pub fn raised_items(documents: [Document]) -> RaisedItems {
+  var aliases: RaisedItems = Map()
+  for i, document in documents {
+    follow(edit aliases, document)
+    for decision in document.decisions {
+      if decision.change.what.item() is some(name) { aliases[(i + 1, name)] = Alias(name) }
     }
-
-    for change in document.brought_back { respell(edit aliases, change.what.item(), document) }
-    respell(edit aliases, document.entered?.what.item(), document)
   }
 
   aliases
 }
 
-// An older history can have two names that read the same, and each of those stays itself.
-fn respell(edit aliases: List<Alias>, item: Text?, document: Document) {
-  claim aliases.size == old aliases.size
+pub fn follow<K: Key>(edit aliases: Map<K, Alias>, document: Document) {
+  if aliases.is_empty() { return }
+  if document.fix is some(fix) {
+    reading = as_it_reads(fix.right)
+    for _, edit alias in aliases { alias = alias.after(fix, reading) }
+  }
 
+  for change in document.brought_back { respell(edit aliases, change.what.item(), document) }
+  respell(edit aliases, document.entered?.what.item(), document)
+}
+
+// An older history can have two names that read the same, and each of those stays itself.
+fn respell<K: Key>(edit aliases: Map<K, Alias>, item: Text?, document: Document) {
   name = item else return
   reading = as_it_reads(name)
-  for edit alias in aliases {
+  for _, edit alias in aliases {
     if alias.reading != reading or alias.spelling() == name { continue }
     if document.history.item_names().has(alias.spelling()) { continue }
     if edit alias.takers.last() is some(taker) { taker = name } else { alias.name = name }

@@ -7,29 +7,18 @@ import ./history { Change }
 import ./name_fix { NameFix }
 import ./year { Year }
 
-fn with_item(change: Change, name: Name) -> Change {
+pub fn with_item(change: Change, name: Name) -> Change {
   claim result.effective == change.effective and result.document == change.document
 
   wrong = change.what.item() else return change
   NameFix { wrong, right: name }.in_change(change)
 }
 
-fn with_labels(changes: [Change], labels: Map<Text, Name>) -> List<Change> {
-  changes.map(change => {
-    if change.what.item() is some(name) { with_item(change, labels[name]) } else { change }
-  })
-}
-
-pub fn changes_as_named_now(changes: [Change], later: [Document]) -> List<Change> {
-  names = changes.filter_map(change => change.what.item())
-  var labels = Map<Text, Name>()
-  for i, alias in aliases_of(names, later) { labels[names[i]] = alias.spelling() }
-
-  with_labels(changes, labels)
-}
-
 pub fn change_as_named_now(change: Change, later: [Document]) -> Change {
-  changes_as_named_now([change], later)[0]
+  claim result.effective == change.effective
+
+  name = change.what.item() else return change
+  with_item(change, aliases_of([name], later)[name].spelling())
 }
 
 // The trail follows a fix by spelling alone. That's right for any change that can come back, since
@@ -38,9 +27,10 @@ pub fn recall(change: Change, documents: [Document]) -> Change {
   name = change.what.item() else return change
   document = documents.get(change.document - 1) else return change
   recorded = [document.entered].filter_map(it => it) + document.decisions.flat_map(it => it.instead)
-  named = changes_as_named_now(recorded, documents[change.document..])
-  if named.has(change) { return change }
-  named.first_where(it => with_item(it, name) == change) else change
+  alike = recorded
+    .filter(it => with_item(it, name) == change)
+    .map(it => change_as_named_now(it, documents[change.document..]))
+  if alike.has(change) { change } else { alike.first() else change }
 }
 
 pub fn year_as_named_now(year: Year, later: [Document]) -> Year {
@@ -53,14 +43,13 @@ pub fn year_as_named_now(year: Year, later: [Document]) -> Year {
       and (was.is_canceled or now.items.values() == was.items.values())
   }
 
-  names = year.item_names()
-  labels =
-    labels_for(year, names, aliases_of(names, later), later.last()?.history.item_names() else [])
-  Year.of(
-    year.term,
-    with_labels(year.changes, labels),
-    year.covers.map(cover => labeled(cover, labels)),
-  )
+  in_use = later.last()?.history.item_names() else []
+  labels = labels_for(year, aliases_of(year.item_names(), later), in_use)
+  changes = year.changes.map(change => {
+    if change.what.item() is some(name) { with_item(change, labels[name]) } else { change }
+  })
+
+  Year.of(year.term, changes, year.covers.map(cover => labeled(cover, labels)))
 }
 
 // Two items share a label only if they were never covered together, so no cover is lost here.
@@ -82,16 +71,16 @@ fn covers_both(year: Year, one: Str, other: Str) -> Bool {
 
 // What each of the year's items is shown as. Of two that have one name now, the last to take it
 // keeps it, and the other is marked if they were ever covered together.
-fn labels_for(year: Year, names: [Text], aliases: [Alias], in_use: [Text]) -> Map<Text, Name> {
-  wanted = aliases.map(alias => alias.spelling())
+fn labels_for(year: Year, aliases: Map<Text, Alias>, in_use: [Text]) -> Map<Text, Name> {
+  spellings = aliases.map((_, alias) => alias.spelling())
   var labels = Map<Text, Name>()
-  for i in List.filled_by(names.size, it => it).sorted_by(it => aliases[it].takers.size) {
-    is_taken =
-      labels.any((other, label) => label == wanted[i] and covers_both(year, names[i], other))
-    labels[names[i]] = if is_taken {
-      spare_name(wanted[i], in_use + wanted + labels.values())
+  for name in aliases.keys().sorted_by(it => aliases[it].takers.size) {
+    wanted = aliases[name].spelling()
+    is_taken = labels.any((other, label) => label == wanted and covers_both(year, name, other))
+    labels[name] = if is_taken {
+      spare_name(wanted, in_use + spellings + labels.values())
     } else {
-      wanted[i]
+      wanted
     }
   }
 

@@ -1,7 +1,7 @@
 // A policy is its documents. The last one has its history as it's known now.
 import json { Json }
 import ./account { reasons_balance }
-import ./alias { aliases_of }
+import ./alias { raised_items }
 import ./cover { Cover }
 import ./document { Document, Refusal, follows }
 import ./fixing { obstacle_to_fixing }
@@ -91,13 +91,7 @@ pub fn Policy.trail(self) -> Trail {
 // The items that raised changes were about. A change to one may come back, though the latest
 // history doesn't mention it.
 pub fn Policy.raised_item_names(self) -> List<Text> {
-  var names = List<Text>()
-  for i, document in @documents {
-    raised = document.decisions.filter_map(decision => decision.change.what.item())
-    names += aliases_of(raised, @documents[i + 1..]).map(alias => alias.spelling())
-  }
-
-  names
+  raised_items(@documents).map((_, alias) => Text(alias.spelling()))
 }
 
 // Issues the next document.

@@ -244,7 +244,7 @@ fn check_against_the_model(
 }
 
 fn expect_the_same_to_fit_again(policy: Policy, expected: [Change]) {
-  found = fitting_again(policy.documents)
+  found = fitting_again(policy.documents[..policy.documents.size - 1], policy.latest())
   for change in found + expected {
     expect found.count(it => it == change) == expected.count(it => it == change)
   }

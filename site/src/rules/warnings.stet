@@ -2,7 +2,7 @@
 // policy back as it would have been. A warning alters nothing, and isn't saved.
 import ./document { Document }
 import ./history { Change, History }
-import ./names_now { change_as_named_now, changes_as_named_now, recall }
+import ./names_now { change_as_named_now, recall }
 import ./request { Request }
 import ./trail { Line, Ruling, Trail, in_role, is_undone, to_replay }
 
@@ -90,11 +90,12 @@ fn causes_gone(trail: Trail, lines: [Line]) -> List<Warning> {
 pub fn warnings_for_doubted(documents: [Document], doubted: Size, lines: [Line]) -> List<Warning> {
   var found = List<Warning>()
   for i, document in documents[..doubted] {
+    if document.decisions.is_empty() { continue }
     later = documents[i + 1..]
     cause = change_as_named_now(document.entered else continue, later)
     for decision in document.decisions {
       about = change_as_named_now(decision.change, later)
-      instead = changes_as_named_now(decision.instead, later)
+      instead = decision.instead.map(change => change_as_named_now(change, later))
       if in_role(lines, :withdrawn).has(cause) {
         found.push(:decision_left(about, not to_replay(lines).has(about)))
       }

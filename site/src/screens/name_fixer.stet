@@ -17,7 +17,7 @@ fn cautions_for(policy: Policy, wrong: Name, typed: Str) -> List<Text> {
   fix = NameFix { wrong, right: read_name(typed, "the item's name") catch _ { return [] } }
   history = policy.latest().history
   if not history.admits(fix) { return [] }
-  fitting = fitting_again(policy.documents + [policy.latest().fixing(fix, desk.today)])
+  fitting = fitting_again(policy.documents, policy.latest().fixing(fix, desk.today))
 
   // The trail is slow to work out, so that's left until there's something to say.
   if fitting.is_empty() or obstacle_to_fixing(history, policy.trail(), fix) is not none { return [] }

@@ -75,7 +75,7 @@ view Bench(
   live replayed = @lines.map(it => replay(@history, it, @answers))
   live draft = draft_of(policy, @trail, @request, @answers)
   live bills = @draft.map(it => bills_for(@history, it.history)) else []
-  live fitting = @draft.map(it => fitting_again(policy.documents + [it])) else []
+  live fitting = @draft.map(it => fitting_again(policy.documents, it)) else []
   live cautions = cautions_for(policy, @retraced, @request)
     + words.warn_of_fitting(@fitting, Voice.current(@history))
 
