@@ -29,8 +29,21 @@ const set_aside_key = "{storage_key}.unread"
 
 var area = choose_area()
 
-live store =
-  storage.slot(storage_key, Saved { register: Register() }, area: @area, shows_notice: false)
+// Loading prices every document again, so the slot is spared reading back what `save` has stored.
+var last_stored: (Text, Saved)? = none
+
+live store = storage.slot(
+  storage_key,
+  Saved { register: Register() },
+  from_text: read_saved,
+  area: @area,
+  shows_notice: false,
+)
+
+fn read_saved(text: Str) -> Saved? {
+  if @last_stored is some((stored, value)) and stored == text { return value }
+  json.try_decode<Saved>(text)
+}
 
 pub var today = read_date()
 
@@ -93,8 +106,10 @@ fn save<R: Owned, E>(make_change: fn(edit Saved) -> R fails E) -> R fails E | Un
   var next = copy @store.value
   outcome = make_change(edit next)
   if @store.is_unreadable and not Storage.set(@area, set_aside_key, text) { fail Unsaved {} }
-  if not Storage.set_if_unchanged(@area, storage_key, text, json.encode(next)) { fail Unsaved {} }
-  @store.set(next)
+  stored = json.encode(next)
+  if not Storage.set_if_unchanged(@area, storage_key, text, stored) { fail Unsaved {} }
+  @last_stored = (stored, next)
+  @store.read_again()
   outcome
 }
 

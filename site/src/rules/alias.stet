@@ -29,7 +29,8 @@ pub fn aliases_of(names: [Text], later: [Document]) -> Map<Text, Alias> {
   aliases
 }
 
-// Each is under the number of a document that raised a change to the item, and the name that it used.
+// Each is under the number of a document that raised a change to the item, and the name that it
+// used.
 pub type RaisedItems = Map<(Int, Text), Alias>
 
 pub fn raised_items(documents: [Document]) -> RaisedItems {

@@ -20,7 +20,10 @@ fn cautions_for(policy: Policy, wrong: Name, typed: Str) -> List<Text> {
   fitting = fitting_again(policy.documents, policy.latest().fixing(fix, desk.today))
 
   // The trail is slow to work out, so that's left until there's something to say.
-  if fitting.is_empty() or obstacle_to_fixing(history, policy.trail(), fix) is not none { return [] }
+  if fitting.is_empty() or obstacle_to_fixing(history, policy.trail(), fix) is not none {
+    return []
+  }
+
   words.warn_of_fitting(fitting, Voice.current(history))
 }
 
