@@ -15,10 +15,27 @@ pub fn Alias.spelling(self) -> Name { @takers.last() else @name }
 
 // `reading` is how the fix's right name reads.
 fn Alias.after(self, fix: NameFix, reading: Text) -> Alias {
+  // The item that's fixed has its new name, and no other item's is altered.
+  claim result.name == if @name == fix.wrong and @takers.is_empty() { fix.right } else { @name }
+
   var takers = copy @takers
   if @spelling() == fix.wrong and takers.pop() is none { return Alias { name: fix.right, reading } }
   if @reading == reading { takers.push(fix.right) }
   Alias { name: @name, reading: @reading, takers }
+}
+
+// Fixing a name and fixing it back leaves no trace on any item, unless an older history gave that
+// item another spelling of the name.
+pub proof fn fixing_back_leaves_no_trace(alias: Alias, fix: NameFix) {
+  spec wrong = as_it_reads(fix.wrong)
+  spec right = as_it_reads(fix.right)
+
+  require alias.reading == as_it_reads(alias.name)
+  require every taker in alias.takers { as_it_reads(taker) == alias.reading }
+  require alias.reading != wrong or alias.spelling() == fix.wrong
+
+  claim alias.after(fix, right).after(NameFix { wrong: fix.right, right: fix.wrong }, wrong)
+    == alias
 }
 
 // `later` are the documents that have been issued since the one that gave these names.

@@ -3,7 +3,7 @@
 import ./alias { Alias, aliases_of }
 import ./cover { Cover, Item, Name }
 import ./document { Document }
-import ./history { Change }
+import ./history { Change, count_by }
 import ./name_fix { NameFix }
 import ./year { Year }
 
@@ -43,24 +43,75 @@ pub fn year_as_named_now(year: Year, later: [Document]) -> Year {
       and (was.is_canceled or now.items.values() == was.items.values())
   }
 
+  // An item is under today's name, unless it was covered beside another that has that name now.
+  spec aliases = aliases_of(year.item_names(), later)
+  claim every day in year.term.first..=year.term.last {
+    (now, was) = (result.cover_on(day), year.cover_on(day))
+    was.is_canceled or every name, item in was.items {
+      now.items.get(aliases[name].spelling()) == item or has_a_namesake(name, aliases, year)
+    }
+  }
+
   in_use = later.last()?.history.item_names() else []
   labels = labels_for(year, aliases_of(year.item_names(), later), in_use)
   changes = year.changes.map(change => {
     if change.what.item() is some(name) { with_item(change, labels[name]) } else { change }
   })
 
-  Year.of(year.term, changes, year.covers.map(cover => labeled(cover, labels)))
+  covers = year.covers.map(cover => labeled(cover, labels))
+  prove every day in year.term.first..=year.term.last {
+    cover = year.cover_on(day)
+    cover.is_canceled or keeps_apart(labels, cover)
+  }
+
+  prove every day: Int { count_by(changes, day) == count_by(year.changes, day) }
+  Year.of(year.term, changes, covers)
 }
 
-// Two items share a label only if they were never covered together, so no cover is lost here.
+spec fn has_a_namesake(name: Text, aliases: Map<Text, Alias>, year: Year) -> Bool {
+  any other, alias in aliases {
+    other != name
+      and alias.spelling() == aliases[name].spelling()
+      and covers_both(year, name, other)
+  }
+}
+
+spec fn keeps_apart(labels: Map<Text, Name>, cover: Cover) -> Bool {
+  every one, _ in cover.items {
+    every other, _ in cover.items { one == other or labels.get(one) != labels.get(other) }
+  }
+}
+
 fn labeled(cover: Cover, labels: Map<Text, Name>) -> Cover {
+  claim identical(result, Cover { ..cover, items: result.items })
+  claim every name, _ in cover.items { labels.has(name) }
+  claim if keeps_apart(labels, cover) {
+    result.items.values() == cover.items.values()
+      and every name, item in cover.items { result.items.get(labels[name]) == item }
+  }
+
   var items = Map<Name, Item>()
-  for name, item in cover.items { items[labels[name]] = item }
+  for i in 0..cover.items.size {
+    invariant every j in 0..i { labels.has(cover.items.key_at(j)) }
+    invariant if keeps_apart(labels, cover) {
+      items.size == i and every j in 0..i {
+        labels.get(cover.items.key_at(j)) == items.key_at(j)
+          and items.value_at(j) == cover.items.value_at(j)
+      }
+    }
+
+    items[labels[cover.items.key_at(i)]] = cover.items.value_at(i)
+  }
 
   Cover { ..cover, items }
 }
 
 fn covers_both(year: Year, one: Str, other: Str) -> Bool {
+  claim result == any day in year.term.first..=year.term.last {
+    cover = year.cover_on(day)
+    not cover.is_canceled and cover.items.has(one) and cover.items.has(other)
+  }
+
   for day in year.term.first..=year.term.last {
     cover = year.cover_on(day)
     if not cover.is_canceled and cover.items.has(one) and cover.items.has(other) { return true }
@@ -72,11 +123,35 @@ fn covers_both(year: Year, one: Str, other: Str) -> Bool {
 // What each of the year's items is shown as. Of two that have one name now, the last to take it
 // keeps it, and the other is marked if they were ever covered together.
 fn labels_for(year: Year, aliases: Map<Text, Alias>, in_use: [Text]) -> Map<Text, Name> {
+  claim every one, label in result {
+    every other, its in result {
+      one == other or label != its or not covers_both(year, one, other)
+    }
+  }
+
+  claim every name, label in result {
+    aliases.has(name) and (label == aliases[name].spelling() or has_a_namesake(name, aliases, year))
+  }
+
   spellings = aliases.map((_, alias) => alias.spelling())
   var labels = Map<Text, Name>()
-  for name in aliases.keys().sorted_by(it => aliases[it].takers.size) {
+  names = aliases.keys().sorted_by(it => aliases[it].takers.size)
+  for done, name in names {
+    invariant every one, _ in labels { names[..done].has(one) }
+    invariant every one, label in labels {
+      aliases.has(one)
+        and (label == aliases[one].spelling()
+          or (has_a_namesake(one, aliases, year) and not spellings.has(label)))
+    }
+
     wanted = aliases[name].spelling()
     is_taken = labels.any((other, label) => label == wanted and covers_both(year, name, other))
+    prove spellings.has(wanted)
+    prove every other, label in labels {
+      label != wanted or (other != name and aliases[other].spelling() == wanted)
+    }
+
+    prove not is_taken or has_a_namesake(name, aliases, year)
     labels[name] = if is_taken {
       spare_name(wanted, in_use + spellings + labels.values())
     } else {
