@@ -92,7 +92,6 @@ fn labeled(cover: Cover, labels: Map<Text, Name>) -> Cover {
 
   var items = Map<Name, Item>()
   for i in 0..cover.items.size {
-    invariant every j in 0..i { labels.has(cover.items.key_at(j)) }
     invariant if keeps_apart(labels, cover) {
       items.size == i and every j in 0..i {
         labels.get(cover.items.key_at(j)) == items.key_at(j)

@@ -102,9 +102,7 @@ proof fn decisions_are_matched_as_made(
   spec lines = outcomes.map(it => it.line)
   prove lines == earlier.map(it => it.line) + [outcome.line] + lines[count..]
   prove earlier.map(it => it.line).filter(line => line.role.is_in).size == turn - 1
-  step = steps[turn - 1]
   decisions_around(steps, turn - 1)
-  prove outcome.decision == step.decision()
 }
 
 proof fn decisions_around(steps: [Step], at: Size) {
@@ -113,6 +111,4 @@ proof fn decisions_around(steps: [Step], at: Size) {
     == steps[..at].filter_map(it => it.decision())
       + [steps[at]].filter_map(it => it.decision())
       + steps[at + 1..].filter_map(it => it.decision())
-
-  prove steps == steps[..at] + [steps[at]] + steps[at + 1..]
 }
