@@ -1,6 +1,6 @@
-// The replay warns of a dropped change that fits again. These are all on Maya's example policy.
-import test_tabs { BrowserTab, css, open_tab }
-import ../fixture { begin_change, bill, issue, restore, withdraw }
+// The replay warns of a dropped change that fits again. These start from the examples.
+import test_tabs { BrowserTab, css, in_row, open_tab }
+import ../fixture { begin_change, bill, correct, issue, restore, withdraw }
 
 with test_tabs
 
@@ -108,6 +108,107 @@ test "each change that fits again is named once the questions are settled, as th
     == [fits_again("Engagement ring (Jewelry) added at $6,500, from Dec 12, 2026"), deductible]
   tab.type("Took effect on", "2026-12-13")
   expect warnings(tab) == [deductible] and tab.is_enabled("Issue document 6")
+}
+
+test "a decision that's left is warned of first, and then what fits again, by date" {
+  set_time_limit(120s)
+  tab = open_tab("/policies/1001")
+  begin_change(tab, "Got a new item", "2027-02-20")
+  tab.type("Item's name", "Piano")
+  tab.type("Kind", "Instrument")
+  tab.type("Value in dollars", "24000")
+  issue(tab)
+  begin_change(tab, "Canceled the policy", "2027-02-01")
+  tab.click("Reinstate the policy that day, and keep it")
+  issue(tab)
+  begin_change(tab, "An item's value changed", "2027-02-25")
+  tab.type("Item", "Cello")
+  tab.type("Value in dollars", "15000")
+  issue(tab)
+  withdraw(tab, "Policy reinstated, from Feb 20, 2027")
+  tab.click(in_row("Piano (Instrument) added at $24,000", "Drop this change"))
+  tab.click(in_row("Cello revalued to $15,000", "Drop this change"))
+  expect bill(tab)[1] == "Refund $513.40"
+  issue(tab)
+
+  withdraw(tab, "Policy canceled, from Feb 1, 2027")
+  piano = "Piano (Instrument) added at $24,000, from Feb 20, 2027"
+  expect warnings(tab) == [
+    "The decision about “{piano}” is left as it is, and that change stays out.",
+    fits_again(piano),
+    fits_again("Cello revalued to $15,000, from Feb 25, 2027"),
+  ]
+
+  expect bill(tab) == ["$613.35", "Charge $357.52"]
+}
+
+// Cancels from June 1, and then from `earlier`, which drops that.
+fn drop_a_june_cancellation(tab: BrowserTab, earlier: Str) {
+  begin_change(tab, "Canceled the policy", "2027-06-01")
+  issue(tab)
+  begin_change(tab, "Canceled the policy", earlier)
+  tab.click("Drop this change")
+  issue(tab)
+}
+
+test "a change that was dropped twice has one warning" {
+  set_time_limit(120s)
+  tab = open_tab("/policies/1001")
+  drop_a_june_cancellation(tab, "2027-02-01")
+  begin_change(tab, "Reinstated the policy", "2027-02-15")
+  issue(tab)
+  drop_a_june_cancellation(tab, "2027-03-01")
+  begin_change(tab, "Reinstated the policy", "2027-04-01")
+  expect warnings(tab) == [fits_again("Policy canceled, from Jun 1, 2027")]
+  expect bill(tab) == ["$537.47", "Charge $258.03"]
+}
+
+test "a correction warns of a dropped change only if it makes that fit on its very day" {
+  set_time_limit(120s)
+  tab = open_tab("/policies/1001")
+  drop_a_june_cancellation(tab, "2027-02-01")
+  begin_change(tab, "Reinstated the policy", "2027-07-01")
+  issue(tab)
+  correct(tab, "Policy reinstated, from Jul 1, 2027", "Took effect on", "2027-06-02")
+  expect warnings(tab) == [] and tab.is_enabled("Issue document 7")
+  tab.type("Took effect on", "2027-06-01")
+  expect warnings(tab) == [fits_again("Policy canceled, from Jun 1, 2027")]
+  expect bill(tab)[1] == "Charge $50.59"
+}
+
+test "a change that was replaced, and not dropped, isn't warned of when it fits again" {
+  set_time_limit(120s)
+  tab = open_tab("/policies/1002/enter?from_report=true")
+  tab.click("Revalue Gravel bike to $2,600 instead")
+  expect bill(tab)[1] == "Refund $172.05"
+  issue(tab)
+  begin_change(tab, "Got a new item", "2026-10-01")
+  tab.type("Item's name", "Road bike")
+  tab.type("Kind", "Bicycle")
+  tab.type("Value in dollars", "3200")
+  expect tab.count(css(".question")) == 0 and warnings(tab) == []
+  expect bill(tab) == ["$771.30", "Charge $201.05"]
+}
+
+const with_a_dropped_move: Str = embed "issued/dropped_move.json"
+
+test "a move that an earlier version dropped isn't warned of, and can be entered again" {
+  set_time_limit(120s)
+  tab = open_tab("/")
+  restore(tab, with_a_dropped_move)
+  tab.click("Maya Okafor")
+  begin_change(tab, "Reinstated the policy", "2026-11-10")
+  expect warnings(tab) == [
+    fits_again("Engagement ring (Jewelry) added at $6,500, from Dec 12, 2026"),
+    fits_again("Deductible set to $1,000, from Jan 20, 2027"),
+  ]
+
+  expect bill(tab)[1] == "Charge $466.75"
+  issue(tab)
+  begin_change(tab, "Moved house", "2026-11-14")
+  tab.type("New address", "41 Canal Street")
+  tab.type("Area", "City center")
+  expect bill(tab) == ["$735.79", "Charge $172.53"]
 }
 
 // Maya's own cello was entered twice. Withdrawing the second drops its new value for good.

@@ -30,3 +30,14 @@ test "a report waits through other changes to its policy, until it's dismissed" 
   tab.reload()
   expect tab.count(css(".tray li")) == 2
 }
+
+test "a report leaves the tray whatever is issued from its form" {
+  tab = open_tab("/")
+  tab.click("Enter Maya Okafor's change")
+  tab.type("What happened", "Changed name")
+  tab.type("Took effect on", "2027-03-01")
+  tab.type("New name", "Maya Smith")
+  tab.click("Issue document 4")
+  tab.click("Register")
+  expect tab.texts(css(".tray strong")) == ["Tomás Rivera called", "Ingrid Halvorsen called"]
+}

@@ -160,6 +160,25 @@ test "Ingrid's cancellation carries on into her next year, until she's reinstate
   expect tab.texts(css(".ledger .badge"))[6..] == ["Current for year 1", "Current for year 2"]
 }
 
+test "a move while she's canceled is free in both years, and prices her reinstatement" {
+  set_time_limit(120s)
+  tab = open_tab("/")
+  set_rate(tab, "Coast", "200")
+  expect renew(tab, maya) == "$615.54"
+  begin(tab, maya, "Canceled the policy", "2027-08-01")
+  expect_to_issue(tab, "Year 1 −$52.28 Year 2 −$615.54 Net refund $667.82", "documents 3 and 4")
+
+  begin(tab, maya, "Moved house", "2027-08-15")
+  tab.type("New address", "5 Quay Road")
+  tab.type("Area", "Coast")
+  expect_to_issue(tab, "Year 1 $0.00 Year 2 $0.00 Nothing to pay $0.00", "document 5")
+
+  begin(tab, maya, "Reinstated the policy", "2027-10-01")
+  expect_to_issue(tab, "Year 2 +$1,096.67 Net charge $1,096.67", "document 6")
+  tab.visit("/policies/{maya}?day=2027-10-01")
+  expect rows(tab, ".comparison").has("Yearly rate $1,194.58 $1,194.58")
+}
+
 test "a switch of rates ends with its year, and canceling from its first day refunds a renewal" {
   set_time_limit(120s)
   tab = open_tab("/")
