@@ -198,8 +198,11 @@ pub fn offer(decision: Decision, voice: Voice) -> Text {
   }
 }
 
-pub fn warn(warning: Warning, voice: Voice) -> Text {
+fn warn(warning: Warning, voice: Voice) -> Text {
   match warning {
+    :doubted(number) => {
+      "Document {number}'s reasons don't account for its history, so no decision up to it will be undone."
+    }
     :decision_left(about, stays_out) => {
       result = if stays_out { ", and that change stays out" } else { "" }
       "The decision about “{describe_change(about, voice)}” is left as it is{result}."
@@ -207,14 +210,19 @@ pub fn warn(warning: Warning, voice: Voice) -> Text {
     :cause_gone(change, cause) => {
       "“{describe_change(change, voice)}” comes back, but it was put in because of “{describe_change(cause, voice)}”, which is no longer there."
     }
+    :fits_again(change) => {
+      "“{describe_change(change, voice)}” was dropped earlier, and fits again after this. It stays out unless you enter it again."
+    }
   }
 }
 
-// They're in date order, and changes that read the same share one warning.
-pub fn warn_of_fitting(dropped: [Change], voice: Voice) -> List<Text> {
-  warnings = dropped.sorted_by(change => change.effective).map(change => {
-    "“{describe_change(change, voice)}” was dropped earlier, and fits again after this. It stays out unless you enter it again."
-  })
+// Dropped changes that read the same share one sentence.
+pub fn warn_of(warnings: [Warning], voice: Voice) -> List<Text> {
+  var sentences = List<Text>()
+  for warning in warnings {
+    sentence = warn(warning, voice)
+    if warning is not :fits_again(_) or not sentences.has(sentence) { sentences.push(sentence) }
+  }
 
-  Set.of(warnings).keys()
+  sentences
 }

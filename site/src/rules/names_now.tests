@@ -6,7 +6,7 @@ import ./clerk { drop, enter, fix, try_dropping, with_changes_in_may, withdraw }
 import ./cover { Edit, Item }
 import ./policy { Policy }
 import ./samples { bike, cello, change, on }
-import ./warnings { Warning, warnings_for_doubted }
+import ./warnings { Warning, warnings_for }
 import ./request { Request }
 
 // The items of June 1 in a document, with their values.
@@ -84,10 +84,9 @@ test "a decision in an edited backup is still warned of after a fix, by the righ
   documents[2].decisions[0].objection = :no_effect
   var edited = json.decode<Policy>(json.encode(documents))
   fix(edit edited, "Bike", "Bicycle")
-  lines = Request { withdrawn: 0 }.line_up(edited.latest().history, edited.trail())
   left = Change { effective: on(5, 1), what: :revalue("Bicycle", 5), document: 2 }
-  expect warnings_for_doubted(edited.documents, edited.retraced().doubted, lines)
-    == [Warning.decision_left(left, true)]
+  expect warnings_for(edited, edited.retraced(), Request { withdrawn: 0 }, none)
+    == [Warning.doubted(3), :decision_left(left, true)]
 }
 
 // There are few names and days, so that items often take one another's.

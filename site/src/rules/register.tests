@@ -194,8 +194,7 @@ fn check_against_the_model(
     decisions = answer_as_the_model_does(before, retraced, request, upshot.questions)
     steps = steps_for(before, retraced, request, decisions)
     expect steps.map(step => step.change) == upshot.replayed
-    warnings = warnings_for(request, before.latest().history, retraced.trail)
-    expect warnings.map(it => it.recalled(before.documents)) == upshot.warnings
+    expect warnings_for(before, retraced, request, none) == upshot.warnings
 
     {
       if is_old {
@@ -590,7 +589,7 @@ fn withdraws_without_a_word(edit policy: Policy, changes: [Change?]) -> Bool {
     history = copy policy.latest().history
     position = history.changes.find_where(it => change == it) else return false
     request = Request { withdrawn: position }
-    if not warnings_for(request, history, policy.trail()).is_empty() { return false }
+    if not warnings_for(policy, policy.retraced(), request, none).is_empty() { return false }
     policy.amend(request, Map(), year_2026.last) catch refusal {
       expect refusal is :undecided
       return false

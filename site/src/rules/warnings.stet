@@ -1,151 +1,63 @@
-// What the administrator has to be told before taking a change back, where that doesn't put the
-// policy back as it would have been. A warning alters nothing, and isn't saved.
+// All that a draft is warned of, in the order that it's shown. A warning doesn't stop the document,
+// alters no figure and isn't saved. A new policy and a renewal have none.
 import ./document { Document }
-import ./history { Change, History }
-import ./names_now { change_as_named_now, recall }
+import ./dropped { fitting_again }
+import ./fixing { obstacle_to_fixing }
+import ./history { Change }
+import ./loose_ends { loose_ends }
+import ./name_fix { NameFix }
+import ./policy { Policy }
 import ./request { Request }
-import ./trail { Line, Ruling, Trail, in_role, is_undone, to_replay }
+import ./retrace { Retraced }
+import ./term { Day }
 
 pub type Warning =
+  // This document was edited by hand, so no decision up to it is undone.
+  | doubted(document: Size)
   // A decision that was made when the change was entered isn't undone.
   | decision_left(about: Change, stays_out: Bool)
   // A change comes back that a decision put in, though the change that led to that has gone.
   | cause_gone(brought_back: Change, cause: Change)
+  // A change that was dropped could be entered after the draft, and couldn't before.
+  | fits_again(dropped: Change)
 
-// A warning from the trail can be about an item that has gone, and whose name another has had.
-pub fn Warning.recalled(self, documents: [Document]) -> Warning {
-  match self {
-    :decision_left(about, stays_out) => :decision_left(recall(about, documents), stays_out)
-    :cause_gone(change, cause) => :cause_gone(change, recall(cause, documents))
-  }
-}
+// `draft` is the request's document, which there isn't until its questions are settled.
+pub fn warnings_for(
+  policy: Policy,
+  retraced: Retraced,
+  request: Request,
+  draft: read Document?,
+) -> List<Warning> {
+  require request.is_valid_for(policy.latest().history)
+  proved require retraced.trail.is_for(policy.latest().history)
 
-pub fn warnings_for(request: Request, history: History, trail: Trail) -> List<Warning> {
-  require request.is_valid_for(history)
-  proved require trail.is_for(history)
-
-  // Nothing that a change's decisions left out or put in outlasts that change without a word.
-  spec lines = request.line_up(history, trail)
-  claim every ruling in trail.rulings {
-    about = ruling.about.change
-    if is_caused_by(ruling, trail, request.withdrawn) {
-      every line in lines {
-        match line.role {
-          :stays_out if line.mark == ruling.about => result.has(:decision_left(about, true))
-          :stays if ruling.put_in.has(line.mark) =>
-            result.has(:decision_left(about, true)) or result.has(:decision_left(about, false))
-          else => true
-        }
-      }
-    }
+  var warnings = List<Warning>()
+  if request.withdrawn is not none {
+    if retraced.doubted > 0 { warnings.push(:doubted(retraced.doubted)) }
+    warnings += loose_ends(policy.documents, retraced, request)
   }
 
-  // There's a warning just where one is called for.
-  claim every warning: Warning {
-    result.has(warning) == any ruling in trail.rulings {
-      is_left(ruling, warning, trail, request.withdrawn, lines)
-        or has_lost_its_cause(ruling, warning, trail, lines)
-    }
+  if draft is some(document) { warnings += warn_of_fitting(policy, document) }
+  warnings
+}
+
+// A dropped change can be about a withdrawn item, and fit again once a fix takes or frees its name.
+// A fix that would be refused has no warning.
+pub fn warnings_for_a_fix(policy: Policy, fix: NameFix, today: Day) -> List<Warning> {
+  history = policy.latest().history
+  if not history.admits(fix) { return [] }
+  warnings = warn_of_fitting(policy, policy.latest().fixing(fix, today))
+
+  // The trail is slow to work out, so that's left until there's something to say.
+  if warnings.is_empty() or obstacle_to_fixing(history, policy.trail(), fix) is not none {
+    return []
   }
 
-  position = request.withdrawn else return []
-  lined_up = request.line_up(history, trail)
-  decisions_left(trail, position, lined_up) + causes_gone(trail, lined_up)
+  warnings
 }
 
-fn decisions_left(trail: Trail, position: Size, lines: [Line]) -> List<Warning> {
-  claim every warning: Warning {
-    result.has(warning)
-      == any ruling in trail.rulings { is_left(ruling, warning, trail, position, lines) }
-  }
-
-  (cause, undone) = (trail.present()[position], trail.undone_with(position))
-  trail.rulings.filter(ruling => ruling.cause == cause and not undone.has(ruling)).map(ruling => {
-    is_in = lines.any(line => line.mark == ruling.about and line.role.is_in)
-    Warning.decision_left(ruling.about.change, not is_in)
-  })
-}
-
-// A cause that a decision has only displaced still has its place, since it may come back too.
-fn causes_gone(trail: Trail, lines: [Line]) -> List<Warning> {
-  claim every warning: Warning {
-    result.has(warning)
-      == any ruling in trail.rulings { has_lost_its_cause(ruling, warning, trail, lines) }
-  }
-
-  lines.filter(line => line.role is :brought_back).flat_map(line => {
-    trail.rulings.filter_map(ruling => {
-      cause = try ruling.cause
-      if not ruling.put_in.has(line.mark) or trail.places.any(place => place.mark == cause) {
-        return none
-      }
-
-      Warning.cause_gone(line.mark.change, cause.change)
-    })
-  })
-}
-
-// The trail has no decisions from the first `doubted` documents, so none of those is ever undone.
-// They get the same warnings, going by what the documents say.
-pub fn warnings_for_doubted(documents: [Document], doubted: Size, lines: [Line]) -> List<Warning> {
-  var found = List<Warning>()
-  for i, document in documents[..doubted] {
-    if document.decisions.is_empty() { continue }
-    later = documents[i + 1..]
-    cause = change_as_named_now(document.entered else continue, later)
-    for decision in document.decisions {
-      about = change_as_named_now(decision.change, later)
-      instead = decision.instead.map(change => change_as_named_now(change, later))
-      if in_role(lines, :withdrawn).has(cause) {
-        found.push(:decision_left(about, not to_replay(lines).has(about)))
-      }
-
-      for change in in_role(lines, :brought_back) {
-        is_put_in = change != about and instead.has(change)
-        if is_put_in and was_withdrawn(cause, documents) { found.push(:cause_gone(change, cause)) }
-      }
-    }
-  }
-
-  found
-}
-
-fn was_withdrawn(change: Change, documents: [Document]) -> Bool {
-  for i, document in documents {
-    if document.withdrawn is some(it) and change_as_named_now(it, documents[i + 1..]) == change {
-      return true
-    }
-  }
-
-  false
-}
-
-spec fn is_caused_by(ruling: Ruling, trail: Trail, withdrawn: Size?) -> Bool {
-  withdrawn is some(position) and ruling.cause == trail.present()[position]
-}
-
-spec fn is_left(
-  ruling: Ruling,
-  warning: Warning,
-  trail: Trail,
-  withdrawn: Size?,
-  lines: [Line],
-) -> Bool {
-  warning is :decision_left(about, stays_out)
-    and is_caused_by(ruling, trail, withdrawn)
-    and not is_undone(ruling, trail, withdrawn)
-    and about == ruling.about.change
-    and stays_out == every line in lines { line.mark != ruling.about or not line.role.is_in }
-}
-
-spec fn has_lost_its_cause(ruling: Ruling, warning: Warning, trail: Trail, lines: [Line]) -> Bool {
-  warning is :cause_gone(brought_back, cause)
-    and ruling.cause is some(mark)
-    and mark.change == cause
-    and (every place in trail.places { place.mark != mark })
-    and any line in lines {
-      line.role is :brought_back
-        and line.mark.change == brought_back
-        and ruling.put_in.has(line.mark)
-    }
+fn warn_of_fitting(policy: Policy, draft: Document) -> List<Warning> {
+  fitting_again(policy.documents, draft)
+    .sorted_by(change => change.effective)
+    .map(change => Warning.fits_again(change))
 }

@@ -4,28 +4,14 @@ import widgets/dialog
 import widgets/toasts
 import ../desk { Unsaved }
 import ../forms/typed { Gap, read_name }
+import ../parts/warning_list { WarningList }
 import ../rules/cover { Name }
 import ../rules/document { Refusal }
-import ../rules/dropped { fitting_again }
-import ../rules/fixing { FixObstacle, obstacle_to_fixing }
+import ../rules/fixing { FixObstacle }
 import ../rules/name_fix { NameFix }
 import ../rules/policy { Policy }
+import ../rules/warnings { warnings_for_a_fix }
 import ../words { Voice }
-
-// A dropped change can be about a withdrawn item, and fit again once a fix takes or frees its name.
-fn cautions_for(policy: Policy, wrong: Name, typed: Str) -> List<Text> {
-  fix = NameFix { wrong, right: read_name(typed, "the item's name") catch _ { return [] } }
-  history = policy.latest().history
-  if not history.admits(fix) { return [] }
-  fitting = fitting_again(policy.documents, policy.latest().fixing(fix, desk.today))
-
-  // The trail is slow to work out, so that's left until there's something to say.
-  if fitting.is_empty() or obstacle_to_fixing(history, policy.trail(), fix) is not none {
-    return []
-  }
-
-  words.warn_of_fitting(fitting, Voice.current(history))
-}
 
 // An item is picked by its place among `names`, which a fix doesn't alter.
 pub view NameFixer(number: Int, policy: Policy, names: List<Text>) {
@@ -53,19 +39,21 @@ pub view NameFixer(number: Int, policy: Policy, names: List<Text>) {
   }
 }
 
+fn read_fix(wrong: Name, typed: Str) -> NameFix {
+  NameFix { wrong, right: read_name(typed, "the item's name") }
+}
+
 view FixDialog(number: Int, policy: Policy, wrong: Name, on.close) {
   // After another tab has changed the policy, this name may be some other item's.
   var seen = policy
   var typed: Text = wrong
   var problem: Text? = none
 
-  live cautions = cautions_for(@seen, wrong, @typed)
+  live fix = read_fix(wrong, @typed) catch _ { none }
+  live warnings = @fix.map(it => warnings_for_a_fix(@seen, it, desk.today)) else []
 
   fn confirm() {
-    desk.fix_name(number, @seen, NameFix {
-      wrong,
-      right: read_name(@typed, "the item's name"),
-    }) catch e {
+    desk.fix_name(number, @seen, read_fix(wrong, @typed)) catch e {
       @problem = match e {
         Gap(gap) => gap.message
         FixObstacle(obstacle) => words.why_not_fixed(obstacle)
@@ -88,7 +76,7 @@ view FixDialog(number: Int, policy: Policy, wrong: Name, on.close) {
         <input autocomplete="off" autofocus value={edit @typed} on.input={@problem = none}/>
       </label>
       if @problem is some(message) { <p class="objection" role="alert">{message}</p> }
-      for i, caution in @cautions key i { <p class="alert warning" role="status">{caution}</p> }
+      <WarningList warnings={@warnings} voice={Voice.current(@seen.latest().history)}/>
       <p class="muted">
         "It's free, and holds for every day of every year. Document {@seen.documents.size + 1} will be a revised schedule with the right name, and the earlier ones are kept as they are."
       </p>

@@ -7,19 +7,18 @@ import ../desk { Unsaved }
 import ../parts/missing { Outdated }
 import ../parts/settlement { NetSettlement, Settlement }
 import ../parts/timeline { Legend, Timeline }
+import ../parts/warning_list { WarningList }
 import ../parts/year_picker { YearPicker }
 import ../rules/billing { Bill, bills_for, reach_of, reaches_of }
 import ../rules/document { Document, Refusal }
-import ../rules/dropped { fitting_again }
 import ../rules/history { Change, History }
 import ../rules/policy { Policy }
 import ../rules/reach { superseded_by }
 import ../rules/replay { Answers, Decision, Replay, replay }
 import ../rules/request { Request }
-import ../rules/retrace { Retraced }
 import ../rules/term { Day }
 import ../rules/trail { Trail, to_replay }
-import ../rules/warnings { warnings_for, warnings_for_doubted }
+import ../rules/warnings { warnings_for }
 import ../words { Voice }
 import ./steps { Steps }
 import ./working { Working }
@@ -75,9 +74,7 @@ view Bench(
   live replayed = @lines.map(it => replay(@history, it, @answers))
   live draft = draft_of(policy, @trail, @request, @answers)
   live bills = @draft.map(it => bills_for(@history, it.history)) else []
-  live fitting = @draft.map(it => fitting_again(policy.documents, it)) else []
-  live cautions = cautions_for(policy, @retraced, @request)
-    + words.warn_of_fitting(@fitting, Voice.current(@history))
+  live warnings = @request.map(it => warnings_for(policy, @retraced, it, @draft)) else []
 
   // Another tab has changed the policy, so these answers were about a history that's now gone.
   task forget_answers {
@@ -121,7 +118,7 @@ view Bench(
       children()
       if @request is some(asked) and asked.entered is none {
         <p class="muted">
-          if @cautions.is_empty() {
+          if @warnings.is_empty() {
             if @history.terms.is_renewed() { "The years are" } else { "The year is" }
             " replayed as if this had never happened. "
           }
@@ -132,7 +129,7 @@ view Bench(
     <section class="panel" id="replay" tabindex="-1">
       <h2>"The replay"</h2>
       if proposal is :unfinished(gap) { <p class="empty" role="status">{gap}</p> }
-      for i, caution in @cautions key i { <p class="alert warning" role="status">{caution}</p> }
+      <WarningList warnings={@warnings} voice={Voice.current(@history)}/>
       if @lines is some(lines) and @replayed is some(result) {
         <Steps
           document={@seen + 1}
@@ -235,24 +232,6 @@ fn draft_of(policy: Policy, trail: Trail, request: Request?, answers: Answers) -
   proved require trail.is_for(policy.latest().history)
 
   policy.latest().next(trail, try request, answers, desk.today) catch _ { return none }
-}
-
-// What the administrator has to be told of the decisions that taking a change back leaves.
-fn cautions_for(policy: Policy, retraced: Retraced, request: Request?) -> List<Text> {
-  proved require retraced.trail.is_for(policy.latest().history)
-
-  if request is not some(asked) or asked.withdrawn is none { return [] }
-  (history, doubted) = (policy.latest().history, retraced.doubted)
-  var cautions = List<Text>()
-  if doubted > 0 {
-    cautions.push(
-      "Document {doubted}'s reasons don't account for its history, so no decision up to it will be undone."
-    )
-  }
-
-  warnings = warnings_for_doubted(policy.documents, doubted, asked.line_up(history, retraced.trail))
-    + warnings_for(asked, history, retraced.trail).map(it => it.recalled(policy.documents))
-  cautions + warnings.map(warning => words.warn(warning, Voice.current(history)))
 }
 
 fn raised_changes(replayed: read Replay?) -> List<Change> {
