@@ -3,9 +3,10 @@
 import ./document { Document }
 import ./history { Change, History }
 import ./names_now { change_as_named_now, recall }
+import ./replay { Decision }
 import ./request { Request }
 import ./retrace { Retraced }
-import ./trail { Line, Ruling, Trail, in_role, is_undone, to_replay }
+import ./trail { Line, Mark, Ruling, Trail, is_undone }
 import ./warnings { Warning }
 
 // Those of any doubted documents come first. Each item is under the name that it has now.
@@ -14,20 +15,51 @@ pub fn loose_ends(documents: [Document], retraced: Retraced, request: Request) -
   proved require retraced.trail.is_for(documents[documents.size - 1].history)
 
   (history, trail) = (documents[documents.size - 1].history, retraced.trail)
-  warnings_for_doubted(documents, retraced.doubted, request.line_up(history, trail))
-    + warnings_by_the_trail(request, history, trail).map(it => recalled(it, documents))
+  left_by_doubted(documents, retraced.doubted, request.line_up(history, trail))
+    + left_by_the_trail(request, history, trail).map(it => recalled(it, documents))
 }
 
-// A warning from the trail can be about an item that has gone, and whose name another has had.
-fn recalled(warning: Warning, documents: [Document]) -> Warning {
-  match warning {
-    :decision_left(about, stays_out) => :decision_left(recall(about, documents), stays_out)
-    :cause_gone(change, cause) => :cause_gone(change, recall(cause, documents))
-    other => other
+// The rule itself. `standing` are decisions that the lines don't undo, and `is_gone` says whether
+// one's cause was withdrawn or corrected in an earlier document.
+fn left_by(
+  standing: [Ruling],
+  withdrawn: Mark,
+  lines: [Line],
+  is_gone: pure fn(Mark) -> Bool,
+) -> List<Warning> {
+  decisions_left(standing, withdrawn, lines) + causes_gone(standing, lines, is_gone)
+}
+
+fn decisions_left(standing: [Ruling], withdrawn: Mark, lines: [Line]) -> List<Warning> {
+  claim every warning: Warning {
+    result.has(warning) == any ruling in standing {
+      ruling.cause == withdrawn and is_about(warning, ruling, lines)
+    }
   }
+
+  standing.filter(ruling => ruling.cause == withdrawn).map(ruling => {
+    is_in = lines.any(line => line.mark == ruling.about and line.role.is_in)
+    Warning.decision_left(ruling.about.change, not is_in)
+  })
 }
 
-fn warnings_by_the_trail(request: Request, history: History, trail: Trail) -> List<Warning> {
+fn causes_gone(standing: [Ruling], lines: [Line], is_gone: pure fn(Mark) -> Bool) -> List<Warning> {
+  claim every warning: Warning {
+    result.has(warning) == any ruling in standing {
+      ruling.cause is some(cause) and is_gone(cause) and is_of_a_return(warning, ruling, lines)
+    }
+  }
+
+  lines.filter(line => line.role is :brought_back).flat_map(line => {
+    standing.filter_map(ruling => {
+      cause = try ruling.cause
+      if not (ruling.put_in.has(line.mark) and is_gone(cause)) { return none }
+      Warning.cause_gone(line.mark.change, cause.change)
+    })
+  })
+}
+
+fn left_by_the_trail(request: Request, history: History, trail: Trail) -> List<Warning> {
   require request.is_valid_for(history)
   proved require trail.is_for(history)
 
@@ -56,65 +88,58 @@ fn warnings_by_the_trail(request: Request, history: History, trail: Trail) -> Li
   }
 
   position = request.withdrawn else return []
-  lined_up = request.line_up(history, trail)
-  decisions_left(trail, position, lined_up) + causes_gone(trail, lined_up)
-}
+  undone = trail.undone_with(position)
+  standing = trail.rulings.filter(ruling => not undone.has(ruling))
 
-fn decisions_left(trail: Trail, position: Size, lines: [Line]) -> List<Warning> {
-  claim every warning: Warning {
-    result.has(warning)
-      == any ruling in trail.rulings { is_left(ruling, warning, trail, position, lines) }
-  }
-
-  (cause, undone) = (trail.present()[position], trail.undone_with(position))
-  trail.rulings.filter(ruling => ruling.cause == cause and not undone.has(ruling)).map(ruling => {
-    is_in = lines.any(line => line.mark == ruling.about and line.role.is_in)
-    Warning.decision_left(ruling.about.change, not is_in)
+  // A cause that a decision has only displaced still has its place, since it may come back too.
+  left_by(standing, trail.present()[position], request.line_up(history, trail), cause => {
+    not trail.places.any(place => place.mark == cause)
   })
 }
 
-// A cause that a decision has only displaced still has its place, since it may come back too.
-fn causes_gone(trail: Trail, lines: [Line]) -> List<Warning> {
-  claim every warning: Warning {
-    result.has(warning)
-      == any ruling in trail.rulings { has_lost_its_cause(ruling, warning, trail, lines) }
+// A warning from the trail can be about an item that has gone, and whose name another has had.
+fn recalled(warning: Warning, documents: [Document]) -> Warning {
+  match warning {
+    :decision_left(about, stays_out) => :decision_left(recall(about, documents), stays_out)
+    :cause_gone(change, cause) => :cause_gone(change, recall(cause, documents))
+    other => other
   }
-
-  lines.filter(line => line.role is :brought_back).flat_map(line => {
-    trail.rulings.filter_map(ruling => {
-      cause = try ruling.cause
-      if not ruling.put_in.has(line.mark) or trail.places.any(place => place.mark == cause) {
-        return none
-      }
-
-      Warning.cause_gone(line.mark.change, cause.change)
-    })
-  })
 }
 
 // The trail has no decisions from the first `doubted` documents, so none of those is ever undone.
-// They get the same warnings, going by what the documents say.
-fn warnings_for_doubted(documents: [Document], doubted: Size, lines: [Line]) -> List<Warning> {
+// Each is read from its document, and put to the same rule.
+fn left_by_doubted(documents: [Document], doubted: Size, lines: [Line]) -> List<Warning> {
+  withdrawn = lines.first_where(line => line.role is :withdrawn)?.mark else return []
+  replayed = lines.filter(line => line.role.is_in).map(line => line.mark)
   var found = List<Warning>()
   for i, document in documents[..doubted] {
     if document.decisions.is_empty() { continue }
     later = documents[i + 1..]
-    cause = change_as_named_now(document.entered else continue, later)
+    cause = mark_among([withdrawn], change_as_named_now(document.entered else continue, later))
     for decision in document.decisions {
-      about = change_as_named_now(decision.change, later)
-      instead = decision.instead.map(change => change_as_named_now(change, later))
-      if in_role(lines, :withdrawn).has(cause) {
-        found.push(:decision_left(about, not to_replay(lines).has(about)))
-      }
-
-      for change in in_role(lines, :brought_back) {
-        is_put_in = change != about and instead.has(change)
-        if is_put_in and was_withdrawn(cause, documents) { found.push(:cause_gone(change, cause)) }
-      }
+      ruling = ruling_from(decision, cause, later, replayed)
+      found += left_by([ruling], withdrawn, lines, it => was_withdrawn(it.change, documents))
     }
   }
 
   found
+}
+
+// A document gives its changes no ids, so they're matched with the replayed ones by what they say.
+fn ruling_from(decision: Decision, cause: Mark, later: [Document], replayed: [Mark]) -> Ruling {
+  about = change_as_named_now(decision.change, later)
+  instead = decision.instead.map(change => change_as_named_now(change, later))
+  Ruling {
+    cause,
+    about: mark_among(replayed, about),
+    is_kept: instead.has(about),
+    put_in: replayed.filter(mark => mark.change != about and instead.has(mark.change)),
+  }
+}
+
+// If it's none of these, it gets an id that no line has.
+fn mark_among(marks: [Mark], change: Change) -> Mark {
+  marks.first_where(mark => mark.change == change) else Mark { id: -1, change }
 }
 
 fn was_withdrawn(change: Change, documents: [Document]) -> Bool {
@@ -138,18 +163,26 @@ spec fn is_left(
   withdrawn: Size?,
   lines: [Line],
 ) -> Bool {
-  warning is :decision_left(about, stays_out)
-    and is_caused_by(ruling, trail, withdrawn)
+  is_caused_by(ruling, trail, withdrawn)
     and not is_undone(ruling, trail, withdrawn)
+    and is_about(warning, ruling, lines)
+}
+
+spec fn is_about(warning: Warning, ruling: Ruling, lines: [Line]) -> Bool {
+  warning is :decision_left(about, stays_out)
     and about == ruling.about.change
     and stays_out == every line in lines { line.mark != ruling.about or not line.role.is_in }
 }
 
 spec fn has_lost_its_cause(ruling: Ruling, warning: Warning, trail: Trail, lines: [Line]) -> Bool {
+  ruling.cause is some(cause)
+    and (every place in trail.places { place.mark != cause })
+    and is_of_a_return(warning, ruling, lines)
+}
+
+spec fn is_of_a_return(warning: Warning, ruling: Ruling, lines: [Line]) -> Bool {
   warning is :cause_gone(brought_back, cause)
-    and ruling.cause is some(mark)
-    and mark.change == cause
-    and (every place in trail.places { place.mark != mark })
+    and ruling.cause?.change == cause
     and any line in lines {
       line.role is :brought_back
         and line.mark.change == brought_back

@@ -31,6 +31,15 @@ pub fn warnings_for(
   require request.is_valid_for(policy.latest().history)
   proved require retraced.trail.is_for(policy.latest().history)
 
+  // Nothing that's found goes unsaid, and nothing else is said.
+  claim every warning: Warning {
+    result.has(warning)
+      == ((request.withdrawn is not none
+          and (loose_ends(policy.documents, retraced, request).has(warning)
+            or (retraced.doubted > 0 and warning == :doubted(retraced.doubted))))
+        or (draft is some(document) and is_of_fitting(warning, policy, document)))
+  }
+
   var warnings = List<Warning>()
   if request.withdrawn is not none {
     if retraced.doubted > 0 { warnings.push(:doubted(retraced.doubted)) }
@@ -57,7 +66,13 @@ pub fn warnings_for_a_fix(policy: Policy, fix: NameFix, today: Day) -> List<Warn
 }
 
 fn warn_of_fitting(policy: Policy, draft: Document) -> List<Warning> {
+  claim every warning: Warning { result.has(warning) == is_of_fitting(warning, policy, draft) }
+
   fitting_again(policy.documents, draft)
     .sorted_by(change => change.effective)
     .map(change => Warning.fits_again(change))
+}
+
+spec fn is_of_fitting(warning: Warning, policy: Policy, draft: Document) -> Bool {
+  warning is :fits_again(change) and fitting_again(policy.documents, draft).has(change)
 }
