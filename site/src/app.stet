@@ -5,6 +5,7 @@ import icons { Icon }
 import router
 import widgets/dialog
 import widgets/toasts
+import ./calendar
 import ./desk
 import ./parts/missing { Missing }
 import ./screens/change_screen
@@ -39,7 +40,7 @@ pub view Layout(children: view()) {
           "Rates"
         </a>
       </nav>
-      <div class="row muted">{words.date(desk.today)}</div>
+      <div class="row muted">{words.date(calendar.today)}</div>
     </header>
     <main class="flow">
       <StorageProblem/>

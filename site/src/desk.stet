@@ -1,23 +1,19 @@
-// The page's state: the register, which is saved in the browser, and today's date. Other files can
+// The page's state: the register, which is saved in the browser. Other files can
 // change the register only by calling the functions here.
-import json { Json }
-import locale
+import json
 import page { StorageArea }
 import storage
-import ./examples { Report, example_register, example_reports }
+import ./calendar
+import ./examples { examples }
 import ./rules/cover { Cover }
 import ./rules/name_fix { NameFix }
 import ./rules/policy { Policy }
 import ./rules/rates { Rates }
 import ./rules/register { Register }
-import ./rules/replay { Answers, Decision }
+import ./rules/replay { Answers }
 import ./rules/request { Request }
 import ./rules/term { Day, Term }
-
-pub data Saved { register: Register, reports: List<Report> = [] }
-pub Saved is Json
-
-fn Saved.clear_report(edit self, number: Int) { @reports.retain(report => report.policy != number) }
+import ./saved { Saved }
 
 // The browser wouldn't store a change, so it wasn't made.
 pub data Unsaved {}
@@ -45,9 +41,7 @@ fn read_saved(text: Str) -> Saved? {
   json.try_decode<Saved>(text)
 }
 
-pub var today = read_date()
-
-pub live saved = @store.value
+pub live everything = @store.value
 pub live register = @store.value.register
 pub live reports = @store.value.reports
 pub live is_unreadable = @store.is_unreadable
@@ -69,25 +63,10 @@ fn choose_area() -> StorageArea {
   :local
 }
 
-fn read_date() -> Day {
-  (locale.local_date(Clock.now()) else panic("the clock is far out")).day_number()
-}
-
-task follow_the_date {
-  loop {
-    await sleep(1m)
-    @today = read_date()
-  }
-}
-
-pub fn examples() -> Saved {
-  Saved { register: example_register(@today), reports: example_reports(@today) }
-}
-
 // The examples are saved at once, since their documents would otherwise be dated anew at each
 // visit.
 task start_with_examples {
-  if @store.found is none and not @store.is_unreadable { @store.set(examples()) }
+  if @store.found is none and not @store.is_unreadable { @store.set(examples(calendar.today)) }
 }
 
 // Makes a change to the newest register, or fails and leaves that as it was. The slot would keep a
@@ -113,41 +92,37 @@ fn save<R: Owned, E>(make_change: fn(edit Saved) -> R fails E) -> R fails E | Un
   outcome
 }
 
-// Issues a new policy's first document, dated today, and returns the policy's number.
-pub fn open_policy(term: Term, cover: Cover) -> Int {
-  day = read_date()
-  @today = day
-  save(it => it.register.open(term, cover, day))
+// Saves a change that issues a document, which is dated today.
+fn issue<R: Owned, E>(add_document: fn(edit Saved, Day) -> R fails E) -> R fails E | Unsaved {
+  today = calendar.catch_up()
+  save(it => add_document(edit it, today))
 }
 
-// Issues a policy's next document, dated today. It fails if the policy is no longer as `seen`.
+// Issues a new policy's first document, and returns the policy's number.
+pub fn open_policy(term: Term, cover: Cover) -> Int {
+  issue((it, today) => it.register.open(term, cover, today))
+}
+
+// Issues a policy's next document. It fails if the policy is no longer as `seen`.
 pub fn amend(number: Int, seen: Policy, request: Request, answers: Answers, clears_report: Bool) {
-  day = read_date()
-  @today = day
-  save(it => {
-    it.register.amend(number, seen, request, answers, day)
+  issue((it, today) => {
+    it.register.amend(number, seen, request, answers, today)
     if clears_report { it.clear_report(number) }
   })
 }
 
-// Issues a policy's renewal, dated today. It fails if the policy is no longer as `seen`, or if
-// these are no longer the rates.
+// Issues a policy's renewal. It fails if the policy is no longer as `seen`, or if these are no
+// longer the rates.
 pub fn renew(number: Int, seen: Policy, rates: Rates) {
-  day = read_date()
-  @today = day
-  save(it => it.register.renew(number, seen, rates, day))
+  issue((it, today) => it.register.renew(number, seen, rates, today))
 }
 
-// Issues the document that fixes an item's name, dated today, and fixes it in a waiting report too.
-// It fails if the policy is no longer as `seen`, or with what's in the way.
+// Issues the document that fixes an item's name, and fixes it in a waiting report too. It fails if
+// the policy is no longer as `seen`, or with what's in the way.
 pub fn fix_name(number: Int, seen: Policy, fix: NameFix) {
-  day = read_date()
-  @today = day
-  save(it => {
-    it.register.fix_name(number, seen, fix, day)
-    for edit report in it.reports {
-      if report.policy == number { report.what = fix.in_edit(report.what) }
-    }
+  issue((it, today) => {
+    it.register.fix_name(number, seen, fix, today)
+    it.fix_name_in_report(number, fix)
   })
 }
 

@@ -7,11 +7,13 @@ import ./rules/rates { Kind, Value, standard_rates }
 import ./rules/register { Register }
 import ./rules/request { Request }
 import ./rules/term { Day, Term }
+import ./saved { Report, Saved }
 
-// Something that a customer has said, which hasn't been entered yet. A policy has at most one.
-pub data Report { policy: Int, said: Text, effective: Day, what: Edit }
+pub fn examples(today: Day) -> Saved {
+  Saved { register: example_register(today), reports: example_reports(today) }
+}
 
-pub fn example_reports(today: Day) -> List<Report> {
+fn example_reports(today: Day) -> List<Report> {
   [
     Report {
       policy: 1001,
@@ -34,7 +36,7 @@ pub fn example_reports(today: Day) -> List<Report> {
   ]
 }
 
-pub fn example_register(today: Day) -> Register {
+fn example_register(today: Day) -> Register {
   var register = Register()
   add_maya(edit register, today)
   add_tomas(edit register, today)

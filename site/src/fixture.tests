@@ -3,13 +3,13 @@
 import json
 import test_tabs { BrowserTab, css, open_tab }
 import time
-import ./desk { Saved }
 import ./rules/cover { Edit }
 import ./rules/rates { Rates }
 import ./rules/register { Register }
 import ./rules/request { Request }
 import ./rules/samples { change, city, dollar_a_day }
 import ./rules/term { Day, Term }
+import ./saved { Saved }
 
 pub fn day(text: Str) -> Day {
   (time.Date.parse(text) else panic("that isn't a date")).day_number()

@@ -6,11 +6,14 @@ import time
 import uploads
 import widgets/dialog
 import widgets/toasts
-import ../desk { Saved }
+import ../calendar
+import ../desk
+import ../examples { examples }
 import ../rules/register { Register }
+import ../saved { Saved }
 
 fn download(text: Str, name: Str) {
-  Files.download(File([text], "{name}-{time.Date.from_day_number(desk.today)}.json"))
+  Files.download(File([text], "{name}-{time.Date.from_day_number(calendar.today)}.json"))
 }
 
 fn restore(file: File) {
@@ -66,7 +69,7 @@ pub view Backups() {
     <button
       class="ghost"
       disabled={desk.is_unreadable and not desk.has_save_failed}
-      on.click={download(json.encode(desk.saved), "hindsight")}
+      on.click={download(json.encode(desk.everything), "hindsight")}
     >
       <Icon name={icons.download}/>"Download a backup"
     </button>
@@ -81,7 +84,7 @@ pub view Backups() {
     </uploads.FileButton>
     <button
       class="ghost"
-      on.click={await offer_to_replace("Start again with the examples?", desk.examples())}
+      on.click={await offer_to_replace("Start again with the examples?", examples(calendar.today))}
     >
       <Icon name={icons.rotate_ccw}/>
       "Reset the examples"

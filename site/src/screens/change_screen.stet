@@ -1,12 +1,13 @@
 // The screen on which a change is entered.
 import ../app { Layout }
+import ../calendar
 import ../desk
-import ../examples { Report }
 import ../forms/entry { Entry }
 import ../forms/entry_form { EntryForm }
 import ../parts/missing { Missing }
 import ../rules/policy { Policy }
 import ../rules/request { Request }
+import ../saved { Report }
 import ../workbench/workbench { Proposal, Workbench }
 
 view EnterScreen(number: Int, from_report: Bool = false) at "/policies/{number}/enter" in Layout {
@@ -33,7 +34,7 @@ view Enter(number: Int, policy: Policy, report: Report?) {
 }
 
 fn first_entry(policy: Policy, report: Report?) -> Entry {
-  blank = Entry.blank(policy.latest().history, desk.today, desk.register.rates)
+  blank = Entry.blank(policy.latest().history, calendar.today, desk.register.rates)
   if report is some(told) { blank.saying(told.effective, told.what) } else { blank }
 }
 

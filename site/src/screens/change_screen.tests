@@ -1,6 +1,7 @@
 import json
 import test_tabs { BrowserTab, css, open_tab }
 import ../fixture { changed_twice, enter, open_with, renew, renewed, rows }
+import ../saved { Saved }
 
 with test_tabs
 
@@ -119,7 +120,7 @@ test "a document isn't issued over one that this tab hasn't heard about" {
   tab.type("New address", "2 Oak Street")
   var register = changed_twice()
   enter(edit register, "2027-02-01", :remove("Cello"), "2027-03-01")
-  tab.store(:unsent, "hindsight", json.encode(desk.Saved { register }), is_heard: false)
+  tab.store(:unsent, "hindsight", json.encode(Saved { register }), is_heard: false)
   tab.click("Issue document 4")
   expect tab.is_visible("The policy has just been changed in another tab. Check it again.")
   expect tab.is_enabled("Issue document 5")

@@ -1,6 +1,7 @@
 // The screens on which a change that's already been entered is corrected or withdrawn. Their
 // addresses name the change by its position in document `seen`.
 import ../app { Layout }
+import ../calendar
 import ../desk
 import ../forms/entry { Entry }
 import ../forms/entry_form { EntryForm }
@@ -31,7 +32,7 @@ view CorrectScreen(
 }
 
 view Correct(number: Int, policy: Policy, position: Size, change: Change) {
-  var entry = Entry.blank(policy.latest().history, desk.today, desk.register.rates)
+  var entry = Entry.blank(policy.latest().history, calendar.today, desk.register.rates)
     .saying(change.effective, change.what)
 
   live proposal = propose(@entry, policy, position, change)

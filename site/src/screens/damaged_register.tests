@@ -1,7 +1,7 @@
 import json
 import test_tabs { BrowserTab, css }
-import ../desk { Saved }
 import ../fixture { changed_twice, choose_backup, open_with_saved, rows }
+import ../saved { Saved }
 
 with test_tabs
 

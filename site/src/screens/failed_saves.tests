@@ -1,8 +1,8 @@
 // What can't be saved isn't done. These start from the examples.
 import json
 import test_tabs { BrowserTab, css, open_tab }
-import ../desk { Saved }
 import ../fixture { bill, correct, issue, open_with_saved, rows, withdraw }
+import ../saved { Saved }
 
 with test_tabs
 

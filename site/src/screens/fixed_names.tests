@@ -1,7 +1,6 @@
 // How a fixed name gets on with the rest of the page.
 import json
 import test_tabs { BrowserTab, css, open_tab, wait }
-import ../desk { Saved }
 import ../fixture {
   bill, changed_twice, day, enter, fix_name, issue, open_with, open_with_saved, reasons, renewed,
   rows, withdraw,
@@ -9,6 +8,7 @@ import ../fixture {
 import ../rules/cover { max_name_length }
 import ../rules/name_fix { NameFix }
 import ../rules/samples { bike }
+import ../saved { Saved }
 
 with test_tabs
 

@@ -2,6 +2,7 @@
 import icons { Icon }
 import widgets/dialog
 import widgets/toasts
+import ../calendar
 import ../desk { Unsaved }
 import ../forms/typed { Gap, read_name }
 import ../parts/warning_list { WarningList }
@@ -50,7 +51,7 @@ view FixDialog(number: Int, policy: Policy, wrong: Name, on.close) {
   var problem: Text? = none
 
   live fix = read_fix(wrong, @typed) catch _ { none }
-  live warnings = @fix.map(it => warnings_for_a_fix(@seen, it, desk.today)) else []
+  live warnings = @fix.map(it => warnings_for_a_fix(@seen, it, calendar.today)) else []
 
   fn confirm() {
     desk.fix_name(number, @seen, read_fix(wrong, @typed)) catch e {

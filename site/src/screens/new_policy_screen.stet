@@ -4,6 +4,7 @@ import router
 import time
 import widgets/toasts
 import ../app { Layout }
+import ../calendar
 import ../desk
 import ../forms/application { Application, ItemLine }
 import ../forms/shared_fields { DeductibleField, KindField, ValueField, ZoneField }
@@ -18,7 +19,7 @@ fn quote_for(application: Application) -> Quote {
 }
 
 view NewPolicyScreen() at "/new" in Layout {
-  var application = Application { starts: time.Date.from_day_number(desk.today) }
+  var application = Application { starts: time.Date.from_day_number(calendar.today) }
 
   live quote = quote_for(@application)
 

@@ -3,6 +3,7 @@ import fields
 import icons { Icon }
 import time
 import extra/data_table
+import ../calendar
 import ../desk
 import ../parts/standing { Standing, StandingBadge, standing_of }
 import ../rules/policy { Policy }
@@ -45,8 +46,10 @@ fn row_for(number: Int, policy: Policy, today: Day) -> Row {
 
 pub view PolicyList() {
   live policies = desk.register.policies
-  live rows =
-    List.filled_by(@policies.size, i => row_for(first_policy_number + i, @policies[i], desk.today))
+  live rows = List.filled_by(
+    @policies.size,
+    i => row_for(first_policy_number + i, @policies[i], calendar.today),
+  )
   live columns = [
     data_table.column("holder", "Policyholder", also_shows: ["number"]),
     data_table.column("street", "Address"),

@@ -2,6 +2,7 @@
 import icons { Icon }
 import time
 import ../app { Layout }
+import ../calendar
 import ../desk
 import ../parts/missing { Missing }
 import ../parts/standing { StandingBadge, standing_of }
@@ -22,7 +23,7 @@ view PolicyScreen(number: Int, day: time.Date?) at "/policies/{number}" in Layou
       key={(policy.terms().opening, policy.terms().latest())}
       number={number}
       policy={policy}
-      first_shown={day?.day_number() else desk.today}
+      first_shown={day?.day_number() else calendar.today}
     />
   } else {
     <Missing what="policy"/>
@@ -34,7 +35,7 @@ view Overview(number: Int, policy: Policy, first_shown: Day) {
   var against: Int? = none
 
   live history = policy.latest().history
-  live holder = @history.cover_on(desk.today).holder
+  live holder = @history.cover_on(calendar.today).holder
   live then = if @against is none { policy.known_on(@day) } else { @against }
   live index = @history.terms.year_on(@day)
   live year = @history.year(@index)
@@ -54,7 +55,7 @@ view Overview(number: Int, policy: Policy, first_shown: Day) {
       <h1>{@holder}</h1>
       <p>
         "No. {number} · {words.terms(@history.terms)} "
-        <StandingBadge standing={standing_of(@history, desk.today)}/>
+        <StandingBadge standing={standing_of(@history, calendar.today)}/>
       </p>
     </hgroup>
     if not @history.terms.is_renewed() { <Totals policy={policy}/> }
@@ -72,7 +73,7 @@ view Overview(number: Int, policy: Policy, first_shown: Day) {
     <TotalsByYear
       policy={policy}
       year={@index}
-      on.pick={@day = @history.terms.at(value).nearest(desk.today)}
+      on.pick={@day = @history.terms.at(value).nearest(calendar.today)}
     />
   }
   <section class="panel">

@@ -5,6 +5,7 @@ import ../fixture {
 }
 import ../rules/register { Register }
 import ../rules/samples { dollar_a_day, year_2026 }
+import ../saved { Saved }
 
 with test_tabs
 
@@ -83,12 +84,12 @@ test "a day outside the year, or a policy that isn't there, does no harm" {
 test "the screen follows a register that another tab has replaced" {
   tab = open_with(moved_late(), "/policies/1001")
   tab.type("“Then” means", "Document 4, of Feb 10, 2027")
-  tab.store(:unsent, "hindsight", json.encode(desk.Saved { register: changed_twice() }))
+  tab.store(:unsent, "hindsight", json.encode(Saved { register: changed_twice() }))
   expect tab.is_visible("Both are from document 3, since nothing has been reported after it.")
 
   var register = Register()
   _ = register.open(year_2026, dollar_a_day(), day("2026-01-01"))
-  tab.store(:unsent, "hindsight", json.encode(desk.Saved { register }))
+  tab.store(:unsent, "hindsight", json.encode(Saved { register }))
   expect tab.is_visible("Cover on Dec 31, 2026")
 }
 
@@ -147,6 +148,6 @@ test "the screen follows a register in which its year is no longer there" {
   expect tab.is_visible("Both are from document 3, since no later one covers this year.")
   tab.type("Policy year", second_year)
   expect tab.is_visible("There are no changes in this year.")
-  tab.store(:unsent, "hindsight", json.encode(desk.Saved { register: changed_twice() }))
+  tab.store(:unsent, "hindsight", json.encode(Saved { register: changed_twice() }))
   expect tab.is_visible("Cover on Mar 1, 2027") and tab.count(css(".year-picker")) == 0
 }

@@ -4,6 +4,7 @@ import router
 import time
 import widgets/toasts
 import ../app { Layout }
+import ../calendar
 import ../desk { Unsaved }
 import ../parts/missing { Missing, Outdated }
 import ../parts/schedule { Schedule }
@@ -39,13 +40,15 @@ view Renew(number: Int, policy: Policy) {
   <header>
     <hgroup>
       <h1>"Renew a policy"</h1>
-      <p>"{@history.cover_on(desk.today).holder} · No. {number} · {words.terms(@history.terms)}"</p>
+      <p>
+        "{@history.cover_on(calendar.today).holder} · No. {number} · {words.terms(@history.terms)}"
+      </p>
     </hgroup>
     <a class="back" href="/policies/{number}">
       <Icon name={icons.arrow_left}/>"Back without issuing"
     </a>
   </header>
-  if obstacle_to_renewing(@history, desk.today) is some(obstacle) {
+  if obstacle_to_renewing(@history, calendar.today) is some(obstacle) {
     <p class="alert warning" role="status">
       {words.why_not_renewed(obstacle, @history.terms.latest())}
     </p>
@@ -56,7 +59,7 @@ view Renew(number: Int, policy: Policy) {
 
 // The very document that would be issued, if one can be.
 fn draft_of(policy: Policy, rates: Rates) -> Document? {
-  policy.latest().renewal(rates, desk.today) catch _ { return none }
+  policy.latest().renewal(rates, calendar.today) catch _ { return none }
 }
 
 view Offer(number: Int, policy: Policy, document: Document) {

@@ -1,10 +1,10 @@
 import json
 import test_tabs { css, open_tab, wait }
-import ../desk { Saved }
 import ../fixture { changed_twice, day, enter, open_with, renew, renewed, rows }
 import ../rules/register { Register }
 import ../rules/samples { dollar_a_day }
 import ../rules/term { Term }
+import ../saved { Saved }
 
 with test_tabs
 

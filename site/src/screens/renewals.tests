@@ -1,8 +1,8 @@
 // The owner's cases for renewing, with the owner's figures. These start from the examples.
 import json
 import test_tabs { BrowserTab, css, open_tab, wait }
-import ../desk { Saved }
 import ../fixture { correct, day, issue, restore, rows, withdraw }
+import ../saved { Saved }
 
 with test_tabs
 

@@ -1,11 +1,12 @@
 // The late reports that are waiting to be entered.
 import icons { Icon }
 import widgets/toasts
+import ../calendar
 import ../desk
-import ../examples { Report }
 import ../parts/rails { Rails }
 import ../rules/history { Change }
 import ../rules/policy { Policy }
+import ../saved { Report }
 import ../words { Voice }
 
 pub view Tray() {
@@ -29,7 +30,7 @@ fn dismiss(number: Int) {
 view ReportCard(report: Report, policy: Policy) {
   history = policy.latest().history
   year = history.year_on(report.effective)
-  holder = history.cover_on(desk.today).holder
+  holder = history.cover_on(calendar.today).holder
   newer = history.changes.count(change => change.effective > report.effective)
   proposed = Change {
     effective: report.effective,
@@ -52,13 +53,13 @@ view ReportCard(report: Report, policy: Policy) {
     <div class="sketch" aria-hidden="true">
       <Rails
         term={year.term}
-        issued={policy.documents.map(document => document.issued_on) + [desk.today]}
+        issued={policy.documents.map(document => document.issued_on) + [calendar.today]}
         changes={year.changes + [proposed]}
         voice={Voice.current(history)}
       />
     </div>
     <p class="muted">
-      "That was {words.days(desk.today - report.effective)} ago, beneath {newer.with_noun("newer change", "newer changes")}."
+      "That was {words.days(calendar.today - report.effective)} ago, beneath {newer.with_noun("newer change", "newer changes")}."
     </p>
     <a
       class="button primary"

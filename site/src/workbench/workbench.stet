@@ -3,6 +3,7 @@ import icons { Icon }
 import router
 import time
 import widgets/toasts
+import ../calendar
 import ../desk { Unsaved }
 import ../parts/missing { Outdated }
 import ../parts/settlement { NetSettlement, Settlement }
@@ -106,7 +107,9 @@ view Bench(
   <header>
     <hgroup>
       <h1>{title}</h1>
-      <p>"{@history.cover_on(desk.today).holder} · No. {number} · {words.terms(@history.terms)}"</p>
+      <p>
+        "{@history.cover_on(calendar.today).holder} · No. {number} · {words.terms(@history.terms)}"
+      </p>
     </hgroup>
     <a class="back" href="/policies/{number}">
       <Icon name={icons.arrow_left}/>"Back without issuing"
@@ -180,7 +183,7 @@ view CorrectedYear(policy: Policy, request: Request?, replayed: Replay?) {
     <Timeline
       before={@before}
       after={replayed?.history.year(@index) else @before}
-      issued={policy.documents.map(document => document.issued_on) + [desk.today]}
+      issued={policy.documents.map(document => document.issued_on) + [calendar.today]}
       voice={Voice.current(@history)}
       raised={raised_changes(replayed).filter(change => @before.term.has(change.effective))}
     />
@@ -188,7 +191,7 @@ view CorrectedYear(policy: Policy, request: Request?, replayed: Replay?) {
 }
 
 fn day_of(request: Request?, history: History) -> Day {
-  (request?.entered else request?.withdrawn_from(history))?.effective else desk.today
+  (request?.entered else request?.withdrawn_from(history))?.effective else calendar.today
 }
 
 view Difference(
@@ -231,7 +234,7 @@ view Difference(
 fn draft_of(policy: Policy, trail: Trail, request: Request?, answers: Answers) -> Document? {
   proved require trail.is_for(policy.latest().history)
 
-  policy.latest().next(trail, try request, answers, desk.today) catch _ { return none }
+  policy.latest().next(trail, try request, answers, calendar.today) catch _ { return none }
 }
 
 fn raised_changes(replayed: read Replay?) -> List<Change> {
