@@ -6,7 +6,6 @@ import router
 import widgets/dialog
 import widgets/toasts
 import ./calendar
-import ./desk
 import ./parts/missing { Missing }
 import ./screens/change_screen
 import ./screens/correction_screens
@@ -16,10 +15,12 @@ import ./screens/new_policy_screen
 import ./screens/policy_screen
 import ./screens/rates_screen
 import ./screens/renewal_screen
+import ./store/set_aside
+import ./store/store
 import ./words
 
-claim before desk.replace_everything(_, _) { dialog.confirm returned true }
-claim before desk.erase_set_aside() { dialog.confirm returned true }
+claim before store.replace_everything(_, _) { dialog.confirm returned true }
+claim before set_aside.erase() { dialog.confirm returned true }
 
 // The page never says that something was issued or saved, unless the browser has just stored it.
 claim before toasts.show(_, kind, _) {
@@ -52,11 +53,11 @@ pub view Layout(children: view()) {
 }
 
 view StorageProblem() {
-  if desk.has_save_failed {
+  if store.is_unsaved {
     <p class="alert danger" role="alert">
       "This browser couldn't save the register, so your latest work will go when this tab is closed or reloaded. Download a backup first."
     </p>
-  } else if desk.is_unreadable {
+  } else if store.is_damaged {
     <p class="alert danger" role="alert">
       "The saved register is damaged or doesn't add up, so it hasn't been loaded."
     </p>

@@ -11,6 +11,8 @@ import ../desk
 import ../examples { examples }
 import ../rules/register { Register }
 import ../saved { Saved }
+import ../store/set_aside
+import ../store/store
 
 fn download(text: Str, name: Str) {
   Files.download(File([text], "{name}-{time.Date.from_day_number(calendar.today)}.json"))
@@ -30,7 +32,7 @@ fn offer_to_replace(question: Str, replacement: Saved) {
   seen = copy desk.register
   lost = seen.count_documents_missing_from(replacement.register)
   erased = lost.with_noun("document", "documents")
-  detail = if not desk.is_unreadable {
+  detail = if not store.is_damaged {
     "It takes the place of this register and its rates, which erases {erased}."
   } else {
     also = if lost > 0 { " It also erases {erased} that couldn't be saved." } else { "" }
@@ -44,7 +46,7 @@ fn offer_to_replace(question: Str, replacement: Saved) {
     is_destructive: true,
   )
 
-  if is_agreed and not desk.replace_everything(seen, replacement) {
+  if is_agreed and not store.replace_everything(seen, replacement) {
     toasts.show(
       "The register has just been changed in another tab, so it wasn't replaced.",
       kind: :error,
@@ -68,8 +70,8 @@ pub view Backups() {
     <p class="muted">"The register is kept only in this browser."</p>
     <button
       class="ghost"
-      disabled={desk.is_unreadable and not desk.has_save_failed}
-      on.click={download(json.encode(desk.everything), "hindsight")}
+      disabled={store.is_damaged and not store.is_unsaved}
+      on.click={download(json.encode(store.contents), "hindsight")}
     >
       <Icon name={icons.download}/>"Download a backup"
     </button>
@@ -101,12 +103,12 @@ pub view Backups() {
 }
 
 view DamagedRegister() {
-  var damaged = desk.read_damaged()
+  var damaged = store.damaged_text()
 
   task follow_the_damage {
-    restart on desk.is_unreadable
+    restart on store.is_damaged
 
-    @damaged = desk.read_damaged()
+    @damaged = store.damaged_text()
   }
 
   fn offer_to_erase() {
@@ -115,8 +117,8 @@ view DamagedRegister() {
       accept: "Erase it",
       is_destructive: true,
     ) {
-      desk.erase_set_aside()
-      @damaged = desk.read_damaged()
+      set_aside.erase()
+      @damaged = store.damaged_text()
     }
   }
 
@@ -124,7 +126,7 @@ view DamagedRegister() {
     <button class="ghost" on.click={download(text, "hindsight-damaged")}>
       <Icon name={icons.download}/>"Download the damaged register"
     </button>
-    if not desk.is_unreadable {
+    if not store.is_damaged {
       <button class="ghost" on.click={await offer_to_erase()}>
         <Icon name={icons.trash_2}/>"Erase the damaged register"
       </button>

@@ -3,7 +3,7 @@ import icons { Icon }
 import widgets/dialog
 import widgets/toasts
 import ../calendar
-import ../desk { Unsaved }
+import ../desk
 import ../forms/typed { Gap, read_name }
 import ../parts/warning_list { WarningList }
 import ../rules/cover { Name }
@@ -12,6 +12,7 @@ import ../rules/fixing { FixObstacle }
 import ../rules/name_fix { NameFix }
 import ../rules/policy { Policy }
 import ../rules/warnings { warnings_for_a_fix }
+import ../store/store { Unsaved }
 import ../words { Voice }
 
 // An item is picked by its place among `names`, which a fix doesn't alter.

@@ -5,7 +5,7 @@ import time
 import widgets/toasts
 import ../app { Layout }
 import ../calendar
-import ../desk { Unsaved }
+import ../desk
 import ../parts/missing { Missing, Outdated }
 import ../parts/schedule { Schedule }
 import ../parts/settlement { Settlement }
@@ -13,6 +13,7 @@ import ../rules/document { Document, Refusal }
 import ../rules/policy { Policy }
 import ../rules/rates { Rates }
 import ../rules/renewing { obstacle_to_renewing }
+import ../store/store { Unsaved }
 import ../words { Voice }
 
 view RenewalScreen(number: Int) at "/policies/{number}/renew" in Layout {

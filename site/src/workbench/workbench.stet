@@ -4,7 +4,7 @@ import router
 import time
 import widgets/toasts
 import ../calendar
-import ../desk { Unsaved }
+import ../desk
 import ../parts/missing { Outdated }
 import ../parts/settlement { NetSettlement, Settlement }
 import ../parts/timeline { Legend, Timeline }
@@ -20,6 +20,7 @@ import ../rules/request { Request }
 import ../rules/term { Day }
 import ../rules/trail { Trail, to_replay }
 import ../rules/warnings { warnings_for }
+import ../store/store { Unsaved }
 import ../words { Voice }
 import ./steps { Steps }
 import ./working { Working }

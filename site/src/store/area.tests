@@ -1,6 +1,8 @@
 import json
 import test_tabs { BrowserTab, open_blank_tab, open_tab }
-import ./fixture { changed_twice, open_with, rows }
+import ../fixture { changed_twice, open_with, rows }
+import ../rules/register { Register }
+import ../saved { Saved }
 
 with test_tabs
 
