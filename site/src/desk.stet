@@ -14,37 +14,59 @@ import ./store/store { Unsaved, save }
 pub live register = store.contents.register
 pub live reports = store.contents.reports
 
-// Saves a change that issues a document, which is dated today.
-fn issue<R: Owned, E>(add_document: fn(edit Saved, Day) -> R fails E) -> R fails E | Unsaved {
+// Says which document has just been issued, and what it charged or refunded.
+pub data Receipt { policy: Int, document: Size, adjustment: Int }
+
+// `add_document` is given today's date, and returns the number of the policy that it added to.
+fn issue<E>(add_document: fn(edit Saved, Day) -> Int fails E) -> Receipt fails E | Unsaved {
   today = calendar.catch_up()
-  save(it => add_document(edit it, today))
+  save(it => {
+    number = add_document(edit it, today)
+    policy = it.register.policy(number) else panic("a document was issued on no policy")
+    Receipt {
+      policy: number,
+      document: policy.documents.size,
+      adjustment: policy.latest().adjustment,
+    }
+  })
 }
 
-// Issues a new policy's first document, and returns the policy's number.
-pub fn open_policy(term: Term, cover: Cover) -> Int {
+// Issues a new policy's first document.
+pub fn open_policy(term: Term, cover: Cover) -> Receipt {
   issue((it, today) => it.register.open(term, cover, today))
 }
 
 // Issues a policy's next document. It fails if the policy is no longer as `seen`.
-pub fn amend(number: Int, seen: Policy, request: Request, answers: Answers, clears_report: Bool) {
+pub fn amend(
+  number: Int,
+  seen: Policy,
+  request: Request,
+  answers: Answers,
+  clears_report: Bool,
+) -> Receipt {
   issue((it, today) => {
     it.register.amend(number, seen, request, answers, today)
     if clears_report { it.clear_report(number) }
+    number
   })
 }
 
 // Issues a policy's renewal. It fails if the policy is no longer as `seen`, or if these are no
 // longer the rates.
-pub fn renew(number: Int, seen: Policy, rates: Rates) {
-  issue((it, today) => it.register.renew(number, seen, rates, today))
+pub fn renew(number: Int, seen: Policy, rates: Rates) -> Receipt {
+  issue((it, today) => {
+    it.register.renew(number, seen, rates, today)
+    number
+  })
 }
 
 // Issues the document that fixes an item's name, and fixes it in a waiting report too. It fails if
 // the policy is no longer as `seen`, or with what's in the way.
-pub fn fix_name(number: Int, seen: Policy, fix: NameFix) {
+pub fn fix_name(number: Int, seen: Policy, fix: NameFix) -> Receipt {
   issue((it, today) => {
     it.register.fix_name(number, seen, fix, today)
     it.fix_name_in_report(number, fix)
+    number
   })
 }
 

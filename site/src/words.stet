@@ -182,8 +182,6 @@ pub fn unsaved(what: Str, result: Str) -> Text {
   "{what} couldn't be saved, so {result}. The browser's storage may be full."
 }
 
-pub fn not_issued() -> Text { unsaved("This document", "it wasn't issued") }
-
 // A decision, worded as something that could be done.
 pub fn offer(decision: Decision, voice: Voice) -> Text {
   if decision.instead.has(decision.change) { return "Reinstate the policy that day, and keep it" }

@@ -1,18 +1,15 @@
 // Picking one of a year's items, and fixing its name.
 import icons { Icon }
 import widgets/dialog
-import widgets/toasts
 import ../calendar
 import ../desk
-import ../forms/typed { Gap, read_name }
+import ../forms/typed { read_name }
+import ../parts/issuer { IssueProblem, issuer }
 import ../parts/warning_list { WarningList }
 import ../rules/cover { Name }
-import ../rules/document { Refusal }
-import ../rules/fixing { FixObstacle }
 import ../rules/name_fix { NameFix }
 import ../rules/policy { Policy }
 import ../rules/warnings { warnings_for_a_fix }
-import ../store/store { Unsaved }
 import ../words { Voice }
 
 // An item is picked by its place among `names`, which a fix doesn't alter.
@@ -49,25 +46,18 @@ view FixDialog(number: Int, policy: Policy, wrong: Name, on.close) {
   // After another tab has changed the policy, this name may be some other item's.
   var seen = policy
   var typed: Text = wrong
-  var problem: Text? = none
 
   live fix = read_fix(wrong, @typed) catch _ { none }
   live warnings = @fix.map(it => warnings_for_a_fix(@seen, it, calendar.today)) else []
+  live issuing = issuer(
+    if_outdated: "The policy has just been changed in another tab. Go back and check it again.",
+    is_in_a_dialog: true,
+  )
 
   fn confirm() {
-    desk.fix_name(number, @seen, read_fix(wrong, @typed)) catch e {
-      @problem = match e {
-        Gap(gap) => gap.message
-        FixObstacle(obstacle) => words.why_not_fixed(obstacle)
-        Refusal(_) => "The policy has just been changed in another tab. Go back and check it again."
-        Unsaved(_) => words.not_issued()
-      }
-
-      return
+    if @issuing.attempt(() => desk.fix_name(number, @seen, read_fix(wrong, @typed))) is not none {
+      on.close()
     }
-
-    toasts.show("Document {@seen.documents.size + 1} issued, with {words.bill(0)}.", kind: :success)
-    on.close()
   }
 
   <dialog.Dialog class="fix-dialog" aria-label="Fix the name of {wrong}" on.close={on.close()}>
@@ -75,9 +65,14 @@ view FixDialog(number: Int, policy: Policy, wrong: Name, on.close) {
     <form on.submit={confirm()}>
       <label>
         "Item's name"
-        <input autocomplete="off" autofocus value={edit @typed} on.input={@problem = none}/>
+        <input
+          autocomplete="off"
+          autofocus
+          value={edit @typed}
+          on.input={@issuing.forget_the_problem()}
+        />
       </label>
-      if @problem is some(message) { <p class="objection" role="alert">{message}</p> }
+      <IssueProblem problem={@issuing.problem}/>
       <WarningList warnings={@warnings} voice={Voice.current(@seen.latest().history)}/>
       <p class="muted">
         "It's free, and holds for every day of every year. Document {@seen.documents.size + 1} will be a revised schedule with the right name, and the earlier ones are kept as they are."

@@ -2,12 +2,12 @@
 import icons { Icon }
 import router
 import time
-import widgets/toasts
 import ../app { Layout }
 import ../calendar
 import ../desk
 import ../forms/application { Application, ItemLine }
 import ../forms/shared_fields { DeductibleField, KindField, ValueField, ZoneField }
+import ../parts/issuer { IssueProblem, issuer }
 import ../parts/schedule { Schedule }
 import ../rules/history { History }
 import ../words
@@ -77,16 +77,13 @@ view Line(number: Int, edit line: ItemLine, on.remove) {
 }
 
 view QuotePanel(quote: Quote) {
-  var is_unsaved = false
+  live issuing = issuer()
 
   fn issue(history: History) {
-    number = desk.open_policy(history.terms.opening, history.opening()) catch _ {
-      @is_unsaved = true
-      return
+    (term, cover) = (history.terms.opening, history.opening())
+    if @issuing.attempt(() => desk.open_policy(term, cover)) is some(receipt) {
+      router.replace("/policies/{receipt.policy}")
     }
-
-    toasts.show("Policy {number} opened, with {words.bill(history.premium())}.", kind: :success)
-    router.replace("/policies/{number}")
   }
 
   <section class="panel" id="quote" tabindex="-1">
@@ -106,6 +103,6 @@ view QuotePanel(quote: Quote) {
         <button class="primary issue" on.click={issue(history)}>"Issue the policy"</button>
       }
     }
-    if @is_unsaved { <p class="objection" role="alert">{words.not_issued()}</p> }
+    <IssueProblem problem={@issuing.problem}/>
   </section>
 }

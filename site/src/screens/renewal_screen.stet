@@ -2,18 +2,17 @@
 import icons { Icon }
 import router
 import time
-import widgets/toasts
 import ../app { Layout }
 import ../calendar
 import ../desk
+import ../parts/issuer { IssueProblem, issuer }
 import ../parts/missing { Missing, Outdated }
 import ../parts/schedule { Schedule }
 import ../parts/settlement { Settlement }
-import ../rules/document { Document, Refusal }
+import ../rules/document { Document }
 import ../rules/policy { Policy }
 import ../rules/rates { Rates }
 import ../rules/renewing { obstacle_to_renewing }
-import ../store/store { Unsaved }
 import ../words { Voice }
 
 view RenewalScreen(number: Int) at "/policies/{number}/renew" in Layout {
@@ -64,27 +63,18 @@ fn draft_of(policy: Policy, rates: Rates) -> Document? {
 }
 
 view Offer(number: Int, policy: Policy, document: Document) {
-  var is_unsaved = false
+  live issuing = issuer(
+    if_outdated: "The policy or the rates have just been changed in another tab. Check them again."
+  )
 
   live index = document.history.terms.renewals.size
   live year = document.history.year(@index)
 
   fn issue() {
-    (issued, first, rates) = (policy.documents.size + 1, @year.term.first, @year.opening().rates)
-    desk.renew(number, policy, rates) catch e {
-      @is_unsaved = e is Unsaved(_)
-      if e is Refusal(_) {
-        toasts.show(
-          "The policy or the rates have just been changed in another tab. Check them again.",
-          kind: :error,
-        )
-      }
-
-      return
+    (first, rates) = (time.Date.from_day_number(@year.term.first), @year.opening().rates)
+    if @issuing.attempt(() => desk.renew(number, policy, rates)) is not none {
+      router.replace("/policies/{number}?day={first}")
     }
-
-    toasts.show("Document {issued} issued, with {words.bill(document.adjustment)}.", kind: :success)
-    router.replace("/policies/{number}?day={time.Date.from_day_number(first)}")
   }
 
   <div class="columns">
@@ -111,7 +101,7 @@ view Offer(number: Int, policy: Policy, document: Document) {
       <button class="primary issue" on.click={issue()}>
         "Issue document {policy.documents.size + 1}"
       </button>
-      if @is_unsaved { <p class="objection" role="alert">{words.not_issued()}</p> }
+      <IssueProblem problem={@issuing.problem}/>
       <small class="muted">
         "It supersedes nothing, and can't be withdrawn. To refund it, cancel from its first day."
       </small>

@@ -2,16 +2,16 @@
 import icons { Icon }
 import router
 import time
-import widgets/toasts
 import ../calendar
 import ../desk
+import ../parts/issuer { IssueProblem, issuer }
 import ../parts/missing { Outdated }
 import ../parts/settlement { NetSettlement, Settlement }
 import ../parts/timeline { Legend, Timeline }
 import ../parts/warning_list { WarningList }
 import ../parts/year_picker { YearPicker }
 import ../rules/billing { Bill, bills_for, reach_of, reaches_of }
-import ../rules/document { Document, Refusal }
+import ../rules/document { Document }
 import ../rules/history { Change, History }
 import ../rules/policy { Policy }
 import ../rules/reach { superseded_by }
@@ -20,7 +20,6 @@ import ../rules/request { Request }
 import ../rules/term { Day }
 import ../rules/trail { Trail, to_replay }
 import ../rules/warnings { warnings_for }
-import ../store/store { Unsaved }
 import ../words { Voice }
 import ./steps { Steps }
 import ./working { Working }
@@ -65,9 +64,8 @@ view Bench(
   children: view(),
 ) {
   var answers: Answers = Map()
-  var is_unsaved = false
 
-  live seen = policy.documents.size
+  live issuing = issuer()
   live history = policy.latest().history
   live retraced = policy.retraced()
   live trail = @retraced.trail
@@ -86,22 +84,12 @@ view Bench(
   }
 
   fn issue() {
-    (some(ready), some(document)) = (@request, @draft) else return
-    (issued, day) = (@seen + 1, day_of(ready, @history))
-    desk.amend(number, policy, ready, @answers, clears_report) catch e {
-      @is_unsaved = e is Unsaved(_)
-      if e is Refusal(_) {
-        toasts.show(
-          "The policy has just been changed in another tab. Check it again.",
-          kind: :error,
-        )
-      }
-
-      return
+    (some(ready), some(_)) = (@request, @draft) else return
+    day = time.Date.from_day_number(day_of(ready, @history))
+    if @issuing.attempt(() => desk.amend(number, policy, ready, @answers, clears_report))
+        is not none {
+      router.replace("/policies/{number}?day={day}")
     }
-
-    toasts.show("Document {issued} issued, with {words.bill(document.adjustment)}.", kind: :success)
-    router.replace("/policies/{number}?day={time.Date.from_day_number(day)}")
   }
 
   <title>"{title} · Hindsight"</title>
@@ -136,7 +124,7 @@ view Bench(
       <WarningList warnings={@warnings} voice={Voice.current(@history)}/>
       if @lines is some(lines) and @replayed is some(result) {
         <Steps
-          document={@seen + 1}
+          document={policy.documents.size + 1}
           kinds={@retraced.kinds}
           voice={Voice.current(@history)}
           terms={@history.terms}
@@ -151,7 +139,7 @@ view Bench(
       draft={@draft}
       bills={@bills}
       hold_up={hold_up(@request, @replayed)}
-      is_unsaved={@is_unsaved}
+      problem={@issuing.problem}
       on.issue={issue()}
     />
   </div>
@@ -200,7 +188,7 @@ view Difference(
   draft: Document?,
   bills: List<Bill>,
   hold_up: Text,
-  is_unsaved: Bool,
+  problem: Text?,
   on.issue,
 ) {
   live reaches = reaches_of(policy.documents)
@@ -218,7 +206,7 @@ view Difference(
     <button class="primary issue" disabled={draft is none} on.click={on.issue()}>
       "Issue document {policy.documents.size + 1}"
     </button>
-    if is_unsaved { <p class="objection" role="alert">{words.not_issued()}</p> }
+    <IssueProblem problem={problem}/>
     // With several years, that depends on which of them the decisions alter.
     if draft is not none or not policy.terms().is_renewed() {
       history = policy.latest().history
