@@ -5,7 +5,7 @@ import ../rules/history { History }
 import ../rules/rates { Deductible, Kind, Rates, Zone }
 import ../rules/term { Term }
 import ../rules/terms { Terms }
-import ./typed { Gap, read_name, read_value, spelled_as_before }
+import ./typed { Gap, Proposal, read_name, read_value, spelled_as_before }
 
 pub data ItemLine { key id: Int, name: Text = "", kind: Kind = :contents, value: Int? = none }
 
@@ -22,7 +22,11 @@ pub fn Application.add_line(edit self) {
   @lines.push(ItemLine { id: (@lines.last()?.id else 0) + 1 })
 }
 
-pub fn Application.to_history(self, rates: Rates) -> History {
+pub fn Application.propose(self, rates: Rates) -> Proposal<History> {
+  :ready(@to_history(rates) catch gap { return :unfinished(gap.message) })
+}
+
+fn Application.to_history(self, rates: Rates) -> History {
   holder = read_name(@holder, "the policyholder's name")
   address = Address { street: read_name(@street, "the address"), zone: @zone }
   starts = @starts else fail Gap { message: "Enter the first day of cover." }

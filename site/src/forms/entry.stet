@@ -2,9 +2,11 @@
 import time
 import ../rules/cover { Address, Edit, Item }
 import ../rules/history { Change, History }
+import ../rules/policy { Policy }
 import ../rules/rates { Deductible, Kind, Rates, Zone }
+import ../rules/request { Request }
 import ../rules/term { Day }
-import ./typed { Gap, read_name, read_value, spelled_as_before }
+import ./typed { Gap, Proposal, read_name, read_value, spelled_as_before }
 
 pub table Sort   | label: Str {
   move           | "Moved house"
@@ -62,8 +64,24 @@ pub fn Entry.saying(self, day: Day, what: Edit) -> Entry {
   }
 }
 
+// The request to enter this change. A correction gives the position of the change that it replaces.
+pub fn Entry.propose(self, policy: Policy, in_place_of: Size? = none) -> Proposal<Request> {
+  (history, document) = (policy.latest().history, policy.documents.size + 1)
+  entered = @to_change(history, document, other_names: policy.raised_item_names()) catch gap {
+    return :unfinished(gap.message)
+  }
+
+  request = Request { entered, withdrawn: in_place_of }
+  if request.withdrawn_from(history) is some(original)
+      and (entered.effective, entered.what) == (original.effective, original.what) {
+    return :unfinished("This is the change as it stands. Alter whatever was wrong.")
+  }
+
+  :ready(request)
+}
+
 // A new item is spelled as it was before, in the history or among `other_names`.
-pub fn Entry.to_change(self, history: History, document: Int, other_names: [Text] = []) -> Change {
+fn Entry.to_change(self, history: History, document: Int, other_names: [Text] = []) -> Change {
   date = @date else fail Gap { message: "Enter the day that it took effect." }
   if not history.terms.has(date.day_number()) {
     years = if history.terms.is_renewed() {

@@ -6,6 +6,9 @@ import ../rules/rates { Value, max_value }
 // What a form still needs, as a sentence.
 pub data Gap { message: Text }
 
+// What a form comes to so far, or else the sentence about what it still needs.
+pub type Proposal<T> = ready(T) | unfinished(Text)
+
 // `what` names the field, as in "the street address".
 pub fn read_name(typed: Str, what: Str) -> Name {
   name = unicode.trim(typed)

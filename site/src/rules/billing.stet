@@ -123,8 +123,16 @@ pub fn reaches_of(documents: [Document]) -> List<Reach> {
 // The bills of all the policy's documents, in the order that they were issued.
 pub fn all_bills(policy: Policy) -> List<Bill> {
   // Each year's charges and refunds total that year's corrected premium, to the cent.
-  claim every year, premium in policy.latest().history.premiums() {
-    total_for(result, year) == premium
+  spec history = policy.latest().history
+  claim if history.terms.is_renewed() or history.premium() returns _ {
+    every year, premium in history.premiums() { total_for(result, year) == premium }
+  }
+
+  // With only one year, each document has its bill's figures, so nothing needs pricing again.
+  if not policy.terms().is_renewed() {
+    return policy.documents.map(document => {
+      Bill { year: 0, billed: document.premium - document.adjustment, premium: document.premium }
+    })
   }
 
   var bills = List<Bill>()

@@ -29,6 +29,15 @@ test "a renewal bills only its new year, and a change bills its own and all the 
   expect last_bills(policy) == [(0, 36), (1, 127_80), (2, 0)]
 }
 
+test "the bills of a policy's only year are those that pricing its documents would give" {
+  policy = with_changes_in_may([:move(city), :remove("Bike"), :rename("Anna")])
+  priced = List.filled_by(policy.documents.size, i => {
+    bills_for(policy.document(i)?.history, policy.documents[i].history)
+  })
+
+  expect all_bills(policy) == priced.flat_map(bills => bills)
+}
+
 test "a later year is covered even if nothing in it has altered" {
   var policy = renewed_twice([])
   enter(edit policy, on(12, 22), :rerate(Rates { ..standard_rates, fee: 73_00 }))

@@ -6,9 +6,8 @@ import ../forms/entry { Entry }
 import ../forms/entry_form { EntryForm }
 import ../parts/missing { Missing }
 import ../rules/policy { Policy }
-import ../rules/request { Request }
 import ../saved { Report }
-import ../workbench/workbench { Proposal, Workbench }
+import ../workbench/workbench { Workbench }
 
 view EnterScreen(number: Int, from_report: Bool = false) at "/policies/{number}/enter" in Layout {
   if desk.register.policy(number) is some(policy) {
@@ -26,7 +25,7 @@ view Enter(number: Int, policy: Policy, report: Report?) {
     title="Enter a change"
     number={number}
     policy={policy}
-    proposal={propose(@entry, policy)}
+    proposal={@entry.propose(policy)}
     clears_report={report is not none}
   >
     <EntryForm history={policy.latest().history} entry={edit @entry}/>
@@ -36,16 +35,4 @@ view Enter(number: Int, policy: Policy, report: Report?) {
 fn first_entry(policy: Policy, report: Report?) -> Entry {
   blank = Entry.blank(policy.latest().history, calendar.today, desk.register.rates)
   if report is some(told) { blank.saying(told.effective, told.what) } else { blank }
-}
-
-fn propose(entry: Entry, policy: Policy) -> Proposal {
-  entered = entry.to_change(
-    policy.latest().history,
-    policy.documents.size + 1,
-    other_names: policy.raised_item_names(),
-  ) catch gap {
-    return :unfinished(gap.message)
-  }
-
-  :ready(Request { entered })
 }

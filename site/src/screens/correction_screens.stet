@@ -10,7 +10,7 @@ import ../rules/history { Change }
 import ../rules/policy { Policy }
 import ../rules/request { Request }
 import ../words { Voice }
-import ../workbench/workbench { Proposal, Workbench }
+import ../workbench/workbench { Workbench }
 
 // Once that document is superseded, the position may hold some other change.
 fn find_change(policy: Policy, seen: Int, position: Size) -> Change? {
@@ -35,27 +35,11 @@ view Correct(number: Int, policy: Policy, position: Size, change: Change) {
   var entry = Entry.blank(policy.latest().history, calendar.today, desk.register.rates)
     .saying(change.effective, change.what)
 
-  live proposal = propose(@entry, policy, position, change)
+  live proposal = @entry.propose(policy, in_place_of: position)
 
   <Workbench title="Correct a change" number={number} policy={policy} proposal={@proposal}>
     <EntryForm history={policy.latest().history} entry={edit @entry}/>
   </Workbench>
-}
-
-fn propose(entry: Entry, policy: Policy, position: Size, original: Change) -> Proposal {
-  entered = entry.to_change(
-    policy.latest().history,
-    policy.documents.size + 1,
-    other_names: policy.raised_item_names(),
-  ) catch gap {
-    return :unfinished(gap.message)
-  }
-
-  if (entered.effective, entered.what) == (original.effective, original.what) {
-    return :unfinished("This is the change as it stands. Alter whatever was wrong.")
-  }
-
-  :ready(Request { entered, withdrawn: position })
 }
 
 view WithdrawScreen(

@@ -7,21 +7,16 @@ import ../calendar
 import ../desk
 import ../forms/application { Application, ItemLine }
 import ../forms/shared_fields { DeductibleField, KindField, ValueField, ZoneField }
+import ../forms/typed { Proposal }
 import ../parts/issuer { IssueProblem, issuer }
 import ../parts/schedule { Schedule }
 import ../rules/history { History }
 import ../words
 
-type Quote = ready(History) | unfinished(Text)
-
-fn quote_for(application: Application) -> Quote {
-  :ready(application.to_history(desk.register.rates) catch gap { return :unfinished(gap.message) })
-}
-
 view NewPolicyScreen() at "/new" in Layout {
   var application = Application { starts: time.Date.from_day_number(calendar.today) }
 
-  live quote = quote_for(@application)
+  live quote = @application.propose(desk.register.rates)
 
   <title>"Open a policy · Hindsight"</title>
   <header>
@@ -76,7 +71,7 @@ view Line(number: Int, edit line: ItemLine, on.remove) {
   </div>
 }
 
-view QuotePanel(quote: Quote) {
+view QuotePanel(quote: Proposal<History>) {
   live issuing = issuer()
 
   fn issue(history: History) {

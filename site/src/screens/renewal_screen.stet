@@ -1,10 +1,10 @@
 // The screen on which a policy is renewed.
-import icons { Icon }
 import router
 import time
 import ../app { Layout }
 import ../calendar
 import ../desk
+import ../parts/draft_header { DraftHeader }
 import ../parts/issuer { IssueProblem, issuer }
 import ../parts/missing { Missing, Outdated }
 import ../parts/schedule { Schedule }
@@ -36,18 +36,7 @@ view Renew(number: Int, policy: Policy) {
     return
   }
 
-  <title>"Renew a policy · Hindsight"</title>
-  <header>
-    <hgroup>
-      <h1>"Renew a policy"</h1>
-      <p>
-        "{@history.cover_on(calendar.today).holder} · No. {number} · {words.terms(@history.terms)}"
-      </p>
-    </hgroup>
-    <a class="back" href="/policies/{number}">
-      <Icon name={icons.arrow_left}/>"Back without issuing"
-    </a>
-  </header>
+  <DraftHeader title="Renew a policy" number={number} history={@history}/>
   if obstacle_to_renewing(@history, calendar.today) is some(obstacle) {
     <p class="alert warning" role="status">
       {words.why_not_renewed(obstacle, @history.terms.latest())}

@@ -8,7 +8,7 @@ import ../words
 // This is for a policy that has only one year.
 pub view Totals(policy: Policy) {
   <Sum
-    amounts={policy.documents.map(document => document.adjustment)}
+    bills={all_bills(policy)}
     label="Premium for the year"
     premium={policy.latest().history.premium()}
   />
@@ -23,24 +23,25 @@ pub view TotalsByYear(policy: Policy, year: Size, on.pick: Size) {
     <div class="this-year">
       <YearPicker terms={@history.terms} year={year} on.pick={on.pick(value)}/>
       <Sum
-        amounts={@bills.filter(bill => bill.year == year).map(bill => bill.difference())}
+        bills={@bills.filter(bill => bill.year == year)}
         label="Premium for the year"
         premium={@history.year(year).premium()}
       />
     </div>
     <div class="all-years">
       <h2>"All years together"</h2>
-      <Sum amounts={@bills.map(bill => bill.difference())} label="Premium" premium={@premium}/>
+      <Sum bills={@bills} label="Premium" premium={@premium}/>
     </div>
   </section>
 }
 
-view Sum(amounts: List<Int>, label: Str, premium: Int) {
+view Sum(bills: List<Bill>, label: Str, premium: Int) {
+  charged = bills.sum(bill => max(bill.difference(), 0))
+  refunded = bills.sum(bill => max(-bill.difference(), 0))
+
   <dl class="totals">
-    <div><dt>"Charged"</dt><dd>{words.money(amounts.sum(cents => max(cents, 0)))}</dd></div>
-    <div class="minus">
-      <dt>"Refunded"</dt><dd>{words.money(amounts.sum(cents => max(-cents, 0)))}</dd>
-    </div>
+    <div><dt>"Charged"</dt><dd>{words.money(charged)}</dd></div>
+    <div class="minus"><dt>"Refunded"</dt><dd>{words.money(refunded)}</dd></div>
     <div class="equals"><dt>{label}</dt><dd>{words.money(premium)}</dd></div>
   </dl>
 }

@@ -1,9 +1,10 @@
 // Where a request is tried out on a policy, settled and issued. Nothing is saved until it's issued.
-import icons { Icon }
 import router
 import time
 import ../calendar
 import ../desk
+import ../forms/typed { Proposal }
+import ../parts/draft_header { DraftHeader }
 import ../parts/issuer { IssueProblem, issuer }
 import ../parts/missing { Outdated }
 import ../parts/settlement { NetSettlement, Settlement }
@@ -24,16 +25,13 @@ import ../words { Voice }
 import ./steps { Steps }
 import ./working { Working }
 
-// A request is ready to be tried, or else there's a sentence about what its form still needs.
-pub type Proposal = ready(Request) | unfinished(Text)
-
 // The children say what's being asked for, and are usually a form. `clears_report` is whether that
 // was filled in from the policy's waiting report.
 pub view Workbench(
   title: Str,
   number: Int,
   policy: Policy,
-  proposal: Proposal,
+  proposal: Proposal<Request>,
   clears_report: Bool = false,
   children: view(),
 ) {
@@ -59,7 +57,7 @@ view Bench(
   title: Str,
   number: Int,
   policy: Policy,
-  proposal: Proposal,
+  proposal: Proposal<Request>,
   clears_report: Bool,
   children: view(),
 ) {
@@ -92,18 +90,7 @@ view Bench(
     }
   }
 
-  <title>"{title} · Hindsight"</title>
-  <header>
-    <hgroup>
-      <h1>{title}</h1>
-      <p>
-        "{@history.cover_on(calendar.today).holder} · No. {number} · {words.terms(@history.terms)}"
-      </p>
-    </hgroup>
-    <a class="back" href="/policies/{number}">
-      <Icon name={icons.arrow_left}/>"Back without issuing"
-    </a>
-  </header>
+  <DraftHeader title={title} number={number} history={@history}/>
   <div class="workbench">
     <section class="panel">
       <h2>"The change"</h2>
