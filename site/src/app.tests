@@ -1,12 +1,12 @@
 import test_tabs { css, open_tab, wait }
 import time
-import ./fixture { changed_twice, day, enter, open_with, open_with_saved }
 import ./rules/cover { max_name_length }
 import ./rules/rates { Rates, max_value }
 import ./rules/register { Register }
 import ./rules/replay { Decision }
 import ./rules/request { Request }
 import ./rules/samples { bike, change, dollar_a_day }
+import ./testing/fixture { changed_twice, day, enter, open_with, open_with_saved }
 
 with test_tabs
 

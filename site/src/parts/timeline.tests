@@ -1,5 +1,5 @@
 import test_tabs { BrowserTab, css, open_tab }
-import ../fixture { changed_twice, enter, open_with }
+import ../testing/fixture { changed_twice, enter, open_with }
 
 with test_tabs
 

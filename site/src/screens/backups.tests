@@ -1,6 +1,8 @@
 import test_tabs { BrowserTab, css, open_tab }
-import ../fixture { changed_twice, choose_backup, day, enter, moved_late, open_with, rows }
 import ../rules/samples { dollar_a_day, year_2026 }
+import ../testing/fixture { changed_twice, day, enter, moved_late, open_with }
+import ../testing/readings { rows }
+import ../testing/steps { choose_backup, issue_a_move }
 
 with test_tabs
 
@@ -53,9 +55,7 @@ fn with_unsaved_replacement() -> BrowserTab {
 
 fn try_a_move(tab: BrowserTab) {
   tab.click("Ana")
-  tab.click("Enter a change")
-  tab.type("New address", "2 Oak Street")
-  tab.click("Issue document 5")
+  issue_a_move(tab, 5)
 }
 
 test "when the browser can't save a replacement, the page says so and keeps it for a backup" {
@@ -92,17 +92,11 @@ test "a backup with a different document of the same number says that it would e
   expect tab.has_text(css("dialog"), "which erases 1 document.")
 }
 
-fn issue_a_move(tab: BrowserTab) {
-  tab.visit("/policies/1001/enter")
-  tab.type("New address", "2 Oak Street")
-  tab.click("Issue document 4")
-}
-
 test "a yes to erasing no documents doesn't erase one that another tab has issued since" {
   tab = open_with(changed_twice(), "/")
   choose_backup(tab, json.encode(Saved { register: changed_twice() }))
   expect tab.has_text(css("dialog"), "which erases 0 documents.")
-  issue_a_move(open_tab("/"))
+  issue_a_move(open_tab("/policies/1001"), 4)
   tab.click("Replace the register")
   expect rows(tab, ".policies")
     == ["Ana No. 1001 2 Oak Street Oct 1, 2026 – Sep 30, 2027 In force 4 $416.89"]
@@ -149,10 +143,22 @@ test "no way of replacing the register erases work that it didn't ask about" {
   expect json.decode<Saved>(tab.stored(:unsent, "hindsight") else "").register.rates.fee == 36_50
 }
 
-test "a register that has outgrown the storage can be replaced" {
-  tab = open_with(changed_twice(), "/")
+test "a register that the storage had no room for can itself be replaced" {
+  tab = with_unsaved_replacement()
+  expect tab.has_text(css(".alert"), "couldn't save")
+  tab.set_storage_full(false)
+  tab.click("Start empty")
+  expect tab.has_text(css("dialog"), "which erases 4 documents.")
+  tab.click("Replace the register")
+  expect tab.count(css(".alert")) == 0
+  tab.reload()
+  expect tab.is_visible("There are no policies yet.")
+}
+
+test "a document that couldn't be saved isn't counted among those that a replacement erases" {
+  tab = open_with(changed_twice(), "/policies/1001")
   tab.set_storage_full(true)
-  issue_a_move(tab)
+  issue_a_move(tab, 4)
   tab.click("Register")
   tab.set_storage_full(false)
   tab.click("Start empty")

@@ -1,6 +1,7 @@
 // A customer can move or change her name while her policy is canceled.
 import test_tabs { BrowserTab, css, open_tab }
-import ../fixture { begin_change, bill, issue, restore, rows, withdraw }
+import ../testing/readings { bill, rows }
+import ../testing/steps { answer, begin_change, drop, issue, restore, withdraw }
 
 with test_tabs
 
@@ -16,9 +17,9 @@ test "a backdated cancellation's refund goes to where she lives now, and she can
   tab = open_tab("/policies/1001/enter?from_report=true")
   issue(tab)
   begin_change(tab, "Canceled the policy", "2026-11-01")
-  expect tab.texts(css(".raised strong"))
-    == ["Engagement ring (Jewelry) added at $6,500", "Deductible set to $1,000"]
-  for i in 2..=3 { tab.click(css("label:first-of-type [name=decision-{i}]")) }
+  raised = tab.texts(css(".raised strong"))
+  expect raised == ["Engagement ring (Jewelry) added at $6,500", "Deductible set to $1,000"]
+  for change in raised { answer(tab, change, drop) }
   expect bill(tab) == ["$96.51", "Refund $703.70"]
   issue(tab)
   expect addressee(tab, 5) == "Maya Okafor 41 Canal Street"

@@ -1,26 +1,23 @@
 import json
 import test_tabs { BrowserTab, css, open_tab }
-import ../fixture { changed_twice, enter, open_with, renew, renewed, rows }
 import ../saved { Saved }
+import ../testing/fixture { changed_twice, enter, open_with, renew, renewed }
+import ../testing/readings { rows }
+import ../testing/steps { answer, begin_change, reinstate }
 
 with test_tabs
 
-fn begin(tab: BrowserTab, sort: Str, date: Str) {
-  tab.type("What happened", sort)
-  tab.type("Took effect on", date)
+fn sell_the_bike(tab: BrowserTab) {
+  begin_change(tab, "Sold or lost an item", "2026-11-01", item: "Bike")
 }
 
-fn sell_the_bike(tab: BrowserTab) {
-  begin(tab, "Sold or lost an item", "2026-11-01")
-  tab.type("Item", "Bike")
-}
+fn open_ana() -> BrowserTab { open_with(changed_twice(), "/policies/1001") }
 
 fn open_form() -> BrowserTab { open_with(changed_twice(), "/policies/1001/enter") }
 
 test "a late move is slipped beneath two newer changes, priced and issued" {
-  tab = open_with(changed_twice(), "/policies/1001")
-  tab.click("Enter a change")
-  begin(tab, "Moved house", "2026-11-01")
+  tab = open_ana()
+  begin_change(tab, "Moved house", "2026-11-01")
   expect tab.is_visible("Enter the new address.") and tab.is_disabled("Issue document 4")
   tab.type("New address", "9 Market Street")
   tab.type("Area", "City center")
@@ -44,7 +41,7 @@ test "a late move is slipped beneath two newer changes, priced and issued" {
 }
 
 test "a later change to an item that's gone has to be decided before anything is issued" {
-  tab = open_form()
+  tab = open_ana()
   sell_the_bike(tab)
   expect tab.texts(css(".question legend"))
     == ["Bike isn't on the policy on Dec 1, 2026. What should happen?"]
@@ -66,16 +63,16 @@ test "a later change to an item that's gone has to be decided before anything is
 }
 
 test "a backdated cancellation raises every later change, and reinstating settles the rest" {
-  tab = open_form()
-  begin(tab, "Canceled the policy", "2026-11-01")
+  tab = open_ana()
+  begin_change(tab, "Canceled the policy", "2026-11-01")
   expect tab.is_visible("2 later changes need a decision first.")
-  tab.click(css(".steps li:nth-child(2) label", text: "Reinstate the policy that day, and keep it"))
+  answer(tab, "Bike revalued to $3,825", reinstate)
   expect tab.texts(css(".steps .badge")) == ["New", "Decided", "Replayed"]
   expect tab.texts(css(".settlement .total")) == ["Refund $30.00"]
 }
 
 test "a decision doesn't carry over to a different question" {
-  tab = open_form()
+  tab = open_ana()
   sell_the_bike(tab)
   tab.click("Drop this change")
   tab.type("What happened", "Canceled the policy")
@@ -84,8 +81,8 @@ test "a decision doesn't carry over to a different question" {
 }
 
 test "a change that doesn't fit its own day can't be issued" {
-  tab = open_form()
-  begin(tab, "Changed the deductible", "2027-02-01")
+  tab = open_ana()
+  begin_change(tab, "Changed the deductible", "2027-02-01")
   expect tab.texts(css(".objection")) == ["That's what the policy already says on Feb 1, 2027."]
   expect tab.is_visible("2 earlier changes are left alone.") and tab.is_disabled("Issue document 4")
   tab.type("Took effect on", "2026-09-30")
@@ -103,7 +100,7 @@ test "nothing is issued by Enter, or by leaving" {
 
 test "when two tabs work on one policy, the second has to decide again" {
   first = open_form()
-  second = open_tab("/policies/1001/enter")
+  second = open_tab("/policies/1001")
   sell_the_bike(second)
   second.click("Drop this change")
   first.type("New address", "2 Oak Street")
@@ -135,17 +132,16 @@ test "an item isn't insured twice because of a stray space in its name" {
 }
 
 // Ana has three years, and revalues her bike again on the first day of the second.
-fn open_form_with_three_years() -> BrowserTab {
+fn open_with_three_years() -> BrowserTab {
   var register = renewed()
   enter(edit register, "2027-10-01", :revalue("Bike", 2000), "2027-02-01")
   renew(edit register, "2027-10-01")
-  open_with(register, "/policies/1001/enter")
+  open_with(register, "/policies/1001")
 }
 
 test "the replay runs on through the later years, and marks where each begins" {
-  tab = open_form_with_three_years()
-  begin(tab, "Sold or lost an item", "2027-09-01")
-  tab.type("Item", "Bike")
+  tab = open_with_three_years()
+  begin_change(tab, "Sold or lost an item", "2027-09-01", item: "Bike")
   expect tab.texts(css(".steps :is(strong, b)"))
     == ["Bike removed", "Year 2 begins", "Bike revalued to $2,000", "Year 3 begins"]
   expect tab.is_disabled("Issue document 7") and tab.count(css(".change-marker.raised")) == 0
@@ -166,8 +162,8 @@ test "the replay runs on through the later years, and marks where each begins" {
 }
 
 test "a change on a year's first day follows the renewal, and leaves the earlier years out" {
-  tab = open_form_with_three_years()
-  begin(tab, "Canceled the policy", "2028-10-01")
+  tab = open_with_three_years()
+  begin_change(tab, "Canceled the policy", "2028-10-01")
   expect tab.texts(css(".steps :is(strong, b)")) == ["Year 3 begins", "Policy canceled"]
   expect tab.texts(css(".net")) == ["Year 3 −$362.08 Net refund $362.08"]
   expect tab.is_visible("It supersedes document 6, which is kept as it is.")

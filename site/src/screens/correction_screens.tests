@@ -1,8 +1,9 @@
 import test_tabs { css }
-import ../fixture { changed_twice, enter, moved_late, open_with, rows }
 import ../rules/rates { Rates }
 import ../rules/register { Register }
 import ../rules/samples { bike }
+import ../testing/fixture { changed_twice, enter, moved_late, open_with }
+import ../testing/readings { rows }
 
 with test_tabs
 

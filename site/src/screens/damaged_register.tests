@@ -1,7 +1,9 @@
 import json
 import test_tabs { BrowserTab, css }
-import ../fixture { changed_twice, choose_backup, open_with_saved, rows }
 import ../saved { Saved }
+import ../testing/fixture { changed_twice, open_with_saved }
+import ../testing/readings { rows }
+import ../testing/steps { choose_backup }
 
 with test_tabs
 

@@ -1,5 +1,8 @@
 import test_tabs { css, open_tab }
-import ../fixture { changed_twice, enter, moved_late, open_with, renewed, renewed_and_moved, rows }
+import ../testing/fixture {
+  changed_twice, enter, moved_late, open_with, renewed, renewed_and_moved,
+}
+import ../testing/readings { rows }
 
 with test_tabs
 

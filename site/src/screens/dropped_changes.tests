@@ -1,10 +1,11 @@
 // The replay warns of a dropped change that fits again. These start from the examples.
-import test_tabs { BrowserTab, css, in_row, open_tab }
-import ../fixture { begin_change, bill, correct, issue, restore, withdraw }
+import test_tabs { BrowserTab, css, open_tab }
+import ../testing/readings { bill, promises_no_trace, warnings }
+import ../testing/steps {
+  answer, begin_adding, begin_change, correct, drop, issue, restore, withdraw,
+}
 
 with test_tabs
-
-fn warnings(tab: BrowserTab) -> List<Text> { tab.texts(css(".alert")) }
 
 fn fits_again(change: Str) -> Text {
   "“{change}” was dropped earlier, and fits again after this. It stays out unless you enter it again."
@@ -64,10 +65,6 @@ test "a dropped deductible is warned of unless it's brought back, in an older re
   expect tab.is_visible("Brought back") and warnings(tab) == [] and bill(tab)[0] == "$613.35"
 }
 
-fn promises_no_trace(tab: BrowserTab) -> Bool {
-  tab.has_text(css("main"), "as if this had never happened")
-}
-
 test "a withdrawal warns of an item that was dropped in an earlier one" {
   set_time_limit(120s)
   tab = open_tab("/policies/1001")
@@ -75,10 +72,7 @@ test "a withdrawal warns of an item that was dropped in an earlier one" {
   issue(tab)
   begin_change(tab, "Reinstated the policy", "2027-02-05")
   issue(tab)
-  begin_change(tab, "Got a new item", "2027-02-10")
-  tab.type("Item's name", "Piano")
-  tab.type("Kind", "Instrument")
-  tab.type("Value in dollars", "24000")
+  begin_adding(tab, "2027-02-10", "Piano", "Instrument", "24000")
   issue(tab)
   withdraw(tab, "Policy reinstated, from Feb 5, 2027")
   tab.click("Drop this change")
@@ -94,7 +88,8 @@ test "each change that fits again is named once the questions are settled, as th
   set_time_limit(120s)
   tab = open_tab("/policies/1001")
   begin_change(tab, "Canceled the policy", "2026-12-01")
-  for i in 1..=2 { tab.click(css("label:first-of-type [name=decision-{i}]")) }
+  answer(tab, "Engagement ring (Jewelry) added at $6,500", drop)
+  answer(tab, "Deductible set to $1,000", drop)
   issue(tab)
   begin_change(tab, "Reinstated the policy", "2027-02-15")
   expect warnings(tab) == []
@@ -113,21 +108,17 @@ test "each change that fits again is named once the questions are settled, as th
 test "a decision that's left is warned of first, and then what fits again, by date" {
   set_time_limit(120s)
   tab = open_tab("/policies/1001")
-  begin_change(tab, "Got a new item", "2027-02-20")
-  tab.type("Item's name", "Piano")
-  tab.type("Kind", "Instrument")
-  tab.type("Value in dollars", "24000")
+  begin_adding(tab, "2027-02-20", "Piano", "Instrument", "24000")
   issue(tab)
   begin_change(tab, "Canceled the policy", "2027-02-01")
   tab.click("Reinstate the policy that day, and keep it")
   issue(tab)
-  begin_change(tab, "An item's value changed", "2027-02-25")
-  tab.type("Item", "Cello")
+  begin_change(tab, "An item's value changed", "2027-02-25", item: "Cello")
   tab.type("Value in dollars", "15000")
   issue(tab)
   withdraw(tab, "Policy reinstated, from Feb 20, 2027")
-  tab.click(in_row("Piano (Instrument) added at $24,000", "Drop this change"))
-  tab.click(in_row("Cello revalued to $15,000", "Drop this change"))
+  answer(tab, "Piano (Instrument) added at $24,000", drop)
+  answer(tab, "Cello revalued to $15,000", drop)
   expect bill(tab)[1] == "Refund $513.40"
   issue(tab)
 
@@ -182,10 +173,7 @@ test "a change that was replaced, and not dropped, isn't warned of when it fits 
   tab.click("Revalue Gravel bike to $2,600 instead")
   expect bill(tab)[1] == "Refund $172.05"
   issue(tab)
-  begin_change(tab, "Got a new item", "2026-10-01")
-  tab.type("Item's name", "Road bike")
-  tab.type("Kind", "Bicycle")
-  tab.type("Value in dollars", "3200")
+  begin_adding(tab, "2026-10-01", "Road bike", "Bicycle", "3200")
   expect tab.count(css(".question")) == 0 and warnings(tab) == []
   expect bill(tab) == ["$771.30", "Charge $201.05"]
 }
@@ -214,13 +202,9 @@ test "a move that an earlier version dropped isn't warned of, and can be entered
 // Maya's own cello was entered twice. Withdrawing the second drops its new value for good.
 fn with_a_dropped_revaluation(name: Str) -> BrowserTab {
   tab = open_tab("/policies/1001")
-  begin_change(tab, "Got a new item", "2027-02-01")
-  tab.type("Item's name", name)
-  tab.type("Kind", "Instrument")
-  tab.type("Value in dollars", "12000")
+  begin_adding(tab, "2027-02-01", name, "Instrument", "12000")
   issue(tab)
-  begin_change(tab, "An item's value changed", "2027-02-10")
-  tab.type("Item", name)
+  begin_change(tab, "An item's value changed", "2027-02-10", item: name)
   tab.type("Value in dollars", "15000")
   issue(tab)
   withdraw(tab, "{name} (Instrument) added at $12,000, from Feb 1, 2027")

@@ -1,8 +1,10 @@
 // What can't be saved isn't done. These start from the examples.
 import json
 import test_tabs { BrowserTab, css, open_tab }
-import ../fixture { bill, correct, issue, open_with_saved, rows, withdraw }
 import ../saved { Saved }
+import ../testing/fixture { open_with_saved }
+import ../testing/readings { bill, rows, stored }
+import ../testing/steps { correct, issue, withdraw }
 
 with test_tabs
 
@@ -99,14 +101,12 @@ fn prepare(tab: BrowserTab, work: Work) {
 // An earlier version saved this, so the page can't put it back just as it is.
 const older_examples: Str = embed "issued/older_examples.json"
 
-fn stored(tab: BrowserTab) -> Saved { json.decode<Saved>(tab.stored(:unsent, "hindsight") else "") }
-
 test "any work that can't be saved is refused, and is done just once at the next try" {
   set_time_limit(120s)
   (work, other) = (each(Work.all), open_with_saved(older_examples, "/"))
   prepare(other, work)
   other.click(work.button)
-  expected = stored(other)
+  expected = json.decode<Saved>(stored(other))
   other.close()
   expect expected != json.decode<Saved>(older_examples)
 
@@ -119,7 +119,7 @@ test "any work that can't be saved is refused, and is done just once at the next
 
   tab.set_storage_full(false)
   tab.click(work.button)
-  expect stored(tab) == expected and backup_from(tab) == expected
+  expect json.decode<Saved>(stored(tab)) == expected and backup_from(tab) == expected
 }
 
 test "after any work has failed to save, the tab is as it was and follows the others" {
@@ -133,5 +133,5 @@ test "after any work has failed to save, the tab is as it was and follows the ot
 
   tab.set_storage_full(false)
   rename_tomas()
-  expect tab.is_visible("Tomás Vega") and backup_from(tab) == stored(tab)
+  expect tab.is_visible("Tomás Vega") and backup_from(tab) == json.decode<Saved>(stored(tab))
 }

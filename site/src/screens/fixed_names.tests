@@ -1,20 +1,17 @@
 // How a fixed name gets on with the rest of the page.
 import json
 import test_tabs { BrowserTab, css, open_tab, wait }
-import ../fixture {
-  bill, changed_twice, day, enter, fix_name, issue, open_with, open_with_saved, reasons, renewed,
-  rows, withdraw,
-}
 import ../rules/cover { max_name_length }
 import ../rules/name_fix { NameFix }
 import ../rules/samples { bike }
 import ../saved { Saved }
+import ../testing/fixture { changed_twice, day, enter, open_with, open_with_saved, renewed }
+import ../testing/readings { bill, lanes, reasons, rows }
+import ../testing/steps { answer, drop, fix_name, issue, withdraw }
 
 with test_tabs
 
 const older_backup: Str = embed "issued/brief.json"
-
-fn lanes(tab: BrowserTab) -> List<Text> { tab.texts(css(".bars .lane-label"))[2..] }
 
 test "a waiting call and a change that comes back both have the right name" {
   set_time_limit(120s)
@@ -55,8 +52,8 @@ test "the name of an item that could come back is refused, with the reason" {
   tab = open_tab("/policies/1001/enter")
   tab.type("What happened", "Canceled the policy")
   tab.type("Took effect on", "2026-12-01")
-  for i in 1..=2 { tab.click(css("label:first-of-type [name=decision-{i}]")) }
-
+  answer(tab, "Engagement ring (Jewelry) added at $6,500", drop)
+  answer(tab, "Deductible set to $1,000", drop)
   issue(tab)
   fix_name(tab, "Laptop", "engagement ring")
   expect tab.texts(css("[role=alert]")) == [

@@ -1,15 +1,13 @@
 // "As known then" gives each item one row and one lane, whatever has become of its name. These are
 // all on Maya's example policy, on March 1.
 import test_tabs { BrowserTab, css, open_tab }
-import ../fixture { begin_change, fix_name, issue, reasons, rows, withdraw }
+import ../testing/readings { lanes, reasons, rows }
+import ../testing/steps { begin_adding, begin_change, fix_name, issue, withdraw }
 
 with test_tabs
 
 fn add(tab: BrowserTab, name: Str, kind: Str, dollars: Str) {
-  begin_change(tab, "Got a new item", "2027-03-01")
-  tab.type("Item's name", name)
-  tab.type("Kind", kind)
-  tab.type("Value in dollars", dollars)
+  begin_adding(tab, "2027-03-01", name, kind, dollars)
   issue(tab)
 }
 
@@ -28,9 +26,9 @@ fn with_withdrawn(piano: Str) -> BrowserTab {
 // The rows of the items that these tests are about, each of which has to have a lane of its own.
 fn against(tab: BrowserTab, document: Int) -> List<Text> {
   tab.type("“Then” means", "Document {document}, of Mar 1, 2027")
-  (all, lanes) = (rows(tab, ".comparison"), tab.texts(css(".bars .lane-label"))[2..])
+  (all, labels) = (rows(tab, ".comparison"), lanes(tab))
   items = all[3..all.size - 2]
-  expect lanes.size == items.size and lanes.all(lane => items.any(row => row.starts_with(lane)))
+  expect labels.size == items.size and labels.all(lane => items.any(row => row.starts_with(lane)))
   items.filter(row => not ["Furniture", "Laptop", "Engagement"].any(it => row.starts_with(it)))
 }
 
@@ -65,8 +63,7 @@ test "an item isn't marked if it took the other's place on the day that it came"
   set_time_limit(120s)
   tab = open_tab("/policies/1001")
   add(tab, "Violoncello", "Instrument", "12000")
-  begin_change(tab, "Sold or lost an item", "2027-03-01")
-  tab.type("Item", "Cello")
+  begin_change(tab, "Sold or lost an item", "2027-03-01", item: "Cello")
   issue(tab)
   take_back(tab, "Cello removed")
   take_back(tab, "Violoncello (Instrument) added at $12,000")

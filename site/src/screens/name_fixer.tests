@@ -1,10 +1,9 @@
 // The owner's cases for fixing a name, with the owner's figures. These start from the examples.
 import test_tabs { BrowserTab, css, open_tab }
-import ../fixture { bill, fix_name, issue, restore, rows }
+import ../testing/readings { bill, lanes, rows, stored }
+import ../testing/steps { fix_name, issue, restore }
 
 with test_tabs
-
-fn lanes(tab: BrowserTab) -> List<Text> { tab.texts(css(".bars .lane-label"))[2..] }
 
 // Each row has the item, as it was known then and as it's known now.
 fn items_on(tab: BrowserTab, date: Str) -> List<Text> {
@@ -14,10 +13,6 @@ fn items_on(tab: BrowserTab, date: Str) -> List<Text> {
 }
 
 fn same(name: Str, cover: Str) -> Text { "{name} {cover} {cover}" }
-
-fn stored(tab: BrowserTab) -> Text {
-  tab.stored(:unsent, "hindsight") else panic("nothing's saved")
-}
 
 test "Maya's Cello is a Violoncello on every day, for nothing, and on her current schedule" {
   set_time_limit(120s)

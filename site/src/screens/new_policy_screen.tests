@@ -1,5 +1,6 @@
 import test_tabs { BrowserTab, css }
-import ../fixture { changed_twice, open_with, rows }
+import ../testing/fixture { changed_twice, open_with }
+import ../testing/readings { rows }
 
 with test_tabs
 

@@ -4,9 +4,9 @@
 // Never edit those files to get a test to pass, since customers hold documents with those words.
 import json
 import test_tabs { BrowserTab, css, open_blank_tab }
-import ../fixture { restore }
 import ../rules/document { Wording }
 import ../saved { Saved }
+import ../testing/steps { restore }
 
 with test_tabs
 

@@ -1,11 +1,12 @@
 import json
 import test_tabs { css }
-import ../fixture {
-  changed_twice, day, enter, moved_late, open_with, renewed, renewed_and_moved, rows,
-}
 import ../rules/register { Register }
 import ../rules/samples { dollar_a_day, year_2026 }
 import ../saved { Saved }
+import ../testing/fixture {
+  changed_twice, day, enter, moved_late, open_with, renewed, renewed_and_moved,
+}
+import ../testing/readings { rows }
 
 with test_tabs
 

@@ -1,5 +1,5 @@
 import test_tabs { css, open_tab }
-import ../fixture { changed_twice, open_with }
+import ../testing/fixture { changed_twice, open_with }
 
 with test_tabs
 

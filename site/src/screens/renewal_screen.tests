@@ -1,10 +1,11 @@
 import json
 import test_tabs { css, open_tab, wait }
-import ../fixture { changed_twice, day, enter, open_with, renew, renewed, rows }
 import ../rules/register { Register }
 import ../rules/samples { dollar_a_day }
 import ../rules/term { Term }
 import ../saved { Saved }
+import ../testing/fixture { changed_twice, day, enter, open_with, renew, renewed }
+import ../testing/readings { rows }
 
 with test_tabs
 

@@ -1,8 +1,10 @@
 // The owner's cases for renewing, with the owner's figures. These start from the examples.
 import json
 import test_tabs { BrowserTab, css, open_tab, wait }
-import ../fixture { correct, day, issue, restore, rows, withdraw }
 import ../saved { Saved }
+import ../testing/fixture { day }
+import ../testing/readings { rows }
+import ../testing/steps { answer, begin_change, correct, drop, issue, restore, withdraw }
 
 with test_tabs
 
@@ -23,13 +25,6 @@ fn renew(tab: BrowserTab, policy: Int) -> Text {
   charge = tab.texts(css(".total dd"))[0]
   issue(tab)
   charge
-}
-
-fn begin(tab: BrowserTab, policy: Int, sort: Str, date: Str, item: Str? = none) {
-  tab.visit("/policies/{policy}/enter")
-  tab.type("What happened", sort)
-  tab.type("Took effect on", date)
-  if item is some(name) { tab.type("Item", name) }
 }
 
 // Issues the change, and expects its document to end as the workbench did.
@@ -73,7 +68,7 @@ fn renew_maya(tab: BrowserTab) {
 }
 
 fn move_maya(tab: BrowserTab) {
-  begin(tab, maya, "Moved house", "2026-11-14")
+  begin_change(tab, "Moved house", "2026-11-14", policy: maya)
   tab.type("New address", "41 Canal Street")
   tab.type("Area", "City center")
   expect tab.texts(css(".steps .badge")) == ["New", "Replayed", "Replayed"]
@@ -115,11 +110,11 @@ test "selling the camera raises its revaluation in the next year, which can come
   set_time_limit(120s)
   tab = open_tab("/")
   expect renew(tab, tomas) == "$767.30"
-  begin(tab, tomas, "An item's value changed", "2027-08-10", item: "Camera")
+  begin_change(tab, "An item's value changed", "2027-08-10", item: "Camera", policy: tomas)
   tab.type("Value in dollars", "3000")
   expect_to_issue(tab, "Year 2 +$22.44 Net charge $22.44", "document 4")
 
-  begin(tab, tomas, "Sold or lost an item", "2027-02-01", item: "Camera")
+  begin_change(tab, "Sold or lost an item", "2027-02-01", item: "Camera", policy: tomas)
   expect tab.texts(css(".steps .badge")) == ["New", "Raised"]
     and tab.is_disabled("Issue document 6")
   tab.click("Put Camera (Electronics) back on that day, at $3,000")
@@ -139,21 +134,20 @@ test "Ingrid's cancellation carries on into her next year, until she's reinstate
   tab = open_tab("/")
   set_rate(tab, "Art", "12.00")
   expect renew(tab, ingrid) == "$2,100.98"
-  begin(tab, ingrid, "Sold or lost an item", "2027-10-01", item: "Piano")
+  begin_change(tab, "Sold or lost an item", "2027-10-01", item: "Piano", policy: ingrid)
   expect_to_issue(tab, "Year 2 −$455.40 Net refund $455.40", "document 5")
 
-  begin(tab, ingrid, "Canceled the policy", "2026-11-01")
-  expect tab.texts(css(".raised strong")) == ["Deductible set to $250", "Piano removed"]
-  for _ in 0..2 {
-    tab.click(css(".steps .raised:not(.raised ~ *) label", text: "Drop this change"))
-  }
+  begin_change(tab, "Canceled the policy", "2026-11-01", policy: ingrid)
+  raised = tab.texts(css(".raised strong"))
+  expect raised == ["Deductible set to $250", "Piano removed"]
+  for change in raised { answer(tab, change, drop) }
 
   net = "Year 1 −$1,115.22 Year 2 −$1,645.58 Net refund $2,760.80"
   expect_to_issue(tab, net, "documents 4 and 6")
   expect tab.has_text(css(".year:last-of-type"), "The policy starts this year canceled.")
   expect premiums(tab, ingrid)[..2] == ["$615.75", "$0.00"]
 
-  begin(tab, ingrid, "Reinstated the policy", "2027-07-01")
+  begin_change(tab, "Reinstated the policy", "2027-07-01", policy: ingrid)
   expect rows(tab, ".periods")[1] == "Jul 1, 2027 – May 31, 2028 336 $0.00 $1,831.70 +$1,681.57"
   expect_to_issue(tab, "Year 2 +$1,681.57 Net charge $1,681.57", "document 7")
   tab.visit("/policies/{ingrid}")
@@ -165,15 +159,15 @@ test "a move while she's canceled is free in both years, and prices her reinstat
   tab = open_tab("/")
   set_rate(tab, "Coast", "200")
   expect renew(tab, maya) == "$615.54"
-  begin(tab, maya, "Canceled the policy", "2027-08-01")
+  begin_change(tab, "Canceled the policy", "2027-08-01", policy: maya)
   expect_to_issue(tab, "Year 1 −$52.28 Year 2 −$615.54 Net refund $667.82", "documents 3 and 4")
 
-  begin(tab, maya, "Moved house", "2027-08-15")
+  begin_change(tab, "Moved house", "2027-08-15", policy: maya)
   tab.type("New address", "5 Quay Road")
   tab.type("Area", "Coast")
   expect_to_issue(tab, "Year 1 $0.00 Year 2 $0.00 Nothing to pay $0.00", "document 5")
 
-  begin(tab, maya, "Reinstated the policy", "2027-10-01")
+  begin_change(tab, "Reinstated the policy", "2027-10-01", policy: maya)
   expect_to_issue(tab, "Year 2 +$1,096.67 Net charge $1,096.67", "document 6")
   tab.visit("/policies/{maya}?day=2027-10-01")
   expect rows(tab, ".comparison").has("Yearly rate $1,194.58 $1,194.58")
@@ -185,9 +179,9 @@ test "a switch of rates ends with its year, and canceling from its first day ref
   set_rate(tab, "Bicycle", "70.00")
   expect renew(tab, tomas) == "$833.10"
   set_rate(tab, "Bicycle", "50.00")
-  begin(tab, tomas, "Switched to the current rates", "2027-02-01")
+  begin_change(tab, "Switched to the current rates", "2027-02-01", policy: tomas)
   expect_to_issue(tab, "Year 1 −$27.04 Year 2 $0.00 Net refund $27.04", "documents 3 and 4")
-  begin(tab, tomas, "Canceled the policy", "2027-07-01")
+  begin_change(tab, "Canceled the policy", "2027-07-01", policy: tomas)
   expect_to_issue(tab, "Year 2 −$833.10 Net refund $833.10", "document 5")
   expect premiums(tab, tomas)[..2] == ["$715.26", "$0.00"]
 }
@@ -214,7 +208,7 @@ test "a policy from February 29 is renewed four times, and one document covers a
 
   tab.click("Renew")
   expect tab.has_text(css(".alert"), "doesn't begin until Mar 1, 2028")
-  begin(tab, 1004, "An item's value changed", "2025-02-28", item: "Bicycle")
+  begin_change(tab, "An item's value changed", "2025-02-28", item: "Bicycle", policy: 1004)
   tab.type("Value in dollars", "2000")
   net =
     "Year 1 +$0.16 Year 2 +$60.00 Year 3 +$60.00 Year 4 +$60.00 Year 5 +$60.00 Net charge $240.16"
@@ -244,7 +238,7 @@ test "Ingrid is due from May 1 until she's renewed, though she has expired" {
 
 test "Ingrid isn't due, and can't be renewed, if she's canceled from her last day" {
   tab = open_tab("/")
-  begin(tab, ingrid, "Canceled the policy", "2027-05-31")
+  begin_change(tab, "Canceled the policy", "2027-05-31", policy: ingrid)
   issue(tab)
   may_1 = reopen_after(tab, 61)
   expect ingrids_badges(may_1) == ["In force"]

@@ -1,8 +1,8 @@
 // A restored backup can give a policy's number to another policy, even one with as many documents.
 import json
 import test_tabs { css, open_tab }
-import ../fixture { changed_twice, enter, moved_late, open_with }
 import ../saved { Saved }
+import ../testing/fixture { changed_twice, enter, moved_late, open_with }
 
 with test_tabs
 

@@ -1,10 +1,11 @@
 // A policy with ten years has to be readable on a phone and in print.
 import test_tabs { css }
-import ../fixture { day, enter, open_with, renew, rows }
 import ../rules/rates { Rates, max_value }
 import ../rules/register { Register }
 import ../rules/samples { city, dollar_a_day }
 import ../rules/term { Term }
+import ../testing/fixture { day, enter, open_with, renew }
+import ../testing/readings { rows }
 
 with test_tabs
 

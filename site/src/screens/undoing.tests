@@ -1,14 +1,14 @@
 // Taking a change back undoes the decisions that were made when it was entered. These start from
 // the examples.
 import test_tabs { BrowserTab, css, open_blank_tab, open_tab }
-import ../fixture { bill, correct, issue, reasons, rows, withdraw }
+import ../testing/readings { bill, reasons, rows }
+import ../testing/steps { answer, correct, drop, issue, reinstate, withdraw }
 
 with test_tabs
 
 const november_move = "Moved to 41 Canal Street, City center, from Nov 14, 2026"
 const bike_sold = "Road bike removed, from Sep 3, 2026"
 const november_cancellation = "Policy canceled, from Nov 1, 2026"
-const drop = "Drop this change"
 const put_back = "Put Road bike (Bicycle) back on that day, at $2,600"
 const revalue_other = "Revalue Gravel bike to $2,600 instead"
 
@@ -199,8 +199,8 @@ test "an item that comes back isn't insured twice under other capitals" {
   tab = open_tab("/policies/1001/enter")
   tab.type("What happened", "Canceled the policy")
   tab.type("Took effect on", "2026-12-01")
-  tab.click(css(".steps li:nth-child(2) label", text: drop))
-  tab.click(css(".raised label", text: "Reinstate the policy that day, and keep it"))
+  answer(tab, "Engagement ring (Jewelry) added at $6,500", drop)
+  answer(tab, "Deductible set to $1,000", reinstate)
   issue(tab)
   tab.click("Enter a change")
   tab.type("What happened", "Got a new item")

@@ -1,7 +1,9 @@
 // The replay warns of a decision that's left in place, and of a change that comes back without the
 // one that led to it. These start from the examples.
 import test_tabs { BrowserTab, css, open_tab }
-import ../fixture { bill, correct, issue, open_with_saved, reasons, withdraw }
+import ../testing/fixture { open_with_saved }
+import ../testing/readings { bill, promises_no_trace, reasons, warnings }
+import ../testing/steps { correct, issue, withdraw }
 
 with test_tabs
 
@@ -14,12 +16,6 @@ const stays_out =
   "The decision about “{road_bike_revalued}” is left as it is, and that change stays out."
 
 const comes_back = "“{gravel_bike_revalued}” comes back, but it was put in because of “{road_bike_sold}”, which is no longer there."
-
-fn warnings(tab: BrowserTab) -> List<Text> { tab.texts(css("#replay .alert")) }
-
-fn promises_no_trace(tab: BrowserTab) -> Bool {
-  tab.has_text(css("main"), "as if this had never happened")
-}
 
 // Road bike's sale hands its revaluation to Gravel bike, whose own sale then drops it.
 fn after_the_two_sales() -> BrowserTab {

@@ -1,7 +1,8 @@
 // A new document names each item's kind and each rate that's switched to, and an older one keeps
 // its wording. These start from the examples.
 import test_tabs { BrowserTab, css, open_tab }
-import ../fixture { bill, correct, issue, reasons, restore }
+import ../testing/readings { bill, reasons }
+import ../testing/steps { correct, issue, restore }
 
 with test_tabs
 

@@ -1,21 +1,17 @@
 import json
 import test_tabs { BrowserTab, open_blank_tab, open_tab }
-import ../fixture { changed_twice, open_with, rows }
 import ../rules/register { Register }
 import ../saved { Saved }
+import ../testing/fixture { changed_twice, open_with }
+import ../testing/readings { rows }
+import ../testing/steps { issue_a_move }
 
 with test_tabs
-
-fn issue_a_move(tab: BrowserTab) {
-  tab.click("Enter a change")
-  tab.type("New address", "2 Oak Street")
-  tab.click("Issue document 4")
-}
 
 // A test can't kill the browser, so this looks in the one area that outlasts that.
 test "an issued document is saved where a crash can't take it" {
   tab = open_with(changed_twice(), "/policies/1001")
-  issue_a_move(tab)
+  issue_a_move(tab, 4)
   expect tab.stored(:unsent, "hindsight")?.contains("2 Oak Street") == true
 }
 
@@ -30,7 +26,7 @@ test "a register that an earlier version saved is moved there, and only once" {
   tab.visit("/policies/1001")
   expect tab.stored(:unsent, "hindsight") == json.encode(Saved { register: changed_twice() })
   expect tab.stored(:local, "hindsight") is none
-  issue_a_move(tab)
+  issue_a_move(tab, 4)
 
   // A tab that still has the earlier version may save again.
   tab.store(:local, "hindsight", json.encode(Saved { register: Register() }))

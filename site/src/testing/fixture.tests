@@ -1,15 +1,15 @@
 // A register for the page tests, whose figures are easy to work out by hand. In a test, today is
 // March 1, 2027.
 import json
-import test_tabs { BrowserTab, css, open_tab }
+import test_tabs { BrowserTab, open_tab }
 import time
-import ./rules/cover { Edit }
-import ./rules/rates { Rates }
-import ./rules/register { Register }
-import ./rules/request { Request }
-import ./rules/samples { change, city, dollar_a_day }
-import ./rules/term { Day, Term }
-import ./saved { Saved }
+import ../rules/cover { Edit }
+import ../rules/rates { Rates }
+import ../rules/register { Register }
+import ../rules/request { Request }
+import ../rules/samples { change, city, dollar_a_day }
+import ../rules/term { Day, Term }
+import ../saved { Saved }
 
 pub fn day(text: Str) -> Day {
   (time.Date.parse(text) else panic("that isn't a date")).day_number()
@@ -70,53 +70,4 @@ pub fn open_with_saved(text: Str, address: Str) -> BrowserTab {
   tab.store(:unsent, "hindsight", text)
   tab.visit(address)
   tab
-}
-
-pub fn rows(tab: BrowserTab, table: Str) -> List<Text> { tab.texts(css("{table} tbody tr")) }
-
-pub fn choose_backup(tab: BrowserTab, text: Str) {
-  tab.add_file("backup.json", "application/json", text.bytes)
-  tab.type(css("input[type=file]"), "backup.json")
-}
-
-pub fn issue(tab: BrowserTab) { tab.click(css(".bill button")) }
-
-pub fn withdraw(tab: BrowserTab, change: Str) {
-  tab.click("Alter “{change}”")
-  tab.click("Withdraw…")
-}
-
-pub fn correct(tab: BrowserTab, change: Str, field: Str, value: Str) {
-  tab.click("Alter “{change}”")
-  tab.click("Correct…")
-  tab.type(field, value)
-}
-
-pub fn fix_name(tab: BrowserTab, wrong: Str, right: Str) {
-  tab.type("Item", wrong)
-  tab.click("Fix the name")
-  tab.type("Item's name", right)
-  tab.click("Confirm")
-}
-
-// The premium, and then the charge or the refund.
-pub fn bill(tab: BrowserTab) -> List<Text> {
-  [tab.texts(css(".settlement dd"))[0]] + tab.texts(css(".settlement .total"))
-}
-
-pub fn reasons(tab: BrowserTab, policy: Int, document: Int) -> List<Text> {
-  tab.visit("/policies/{policy}/documents/{document}")
-  tab.texts(css(".reasons li"))
-}
-
-pub fn restore(tab: BrowserTab, backup: Str) {
-  choose_backup(tab, backup)
-  tab.click("Replace the register")
-}
-
-// Fills in the start of the form, from a policy's page.
-pub fn begin_change(tab: BrowserTab, happening: Str, effective: Str) {
-  tab.click("Enter a change")
-  tab.type("What happened", happening)
-  tab.type("Took effect on", effective)
 }
