@@ -1,5 +1,6 @@
 // A customer can move or change her name while her policy is canceled.
 import test_tabs { BrowserTab, css, open_tab }
+import ../testing/archive { dropped_move, dropped_move_text }
 import ../testing/readings { bill, rows }
 import ../testing/steps { answer, begin_change, drop, issue, restore, withdraw }
 
@@ -50,14 +51,10 @@ test "a backdated cancellation's refund goes to where she lives now, and she can
   expect rows(tab, ".comparison").has("Yearly rate $929.15 $929.15")
 }
 
-// The page saved these while a cancellation still raised a move. Maya's dropped hers.
-const older_backup: Str = embed "issued/dropped_move.json"
-const older_refund: Str = embed "issued/dropped_move.txt"
-
 test "an earlier decision to drop a move stands, and is undone as before" {
   set_time_limit(120s)
   tab = open_tab("/")
-  restore(tab, older_backup)
+  restore(tab, dropped_move)
   expect addressee(tab, 5) == "Maya Okafor 8 Linden Avenue"
   withdraw(tab, "Policy canceled, from Nov 1, 2026")
   expect tab.count(css(".steps .badge", text: "Brought back")) == 3
@@ -65,5 +62,5 @@ test "an earlier decision to drop a move stands, and is undone as before" {
   expect bill(tab) == ["$800.21", "Charge $703.70"]
   issue(tab)
   tab.visit("/policies/1001/documents/5")
-  expect tab.texts(css(".paper")) == [older_refund.trim()]
+  expect tab.texts(css(".paper")) == [dropped_move_text.trim()]
 }

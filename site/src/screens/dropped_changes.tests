@@ -1,5 +1,6 @@
 // The replay warns of a dropped change that fits again. These start from the examples.
 import test_tabs { BrowserTab, css, open_tab }
+import ../testing/archive { dropped_deductible, dropped_move }
 import ../testing/readings { bill, promises_no_trace, warnings }
 import ../testing/steps {
   answer, begin_adding, begin_change, correct, drop, issue, restore, withdraw,
@@ -38,14 +39,11 @@ test "a reinstatement warns of the cancellation that a gap in cover made her dro
   expect bill(tab) == ["$434.59", "Refund $155.15"] and warnings(tab) == []
 }
 
-// The page saved this before it gave these warnings. October's deductible dropped January's.
-const older_backup: Str = embed "issued/dropped_deductible.json"
-
 test "a dropped deductible is warned of unless it's brought back, in an older register too" {
   set_time_limit(120s)
   tab = open_tab("/")
   if each(true, false) {
-    restore(tab, older_backup)
+    restore(tab, dropped_deductible)
     tab.click("Maya Okafor")
   } else {
     tab.click("Maya Okafor")
@@ -178,12 +176,10 @@ test "a change that was replaced, and not dropped, isn't warned of when it fits 
   expect bill(tab) == ["$771.30", "Charge $201.05"]
 }
 
-const with_a_dropped_move: Str = embed "issued/dropped_move.json"
-
 test "a move that an earlier version dropped isn't warned of, and can be entered again" {
   set_time_limit(120s)
   tab = open_tab("/")
-  restore(tab, with_a_dropped_move)
+  restore(tab, dropped_move)
   tab.click("Maya Okafor")
   begin_change(tab, "Reinstated the policy", "2026-11-10")
   expect warnings(tab) == [

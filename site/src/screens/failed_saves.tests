@@ -2,6 +2,7 @@
 import json
 import test_tabs { BrowserTab, css, open_tab }
 import ../saved { Saved }
+import ../testing/archive { older_examples }
 import ../testing/fixture { open_with_saved }
 import ../testing/readings { bill, rows, stored }
 import ../testing/steps { correct, issue, withdraw }
@@ -98,9 +99,7 @@ fn prepare(tab: BrowserTab, work: Work) {
   }
 }
 
-// An earlier version saved this, so the page can't put it back just as it is.
-const older_examples: Str = embed "issued/older_examples.json"
-
+// An earlier version saved `older_examples`, so the page can't put that back just as it is.
 test "any work that can't be saved is refused, and is done just once at the next try" {
   set_time_limit(120s)
   (work, other) = (each(Work.all), open_with_saved(older_examples, "/"))

@@ -5,13 +5,12 @@ import ../rules/cover { max_name_length }
 import ../rules/name_fix { NameFix }
 import ../rules/samples { bike }
 import ../saved { Saved }
+import ../testing/archive { brief_backup }
 import ../testing/fixture { changed_twice, day, enter, open_with, open_with_saved, renewed }
 import ../testing/readings { bill, lanes, reasons, rows }
 import ../testing/steps { answer, drop, fix_name, issue, withdraw }
 
 with test_tabs
-
-const older_backup: Str = embed "issued/brief.json"
 
 test "a waiting call and a change that comes back both have the right name" {
   set_time_limit(120s)
@@ -74,7 +73,7 @@ test "just the items of the year shown are offered, and a year may have none" {
 test "a name is fixed on an expired policy that an earlier version of the page saved" {
   set_time_limit(120s)
   wait(800 * 24h)
-  tab = open_with_saved(older_backup, "/policies/1001")
+  tab = open_with_saved(brief_backup, "/policies/1001")
   (titles, totals) = (tab.texts(css(".ledger .row-link")), tab.texts(css(".totals")))
   wrong = lanes(tab)[0]
   expect tab.is_visible("Expired")

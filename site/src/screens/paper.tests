@@ -1,23 +1,16 @@
-// An issued document reads word for word as it did when it was issued. Each .json in issued/ is a
-// backup that the page saved, and a .txt beside it is how its documents read then.
-//
-// Never edit those files to get a test to pass, since customers hold documents with those words.
+// An issued document reads word for word as it did when it was issued. This goes through the
+// backups in testing/archive.tests that have the text of all their documents.
 import json
 import test_tabs { BrowserTab, css, open_blank_tab }
 import ../rules/document { Wording }
 import ../saved { Saved }
+import ../testing/archive {
+  brief_backup, brief_text, detailed_backup, detailed_text, fixed_backup, fixed_text,
+  renewed_backup, renewed_text,
+}
 import ../testing/steps { restore }
 
 with test_tabs
-
-const brief_backup: Str = embed "issued/brief.json"
-const brief_text: Str = embed "issued/brief.txt"
-const detailed_backup: Str = embed "issued/detailed.json"
-const detailed_text: Str = embed "issued/detailed.txt"
-const renewed_backup: Str = embed "issued/renewed.json"
-const renewed_text: Str = embed "issued/renewed.txt"
-const fixed_backup: Str = embed "issued/fixed.json"
-const fixed_text: Str = embed "issued/fixed.txt"
 
 // A new wording needs a backup of its own, with every sort of change, reason, decision and bill.
 fn backup_and_text(wording: Wording) -> (Text, Text) {

@@ -2,6 +2,7 @@
 import json
 import test_tabs { BrowserTab, css, open_tab, wait }
 import ../saved { Saved }
+import ../testing/archive { before_renewals, before_renewals_text }
 import ../testing/fixture { day }
 import ../testing/readings { rows }
 import ../testing/steps { answer, begin_change, correct, drop, issue, restore, withdraw }
@@ -248,10 +249,6 @@ test "Ingrid isn't due, and can't be renewed, if she's canceled from her last da
   expect june_15.has_text(css(".alert"), "canceled on its last day, May 31, 2027")
 }
 
-// The page saved this before it could renew, and the text is how Maya's documents read then.
-const older_backup: Str = embed "issued/before_renewals.json"
-const older_text: Str = embed "issued/before_renewals.txt"
-
 fn mayas_papers(tab: BrowserTab, count: Size) -> List<Text> {
   var papers = List<Text>()
   for number in 1..=count {
@@ -265,12 +262,12 @@ fn mayas_papers(tab: BrowserTab, count: Size) -> List<Text> {
 test "an older backup is renewed with the same figures, and no document's words alter" {
   set_time_limit(120s)
   tab = open_tab("/")
-  restore(tab, older_backup)
+  restore(tab, before_renewals)
   renew_maya(tab)
   as_renewed = mayas_papers(tab, 4)
   move_maya(tab)
   papers = mayas_papers(tab, 6)
-  expect papers[..3].join("\n") == older_text.trim() and papers[..4] == as_renewed
+  expect papers[..3].join("\n") == before_renewals_text.trim() and papers[..4] == as_renewed
   tab.reload()
   expect mayas_papers(tab, 6) == papers
 
@@ -286,7 +283,7 @@ test "if another tab renews Maya, a change isn't issued until the new year's fig
   tab = open_tab("/policies/{maya}/enter?from_report=true")
   expect tab.texts(css(".total")) == ["Charge $186.86"]
 
-  var saved = json.decode<Saved>(older_backup)
+  var saved = json.decode<Saved>(before_renewals)
   (seen, rates) = (copy saved.register.policies[0], copy saved.register.rates)
   saved.register.renew(maya, seen, rates, day("2027-03-01"))
   tab.store(:unsent, "hindsight", json.encode(saved), is_heard: is_heard)

@@ -1,6 +1,7 @@
 // Taking a change back undoes the decisions that were made when it was entered. These start from
 // the examples.
 import test_tabs { BrowserTab, css, open_blank_tab, open_tab }
+import ../testing/archive { saved_before_undoing }
 import ../testing/readings { bill, reasons, rows }
 import ../testing/steps { answer, correct, drop, issue, reinstate, withdraw }
 
@@ -172,11 +173,6 @@ test "a decision is left as it is once what it put in has been corrected" {
   expect tab.texts(css(".changes strong"))
     == ["Gravel bike (Bicycle) added at $2,100", "Gravel bike revalued to $2,400"]
 }
-
-// The page saved this before it undid decisions. Ana's bike was sold, which dropped its
-// revaluation, and correcting the sale's date left that dropped. Then a cancellation dropped her
-// deductible.
-const saved_before_undoing: Str = embed "saved_before_undoing.json"
 
 test "a decision that was saved by the earlier page is undone, and its documents read the same" {
   tab = open_blank_tab()

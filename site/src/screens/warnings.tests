@@ -1,6 +1,7 @@
 // The replay warns of a decision that's left in place, and of a change that comes back without the
 // one that led to it. These start from the examples.
 import test_tabs { BrowserTab, css, open_tab }
+import ../testing/archive { brief_backup }
 import ../testing/fixture { open_with_saved }
 import ../testing/readings { bill, promises_no_trace, reasons, warnings }
 import ../testing/steps { correct, issue, withdraw }
@@ -94,10 +95,8 @@ test "a warning doesn't say that a change stays out if the decision kept it" {
   expect not promises_no_trace(tab)
 }
 
-// The page saved this before it gave warnings. Bo's cancellation dropped his new name, and kept his
-// move with a reinstatement, which an earlier reinstatement then dropped.
-const older_register: Str = embed "issued/brief.json"
-
+// `brief_backup` is from before there were warnings. Bo's cancellation dropped his new name, and
+// kept his move with a reinstatement, which an earlier reinstatement then dropped.
 const bo_canceled = "Policy canceled, from May 15, 2026"
 const bo_reinstated = "Policy reinstated, from Jun 20, 2026"
 
@@ -107,7 +106,7 @@ const move_is_left =
 const reinstatement_comes_back = "“Policy reinstated, from Jul 14, 2026” comes back, but it was put in because of “{bo_canceled}”, which is no longer there."
 
 test "decisions in an older register get the same warnings" {
-  tab = open_with_saved(older_register, "/policies/1002")
+  tab = open_with_saved(brief_backup, "/policies/1002")
   correct(tab, bo_canceled, "Took effect on", "2026-06-10")
   expect warnings(tab) == [move_is_left]
   issue(tab)
@@ -116,7 +115,7 @@ test "decisions in an older register get the same warnings" {
 }
 
 test "so do decisions that can't be undone, because a backup was edited" {
-  edited = older_register.replace(`"objection":"policy_canceled"`, `"objection":"item_gone"`)
+  edited = brief_backup.replace(`"objection":"policy_canceled"`, `"objection":"item_gone"`)
   doubt =
     "Document 5's reasons don't account for its history, so no decision up to it will be undone."
   tab = open_with_saved(edited, "/policies/1002")
@@ -140,7 +139,7 @@ test "so do decisions that can't be undone, because a backup was edited" {
 }
 
 test "a warning fits a phone, however long the name in it" {
-  tab = open_with_saved(older_register.replace("Mill Farm", "W".repeat(60)), "/")
+  tab = open_with_saved(brief_backup.replace("Mill Farm", "W".repeat(60)), "/")
   tab.resize(360, 740)
   tab.visit("/policies/1002/withdraw/6/0")
   expect warnings(tab).size == 1 and not tab.overflows_horizontally(css("html, .alert"))

@@ -1,6 +1,7 @@
 // A new document names each item's kind and each rate that's switched to, and an older one keeps
 // its wording. These start from the examples.
 import test_tabs { BrowserTab, css, open_tab }
+import ../testing/archive { older_examples }
 import ../testing/readings { bill, reasons }
 import ../testing/steps { correct, issue, restore }
 
@@ -83,9 +84,6 @@ test "each switch names the rates that differ from the opening ones, or says tha
   expect switches(tab.texts(css(".history dt"))) == [november, february]
   expect reasons(tab, 1002, 6) == ["Entered: {april}, from Apr 1, 2027."]
 }
-
-// The page saved this before documents named kinds and rates.
-const older_examples: Str = embed "issued/older_examples.json"
 
 fn expect_each_its_own_wording(tab: BrowserTab) {
   tab.visit("/policies/1001")
