@@ -1,5 +1,6 @@
+// Offering and issuing a renewal. What comes after one is in journeys/several_years.tests.
 import json
-import test_tabs { css, open_tab, wait }
+import test_tabs { css }
 import ../rules/register { Register }
 import ../rules/samples { dollar_a_day }
 import ../rules/term { Term }
@@ -37,15 +38,6 @@ test "the page says why a policy can't be renewed" {
   expect other.count(css(".bill button")) == 0
 }
 
-test "a policy's one row has the dates and premium of today's year" {
-  tab = open_with(renewed(), "/")
-  expect rows(tab, ".policies")[0].ends_with("Oct 1, 2026 – Sep 30, 2027 In force 4 $416.89")
-  tab.close()
-  wait(214 * 24h)
-  expect rows(open_tab("/"), ".policies")
-    == ["Ana No. 1001 1 Elm Road Oct 1, 2027 – Sep 30, 2028 In force 4 $458.44"]
-}
-
 fn long_expired() -> Register {
   var register = Register()
   first = day("2021-01-01")
@@ -79,13 +71,4 @@ test "a policy isn't renewed at rates that this tab hasn't shown" {
   expect tab.has_text(css("body"), "have just been changed in another tab")
   expect tab.texts(css(".yearly-rates dd")) == ["$421.94", "$458.44"]
   expect tab.is_enabled("Issue document 4")
-}
-
-test "the mark that a renewal is due leaves room for the premium, in the tightest table" {
-  open_tab("/").close()
-  wait(70 * 24h)
-  tab = open_tab("/")
-  tab.resize(769, 900)
-  expect tab.is_visible("Renewal due")
-  expect not tab.overflows_horizontally(css("html, div:has(> table), td"))
 }

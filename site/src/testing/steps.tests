@@ -55,6 +55,15 @@ pub fn issue_a_move(tab: BrowserTab, document: Int) {
   tab.click("Issue document {document}")
 }
 
+// This starts from anywhere, and returns what it charged.
+pub fn issue_a_renewal(tab: BrowserTab, policy: Int) -> Text {
+  tab.visit("/policies/{policy}")
+  tab.click("Renew")
+  charge = tab.texts(css(".total dd"))[0]
+  issue(tab)
+  charge
+}
+
 pub fn fix_name(tab: BrowserTab, wrong: Str, right: Str) {
   tab.type("Item", wrong)
   tab.click("Fix the name")

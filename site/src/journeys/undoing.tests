@@ -207,17 +207,3 @@ test "an item that comes back isn't insured twice under other capitals" {
   withdraw(tab, "Policy canceled, from Dec 1, 2026")
   expect tab.texts(css(".question label")) == [drop, "Revalue Engagement ring to $7,000 instead"]
 }
-
-test "if a saved document's reasons were edited, withdrawing says that decisions are left" {
-  tab = open_blank_tab()
-  edited = saved_before_undoing.replace(`"objection":"policy_canceled"`, `"objection":"no_effect"`)
-  tab.store(:local, "hindsight", edited)
-  tab.visit("/policies/1001")
-  withdraw(tab, "Policy canceled, from Dec 15, 2026")
-  expect tab.texts(css(".alert")) == [
-    "Document 6's reasons don't account for its history, so no decision up to it will be undone.",
-    "The decision about “Deductible set to $1,000, from Jan 1, 2027” is left as it is, and that change stays out.",
-    "“Deductible set to $1,000, from Jan 1, 2027” was dropped earlier, and fits again after this. It stays out unless you enter it again.",
-  ]
-  expect tab.texts(css(".steps .badge")) == ["Withdrawn"]
-}

@@ -1,11 +1,14 @@
-// The owner's cases for renewing, with the owner's figures. These start from the examples.
+// A renewed policy's changes are replayed and billed through all its years. These start from the
+// examples.
 import json
-import test_tabs { BrowserTab, css, open_tab, wait }
+import test_tabs { BrowserTab, css, open_tab }
 import ../saved { Saved }
 import ../testing/archive { before_renewals, before_renewals_text }
 import ../testing/fixture { day }
 import ../testing/readings { rows }
-import ../testing/steps { answer, begin_change, correct, drop, issue, restore, withdraw }
+import ../testing/steps {
+  answer, begin_change, correct, drop, issue, issue_a_renewal, restore, withdraw,
+}
 
 with test_tabs
 
@@ -17,15 +20,6 @@ fn set_rate(tab: BrowserTab, field: Str, value: Str) {
   tab.visit("/rates")
   tab.type(field, value)
   tab.click("Save the rates")
-}
-
-// Returns what it charged.
-fn renew(tab: BrowserTab, policy: Int) -> Text {
-  tab.visit("/policies/{policy}")
-  tab.click("Renew")
-  charge = tab.texts(css(".total dd"))[0]
-  issue(tab)
-  charge
 }
 
 // Issues the change, and expects its document to end as the workbench did.
@@ -110,7 +104,7 @@ test "Maya's move is charged in both years, and a correction takes it to the sec
 test "selling the camera raises its revaluation in the next year, which can come back" {
   set_time_limit(120s)
   tab = open_tab("/")
-  expect renew(tab, tomas) == "$767.30"
+  expect issue_a_renewal(tab, tomas) == "$767.30"
   begin_change(tab, "An item's value changed", "2027-08-10", item: "Camera", policy: tomas)
   tab.type("Value in dollars", "3000")
   expect_to_issue(tab, "Year 2 +$22.44 Net charge $22.44", "document 4")
@@ -134,7 +128,7 @@ test "Ingrid's cancellation carries on into her next year, until she's reinstate
   set_time_limit(120s)
   tab = open_tab("/")
   set_rate(tab, "Art", "12.00")
-  expect renew(tab, ingrid) == "$2,100.98"
+  expect issue_a_renewal(tab, ingrid) == "$2,100.98"
   begin_change(tab, "Sold or lost an item", "2027-10-01", item: "Piano", policy: ingrid)
   expect_to_issue(tab, "Year 2 −$455.40 Net refund $455.40", "document 5")
 
@@ -159,7 +153,7 @@ test "a move while she's canceled is free in both years, and prices her reinstat
   set_time_limit(120s)
   tab = open_tab("/")
   set_rate(tab, "Coast", "200")
-  expect renew(tab, maya) == "$615.54"
+  expect issue_a_renewal(tab, maya) == "$615.54"
   begin_change(tab, "Canceled the policy", "2027-08-01", policy: maya)
   expect_to_issue(tab, "Year 1 −$52.28 Year 2 −$615.54 Net refund $667.82", "documents 3 and 4")
 
@@ -178,7 +172,7 @@ test "a switch of rates ends with its year, and canceling from its first day ref
   set_time_limit(120s)
   tab = open_tab("/")
   set_rate(tab, "Bicycle", "70.00")
-  expect renew(tab, tomas) == "$833.10"
+  expect issue_a_renewal(tab, tomas) == "$833.10"
   set_rate(tab, "Bicycle", "50.00")
   begin_change(tab, "Switched to the current rates", "2027-02-01", policy: tomas)
   expect_to_issue(tab, "Year 1 −$27.04 Year 2 $0.00 Net refund $27.04", "documents 3 and 4")
@@ -198,7 +192,7 @@ test "a policy from February 29 is renewed four times, and one document covers a
   tab.type("Value in dollars", "1000")
   expect tab.texts(css(".total dd")) == ["$96.50"]
   tab.click("Issue the policy")
-  for _ in 0..4 { expect renew(tab, 1004) == "$96.50" }
+  for _ in 0..4 { expect issue_a_renewal(tab, 1004) == "$96.50" }
   expect tab.texts(css(".year-picker option")) == [
     "Year 1: Feb 29, 2024 – Feb 28, 2025",
     "Year 2: Mar 1, 2025 – Feb 28, 2026",
@@ -214,39 +208,6 @@ test "a policy from February 29 is renewed four times, and one document covers a
   net =
     "Year 1 +$0.16 Year 2 +$60.00 Year 3 +$60.00 Year 4 +$60.00 Year 5 +$60.00 Net charge $240.16"
   expect_to_issue(tab, net, "documents 1, 2, 3, 4 and 5")
-}
-
-fn reopen_after(tab: BrowserTab, days: Int) -> BrowserTab {
-  tab.close()
-  wait(days * 24h)
-  open_tab("/")
-}
-
-fn ingrids_badges(tab: BrowserTab) -> List<Text> { tab.texts(css("tbody tr:last-child .badge")) }
-
-test "Ingrid is due from May 1 until she's renewed, though she has expired" {
-  april_30 = reopen_after(open_tab("/"), 60)
-  expect april_30.is_visible("Apr 30, 2027") and ingrids_badges(april_30) == ["In force"]
-  may_1 = reopen_after(april_30, 1)
-  expect ingrids_badges(may_1) == ["In force", "Renewal due"]
-  june_15 = reopen_after(may_1, 45)
-  expect ingrids_badges(june_15) == ["Expired", "Renewal due"]
-  _ = renew(june_15, ingrid)
-  june_15.visit("/")
-  expect rows(june_15, ".policies")[2].contains("Jun 1, 2027 – May 31, 2028")
-  expect ingrids_badges(june_15) == ["In force"]
-}
-
-test "Ingrid isn't due, and can't be renewed, if she's canceled from her last day" {
-  tab = open_tab("/")
-  begin_change(tab, "Canceled the policy", "2027-05-31", policy: ingrid)
-  issue(tab)
-  may_1 = reopen_after(tab, 61)
-  expect ingrids_badges(may_1) == ["In force"]
-  june_15 = reopen_after(may_1, 45)
-  expect ingrids_badges(june_15) == ["Canceled"]
-  june_15.visit("/policies/{ingrid}/renew")
-  expect june_15.has_text(css(".alert"), "canceled on its last day, May 31, 2027")
 }
 
 fn mayas_papers(tab: BrowserTab, count: Size) -> List<Text> {

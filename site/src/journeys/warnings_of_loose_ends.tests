@@ -1,10 +1,10 @@
 // The replay warns of a decision that's left in place, and of a change that comes back without the
 // one that led to it. These start from the examples.
-import test_tabs { BrowserTab, css, open_tab }
-import ../testing/archive { brief_backup }
+import test_tabs { BrowserTab, css, open_blank_tab, open_tab }
+import ../testing/archive { brief_backup, saved_before_undoing }
 import ../testing/fixture { open_with_saved }
 import ../testing/readings { bill, promises_no_trace, reasons, warnings }
-import ../testing/steps { correct, issue, withdraw }
+import ../testing/steps { begin_adding, begin_change, correct, fix_name, issue, withdraw }
 
 with test_tabs
 
@@ -95,6 +95,24 @@ test "a warning doesn't say that a change stays out if the decision kept it" {
   expect not promises_no_trace(tab)
 }
 
+test "a warning doesn't give a withdrawn item the name of one that had its name for a while" {
+  set_time_limit(120s)
+  tab = open_tab("/policies/1001")
+  begin_adding(tab, "2027-03-01", "Piano", "Instrument", "24000")
+  issue(tab)
+  begin_change(tab, "Canceled the policy", "2027-02-01")
+  tab.click("Reinstate the policy that day, and keep it")
+  issue(tab)
+  withdraw(tab, "Piano (Instrument) added at $24,000, from Mar 1, 2027")
+  issue(tab)
+  fix_name(tab, "Cello", "Piano")
+  fix_name(tab, "Piano", "Cello")
+  withdraw(tab, "Policy canceled, from Feb 1, 2027")
+  expect warnings(tab) == [
+    "The decision about “Piano (Instrument) added at $24,000, from Mar 1, 2027” is left as it is, and that change stays out.",
+  ]
+}
+
 // `brief_backup` is from before there were warnings. Bo's cancellation dropped his new name, and
 // kept his move with a reinstatement, which an earlier reinstatement then dropped.
 const bo_canceled = "Policy canceled, from May 15, 2026"
@@ -136,6 +154,20 @@ test "so do decisions that can't be undone, because a backup was edited" {
   issue(tab)
   withdraw(tab, bo_reinstated)
   expect warnings(tab) == [doubt, reinstatement_comes_back]
+}
+
+test "if a saved document's reasons were edited, withdrawing says that decisions are left" {
+  tab = open_blank_tab()
+  edited = saved_before_undoing.replace(`"objection":"policy_canceled"`, `"objection":"no_effect"`)
+  tab.store(:local, "hindsight", edited)
+  tab.visit("/policies/1001")
+  withdraw(tab, "Policy canceled, from Dec 15, 2026")
+  expect warnings(tab) == [
+    "Document 6's reasons don't account for its history, so no decision up to it will be undone.",
+    "The decision about “Deductible set to $1,000, from Jan 1, 2027” is left as it is, and that change stays out.",
+    "“Deductible set to $1,000, from Jan 1, 2027” was dropped earlier, and fits again after this. It stays out unless you enter it again.",
+  ]
+  expect tab.texts(css(".steps .badge")) == ["Withdrawn"]
 }
 
 test "a warning fits a phone, however long the name in it" {
