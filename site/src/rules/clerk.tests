@@ -3,8 +3,9 @@ import ./choices { choices_for }
 import ./cover { Edit, Name }
 import ./name_fix { NameFix }
 import ./policy { Policy }
-import ./replay { Answers, replay }
+import ./replay { Answers, Decision, Step, replay }
 import ./request { Request }
+import ./retrace { Retraced }
 import ./samples { change, dollar_a_day, on, year_2026 }
 import ./term { Day }
 
@@ -13,19 +14,52 @@ pub const drop = 0
 pub const keep = 1
 pub const revalue_other = 2
 
-// Gives each question that the request raises the next of the answers.
-fn issue(edit policy: Policy, request: Request, answers: [Int]) {
-  history = copy policy.latest().history
-  lines = request.line_up(history, policy.trail())
-  var decisions: Answers = Map()
-  for answer in answers {
-    step = replay(history, lines, decisions).steps.first_where(it => it.verdict is :raised(_))
-      else panic("nothing was raised")
-    decisions[step.id] =
-      choices_for(step, policy.retraced().kinds, policy.documents.size + 1)[answer]
+pub fn steps_for(
+  policy: Policy,
+  retraced: Retraced,
+  request: Request,
+  answers: Answers,
+) -> List<Step> {
+  history = policy.latest().history
+  replay(history, request.line_up(history, retraced.trail), answers).steps
+}
+
+pub fn offered(policy: Policy, retraced: Retraced, step: Step) -> List<Decision> {
+  choices_for(step, retraced.kinds, policy.documents.size + 1)
+}
+
+// Answers the raised changes in order, until there are none or `choose` gives none. That's told how
+// many have been answered, and the choices that the page would offer.
+fn decide(policy: Policy, request: Request, choose: fn(Size, [Decision]) -> Decision?) -> Answers {
+  retraced = policy.retraced()
+  var answers: Answers = Map()
+  loop {
+    steps = steps_for(policy, retraced, request, answers)
+    step = steps.first_where(it => it.verdict is :raised(_)) else return answers
+    if answers.has(step.id) { panic("a choice that was offered didn't settle its change") }
+    answers[step.id] = choose(answers.size, offered(policy, retraced, step)) else return answers
+  }
+}
+
+// Each of the picks has to be asked for, and has to be on offer.
+fn amend(edit policy: Policy, request: Request, picks: [Int]) {
+  answers = decide(policy, request, (done, choices) => choices[try picks.get(done)])
+  if answers.size < picks.size { panic("nothing was raised") }
+  policy.amend(request, answers, on(12, 31))
+}
+
+// Settles whatever is raised, going round the picks and the choices as often as it takes. Returns
+// false if the entered change doesn't fit.
+pub fn try_to_amend(edit policy: Policy, request: Request, picks: [Int]) -> Bool {
+  answers =
+    decide(policy, request, (done, choices) => { choices[picks[done % picks.size] % choices.size] })
+
+  policy.amend(request, answers, on(12, 31)) catch refusal {
+    expect refusal is :senseless
+    return false
   }
 
-  policy.amend(request, decisions, on(12, 31))
+  true
 }
 
 pub fn enter(
@@ -36,25 +70,11 @@ pub fn enter(
   in_place_of: Size? = none,
 ) {
   entered = change(day, what, document: policy.documents.size + 1)
-  issue(edit policy, Request { entered, withdrawn: in_place_of }, answers)
+  amend(edit policy, Request { entered, withdrawn: in_place_of }, answers)
 }
 
 pub fn withdraw(edit policy: Policy, position: Size, answers: [Int] = []) {
-  issue(edit policy, Request { withdrawn: position }, answers)
-}
-
-// Drops whatever is raised. Returns false if the entered change doesn't fit.
-pub fn try_dropping(edit policy: Policy, request: Request) -> Bool {
-  history = copy policy.latest().history
-  lines = request.line_up(history, policy.trail())
-  var decisions: Answers = Map()
-  while replay(history, lines, decisions).steps.first_where(it => it.verdict is :raised(_))
-      is some(step) {
-    decisions[step.id] = choices_for(step, Map(), 0)[drop]
-  }
-
-  policy.amend(request, decisions, on(12, 31)) catch _ { return false }
-  true
+  amend(edit policy, Request { withdrawn: position }, answers)
 }
 
 pub fn with_changes_in_may(whats: [Edit]) -> Policy {

@@ -2,7 +2,7 @@ import json
 import random
 import ../forms/typed { spelled_as_before }
 import ./cast { Cast }
-import ./clerk { drop, enter, fix, try_dropping, with_changes_in_may, withdraw }
+import ./clerk { drop, enter, fix, try_to_amend, with_changes_in_may, withdraw }
 import ./cover { Edit, Item }
 import ./policy { Policy }
 import ./samples { bike, cello, change, on }
@@ -117,7 +117,7 @@ fn try_a_request(edit policy: Policy, edit rng: random.Rng) {
     Request { entered: change(day, what, document: policy.documents.size + 1) }
   }
 
-  _ = try_dropping(edit policy, request)
+  _ = try_to_amend(edit policy, request, [drop])
 }
 
 // The items that a document covers on each of the days. A canceled policy covers none.

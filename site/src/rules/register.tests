@@ -2,7 +2,7 @@
 // the rules.
 import random
 import ./billing { Bill, all_bills, bills_for }
-import ./choices { choices_for }
+import ./clerk { offered, steps_for, try_to_amend }
 import ./cover { Address, Edit, Item }
 import ./document { Document }
 import ./dropped { fitting_again }
@@ -10,7 +10,6 @@ import ./history { Change, History }
 import ./memory { Memory, Question }
 import ./model { Model, ModelYear, model_on, model_years }
 import ./rates { Deductible, Kind, Zone }
-import ./replay { Step, replay }
 import ./retrace { Retraced, retrace }
 import ./samples { dollar_a_day, year_2026 }
 import ./warnings { warnings_for }
@@ -98,33 +97,6 @@ fn request_for(visit: Visit, policy: Policy) -> Request {
     entered: visit.happening.map(it => Change { effective, what: edit_for(it), document }),
     withdrawn: if visit.withdrawn is some(at) and count > 0 { Size(at % count) } else { none },
   }
-}
-
-fn steps_for(
-  policy: Policy,
-  retraced: Retraced,
-  request: Request,
-  decisions: Answers,
-) -> List<Step> {
-  history = policy.latest().history
-  replay(history, request.line_up(history, retraced.trail), decisions).steps
-}
-
-fn offered(policy: Policy, retraced: Retraced, step: Step) -> List<Decision> {
-  choices_for(step, retraced.kinds, policy.documents.size + 1)
-}
-
-// Settles the raised changes in order, each by one of the choices that the page would offer.
-fn decide_all(policy: Policy, retraced: Retraced, request: Request, answers: [Pick]) -> Answers {
-  var decisions: Answers = Map()
-  for question in 0..=steps_for(policy, retraced, request, Map()).size {
-    steps = steps_for(policy, retraced, request, decisions)
-    step = steps.first_where(it => it.verdict is :raised(_)) else return decisions
-    choices = offered(policy, retraced, step)
-    decisions[step.id] = choices[answers[question % answers.size] % choices.size]
-  }
-
-  panic("a choice that was offered didn't settle its change")
 }
 
 // Answers the model's questions as an administrator might. She first gives each question on the
@@ -506,14 +478,8 @@ test "a run whose names are fixed along the way agrees with the model" (seed: u6
 // Returns false if the visit's change doesn't fit.
 fn carry_out(edit policy: Policy, visit: Visit) -> Bool {
   request = request_for(visit, policy)
-  if not request.is_valid_for(policy.latest().history) { return false }
-  decisions = decide_all(policy, policy.retraced(), request, visit.answers)
-  policy.amend(request, decisions, year_2026.last) catch refusal {
-    expect refusal is :senseless
-    return false
-  }
-
-  true
+  request.is_valid_for(policy.latest().history)
+    and try_to_amend(edit policy, request, visit.answers.map(it => Int(it)))
 }
 
 test "entering any changes and withdrawing them in turn leaves all as it was" (seed: u64) {
