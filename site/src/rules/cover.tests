@@ -1,4 +1,6 @@
-import ./samples { bike, cello, city, dollar_a_day }
+import ./model/visits { carry_out, crowded_run, days_of, varied_run }
+import ./policy { Policy }
+import ./samples { bike, cello, city, dollar_a_day, year_2026 }
 
 test "a year costs the fee and the price of each item" {
   cover = dollar_a_day()
@@ -40,5 +42,27 @@ test "an edit that makes sense gets none" {
   for what in edits { expect cover.objection_to(what) is none }
   for what in [Edit.reinstate, :move(city), :rename("Ana Ruiz")] {
     expect cover.after(:cancel).objection_to(what) is none
+  }
+}
+
+fn addressees(policy: Policy) -> List<(Text, Address)> {
+  days_of(year_2026).map(day => {
+    cover = policy.latest().history.cover_on(day)
+    (Text(cover.holder), cover.address)
+  })
+}
+
+test "only her own moves and new names ever alter whom a document would be sent to" (seed: u64) {
+  set_time_limit(120s)
+  var policy = Policy(year_2026, dollar_a_day(), year_2026.first)
+  others = crowded_run(~seed, 20)
+  for i, varied in varied_run(seed, 20) {
+    for visit in [varied, others[i]] {
+      before = addressees(policy)
+      if not carry_out(edit policy, visit) { continue }
+      asked = [policy.latest().entered, policy.latest().withdrawn]
+      expect addressees(policy) == before
+        or asked.any(it => it is some(change) and change.what is (:move(_) | :rename(_)))
+    }
   }
 }

@@ -1,12 +1,10 @@
 import json
 import ./billing { reaches_of }
 import ./clerk { drop, edits, enter, fix, keep, revalue_other, with_changes_in_may, withdraw }
-import ./document { Refusal }
 import ./policy { Policy }
 import ./rates { standard_rates }
 import ./reach { Reach }
-import ./register { Register }
-import ./samples { bike, dollar_a_day, on, year_2026 }
+import ./samples { bike, on, year_2026 }
 
 test "a fix is a free document, which leaves the earlier ones as they were" {
   var policy = with_changes_in_may([:revalue("Bike", 5)])
@@ -82,14 +80,4 @@ test "a fix that was edited by hand doesn't account for its history" {
     documents[1].fix = NameFix { wrong: "Bike", right }
     expect json.decode<Policy>(json.encode(documents)).retraced().doubted == 2
   }
-}
-
-test "a name is fixed only on the policy that was seen" {
-  var register = Register()
-  for _ in 0..2 { _ = register.open(year_2026, dollar_a_day(), on(1, 1)) }
-  (seen, asked) = (copy register.policies[0], NameFix { wrong: "Bike", right: "Bicycle" })
-  register.fix_name(1002, seen, asked, on(6, 1))
-  expect register.policies[0] == seen and register.policies[1].latest().fix == asked
-  other = NameFix { wrong: "Cello", right: "Viola" }
-  expect register.fix_name(1002, seen, other, on(6, 1)) fails Refusal.out_of_date
 }

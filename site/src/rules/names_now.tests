@@ -1,9 +1,9 @@
 import json
 import random
 import ../forms/typed { spelled_as_before }
-import ./cast { Cast }
 import ./clerk { drop, enter, fix, try_to_amend, with_changes_in_may, withdraw }
 import ./cover { Edit, Item }
+import ./model/cast { Cast }
 import ./policy { Policy }
 import ./samples { bike, cello, change, on }
 import ./warnings { Warning, warnings_for }

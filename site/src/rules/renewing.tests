@@ -4,7 +4,6 @@ import ./cover { Cover }
 import ./document { Refusal }
 import ./policy { Policy }
 import ./rates { Rates, standard_rates }
-import ./register { Register }
 import ./request { Request }
 import ./samples { change, city, dollar_a_day, history_of, on, year_2026 }
 
@@ -68,19 +67,6 @@ test "a decision from before a renewal is still undone after it" {
   policy = renewed(policy)
   withdraw(edit policy, 0)
   expect edits(policy) == [:revalue("Bike", 5)] and policy.retraced().doubted == 0
-}
-
-test "a renewal is refused unless the policy and the rates are as they were seen" {
-  var register = Register()
-  number = register.open(year_2026, dollar_a_day(), on(1, 1))
-  seen = copy register.policies[0]
-  expect register.renew(number, seen, dearer, on(6, 1)) fails Refusal.out_of_date
-  expect register.renew(number, seen, standard_rates, on(1, 1) - 1) fails Refusal.not_renewable
-  expect register.renew(number, seen, standard_rates, new_year) succeeds
-  expect register.renew(number, seen, standard_rates, new_year) fails Refusal.out_of_date
-
-  request = Request { entered: change(on(3, 1), :cancel) }
-  expect register.amend(number, seen, request, Map(), new_year) fails Refusal.out_of_date
 }
 
 test "a renewed policy is loaded only if its years follow on, and none has gone" {

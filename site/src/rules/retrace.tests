@@ -1,8 +1,10 @@
 import json
 import ./clerk { drop, edits, enter, keep, revalue_other, with_changes_in_may, withdraw }
 import ./cover { Item }
+import ./model/visits { Visit, carry_out, crowded_run }
 import ./policy { Policy }
-import ./samples { bike, change, city, on }
+import ./request { Request }
+import ./samples { bike, change, city, dollar_a_day, on, year_2026 }
 
 test "a change comes back to its old place, though the rest of its day has altered" {
   var policy = with_changes_in_may([:set_deductible(:low), :revalue("Bike", 5), :rename("Anna")])
@@ -153,4 +155,25 @@ test "a decision that's made after an edited document can still be undone" {
   enter(edit edited, on(3, 1), :remove("Bike"), answers: [drop])
   withdraw(edit edited, 0)
   expect edits(edited) == [:revalue("Bike", 5)] and edited.retraced().doubted == 2
+}
+
+test "entering any changes and withdrawing them in turn leaves all as it was" (seed: u64) {
+  set_time_limit(120s)
+  var policy = Policy(year_2026, dollar_a_day(), year_2026.first)
+  for visit in crowded_run(seed, 40) { _ = carry_out(edit policy, visit) }
+
+  var earlier = List<(Document, Change?)>()
+  for visit in crowded_run(~seed, 12) {
+    before = copy policy.latest()
+    if carry_out(edit policy, Visit { ..visit, withdrawn: none }) {
+      earlier.push((before, policy.latest().entered))
+    }
+  }
+
+  for (before, entered) in earlier.reversed() {
+    withdrawn = policy.latest().history.changes.find_where(change => entered == change)
+    expect policy.amend(Request { withdrawn }, Map(), year_2026.last) succeeds
+    expect policy.latest().history == before.history
+    expect policy.documents.sum(it => it.adjustment) == before.premium
+  }
 }

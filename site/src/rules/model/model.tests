@@ -1,8 +1,8 @@
 // A slow model of the cover and its cost, which shares no code with the rules.
-import ./cover { Cover, Edit }
-import ./history { Change }
-import ./rates { Deductible, Kind, Rates, Zone }
-import ./term { Term }
+import ../cover { Cover, Edit }
+import ../history { Change }
+import ../rates { Deductible, Kind, Rates, Zone }
+import ../term { Term }
 
 // Each item has its kind and its value.
 pub data Model {
