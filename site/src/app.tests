@@ -119,9 +119,9 @@ fn large_register(policies: Int, changes: Int) -> Register {
 
   for number in 1002..1001 + policies {
     _ = register.open(register.policies[0].terms().opening, dollar_a_day(), day("2026-10-01"))
-    for seen in 1..6 {
+    for count in 1..6 {
       request = Request {
-        entered: change(day("2026-11-01") + seen, :revalue("Bike", seen), document: seen + 1),
+        entered: change(day("2026-11-01") + count, :revalue("Bike", count), document: count + 1),
       }
 
       register.amend(

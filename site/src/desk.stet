@@ -2,7 +2,7 @@
 // Unsaved and does nothing. package.stet lets no other file save a change.
 import ./calendar
 import ./rules/cover { Cover }
-import ./rules/name_fix { NameFix }
+import ./rules/names/applying_a_fix { NameFix }
 import ./rules/policy { Policy }
 import ./rules/rates { Rates }
 import ./rules/replay { Answers }

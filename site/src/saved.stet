@@ -1,7 +1,7 @@
 // All that's saved in the browser, which is also what a backup has.
 import json { Json }
 import ./rules/cover { Edit }
-import ./rules/name_fix { NameFix }
+import ./rules/names/applying_a_fix { NameFix }
 import ./rules/register { Register }
 import ./rules/term { Day }
 

@@ -4,9 +4,9 @@ import locale
 import time
 import ./rules/cover { Address, Edit, Objection }
 import ./rules/document { Document, Wording, current_wording }
-import ./rules/fixing { FixObstacle }
 import ./rules/history { Change, History }
-import ./rules/name_fix { NameFix }
+import ./rules/names/applying_a_fix { NameFix }
+import ./rules/names/refusing_a_fix { FixObstacle }
 import ./rules/rates { Figure, Kind, Rates }
 import ./rules/renewing { Obstacle }
 import ./rules/replay { Decision }

@@ -3,7 +3,7 @@ import widgets/toasts
 import ../desk { Receipt }
 import ../forms/typed { Gap }
 import ../rules/document { Refusal }
-import ../rules/fixing { FixObstacle }
+import ../rules/names/refusing_a_fix { FixObstacle }
 import ../store/store { Unsaved }
 import ../words
 

@@ -7,9 +7,9 @@ import ../words
 
 // A bar is `revised` where the old history said something else, and `struck` where only the old
 // history had anything to say.
-pub type Mark = same | revised | struck
+pub type Shading = same | revised | struck
 
-pub data Bar { first: Day, last: Day, text: Text, mark: Mark }
+pub data Bar { first: Day, last: Day, text: Text, shading: Shading }
 pub data Lane { label: Text, bars: List<Bar> }
 
 type Subject = address | deductible | item(name: Text)
@@ -39,12 +39,12 @@ fn bars(subject: Subject, before: Year, after: Year) -> List<Bar> {
     last = (starts.get(i + 1) else after.term.last + 1) - 1
     (was, now) = (fact_of(subject, before.cover_on(first)), fact_of(subject, after.cover_on(first)))
     text = (now else was else continue).text()
-    mark: Mark = if now is none { :struck } else if now == was { :same } else { :revised }
+    shading: Shading = if now is none { :struck } else if now == was { :same } else { :revised }
     if edit found.last() is some(bar)
-        and (bar.last + 1, bar.text, bar.mark) == (first, text, mark) {
+        and (bar.last + 1, bar.text, bar.shading) == (first, text, shading) {
       bar.last = last
     } else {
-      found.push(Bar { first, last, text, mark })
+      found.push(Bar { first, last, text, shading })
     }
   }
 

@@ -31,7 +31,7 @@ test "a bar is left unmarked just where the two histories agree about its lane" 
   for lane in lanes(before, after) {
     for bar in lane.bars {
       for day in bar.first..=bar.last {
-        expect (bar.mark is :same)
+        expect (bar.shading is :same)
           == agree_on(lane.label, before.cover_on(day), after.cover_on(day))
       }
     }

@@ -51,7 +51,7 @@ view LaneRow(term: Term, lane: Lane) {
     <div class="track">
       for bar in lane.bars key bar.first {
         <div
-          class="bar {bar.mark.name}"
+          class="bar {bar.shading.name}"
           style.left="{start_of(term, bar.first)}%"
           style.width="{width_of(term, bar.last - bar.first + 1)}%"
           title={words.dates(bar.first, bar.last)}

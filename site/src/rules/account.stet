@@ -1,5 +1,6 @@
 // Reads a document's reasons against the history that it superseded. A document records changes and
 // decisions but not where they stood, and one from a backup may have been edited.
+// The top of trail.stet says how an Outcome relates to its own types.
 import ./document { Document }
 import ./history { Change, History }
 import ./replay { Decision, Step }
@@ -48,10 +49,10 @@ pub spec fn listed(change: Change?) -> [Change] {
 // Each change is in the new history as many times as it was in the old one, apart from what the
 // reasons say came and went. Counting tells apart even two changes that are alike.
 pub spec fn reasons_balance(document: Document, before: History) -> Bool {
-  every change: Change { balances(change, document, before) }
+  every change: Change { count_balances(change, document, before) }
 }
 
-spec fn balances(change: Change, document: Document, before: History) -> Bool {
+spec fn count_balances(change: Change, document: Document, before: History) -> Bool {
   came = listed(document.entered).count_of(change)
     + document.brought_back.count_of(change)
     + document.decisions.sum(decision => decision.instead.count_of(change))

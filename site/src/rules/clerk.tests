@@ -1,7 +1,7 @@
 // Short ways for a test to enter and withdraw changes, and to answer what's raised.
 import ./choices { choices_for }
 import ./cover { Edit, Name }
-import ./name_fix { NameFix }
+import ./names/applying_a_fix { NameFix }
 import ./policy { Policy }
 import ./replay { Answers, Decision, Step, replay }
 import ./request { Request }

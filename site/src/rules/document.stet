@@ -1,7 +1,7 @@
 // What a customer is sent. A document has its own copy of the history, so it stands by itself.
 import json { Json }
 import ./history { Change, History }
-import ./name_fix { NameFix }
+import ./names/applying_a_fix { NameFix }
 import ./rates { Rates }
 import ./renewing { obstacle_to_renewing }
 import ./replay { Answers, Decision, replay }

@@ -1,10 +1,10 @@
 // A dropped change may be a real one that only had to make way, so the administrator is told when
 // it would fit again. This goes by what the documents say, and so works where the trail has no
 // decision.
-import ./alias { RaisedItems, follow, raised_items }
 import ./document { Document }
 import ./history { Change, History }
-import ./names_now { with_item }
+import ./names/following_an_item { RaisedItems, follow, raised_items }
+import ./names/under_todays_names { with_item }
 
 // `number` is that of the document that dropped the change, and `change` is as that has it.
 data Dropped { number: Int, change: Change }

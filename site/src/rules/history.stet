@@ -1,7 +1,7 @@
 // One account of a policy's years: the cover that it opened with, and its changes in date order.
 import json { Json }
 import ./cover { Cover, Edit, Name, equal_covers_cost_the_same, item_names }
-import ./name_fix { NameFix, is_fixed }
+import ./names/applying_a_fix { NameFix, is_fixed }
 import ./rates { Rates }
 import ./term { Day, Term }
 import ./terms { Renewal, Terms }

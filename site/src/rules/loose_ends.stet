@@ -2,7 +2,7 @@
 // as it would have been without that change.
 import ./document { Document }
 import ./history { Change, History }
-import ./names_now { change_as_named_now, recall }
+import ./names/under_todays_names { change_as_named_now, recall }
 import ./replay { Decision }
 import ./request { Request }
 import ./retrace { Retraced }
@@ -33,7 +33,7 @@ fn left_by(
 fn decisions_left(standing: [Ruling], withdrawn: Mark, lines: [Line]) -> List<Warning> {
   claim every warning: Warning {
     result.has(warning) == any ruling in standing {
-      ruling.cause == withdrawn and is_about(warning, ruling, lines)
+      ruling.cause == withdrawn and says_it_is_left(warning, ruling, lines)
     }
   }
 
@@ -46,7 +46,7 @@ fn decisions_left(standing: [Ruling], withdrawn: Mark, lines: [Line]) -> List<Wa
 fn causes_gone(standing: [Ruling], lines: [Line], is_gone: pure fn(Mark) -> Bool) -> List<Warning> {
   claim every warning: Warning {
     result.has(warning) == any ruling in standing {
-      ruling.cause is some(cause) and is_gone(cause) and is_of_a_return(warning, ruling, lines)
+      ruling.cause is some(cause) and is_gone(cause) and says_what_returns(warning, ruling, lines)
     }
   }
 
@@ -165,10 +165,10 @@ spec fn is_left(
 ) -> Bool {
   is_caused_by(ruling, trail, withdrawn)
     and not is_undone(ruling, trail, withdrawn)
-    and is_about(warning, ruling, lines)
+    and says_it_is_left(warning, ruling, lines)
 }
 
-spec fn is_about(warning: Warning, ruling: Ruling, lines: [Line]) -> Bool {
+spec fn says_it_is_left(warning: Warning, ruling: Ruling, lines: [Line]) -> Bool {
   warning is :decision_left(about, stays_out)
     and about == ruling.about.change
     and stays_out == every line in lines { line.mark != ruling.about or not line.role.is_in }
@@ -177,10 +177,10 @@ spec fn is_about(warning: Warning, ruling: Ruling, lines: [Line]) -> Bool {
 spec fn has_lost_its_cause(ruling: Ruling, warning: Warning, trail: Trail, lines: [Line]) -> Bool {
   ruling.cause is some(cause)
     and (every place in trail.places { place.mark != cause })
-    and is_of_a_return(warning, ruling, lines)
+    and says_what_returns(warning, ruling, lines)
 }
 
-spec fn is_of_a_return(warning: Warning, ruling: Ruling, lines: [Line]) -> Bool {
+spec fn says_what_returns(warning: Warning, ruling: Ruling, lines: [Line]) -> Bool {
   warning is :cause_gone(brought_back, cause)
     and ruling.cause?.change == cause
     and any line in lines {

@@ -1,14 +1,14 @@
 // A policy is its documents. The last one has its history as it's known now.
 import json { Json }
 import ./account { reasons_balance }
-import ./alias { raised_items }
 import ./cover { Cover }
 import ./document { Document, Refusal, follows }
-import ./fixing { obstacle_to_fixing }
 import ./history { History }
-import ./issuing { an_issued_document_is_accounted_for }
-import ./name_fix { NameFix }
-import ./names_now { year_as_named_now }
+import ./names/applying_a_fix { NameFix }
+import ./names/following_an_item { raised_items }
+import ./names/refusing_a_fix { obstacle_to_fixing }
+import ./names/under_todays_names { year_as_named_now }
+import ./proofs/issued_documents_read_back { an_issued_document_is_accounted_for }
 import ./rates { Rates }
 import ./replay { Answers }
 import ./request { Request }

@@ -2,8 +2,8 @@
 import json { Json }
 import ./cover { Cover }
 import ./document { Refusal }
-import ./fixing { obstacle_to_fixing }
-import ./name_fix { NameFix }
+import ./names/applying_a_fix { NameFix }
+import ./names/refusing_a_fix { obstacle_to_fixing }
 import ./policy { Policy, keeps_documents }
 import ./rates { Rates, standard_rates }
 import ./replay { Answers, Decision }

@@ -1,4 +1,5 @@
 // Makes a history's changes again from the start, and raises each one that no longer makes sense.
+// The top of trail.stet says how a Step and a Decision relate to its own types.
 import ./cover { Cover, Edit, Objection }
 import ./history { Change, History, extends }
 import ./trail { Line, to_replay }

@@ -4,7 +4,7 @@ import ./advance { advance, comes_after }
 import ./choices { Kinds, note_kinds }
 import ./document { Document }
 import ./history { Change, History }
-import ./name_fix { NameFix }
+import ./names/applying_a_fix { NameFix }
 import ./replay { Decision }
 import ./trail { Ruling, Trail, in_role }
 
@@ -62,7 +62,7 @@ fn Retraced.then(self, document: Document, number: Size, before: History) -> Ret
   claim if document.fix is some(fix) {
     if document.fixes(before) {
       identical(result, Retraced { ..self, trail: @trail.fixed(fix) })
-        and balances(document, before)
+        and explains_its_history(document, before)
     } else {
       result.doubted == number and result.trail.rulings.is_empty()
     }
@@ -101,12 +101,14 @@ fn Retraced.then(self, document: Document, number: Size, before: History) -> Ret
 pub spec fn is_true_to(retraced: Retraced, documents: [Document]) -> Bool {
   since = max(retraced.doubted, 1)
   since <= documents.size
-    and (every j in since..documents.size { balances(documents[j], documents[j - 1].history) })
+    and (every j in since..documents.size {
+      explains_its_history(documents[j], documents[j - 1].history)
+    })
     and are_rulings_of(retraced.trail.rulings, decided_since(documents, since))
 }
 
 // A fix has no other reason, and has the very changes that there were, under the right name.
-spec fn balances(document: Document, before: History) -> Bool {
+spec fn explains_its_history(document: Document, before: History) -> Bool {
   fix = document.fix else return reasons_balance(document, before)
   document.touches_no_change()
     and document.history.changes == before.changes.map(change => fix.in_change(change))

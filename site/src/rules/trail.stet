@@ -1,7 +1,23 @@
 // What it takes to undo a decision: a history's changes, with those that decisions have displaced
 // still in their places among them. It isn't saved, since it's worked out from the documents.
+//
+// These types follow one change through one document, and back into the trail:
+//
+//   Place     is where the change stands in the trail, whether it's in the history or displaced.
+//   Line      is what a request does to it. `Request.line_up` gives one for each Place, and one
+//             for the change that's entered.
+//   Step      is its turn in the replay, which only a Line that's in gets (replay.stet).
+//   Decision  is the answer to a Step that was raised. It's the only one of these that's saved, and
+//             it gives changes by what they say, with no ids.
+//   Outcome   is a Line with its Decision, if it had one, as read back from the issued document
+//             (account.stet).
+//   Ruling    is a Decision as the trail keeps it, with ids and with the change that caused it, so
+//             that it can be undone.
+//
+// `advance` makes the next trail's Places and Rulings from a document's Outcomes, and `retrace`
+// does that for each of a policy's documents in turn.
 import ./history { Change, History }
-import ./name_fix { NameFix }
+import ./names/applying_a_fix { NameFix }
 import ./terms { Terms }
 
 // Two changes can be alike in every way, so each has an id.

@@ -2,10 +2,10 @@
 // alters no figure and isn't saved. A new policy and a renewal have none.
 import ./document { Document }
 import ./dropped { fitting_again }
-import ./fixing { obstacle_to_fixing }
 import ./history { Change }
 import ./loose_ends { loose_ends }
-import ./name_fix { NameFix }
+import ./names/applying_a_fix { NameFix }
+import ./names/refusing_a_fix { obstacle_to_fixing }
 import ./policy { Policy }
 import ./request { Request }
 import ./retrace { Retraced }

@@ -1,5 +1,5 @@
 // The screens on which a change that's already been entered is corrected or withdrawn. Their
-// addresses name the change by its position in document `seen`.
+// addresses name the change by a document's number and its position in that document's history.
 import ../app { Layout }
 import ../calendar
 import ../desk
@@ -13,18 +13,18 @@ import ../words { Voice }
 import ../workbench/workbench { Workbench }
 
 // Once that document is superseded, the position may hold some other change.
-fn find_change(policy: Policy, seen: Int, position: Size) -> Change? {
-  if seen != policy.documents.size { return none }
+fn find_change(policy: Policy, document: Int, position: Size) -> Change? {
+  if document != policy.documents.size { return none }
   policy.latest().history.changes.get(position)
 }
 
 view CorrectScreen(
   number: Int,
-  seen: Int,
+  document: Int,
   position: Size,
-) at "/policies/{number}/correct/{seen}/{position}" in Layout {
+) at "/policies/{number}/correct/{document}/{position}" in Layout {
   if desk.register.policy(number) is some(policy)
-      and find_change(policy, seen, position) is some(change) {
+      and find_change(policy, document, position) is some(change) {
     <Correct number={number} policy={policy} position={position} change={change}/>
   } else {
     <Outdated number={number}/>
@@ -44,11 +44,11 @@ view Correct(number: Int, policy: Policy, position: Size, change: Change) {
 
 view WithdrawScreen(
   number: Int,
-  seen: Int,
+  document: Int,
   position: Size,
-) at "/policies/{number}/withdraw/{seen}/{position}" in Layout {
+) at "/policies/{number}/withdraw/{document}/{position}" in Layout {
   if desk.register.policy(number) is some(policy)
-      and find_change(policy, seen, position) is some(change) {
+      and find_change(policy, document, position) is some(change) {
     <Workbench
       title="Withdraw a change"
       number={number}

@@ -35,7 +35,7 @@ view Filed(policy_number: Int, policy: Policy, number: Int, document: Document) 
       </a>
       <button class="end" on.click={Window.print()}><Icon name={icons.printer}/>"Print"</button>
     </div>
-    <Standing policy_number={policy_number} policy={policy} number={number}/>
+    <SupersededNote policy_number={policy_number} policy={policy} number={number}/>
     <Paper policy_number={policy_number} documents={policy.documents[..number]}/>
     <section class="panel screen-only">
       <h2>"Day by day"</h2>
@@ -48,7 +48,7 @@ view Filed(policy_number: Int, policy: Policy, number: Int, document: Document) 
 }
 
 // What has superseded a document, for all of its years or for some.
-view Standing(policy_number: Int, policy: Policy, number: Size) {
+view SupersededNote(policy_number: Int, policy: Policy, number: Size) {
   reaches = reaches_of(policy.documents)
   (current, later) = (years_current(reaches, number), successors(reaches, number))
 

@@ -7,7 +7,7 @@ import ../forms/typed { read_name }
 import ../parts/issuer { IssueProblem, issuer }
 import ../parts/warning_list { WarningList }
 import ../rules/cover { Name }
-import ../rules/name_fix { NameFix }
+import ../rules/names/applying_a_fix { NameFix }
 import ../rules/policy { Policy }
 import ../rules/warnings { warnings_for_a_fix }
 import ../words { Voice }

@@ -3,7 +3,7 @@
 import json
 import test_tabs { BrowserTab, css, open_tab, wait }
 import ../rules/cover { max_name_length }
-import ../rules/name_fix { NameFix }
+import ../rules/names/applying_a_fix { NameFix }
 import ../rules/samples { bike }
 import ../saved { Saved }
 import ../testing/archive { brief_backup }

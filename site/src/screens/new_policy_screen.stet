@@ -37,7 +37,7 @@ view NewPolicyScreen() at "/new" in Layout {
       </div>
       <h2>"What's insured"</h2>
       for i, line in @application.lines {
-        <Line
+        <ItemFields
           number={i + 1}
           line={edit @application.lines[i]}
           on.remove={@application.lines.retain(other => other.id != line.id)}
@@ -53,7 +53,7 @@ view NewPolicyScreen() at "/new" in Layout {
   </div>
 }
 
-view Line(number: Int, edit line: ItemLine, on.remove) {
+view ItemFields(number: Int, edit line: ItemLine, on.remove) {
   <div class="item-line" role="group" aria-label="Item {number}">
     <label>
       "Item {number}" <input autocomplete="off" autofocus={number > 1} value={edit @line.name}/>

@@ -49,7 +49,7 @@ fn write(value: Saved, over: Text?) -> Bool {
 
 // Brings the tab and the storage into step, and returns the text that they agree on. It fails if
 // what's shown still can't be saved, as the slot won't save that over another tab's work.
-fn catch_up() -> Text? {
+fn get_in_step() -> Text? {
   if @is_unsaved {
     @slot.change(_ => {})
   }
@@ -62,7 +62,7 @@ fn catch_up() -> Text? {
 
 // Makes a change to the newest register, or fails and leaves that as it was.
 pub fn save<R: Owned, E>(make_change: fn(edit Saved) -> R fails E) -> R fails E | Unsaved {
-  text = catch_up()
+  text = get_in_step()
   var next = copy @contents
   outcome = make_change(edit next)
   if @is_damaged and not set_aside.keep(text) { fail Unsaved {} }

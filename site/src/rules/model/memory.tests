@@ -1,14 +1,14 @@
 // A slow model of requests and decisions. It works out its own questions, choices and answers, and
 // shares no code with the rules.
-import ./cast { Cast }
 import ../cover { Edit, Item, Objection }
 import ../history { Change }
-import ./model { Model }
 import ../rates { Kind, Rates }
 import ../replay { Decision }
 import ../request { Request }
 import ../term { Day }
 import ../warnings { Warning }
+import ./cast { Cast }
+import ./model { Model }
 
 // A day's changes are in the order of their places, and `entered_in` is none for a change that a
 // decision put in. `kind` is that of the change's item, when the change last made sense. A change

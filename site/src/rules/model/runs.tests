@@ -1,7 +1,7 @@
 // Runs of generated changes and decisions, checked against a slow model that shares no code with
 // the rules.
 import random
-import ../name_fix { NameFix }
+import ../names/applying_a_fix { NameFix }
 import ../samples { year_2026 }
 import ../term { Term }
 import ./trial { Trial }

@@ -5,7 +5,7 @@ import ../billing { Bill, all_bills, bills_for }
 import ../clerk { offered, steps_for }
 import ../dropped { fitting_again }
 import ../history { Change }
-import ../name_fix { NameFix }
+import ../names/applying_a_fix { NameFix }
 import ../policy { Policy }
 import ../rates { Rates, standard_rates }
 import ../register { Register }

@@ -4,7 +4,7 @@ pub proof fn an_account_balances(outcomes: [Outcome], document: Document, before
   require is_account(outcomes, document, before)
   claim reasons_balance(document, before)
 
-  prove every change: Change { balances(change, document, before) } by {
+  prove every change: Change { count_balances(change, document, before) } by {
     kept_is_replayed_as_decided(outcomes, change)
     replayed_is_what_came_and_went(outcomes.map(it => it.line), change)
   }

@@ -1,8 +1,8 @@
 // What has become of an item's name since a document gave it. A withdrawn item leaves its name
 // free, so it may be entered again in another spelling, or a fix may give it to another item.
-import ./cover { Name, as_it_reads }
-import ./document { Document }
-import ./name_fix { NameFix }
+import ../cover { Name, as_it_reads }
+import ../document { Document }
+import ./applying_a_fix { NameFix }
 
 // `reading` is how the name reads. `takers` has the spelling of each other item that a fix has
 // since given this name, and that no fix has taken it from. A name means the last item to take it.

@@ -1,21 +1,21 @@
 // Proves that entering a change and then withdrawing it puts the policy back, whatever was decided.
 // Nothing here runs.
-import ./account { Outcome, account_for, is_about, is_account }
-import ./advance { comes_after, place_after }
-import ./cover { Cover, Edit }
-import ./document { Document }
-import ./history { Change, History }
-import ./issuing { an_issued_document_is_accounted_for }
-import ./policy { Policy }
-import ./replay { Answers, Replay, has_met, is_fair, replay }
-import ./request { Request, obeys_the_undoing }
-import ./term { Day }
-import ./trail {
+import ../account { Outcome, account_for, is_about, is_account }
+import ../advance { comes_after, place_after }
+import ../cover { Cover, Edit }
+import ../document { Document }
+import ../history { Change, History }
+import ../policy { Policy }
+import ../replay { Answers, Replay, has_met, is_fair, replay }
+import ../request { Request, obeys_the_undoing }
+import ../term { Day }
+import ../trail {
   Line, Mark, Place, Ruling, Trail, have_own_ids, in_role, is_lined_up, is_undone, to_replay,
   were_in,
 }
+import ./issued_documents_read_back { an_issued_document_is_accounted_for }
 
-part proofs/taking_back
+part withdrawal_lemmas
 
 // `after` is `before` with one more document, which entered a change and gave any answers at all.
 pub proof fn withdrawing_a_new_change_puts_the_policy_back(

@@ -1,6 +1,6 @@
 import json
-import ./history { History }
-import ./samples { bike, city, history_of, on }
+import ../history { History }
+import ../samples { bike, city, history_of, on }
 
 // The item is sold, and another is bought under its name.
 fn with_item(name: Name) -> History {

@@ -1,13 +1,13 @@
 import json
 import random
-import ../forms/typed { spelled_as_before }
-import ./clerk { drop, enter, fix, try_to_amend, with_changes_in_may, withdraw }
-import ./cover { Edit, Item }
-import ./model/cast { Cast }
-import ./policy { Policy }
-import ./samples { bike, cello, change, on }
-import ./warnings { Warning, warnings_for }
-import ./request { Request }
+import ../../forms/typed { spelled_as_before }
+import ../clerk { drop, enter, fix, try_to_amend, with_changes_in_may, withdraw }
+import ../cover { Edit, Item }
+import ../model/cast { Cast }
+import ../policy { Policy }
+import ../request { Request }
+import ../samples { bike, cello, change, on }
+import ../warnings { Warning, warnings_for }
 
 // The items of June 1 in a document, with their values.
 fn known(policy: Policy, number: Int) -> List<Text> {

@@ -1,4 +1,4 @@
-part of taking_back
+part of withdrawal_puts_all_back
 
 // `outcomes` are those of a document that only entered `entered`, and `next` is the trail it left.
 spec fn is_an_entry(entered: Mark, outcomes: [Outcome], trail: Trail, next: Trail) -> Bool {

@@ -1,10 +1,10 @@
 import json
-import ./billing { reaches_of }
-import ./clerk { drop, edits, enter, fix, keep, revalue_other, with_changes_in_may, withdraw }
-import ./policy { Policy }
-import ./rates { standard_rates }
-import ./reach { Reach }
-import ./samples { bike, on, year_2026 }
+import ../billing { reaches_of }
+import ../clerk { drop, edits, enter, fix, keep, revalue_other, with_changes_in_may, withdraw }
+import ../policy { Policy }
+import ../rates { standard_rates }
+import ../reach { Reach }
+import ../samples { bike, on, year_2026 }
 
 test "a fix is a free document, which leaves the earlier ones as they were" {
   var policy = with_changes_in_may([:revalue("Bike", 5)])

@@ -1,11 +1,11 @@
 // What an earlier document says, under the names that its items have now. The page compares it with
 // the latest by name, so an item would otherwise be two. `later` are the documents issued since.
-import ./alias { Alias, aliases_of }
-import ./cover { Cover, Item, Name }
-import ./document { Document }
-import ./history { Change, count_by }
-import ./name_fix { NameFix }
-import ./year { Year }
+import ../cover { Cover, Item, Name }
+import ../document { Document }
+import ../history { Change, count_by }
+import ../year { Year }
+import ./applying_a_fix { NameFix }
+import ./following_an_item { Alias, aliases_of }
 
 pub fn with_item(change: Change, name: Name) -> Change {
   claim result.effective == change.effective and result.document == change.document

@@ -1,8 +1,8 @@
 // When an item's name can be fixed.
-import ./cover { as_it_reads }
-import ./history { History }
-import ./name_fix { NameFix }
-import ./trail { Trail }
+import ../cover { as_it_reads }
+import ../history { History }
+import ../trail { Trail }
+import ./applying_a_fix { NameFix }
 
 // The last two give the other item's name, as it's spelled.
 pub type FixObstacle = no_such_item | unchanged | taken(Text) | may_come_back(Text)

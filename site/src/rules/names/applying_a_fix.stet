@@ -1,6 +1,6 @@
 // Putting an item's name right. The name was wrong all along, so a fix has no date.
-import ./cover { Cover, Edit, Item, Name }
-import ./history { Change }
+import ../cover { Cover, Edit, Item, Name }
+import ../history { Change }
 
 pub data NameFix { wrong: Name, right: Name }
 

@@ -1,10 +1,10 @@
 // Proves that the page reads back each document that it issues just as it was decided.
-import ./account { account_for, are_the_turns_of, is_about, tells_of, was_issued_for }
-import ./document { Document }
-import ./replay { Answers, has_met, replay }
-import ./request { Request }
-import ./term { Day }
-import ./trail { Trail }
+import ../account { account_for, are_the_turns_of, is_about, tells_of, was_issued_for }
+import ../document { Document }
+import ../replay { Answers, has_met, replay }
+import ../request { Request }
+import ../term { Day }
+import ../trail { Trail }
 
 pub proof fn an_issued_document_is_accounted_for(
   previous: Document,
