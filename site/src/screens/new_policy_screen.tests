@@ -1,14 +1,9 @@
 import test_tabs { BrowserTab, css }
 import ../testing/fixture { changed_twice, open_with }
 import ../testing/readings { rows }
+import ../testing/steps { fill_item }
 
 with test_tabs
-
-fn fill_item(tab: BrowserTab, number: Int, name: Str, kind: Str, value: Str) {
-  tab.type(css("[aria-label='Item {number}'] label:first-child input"), name)
-  tab.type(css("[aria-label='Item {number}'] select"), kind)
-  tab.type(css("[aria-label='Item {number}'] [inputmode]"), value)
-}
 
 fn begin_for_bo() -> BrowserTab {
   tab = open_with(changed_twice(), "/")

@@ -71,6 +71,13 @@ pub fn fix_name(tab: BrowserTab, wrong: Str, right: Str) {
   tab.click("Confirm")
 }
 
+// This fills in one line of a new policy's form.
+pub fn fill_item(tab: BrowserTab, number: Int, name: Str, kind: Str, value: Str) {
+  tab.type(css("[aria-label='Item {number}'] label:first-child input"), name)
+  tab.type(css("[aria-label='Item {number}'] select"), kind)
+  tab.type(css("[aria-label='Item {number}'] [inputmode]"), value)
+}
+
 // These two start on the first screen.
 pub fn choose_backup(tab: BrowserTab, text: Str) {
   tab.add_file("backup.json", "application/json", text.bytes)
